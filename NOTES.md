@@ -1,0 +1,14 @@
+# Notes
+
+## Open questions
+- The spec doesn't say how a user gives the ordering. Here it's a function from an item to a rank, which is any value that has `<`. Unlike a comparison, that can't contradict itself, and it works for variants, which have no `<` of their own.
+- The spec doesn't say what type a cost has. Here it's an Int, which may be negative, and totals are exact.
+
+## Rules that must always hold
+1. A union, an intersection, a difference or a join has exactly the sets that I'd get by working on the listed sets.
+2. Two families of one store are `==` exactly when they have the same sets, however I built them.
+3. A count is exact, however large it is.
+4. Given fair bits, a sample is a member, and every member is as likely as any other.
+5. The cheapest member is a member, and no member costs less.
+6. A family that I hold never changes, whatever else I build or reclaim.
+7. Counting and finding the cheapest member take one visit to each node, and never list the sets.
