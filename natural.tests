@@ -1,0 +1,43 @@
+// The standard library's big integers are an independent reference.
+import big { Nat }
+
+// Carries and borrows only travel far through limbs that are all zeros or all ones.
+type Limb = zeros | ones | other(u64)
+
+fn limbs_of(limbs: [Limb]) -> List<u64> {
+  limbs.map(limb => match limb {
+    :zeros => u64(0)
+    :ones => u64.max_value()
+    :other(bits) => bits
+  })
+}
+
+test "arithmetic agrees with the reference" (a: List<Limb>, b: List<Limb>) {
+  x = Natural.from_limbs(limbs_of(a))
+  y = Natural.from_limbs(limbs_of(b))
+  big_x = Nat.from_limbs(limbs_of(a))
+  big_y = Nat.from_limbs(limbs_of(b))
+
+  expect x.plus(y).limbs == big_x.add(big_y).limbs
+  expect x.minus(y).map(n => copy n.limbs) == big_x.checked_sub(big_y).map(n => copy n.limbs)
+  expect x.plus(y).minus(y) == x
+  expect x.is_less_than(y) == (big_x.compare(big_y) < 0)
+  expect not x.is_less_than(x)
+  expect x.is_zero() == big_x.is_zero()
+  expect "{x}" == big_x.decimal()
+}
+
+test "a carry adds a limb, and a borrow removes it" {
+  ones = Natural.from_limbs([u64.max_value(), u64.max_value()])
+  expect ones.plus(Natural(1)).to_limbs() == [0, 0, 1]
+  expect Natural.from_limbs([0, 0, 1]).minus(Natural(1)) == ones
+}
+
+expect "{Natural(0)}" == "0"
+expect "{Natural(10_000_000_000_000_000_000)}" == "10000000000000000000"
+expect "{Natural.from_limbs([0, 0, 1])}" == "340282366920938463463374607431768211456"
+
+expect Natural(0).to_int() == 0
+expect Natural(u64(Int.max_value())).to_int() == Int.max_value()
+expect Natural(u64(Int.max_value()) + 1).to_int() is none
+expect Natural.from_limbs([5, 1]).to_int() is none
