@@ -2,7 +2,75 @@
 
 pub module
 
+import ./forest { Forest, ItemId, NodeId, no_sets }
 import ./natural
 
 // A whole number of any size.
 pub type Natural = natural.Natural
+
+// A family of sets of items. It's a small handle, which only means something to the store that made
+// it. Two families of one store are `==` exactly when they have the same sets.
+pub type Family<Item> { root: NodeId }
+
+Family is Equal
+
+// Holds the diagrams of any number of families, which share the parts that they have in common.
+pub type Store<Item: Key + Copy + Owned, Rank: Key + Ordered + Owned = Int> {
+  rank_of: fn(Item) -> Rank,
+  // An item's id is its position here.
+  items: Set<Item>,
+  forest: Forest<Rank>,
+}
+
+// Makes a store whose diagrams have the items in order of rank, lowest first. Items of equal rank
+// go in the order that the store first met them.
+pub fn Store.new(take rank_of: fn(Item) -> Rank) -> Store<Item, Rank> {
+  Store { rank_of, items: Set(), forest: Forest.new() }
+}
+
+// Ranks items by their own `<`, as in `Store<Int>.new(itself)`.
+pub fn itself<Item: Copy>(item: Item) -> Item { item }
+
+// Returns the family that has no sets.
+pub fn Store.empty(self) -> Family<Item> { @family(no_sets) }
+
+// Returns the family whose only set is these items. Here and in every other list of items, their
+// order doesn't matter, and nor do repeats.
+pub fn Store.single(edit self, items: [Item]) -> Family<Item> {
+  ids = @add_items(items)
+  @family(@forest.single(ids))
+}
+
+// Says whether the set of these items is a member of the family.
+pub fn Store.has(self, family: Family<Item>, items: [Item]) -> Bool {
+  root = @root(family)
+  var ids = List<ItemId>()
+  for item in items {
+    // No family has an item that the store has never met.
+    ids.push(ItemId(@items.position(item) else return false))
+  }
+
+  @forest.has(root, @forest.in_order(ids))
+}
+
+// Returns the number of nodes that the store holds.
+pub fn Store.size(self) -> Size { @forest.size() - 2 }
+
+fn Store.family(self, root: NodeId) -> Family<Item> { Family { root } }
+
+fn Store.root(self, family: Family<Item>) -> NodeId { family.root }
+
+// Returns the items' ids in order, after giving one to each item that's new.
+fn Store.add_items(edit self, items: [Item]) -> List<ItemId> {
+  var ids = List<ItemId>()
+  for item in items {
+    if @items.position(item) is some(position) {
+      ids.push(ItemId(position))
+    } else {
+      ids.push(@forest.add_item(@rank_of(item)))
+      @items.add(item)
+    }
+  }
+
+  @forest.in_order(ids)
+}

@@ -1,0 +1,27 @@
+import zdd { Store, itself }
+
+test "a single set is found however its items are listed" {
+  var store = Store<Text, Text>.new(itself)
+  family = store.single(["pear", "fig", "pear"])
+  expect store.has(family, ["fig", "pear"]) and store.has(family, ["pear", "fig", "fig"])
+  expect not store.has(family, ["fig"]) and not store.has(family, [])
+  expect not store.has(family, ["fig", "pear", "never seen"])
+  expect store.single(["fig", "pear"]) == family
+  expect store.size() == 2
+}
+
+test "having no sets differs from having the empty set" {
+  var store = Store<Int>.new(itself)
+  expect store.single([]) != store.empty()
+  expect store.has(store.single([]), []) and not store.has(store.empty(), [])
+}
+
+fn same_rank(_item: Int) -> Int { 0 }
+
+test "items of equal rank are still different items" {
+  var store = Store.new(same_rank)
+  both = store.single([2, 1])
+  expect store.single([1, 2]) == both
+  expect store.single([1]) != store.single([2])
+  expect store.has(both, [1, 2]) and not store.has(both, [1])
+}
