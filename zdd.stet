@@ -2,6 +2,7 @@
 
 pub module
 
+import ./combine { Combiner, Operation }
 import ./forest { Forest, ItemId, NodeId, no_sets }
 import ./natural
 
@@ -41,6 +42,32 @@ pub fn Store.single(edit self, items: [Item]) -> Family<Item> {
   @family(@forest.single(ids))
 }
 
+// Returns the family of these sets.
+pub fn Store.from_sets(edit self, sets: [List<Item>]) -> Family<Item> {
+  // Merging in pairs keeps the work near n log n, where adding one set at a time could take n^2.
+  var roots = sets.map(items => @root(@single(items)))
+  while roots.size > 1 {
+    roots = roots.chunks(2).map(pair => @combine(:union, pair[0], pair.get(1) else no_sets))
+  }
+
+  @family(roots.first() else no_sets)
+}
+
+// Returns the sets that are in either family.
+pub fn Store.union(edit self, a: Family<Item>, b: Family<Item>) -> Family<Item> {
+  @family(@combine(:union, @root(a), @root(b)))
+}
+
+// Returns the sets that are in both families.
+pub fn Store.intersection(edit self, a: Family<Item>, b: Family<Item>) -> Family<Item> {
+  @family(@combine(:intersection, @root(a), @root(b)))
+}
+
+// Returns the sets of `a` that aren't in `b`.
+pub fn Store.difference(edit self, a: Family<Item>, b: Family<Item>) -> Family<Item> {
+  @family(@combine(:difference, @root(a), @root(b)))
+}
+
 // Says whether the set of these items is a member of the family.
 pub fn Store.has(self, family: Family<Item>, items: [Item]) -> Bool {
   root = @root(family)
@@ -59,6 +86,11 @@ pub fn Store.size(self) -> Size { @forest.size() - 2 }
 fn Store.family(self, root: NodeId) -> Family<Item> { Family { root } }
 
 fn Store.root(self, family: Family<Item>) -> NodeId { family.root }
+
+fn Store.combine(edit self, operation: Operation, a: NodeId, b: NodeId) -> NodeId {
+  var combiner = Combiner(operation)
+  combiner.apply(edit @forest, a, b)
+}
 
 // Returns the items' ids in order, after giving one to each item that's new.
 fn Store.add_items(edit self, items: [Item]) -> List<ItemId> {

@@ -1,0 +1,96 @@
+// Compares the package with a model that lists each family's sets, and shares no code with it.
+
+import zdd { Family, Store }
+
+// With so few items, generated families often overlap.
+const item_count = 5
+
+type Item = Int where 0 <= it < item_count
+
+// The model has a set as a bit for each item, and a family as a Set of those.
+type Bits = Int where 0 <= it < 1 << item_count
+
+// Any order of the items can come up, and so can ties.
+type Ranks = [Item; item_count]
+
+fn rank_in(item: Int, ranks: Ranks) -> Int { ranks[item] }
+
+fn items_of(bits: Int) -> List<Int> {
+  List.filled_by(item_count, item => item).filter(item => (bits >> item) % 2 == 1)
+}
+
+// A u8 picks one of the families that have been built so far.
+type Step = from_sets(List<Bits>) | union(u8, u8) | intersection(u8, u8) | difference(u8, u8)
+
+data Both { family: Family<Int>, sets: Set<Int> }
+
+fn from_sets(edit store: Store<Int>, sets: [Bits]) -> Both {
+  Both { family: store.from_sets(sets.map(items_of)), sets: Set.of(sets.map(bits => Int(bits))) }
+}
+
+fn union(edit store: Store<Int>, a: Both, b: Both) -> Both {
+  Both { family: store.union(a.family, b.family), sets: a.sets.union(b.sets) }
+}
+
+fn intersection(edit store: Store<Int>, a: Both, b: Both) -> Both {
+  Both { family: store.intersection(a.family, b.family), sets: a.sets.intersection(b.sets) }
+}
+
+fn difference(edit store: Store<Int>, a: Both, b: Both) -> Both {
+  Both { family: store.difference(a.family, b.family), sets: a.sets.difference(b.sets) }
+}
+
+fn pick(built: [Both], choice: u8) -> Both { built[choice % built.size] }
+
+fn take_step(edit store: Store<Int>, edit built: List<Both>, step: Step) {
+  built.push(match step {
+    :from_sets(sets) => from_sets(edit store, sets)
+    :union(a, b) => union(edit store, pick(built, a), pick(built, b))
+    :intersection(a, b) => intersection(edit store, pick(built, a), pick(built, b))
+    :difference(a, b) => difference(edit store, pick(built, a), pick(built, b))
+  })
+}
+
+fn expect_agreement(store: Store<Int>, both: Both) {
+  for bits in 0..1 << item_count {
+    expect store.has(both.family, items_of(bits)) == both.sets.has(bits)
+  }
+}
+
+test "every answer agrees with the listed sets" (
+  ranks: Ranks,
+  first: List<Bits>,
+  steps: List<Step>,
+) {
+  var store = Store.new(rank_in(_, ranks))
+  var built: List<Both> = [from_sets(edit store, first)]
+  for step in steps { take_step(edit store, edit built, step) }
+
+  // These come last, to show that later work left the earlier families alone.
+  for both in built {
+    expect_agreement(store, both)
+    expect store.from_sets(both.sets.map(items_of).reversed()) == both.family
+    for other in built {
+      expect (both.family == other.family) == (both.sets == other.sets)
+    }
+  }
+}
+
+test "every pair of families of three items combines as its listed sets do" {
+  var store = Store.new(rank_in(_, [1, 2, 0, 0, 0]))
+
+  // The family at a position has set s if the position has bit s.
+  all_sets = List.filled_by(8, bits => Bits(bits))
+  families = List.filled_by(256, at => {
+    from_sets(edit store, all_sets.filter(bits => (at >> bits) % 2 == 1)).family
+  })
+
+  expect Set.of(families).size == 256
+  for i, a in families {
+    for j, b in families {
+      expect store.union(a, b) == families[i | j]
+      expect store.intersection(a, b) == families[i & j]
+      expect store.difference(a, b) == families[i & ~j]
+    }
+  }
+}
