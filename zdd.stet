@@ -4,6 +4,7 @@ pub module
 
 import ./combine { Combiner, Operation }
 import ./forest { Forest, ItemId, NodeId, no_sets }
+import ./join
 import ./natural
 
 // A whole number of any size.
@@ -66,6 +67,14 @@ pub fn Store.intersection(edit self, a: Family<Item>, b: Family<Item>) -> Family
 // Returns the sets of `a` that aren't in `b`.
 pub fn Store.difference(edit self, a: Family<Item>, b: Family<Item>) -> Family<Item> {
   @family(@combine(:difference, @root(a), @root(b)))
+}
+
+// Returns every union of a set of `a` with a set of `b`. Its diagram can be exponentially larger
+// than theirs.
+pub fn Store.join(edit self, a: Family<Item>, b: Family<Item>) -> Family<Item> {
+  left = @root(a)
+  right = @root(b)
+  @family(join.join(edit @forest, left, right))
 }
 
 // Says whether the set of these items is a member of the family.

@@ -20,7 +20,12 @@ fn items_of(bits: Int) -> List<Int> {
 }
 
 // A u8 picks one of the families that have been built so far.
-type Step = from_sets(List<Bits>) | union(u8, u8) | intersection(u8, u8) | difference(u8, u8)
+type Step =
+  | from_sets(List<Bits>)
+  | union(u8, u8)
+  | intersection(u8, u8)
+  | difference(u8, u8)
+  | join(u8, u8)
 
 data Both { family: Family<Int>, sets: Set<Int> }
 
@@ -40,6 +45,15 @@ fn difference(edit store: Store<Int>, a: Both, b: Both) -> Both {
   Both { family: store.difference(a.family, b.family), sets: a.sets.difference(b.sets) }
 }
 
+fn join(edit store: Store<Int>, a: Both, b: Both) -> Both {
+  var sets = Set<Int>()
+  for x in a.sets {
+    for y in b.sets { sets.add(x | y) }
+  }
+
+  Both { family: store.join(a.family, b.family), sets }
+}
+
 fn pick(built: [Both], choice: u8) -> Both { built[choice % built.size] }
 
 fn take_step(edit store: Store<Int>, edit built: List<Both>, step: Step) {
@@ -48,6 +62,7 @@ fn take_step(edit store: Store<Int>, edit built: List<Both>, step: Step) {
     :union(a, b) => union(edit store, pick(built, a), pick(built, b))
     :intersection(a, b) => intersection(edit store, pick(built, a), pick(built, b))
     :difference(a, b) => difference(edit store, pick(built, a), pick(built, b))
+    :join(a, b) => join(edit store, pick(built, a), pick(built, b))
   })
 }
 
@@ -76,6 +91,15 @@ test "every answer agrees with the listed sets" (
   }
 }
 
+fn joined_position(i: Int, j: Int) -> Int {
+  var position = 0
+  for x in 0..8 {
+    for y in 0..8 { position |= ((i >> x) & (j >> y) & 1) << (x | y) }
+  }
+
+  position
+}
+
 test "every pair of families of three items combines as its listed sets do" {
   var store = Store.new(rank_in(_, [1, 2, 0, 0, 0]))
 
@@ -91,6 +115,7 @@ test "every pair of families of three items combines as its listed sets do" {
       expect store.union(a, b) == families[i | j]
       expect store.intersection(a, b) == families[i & j]
       expect store.difference(a, b) == families[i & ~j]
+      expect store.join(a, b) == families[joined_position(i, j)]
     }
   }
 }
