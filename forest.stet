@@ -62,6 +62,30 @@ pub fn Forest.single(edit self, items: [ItemId]) -> NodeId {
   id
 }
 
+// Returns every subset of these items, which have to be in order.
+pub fn Forest.subsets(edit self, items: [ItemId]) -> NodeId {
+  var id = empty_set
+  for item in reverse items { id = @branch(item, id, id) }
+  id
+}
+
+// Returns the subsets that have `size` of these items, which have to be in order.
+pub fn Forest.subsets_of_size(edit self, items: [ItemId], size: Size) -> NodeId {
+  if size > items.size { return no_sets }
+
+  // by_size[n] has the subsets of n of the items from `at` on.
+  var by_size = List.filled(size + 1, no_sets)
+  by_size[0] = empty_set
+  for at, item in reverse items {
+    // Other sizes would be too small for the earlier items to make up, or too large to reach.
+    for n in reverse max(size - at, 1)..min(size, items.size - at) + 1 {
+      by_size[n] = @branch(item, by_size[n], by_size[n - 1])
+    }
+  }
+
+  by_size[size]
+}
+
 // Says whether a family has the set of these items, which have to be in order.
 pub fn Forest.has(self, root: NodeId, items: [ItemId]) -> Bool {
   var id = root, found: Size = 0

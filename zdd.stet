@@ -54,6 +54,18 @@ pub fn Store.from_sets(edit self, sets: [List<Item>]) -> Family<Item> {
   @family(roots.first() else no_sets)
 }
 
+// Returns every subset of these items, including the empty one.
+pub fn Store.subsets(edit self, items: [Item]) -> Family<Item> {
+  ids = @add_items(items)
+  @family(@forest.subsets(ids))
+}
+
+// Returns every set of exactly `size` of these items.
+pub fn Store.subsets_of_size(edit self, items: [Item], size: Size) -> Family<Item> {
+  ids = @add_items(items)
+  @family(@forest.subsets_of_size(ids, size))
+}
+
 // Returns the sets that are in either family.
 pub fn Store.union(edit self, a: Family<Item>, b: Family<Item>) -> Family<Item> {
   @family(@combine(:union, @root(a), @root(b)))
@@ -75,6 +87,21 @@ pub fn Store.join(edit self, a: Family<Item>, b: Family<Item>) -> Family<Item> {
   left = @root(a)
   right = @root(b)
   @family(join.join(edit @forest, left, right))
+}
+
+// Returns the family's sets that have all of these items.
+pub fn Store.containing(edit self, family: Family<Item>, items: [Item]) -> Family<Item> {
+  // Adding the items to every set only leaves a member where one had them all.
+  wanted = @single(items)
+  extended = @join(family, wanted)
+  @intersection(family, extended)
+}
+
+// Returns the family's sets that have none of these items.
+pub fn Store.lacking(edit self, family: Family<Item>, items: [Item]) -> Family<Item> {
+  unwanted = @subsets_of_size(items, 1)
+  extended = @join(family, unwanted)
+  @difference(family, extended)
 }
 
 // Says whether the set of these items is a member of the family.

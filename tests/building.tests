@@ -25,3 +25,18 @@ test "items of equal rank are still different items" {
   expect store.single([1]) != store.single([2])
   expect store.has(both, [1, 2]) and not store.has(both, [1])
 }
+
+test "subsets take only the nodes that they need" {
+  items = List.filled_by(100, item => item)
+  for size in [0, 1, 30, 100] {
+    var store = Store<Int>.new(itself)
+    _ = store.subsets_of_size(items, size)
+    expect store.size() == size * (100 - size + 1)
+  }
+}
+
+test "a repeated item counts once toward a size" {
+  var store = Store<Int>.new(itself)
+  expect store.subsets_of_size([7, 7], 2) == store.empty()
+  expect store.subsets_of_size([7, 8, 7], 2) == store.single([7, 8])
+}

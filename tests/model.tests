@@ -10,6 +10,8 @@ type Item = Int where 0 <= it < item_count
 // The model has a set as a bit for each item, and a family as a Set of those.
 type Bits = Int where 0 <= it < 1 << item_count
 
+type SetSize = Int where 0 <= it <= item_count + 1
+
 // Any order of the items can come up, and so can ties.
 type Ranks = [Item; item_count]
 
@@ -26,6 +28,10 @@ type Step =
   | intersection(u8, u8)
   | difference(u8, u8)
   | join(u8, u8)
+  | subsets(Bits)
+  | subsets_of_size(Bits, SetSize)
+  | containing(u8, Bits)
+  | lacking(u8, Bits)
 
 data Both { family: Family<Int>, sets: Set<Int> }
 
@@ -54,6 +60,26 @@ fn join(edit store: Store<Int>, a: Both, b: Both) -> Both {
   Both { family: store.join(a.family, b.family), sets }
 }
 
+fn subsets(edit store: Store<Int>, items: Bits) -> Both {
+  sets = Set.of(List.filled_by(1 << item_count, bits => bits)).filter(bits => bits & ~items == 0)
+  Both { family: store.subsets(items_of(items)), sets }
+}
+
+fn subsets_of_size(edit store: Store<Int>, items: Bits, size: SetSize) -> Both {
+  sets = subsets(edit store, items).sets.filter(bits => bits.count_ones() == size)
+  Both { family: store.subsets_of_size(items_of(items), size), sets }
+}
+
+fn containing(edit store: Store<Int>, a: Both, items: Bits) -> Both {
+  sets = a.sets.filter(bits => bits & items == items)
+  Both { family: store.containing(a.family, items_of(items)), sets }
+}
+
+fn lacking(edit store: Store<Int>, a: Both, items: Bits) -> Both {
+  sets = a.sets.filter(bits => bits & items == 0)
+  Both { family: store.lacking(a.family, items_of(items)), sets }
+}
+
 fn pick(built: [Both], choice: u8) -> Both { built[choice % built.size] }
 
 fn take_step(edit store: Store<Int>, edit built: List<Both>, step: Step) {
@@ -63,6 +89,10 @@ fn take_step(edit store: Store<Int>, edit built: List<Both>, step: Step) {
     :intersection(a, b) => intersection(edit store, pick(built, a), pick(built, b))
     :difference(a, b) => difference(edit store, pick(built, a), pick(built, b))
     :join(a, b) => join(edit store, pick(built, a), pick(built, b))
+    :subsets(items) => subsets(edit store, items)
+    :subsets_of_size(items, size) => subsets_of_size(edit store, items, size)
+    :containing(a, items) => containing(edit store, pick(built, a), items)
+    :lacking(a, items) => lacking(edit store, pick(built, a), items)
   })
 }
 
