@@ -3,6 +3,8 @@
 pub module
 
 import ./combine { Combiner, Operation }
+import ./counting
+import ./diagram { Diagram }
 import ./forest { Forest, ItemId, NodeId, no_sets }
 import ./join
 import ./natural
@@ -116,12 +118,20 @@ pub fn Store.has(self, family: Family<Item>, items: [Item]) -> Bool {
   @forest.has(root, @forest.in_order(ids))
 }
 
+// Returns the exact number of sets in the family.
+pub fn Store.count(self, family: Family<Item>) -> Natural { counting.count(@diagram(family)) }
+
+// Returns the number of nodes in the family's diagram, which is what a query's time depends on.
+pub fn Store.node_count(self, family: Family<Item>) -> Size { @diagram(family).nodes.size - 2 }
+
 // Returns the number of nodes that the store holds.
 pub fn Store.size(self) -> Size { @forest.size() - 2 }
 
 fn Store.family(self, root: NodeId) -> Family<Item> { Family { root } }
 
 fn Store.root(self, family: Family<Item>) -> NodeId { family.root }
+
+fn Store.diagram(self, family: Family<Item>) -> Diagram { Diagram(@forest, @root(family)) }
 
 fn Store.combine(edit self, operation: Operation, a: NodeId, b: NodeId) -> NodeId {
   var combiner = Combiner(operation)

@@ -100,6 +100,8 @@ fn expect_agreement(store: Store<Int>, both: Both) {
   for bits in 0..1 << item_count {
     expect store.has(both.family, items_of(bits)) == both.sets.has(bits)
   }
+
+  expect store.count(both.family).to_int() == both.sets.size
 }
 
 test "every answer agrees with the listed sets" (

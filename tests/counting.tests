@@ -1,0 +1,38 @@
+import zdd { Family, Store, itself }
+
+fn numbers(size: Size) -> List<Int> { List.filled_by(size, number => number) }
+
+test "counts are exact beyond any machine integer" {
+  var store = Store<Int>.new(itself)
+  all = store.subsets(numbers(200))
+  expect "{store.count(all)}" == "1606938044258990275541962092341162602522202993782792835301376"
+  expect store.node_count(all) == 200
+
+  nonempty = store.difference(all, store.single([]))
+  expect "{store.count(nonempty)}"
+    == "1606938044258990275541962092341162602522202993782792835301375"
+
+  halves = store.subsets_of_size(numbers(200), 100)
+  expect "{store.count(halves)}" == "90548514656103281165404177077484163874504589675413336841320"
+}
+
+// Returns the sets that have both or neither of (0, n) and (1, n), for each n below 10.
+fn twins(edit store: Store<(Int, Int)>) -> Family<(Int, Int)> {
+  var family = store.single([])
+  for n in 0..10 {
+    family = store.join(family, store.from_sets([[], [(0, n), (1, n)]]))
+  }
+
+  family
+}
+
+fn by_side(item: (Int, Int)) -> Int { item.0 * 10 + item.1 }
+fn by_twin(item: (Int, Int)) -> Int { item.1 * 2 + item.0 }
+
+test "the order changes a diagram's size, and not its count" {
+  var apart = Store.new(by_side), together = Store.new(by_twin)
+  large = twins(edit apart)
+  small = twins(edit together)
+  expect apart.node_count(large) == 2046 and together.node_count(small) == 20
+  expect apart.count(large).to_int() == 1024 and together.count(small).to_int() == 1024
+}
