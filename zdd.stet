@@ -2,6 +2,7 @@
 
 pub module
 
+import ./cheapest
 import ./combine { Combiner, Operation }
 import ./counting
 import ./diagram { Diagram }
@@ -17,6 +18,9 @@ pub type Natural = natural.Natural
 pub type Family<Item> { root: NodeId }
 
 Family is Equal
+
+// A member of a family, and the sum of its items' costs.
+pub data Cheapest<Item> { items: List<Item>, cost: i128 }
 
 // Holds the diagrams of any number of families, which share the parts that they have in common.
 pub type Store<Item: Key + Copy + Owned, Rank: Key + Ordered + Owned = Int> {
@@ -121,6 +125,23 @@ pub fn Store.has(self, family: Family<Item>, items: [Item]) -> Bool {
 // Returns the exact number of sets in the family.
 pub fn Store.count(self, family: Family<Item>) -> Natural { counting.count(@diagram(family)) }
 
+// Returns a member whose items cost the least in total, or none if the family has no sets. Costs
+// may be negative. `cost_of` is called once for each item that's in some member.
+pub fn Store.cheapest<Item, Rank, E>(
+  self,
+  family: Family<Item>,
+  cost_of: fn(Item) -> Int fails E,
+) -> Cheapest<Item>? fails E {
+  nodes = @diagram(family)
+  var costs = Map<ItemId, Int>()
+  for node in nodes.nodes[2..] {
+    if not costs.has(node.item) { costs[node.item] = cost_of(@items.key_at(node.item)) }
+  }
+
+  best = try cheapest.cheapest(nodes, costs)
+  Cheapest { items: @items_of(best.items), cost: best.cost }
+}
+
 // Returns the number of nodes in the family's diagram, which is what a query's time depends on.
 pub fn Store.node_count(self, family: Family<Item>) -> Size { @diagram(family).nodes.size - 2 }
 
@@ -137,6 +158,8 @@ fn Store.combine(edit self, operation: Operation, a: NodeId, b: NodeId) -> NodeI
   var combiner = Combiner(operation)
   combiner.apply(edit @forest, a, b)
 }
+
+fn Store.items_of(self, ids: [ItemId]) -> List<Item> { ids.map(id => copy @items.key_at(id)) }
 
 // Returns the items' ids in order, after giving one to each item that's new.
 fn Store.add_items(edit self, items: [Item]) -> List<ItemId> {

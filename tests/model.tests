@@ -21,6 +21,8 @@ fn items_of(bits: Int) -> List<Int> {
   List.filled_by(item_count, item => item).filter(item => (bits >> item) % 2 == 1)
 }
 
+fn bits_of(items: [Int]) -> Int { items.sum(item => 1 << item) }
+
 // A u8 picks one of the families that have been built so far.
 type Step =
   | from_sets(List<Bits>)
@@ -150,4 +152,28 @@ test "every pair of families of three items combines as its listed sets do" {
       expect store.join(a, b) == families[joined_position(i, j)]
     }
   }
+}
+
+fn expect_cheapest(ranks: Ranks, sets: [Bits], costs: [Int]) {
+  var store = Store.new(rank_in(_, ranks))
+  both = from_sets(edit store, sets)
+  found = store.cheapest(both.family, item => costs[item])
+  expect (found is none) == sets.is_empty()
+  best = found else return
+  expect both.sets.has(bits_of(best.items))
+  expect best.cost == best.items.sum(item => i128(costs[item]))
+  for bits in sets {
+    expect best.cost <= items_of(bits).sum(item => i128(costs[item]))
+  }
+}
+
+test "no member costs less than the cheapest" (
+  ranks: Ranks,
+  sets: List<Bits>,
+  costs: [Int; item_count],
+) {
+  expect_cheapest(ranks, sets, costs)
+
+  // Small costs tie more often.
+  expect_cheapest(ranks, sets, costs.map(cost => cost % 3))
 }

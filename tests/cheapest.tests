@@ -1,0 +1,37 @@
+import zdd { Cheapest, Store, itself }
+
+test "totals are exact beyond the range of an Int" {
+  var store = Store<Int>.new(itself)
+  triples = store.subsets_of_size([1, 2, 3, 4], 3)
+  expect store.cheapest(triples, _ => Int.max_value())?.cost == i128(Int.max_value()) * 3
+  expect store.cheapest(triples, _ => Int.min_value())?.cost == i128(Int.min_value()) * 3
+}
+
+test "the empty set costs nothing, and no sets have no cheapest" {
+  var store = Store<Int>.new(itself)
+  all = store.subsets([1, 2])
+  expect store.cheapest(all, item => item) == Cheapest<Int> { items: [], cost: 0 }
+  expect store.cheapest(store.empty(), item => item) is none
+}
+
+test "each item is priced once, even among 10^58 sets" {
+  var store = Store<Int>.new(itself), priced = List<Int>()
+  items = List.filled_by(200, item => item)
+  halves = store.subsets_of_size(items, 100)
+  _ = store.single([999])
+  best = store.cheapest(halves, item => {
+    priced.push(item)
+    if item % 2 == 0 { -1 } else { 5 }
+  })
+
+  expect best == Cheapest { items: items.filter(item => item % 2 == 0), cost: -100 }
+  expect priced.sorted() == items
+}
+
+data NoPrice { item: Int }
+
+test "a failure to price an item reaches the caller" {
+  var store = Store<Int>.new(itself)
+  family = store.single([7])
+  expect store.cheapest(family, item => fail NoPrice { item }) fails NoPrice { item: 7 }
+}
