@@ -1,7 +1,7 @@
 // One family's nodes, copied out of the forest so that a query can go through them in a single
 // pass, whatever else the forest holds.
 
-import ./forest { Forest, Node, NodeId, empty_set, is_terminal, no_sets }
+import ./forest { Forest, ItemId, Node, NodeId, empty_set, is_terminal, no_sets }
 
 // A node's id is its position in the list. The terminals come first, and children come before their
 // parents.
@@ -29,6 +29,19 @@ pub fn Diagram.new<Rank: Key + Ordered + Owned>(forest: Forest<Rank>, root: Node
     copies[id] = position
     id = waiting.pop() else return Diagram { nodes, root: position }
   }
+}
+
+// Returns a Map from each item that's in some set, to what `describe` says of it.
+pub fn Diagram.map_items<Value: Owned, E>(
+  self,
+  describe: fn(ItemId) -> Value fails E,
+) -> Map<ItemId, Value> fails E {
+  var values = Map<ItemId, Value>()
+  for node in @nodes[2..] {
+    if not values.has(node.item) { values[node.item] = describe(node.item) }
+  }
+
+  values
 }
 
 fn copy_of(copies: Map<NodeId, NodeId>, id: NodeId) -> NodeId? {

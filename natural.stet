@@ -73,6 +73,22 @@ pub fn Natural.minus(self, other: Natural) -> Natural? {
   Natural.from_limbs(limbs)
 }
 
+// Returns a number below this one, or none if this is 0. Each is equally likely if every call of
+// `random_bits` returns 64 fair bits.
+pub fn Natural.random_below<E>(self, random_bits: fn() -> u64 fails E) -> Natural? fails E {
+  largest = try @minus(Natural(1))
+  top = largest.limbs.last() else return largest
+
+  // Taking a remainder would favor the small numbers, so a draw that's too large is thrown away.
+  // It has no more bits than `largest` does, so that happens less than half the time.
+  loop {
+    var limbs = List.filled_by(largest.limbs.size, _ => random_bits())
+    limbs[limbs.size - 1] &= u64.max_value() >> top.leading_zeros()
+    drawn = Natural.from_limbs(limbs)
+    if drawn.is_less_than(self) { return drawn }
+  }
+}
+
 // 10^19 is the largest power of ten that fits in a limb.
 const group_digits = 19
 const group_base: u64 = 10_000_000_000_000_000_000

@@ -41,3 +41,25 @@ expect Natural(0).to_int() == 0
 expect Natural(u64(Int.max_value())).to_int() == Int.max_value()
 expect Natural(u64(Int.max_value()) + 1).to_int() is none
 expect Natural.from_limbs([5, 1]).to_int() is none
+
+data OutOfBits {}
+
+fn draw(bound: [u64], take words: List<u64>) -> List<u64> {
+  words.reverse()
+  drawn = Natural.from_limbs(bound).random_below(() => words.pop() else fail OutOfBits {})
+  expect words.is_empty()
+  (drawn else panic("the bound isn't 0")).limbs
+}
+
+test "a draw of several limbs keeps its low bits, and starts over if it's too large" {
+  // The bound is 2 * 2^64 + 5, so the top limb keeps two bits.
+  expect draw([5, 2], [4, 0xfe]) == [4, 2]
+  expect draw([5, 2], [u64.max_value(), 1]) == [u64.max_value(), 1]
+  expect draw([5, 2], [5, 2, 0, 3, 9, 4]) == [9]
+}
+
+test "a bound that's a power of two rejects nothing, and 1 needs no bits" {
+  expect draw([0, 1], [u64.max_value()]) == [u64.max_value()]
+  expect draw([8], [u64.max_value()]) == [7]
+  expect draw([1], []).is_empty()
+}

@@ -4,7 +4,7 @@ pub module
 
 import ./cheapest
 import ./combine { Combiner, Operation }
-import ./counting
+import ./counting { Numbering }
 import ./diagram { Diagram }
 import ./forest { Forest, ItemId, NodeId, no_sets }
 import ./join
@@ -133,13 +133,26 @@ pub fn Store.cheapest<Item, Rank, E>(
   cost_of: fn(Item) -> Int fails E,
 ) -> Cheapest<Item>? fails E {
   nodes = @diagram(family)
-  var costs = Map<ItemId, Int>()
-  for node in nodes.nodes[2..] {
-    if not costs.has(node.item) { costs[node.item] = cost_of(@items.key_at(node.item)) }
-  }
-
+  costs = nodes.map_items(id => cost_of(@items.key_at(id)))
   best = try cheapest.cheapest(nodes, costs)
   Cheapest { items: @items_of(best.items), cost: best.cost }
+}
+
+// Returns a member, or none if the family has no sets. Each is equally likely if every call of
+// `random_bits` returns 64 fair bits. This counts the family, so use a Catalog to draw many.
+pub fn Store.sample<Item, Rank, E>(
+  self,
+  family: Family<Item>,
+  random_bits: fn() -> u64 fails E,
+) -> List<Item>? fails E {
+  @catalog(family).sample(random_bits)
+}
+
+// Numbers the family's sets, so that any of them can be found or drawn without counting again.
+pub fn Store.catalog(self, family: Family<Item>) -> Catalog<Item> {
+  nodes = @diagram(family)
+  items = nodes.map_items(id => copy @items.key_at(id))
+  Catalog { items, numbering: Numbering(nodes) }
 }
 
 // Returns the number of nodes in the family's diagram, which is what a query's time depends on.
@@ -174,4 +187,21 @@ fn Store.add_items(edit self, items: [Item]) -> List<ItemId> {
   }
 
   @forest.in_order(ids)
+}
+
+// One family's sets, numbered from 0. It keeps a count for each node, and doesn't need its store.
+pub type Catalog<Item: Copy + Owned> { items: Map<ItemId, Item>, numbering: Numbering }
+
+pub fn Catalog.count(self) -> Natural { @numbering.count() }
+
+// Returns the set with this number, or none if the number isn't less than the count.
+pub fn Catalog.member(self, take index: Natural) -> List<Item>? {
+  ids = try @numbering.member(index)
+  ids.map(id => copy @items[id])
+}
+
+// Returns a member, or none if there are no sets. Each is equally likely if every call of
+// `random_bits` returns 64 fair bits. Bits that aren't random may be rejected forever.
+pub fn Catalog.sample<Item, E>(self, random_bits: fn() -> u64 fails E) -> List<Item>? fails E {
+  @member(try @count().random_below(random_bits))
 }

@@ -1,6 +1,6 @@
 // Compares the package with a model that lists each family's sets, and shares no code with it.
 
-import zdd { Family, Store }
+import zdd { Family, Natural, Store }
 
 // With so few items, generated families often overlap.
 const item_count = 5
@@ -104,6 +104,13 @@ fn expect_agreement(store: Store<Int>, both: Both) {
   }
 
   expect store.count(both.family).to_int() == both.sets.size
+
+  // Each set has just one number.
+  catalog = store.catalog(both.family)
+  numbered =
+    List.filled_by(both.sets.size + 1, n => n).filter_map(n => catalog.member(Natural(u64(n))))
+  expect catalog.count().to_int() == both.sets.size and numbered.size == both.sets.size
+  expect Set.of(numbered.map(bits_of)) == both.sets
 }
 
 test "every answer agrees with the listed sets" (

@@ -1,0 +1,52 @@
+import random
+import zdd { Natural, Store, itself }
+
+data OutOfBits {}
+
+test "every member comes from equally many patterns of bits" {
+  var store = Store<Int>.new(itself)
+  for size in 1..=40 {
+    // These are lopsided, so that tossing a coin at each node would be far from uniform.
+    sets = List.filled_by(size, n => List.filled_by(n % 7, at => at * 40 + n))
+    family = store.from_sets(sets)
+
+    // Each try gets one word, so a try that's rejected fails, and isn't tallied.
+    var tally = Map<List<Int>, Int>()
+    for word in 0..256 {
+      var words: List<u64> = [u64(word)]
+      drawn = store.sample(family, () => words.pop() else fail OutOfBits {}) catch _ { continue }
+      tally.increment(try drawn)
+    }
+
+    expect Set.of(tally.keys()) == Set.of(sets)
+    expect Set.of(tally.values()).size == 1
+    expect tally.values().sum() > 128
+  }
+}
+
+test "samples of a huge family are members, and have each item as often as they should" {
+  var store = Store<Int>.new(itself), rng = random.new(1), tally = [0; 200]
+  family = store.subsets_of_size(List.filled_by(200, item => item), 50)
+  catalog = store.catalog(family)
+  for _ in 0..2000 {
+    set = try catalog.sample(() => rng.next())
+    expect set.size == 50 and store.has(family, set)
+    for item in set { tally[item] += 1 }
+  }
+
+  // Each is expected 500 times, with a standard deviation of 19.
+  expect tally.all(times => 420 <= times <= 580)
+}
+
+test "there's nothing to draw from no sets" {
+  store = Store<Int>.new(itself)
+  expect store.sample(store.empty(), () => 0) is none
+}
+
+test "a catalog numbers the sets that lack an early item first" {
+  var store = Store<Text, Text>.new(itself)
+  catalog = store.catalog(store.subsets(["b", "a"]))
+  expect [0, 1, 2, 3].filter_map(n => catalog.member(Natural(u64(n))))
+    == [[], ["b"], ["a"], ["a", "b"]]
+  expect catalog.member(Natural(4)) is none
+}
