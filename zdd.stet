@@ -6,7 +6,7 @@ import ./cheapest
 import ./combine { Combiner, Operation }
 import ./counting { Numbering }
 import ./diagram { Diagram }
-import ./forest { Forest, ItemId, NodeId, no_sets }
+import ./forest { Forest, ItemId, NodeId, is_terminal, no_sets }
 import ./join
 import ./natural
 
@@ -122,6 +122,12 @@ pub fn Store.has(self, family: Family<Item>, items: [Item]) -> Bool {
   @forest.has(root, @forest.in_order(ids))
 }
 
+// Goes through the family's sets one at a time, in the order that a Catalog numbers them.
+pub fn Store.sets(self, family: Family<Item>) -> Sets<Item, Rank> {
+  root = @root(family)
+  Sets { store: self, path: [], forks: if root == no_sets { [] } else { [Fork { id: root }] } }
+}
+
 // Returns the exact number of sets in the family.
 pub fn Store.count(self, family: Family<Item>) -> Natural { counting.count(@diagram(family)) }
 
@@ -187,6 +193,38 @@ fn Store.add_items(edit self, items: [Item]) -> List<ItemId> {
   }
 
   @forest.in_order(ids)
+}
+
+// An iterator over one family's sets. `path` has the items of the last one that it returned.
+pub type Sets<Item: Key + Copy + Owned, Rank: Key + Ordered + Owned = Int> {
+  store: read Store<Item, Rank>,
+  path: List<ItemId>,
+  forks: List<Fork>,
+}
+
+// The sets below `id` are still to come. They begin with `depth` items of the path, and then
+// `item`.
+type Fork { id: NodeId, depth: Size = 0, item: ItemId? = none }
+
+pub Sets<Item, Rank> is Iterator {
+  fn next(edit self) -> List<Item>? {
+    fork = try @forks.pop()
+    @path.truncate(fork.depth)
+    if fork.item is some(item) { @path.push(item) }
+    var id = fork.id
+    while not is_terminal(id) {
+      node = @store.forest.node(id)
+      if node.low == no_sets {
+        @path.push(node.item)
+        id = node.high
+      } else {
+        @forks.push(Fork { id: node.high, depth: @path.size, item: node.item })
+        id = node.low
+      }
+    }
+
+    @store.items_of(@path)
+  }
 }
 
 // One family's sets, numbered from 0. It keeps a count for each node, and doesn't need its store.

@@ -40,3 +40,22 @@ test "a repeated item counts once toward a size" {
   expect store.subsets_of_size([7, 7], 2) == store.empty()
   expect store.subsets_of_size([7, 8, 7], 2) == store.single([7, 8])
 }
+
+test "the first sets of a huge family are listed without the rest" {
+  var store = Store<Int>.new(itself), first = List<List<Int>>()
+  all = store.subsets(List.filled_by(500, item => item))
+  for set in store.sets(all) {
+    first.push(set)
+    if first.size == 4 { break }
+  }
+
+  expect first == [[], [499], [498], [498, 499]]
+}
+
+fn by_length(word: Text) -> Int { word.size }
+
+test "a set's items come in order of rank, and then as they were first met" {
+  var store = Store.new(by_length)
+  family = store.single(["pear", "apple", "kiwi", "fig"])
+  expect store.sets(family).list() == [["fig", "pear", "kiwi", "apple"]]
+}

@@ -111,6 +111,7 @@ fn expect_agreement(store: Store<Int>, both: Both) {
     List.filled_by(both.sets.size + 1, n => n).filter_map(n => catalog.member(Natural(u64(n))))
   expect catalog.count().to_int() == both.sets.size and numbered.size == both.sets.size
   expect Set.of(numbered.map(bits_of)) == both.sets
+  expect store.sets(both.family).list() == numbered
 }
 
 test "every answer agrees with the listed sets" (
