@@ -18,12 +18,14 @@ pub fn is_terminal(id: NodeId) -> Bool { id <= empty_set }
 // have smaller ids.
 pub type Forest<Rank: Key + Ordered + Owned> { ranks: List<Rank>, nodes: Map<Node, ()> }
 
-pub fn Forest.new() -> Forest<Rank> {
-  // These only take up the terminals' ids. No real node equals one, since its `high` has sets.
+pub fn Forest.new() -> Forest<Rank> { Forest { ranks: [], nodes: terminals() } }
+
+// These only take up the terminals' ids. No real node equals one, since its `high` has sets.
+fn terminals() -> Map<Node, ()> {
   var nodes = Map<Node, ()>()
   nodes[Node { item: 0, low: no_sets, high: no_sets }] = ()
   nodes[Node { item: 0, low: empty_set, high: no_sets }] = ()
-  Forest { ranks: [], nodes }
+  nodes
 }
 
 // Returns the number of nodes, including the terminals.
@@ -100,4 +102,33 @@ pub fn Forest.has(self, root: NodeId, items: [ItemId]) -> Bool {
   }
 
   id == empty_set and found == items.size
+}
+
+// Drops every node that the roots don't lead to. The rest stay in order, and this returns the id
+// that each of them had.
+pub fn Forest.keep_only(edit self, roots: [NodeId]) -> List<NodeId> {
+  var is_needed = List.filled(@nodes.size, false)
+  for root in roots { is_needed[root] = true }
+  for id in reverse 2..@nodes.size {
+    if is_needed[id] {
+      node = @nodes.key_at(id)
+      is_needed[node.low] = true
+      is_needed[node.high] = true
+    }
+  }
+
+  var nodes = terminals(), kept: List<NodeId> = [no_sets, empty_set]
+  var new_ids = List.filled(@nodes.size, no_sets)
+  new_ids[empty_set] = empty_set
+  for id in 2..@nodes.size {
+    if is_needed[id] {
+      node = @nodes.key_at(id)
+      new_ids[id] = NodeId(nodes.size)
+      nodes[Node { item: node.item, low: new_ids[node.low], high: new_ids[node.high] }] = ()
+      kept.push(NodeId(id))
+    }
+  }
+
+  @nodes = nodes
+  kept
 }

@@ -8,6 +8,7 @@ import ./counting { Numbering }
 import ./diagram { Diagram }
 import ./forest { Forest, ItemId, NodeId, is_terminal, no_sets }
 import ./join
+import ./names { Names }
 import ./natural
 
 // A whole number of any size.
@@ -15,7 +16,7 @@ pub type Natural = natural.Natural
 
 // A family of sets of items. It's a small handle, which only means something to the store that made
 // it. Two families of one store are `==` exactly when they have the same sets.
-pub type Family<Item> { root: NodeId }
+pub type Family<Item> { name: Int, fingerprint: u64 }
 
 Family is Equal
 
@@ -28,12 +29,13 @@ pub type Store<Item: Key + Copy + Owned, Rank: Key + Ordered + Owned = Int> {
   // An item's id is its position here.
   items: Set<Item>,
   forest: Forest<Rank>,
+  names: Names,
 }
 
 // Makes a store whose diagrams have the items in order of rank, lowest first. Items of equal rank
 // go in the order that the store first met them.
 pub fn Store.new(take rank_of: fn(Item) -> Rank) -> Store<Item, Rank> {
-  Store { rank_of, items: Set(), forest: Forest.new() }
+  Store { rank_of, items: Set(), forest: Forest.new(), names: Names() }
 }
 
 // Ranks items by their own `<`, as in `Store<Int>.new(itself)`.
@@ -167,9 +169,39 @@ pub fn Store.node_count(self, family: Family<Item>) -> Size { @diagram(family).n
 // Returns the number of nodes that the store holds.
 pub fn Store.size(self) -> Size { @forest.size() - 2 }
 
-fn Store.family(self, root: NodeId) -> Family<Item> { Family { root } }
+// Frees the nodes that none of these families needs. They stay as they are, and still `==` any
+// equal family that's built later. Any other family mustn't be used again.
+pub fn Store.keep_only(edit self, families: [Family<Item>]) {
+  roots = families.map(family => @root(family))
+  node_count = @forest.size()
+  kept = @forest.keep_only(roots)
+  @names.keep_only(kept, node_count)
+}
 
-fn Store.root(self, family: Family<Item>) -> NodeId { family.root }
+// Says whether the store can use this family. Every other method panics if it can't. It always
+// notices a family that has been reclaimed, but may miss one from a store that was built alike.
+pub fn Store.holds(self, family: Family<Item>) -> Bool { @find(family) is not none }
+
+fn Store.family(self, root: NodeId) -> Family<Item> {
+  // The fingerprint is a hash of the top node, which another store is unlikely to have by this
+  // name.
+  node = @forest.node(root)
+  var fingerprint = u64(node.item)
+  for child in [node.low, node.high] {
+    fingerprint = (fingerprint *% 0x9e37_79b9_7f4a_7c15) +% u64.wrap(@names.name(child))
+  }
+
+  Family { name: @names.name(root), fingerprint }
+}
+
+fn Store.find(self, family: Family<Item>) -> NodeId? {
+  root = try @names.find(family.name, @forest.size())
+  if @family(root) == family { root } else { none }
+}
+
+fn Store.root(self, family: Family<Item>) -> NodeId {
+  @find(family) else panic("this family was reclaimed, or belongs to another store")
+}
 
 fn Store.diagram(self, family: Family<Item>) -> Diagram { Diagram(@forest, @root(family)) }
 

@@ -34,6 +34,7 @@ type Step =
   | subsets_of_size(Bits, SetSize)
   | containing(u8, Bits)
   | lacking(u8, Bits)
+  | reclaim(u8)
 
 data Both { family: Family<Int>, sets: Set<Int> }
 
@@ -82,10 +83,21 @@ fn lacking(edit store: Store<Int>, a: Both, items: Bits) -> Both {
   Both { family: store.lacking(a.family, items_of(items)), sets }
 }
 
+// Forgets one family, and returns another that was built after its nodes were freed.
+fn reclaim(edit store: Store<Int>, edit built: List<Both>, choice: u8) -> Both {
+  dropped = built.remove(choice % built.size)
+  store.keep_only(built.map(both => both.family))
+  rebuilt = subsets(edit store, choice % (1 << item_count))
+
+  // If the store still accepts the forgotten family, it must have the same sets as before.
+  if store.holds(dropped.family) { expect_agreement(store, dropped) }
+  rebuilt
+}
+
 fn pick(built: [Both], choice: u8) -> Both { built[choice % built.size] }
 
 fn take_step(edit store: Store<Int>, edit built: List<Both>, step: Step) {
-  built.push(match step {
+  next = match step {
     :from_sets(sets) => from_sets(edit store, sets)
     :union(a, b) => union(edit store, pick(built, a), pick(built, b))
     :intersection(a, b) => intersection(edit store, pick(built, a), pick(built, b))
@@ -95,7 +107,10 @@ fn take_step(edit store: Store<Int>, edit built: List<Both>, step: Step) {
     :subsets_of_size(items, size) => subsets_of_size(edit store, items, size)
     :containing(a, items) => containing(edit store, pick(built, a), items)
     :lacking(a, items) => lacking(edit store, pick(built, a), items)
-  })
+    :reclaim(choice) => reclaim(edit store, edit built, choice)
+  }
+
+  built.push(next)
 }
 
 fn expect_agreement(store: Store<Int>, both: Both) {
