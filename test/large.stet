@@ -1,0 +1,90 @@
+// Runs each operation on diagrams that are very deep or very wide, checks the answers against
+// formulas, and prints how long each part took.
+
+import big { Nat }
+import random
+import zdd { Family, Store, itself }
+
+data Wrong { what: Text }
+
+fn confirm(is_right: Bool, what: Str) {
+  if not is_right { fail Wrong { what } }
+}
+
+fn timed<T, E>(what: Str, work: fn() -> T fails E) -> T fails E {
+  start = Clock.monotonic()
+  answer = work()
+  Console.print("{what}: {(Clock.monotonic() - start).ms()} ms")
+  answer
+}
+
+fn numbers(size: Size) -> List<Int> { List.filled_by(size, number => number) }
+
+// These diagrams are far deeper than a call stack could go.
+fn deep(size: Size) {
+  var store = Store<Int>.new(itself), rng = random.new(1)
+  items = numbers(size)
+  ones = timed("{size} singletons, listed", () => store.from_sets(items.map(item => [item].list())))
+  confirm(ones == store.subsets_of_size(items, 1), "singletons")
+  confirm(timed("listing them", () => store.sets(ones).count()) == size, "listing")
+
+  twos = store.subsets_of_size(items, 2)
+  both = timed("union", () => store.union(ones, twos))
+  confirm(timed("difference", () => store.difference(both, twos)) == ones, "difference")
+  confirm(timed("intersection", () => store.intersection(both, twos)) == twos, "intersection")
+  confirm(timed("join", () => store.join(ones, ones)) == both, "join")
+  timed("reclaiming {store.size()} nodes", () => store.keep_only([twos]))
+
+  confirm(timed("count", () => store.count(twos)).to_int() == size * (size - 1) / 2, "count")
+  best = timed("cheapest", () => store.cheapest(twos, item => -item))
+  confirm(best is some(found) and found.items == [size - 2, size - 1], "cheapest")
+  drawn = timed("sample", () => store.sample(twos, () => rng.next()))
+  confirm(drawn is some(set) and store.has(twos, set), "sample")
+}
+
+// This count has a bit for each item.
+fn long_count(size: Size) {
+  var store = Store<Int>.new(itself), rng = random.new(1)
+  all = store.subsets(numbers(size))
+  count = timed("counting 2^{size} sets", () => store.count(all))
+  confirm("{count}" == Nat.from_u64(1).shl(size).decimal(), "a long count")
+  drawn = timed("sampling one", () => store.sample(all, () => rng.next()))
+  confirm(drawn is some(set) and (set.size - size / 2).abs() < size / 20, "a long sample")
+}
+
+// Returns the sets that have both or neither of n and n + pairs. In this order of the items, each
+// pair doubles the diagram.
+fn twins(edit store: Store<Int>, pairs: Size, shift: Size) -> Family<Int> {
+  var family = store.single([])
+  for n in 0..pairs {
+    family = store.join(family, store.from_sets([[], [n, (n + shift) % pairs + pairs]]))
+  }
+
+  family
+}
+
+fn wide(pairs: Size) {
+  var store = Store<Int>.new(itself), rng = random.new(1)
+  a = timed("joining {pairs} pairs", () => twins(edit store, pairs, 0))
+  b = twins(edit store, pairs, 1)
+  confirm(store.node_count(a) == (2 << pairs) - 2, "a wide diagram")
+
+  // They share only the empty set and the full one.
+  either = timed("union", () => store.union(a, b))
+  confirm(timed("count", () => store.count(either)).to_int() == (2 << pairs) - 2, "a wide count")
+  shared = timed("intersection", () => store.intersection(a, b))
+  confirm(shared == store.from_sets([[], numbers(2 * pairs)]), "a wide intersection")
+
+  catalog = store.catalog(either)
+  samples = timed("100,000 samples", () => {
+    numbers(100_000).filter_map(_ => catalog.sample(() => rng.next()))
+  })
+
+  confirm(samples.size == 100_000 and samples.all(set => store.has(either, set)), "wide samples")
+}
+
+fn main() {
+  deep(1_000_000)
+  long_count(50_000)
+  wide(20)
+}
