@@ -1,5 +1,7 @@
 // Whole numbers of any size, with the arithmetic that counting and sampling need.
 
+part proofs/natural
+
 // The limbs are digits in base 2^64, lowest first. The highest is never 0, so that each number has
 // one form and `==` compares values.
 pub type Natural { limbs: List<u64> } where limbs.size == 0 or limbs[limbs.size - 1] != 0
@@ -10,13 +12,42 @@ Natural is Shown {
   fn text(self) -> Text { decimal(@limbs) }
 }
 
+// The number that claims reason about.
+pub spec fn Natural.value(self) -> Int {
+  claim result >= 0
+
+  value_of(@limbs)
+}
+
+spec fn value_of(limbs: [u64]) -> Int {
+  claim result >= 0
+
+  top = limbs.last() else return 0
+  value_of(limbs[..limbs.size - 1]) + top * weight(limbs.size - 1)
+}
+
+spec fn weight(position: Int) -> Int {
+  claim result >= 1
+
+  if position <= 0 { 1 } else { weight(position - 1) * (1 << 64) }
+}
+
 pub fn Natural.new(number: u64) -> Natural {
+  claim result.value() == number
+
   Natural { limbs: if number == 0 { [] } else { [number] } }
 }
 
 // Returns the number that has these digits in base 2^64, lowest first.
 pub fn Natural.from_limbs(take limbs: List<u64>) -> Natural {
-  while limbs.last() == 0 { _ = limbs.pop() }
+  claim result.value() == value_of(old limbs)
+
+  while limbs.last() == 0 {
+    invariant value_of(limbs) == value_of(old limbs)
+
+    _ = limbs.pop()
+  }
+
   Natural { limbs }
 }
 
@@ -25,6 +56,9 @@ pub fn Natural.to_limbs(self) -> [u64] { @limbs }
 
 // Returns none if the number is too large for an Int.
 pub fn Natural.to_int(self) -> Int? {
+  claim if result is some(number) { number == @value() } else { @value() > Int.max_value() }
+
+  proof bounds(@limbs)
   match @limbs {
     [] => 0
     [limb] => Int.of(limb)
@@ -32,11 +66,25 @@ pub fn Natural.to_int(self) -> Int? {
   }
 }
 
-pub fn Natural.is_zero(self) -> Bool { @limbs.is_empty() }
+pub fn Natural.is_zero(self) -> Bool {
+  claim result == (@value() == 0)
+
+  @limbs.is_empty()
+}
 
 pub fn Natural.is_less_than(self, other: Natural) -> Bool {
+  claim result == (@value() < other.value())
+
+  proof shorter_is_less(@limbs, other.limbs)
+  proof shorter_is_less(other.limbs, @limbs)
   if @limbs.size != other.limbs.size { return @limbs.size < other.limbs.size }
   for at, limb in reverse @limbs {
+    invariant @value() - value_of(@limbs[..at]) == other.value() - value_of(other.limbs[..at])
+
+    proof top_limb_decides(@limbs[..at + 1], other.limbs[..at + 1])
+    proof top_limb_decides(other.limbs[..at + 1], @limbs[..at + 1])
+    proof next_limb(@limbs, at)
+    proof next_limb(other.limbs, at)
     if limb != other.limbs[at] { return limb < other.limbs[at] }
   }
 
@@ -44,38 +92,68 @@ pub fn Natural.is_less_than(self, other: Natural) -> Bool {
 }
 
 pub fn Natural.plus(self, other: Natural) -> Natural {
-  if @limbs.size < other.limbs.size { return other.plus(self) }
+  claim result.value() == @value() + other.value()
+
+  if @limbs.size < other.limbs.size { add(other, self) } else { add(self, other) }
+}
+
+fn add(long: Natural, short: Natural) -> Natural {
+  proved require long.limbs.size >= short.limbs.size
+  claim result.value() == long.value() + short.value()
 
   var limbs = List<u64>(), carry: u64 = 0
-  limbs.reserve(@limbs.size + 1)
-  for at, limb in @limbs {
-    sum = i128(limb) + (other.limbs.get(at) else 0) + carry
+  limbs.reserve(long.limbs.size + 1)
+  for at, limb in long.limbs {
+    invariant limbs.size == at and carry <= 1
+    invariant value_of(limbs) + carry * weight(at)
+      == lowest(long.limbs, at) + lowest(short.limbs, at)
+
+    sum = i128(limb) + (short.limbs.get(at) else 0) + carry
+    proof next_limb(long.limbs, at)
+    proof next_limb(short.limbs, at)
+    proof pushed(limbs, u64.wrap(sum))
     limbs.push(u64.wrap(sum))
     carry = u64(sum >> 64)
   }
 
+  proof pushed(limbs, carry)
   if carry != 0 { limbs.push(carry) }
   Natural { limbs }
 }
 
 // Returns none if the other number is the larger.
 pub fn Natural.minus(self, other: Natural) -> Natural? {
+  claim (result is none) == (@value() < other.value())
+  claim if result is some(rest) { rest.value() == @value() - other.value() }
+
   if @is_less_than(other) { return none }
 
+  proof shorter_is_less(@limbs, other.limbs)
   var limbs = List<u64>(), borrow = 0
   limbs.reserve(@limbs.size)
   for at, limb in @limbs {
+    invariant limbs.size == at and 0 <= borrow <= 1
+    invariant value_of(limbs) - borrow * weight(at) == lowest(@limbs, at) - lowest(other.limbs, at)
+
     difference = i128(limb) - (other.limbs.get(at) else 0) - borrow
+    proof next_limb(@limbs, at)
+    proof next_limb(other.limbs, at)
+    proof pushed(limbs, u64.wrap(difference))
     limbs.push(u64.wrap(difference))
     borrow = Int(difference < 0)
   }
 
+  proof bounds(limbs)
   Natural.from_limbs(limbs)
 }
 
 // Returns a number below this one, or none if this is 0. Each is equally likely if every call of
 // `random_bits` returns 64 fair bits.
 pub fn Natural.random_below<E>(self, random_bits: fn() -> u64 fails E) -> Natural? fails E {
+  claim if succeeds {
+    if result is some(drawn) { drawn.value() < @value() } else { @value() == 0 }
+  }
+
   largest = try @minus(Natural(1))
   top = largest.limbs.last() else return largest
 
