@@ -1,5 +1,9 @@
 // The nodes of all of one store's diagrams, and the order of their items.
 
+import ./meaning { Items, Tree, branched, has, have_same_sets, is_reduced, precedes, starts_after }
+
+part proofs/forest
+
 pub type ItemId = u32
 pub type NodeId = u32
 
@@ -16,12 +20,22 @@ pub fn is_terminal(id: NodeId) -> Bool { id <= empty_set }
 
 // A node's id is its position in the Map, which therefore never holds a node twice. Its children
 // have smaller ids.
-pub type Forest<Rank: Key + Ordered + Owned> { ranks: List<Rank>, nodes: Map<Node, ()> }
+pub type Forest<Rank: Key + Ordered + Owned> {
+  pub readonly ranks: List<Rank>,
+  nodes: Map<Node, ()>,
+}
+  claim is_well_linked(@nodes.keys()) and is_in_order(@ranks, @nodes.keys())
 
-pub fn Forest.new() -> Forest<Rank> { Forest { ranks: [], nodes: terminals() } }
+pub fn Forest.new() -> Forest<Rank> {
+  claim result.size() == 2 and result.ranks.size == 0
+
+  Forest { ranks: [], nodes: terminals() }
+}
 
 // These only take up the terminals' ids. No real node equals one, since its `high` has sets.
 fn terminals() -> Map<Node, ()> {
+  claim result.size == 2 and is_well_linked(result.keys())
+
   var nodes = Map<Node, ()>()
   nodes[Node { item: 0, low: no_sets, high: no_sets }] = ()
   nodes[Node { item: 0, low: empty_set, high: no_sets }] = ()
@@ -31,20 +45,34 @@ fn terminals() -> Map<Node, ()> {
 // Returns the number of nodes, including the terminals.
 pub fn Forest.size(self) -> Size { @nodes.size }
 
-pub fn Forest.node(self, id: NodeId) -> Node { @nodes.key_at(id) }
+pub fn Forest.node(self, id: NodeId) -> Node {
+  claim id < @size() and result.low < @size() and result.high < @size()
+  claim is_terminal(id) or (result.low < id and result.high < id)
+  claim is_terminal(id) or @tree(id) == :fork(result.item, @tree(result.low), @tree(result.high))
+
+  @nodes.key_at(id)
+}
 
 pub fn Forest.add_item(edit self, take rank: Rank) -> ItemId {
+  claim result == old @ranks.size and identical(@ranks, old @ranks + [old rank])
+  claim identical(@nodes, old @nodes)
+
   @ranks.push(rank)
   ItemId(@ranks.size - 1)
 }
 
 // Items of equal rank go in the order that they were added, so that no two ever tie.
 pub fn Forest.is_before(self, a: ItemId, b: ItemId) -> Bool {
+  claim result == precedes(@ranks, a, b)
+
   if @ranks[a] == @ranks[b] { a < b } else { @ranks[a] < @ranks[b] }
 }
 
 // Puts items in the order that a diagram has them, and drops any repeats.
 pub fn Forest.in_order(self, take items: List<ItemId>) -> List<ItemId> {
+  claim if every item in old items { item < @ranks.size } { @is_sorted(result) }
+  claim every item: ItemId { result.has(item) == (old items).has(item) }
+
   items.sort_with((a, b) => @is_before(a, b))
   items.dedup()
   items
@@ -53,34 +81,82 @@ pub fn Forest.in_order(self, take items: List<ItemId>) -> List<ItemId> {
 // Returns the one id for the sets of `low`, and those of `high` with `item` added. The item has to
 // come before all of theirs.
 pub fn Forest.branch(edit self, item: ItemId, low: NodeId, high: NodeId) -> NodeId {
+  proved require low < @size() and high < @size()
+  proved require starts_after(@ranks, item, @tree(low)) and starts_after(@ranks, item, @tree(high))
+  claim @extends(old self) and result < @size()
+  claim @tree(result) == branched(item, (old self).tree(low), (old self).tree(high))
+
   if high == no_sets { return low }
-  NodeId(@nodes.position_or_insert(Node { item, low, high }, ()))
+  id = NodeId(@nodes.position_or_insert(Node { item, low, high }, ()))
+  proof trees_stay((old @nodes).keys(), @nodes.keys())
+  id
 }
 
 // Returns the family whose only set is these items, which have to be in order.
 pub fn Forest.single(edit self, items: [ItemId]) -> NodeId {
+  proved require @is_sorted(items)
+  claim @extends(old self) and result < @size()
+  claim every set: Items { has(@tree(result), set.ids) == (set.ids == items) }
+
   var id = empty_set
-  for item in reverse items { id = @branch(item, no_sets, id) }
+  for at, item in reverse items {
+    invariant @extends(old self) and id < @size()
+    invariant at == 0 or starts_after(@ranks, items[at - 1], @tree(id))
+    invariant @tree(id) == chain(items[at..])
+
+    id = @branch(item, no_sets, id)
+  }
+
+  prove every set: Items { has(chain(items), set.ids) == (set.ids == items) } by {
+    chain_has(items, set.ids)
+  }
+
   id
 }
 
 // Returns every subset of these items, which have to be in order.
 pub fn Forest.subsets(edit self, items: [ItemId]) -> NodeId {
+  proved require @is_sorted(items)
+  claim @extends(old self) and result < @size()
+
   var id = empty_set
-  for item in reverse items { id = @branch(item, id, id) }
+  for at, item in reverse items {
+    invariant @extends(old self) and id < @size()
+    invariant at == 0 or starts_after(@ranks, items[at - 1], @tree(id))
+
+    id = @branch(item, id, id)
+  }
+
   id
 }
 
 // Returns the subsets that have `size` of these items, which have to be in order.
 pub fn Forest.subsets_of_size(edit self, items: [ItemId], size: Size) -> NodeId {
+  proved require @is_sorted(items)
+  claim @extends(old self) and result < @size()
+
   if size > items.size { return no_sets }
 
   // by_size[n] has the subsets of n of the items from `at` on.
   var by_size = List.filled(size + 1, no_sets)
   by_size[0] = empty_set
   for at, item in reverse items {
+    invariant @extends(old self) and by_size.size == size + 1
+    invariant every id in by_size {
+      id < @size() and (at == 0 or starts_after(@ranks, items[at - 1], @tree(id)))
+    }
+
     // Other sizes would be too small for the earlier items to make up, or too large to reach.
     for n in reverse max(size - at, 1)..min(size, items.size - at) + 1 {
+      invariant @extends(old self) and by_size.size == size + 1
+      invariant every id in by_size {
+        id < @size() and (at == 0 or starts_after(@ranks, items[at - 1], @tree(id)))
+      }
+
+      invariant every smaller in 0..min(n, size + 1) {
+        starts_after(@ranks, item, @tree(by_size[smaller]))
+      }
+
       by_size[n] = @branch(item, by_size[n], by_size[n - 1])
     }
   }
@@ -90,8 +166,13 @@ pub fn Forest.subsets_of_size(edit self, items: [ItemId], size: Size) -> NodeId 
 
 // Says whether a family has the set of these items, which have to be in order.
 pub fn Forest.has(self, root: NodeId, items: [ItemId]) -> Bool {
+  claim result == has(@tree(root), items)
+
   var id = root, found: Size = 0
   while not is_terminal(id) {
+    invariant found <= items.size and has(@tree(root), items) == has(@tree(id), items[found..])
+    decreases id
+
     node = @node(id)
     if items.get(found) == node.item {
       found += 1
@@ -107,9 +188,28 @@ pub fn Forest.has(self, root: NodeId, items: [ItemId]) -> Bool {
 // Drops every node that the roots don't lead to. The rest stay in order, and this returns the id
 // that each of them had.
 pub fn Forest.keep_only(edit self, roots: [NodeId]) -> List<NodeId> {
+  claim identical(@ranks, old @ranks) and result.size == @size() and @size() <= old @size()
+  claim every root in roots { result.has(root) }
+  claim every id, old_id in result {
+    old_id < old @size() and @tree(id) == (old self).tree(old_id)
+  }
+
+  claim every j in 0..result.size {
+    every i in 0..j { result[i] < result[j] }
+  }
+
   var is_needed = List.filled(@nodes.size, false)
-  for root in roots { is_needed[root] = true }
+  for at, root in roots {
+    invariant is_needed.size == @size()
+      and every done in roots[..at] { done < @size() and is_needed[done] }
+
+    is_needed[root] = true
+  }
+
   for id in reverse 2..@nodes.size {
+    invariant is_needed.size == @size() and every root in roots { is_needed[root] }
+    invariant is_closed(@nodes.keys(), is_needed, id)
+
     if is_needed[id] {
       node = @nodes.key_at(id)
       is_needed[node.low] = true
@@ -121,6 +221,18 @@ pub fn Forest.keep_only(edit self, roots: [NodeId]) -> List<NodeId> {
   var new_ids = List.filled(@nodes.size, no_sets)
   new_ids[empty_set] = empty_set
   for id in 2..@nodes.size {
+    invariant new_ids.size == @size() and kept.size == nodes.size and 2 <= kept.size <= id
+    invariant kept[0] == no_sets and kept[1] == empty_set and kept[kept.size - 1] < id
+    invariant every j in 0..kept.size {
+      every i in 0..j { kept[i] < kept[j] }
+    }
+
+    invariant every done in 0..id {
+      if done < 2 or is_needed[done] { new_ids[done] < kept.size and kept[new_ids[done]] == done }
+    }
+
+    invariant is_well_linked(nodes.keys()) and is_renumbering(@nodes.keys(), nodes.keys(), kept)
+
     if is_needed[id] {
       node = @nodes.key_at(id)
       new_ids[id] = NodeId(nodes.size)
@@ -129,6 +241,74 @@ pub fn Forest.keep_only(edit self, roots: [NodeId]) -> List<NodeId> {
     }
   }
 
+  proof renumbering_keeps_trees(@nodes.keys(), nodes.keys(), kept)
   @nodes = nodes
   kept
+}
+
+// The claims above are written in these terms.
+
+pub spec fn Forest.tree(self, id: Int) -> Tree { tree_of(@nodes.keys(), id) }
+
+// Nodes may have been added, and every older one means what it did.
+pub spec fn Forest.extends(self, earlier: Forest<Rank>) -> Bool {
+  identical(@ranks, earlier.ranks)
+    and @size() >= earlier.size()
+    and every id in 0..earlier.size() { @tree(id) == earlier.tree(id) }
+}
+
+pub spec fn Forest.is_sorted(self, items: [ItemId]) -> Bool {
+  (every item in items { item < @ranks.size }) and every j in 0..items.size {
+    every i in 0..j { precedes(@ranks, items[i], items[j]) }
+  }
+}
+
+pub spec fn tree_of(nodes: [Node], id: Int) -> Tree {
+  claim (result is :empty_set) == (id == empty_set)
+  claim if is_well_linked(nodes) and 0 <= id < nodes.size {
+    (result is :no_sets) == (id == no_sets)
+  }
+
+  decreases max(id, 0)
+
+  if id == empty_set { return :empty_set }
+  if id > empty_set and nodes.get(id) is some(node) and node.low < id and node.high < id {
+    :fork(node.item, tree_of(nodes, node.low), tree_of(nodes, node.high))
+  } else {
+    :no_sets
+  }
+}
+
+pub spec fn is_well_linked(nodes: [Node]) -> Bool {
+  nodes.size >= 2
+    and nodes[0] == Node { item: 0, low: no_sets, high: no_sets }
+    and nodes[1] == Node { item: 0, low: empty_set, high: no_sets }
+    and every id in 2..nodes.size { nodes[id].low < id and no_sets < nodes[id].high < id }
+}
+
+spec fn is_in_order<Rank: Exact + Ordered>(ranks: [Rank], nodes: [Node]) -> Bool {
+  every id in 2..nodes.size {
+    leads(ranks, nodes, nodes[id].item, nodes[id].low)
+      and leads(ranks, nodes, nodes[id].item, nodes[id].high)
+  }
+}
+
+spec fn leads<Rank: Exact + Ordered>(
+  ranks: [Rank],
+  nodes: [Node],
+  item: ItemId,
+  child: Int,
+) -> Bool {
+  item < ranks.size and if 2 <= child < nodes.size { precedes(ranks, item, nodes[child].item) }
+}
+
+// Within a forest, the ids of two families are equal exactly when they have the same sets.
+pub proof fn Forest.is_canonical(self, a: NodeId, b: NodeId) {
+  require a < @size(), b < @size()
+  claim have_same_sets(@tree(a), @tree(b)) == (a == b)
+
+  @reduces(a)
+  @reduces(b)
+  meaning.same_sets_same_tree(@ranks, @tree(a), @tree(b))
+  @has_no_tree_twice(a, b)
 }

@@ -1,0 +1,94 @@
+part of meaning
+
+// A member of any reduced tree that has one. It begins with the tree's first item.
+pub spec fn example(tree: Tree) -> [ItemId] {
+  if tree is :fork(item, _, high) { [item] + example(high) } else { [] }
+}
+
+pub proof fn has_example<Rank: Exact + Ordered>(ranks: [Rank], tree: Tree) {
+  require is_reduced(ranks, tree)
+  claim tree is :no_sets or has(tree, example(tree))
+}
+
+pub proof fn items_come_after<Rank: Exact + Ordered>(
+  ranks: [Rank],
+  item: ItemId,
+  tree: Tree,
+  set: [ItemId],
+) {
+  require is_reduced(ranks, tree), starts_after(ranks, item, tree)
+  claim if has(tree, set) {
+    every other in set { precedes(ranks, item, other) }
+  }
+
+  if tree is :fork(first, low, high) {
+    if begins_with(set, first) {
+      items_come_after(ranks, item, high, set[1..])
+    } else {
+      items_come_after(ranks, item, low, set)
+    }
+  }
+}
+
+pub proof fn branched_has<Rank: Exact + Ordered>(
+  ranks: [Rank],
+  item: ItemId,
+  low: Tree,
+  high: Tree,
+  set: [ItemId],
+) {
+  require is_reduced(ranks, low), starts_after(ranks, item, low)
+  claim has(branched(item, low, high), set)
+    == if begins_with(set, item) { has(high, set[1..]) } else { has(low, set) }
+
+  items_come_after(ranks, item, low, set)
+}
+
+// Returns a set that only one of two different trees has.
+spec fn telling_set<Rank: Exact + Ordered>(ranks: [Rank], a: Tree, b: Tree) -> [ItemId] {
+  :fork(x, a_low, a_high) = a else return example(b)
+  :fork(y, b_low, b_high) = b else return example(a)
+  if x != y {
+    return if precedes(ranks, x, y) { example(a) } else { example(b) }
+  }
+
+  if a_high != b_high {
+    [x] + telling_set(ranks, a_high, b_high)
+  } else {
+    telling_set(ranks, a_low, b_low)
+  }
+}
+
+proof fn tells_apart<Rank: Exact + Ordered>(ranks: [Rank], a: Tree, b: Tree) {
+  require is_reduced(ranks, a), is_reduced(ranks, b), a != b
+  claim has(a, telling_set(ranks, a, b)) != has(b, telling_set(ranks, a, b))
+
+  has_example(ranks, a)
+  has_example(ranks, b)
+  if a is :fork(x, a_low, a_high) and b is :fork(y, b_low, b_high) {
+    if x != y {
+      if precedes(ranks, x, y) {
+        items_come_after(ranks, x, b, example(a))
+      } else {
+        items_come_after(ranks, y, a, example(b))
+      }
+    } else if a_high != b_high {
+      tells_apart(ranks, a_high, b_high)
+    } else {
+      tells_apart(ranks, a_low, b_low)
+      items_come_after(ranks, x, a_low, telling_set(ranks, a_low, b_low))
+      items_come_after(ranks, x, b_low, telling_set(ranks, a_low, b_low))
+    }
+  }
+}
+
+pub proof fn same_sets_same_tree<Rank: Exact + Ordered>(ranks: [Rank], a: Tree, b: Tree) {
+  require is_reduced(ranks, a), is_reduced(ranks, b)
+  claim have_same_sets(a, b) == (a == b)
+
+  if a != b {
+    tells_apart(ranks, a, b)
+    set = Items { ids: telling_set(ranks, a, b) }
+    prove has(a, set.ids) != has(b, set.ids)
+  }
+}
