@@ -3,6 +3,9 @@
 // A diagram can be as deep as there are items, so this keeps its own stack and doesn't recurse.
 
 import ./forest { Forest, ItemId, NodeId, is_terminal, no_sets }
+import ./meaning { Items, Tree, branched, has, is_reduced, starts_after }
+
+part proofs/combine
 
 pub type Operation = union | intersection | difference
 
@@ -14,6 +17,13 @@ pub data Split { item: ItemId, low: Pair, high: Pair }
 
 // At least one of the pair has to be a real node.
 pub fn split<Rank: Key + Ordered + Owned>(forest: Forest<Rank>, pair: Pair) -> Split {
+  proved require pair.is_in(forest) and not (is_terminal(pair.left) and is_terminal(pair.right))
+  claim result.low.is_in(forest) and result.high.is_in(forest)
+  claim divides(forest, result.item, pair.left, result.low.left, result.high.left)
+  claim divides(forest, result.item, pair.right, result.low.right, result.high.right)
+
+  proof forest.reduces(pair.left)
+  proof forest.reduces(pair.right)
   Pair { left, right } = pair
   a = forest.node(left)
   b = forest.node(right)
@@ -39,9 +49,15 @@ pub fn split<Rank: Key + Ordered + Owned>(forest: Forest<Rank>, pair: Pair) -> S
 }
 
 // Applies one operation, and remembers each answer, so that no pair of nodes is worked out twice.
-pub type Combiner { operation: Operation, answers: Map<Pair, NodeId>, waiting: List<Pair> }
+pub type Combiner {
+  pub readonly operation: Operation,
+  answers: Map<Pair, NodeId>,
+  waiting: List<Pair>,
+}
 
 pub fn Combiner.new(operation: Operation) -> Combiner {
+  claim result.operation == operation and result.answers.size == 0 and result.waiting.size == 0
+
   Combiner { operation, answers: Map(), waiting: [] }
 }
 
@@ -52,9 +68,19 @@ pub fn Combiner.apply<Rank: Key + Ordered + Owned>(
   left: NodeId,
   right: NodeId,
 ) -> NodeId {
+  proved require left < forest.size() and right < forest.size() and @is_ready(forest)
+  claim forest.extends(old forest) and result < forest.size()
+  claim @is_ready(forest) and @operation == old @operation
+  claim combines(@operation, (old forest).tree(left), (old forest).tree(right), forest.tree(result))
+
   var pair = Pair { left, right }
+  proof @knows(forest, pair)
   if @known(pair) is some(answer) { return answer }
   loop {
+    invariant forest.extends(old forest) and @operation == old @operation and @is_sound(forest)
+    invariant pair.is_open(forest) and every later in @waiting { later.is_open(forest) }
+    invariant (@waiting.first() else pair) == Pair { left, right }
+
     parts = split(forest, pair)
     low = @known(parts.low) else {
       @waiting.push(replace(edit pair, parts.low))
@@ -66,6 +92,9 @@ pub fn Combiner.apply<Rank: Key + Ordered + Owned>(
       continue
     }
 
+    proof @knows(forest, parts.low)
+    proof @knows(forest, parts.high)
+    proof combine_branches(forest, @operation, pair, parts, low, high)
     answer = forest.branch(parts.item, low, high)
     @answers[pair] = answer
     pair = @waiting.pop() else return answer
@@ -81,4 +110,60 @@ fn Combiner.known(self, pair: Pair) -> NodeId? {
     :intersection => if left == right { left } else { no_sets }
     :difference => if left == right { no_sets } else { left }
   }
+}
+
+// The claims above are written in these terms.
+
+pub spec fn combines(operation: Operation, a: Tree, b: Tree, answer: Tree) -> Bool {
+  opaque
+
+  every set: Items { agrees(operation, a, b, answer, set.ids) }
+}
+
+pub spec fn agrees(operation: Operation, a: Tree, b: Tree, answer: Tree, set: [ItemId]) -> Bool {
+  has(answer, set) == match operation {
+    :union => has(a, set) or has(b, set)
+    :intersection => has(a, set) and has(b, set)
+    :difference => has(a, set) and not has(b, set)
+  }
+}
+
+pub spec fn divides<Rank: Key + Ordered + Owned>(
+  forest: Forest<Rank>,
+  item: ItemId,
+  whole: NodeId,
+  low: NodeId,
+  high: NodeId,
+) -> Bool {
+  forest.tree(whole) == branched(item, forest.tree(low), forest.tree(high))
+    and starts_after(forest.ranks, item, forest.tree(low))
+    and starts_after(forest.ranks, item, forest.tree(high))
+}
+
+pub spec fn Pair.is_in<Rank: Key + Ordered + Owned>(self, forest: Forest<Rank>) -> Bool {
+  @left < forest.size() and @right < forest.size()
+}
+
+// The pair can be split.
+pub spec fn Pair.is_open<Rank: Key + Ordered + Owned>(self, forest: Forest<Rank>) -> Bool {
+  @is_in(forest) and not (is_terminal(@left) and is_terminal(@right))
+}
+
+pub spec fn Combiner.is_ready<Rank: Key + Ordered + Owned>(self, forest: Forest<Rank>) -> Bool {
+  @waiting.size == 0 and @is_sound(forest)
+}
+
+spec fn Combiner.is_sound<Rank: Key + Ordered + Owned>(self, forest: Forest<Rank>) -> Bool {
+  every pair, answer in @answers { is_answer(forest, @operation, pair, answer) }
+}
+
+spec fn is_answer<Rank: Key + Ordered + Owned>(
+  forest: Forest<Rank>,
+  operation: Operation,
+  pair: Pair,
+  answer: NodeId,
+) -> Bool {
+  pair.is_in(forest)
+    and answer < forest.size()
+    and combines(operation, forest.tree(pair.left), forest.tree(pair.right), forest.tree(answer))
 }
