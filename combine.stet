@@ -157,7 +157,7 @@ spec fn Combiner.is_sound<Rank: Key + Ordered + Owned>(self, forest: Forest<Rank
   every pair, answer in @answers { is_answer(forest, @operation, pair, answer) }
 }
 
-spec fn is_answer<Rank: Key + Ordered + Owned>(
+pub spec fn is_answer<Rank: Key + Ordered + Owned>(
   forest: Forest<Rank>,
   operation: Operation,
   pair: Pair,

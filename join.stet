@@ -1,7 +1,10 @@
 // Unites every set of one family with every set of another.
 
-import ./combine { Combiner, Pair, split }
-import ./forest { Forest, NodeId, empty_set, no_sets }
+import ./combine { Combiner, Pair, Split, combines, divides, split }
+import ./forest { Forest, ItemId, NodeId, empty_set, no_sets }
+import ./meaning { Items, Tree, begins_with, branched, has, is_reduced, starts_after }
+
+part proofs/join
 
 // This keeps its own stack, as a Combiner does.
 pub fn join<Rank: Key + Ordered + Owned>(
@@ -9,10 +12,20 @@ pub fn join<Rank: Key + Ordered + Owned>(
   left: NodeId,
   right: NodeId,
 ) -> NodeId {
+  proved require left < forest.size() and right < forest.size()
+  claim forest.extends(old forest) and result < forest.size()
+  claim joins((old forest).tree(left), (old forest).tree(right), forest.tree(result))
+
   var answers = Map<Pair, NodeId>(), waiting = List<Pair>(), unions = Combiner(:union)
   var pair = Pair { left, right }
+  proof knows(forest, answers, pair)
   if known(answers, pair) is some(answer) { return answer }
   loop {
+    invariant forest.extends(old forest) and are_sound(forest, answers)
+    invariant unions.operation == :union and unions.is_ready(forest)
+    invariant pair.is_open(forest) and every later in waiting { later.is_open(forest) }
+    invariant (waiting.first() else pair) == Pair { left, right }
+
     parts = split(forest, pair)
 
     // A united set lacks the item if both of its halves do, and has it in the other three cases.
@@ -25,6 +38,10 @@ pub fn join<Rank: Key + Ordered + Owned>(
 
     var joined = [no_sets; 4], found = 0
     while found < 4 and known(answers, needed[found]) is some(answer) {
+      invariant 0 <= found <= 4
+      invariant every done in 0..found { is_answer(forest, needed[done], joined[done]) }
+
+      proof knows(forest, answers, needed[found])
       joined[found] = answer
       found += 1
     }
@@ -35,8 +52,30 @@ pub fn join<Rank: Key + Ordered + Owned>(
     }
 
     [in_neither, in_left, in_right, in_both] = joined
+    proof {
+      stays_after(forest, parts.item, needed[0], in_neither)
+      stays_after(forest, parts.item, needed[1], in_left)
+      stays_after(forest, parts.item, needed[2], in_right)
+      stays_after(forest, parts.item, needed[3], in_both)
+    }
+
     in_one = unions.apply(edit forest, in_left, in_right)
+    proof combine.stays_after(
+      forest,
+      :union,
+      parts.item,
+      Pair { left: in_left, right: in_right },
+      in_one,
+    )
     high = unions.apply(edit forest, in_one, in_both)
+    proof combine.stays_after(
+      forest,
+      :union,
+      parts.item,
+      Pair { left: in_one, right: in_both },
+      high,
+    )
+    proof join_branches(forest, pair, parts, joined, in_one, high)
     answer = forest.branch(parts.item, in_neither, high)
     answers[pair] = answer
     pair = waiting.pop() else return answer
@@ -50,4 +89,34 @@ fn known(answers: Map<Pair, NodeId>, pair: Pair) -> NodeId? {
   if left == empty_set { return right }
   if right == empty_set { return left }
   answers.get(pair)
+}
+
+// The claims above are written in these terms.
+
+// Every set of the answer unites a set of `a` with a set of `b`, and no such union is missing.
+pub spec fn joins(a: Tree, b: Tree, answer: Tree) -> Bool {
+  opaque
+
+  (every set: Items {
+    if has(answer, set.ids) { is_union_from(a, b, set.ids) }
+  })
+    and every x: Items, y: Items {
+      if has(a, x.ids) and has(b, y.ids) { has_union(answer, x.ids, y.ids) }
+    }
+}
+
+pub spec fn is_union_from(a: Tree, b: Tree, set: [ItemId]) -> Bool {
+  any x: Items, y: Items {
+    has(a, x.ids) and has(b, y.ids) and unites(set, x.ids, y.ids)
+  }
+}
+
+pub spec fn has_union(tree: Tree, x: [ItemId], y: [ItemId]) -> Bool {
+  any set: Items { has(tree, set.ids) and unites(set.ids, x, y) }
+}
+
+pub spec fn unites(set: [ItemId], x: [ItemId], y: [ItemId]) -> Bool {
+  opaque
+
+  every item: ItemId { set.has(item) == (x.has(item) or y.has(item)) }
 }
