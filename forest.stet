@@ -47,7 +47,8 @@ pub fn Forest.size(self) -> Size { @nodes.size }
 
 pub fn Forest.node(self, id: NodeId) -> Node {
   claim id < @size() and result.low < @size() and result.high < @size()
-  claim is_terminal(id) or (result.low < id and result.high < id)
+  claim is_terminal(id) or (result.low < id and no_sets < result.high < id)
+  claim if is_terminal(id) { result == Node { item: 0, low: id, high: no_sets } }
   claim is_terminal(id) or @tree(id) == :fork(result.item, @tree(result.low), @tree(result.high))
 
   @nodes.key_at(id)

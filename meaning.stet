@@ -51,3 +51,17 @@ pub spec fn is_reduced<Rank: Exact + Ordered>(ranks: [Rank], tree: Tree) -> Bool
       and is_reduced(ranks, high)
   }
 }
+
+// What a query needs of a reduced tree, whatever the order: each set is on just one path.
+pub spec fn is_unambiguous(tree: Tree) -> Bool {
+  if tree is :fork(item, low, high) {
+    high is not :no_sets
+      and not may_begin(low, item)
+      and is_unambiguous(low)
+      and is_unambiguous(high)
+  }
+}
+
+spec fn may_begin(tree: Tree, item: ItemId) -> Bool {
+  tree is :fork(first, low, _) and (first == item or may_begin(low, item))
+}

@@ -92,3 +92,32 @@ pub proof fn same_sets_same_tree<Rank: Exact + Ordered>(ranks: [Rank], a: Tree, 
     prove has(a, set.ids) != has(b, set.ids)
   }
 }
+
+pub proof fn reduced_is_unambiguous<Rank: Exact + Ordered>(ranks: [Rank], tree: Tree) {
+  require is_reduced(ranks, tree)
+  claim is_unambiguous(tree)
+
+  if tree is :fork(item, low, high) {
+    cannot_begin(ranks, item, low)
+    reduced_is_unambiguous(ranks, low)
+    reduced_is_unambiguous(ranks, high)
+  }
+}
+
+proof fn cannot_begin<Rank: Exact + Ordered>(ranks: [Rank], item: ItemId, tree: Tree) {
+  require is_reduced(ranks, tree), starts_after(ranks, item, tree)
+  claim not may_begin(tree, item)
+}
+
+pub proof fn low_sets_are_members(tree: Tree, set: [ItemId]) {
+  require is_unambiguous(tree)
+  claim if tree is :fork(item, low, _) and has(low, set) {
+    not begins_with(set, item) and has(tree, set)
+  }
+
+  if tree is :fork(item, low, _) { first_item_may_begin(low, set) }
+}
+
+proof fn first_item_may_begin(tree: Tree, set: [ItemId]) {
+  claim if has(tree, set) and set.size > 0 { may_begin(tree, set[0]) }
+}
