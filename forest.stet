@@ -46,6 +46,7 @@ fn terminals() -> Map<Node, ()> {
 pub fn Forest.size(self) -> Size { @nodes.size }
 
 pub fn Forest.node(self, id: NodeId) -> Node {
+  claim result == @node_at(id)
   claim id < @size() and result.low < @size() and result.high < @size()
   claim is_terminal(id) or (result.low < id and no_sets < result.high < id)
   claim if is_terminal(id) { result == Node { item: 0, low: id, high: no_sets } }
@@ -191,6 +192,7 @@ pub fn Forest.has(self, root: NodeId, items: [ItemId]) -> Bool {
 pub fn Forest.keep_only(edit self, roots: [NodeId]) -> List<NodeId> {
   claim identical(@ranks, old @ranks) and result.size == @size() and @size() <= old @size()
   claim every root in roots { result.has(root) }
+  claim every id, old_id in result { is_copy(@node_at(id), (old self).node_at(old_id), result) }
   claim every id, old_id in result {
     old_id < old @size() and @tree(id) == (old self).tree(old_id)
   }
@@ -251,17 +253,30 @@ pub fn Forest.keep_only(edit self, roots: [NodeId]) -> List<NodeId> {
 
 pub spec fn Forest.tree(self, id: Int) -> Tree { tree_of(@nodes.keys(), id) }
 
+pub spec fn Forest.node_at(self, id: Int) -> Node {
+  claim result.low < @size() and result.high < @size()
+
+  @nodes.keys().get(id) else Node { item: 0, low: no_sets, high: no_sets }
+}
+
 // Nodes may have been added, and every older one means what it did.
 pub spec fn Forest.extends(self, earlier: Forest<Rank>) -> Bool {
-  identical(@ranks, earlier.ranks)
-    and @size() >= earlier.size()
-    and every id in 0..earlier.size() { @tree(id) == earlier.tree(id) }
+  identical(@ranks, earlier.ranks) and @size() >= earlier.size() and every id in 0..earlier.size() {
+    @tree(id) == earlier.tree(id) and @node_at(id) == earlier.node_at(id)
+  }
 }
 
 pub spec fn Forest.is_sorted(self, items: [ItemId]) -> Bool {
   (every item in items { item < @ranks.size }) and every j in 0..items.size {
     every i in 0..j { precedes(@ranks, items[i], items[j]) }
   }
+}
+
+// `kept` has the old id for each new one.
+pub spec fn is_copy(node: Node, original: Node, kept: [NodeId]) -> Bool {
+  node.item == original.item
+    and kept.get(node.low) == original.low
+    and kept.get(node.high) == original.high
 }
 
 pub spec fn tree_of(nodes: [Node], id: Int) -> Tree {

@@ -3,13 +3,19 @@
 pub module
 
 import ./cheapest
-import ./combine { Combiner, Operation }
+import ./combine { Combiner, Operation, combines }
 import ./counting { Numbering }
 import ./diagram { Diagram }
 import ./forest { Forest, ItemId, NodeId, is_terminal, no_sets }
 import ./join
+import ./meaning { have_same_sets }
 import ./names { Names }
 import ./natural
+
+part proofs/store
+
+// What claims call a family's sets. Only proofs can use it.
+pub type Tree = meaning.Tree
 
 // A whole number of any size.
 pub type Natural = natural.Natural
@@ -31,6 +37,10 @@ pub type Store<Item: Key + Copy + Owned, Rank: Key + Ordered + Owned = Int> {
   forest: Forest<Rank>,
   names: Names,
 }
+  claim @items.size == @forest.ranks.size and @names.survivors.size <= @forest.size()
+
+  // Building one family never changes another.
+  claim every pub method except [keep_only] { @keeps_all_of(old self) }
 
 // Makes a store whose diagrams have the items in order of rank, lowest first. Items of equal rank
 // go in the order that the store first met them.
@@ -54,9 +64,25 @@ pub fn Store.single(edit self, items: [Item]) -> Family<Item> {
 // Returns the family of these sets.
 pub fn Store.from_sets(edit self, sets: [List<Item>]) -> Family<Item> {
   // Merging in pairs keeps the work near n log n, where adding one set at a time could take n^2.
-  var roots = sets.map(items => @root(@single(items)))
+  var roots = List<NodeId>()
+  for items in sets {
+    invariant @extends(old self) and every root in roots { root < @forest.size() }
+
+    ids = @add_items(items)
+    roots.push(@forest.single(ids))
+  }
+
   while roots.size > 1 {
-    roots = roots.chunks(2).map(pair => @combine(:union, pair[0], pair.get(1) else no_sets))
+    invariant @extends(old self) and every root in roots { root < @forest.size() }
+
+    var merged = List<NodeId>()
+    for at in 0..roots.size by 2 {
+      invariant @extends(old self) and every root in roots + merged { root < @forest.size() }
+
+      merged.push(@combine(:union, roots[at], roots.get(at + 1) else no_sets))
+    }
+
+    roots = merged
   }
 
   @family(roots.first() else no_sets)
@@ -76,22 +102,32 @@ pub fn Store.subsets_of_size(edit self, items: [Item], size: Size) -> Family<Ite
 
 // Returns the sets that are in either family.
 pub fn Store.union(edit self, a: Family<Item>, b: Family<Item>) -> Family<Item> {
+  claim @owns(result) and combines(:union, (old self).tree(a), (old self).tree(b), @tree(result))
+
   @family(@combine(:union, @root(a), @root(b)))
 }
 
 // Returns the sets that are in both families.
 pub fn Store.intersection(edit self, a: Family<Item>, b: Family<Item>) -> Family<Item> {
+  claim @owns(result)
+    and combines(:intersection, (old self).tree(a), (old self).tree(b), @tree(result))
+
   @family(@combine(:intersection, @root(a), @root(b)))
 }
 
 // Returns the sets of `a` that aren't in `b`.
 pub fn Store.difference(edit self, a: Family<Item>, b: Family<Item>) -> Family<Item> {
+  claim @owns(result)
+    and combines(:difference, (old self).tree(a), (old self).tree(b), @tree(result))
+
   @family(@combine(:difference, @root(a), @root(b)))
 }
 
 // Returns every union of a set of `a` with a set of `b`. Its diagram can be exponentially larger
 // than theirs.
 pub fn Store.join(edit self, a: Family<Item>, b: Family<Item>) -> Family<Item> {
+  claim @owns(result) and join.joins((old self).tree(a), (old self).tree(b), @tree(result))
+
   left = @root(a)
   right = @root(b)
   @family(join.join(edit @forest, left, right))
@@ -131,7 +167,11 @@ pub fn Store.sets(self, family: Family<Item>) -> Sets<Item, Rank> {
 }
 
 // Returns the exact number of sets in the family.
-pub fn Store.count(self, family: Family<Item>) -> Natural { counting.count(@diagram(family)) }
+pub fn Store.count(self, family: Family<Item>) -> Natural {
+  claim result.value() == counting.size_of(@tree(family))
+
+  counting.count(@diagram(family))
+}
 
 // Returns a member whose items cost the least in total, or none if the family has no sets. Costs
 // may be negative. `cost_of` is called once for each item that's in some member.
@@ -140,6 +180,8 @@ pub fn Store.cheapest<Item, Rank, E>(
   family: Family<Item>,
   cost_of: fn(Item) -> Int fails E,
 ) -> Cheapest<Item>? fails E {
+  claim if succeeds { (result is none) == (@tree(family) is :no_sets) }
+
   nodes = @diagram(family)
   costs = nodes.map_items(id => cost_of(@items.key_at(id)))
   best = try cheapest.cheapest(nodes, costs)
@@ -158,6 +200,8 @@ pub fn Store.sample<Item, Rank, E>(
 
 // Numbers the family's sets, so that any of them can be found or drawn without counting again.
 pub fn Store.catalog(self, family: Family<Item>) -> Catalog<Item> {
+  claim result.numbering.tree() == @tree(family)
+
   nodes = @diagram(family)
   items = nodes.map_items(id => copy @items.key_at(id))
   Catalog { items, numbering: Numbering(nodes) }
@@ -172,40 +216,64 @@ pub fn Store.size(self) -> Size { @forest.size() - 2 }
 // Frees the nodes that none of these families needs. They stay as they are, and still `==` any
 // equal family that's built later. Any other family mustn't be used again.
 pub fn Store.keep_only(edit self, families: [Family<Item>]) {
+  claim every family in families { @keeps(family, old self) }
+
+  // Any other family is either refused or unchanged.
+  claim every family: Family<Item> {
+    if (old self).owns(family) and @owns(family) { @keeps(family, old self) }
+  }
+
   roots = families.map(family => @root(family))
   node_count = @forest.size()
   kept = @forest.keep_only(roots)
   @names.keep_only(kept, node_count)
+  proof @survived(old self, kept)
 }
 
 // Says whether the store can use this family. Every other method panics if it can't. It always
 // notices a family that has been reclaimed, but may miss one from a store that was built alike.
-pub fn Store.holds(self, family: Family<Item>) -> Bool { @find(family) is not none }
+pub fn Store.holds(self, family: Family<Item>) -> Bool {
+  claim result == @owns(family)
+
+  @find(family) is not none
+}
 
 fn Store.family(self, root: NodeId) -> Family<Item> {
-  // The fingerprint is a hash of the top node, which another store is unlikely to have by this
-  // name.
-  node = @forest.node(root)
-  var fingerprint = u64(node.item)
-  for child in [node.low, node.high] {
-    fingerprint = (fingerprint *% 0x9e37_79b9_7f4a_7c15) +% u64.wrap(@names.name(child))
-  }
+  claim @is_handle(result, root) and @owns(result) and @tree(result) == @forest.tree(root)
 
+  proof @names.finds_each_name(root)
+  node = @forest.node(root)
+  fingerprint = hash(node.item, u64.wrap(@names.name(node.low)), u64.wrap(@names.name(node.high)))
   Family { name: @names.name(root), fingerprint }
 }
 
+// Hashes a family's top node, which another store is unlikely to have by the same name.
+fn hash(item: ItemId, low: u64, high: u64) -> u64 {
+  multiplier: u64 = 0x9e37_79b9_7f4a_7c15
+  (u64(item) *% multiplier +% low) *% multiplier +% high
+}
+
 fn Store.find(self, family: Family<Item>) -> NodeId? {
+  claim (result is not none) == @owns(family)
+  claim if result is some(root) { root == @names.id_of(family.name) }
+
   root = try @names.find(family.name, @forest.size())
   if @family(root) == family { root } else { none }
 }
 
 fn Store.root(self, family: Family<Item>) -> NodeId {
+  claim @owns(family) and result == @names.id_of(family.name)
+
   @find(family) else panic("this family was reclaimed, or belongs to another store")
 }
 
 fn Store.diagram(self, family: Family<Item>) -> Diagram { Diagram(@forest, @root(family)) }
 
 fn Store.combine(edit self, operation: Operation, a: NodeId, b: NodeId) -> NodeId {
+  proved require a < @forest.size() and b < @forest.size()
+  claim @extends(old self) and result < @forest.size()
+  claim combines(operation, (old @forest).tree(a), (old @forest).tree(b), @forest.tree(result))
+
   var combiner = Combiner(operation)
   combiner.apply(edit @forest, a, b)
 }
@@ -214,8 +282,13 @@ fn Store.items_of(self, ids: [ItemId]) -> List<Item> { ids.map(id => copy @items
 
 // Returns the items' ids in order, after giving one to each item that's new.
 fn Store.add_items(edit self, items: [Item]) -> List<ItemId> {
+  claim @extends(old self) and @forest.is_sorted(result)
+
   var ids = List<ItemId>()
   for item in items {
+    invariant @extends(old self) and @items.size == @forest.ranks.size
+    invariant @forest.size() == old @forest.size() and every id in ids { id < @items.size }
+
     if @items.position(item) is some(position) {
       ids.push(ItemId(position))
     } else {
@@ -225,6 +298,47 @@ fn Store.add_items(edit self, items: [Item]) -> List<ItemId> {
   }
 
   @forest.in_order(ids)
+}
+
+// The claims above are written in these terms.
+
+// The family's sets, with each item's id in place of the item.
+pub spec fn Store.tree(self, family: Family<Item>) -> Tree {
+  @forest.tree(@names.id_of(family.name))
+}
+
+pub spec fn Store.owns(self, family: Family<Item>) -> Bool {
+  @is_handle(family, @names.id_of(family.name))
+}
+
+spec fn Store.is_handle(self, family: Family<Item>, id: Int) -> Bool {
+  node = @forest.node_at(id)
+  low = u64.wrap(@names.name_of(node.low))
+  high = u64.wrap(@names.name_of(node.high))
+  0 <= id < @forest.size()
+    and family.name == @names.name_of(id)
+    and family.fingerprint == hash(node.item, low, high)
+}
+
+// The family is still usable, and has the same sets of the same items.
+pub spec fn Store.keeps(self, family: Family<Item>, earlier: Store<Item, Rank>) -> Bool {
+  @owns(family)
+    and @tree(family) == earlier.tree(family)
+    and earlier.items.keys().is_prefix_of(@items.keys())
+}
+
+pub spec fn Store.keeps_all_of(self, earlier: Store<Item, Rank>) -> Bool {
+  every family: Family<Item> {
+    if earlier.owns(family) { @keeps(family, earlier) }
+  }
+}
+
+// Two families are `==` exactly when they have the same sets.
+pub proof fn Store.is_canonical(self, a: Family<Item>, b: Family<Item>) {
+  require @owns(a), @owns(b)
+  claim (a == b) == have_same_sets(@tree(a), @tree(b))
+
+  @forest.is_canonical(NodeId(@names.id_of(a.name)), NodeId(@names.id_of(b.name)))
 }
 
 // An iterator over one family's sets. `path` has the items of the last one that it returned.
@@ -262,10 +376,16 @@ pub Sets<Item, Rank> is Iterator {
 // One family's sets, numbered from 0. It keeps a count for each node, and doesn't need its store.
 pub type Catalog<Item: Copy + Owned> { items: Map<ItemId, Item>, numbering: Numbering }
 
-pub fn Catalog.count(self) -> Natural { @numbering.count() }
+pub fn Catalog.count(self) -> Natural {
+  claim result.value() == counting.size_of(@numbering.tree())
+
+  @numbering.count()
+}
 
 // Returns the set with this number, or none if the number isn't less than the count.
 pub fn Catalog.member(self, take index: Natural) -> List<Item>? {
+  claim (result is not none) == ((old index).value() < counting.size_of(@numbering.tree()))
+
   ids = try @numbering.member(index)
   ids.map(id => copy @items[id])
 }
@@ -273,5 +393,9 @@ pub fn Catalog.member(self, take index: Natural) -> List<Item>? {
 // Returns a member, or none if there are no sets. Each is equally likely if every call of
 // `random_bits` returns 64 fair bits. Bits that aren't random may be rejected forever.
 pub fn Catalog.sample<Item, E>(self, random_bits: fn() -> u64 fails E) -> List<Item>? fails E {
+  claim if succeeds {
+    (result is none) == (counting.size_of(@numbering.tree()) == 0)
+  }
+
   @member(try @count().random_below(random_bits))
 }
