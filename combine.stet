@@ -22,8 +22,6 @@ pub fn split<Rank: Key + Ordered + Owned>(forest: Forest<Rank>, pair: Pair) -> S
   claim divides(forest, result.item, pair.left, result.low.left, result.high.left)
   claim divides(forest, result.item, pair.right, result.low.right, result.high.right)
 
-  proof forest.reduces(pair.left)
-  proof forest.reduces(pair.right)
   Pair { left, right } = pair
   a = forest.node(left)
   b = forest.node(right)

@@ -11,13 +11,10 @@ pub fn count(diagram: Diagram) -> Natural {
   // A count can have a bit for each item, so each is dropped once its last parent has used it.
   var last_parents = List.filled(diagram.nodes.size, 0)
   for id in 2..diagram.nodes.size {
-    invariant last_parents.size == diagram.nodes.size
     invariant every parent in 2..id {
       last_parents[diagram.nodes[parent].low] >= parent
         and last_parents[diagram.nodes[parent].high] >= parent
     }
-
-    invariant last_parents[diagram.root] == 0
 
     node = diagram.nodes[id]
     last_parents[node.low] = id
@@ -75,7 +72,6 @@ pub fn Numbering.member(self, take index: Natural) -> List<ItemId>? {
 
   var items = List<ItemId>(), id = @diagram.root
   while not is_terminal(id) {
-    invariant id < @diagram.nodes.size
     invariant items + set_at(tree_of(@diagram.nodes, id), index.value())
       == set_at(@tree(), (old index).value())
     decreases id

@@ -102,8 +102,6 @@ pub fn Forest.single(edit self, items: [ItemId]) -> NodeId {
 
   var id = empty_set
   for at, item in reverse items {
-    invariant @extends(old self) and id < @size()
-    invariant at == 0 or starts_after(@ranks, items[at - 1], @tree(id))
     invariant @tree(id) == chain(items[at..])
 
     id = @branch(item, no_sets, id)
@@ -122,13 +120,7 @@ pub fn Forest.subsets(edit self, items: [ItemId]) -> NodeId {
   claim @extends(old self) and result < @size()
 
   var id = empty_set
-  for at, item in reverse items {
-    invariant @extends(old self) and id < @size()
-    invariant at == 0 or starts_after(@ranks, items[at - 1], @tree(id))
-
-    id = @branch(item, id, id)
-  }
-
+  for item in reverse items { id = @branch(item, id, id) }
   id
 }
 
@@ -143,18 +135,12 @@ pub fn Forest.subsets_of_size(edit self, items: [ItemId], size: Size) -> NodeId 
   var by_size = List.filled(size + 1, no_sets)
   by_size[0] = empty_set
   for at, item in reverse items {
-    invariant @extends(old self) and by_size.size == size + 1
     invariant every id in by_size {
       id < @size() and (at == 0 or starts_after(@ranks, items[at - 1], @tree(id)))
     }
 
     // Other sizes would be too small for the earlier items to make up, or too large to reach.
     for n in reverse max(size - at, 1)..min(size, items.size - at) + 1 {
-      invariant @extends(old self) and by_size.size == size + 1
-      invariant every id in by_size {
-        id < @size() and (at == 0 or starts_after(@ranks, items[at - 1], @tree(id)))
-      }
-
       invariant every smaller in 0..min(n, size + 1) {
         starts_after(@ranks, item, @tree(by_size[smaller]))
       }
@@ -323,6 +309,7 @@ pub proof fn Forest.is_canonical(self, a: NodeId, b: NodeId) {
   require a < @size(), b < @size()
   claim have_same_sets(@tree(a), @tree(b)) == (a == b)
 
+  // The same sets have only one reduced tree, and a tree has only one id.
   @reduces(a)
   @reduces(b)
   meaning.same_sets_same_tree(@ranks, @tree(a), @tree(b))

@@ -39,9 +39,7 @@ pub fn join<Rank: Key + Ordered + Owned>(
     var joined = [no_sets; 4], found = 0
     while found < 4 and known(answers, needed[found]) is some(answer) {
       invariant 0 <= found <= 4
-      invariant every done in 0..found { is_answer(forest, needed[done], joined[done]) }
 
-      proof knows(forest, answers, needed[found])
       joined[found] = answer
       found += 1
     }

@@ -42,11 +42,7 @@ pub fn Natural.new(number: u64) -> Natural {
 pub fn Natural.from_limbs(take limbs: List<u64>) -> Natural {
   claim result.value() == value_of(old limbs)
 
-  while limbs.last() == 0 {
-    invariant value_of(limbs) == value_of(old limbs)
-
-    _ = limbs.pop()
-  }
+  while limbs.last() == 0 { _ = limbs.pop() }
 
   Natural { limbs }
 }
@@ -58,7 +54,6 @@ pub fn Natural.to_limbs(self) -> [u64] { @limbs }
 pub fn Natural.to_int(self) -> Int? {
   claim if result is some(number) { number == @value() } else { @value() > Int.max_value() }
 
-  proof bounds(@limbs)
   match @limbs {
     [] => 0
     [limb] => Int.of(limb)
@@ -83,8 +78,6 @@ pub fn Natural.is_less_than(self, other: Natural) -> Bool {
 
     proof top_limb_decides(@limbs[..at + 1], other.limbs[..at + 1])
     proof top_limb_decides(other.limbs[..at + 1], @limbs[..at + 1])
-    proof next_limb(@limbs, at)
-    proof next_limb(other.limbs, at)
     if limb != other.limbs[at] { return limb < other.limbs[at] }
   }
 
@@ -116,7 +109,6 @@ fn add(long: Natural, short: Natural) -> Natural {
     carry = u64(sum >> 64)
   }
 
-  proof pushed(limbs, carry)
   if carry != 0 { limbs.push(carry) }
   Natural { limbs }
 }
@@ -128,7 +120,6 @@ pub fn Natural.minus(self, other: Natural) -> Natural? {
 
   if @is_less_than(other) { return none }
 
-  proof shorter_is_less(@limbs, other.limbs)
   var limbs = List<u64>(), borrow = 0
   limbs.reserve(@limbs.size)
   for at, limb in @limbs {

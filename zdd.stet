@@ -66,8 +66,6 @@ pub fn Store.from_sets(edit self, sets: [List<Item>]) -> Family<Item> {
   // Merging in pairs keeps the work near n log n, where adding one set at a time could take n^2.
   var roots = List<NodeId>()
   for items in sets {
-    invariant @extends(old self) and every root in roots { root < @forest.size() }
-
     ids = @add_items(items)
     roots.push(@forest.single(ids))
   }
@@ -77,8 +75,6 @@ pub fn Store.from_sets(edit self, sets: [List<Item>]) -> Family<Item> {
 
     var merged = List<NodeId>()
     for at in 0..roots.size by 2 {
-      invariant @extends(old self) and every root in roots + merged { root < @forest.size() }
-
       merged.push(@combine(:union, roots[at], roots.get(at + 1) else no_sets))
     }
 
@@ -241,7 +237,6 @@ pub fn Store.holds(self, family: Family<Item>) -> Bool {
 fn Store.family(self, root: NodeId) -> Family<Item> {
   claim @is_handle(result, root) and @owns(result) and @tree(result) == @forest.tree(root)
 
-  proof @names.finds_each_name(root)
   node = @forest.node(root)
   fingerprint = hash(node.item, u64.wrap(@names.name(node.low)), u64.wrap(@names.name(node.high)))
   Family { name: @names.name(root), fingerprint }
@@ -286,7 +281,6 @@ fn Store.add_items(edit self, items: [Item]) -> List<ItemId> {
 
   var ids = List<ItemId>()
   for item in items {
-    invariant @extends(old self) and @items.size == @forest.ranks.size
     invariant @forest.size() == old @forest.size() and every id in ids { id < @items.size }
 
     if @items.position(item) is some(position) {

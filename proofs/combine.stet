@@ -27,10 +27,7 @@ proof fn combine_branches<Rank: Key + Ordered + Owned>(
   )
 
   stays_after(forest, operation, parts.item, parts.low, low)
-  stays_after(forest, operation, parts.item, parts.high, high)
   forest.reduces(parts.low.left)
-  forest.reduces(parts.low.right)
-  forest.reduces(low)
   combine_trees(
     forest.ranks,
     operation,
@@ -95,11 +92,8 @@ pub proof fn stays_after<Rank: Key + Ordered + Owned>(
   claim starts_after(forest.ranks, item, forest.tree(answer))
 
   forest.reduces(pair.left)
-  forest.reduces(pair.right)
-  forest.reduces(answer)
   set = meaning.example(forest.tree(answer))
   meaning.has_example(forest.ranks, forest.tree(answer))
-  combines_at(operation, forest.tree(pair.left), forest.tree(pair.right), forest.tree(answer), set)
   meaning.items_come_after(forest.ranks, item, forest.tree(pair.left), set)
   meaning.items_come_after(forest.ranks, item, forest.tree(pair.right), set)
 }
@@ -107,8 +101,4 @@ pub proof fn stays_after<Rank: Key + Ordered + Owned>(
 pub proof fn combines_at(operation: Operation, a: Tree, b: Tree, answer: Tree, ids: [ItemId]) {
   require combines(operation, a, b, answer)
   claim agrees(operation, a, b, answer, ids)
-
-  unfold combines(operation, a, b, answer)
-  set = Items { ids }
-  prove agrees(operation, a, b, answer, set.ids)
 }

@@ -2,20 +2,7 @@ part of forest
 
 pub proof fn trees_stay(earlier: [Node], nodes: [Node]) {
   require earlier.is_prefix_of(nodes)
-  claim every id in 0..earlier.size { tree_of(nodes, id) == tree_of(earlier, id) } by {
-    tree_stays(earlier, nodes, id)
-  }
-}
-
-proof fn tree_stays(earlier: [Node], nodes: [Node], id: Int) {
-  require earlier.is_prefix_of(nodes), 0 <= id < earlier.size
-  claim tree_of(nodes, id) == tree_of(earlier, id)
-  decreases id
-
-  if id >= 2 and nodes[id].low < id and nodes[id].high < id {
-    tree_stays(earlier, nodes, nodes[id].low)
-    tree_stays(earlier, nodes, nodes[id].high)
-  }
+  claim every id in 0..earlier.size { tree_of(nodes, id) == tree_of(earlier, id) }
 }
 
 pub proof fn Forest.reduces(self, id: NodeId) {

@@ -37,57 +37,7 @@ proof fn obvious_joins(tree: Tree) {
     if has(tree, set.ids) {
       is_union_from(:empty_set, tree, set.ids) and is_union_from(tree, :empty_set, set.ids)
     }
-  } by {
-    show_union_from(:empty_set, tree, set.ids, [], set.ids)
-    show_union_from(tree, :empty_set, set.ids, set.ids, [])
   }
-
-  prove every x: Items, y: Items {
-    if has(:empty_set, x.ids) and has(tree, y.ids) {
-      has_union(tree, x.ids, y.ids) and has_union(tree, y.ids, x.ids)
-    }
-  } by {
-    show_has_union(tree, y.ids, x.ids, y.ids)
-    show_has_union(tree, y.ids, y.ids, x.ids)
-  }
-}
-
-// These four lemmas go between a particular set and the `any` or `every` that covers it.
-
-proof fn show_union_from(a: Tree, b: Tree, set: [ItemId], x: [ItemId], y: [ItemId]) {
-  require has(a, x), has(b, y), unites(set, x, y)
-  claim is_union_from(a, b, set)
-
-  left = Items { ids: x }
-  right = Items { ids: y }
-  prove has(a, left.ids) and has(b, right.ids) and unites(set, left.ids, right.ids)
-}
-
-proof fn show_has_union(tree: Tree, set: [ItemId], x: [ItemId], y: [ItemId]) {
-  require has(tree, set), unites(set, x, y)
-  claim has_union(tree, x, y)
-
-  united = Items { ids: set }
-  prove has(tree, united.ids) and unites(united.ids, x, y)
-}
-
-proof fn has_only_unions(a: Tree, b: Tree, answer: Tree, ids: [ItemId]) {
-  require joins(a, b, answer)
-  claim if has(answer, ids) { is_union_from(a, b, ids) }
-
-  unfold joins(a, b, answer)
-  set = Items { ids }
-  prove if has(answer, set.ids) { is_union_from(a, b, set.ids) }
-}
-
-proof fn has_every_union(a: Tree, b: Tree, answer: Tree, x: [ItemId], y: [ItemId]) {
-  require joins(a, b, answer), has(a, x), has(b, y)
-  claim has_union(answer, x, y)
-
-  unfold joins(a, b, answer)
-  left = Items { ids: x }
-  right = Items { ids: y }
-  prove has(a, left.ids) and has(b, right.ids) and has_union(answer, left.ids, right.ids)
 }
 
 // A family, divided by whether its sets have an item.
@@ -117,7 +67,6 @@ proof fn Halves.lifts<Rank: Exact + Ordered>(self, ranks: [Rank], has_item: Bool
   require @is_valid(ranks), has(@half(has_item), set)
   claim has(@whole(), with_item(has_item, @item, set))
 
-  meaning.branched_has(ranks, @item, @low, @high, with_item(has_item, @item, set))
   meaning.items_come_after(ranks, @item, @low, set)
 }
 
@@ -131,13 +80,6 @@ proof fn union_lifts(
 ) {
   require unites(set, x, y)
   claim unites(
-    with_item(in_x or in_y, item, set),
-    with_item(in_x, item, x),
-    with_item(in_y, item, y),
-  )
-
-  unfold unites(set, x, y)
-  unfold unites(
     with_item(in_x or in_y, item, set),
     with_item(in_x, item, x),
     with_item(in_y, item, y),
@@ -160,7 +102,6 @@ proof fn quarter_is_sound<Rank: Exact + Ordered>(
     is_union_from(a.whole(), b.whole(), with_item(in_a or in_b, a.item, set))
   }
 
-  has_only_unions(a.half(in_a), b.half(in_b), quarter, set)
   united = with_item(in_a or in_b, a.item, set)
   prove every x: Items, y: Items {
     if has(a.half(in_a), x.ids) and has(b.half(in_b), y.ids) and unites(set, x.ids, y.ids) {
@@ -168,15 +109,7 @@ proof fn quarter_is_sound<Rank: Exact + Ordered>(
     }
   } by {
     a.lifts(ranks, in_a, x.ids)
-    b.lifts(ranks, in_b, y.ids)
     union_lifts(a.item, in_a, in_b, set, x.ids, y.ids)
-    show_union_from(
-      a.whole(),
-      b.whole(),
-      united,
-      with_item(in_a, a.item, x.ids),
-      with_item(in_b, a.item, y.ids),
-    )
   }
 }
 
@@ -220,14 +153,12 @@ proof fn Quarters.are_sound<Rank: Exact + Ordered>(
   claim is_union_from(a.whole(), b.whole(), set)
 
   rest = without_item(a.item, set)
-  meaning.branched_has(ranks, a.item, @answer.low, @answer.high, set)
   if begins_with(set, a.item) {
-    combine.combines_at(:union, @left, @right, @one, rest)
-    combine.combines_at(:union, @one, @both, @answer.high, rest)
     quarter_is_sound(ranks, a, b, true, false, @left, rest)
     quarter_is_sound(ranks, a, b, false, true, @right, rest)
     quarter_is_sound(ranks, a, b, true, true, @both, rest)
   } else {
+    // A set without the item can only come from the two low halves.
     quarter_is_sound(ranks, a, b, false, false, @neither, rest)
   }
 }
@@ -247,19 +178,14 @@ proof fn Quarters.are_complete<Rank: Exact + Ordered>(
   in_b = begins_with(y, a.item)
   x_rest = without_item(a.item, x)
   y_rest = without_item(a.item, y)
-  meaning.branched_has(ranks, a.item, a.low, a.high, x)
   meaning.branched_has(ranks, a.item, b.low, b.high, y)
-  has_every_union(a.half(in_a), b.half(in_b), @quarter(in_a, in_b), x_rest, y_rest)
   prove every set: Items {
     if has(@quarter(in_a, in_b), set.ids) and unites(set.ids, x_rest, y_rest) {
       has_union(@answer.whole(), x, y)
     }
   } by {
-    combine.combines_at(:union, @left, @right, @one, set.ids)
-    combine.combines_at(:union, @one, @both, @answer.high, set.ids)
     @answer.lifts(ranks, in_a or in_b, set.ids)
     union_lifts(a.item, in_a, in_b, set.ids, x_rest, y_rest)
-    show_has_union(@answer.whole(), with_item(in_a or in_b, a.item, set.ids), x, y)
   }
 }
 
@@ -278,8 +204,6 @@ proof fn Quarters.make_the_join<Rank: Exact + Ordered>(self, ranks: [Rank], a: H
   } by {
     @are_complete(ranks, a, b, x.ids, y.ids)
   }
-
-  unfold joins(a.whole(), b.whole(), @answer.whole())
 }
 
 proof fn join_branches<Rank: Key + Ordered + Owned>(
@@ -317,8 +241,6 @@ proof fn join_branches<Rank: Key + Ordered + Owned>(
   claim joins(forest.tree(pair.left), forest.tree(pair.right), answer.whole())
 
   forest.reduces(parts.low.left)
-  forest.reduces(parts.low.right)
-  forest.reduces(joined[0])
   quarters = Quarters {
     neither: answer.low,
     left: forest.tree(joined[1]),
@@ -347,21 +269,16 @@ proof fn stays_after<Rank: Key + Ordered + Owned>(
   claim starts_after(forest.ranks, item, forest.tree(answer))
 
   forest.reduces(pair.left)
-  forest.reduces(pair.right)
-  forest.reduces(answer)
   if forest.tree(answer) is :fork(first, _, _) {
     set = meaning.example(forest.tree(answer))
     meaning.has_example(forest.ranks, forest.tree(answer))
-    has_only_unions(a, b, forest.tree(answer), set)
     prove set[0] == first and set.has(first)
     prove every x: Items, y: Items {
       if has(a, x.ids) and has(b, y.ids) and unites(set, x.ids, y.ids) {
         meaning.precedes(forest.ranks, item, first)
       }
     } by {
-      unfold unites(set, x.ids, y.ids)
       meaning.items_come_after(forest.ranks, item, a, x.ids)
-      meaning.items_come_after(forest.ranks, item, b, y.ids)
     }
   }
 }

@@ -40,8 +40,6 @@ pub proof fn branched_has<Rank: Exact + Ordered>(
   require is_reduced(ranks, low), starts_after(ranks, item, low)
   claim has(branched(item, low, high), set)
     == if begins_with(set, item) { has(high, set[1..]) } else { has(low, set) }
-
-  items_come_after(ranks, item, low, set)
 }
 
 // Returns a set that only one of two different trees has.
@@ -63,10 +61,9 @@ proof fn tells_apart<Rank: Exact + Ordered>(ranks: [Rank], a: Tree, b: Tree) {
   require is_reduced(ranks, a), is_reduced(ranks, b), a != b
   claim has(a, telling_set(ranks, a, b)) != has(b, telling_set(ranks, a, b))
 
-  has_example(ranks, a)
-  has_example(ranks, b)
   if a is :fork(x, a_low, a_high) and b is :fork(y, b_low, b_high) {
     if x != y {
+      // The earlier item begins a set of its own tree, and is in no set of the other.
       if precedes(ranks, x, y) {
         items_come_after(ranks, x, b, example(a))
       } else {
@@ -76,7 +73,6 @@ proof fn tells_apart<Rank: Exact + Ordered>(ranks: [Rank], a: Tree, b: Tree) {
       tells_apart(ranks, a_high, b_high)
     } else {
       tells_apart(ranks, a_low, b_low)
-      items_come_after(ranks, x, a_low, telling_set(ranks, a_low, b_low))
       items_come_after(ranks, x, b_low, telling_set(ranks, a_low, b_low))
     }
   }
@@ -86,11 +82,7 @@ pub proof fn same_sets_same_tree<Rank: Exact + Ordered>(ranks: [Rank], a: Tree, 
   require is_reduced(ranks, a), is_reduced(ranks, b)
   claim have_same_sets(a, b) == (a == b)
 
-  if a != b {
-    tells_apart(ranks, a, b)
-    set = Items { ids: telling_set(ranks, a, b) }
-    prove has(a, set.ids) != has(b, set.ids)
-  }
+  if a != b { tells_apart(ranks, a, b) }
 }
 
 pub proof fn reduced_is_unambiguous<Rank: Exact + Ordered>(ranks: [Rank], tree: Tree) {

@@ -32,7 +32,6 @@ proof fn shorter_is_less(a: [u64], b: [u64]) {
   claim if a.size < b.size and b[b.size - 1] != 0 { value_of(a) < value_of(b) }
 
   bounds(a)
-  bounds(b)
   if a.size < b.size { weight_grows(a.size, b.size - 1) }
 }
 

@@ -29,6 +29,7 @@ proof fn Store.survived(self, earlier: Store<Item, Rank>, kept: [NodeId]) {
     }
   } by {
     if @owns(family) {
+      // If its name is still in use, that's by a copy of the same node.
       earlier.names.finds_each_name(kept[@names.id_of(family.name)])
     } else if kept.find_where(id => id == earlier.names.id_of(family.name)) is some(id) {
       @names.finds_each_name(id)
