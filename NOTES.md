@@ -12,3 +12,12 @@
 5. The cheapest member is a member, and no member costs less.
 6. A family that I hold never changes, whatever else I build or reclaim.
 7. Counting and finding the cheapest member take one visit to each node, and never list the sets.
+
+## Other rules
+- Items of equal rank are still different items, and go in the order that the store first met them.
+- In a list of items, order and repeats don't matter. A set that's returned has its items in the store's order.
+- Sets are listed and numbered with those that lack an earlier item first. Of several cheapest members, the first in that order is returned.
+- `cheapest` calls `cost_of` once for each item that's in some member, and for no other.
+- A family with no sets has no cheapest member and no sample, and those calls return none.
+- Sampling throws away a draw that's too large, so bits that aren't random may keep it from ending.
+- `keep_only` frees nodes, and not items. A family that it wasn't given goes on working if its nodes are part of one that was.
