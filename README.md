@@ -42,7 +42,7 @@ Compare two families of one store with `==`, which takes constant time.
 - **Choose the order.** `Store.new(rank_of)` takes a function from an item to its rank, which is an Int unless you say otherwise, as in `Store<Text, Text>`. Put items that depend on each other close together. Twenty pairs of items that go together take 40 nodes if each is next to its twin, and two million if they're apart. A join can grow exponentially too, and only memory limits it.
 - **Use a family only with its own store.** A call panics on one that `keep_only` freed. It usually notices one from another store too, but may not if the two were built alike. `holds(family)` makes the same test without the panic.
 - **Nodes are freed only by `keep_only`.** Each operation caches its own steps, and drops that cache when it returns.
-- **Time goes by nodes, and not by sets.** In test/large.stet, diagrams of millions of nodes, up to a million items deep, take a few hundred nanoseconds a node. A very long count costs more, and sampling keeps a count for every node: about 150 MB for all subsets of 50,000 items, which grows with the square of that number.
+- **Time goes by nodes, and not by sets.** In test/large.stet, diagrams of millions of nodes, up to a million items deep, take a few hundred nanoseconds a node. A very long count costs more, and sampling keeps a count for every node: about 170 MB for all subsets of 50,000 items, which grows with the square of that number.
 
 ## What's proved
 The proofs are checked for stores whose items and ranks are Ints, and are about calls that return. They know each item by the number that the store gave it. Translating between items and those numbers is only tested.
@@ -54,4 +54,4 @@ The proofs are checked for stores whose items and ranks are Ints, and are about 
 - The cheapest member is a member, its cost is its items' total, and no member costs less. Collecting the costs from `cost_of` is only tested.
 - Building one family never changes another, and `keep_only` leaves the families that it's given as they were.
 
-The rest is only tested, mostly against a model that lists every set: which sets the five builders, `containing` and `lacking` give, `has` and `sets`, that a freed family stays refused, and that calls end and take the time described above. Indexes and overflow are checked at run time.
+The rest is only tested, mostly against a model that lists every set: which sets the five builders, `containing` and `lacking` give, `has` and `sets`, that a freed family stays refused, and that calls end and take the time described above. Indexes, overflow and the order of each new node's items are checked on every call.

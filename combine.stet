@@ -15,10 +15,9 @@ pub data Pair { left: NodeId, right: NodeId }
 // item, and `high` has the others, with the item taken out.
 pub data Split { item: ItemId, low: Pair, high: Pair }
 
-// At least one of the pair has to be a real node.
 pub fn split<Rank: Key + Ordered + Owned>(forest: Forest<Rank>, pair: Pair) -> Split {
-  proved require pair.is_in(forest) and not (is_terminal(pair.left) and is_terminal(pair.right))
-  claim result.low.is_in(forest) and result.high.is_in(forest)
+  require not (is_terminal(pair.left) and is_terminal(pair.right))
+  claim pair.is_in(forest) and result.low.is_in(forest) and result.high.is_in(forest)
   claim divides(forest, result.item, pair.left, result.low.left, result.high.left)
   claim divides(forest, result.item, pair.right, result.low.right, result.high.right)
 
@@ -66,18 +65,23 @@ pub fn Combiner.apply<Rank: Key + Ordered + Owned>(
   left: NodeId,
   right: NodeId,
 ) -> NodeId {
-  proved require left < forest.size() and right < forest.size() and @is_ready(forest)
-  claim forest.extends(old forest) and result < forest.size()
-  claim @is_ready(forest) and @operation == old @operation
-  claim combines(@operation, (old forest).tree(left), (old forest).tree(right), forest.tree(result))
+  spec was_ready = (old self).is_ready(old forest)
+
+  require left < forest.size(), right < forest.size()
+  claim forest.extends(old forest) and @operation == old @operation
+  claim if was_ready { @is_ready(forest) and result < forest.size() }
+  claim if was_ready {
+    combines(@operation, (old forest).tree(left), (old forest).tree(right), forest.tree(result))
+  }
 
   var pair = Pair { left, right }
-  proof @knows(forest, pair)
+  proof if was_ready { @knows(forest, pair) }
   if @known(pair) is some(answer) { return answer }
   loop {
-    invariant forest.extends(old forest) and @operation == old @operation and @is_sound(forest)
-    invariant pair.is_open(forest) and every later in @waiting { later.is_open(forest) }
-    invariant (@waiting.first() else pair) == Pair { left, right }
+    invariant forest.extends(old forest) and @operation == old @operation
+    invariant if was_ready {
+      @is_sound(forest) and (@waiting.first() else pair) == Pair { left, right }
+    }
 
     parts = split(forest, pair)
     low = @known(parts.low) else {
@@ -90,9 +94,12 @@ pub fn Combiner.apply<Rank: Key + Ordered + Owned>(
       continue
     }
 
-    proof @knows(forest, parts.low)
-    proof @knows(forest, parts.high)
-    proof combine_branches(forest, @operation, pair, parts, low, high)
+    proof if was_ready {
+      @knows(forest, parts.low)
+      @knows(forest, parts.high)
+      combine_branches(forest, @operation, pair, parts, low, high)
+    }
+
     answer = forest.branch(parts.item, low, high)
     @answers[pair] = answer
     pair = @waiting.pop() else return answer
@@ -140,11 +147,6 @@ pub spec fn divides<Rank: Key + Ordered + Owned>(
 
 pub spec fn Pair.is_in<Rank: Key + Ordered + Owned>(self, forest: Forest<Rank>) -> Bool {
   @left < forest.size() and @right < forest.size()
-}
-
-// The pair can be split.
-pub spec fn Pair.is_open<Rank: Key + Ordered + Owned>(self, forest: Forest<Rank>) -> Bool {
-  @is_in(forest) and not (is_terminal(@left) and is_terminal(@right))
 }
 
 pub spec fn Combiner.is_ready<Rank: Key + Ordered + Owned>(self, forest: Forest<Rank>) -> Bool {

@@ -16,7 +16,7 @@ pub type Diagram { pub readonly nodes: List<Node>, pub readonly root: NodeId }
 pub spec fn Diagram.tree(self) -> Tree { tree_of(@nodes, @root) }
 
 pub fn Diagram.new<Rank: Key + Ordered + Owned>(forest: Forest<Rank>, root: NodeId) -> Diagram {
-  proved require root < forest.size()
+  require root < forest.size()
   claim result.tree() == forest.tree(root)
 
   proof forest.reduces(root)

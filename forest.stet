@@ -80,11 +80,18 @@ pub fn Forest.in_order(self, take items: List<ItemId>) -> List<ItemId> {
   items
 }
 
+fn Forest.can_lead(self, item: ItemId, id: NodeId) -> Bool {
+  claim result == (id < @size() and starts_after(@ranks, item, @tree(id)))
+
+  id < @size() and item < @ranks.size and (is_terminal(id) or @is_before(item, @node(id).item))
+}
+
 // Returns the one id for the sets of `low`, and those of `high` with `item` added. The item has to
 // come before all of theirs.
 pub fn Forest.branch(edit self, item: ItemId, low: NodeId, high: NodeId) -> NodeId {
-  proved require low < @size() and high < @size()
-  proved require starts_after(@ranks, item, @tree(low)) and starts_after(@ranks, item, @tree(high))
+  // This is tested as it runs. With a `proved require` here or in any other function, each program
+  // that imports the package would have to prove it again for its own Rank, which may not succeed.
+  require @can_lead(item, low), @can_lead(item, high)
   claim @extends(old self) and result < @size()
   claim @tree(result) == branched(item, (old self).tree(low), (old self).tree(high))
 
@@ -96,7 +103,6 @@ pub fn Forest.branch(edit self, item: ItemId, low: NodeId, high: NodeId) -> Node
 
 // Returns the family whose only set is these items, which have to be in order.
 pub fn Forest.single(edit self, items: [ItemId]) -> NodeId {
-  proved require @is_sorted(items)
   claim @extends(old self) and result < @size()
   claim every set: Items { has(@tree(result), set.ids) == (set.ids == items) }
 
@@ -116,7 +122,6 @@ pub fn Forest.single(edit self, items: [ItemId]) -> NodeId {
 
 // Returns every subset of these items, which have to be in order.
 pub fn Forest.subsets(edit self, items: [ItemId]) -> NodeId {
-  proved require @is_sorted(items)
   claim @extends(old self) and result < @size()
 
   var id = empty_set
@@ -126,7 +131,6 @@ pub fn Forest.subsets(edit self, items: [ItemId]) -> NodeId {
 
 // Returns the subsets that have `size` of these items, which have to be in order.
 pub fn Forest.subsets_of_size(edit self, items: [ItemId], size: Size) -> NodeId {
-  proved require @is_sorted(items)
   claim @extends(old self) and result < @size()
 
   if size > items.size { return no_sets }
@@ -135,16 +139,8 @@ pub fn Forest.subsets_of_size(edit self, items: [ItemId], size: Size) -> NodeId 
   var by_size = List.filled(size + 1, no_sets)
   by_size[0] = empty_set
   for at, item in reverse items {
-    invariant every id in by_size {
-      id < @size() and (at == 0 or starts_after(@ranks, items[at - 1], @tree(id)))
-    }
-
     // Other sizes would be too small for the earlier items to make up, or too large to reach.
     for n in reverse max(size - at, 1)..min(size, items.size - at) + 1 {
-      invariant every smaller in 0..min(n, size + 1) {
-        starts_after(@ranks, item, @tree(by_size[smaller]))
-      }
-
       by_size[n] = @branch(item, by_size[n], by_size[n - 1])
     }
   }

@@ -12,7 +12,7 @@ pub fn join<Rank: Key + Ordered + Owned>(
   left: NodeId,
   right: NodeId,
 ) -> NodeId {
-  proved require left < forest.size() and right < forest.size()
+  require left < forest.size() and right < forest.size()
   claim forest.extends(old forest) and result < forest.size()
   claim joins((old forest).tree(left), (old forest).tree(right), forest.tree(result))
 
@@ -23,7 +23,6 @@ pub fn join<Rank: Key + Ordered + Owned>(
   loop {
     invariant forest.extends(old forest) and are_sound(forest, answers)
     invariant unions.operation == :union and unions.is_ready(forest)
-    invariant pair.is_open(forest) and every later in waiting { later.is_open(forest) }
     invariant (waiting.first() else pair) == Pair { left, right }
 
     parts = split(forest, pair)

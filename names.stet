@@ -35,10 +35,8 @@ pub fn Names.find(self, name: Int, node_count: Size) -> NodeId? {
 
 // Records that of `node_count` nodes, only those in `kept` remain, at their positions in it.
 pub fn Names.keep_only(edit self, kept: [NodeId], node_count: Size) {
-  proved require @survivors.size <= node_count and every id in kept { id < node_count }
-  proved require every j in 0..kept.size {
-    every i in 0..j { kept[i] < kept[j] }
-  }
+  require @survivors.size <= node_count and every id in kept { id < node_count }
+  require every at in 1..kept.size { kept[at - 1] < kept[at] }
 
   claim @survivors.size == kept.size
   claim every id, old_id in kept { @name_of(id) == (old self).name_of(old_id) }

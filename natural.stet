@@ -91,7 +91,7 @@ pub fn Natural.plus(self, other: Natural) -> Natural {
 }
 
 fn add(long: Natural, short: Natural) -> Natural {
-  proved require long.limbs.size >= short.limbs.size
+  require long.limbs.size >= short.limbs.size
   claim result.value() == long.value() + short.value()
 
   var limbs = List<u64>(), carry: u64 = 0

@@ -222,6 +222,8 @@ pub fn Store.keep_only(edit self, families: [Family<Item>]) {
   roots = families.map(family => @root(family))
   node_count = @forest.size()
   kept = @forest.keep_only(roots)
+
+  // allow(slow-guard): reclaiming has just gone through every node anyway.
   @names.keep_only(kept, node_count)
   proof @survived(old self, kept)
 }
@@ -265,7 +267,7 @@ fn Store.root(self, family: Family<Item>) -> NodeId {
 fn Store.diagram(self, family: Family<Item>) -> Diagram { Diagram(@forest, @root(family)) }
 
 fn Store.combine(edit self, operation: Operation, a: NodeId, b: NodeId) -> NodeId {
-  proved require a < @forest.size() and b < @forest.size()
+  require a < @forest.size() and b < @forest.size()
   claim @extends(old self) and result < @forest.size()
   claim combines(operation, (old @forest).tree(a), (old @forest).tree(b), @forest.tree(result))
 
