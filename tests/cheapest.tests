@@ -35,3 +35,9 @@ test "a failure to price an item reaches the caller" {
   family = store.single([7])
   expect store.cheapest(family, item => fail NoPrice { item }) fails NoPrice { item: 7 }
 }
+
+test "of several cheapest members, the first that's listed is returned" {
+  var store = Store<Int>.new(itself)
+  pairs = store.subsets_of_size([1, 2, 3, 4], 2)
+  expect store.cheapest(pairs, _ => 7)?.items == store.sets(pairs).first()
+}

@@ -1,6 +1,6 @@
 import sim
 import tasks
-import zdd { Store, itself }
+import zdd { Family, Store, itself }
 
 test "reclaiming leaves just the kept families' nodes, and they compare as before" {
   var store = Store<Int>.new(itself)
@@ -23,6 +23,19 @@ test "a reclaimed family isn't mistaken for one that took its place" {
   expect fresh != stale and not store.holds(stale)
   sim.allow_panics(1)
   expect tasks.isolated(() => store.count(stale)) fails tasks.StopReport { .. }
+}
+
+test "a freed family stays refused, however often the same one is built and freed" {
+  var store = Store<Int>.new(itself), freed = List<Family<Int>>()
+  kept = store.single([5])
+  for _ in 0..5 {
+    again = store.subsets([1, 2, 5])
+    expect freed.all(family => not store.holds(family))
+    freed.push(again)
+    store.keep_only([kept])
+  }
+
+  expect store.sets(kept).list() == [[5]]
 }
 
 test "a family from a store with another order is noticed" {
