@@ -1,7 +1,8 @@
 // Finds the set whose items cost the least in total.
 
 import ./diagram { Diagram }
-import ./forest { ItemId, is_terminal, no_sets, tree_of }
+import ./forest { tree_of }
+import ./nodes { ItemId, is_terminal, no_sets }
 import ./meaning { Items, Tree, begins_with, has, is_unambiguous }
 
 part proofs/cheapest

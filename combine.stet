@@ -2,7 +2,8 @@
 //
 // A diagram can be as deep as there are items, so this keeps its own stack and doesn't recurse.
 
-import ./forest { Forest, ItemId, NodeId, is_terminal, no_sets }
+import ./forest { Forest }
+import ./nodes { ItemId, NodeId, is_terminal, no_sets }
 import ./meaning { Items, Tree, branched, has, is_reduced, starts_after }
 
 part proofs/combine

@@ -1,7 +1,8 @@
 // Counts a diagram's sets, and numbers them.
 
 import ./diagram { Diagram }
-import ./forest { ItemId, Node, is_terminal, tree_of }
+import ./forest { tree_of }
+import ./nodes { ItemId, Node, is_terminal }
 import ./meaning { Tree, begins_with, has, is_unambiguous }
 import ./natural { Natural }
 

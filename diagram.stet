@@ -1,10 +1,8 @@
 // One family's nodes, copied out of the forest so that a query can go through them in a single
 // pass, whatever else the forest holds.
 
-import ./forest {
-  Forest, ItemId, Node, NodeId, empty_set, is_terminal, is_well_linked, no_sets, tree_of,
-  trees_stay,
-}
+import ./forest { Forest, is_well_linked, tree_of, trees_stay }
+import ./nodes { ItemId, Node, NodeId, empty_set, is_terminal, no_sets }
 import ./meaning { Tree, is_unambiguous }
 
 // A node's id is its position in the list. The terminals come first, and children come before their

@@ -1,58 +1,30 @@
 // The nodes of all of one store's diagrams, and the order of their items.
 
 import ./meaning { Items, Tree, branched, has, have_same_sets, is_reduced, precedes, starts_after }
+import ./nodes { ItemId, Node, NodeId, Nodes, empty_set, is_terminal, no_sets, terminal }
 
 part proofs/forest
 
-pub type ItemId = u32
-pub type NodeId = u32
-
-// A node stands for the sets of `low`, and those of `high` with `item` added to each. The item
-// comes before every item of those sets.
-pub data Node { item: ItemId, low: NodeId, high: NodeId }
-
-// Every diagram ends at these two, which are the family with no sets, and the one with just the
-// empty set.
-pub const no_sets: NodeId = 0
-pub const empty_set: NodeId = 1
-
-pub fn is_terminal(id: NodeId) -> Bool { id <= empty_set }
-
-// A node's id is its position in the Map, which therefore never holds a node twice. Its children
-// have smaller ids.
-pub type Forest<Rank: Key + Ordered + Owned> {
-  pub readonly ranks: List<Rank>,
-  nodes: Map<Node, ()>,
-}
-  claim is_well_linked(@nodes.keys()) and is_in_order(@ranks, @nodes.keys())
+pub type Forest<Rank: Key + Ordered + Owned> { pub readonly ranks: List<Rank>, nodes: Nodes }
+  claim is_well_linked(@nodes.list) and is_in_order(@ranks, @nodes.list)
 
 pub fn Forest.new() -> Forest<Rank> {
   claim result.size() == 2 and result.ranks.size == 0
 
-  Forest { ranks: [], nodes: terminals() }
-}
-
-// These only take up the terminals' ids. No real node equals one, since its `high` has sets.
-fn terminals() -> Map<Node, ()> {
-  claim result.size == 2 and is_well_linked(result.keys())
-
-  var nodes = Map<Node, ()>()
-  nodes[Node { item: 0, low: no_sets, high: no_sets }] = ()
-  nodes[Node { item: 0, low: empty_set, high: no_sets }] = ()
-  nodes
+  Forest { ranks: [], nodes: Nodes() }
 }
 
 // Returns the number of nodes, including the terminals.
-pub fn Forest.size(self) -> Size { @nodes.size }
+pub fn Forest.size(self) -> Size { @nodes.list.size }
 
 pub fn Forest.node(self, id: NodeId) -> Node {
   claim result == @node_at(id)
   claim id < @size() and result.low < @size() and result.high < @size()
   claim is_terminal(id) or (result.low < id and no_sets < result.high < id)
-  claim if is_terminal(id) { result == Node { item: 0, low: id, high: no_sets } }
+  claim if is_terminal(id) { result == terminal(id) }
   claim is_terminal(id) or @tree(id) == :fork(result.item, @tree(result.low), @tree(result.high))
 
-  @nodes.key_at(id)
+  @nodes.list[id]
 }
 
 pub fn Forest.add_item(edit self, take rank: Rank) -> ItemId {
@@ -95,9 +67,8 @@ pub fn Forest.branch(edit self, item: ItemId, low: NodeId, high: NodeId) -> Node
   claim @extends(old self) and result < @size()
   claim @tree(result) == branched(item, (old self).tree(low), (old self).tree(high))
 
-  if high == no_sets { return low }
-  id = NodeId(@nodes.position_or_insert(Node { item, low, high }, ()))
-  proof trees_stay((old @nodes).keys(), @nodes.keys())
+  id = @nodes.branch(item, low, high)
+  proof trees_stay(old @nodes.list, @nodes.list)
   id
 }
 
@@ -183,7 +154,7 @@ pub fn Forest.keep_only(edit self, roots: [NodeId]) -> List<NodeId> {
     every i in 0..j { result[i] < result[j] }
   }
 
-  var is_needed = List.filled(@nodes.size, false)
+  var is_needed = List.filled(@nodes.list.size, false)
   for at, root in roots {
     invariant is_needed.size == @size()
       and every done in roots[..at] { done < @size() and is_needed[done] }
@@ -191,54 +162,43 @@ pub fn Forest.keep_only(edit self, roots: [NodeId]) -> List<NodeId> {
     is_needed[root] = true
   }
 
-  for id in reverse 2..@nodes.size {
+  for id in reverse 2..@nodes.list.size {
     invariant is_needed.size == @size() and every root in roots { is_needed[root] }
-    invariant is_closed(@nodes.keys(), is_needed, id)
+    invariant is_closed(@nodes.list, is_needed, id)
 
     if is_needed[id] {
-      node = @nodes.key_at(id)
+      node = @nodes.list[id]
       is_needed[node.low] = true
       is_needed[node.high] = true
     }
   }
 
-  var nodes = terminals(), kept: List<NodeId> = [no_sets, empty_set]
-  var new_ids = List.filled(@nodes.size, no_sets)
+  var kept: List<NodeId> = [no_sets, empty_set], new_ids = List.filled(@size(), no_sets)
   new_ids[empty_set] = empty_set
-  for id in 2..@nodes.size {
-    invariant new_ids.size == @size() and kept.size == nodes.size and 2 <= kept.size <= id
-    invariant kept[0] == no_sets and kept[1] == empty_set and kept[kept.size - 1] < id
-    invariant every j in 0..kept.size {
-      every i in 0..j { kept[i] < kept[j] }
+  @nodes.rewrite((edit list) => {
+    for id in 2..list.size {
+      if is_needed[id] {
+        node = list[id]
+        new_ids[id] = NodeId(kept.size)
+        list[kept.size] = Node { item: node.item, low: new_ids[node.low], high: new_ids[node.high] }
+        kept.push(NodeId(id))
+      }
     }
 
-    invariant every done in 0..id {
-      if done < 2 or is_needed[done] { new_ids[done] < kept.size and kept[new_ids[done]] == done }
-    }
+    list.truncate(kept.size)
+  })
 
-    invariant is_well_linked(nodes.keys()) and is_renumbering(@nodes.keys(), nodes.keys(), kept)
-
-    if is_needed[id] {
-      node = @nodes.key_at(id)
-      new_ids[id] = NodeId(nodes.size)
-      nodes[Node { item: node.item, low: new_ids[node.low], high: new_ids[node.high] }] = ()
-      kept.push(NodeId(id))
-    }
-  }
-
-  proof renumbering_keeps_trees(@nodes.keys(), nodes.keys(), kept)
-  @nodes = nodes
   kept
 }
 
 // The claims above are written in these terms.
 
-pub spec fn Forest.tree(self, id: Int) -> Tree { tree_of(@nodes.keys(), id) }
+pub spec fn Forest.tree(self, id: Int) -> Tree { tree_of(@nodes.list, id) }
 
 pub spec fn Forest.node_at(self, id: Int) -> Node {
   claim result.low < @size() and result.high < @size()
 
-  @nodes.keys().get(id) else Node { item: 0, low: no_sets, high: no_sets }
+  @nodes.list.get(id) else terminal(no_sets)
 }
 
 // Nodes may have been added, and every older one means what it did.
@@ -279,8 +239,8 @@ pub spec fn tree_of(nodes: [Node], id: Int) -> Tree {
 
 pub spec fn is_well_linked(nodes: [Node]) -> Bool {
   nodes.size >= 2
-    and nodes[0] == Node { item: 0, low: no_sets, high: no_sets }
-    and nodes[1] == Node { item: 0, low: empty_set, high: no_sets }
+    and nodes[0] == terminal(no_sets)
+    and nodes[1] == terminal(empty_set)
     and every id in 2..nodes.size { nodes[id].low < id and no_sets < nodes[id].high < id }
 }
 

@@ -1,7 +1,8 @@
 // Unites every set of one family with every set of another.
 
 import ./combine { Combiner, Pair, Split, combines, divides, split }
-import ./forest { Forest, ItemId, NodeId, empty_set, no_sets }
+import ./forest { Forest }
+import ./nodes { ItemId, NodeId, empty_set, no_sets }
 import ./meaning { Items, Tree, begins_with, branched, has, is_reduced, starts_after }
 
 part proofs/join

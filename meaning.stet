@@ -1,6 +1,6 @@
 // What a diagram means. Claims are written in these terms, and none of this is compiled.
 
-import ./forest { ItemId }
+import ./nodes { ItemId }
 
 part proofs/meaning
 

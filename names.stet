@@ -1,7 +1,7 @@
 // Gives each node a name that's never changed or reused, though reclaiming moves nodes to new ids.
 // A family holds a name, so one that was kept goes on working, and one that wasn't is noticed.
 
-import ./forest { NodeId }
+import ./nodes { NodeId }
 
 // Names rise with ids. Only the nodes that survived the last reclaiming need theirs written down,
 // and a newer node's name is its id plus the number of nodes that were ever reclaimed.

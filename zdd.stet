@@ -6,7 +6,8 @@ import ./cheapest
 import ./combine { Combiner, Operation, combines }
 import ./counting { Numbering }
 import ./diagram { Diagram }
-import ./forest { Forest, ItemId, NodeId, is_terminal, no_sets }
+import ./forest { Forest }
+import ./nodes { ItemId, NodeId, is_terminal, no_sets }
 import ./join
 import ./meaning { have_same_sets }
 import ./names { Names }
@@ -37,7 +38,7 @@ pub type Store<Item: Key + Copy + Owned, Rank: Key + Ordered + Owned = Int> {
   forest: Forest<Rank>,
   names: Names,
 }
-  claim @items.size == @forest.ranks.size and @names.survivors.size <= @forest.size()
+  tested claim @items.size == @forest.ranks.size and @names.survivors.size <= @forest.size()
 
   // Building one family never changes another.
   claim every pub method except [keep_only] { @keeps_all_of(old self) }
@@ -98,14 +99,15 @@ pub fn Store.subsets_of_size(edit self, items: [Item], size: Size) -> Family<Ite
 
 // Returns the sets that are in either family.
 pub fn Store.union(edit self, a: Family<Item>, b: Family<Item>) -> Family<Item> {
-  claim @owns(result) and combines(:union, (old self).tree(a), (old self).tree(b), @tree(result))
+  tested claim @owns(result)
+    and combines(:union, (old self).tree(a), (old self).tree(b), @tree(result))
 
   @family(@combine(:union, @root(a), @root(b)))
 }
 
 // Returns the sets that are in both families.
 pub fn Store.intersection(edit self, a: Family<Item>, b: Family<Item>) -> Family<Item> {
-  claim @owns(result)
+  tested claim @owns(result)
     and combines(:intersection, (old self).tree(a), (old self).tree(b), @tree(result))
 
   @family(@combine(:intersection, @root(a), @root(b)))
@@ -113,7 +115,7 @@ pub fn Store.intersection(edit self, a: Family<Item>, b: Family<Item>) -> Family
 
 // Returns the sets of `a` that aren't in `b`.
 pub fn Store.difference(edit self, a: Family<Item>, b: Family<Item>) -> Family<Item> {
-  claim @owns(result)
+  tested claim @owns(result)
     and combines(:difference, (old self).tree(a), (old self).tree(b), @tree(result))
 
   @family(@combine(:difference, @root(a), @root(b)))
@@ -122,7 +124,7 @@ pub fn Store.difference(edit self, a: Family<Item>, b: Family<Item>) -> Family<I
 // Returns every union of a set of `a` with a set of `b`. Its diagram can be exponentially larger
 // than theirs.
 pub fn Store.join(edit self, a: Family<Item>, b: Family<Item>) -> Family<Item> {
-  claim @owns(result) and join.joins((old self).tree(a), (old self).tree(b), @tree(result))
+  tested claim @owns(result) and join.joins((old self).tree(a), (old self).tree(b), @tree(result))
 
   left = @root(a)
   right = @root(b)
@@ -164,7 +166,7 @@ pub fn Store.sets(self, family: Family<Item>) -> Sets<Item, Rank> {
 
 // Returns the exact number of sets in the family.
 pub fn Store.count(self, family: Family<Item>) -> Natural {
-  claim result.value() == counting.size_of(@tree(family))
+  tested claim result.value() == counting.size_of(@tree(family))
 
   counting.count(@diagram(family))
 }
@@ -176,7 +178,7 @@ pub fn Store.cheapest<Item, Rank, E>(
   family: Family<Item>,
   cost_of: fn(Item) -> Int fails E,
 ) -> Cheapest<Item>? fails E {
-  claim if succeeds { (result is none) == (@tree(family) is :no_sets) }
+  tested claim if succeeds { (result is none) == (@tree(family) is :no_sets) }
 
   nodes = @diagram(family)
   costs = nodes.map_items(id => cost_of(@items.key_at(id)))
@@ -196,7 +198,7 @@ pub fn Store.sample<Item, Rank, E>(
 
 // Numbers the family's sets, so that any of them can be found or drawn without counting again.
 pub fn Store.catalog(self, family: Family<Item>) -> Catalog<Item> {
-  claim result.numbering.tree() == @tree(family)
+  tested claim result.numbering.tree() == @tree(family)
 
   nodes = @diagram(family)
   items = nodes.map_items(id => copy @items.key_at(id))
@@ -212,10 +214,10 @@ pub fn Store.size(self) -> Size { @forest.size() - 2 }
 // Frees the nodes that none of these families needs. They stay as they are, and still `==` any
 // equal family that's built later. Any other family mustn't be used again.
 pub fn Store.keep_only(edit self, families: [Family<Item>]) {
-  claim every family in families { @keeps(family, old self) }
+  tested claim every family in families { @keeps(family, old self) }
 
   // Any other family is either refused or unchanged.
-  claim every family: Family<Item> {
+  tested claim every family: Family<Item> {
     if (old self).owns(family) and @owns(family) { @keeps(family, old self) }
   }
 
@@ -231,13 +233,13 @@ pub fn Store.keep_only(edit self, families: [Family<Item>]) {
 // Says whether the store can use this family. Every other method panics if it can't. It always
 // notices a family that has been reclaimed, but may miss one from a store that was built alike.
 pub fn Store.holds(self, family: Family<Item>) -> Bool {
-  claim result == @owns(family)
+  tested claim result == @owns(family)
 
   @find(family) is not none
 }
 
 fn Store.family(self, root: NodeId) -> Family<Item> {
-  claim @is_handle(result, root) and @owns(result) and @tree(result) == @forest.tree(root)
+  tested claim @is_handle(result, root) and @owns(result) and @tree(result) == @forest.tree(root)
 
   node = @forest.node(root)
   fingerprint = hash(node.item, u64.wrap(@names.name(node.low)), u64.wrap(@names.name(node.high)))
@@ -251,15 +253,15 @@ fn hash(item: ItemId, low: u64, high: u64) -> u64 {
 }
 
 fn Store.find(self, family: Family<Item>) -> NodeId? {
-  claim (result is not none) == @owns(family)
-  claim if result is some(root) { root == @names.id_of(family.name) }
+  tested claim (result is not none) == @owns(family)
+  tested claim if result is some(root) { root == @names.id_of(family.name) }
 
   root = try @names.find(family.name, @forest.size())
   if @family(root) == family { root } else { none }
 }
 
 fn Store.root(self, family: Family<Item>) -> NodeId {
-  claim @owns(family) and result == @names.id_of(family.name)
+  tested claim @owns(family) and result == @names.id_of(family.name)
 
   @find(family) else panic("this family was reclaimed, or belongs to another store")
 }
@@ -268,8 +270,13 @@ fn Store.diagram(self, family: Family<Item>) -> Diagram { Diagram(@forest, @root
 
 fn Store.combine(edit self, operation: Operation, a: NodeId, b: NodeId) -> NodeId {
   require a < @forest.size() and b < @forest.size()
-  claim @extends(old self) and result < @forest.size()
-  claim combines(operation, (old @forest).tree(a), (old @forest).tree(b), @forest.tree(result))
+  tested claim @extends(old self) and result < @forest.size()
+  tested claim combines(
+    operation,
+    (old @forest).tree(a),
+    (old @forest).tree(b),
+    @forest.tree(result),
+  )
 
   var combiner = Combiner(operation)
   combiner.apply(edit @forest, a, b)
@@ -279,7 +286,7 @@ fn Store.items_of(self, ids: [ItemId]) -> List<Item> { ids.map(id => copy @items
 
 // Returns the items' ids in order, after giving one to each item that's new.
 fn Store.add_items(edit self, items: [Item]) -> List<ItemId> {
-  claim @extends(old self) and @forest.is_sorted(result)
+  tested claim @extends(old self) and @forest.is_sorted(result)
 
   var ids = List<ItemId>()
   for item in items {
@@ -373,14 +380,14 @@ pub Sets<Item, Rank> is Iterator {
 pub type Catalog<Item: Copy + Owned> { items: Map<ItemId, Item>, numbering: Numbering }
 
 pub fn Catalog.count(self) -> Natural {
-  claim result.value() == counting.size_of(@numbering.tree())
+  tested claim result.value() == counting.size_of(@numbering.tree())
 
   @numbering.count()
 }
 
 // Returns the set with this number, or none if the number isn't less than the count.
 pub fn Catalog.member(self, take index: Natural) -> List<Item>? {
-  claim (result is not none) == ((old index).value() < counting.size_of(@numbering.tree()))
+  tested claim (result is not none) == ((old index).value() < counting.size_of(@numbering.tree()))
 
   ids = try @numbering.member(index)
   ids.map(id => copy @items[id])
@@ -389,7 +396,7 @@ pub fn Catalog.member(self, take index: Natural) -> List<Item>? {
 // Returns a member, or none if there are no sets. Each is equally likely if every call of
 // `random_bits` returns 64 fair bits. Bits that aren't random may be rejected forever.
 pub fn Catalog.sample<Item, E>(self, random_bits: fn() -> u64 fails E) -> List<Item>? fails E {
-  claim if succeeds {
+  tested claim if succeeds {
     (result is none) == (counting.size_of(@numbering.tree()) == 0)
   }
 

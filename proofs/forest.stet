@@ -11,8 +11,8 @@ pub proof fn Forest.reduces(self, id: NodeId) {
   decreases id
 
   if id >= 2 {
-    @reduces(@nodes.keys()[id].low)
-    @reduces(@nodes.keys()[id].high)
+    @reduces(@nodes.list[id].low)
+    @reduces(@nodes.list[id].high)
   }
 }
 
@@ -22,8 +22,8 @@ proof fn Forest.has_no_tree_twice(self, a: NodeId, b: NodeId) {
   decreases a
 
   if a >= 2 and b >= 2 {
-    @has_no_tree_twice(@nodes.keys()[a].low, @nodes.keys()[b].low)
-    @has_no_tree_twice(@nodes.keys()[a].high, @nodes.keys()[b].high)
+    @has_no_tree_twice(@nodes.list[a].low, @nodes.list[b].low)
+    @has_no_tree_twice(@nodes.list[a].high, @nodes.list[b].high)
   }
 }
 

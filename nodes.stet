@@ -1,0 +1,215 @@
+// Holds nodes, and finds the one with a given item and children, so that none is stored twice.
+//
+// One hash table for all of them would miss the cache on every node that's made. This goes by a
+// node's *youngest* child instead, which is the one with the larger id. Operations make nodes an
+// item at a time, so that child is nearly always *near*: among the last few thousand nodes. Its
+// parents are newer still, so a small table of recent nodes is enough to find them. The parents of
+// a *far* child are in a table for its block of ids, which isn't filled in until it's needed.
+
+import hint
+
+pub type ItemId = u32
+pub type NodeId = u32
+
+// A node stands for the sets of `low`, and those of `high` with `item` added to each. The item
+// comes before every item of those sets.
+pub data Node { item: ItemId, low: NodeId, high: NodeId }
+
+// Every diagram ends at these two, which are the family with no sets, and the one with just the
+// empty set.
+pub const no_sets: NodeId = 0
+pub const empty_set: NodeId = 1
+
+// The terminals have this in place of an item. It comes after all of them.
+pub const no_item: ItemId = u32.max_value()
+
+pub fn is_terminal(id: NodeId) -> Bool { id <= empty_set }
+
+pub fn terminal(id: NodeId) -> Node { Node { item: no_item, low: id, high: no_sets } }
+
+fn Node.youngest(self) -> NodeId { max(@low, @high) }
+
+fn Node.hash(self) -> Size {
+  mixed = (u64(@low) | u64(@high) << 32) +% u64(@item) *% 0x9e37_79b9_7f4a_7c15
+  Size((mixed *% 0xd6e8_feb8_6659_fd93).rotate_left(24) >> 8)
+}
+
+const first_window = 32
+const block_bits = 10
+
+// The recent nodes' tables fit in a processor's second cache at this size.
+pub const usual_widest_window = 1 << 15
+
+// A node's id is its position in `list`. Its children have smaller ids.
+pub type Nodes {
+  pub readonly list: List<Node>,
+  // The newest node for each hash.
+  newest: List<NodeId>,
+  // A ring with, for each recent node, the one before it with the same hash. Its size is the
+  // *window*, which is how far back a child can be and still count as near.
+  previous: List<NodeId>,
+  widest_window: Size,
+  // For each block, the last node that was made while its youngest child there was near.
+  last_parents: List<NodeId>,
+  blocks: List<Block>,
+}
+
+// A hash table of the nodes whose youngest child is in one block of ids. It has those that were
+// made when that child was far, and the others up to `filled_to`. A free slot has `no_sets`.
+type Block { slots: List<NodeId> = [], size: Size = 0, filled_to: NodeId = 0 }
+
+pub fn Nodes.new(widest_window: Size = usual_widest_window) -> Nodes {
+  require widest_window.is_power_of_two()
+
+  window = min(first_window, widest_window)
+  Nodes {
+    list: [terminal(no_sets), terminal(empty_set)],
+    newest: List.filled(2 * window, no_sets),
+    previous: List.filled(window, no_sets),
+    widest_window,
+    last_parents: [],
+    blocks: [],
+  }
+}
+
+// Returns the one id for the sets of `low`, and those of `high` with `item` added.
+pub inline fn Nodes.branch(edit self, item: ItemId, low: NodeId, high: NodeId) -> NodeId {
+  if high == no_sets { return low }
+  node = Node { item, low, high }
+  id = NodeId(@list.size)
+  if not @is_near(node, id) { return @branch_far(node) }
+
+  var other = @newest[node.hash() & (@newest.size - 1)]
+  while other > node.youngest() {
+    if @list[other] == node { return other }
+    other = @previous[other & (@previous.size - 1)]
+  }
+
+  @note_near(node, id)
+  @list.push(node)
+  id
+}
+
+inline fn Nodes.is_near(self, node: Node, id: NodeId) -> Bool {
+  Int(id) - node.youngest() <= @previous.size
+}
+
+inline fn Nodes.note_near(edit self, node: Node, id: NodeId) {
+  @link(node, id)
+  block = node.youngest() >> block_bits
+  if block >= @last_parents.size { @last_parents.grow_to(block + 1, no_sets) }
+  @last_parents[block] = id
+}
+
+inline fn Nodes.link(edit self, node: Node, id: NodeId) {
+  @previous[id & (@previous.size - 1)] = replace(edit @newest[node.hash() & (@newest.size - 1)], id)
+}
+
+fn Nodes.branch_far(edit self, node: Node) -> NodeId {
+  hint.no_inline()
+
+  if @previous.size < @widest_window {
+    @widen()
+    return @branch(node.item, node.low, node.high)
+  }
+
+  number = node.youngest() >> block_bits
+  @add_blocks(number)
+  if @last_parents[number] > @blocks[number].filled_to { @fill(number) }
+
+  edit block = @blocks[number]
+  slot = block.slot_for(@list, node)
+  if block.slots[slot] != no_sets { return block.slots[slot] }
+  id = NodeId(@list.size)
+  block.slots[slot] = id
+  block.size += 1
+  @list.push(node)
+  id
+}
+
+// A small store has a small window. No child is treated as far until it can't get any wider.
+fn Nodes.widen(edit self) {
+  window = min(@previous.size * 4, @widest_window)
+  @newest = List.filled(2 * window, no_sets)
+  @previous = List.filled(window, no_sets)
+  for id in max(@list.size - window, 2)..@list.size { @link(@list[id], NodeId(id)) }
+}
+
+inline fn Nodes.add_blocks(edit self, last: Size) {
+  if last >= @blocks.size {
+    @blocks.grow_to(last + 1, Block {})
+    @last_parents.grow_to(last + 1, no_sets)
+  }
+}
+
+// Brings a block's table up to date with the nodes that were made while their child was near.
+fn Nodes.fill(edit self, number: Size) {
+  hint.no_inline()
+
+  first = max(max(number << block_bits, @blocks[number].filled_to), empty_set) + 1
+  var missing = List.filled(@last_parents[number] + 1 - first, no_sets), count = 0
+  for id in first..@last_parents[number] + 1 {
+    node = @list[id]
+    missing[count] = NodeId(id)
+    count += Int((node.youngest() >> block_bits == number) & @is_near(node, NodeId(id)))
+  }
+
+  edit block = @blocks[number]
+  block.make_room(@list, count)
+  for id in missing[..count] { block.add(@list, id) }
+  block.filled_to = @last_parents[number]
+}
+
+// Returns the slot that has this node, or else the free one where it would go.
+inline fn Block.slot_for(edit self, list: [Node], node: Node) -> Size {
+  @make_room(list, 1)
+  var slot = node.hash() & (@slots.size - 1)
+  while @slots[slot] != no_sets and list[@slots[slot]] != node {
+    slot = (slot + 1) & (@slots.size - 1)
+  }
+
+  slot
+}
+
+// Adds a node that the table has room for, and doesn't have yet.
+inline fn Block.add(edit self, list: [Node], id: NodeId) {
+  var slot = list[id].hash() & (@slots.size - 1)
+  while @slots[slot] != no_sets { slot = (slot + 1) & (@slots.size - 1) }
+  @slots[slot] = id
+  @size += 1
+}
+
+inline fn Block.make_room(edit self, list: [Node], more: Size) {
+  if 2 * (@size + more) > @slots.size { @grow(list, more) }
+}
+
+fn Block.grow(edit self, list: [Node], more: Size) {
+  hint.no_inline()
+
+  capacity = 1 << (3 * (@size + more) + 8).bit_width()
+  crowded = replace(edit @slots, List.filled(capacity, no_sets))
+  @size = 0
+  for id in crowded {
+    if id != no_sets { @add(list, id) }
+  }
+}
+
+// Lets `rewrite` drop and renumber nodes. It has to leave them all different, and each after its
+// children.
+pub fn Nodes.rewrite(edit self, rewrite: fn(edit List<Node>)) {
+  @blocks.clear()
+  @last_parents.clear()
+  @newest.fill(no_sets)
+  rewrite(edit @list)
+  for at in 2..@list.size {
+    (node, id) = (@list[at], NodeId(at))
+    if @is_near(node, id) {
+      @note_near(node, id)
+    } else {
+      number = node.youngest() >> block_bits
+      @add_blocks(number)
+      @blocks[number].make_room(@list, 1)
+      @blocks[number].add(@list, id)
+    }
+  }
+}

@@ -1,0 +1,32 @@
+import random
+
+// Asks for nodes whose children are near, far or terminals, and often for one that's there already.
+fn expect_same_ids(edit nodes: Nodes, edit rng: random.Rng, requests: Size) {
+  var model = Set.of(nodes.list)
+  expect model.size == nodes.list.size
+  for _ in 0..requests {
+    size = model.size
+    span = min(size, [3, 40, 1500, size][rng.below(4)])
+    var node = model.key_at(size - 1 - rng.below(span))
+    if node.high == no_sets or rng.below(3) > 0 {
+      low = NodeId(rng.below(size) * rng.below(2))
+      high = NodeId(max(size - 1 - rng.below(span), 1))
+      node = Node { item: ItemId(rng.below(3)), low, high }
+    }
+
+    model.add(node)
+    expect Int(nodes.branch(node.item, node.low, node.high)) == model.position(node)
+  }
+
+  expect nodes.list == model.keys()
+}
+
+test "a node is found again however far back its children are" (seed: Int) {
+  var rng = random.new(seed)
+  var nodes = Nodes(widest_window: [1, 16, 128, 2048][rng.below(4)])
+  for _ in 0..3 {
+    expect_same_ids(edit nodes, edit rng, [10, 300, 3000][rng.below(3)])
+    kept = nodes.list.size - rng.below(nodes.list.size / 2)
+    nodes.rewrite((edit list) => list.truncate(kept))
+  }
+}
