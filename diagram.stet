@@ -3,6 +3,7 @@
 
 import ./forest { Forest, is_well_linked, tree_of, trees_stay }
 import ./nodes { ItemId, Node, NodeId, empty_set, is_terminal, no_sets }
+import ./reach { Reach, all_children }
 import ./meaning { Tree, is_unambiguous }
 
 // A node's id is its position in the list. The terminals come first, and children come before their
@@ -13,40 +14,16 @@ pub type Diagram { pub readonly nodes: List<Node>, pub readonly root: NodeId }
 
 pub spec fn Diagram.tree(self) -> Tree { tree_of(@nodes, @root) }
 
-pub fn Diagram.new<Rank: Key + Ordered + Owned>(forest: Forest<Rank>, root: NodeId) -> Diagram {
-  require root < forest.size()
-  claim result.tree() == forest.tree(root)
-
-  proof forest.reduces(root)
-  proof meaning.reduced_is_unambiguous(forest.ranks, forest.tree(root))
-  var nodes: List<Node> = [forest.node(no_sets), forest.node(empty_set)]
-  if is_terminal(root) { return Diagram { nodes, root } }
-
-  var copies = Map<NodeId, NodeId>(), waiting = List<NodeId>(), id = root
-  loop {
-    invariant is_well_linked(nodes) and (waiting.first() else id) == root
-    invariant not is_terminal(id) and every later in waiting { not is_terminal(later) }
-    invariant every original, position in copies {
-      2 <= position < nodes.size and tree_of(nodes, position) == forest.tree(original)
-    }
-
-    node = forest.node(id)
-    low = copy_of(copies, node.low) else {
-      waiting.push(replace(edit id, node.low))
-      continue
-    }
-
-    high = copy_of(copies, node.high) else {
-      waiting.push(replace(edit id, node.high))
-      continue
-    }
-
-    position = NodeId(nodes.size)
-    proof trees_stay(nodes, nodes + [Node { item: node.item, low, high }])
-    nodes.push(Node { item: node.item, low, high })
-    copies[id] = position
-    id = waiting.pop() else return Diagram { nodes, root: position }
-  }
+pub simd fn Diagram.new<Rank: Key + Ordered + Owned>(
+  forest: Forest<Rank>,
+  root: NodeId,
+) -> Diagram {
+  list = forest.nodes.list[..]
+  reach = Reach(list, [root], all_children)
+  var nodes = List.filled(reach.size, Node { item: 0, low: no_sets, high: no_sets })
+  nodes[..2].copy_from(list[..2])
+  reach.each((id, position) => { nodes[position] = reach.renumbered(list[id]) })
+  Diagram { nodes, root: reach.position(root) }
 }
 
 // Returns a Map from each item that's in some set, to what `describe` says of it.
@@ -60,8 +37,4 @@ pub fn Diagram.map_items<Value: Owned, E>(
   }
 
   values
-}
-
-fn copy_of(copies: Map<NodeId, NodeId>, id: NodeId) -> NodeId? {
-  if is_terminal(id) { id } else { copies.get(id) }
 }

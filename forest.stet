@@ -2,10 +2,14 @@
 
 import ./meaning { Items, Tree, branched, has, have_same_sets, is_reduced, precedes, starts_after }
 import ./nodes { ItemId, Node, NodeId, Nodes, empty_set, is_terminal, no_sets, terminal }
+import ./reach { Reach, all_children }
 
 part proofs/forest
 
-pub type Forest<Rank: Key + Ordered + Owned> { pub readonly ranks: List<Rank>, nodes: Nodes }
+pub type Forest<Rank: Key + Ordered + Owned> {
+  pub readonly ranks: List<Rank>,
+  pub readonly nodes: Nodes,
+}
   claim is_well_linked(@nodes.list) and is_in_order(@ranks, @nodes.list)
 
 pub fn Forest.new() -> Forest<Rank> {
@@ -142,7 +146,7 @@ pub fn Forest.has(self, root: NodeId, items: [ItemId]) -> Bool {
 
 // Drops every node that the roots don't lead to. The rest stay in order, and this returns the id
 // that each of them had.
-pub fn Forest.keep_only(edit self, roots: [NodeId]) -> List<NodeId> {
+pub simd fn Forest.keep_only(edit self, roots: [NodeId]) -> List<NodeId> {
   claim identical(@ranks, old @ranks) and result.size == @size() and @size() <= old @size()
   claim every root in roots { result.has(root) }
   claim every id, old_id in result { is_copy(@node_at(id), (old self).node_at(old_id), result) }
@@ -154,38 +158,16 @@ pub fn Forest.keep_only(edit self, roots: [NodeId]) -> List<NodeId> {
     every i in 0..j { result[i] < result[j] }
   }
 
-  var is_needed = List.filled(@nodes.list.size, false)
-  for at, root in roots {
-    invariant is_needed.size == @size()
-      and every done in roots[..at] { done < @size() and is_needed[done] }
-
-    is_needed[root] = true
-  }
-
-  for id in reverse 2..@nodes.list.size {
-    invariant is_needed.size == @size() and every root in roots { is_needed[root] }
-    invariant is_closed(@nodes.list, is_needed, id)
-
-    if is_needed[id] {
-      node = @nodes.list[id]
-      is_needed[node.low] = true
-      is_needed[node.high] = true
-    }
-  }
-
-  var kept: List<NodeId> = [no_sets, empty_set], new_ids = List.filled(@size(), no_sets)
-  new_ids[empty_set] = empty_set
+  reach = Reach(@nodes.list, roots, all_children)
+  var kept: List<NodeId> = [no_sets, empty_set]
+  kept.reserve_exact(reach.size - 2)
   @nodes.rewrite((edit list) => {
-    for id in 2..list.size {
-      if is_needed[id] {
-        node = list[id]
-        new_ids[id] = NodeId(kept.size)
-        list[kept.size] = Node { item: node.item, low: new_ids[node.low], high: new_ids[node.high] }
-        kept.push(NodeId(id))
-      }
-    }
+    reach.each((id, position) => {
+      list[position] = reach.renumbered(list[id])
+      kept.push(id)
+    })
 
-    list.truncate(kept.size)
+    list.truncate(reach.size)
   })
 
   kept

@@ -196,7 +196,7 @@ fn Block.grow(edit self, list: [Node], more: Size) {
 
 // Lets `rewrite` drop and renumber nodes. It has to leave them all different, and each after its
 // children.
-pub fn Nodes.rewrite(edit self, rewrite: fn(edit List<Node>)) {
+pub inline fn Nodes.rewrite(edit self, rewrite: fn(edit List<Node>)) {
   @blocks.clear()
   @last_parents.clear()
   @newest.fill(no_sets)
