@@ -142,8 +142,8 @@ pub spec fn divides<Rank: Key + Ordered + Owned>(
   high: NodeId,
 ) -> Bool {
   forest.tree(whole) == branched(item, forest.tree(low), forest.tree(high))
-    and starts_after(forest.ranks, item, forest.tree(low))
-    and starts_after(forest.ranks, item, forest.tree(high))
+    and starts_after(forest.order.ranks, item, forest.tree(low))
+    and starts_after(forest.order.ranks, item, forest.tree(high))
 }
 
 pub spec fn Pair.is_in<Rank: Key + Ordered + Owned>(self, forest: Forest<Rank>) -> Bool {

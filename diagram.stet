@@ -1,8 +1,8 @@
 // One family's nodes, copied out of the forest so that a query can go through them in a single
 // pass, whatever else the forest holds.
 
-import ./forest { Forest, is_well_linked, tree_of, trees_stay }
-import ./nodes { ItemId, Node, NodeId, empty_set, is_terminal, no_sets }
+import ./forest { Forest, tree_of, trees_stay }
+import ./nodes { is_well_linked, ItemId, Node, NodeId, empty_set, is_terminal, no_sets }
 import ./reach { Reach, all_children }
 import ./meaning { Tree, is_unambiguous }
 

@@ -1,21 +1,20 @@
 // The nodes of all of one store's diagrams, and the order of their items.
 
 import ./meaning { Items, Tree, branched, has, have_same_sets, is_reduced, precedes, starts_after }
-import ./nodes { ItemId, Node, NodeId, Nodes, empty_set, is_terminal, no_sets, terminal }
+import ./nodes {
+  ItemId, Node, NodeId, Nodes, empty_set, is_terminal, is_well_linked, no_sets, terminal,
+}
+import ./order { Order }
 import ./reach { Reach, all_children }
 
 part proofs/forest
 
-pub type Forest<Rank: Key + Ordered + Owned> {
-  pub readonly ranks: List<Rank>,
-  pub readonly nodes: Nodes,
-}
-  claim is_well_linked(@nodes.list) and is_in_order(@ranks, @nodes.list)
+pub data Forest<Rank: Key + Ordered + Owned> { order: Order<Rank>, nodes: Nodes }
 
 pub fn Forest.new() -> Forest<Rank> {
-  claim result.size() == 2 and result.ranks.size == 0
+  claim result.size() == 2 and result.order.ranks.size == 0
 
-  Forest { ranks: [], nodes: Nodes() }
+  Forest { order: Order(), nodes: Nodes() }
 }
 
 // Returns the number of nodes, including the terminals.
@@ -31,24 +30,11 @@ pub fn Forest.node(self, id: NodeId) -> Node {
   @nodes.list[id]
 }
 
-pub fn Forest.add_item(edit self, take rank: Rank) -> ItemId {
-  claim result == old @ranks.size and identical(@ranks, old @ranks + [old rank])
-  claim identical(@nodes, old @nodes)
-
-  @ranks.push(rank)
-  ItemId(@ranks.size - 1)
-}
-
-// Items of equal rank go in the order that they were added, so that no two ever tie.
-pub fn Forest.is_before(self, a: ItemId, b: ItemId) -> Bool {
-  claim result == precedes(@ranks, a, b)
-
-  if @ranks[a] == @ranks[b] { a < b } else { @ranks[a] < @ranks[b] }
-}
+pub inline fn Forest.is_before(self, a: ItemId, b: ItemId) -> Bool { @order.is_before(a, b) }
 
 // Puts items in the order that a diagram has them, and drops any repeats.
 pub fn Forest.in_order(self, take items: List<ItemId>) -> List<ItemId> {
-  claim if every item in old items { item < @ranks.size } { @is_sorted(result) }
+  claim if every item in old items { item < @order.ranks.size } { @is_sorted(result) }
   claim every item: ItemId { result.has(item) == (old items).has(item) }
 
   items.sort_with((a, b) => @is_before(a, b))
@@ -57,9 +43,11 @@ pub fn Forest.in_order(self, take items: List<ItemId>) -> List<ItemId> {
 }
 
 fn Forest.can_lead(self, item: ItemId, id: NodeId) -> Bool {
-  claim result == (id < @size() and starts_after(@ranks, item, @tree(id)))
+  claim result == (id < @size() and starts_after(@order.ranks, item, @tree(id)))
 
-  id < @size() and item < @ranks.size and (is_terminal(id) or @is_before(item, @node(id).item))
+  id < @size()
+    and item < @order.ranks.size
+    and (is_terminal(id) or @is_before(item, @node(id).item))
 }
 
 // Returns the one id for the sets of `low`, and those of `high` with `item` added. The item has to
@@ -147,7 +135,9 @@ pub fn Forest.has(self, root: NodeId, items: [ItemId]) -> Bool {
 // Drops every node that the roots don't lead to. The rest stay in order, and this returns the id
 // that each of them had.
 pub simd fn Forest.keep_only(edit self, roots: [NodeId]) -> List<NodeId> {
-  claim identical(@ranks, old @ranks) and result.size == @size() and @size() <= old @size()
+  claim identical(@order.ranks, old @order.ranks)
+    and result.size == @size()
+    and @size() <= old @size()
   claim every root in roots { result.has(root) }
   claim every id, old_id in result { is_copy(@node_at(id), (old self).node_at(old_id), result) }
   claim every id, old_id in result {
@@ -158,6 +148,7 @@ pub simd fn Forest.keep_only(edit self, roots: [NodeId]) -> List<NodeId> {
     every i in 0..j { result[i] < result[j] }
   }
 
+  @order.place_all()
   reach = Reach(@nodes.list, roots, all_children)
   var kept: List<NodeId> = [no_sets, empty_set]
   kept.reserve_exact(reach.size - 2)
@@ -185,14 +176,16 @@ pub spec fn Forest.node_at(self, id: Int) -> Node {
 
 // Nodes may have been added, and every older one means what it did.
 pub spec fn Forest.extends(self, earlier: Forest<Rank>) -> Bool {
-  identical(@ranks, earlier.ranks) and @size() >= earlier.size() and every id in 0..earlier.size() {
-    @tree(id) == earlier.tree(id) and @node_at(id) == earlier.node_at(id)
-  }
+  identical(@order.ranks, earlier.order.ranks)
+    and @size() >= earlier.size()
+    and every id in 0..earlier.size() {
+      @tree(id) == earlier.tree(id) and @node_at(id) == earlier.node_at(id)
+    }
 }
 
 pub spec fn Forest.is_sorted(self, items: [ItemId]) -> Bool {
-  (every item in items { item < @ranks.size }) and every j in 0..items.size {
-    every i in 0..j { precedes(@ranks, items[i], items[j]) }
+  (every item in items { item < @order.ranks.size }) and every j in 0..items.size {
+    every i in 0..j { precedes(@order.ranks, items[i], items[j]) }
   }
 }
 
@@ -219,11 +212,8 @@ pub spec fn tree_of(nodes: [Node], id: Int) -> Tree {
   }
 }
 
-pub spec fn is_well_linked(nodes: [Node]) -> Bool {
-  nodes.size >= 2
-    and nodes[0] == terminal(no_sets)
-    and nodes[1] == terminal(empty_set)
-    and every id in 2..nodes.size { nodes[id].low < id and no_sets < nodes[id].high < id }
+pub spec fn Forest.is_sound(self) -> Bool {
+  @order.is_sound() and @nodes.is_sound() and is_in_order(@order.ranks, @nodes.list)
 }
 
 spec fn is_in_order<Rank: Exact + Ordered>(ranks: [Rank], nodes: [Node]) -> Bool {
@@ -250,6 +240,6 @@ pub proof fn Forest.is_canonical(self, a: NodeId, b: NodeId) {
   // The same sets have only one reduced tree, and a tree has only one id.
   @reduces(a)
   @reduces(b)
-  meaning.same_sets_same_tree(@ranks, @tree(a), @tree(b))
+  meaning.same_sets_same_tree(@order.ranks, @tree(a), @tree(b))
   @has_no_tree_twice(a, b)
 }

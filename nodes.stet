@@ -213,3 +213,49 @@ pub inline fn Nodes.rewrite(edit self, rewrite: fn(edit List<Node>)) {
     }
   }
 }
+
+// Claims are written in these terms.
+
+pub spec fn is_well_linked(list: [Node]) -> Bool {
+  list.size >= 2
+    and list[0] == terminal(no_sets)
+    and list[1] == terminal(empty_set)
+    and every id in 2..list.size { list[id].low < id and no_sets < list[id].high < id }
+}
+
+// No node is there twice, and `branch` would find each of them.
+pub spec fn Nodes.is_sound(self) -> Bool {
+  is_well_linked(@list)
+    and Set.of(@list).size == @list.size
+    and @widest_window.is_power_of_two()
+    and @previous.size.is_power_of_two()
+    and min(first_window, @widest_window) <= @previous.size <= @widest_window
+    and @newest.size == 2 * @previous.size
+    and @blocks.size <= @last_parents.size
+    and (every id in @newest + @last_parents { id < @list.size })
+    and (every block in @blocks { block.is_sound(@list) })
+    and every id in 2..@list.size { @can_find(@list[id], NodeId(id)) }
+}
+
+spec fn Block.is_sound(self, list: [Node]) -> Bool {
+  (@slots.is_empty() or @slots.size.is_power_of_two())
+    and @size == @slots.count(id => id != no_sets)
+    and @filled_to < list.size
+    and every id in @slots { id < list.size }
+}
+
+spec fn Nodes.can_find(self, node: Node, id: NodeId) -> Bool {
+  number = node.youngest() >> block_bits
+  block = @blocks.get(number) else Block {}
+  will_be_filled = @is_near(node, id) and block.filled_to < id <= (@last_parents.get(number) else 0)
+  is_still_near = @list.size - node.youngest() <= @previous.size
+  (will_be_filled or block.slots.has(id))
+    and if is_still_near { @leads_to(@newest[node.hash() & (@newest.size - 1)], id) }
+}
+
+spec fn Nodes.leads_to(self, from: NodeId, id: NodeId) -> Bool {
+  decreases from
+
+  next = @previous.get(from & (@previous.size - 1)) else from
+  from == id or (id <= next < from and @leads_to(next, id))
+}

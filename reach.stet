@@ -10,7 +10,9 @@ import ./nodes { Node, NodeId, empty_set, is_terminal }
 // The children that a sweep goes on to. A terminal stands for one that it leaves out.
 pub data Children { low: NodeId, high: NodeId }
 
-pub fn all_children(node: Node) -> Children { Children { low: node.low, high: node.high } }
+pub fn all_children(_id: NodeId, node: Node) -> Children {
+  Children { low: node.low, high: node.high }
+}
 
 // The ids `start + n`, for each bit n that's set.
 data Group { start: NodeId, bits: u64 }
@@ -31,7 +33,11 @@ pub type Reach {
 // through a heap. So a small family in a large store uses a heap, and takes time by its own size.
 const ids_per_heap_step = 4096
 
-pub inline fn Reach.new(list: [Node], roots: [NodeId], children_of: fn(Node) -> Children) -> Reach {
+pub inline fn Reach.new(
+  list: [Node],
+  roots: [NodeId],
+  children_of: fn(NodeId, Node) -> Children,
+) -> Reach {
   highest = max(roots.max() else empty_set, empty_set)
   by_heap(list, roots, highest / ids_per_heap_step, children_of)
     else by_sweep(list, roots, highest, children_of)
@@ -42,7 +48,7 @@ inline fn by_heap(
   list: [Node],
   roots: [NodeId],
   limit: Size,
-  children_of: fn(Node) -> Children,
+  children_of: fn(NodeId, Node) -> Children,
 ) -> Reach? {
   if limit < roots.size { return none }
 
@@ -51,7 +57,7 @@ inline fn by_heap(
     if groups.last()?.start == id { continue }
     if groups.size == limit { return none }
     groups.push(Group { start: id, bits: 1 })
-    Children { low, high } = children_of(list[id])
+    Children { low, high } = children_of(id, list[id])
     if not is_terminal(low) { waiting.push(low, is_higher) }
     if not is_terminal(high) { waiting.push(high, is_higher) }
   }
@@ -65,7 +71,7 @@ inline fn by_sweep(
   list: [Node],
   roots: [NodeId],
   highest: NodeId,
-  children_of: fn(Node) -> Children,
+  children_of: fn(NodeId, Node) -> Children,
 ) -> Reach {
   var words = List.filled(highest / 64 + 1, u64(0)), groups = List<Group>(), size = 2
   for root in roots { mark(edit words, root) }
@@ -80,7 +86,8 @@ inline fn by_sweep(
       var bits = words[at] & ~done
       done |= bits
       while bits != 0 {
-        Children { low, high } = children_of(list[at * 64 + bits.trailing_zeros()])
+        id = NodeId(at * 64 + bits.trailing_zeros())
+        Children { low, high } = children_of(id, list[id])
         mark(edit words, low)
         mark(edit words, high)
         bits &= bits - 1

@@ -12,6 +12,7 @@ import ./join
 import ./meaning { have_same_sets }
 import ./names { Names }
 import ./natural
+import ./rebuild
 
 part proofs/store
 
@@ -38,7 +39,8 @@ pub type Store<Item: Key + Copy + Owned, Rank: Key + Ordered + Owned = Int> {
   forest: Forest<Rank>,
   names: Names,
 }
-  tested claim @items.size == @forest.ranks.size and @names.survivors.size <= @forest.size()
+  tested claim @forest.is_sound()
+  tested claim @items.size == @forest.order.ranks.size and @names.survivors.size <= @forest.size()
 
   // Building one family never changes another.
   claim every pub method except [keep_only] { @keeps_all_of(old self) }
@@ -133,17 +135,16 @@ pub fn Store.join(edit self, a: Family<Item>, b: Family<Item>) -> Family<Item> {
 
 // Returns the family's sets that have all of these items.
 pub fn Store.containing(edit self, family: Family<Item>, items: [Item]) -> Family<Item> {
-  // Adding the items to every set only leaves a member where one had them all.
-  wanted = @single(items)
-  extended = @join(family, wanted)
-  @intersection(family, extended)
+  ids = @add_items(items)
+  root = @root(family)
+  @family(rebuild.containing(edit @forest, root, ids))
 }
 
 // Returns the family's sets that have none of these items.
 pub fn Store.lacking(edit self, family: Family<Item>, items: [Item]) -> Family<Item> {
-  unwanted = @subsets_of_size(items, 1)
-  extended = @join(family, unwanted)
-  @difference(family, extended)
+  ids = @add_items(items)
+  root = @root(family)
+  @family(rebuild.lacking(edit @forest, root, ids))
 }
 
 // Says whether the set of these items is a member of the family.
@@ -295,11 +296,12 @@ fn Store.add_items(edit self, items: [Item]) -> List<ItemId> {
     if @items.position(item) is some(position) {
       ids.push(ItemId(position))
     } else {
-      ids.push(@forest.add_item(@rank_of(item)))
+      ids.push(@forest.order.add(@rank_of(item)))
       @items.add(item)
     }
   }
 
+  @forest.order.settle()
   @forest.in_order(ids)
 }
 

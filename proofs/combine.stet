@@ -17,8 +17,8 @@ proof fn combine_branches<Rank: Key + Ordered + Owned>(
   require divides(forest, parts.item, pair.right, parts.low.right, parts.high.right)
   require is_answer(forest, operation, parts.low, low),
     is_answer(forest, operation, parts.high, high)
-  claim starts_after(forest.ranks, parts.item, forest.tree(low))
-  claim starts_after(forest.ranks, parts.item, forest.tree(high))
+  claim starts_after(forest.order.ranks, parts.item, forest.tree(low))
+  claim starts_after(forest.order.ranks, parts.item, forest.tree(high))
   claim combines(
     operation,
     forest.tree(pair.left),
@@ -29,7 +29,7 @@ proof fn combine_branches<Rank: Key + Ordered + Owned>(
   stays_after(forest, operation, parts.item, parts.low, low)
   forest.reduces(parts.low.left)
   combine_trees(
-    forest.ranks,
+    forest.order.ranks,
     operation,
     parts.item,
     forest.tree(parts.low.left),
@@ -87,15 +87,15 @@ pub proof fn stays_after<Rank: Key + Ordered + Owned>(
   answer: NodeId,
 ) {
   require is_answer(forest, operation, pair, answer)
-  require starts_after(forest.ranks, item, forest.tree(pair.left)),
-    starts_after(forest.ranks, item, forest.tree(pair.right))
-  claim starts_after(forest.ranks, item, forest.tree(answer))
+  require starts_after(forest.order.ranks, item, forest.tree(pair.left)),
+    starts_after(forest.order.ranks, item, forest.tree(pair.right))
+  claim starts_after(forest.order.ranks, item, forest.tree(answer))
 
   forest.reduces(pair.left)
   set = meaning.example(forest.tree(answer))
-  meaning.has_example(forest.ranks, forest.tree(answer))
-  meaning.items_come_after(forest.ranks, item, forest.tree(pair.left), set)
-  meaning.items_come_after(forest.ranks, item, forest.tree(pair.right), set)
+  meaning.has_example(forest.order.ranks, forest.tree(answer))
+  meaning.items_come_after(forest.order.ranks, item, forest.tree(pair.left), set)
+  meaning.items_come_after(forest.order.ranks, item, forest.tree(pair.right), set)
 }
 
 pub proof fn combines_at(operation: Operation, a: Tree, b: Tree, answer: Tree, ids: [ItemId]) {

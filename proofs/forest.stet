@@ -7,7 +7,7 @@ pub proof fn trees_stay(earlier: [Node], nodes: [Node]) {
 
 pub proof fn Forest.reduces(self, id: NodeId) {
   require id < @size()
-  claim is_reduced(@ranks, @tree(id))
+  claim is_reduced(@order.ranks, @tree(id))
   decreases id
 
   if id >= 2 {

@@ -231,7 +231,7 @@ proof fn join_branches<Rank: Key + Ordered + Owned>(
   require parts.low.is_in(forest), joined[0] < forest.size()
   require divides(forest, parts.item, pair.left, parts.low.left, parts.high.left)
   require divides(forest, parts.item, pair.right, parts.low.right, parts.high.right)
-  require starts_after(forest.ranks, parts.item, answer.low)
+  require starts_after(forest.order.ranks, parts.item, answer.low)
   require joins(a.low, b.low, answer.low), joins(a.high, b.low, forest.tree(joined[1]))
   require joins(a.low, b.high, forest.tree(joined[2])),
     joins(a.high, b.high, forest.tree(joined[3]))
@@ -250,7 +250,7 @@ proof fn join_branches<Rank: Key + Ordered + Owned>(
     answer,
   }
 
-  quarters.make_the_join(forest.ranks, a, b)
+  quarters.make_the_join(forest.order.ranks, a, b)
 }
 
 // A join has no item that its operands lack.
@@ -264,21 +264,21 @@ proof fn stays_after<Rank: Key + Ordered + Owned>(
   spec b = forest.tree(pair.right)
 
   require is_answer(forest, pair, answer)
-  require starts_after(forest.ranks, item, a), starts_after(forest.ranks, item, b)
+  require starts_after(forest.order.ranks, item, a), starts_after(forest.order.ranks, item, b)
 
-  claim starts_after(forest.ranks, item, forest.tree(answer))
+  claim starts_after(forest.order.ranks, item, forest.tree(answer))
 
   forest.reduces(pair.left)
   if forest.tree(answer) is :fork(first, _, _) {
     set = meaning.example(forest.tree(answer))
-    meaning.has_example(forest.ranks, forest.tree(answer))
+    meaning.has_example(forest.order.ranks, forest.tree(answer))
     prove set[0] == first and set.has(first)
     prove every x: Items, y: Items {
       if has(a, x.ids) and has(b, y.ids) and unites(set, x.ids, y.ids) {
-        meaning.precedes(forest.ranks, item, first)
+        meaning.precedes(forest.order.ranks, item, first)
       }
     } by {
-      meaning.items_come_after(forest.ranks, item, a, x.ids)
+      meaning.items_come_after(forest.order.ranks, item, a, x.ids)
     }
   }
 }
