@@ -3,12 +3,13 @@
 pub module
 
 import ./cheapest
-import ./combine { Combiner, Operation, combines }
+import ./combine { Operation, combines }
 import ./counting { Numbering }
 import ./diagram { Diagram }
 import ./forest { Forest }
 import ./nodes { ItemId, NodeId, is_terminal, no_sets }
 import ./join
+import ./levels { Levels }
 import ./meaning { have_same_sets }
 import ./names { Names }
 import ./natural
@@ -38,8 +39,9 @@ pub type Store<Item: Key + Copy + Owned, Rank: Key + Ordered + Owned = Int> {
   items: Set<Item>,
   forest: Forest<Rank>,
   names: Names,
+  levels: Levels,
 }
-  tested claim @forest.is_sound()
+  tested claim @forest.is_sound() and @levels.is_idle()
   tested claim @items.size == @forest.order.ranks.size and @names.survivors.size <= @forest.size()
 
   // Building one family never changes another.
@@ -48,7 +50,7 @@ pub type Store<Item: Key + Copy + Owned, Rank: Key + Ordered + Owned = Int> {
 // Makes a store whose diagrams have the items in order of rank, lowest first. Items of equal rank
 // go in the order that the store first met them.
 pub fn Store.new(take rank_of: fn(Item) -> Rank) -> Store<Item, Rank> {
-  Store { rank_of, items: Set(), forest: Forest.new(), names: Names() }
+  Store { rank_of, items: Set(), forest: Forest.new(), names: Names(), levels: Levels() }
 }
 
 // Ranks items by their own `<`, as in `Store<Int>.new(itself)`.
@@ -279,8 +281,9 @@ fn Store.combine(edit self, operation: Operation, a: NodeId, b: NodeId) -> NodeI
     @forest.tree(result),
   )
 
-  var combiner = Combiner(operation)
-  combiner.apply(edit @forest, a, b)
+  var roots = [a]
+  @levels.apply(edit @forest, operation, edit roots, [b])
+  roots[0]
 }
 
 fn Store.items_of(self, ids: [ItemId]) -> List<Item> { ids.map(id => copy @items.key_at(id)) }
