@@ -7,9 +7,23 @@ import ./meaning { Items, Tree, begins_with, branched, has, is_reduced, starts_a
 
 part proofs/join
 
-// This keeps its own stack, as a Combiner does.
-pub fn join<Rank: Key + Ordered + Owned>(
+// Replaces each of `lefts` with its join with `right`. They share their caches.
+pub fn join_each<Rank: Key + Ordered + Owned>(
   edit forest: Forest<Rank>,
+  edit lefts: [NodeId],
+  right: NodeId,
+) {
+  var answers = Map<Pair, NodeId>(), unions = Combiner(:union)
+  for edit left in lefts {
+    left = join(edit forest, edit answers, edit unions, left, right)
+  }
+}
+
+// This keeps its own stack, as a Combiner does.
+fn join<Rank: Key + Ordered + Owned>(
+  edit forest: Forest<Rank>,
+  edit answers: Map<Pair, NodeId>,
+  edit unions: Combiner,
   left: NodeId,
   right: NodeId,
 ) -> NodeId {
@@ -17,8 +31,7 @@ pub fn join<Rank: Key + Ordered + Owned>(
   claim forest.extends(old forest) and result < forest.size()
   claim joins((old forest).tree(left), (old forest).tree(right), forest.tree(result))
 
-  var answers = Map<Pair, NodeId>(), waiting = List<Pair>(), unions = Combiner(:union)
-  var pair = Pair { left, right }
+  var waiting = List<Pair>(), pair = Pair { left, right }
   proof knows(forest, answers, pair)
   if known(answers, pair) is some(answer) { return answer }
   loop {

@@ -14,6 +14,7 @@ import ./meaning { have_same_sets }
 import ./names { Names }
 import ./natural
 import ./rebuild
+import ./shortcuts
 
 part proofs/store
 
@@ -132,7 +133,7 @@ pub fn Store.join(edit self, a: Family<Item>, b: Family<Item>) -> Family<Item> {
 
   left = @root(a)
   right = @root(b)
-  @family(join.join(edit @forest, left, right))
+  @family(shortcuts.joined(edit @forest, left, right))
 }
 
 // Returns the family's sets that have all of these items.
@@ -281,9 +282,7 @@ fn Store.combine(edit self, operation: Operation, a: NodeId, b: NodeId) -> NodeI
     @forest.tree(result),
   )
 
-  var roots = [a]
-  @levels.apply(edit @forest, operation, edit roots, [b])
-  roots[0]
+  shortcuts.combined(edit @forest, edit @levels, operation, a, b)
 }
 
 fn Store.items_of(self, ids: [ItemId]) -> List<Item> { ids.map(id => copy @items.key_at(id)) }
