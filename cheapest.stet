@@ -1,8 +1,10 @@
 // Finds the set whose items cost the least in total.
 
+import hint
 import ./diagram { Diagram }
-import ./forest { tree_of }
-import ./nodes { ItemId, is_terminal, no_sets }
+import ./reach { Reach }
+import ./forest { Forest, tree_of }
+import ./nodes { Node, NodeId, no_item, ItemId, is_terminal, no_sets }
 import ./meaning { Items, Tree, begins_with, has, is_unambiguous }
 
 part proofs/cheapest
@@ -10,8 +12,69 @@ part proofs/cheapest
 // No set has enough items for its total to overflow an i128.
 pub data Best { items: List<ItemId>, cost: i128 }
 
+// `cost_of` is called once for each item of the diagram.
+pub fn cheapest<Rank: Key + Ordered + Owned, E>(
+  forest: Forest<Rank>,
+  root: NodeId,
+  cost_of: fn(ItemId) -> Int fails E,
+) -> Best? fails E {
+  if root == no_sets { return none }
+  list = forest.nodes.list[..]
+  reach = forest.reach(root)
+
+  // No total is further from 0 than `bound`. Ints are quicker to add, as long as that fits in one.
+  var costs = Map<ItemId, Int>(), bound: i128 = 0
+  least = least_totals(list, reach, item => {
+    cost = costs.get_or_insert_by(item, () => {
+      new_cost = cost_of(item)
+      bound += i128(new_cost).abs()
+      new_cost
+    })
+
+    // Once it doesn't, the rest of this sweep only collects the costs.
+    if bound < Int.max_value() { cost } else { 0 }
+  })
+
+  if bound >= Int.max_value() { return cheapest_of_any_cost(Diagram(forest, root), costs) }
+
+  var items = List<ItemId>(), id = root
+  while not is_terminal(id) {
+    node = list[id]
+    if least[reach.slot(node.low)] == least[reach.slot(id)] {
+      id = node.low
+    } else {
+      items.push(node.item)
+      id = node.high
+    }
+  }
+
+  Best { items, cost: least[reach.slot(root)] }
+}
+
+// Returns the least total for each slot. That of `no_sets` is more than any real one.
+simd fn least_totals<E>(list: [Node], reach: Reach, cost_of: fn(ItemId) -> Int fails E) -> List<Int>
+    fails E {
+  var least = List.filled(reach.slot_count, 0)
+  least[no_sets] = Int.max_value()
+
+  // Nodes of one item are mostly side by side.
+  var item = no_item, cost = 0
+  reach.each((id, slot) => {
+    node = list[id]
+    if node.item != item {
+      hint.cold_path()
+      item = node.item
+      cost = cost_of(item)
+    }
+
+    least[slot] = min(least[reach.slot(node.low)], least[reach.slot(node.high)] + cost)
+  })
+
+  least
+}
+
 // `costs` has to have every item of the diagram.
-pub fn cheapest(diagram: Diagram, costs: Map<ItemId, Int>) -> Best? {
+fn cheapest_of_any_cost(diagram: Diagram, costs: Map<ItemId, Int>) -> Best? {
   claim (result is none) == (diagram.tree() is :no_sets)
   claim if result is some(best) { is_cheapest(diagram.tree(), costs, best) }
 

@@ -1,12 +1,66 @@
 // Counts a diagram's sets, and numbers them.
 
 import ./diagram { Diagram }
-import ./forest { tree_of }
-import ./nodes { ItemId, Node, is_terminal }
+import ./forest { Forest, tree_of }
+import ./nodes { NodeId, empty_set, ItemId, Node, is_terminal }
 import ./meaning { Tree, begins_with, has, is_unambiguous }
 import ./natural { Natural }
+import ./reach { Reach }
 
-pub fn count(diagram: Diagram) -> Natural {
+pub fn count<Rank: Key + Ordered + Owned>(forest: Forest<Rank>, root: NodeId) -> Natural {
+  count_by_digits(forest.nodes.list, forest.reach(root), root)
+    else count_of_any_size(Diagram(forest, root))
+}
+
+// A digit leaves its top bit free for a carry.
+const digit_bits = 63
+const digit_mask: u64 = (1 << digit_bits) - 1
+
+// A longer count is quicker to add up a node at a time.
+const most_digits = 32
+
+data Children { low: u32, high: u32 }
+
+// Works out the lowest digit of every node's count, and then the next of those that have one, and
+// so on. Returns none if there are too many digits.
+simd fn count_by_digits(list: [Node], reach: Reach, root: NodeId) -> Natural? {
+  var children = List.filled(reach.slot_count, Children { low: 0, high: 0 })
+  var sums = List.filled(reach.slot_count, u64(0))
+  sums[empty_set] = 1
+  reach.each((id, slot) => {
+    (low, high) = (reach.slot(list[id].low), reach.slot(list[id].high))
+    sums[slot] = (sums[low] & digit_mask) + (sums[high] & digit_mask)
+    children[slot] = Children { low: u32(low), high: u32(high) }
+  })
+
+  var digits: List<u64> = [sums[reach.slot(root)] & digit_mask], first: Size = 0
+  while sums[first..].find_where(sum => sum > digit_mask) is some(skipped) {
+    if digits.size == most_digits { return none }
+
+    // Nodes before the first carry have no more digits.
+    sums[first..first + skipped].fill(0)
+    first += skipped
+    reach.each_from(first, (_, slot, _) => {
+      Children { low, high } = children[slot]
+      sums[slot] = (sums[low] & digit_mask) + (sums[high] & digit_mask) + (sums[slot] >> digit_bits)
+    })
+
+    digits.push(sums[reach.slot(root)] & digit_mask)
+  }
+
+  from_digits(digits)
+}
+
+// Each limb has the rest of one digit, and the start of the next.
+fn from_digits(digits: [u64]) -> Natural {
+  require digits.size <= most_digits
+
+  Natural.from_limbs(List.filled_by(digits.size, at => {
+    digits[at] >> at | (digits.get(at + 1) else 0) <<% (digit_bits - at)
+  }))
+}
+
+fn count_of_any_size(diagram: Diagram) -> Natural {
   claim result.value() == size_of(diagram.tree())
 
   // A count can have a bit for each item, so each is dropped once its last parent has used it.

@@ -3,7 +3,6 @@
 
 import ./forest { Forest, tree_of, trees_stay }
 import ./nodes { is_well_linked, ItemId, Node, NodeId, empty_set, is_terminal, no_sets }
-import ./reach { Reach, all_children }
 import ./meaning { Tree, is_unambiguous }
 
 // A node's id is its position in the list. The terminals come first, and children come before their
@@ -19,11 +18,12 @@ pub simd fn Diagram.new<Rank: Key + Ordered + Owned>(
   root: NodeId,
 ) -> Diagram {
   list = forest.nodes.list[..]
-  reach = Reach(list, [root], all_children)
-  var nodes = List.filled(reach.size, Node { item: 0, low: no_sets, high: no_sets })
-  nodes[..2].copy_from(list[..2])
-  reach.each((id, position) => { nodes[position] = reach.renumbered(list[id]) })
-  Diagram { nodes, root: reach.position(root) }
+  reach = forest.reach(root)
+  new_ids = reach.new_ids()
+  var nodes = copy list[..2]
+  nodes.reserve_exact(reach.node_count())
+  reach.each((id, _) => nodes.push(reach.renumbered(list[id], new_ids)))
+  Diagram { nodes, root: new_ids[reach.slot(root)] }
 }
 
 // Returns a Map from each item that's in some set, to what `describe` says of it.

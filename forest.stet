@@ -5,7 +5,7 @@ import ./nodes {
   ItemId, Node, NodeId, Nodes, empty_set, is_terminal, is_well_linked, no_sets, terminal,
 }
 import ./order { Order }
-import ./reach { Reach, all_children }
+import ./reach { Reach, both_children }
 
 part proofs/forest
 
@@ -132,6 +132,8 @@ pub fn Forest.has(self, root: NodeId, items: [ItemId]) -> Bool {
   id == empty_set and found == items.size
 }
 
+pub simd fn Forest.reach(self, root: NodeId) -> Reach { Reach(@nodes.list, [root], both_children) }
+
 // Drops every node that the roots don't lead to. The rest stay in order, and this returns the id
 // that each of them had.
 pub simd fn Forest.keep_only(edit self, roots: [NodeId]) -> List<NodeId> {
@@ -149,16 +151,17 @@ pub simd fn Forest.keep_only(edit self, roots: [NodeId]) -> List<NodeId> {
   }
 
   @order.place_all()
-  reach = Reach(@nodes.list, roots, all_children)
+  reach = Reach(@nodes.list, roots, both_children)
+  new_ids = reach.new_ids()
   var kept: List<NodeId> = [no_sets, empty_set]
-  kept.reserve_exact(reach.size - 2)
+  kept.reserve_exact(reach.node_count())
   @nodes.rewrite((edit list) => {
-    reach.each((id, position) => {
-      list[position] = reach.renumbered(list[id])
+    reach.each((id, _) => {
+      list[kept.size] = reach.renumbered(list[id], new_ids)
       kept.push(id)
     })
 
-    list.truncate(reach.size)
+    list.truncate(kept.size)
   })
 
   kept

@@ -77,7 +77,10 @@ pub inline fn Nodes.branch(edit self, item: ItemId, low: NodeId, high: NodeId) -
   if high == no_sets { return low }
   node = Node { item, low, high }
   id = NodeId(@list.size)
-  if not @is_near(node, id) { return @branch_far(node) }
+  if not @is_near(node, id) {
+    hint.cold_path()
+    return @branch_far(node)
+  }
 
   var other = @newest[node.hash() & (@newest.size - 1)]
   while other > node.youngest() {

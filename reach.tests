@@ -18,15 +18,20 @@ test "the heap and the sweep both find just the nodes below the roots" (seed: In
   }
 
   expected = found.keys().sorted()
-  heaped = by_heap(list, roots, list.size + roots.size, all_children)
-  for reach in [heaped else panic("it had room for every node"), Reach(list, roots, all_children)] {
-    var visited: List<NodeId> = [no_sets, empty_set]
-    reach.each((id, position) => {
-      expect position == visited.size
+  heaped = by_heap(list, roots, list.size + roots.size, both_children)
+  for reach in [
+    heaped else panic("it had room for every node"),
+    Reach(list, roots, both_children),
+  ] {
+    var visited: List<NodeId> = [no_sets, empty_set], last_slot = 1
+    reach.each((id, slot) => {
+      expect last_slot < slot < reach.slot_count and slot == reach.slot(id)
+      last_slot = slot
       visited.push(id)
     })
 
-    expect visited == expected and reach.size == expected.size
-    for position, id in expected { expect reach.position(id) == position }
+    expect visited == expected and reach.node_count() == expected.size - 2
+    new_ids = reach.new_ids()
+    for position, id in expected { expect new_ids[reach.slot(id)] == position }
   }
 }

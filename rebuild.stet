@@ -1,8 +1,9 @@
 // Rebuilds the top of one diagram by a rule for each item, in two sweeps and with no cache.
 
+import hint
 import ./forest { Forest }
-import ./nodes { ItemId, Node, NodeId, empty_set, no_item, no_sets }
-import ./reach { Children, Reach }
+import ./nodes { ItemId, NodeId, Nodes, empty_set, no_item, no_sets }
+import ./reach { Follows, Reach }
 
 // What becomes of an item's nodes.
 pub data Rule {
@@ -50,63 +51,67 @@ fn unchanged<Rank: Key + Ordered + Owned>(edit _forest: Forest<Rank>, edit _ids:
 
 // `rule_for` is given an item, and how many of the `landmarks`, which have to be in order, come
 // before it. `swap` is given the boundary's nodes and `empty_set`, and replaces each of them.
-pub simd fn rebuild<Rank: Key + Ordered + Owned>(
+pub fn rebuild<Rank: Key + Ordered + Owned>(
   edit forest: Forest<Rank>,
   root: NodeId,
   landmarks: [ItemId],
   swap: fn(edit Forest<Rank>, edit [NodeId]),
   rule_for: fn(ItemId, Size) -> Rule,
 ) -> NodeId {
-  // Nodes of one item are mostly side by side, so its rule is kept until the item changes.
-  var item = no_item, rule = boundary, edge: List<NodeId> = [empty_set]
-  reach = Reach(forest.nodes.list, [root], (id, node) => {
-    if node.item != item {
-      item = node.item
-      rule = rule_for(item, forest.order.count_before(landmarks, item))
-    }
-
-    if rule.is_boundary { edge.push(id) }
-    kept_children(forest, node, rule)
+  var edge: List<NodeId> = [empty_set]
+  reach = find_nodes(forest, root, edit edge, item => {
+    rule_for(item, forest.order.count_before(landmarks, item))
   })
 
-  var swapped = copy edge, answers = List.filled(reach.size, no_sets)
+  var swapped = copy edge, answers = List.filled(reach.slot_count, no_sets)
   swap(edit forest, edit swapped)
-  for at, id in edge { answers[reach.position(id)] = swapped[at] }
-
-  reach.each((id, position) => {
-    node = forest.nodes.list[id]
-    if node.item != item {
-      item = node.item
-      rule = rule_for(item, forest.order.count_before(landmarks, item))
-    }
-
-    if not rule.is_boundary {
-      kept = kept_children(forest, node, rule)
-      low = answers[reach.position(kept.low)]
-      high = answers[reach.position(kept.high)]
-      answers[position] = if (low == node.low) & (high == node.high) {
-        id
-      } else {
-        forest.nodes.branch(item, low, high)
-      }
-    }
-  })
-
-  answers[reach.position(root)]
+  for at, id in edge { answers[reach.slot(id)] = swapped[at] }
+  make_nodes(edit forest.nodes, reach, edit answers)
+  answers[reach.slot(root)]
 }
 
-inline fn kept_children<Rank: Key + Ordered + Owned>(
+// Finds the nodes that the rules lead to, and adds those of the boundary to `edge`.
+simd fn find_nodes<Rank: Key + Ordered + Owned>(
   forest: Forest<Rank>,
-  node: Node,
-  rule: Rule,
-) -> Children {
-  var keeps_low = rule.keeps_low, keeps_high = rule.keeps_high
-  if rule.due != no_item {
-    list = forest.nodes.list[..]
-    keeps_low = keeps_low & (not forest.is_before(rule.due, list[node.low].item))
-    keeps_high = keeps_high & (not forest.is_before(rule.due, list[node.high].item))
-  }
+  root: NodeId,
+  edit edge: List<NodeId>,
+  rule_for: fn(ItemId) -> Rule,
+) -> Reach {
+  // Nodes of one item are mostly side by side, so its rule is kept until the item changes.
+  var item = no_item, rule = boundary
+  list = forest.nodes.list[..]
+  Reach(list, [root], (id, node) => {
+    if node.item != item {
+      hint.cold_path()
+      item = node.item
+      rule = rule_for(item)
+    }
 
-  // Multiplying takes no branch, and `no_sets` is 0.
-  Children { low: node.low * u32(keeps_low), high: node.high * u32(keeps_high) }
+    if rule.due != no_item {
+      Follows {
+        low: rule.keeps_low & (not forest.is_before(rule.due, list[node.low].item)),
+        high: rule.keeps_high & (not forest.is_before(rule.due, list[node.high].item)),
+      }
+    } else {
+      if rule.is_boundary { edge.push(id) }
+      Follows { low: rule.keeps_low, high: rule.keeps_high }
+    }
+  })
+}
+
+// Fills in an answer for each slot. The boundary's are there already, and the rest are `no_sets`.
+simd fn make_nodes(edit nodes: Nodes, reach: Reach, edit answers: [NodeId]) {
+  reach.each_from(0, (id, slot, followed) => {
+    node = nodes.list[id]
+    kept = followed.cut(node)
+    low = answers[reach.slot(kept.low)]
+    high = answers[reach.slot(kept.high)]
+    if high == no_sets {
+      answers[slot] |= low
+    } else if high == node.high and low == node.low {
+      answers[slot] = id
+    } else {
+      answers[slot] = nodes.branch(node.item, low, high)
+    }
+  })
 }

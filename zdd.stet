@@ -172,7 +172,7 @@ pub fn Store.sets(self, family: Family<Item>) -> Sets<Item, Rank> {
 pub fn Store.count(self, family: Family<Item>) -> Natural {
   tested claim result.value() == counting.size_of(@tree(family))
 
-  counting.count(@diagram(family))
+  counting.count(@forest, @root(family))
 }
 
 // Returns a member whose items cost the least in total, or none if the family has no sets. Costs
@@ -184,9 +184,7 @@ pub fn Store.cheapest<Item, Rank, E>(
 ) -> Cheapest<Item>? fails E {
   tested claim if succeeds { (result is none) == (@tree(family) is :no_sets) }
 
-  nodes = @diagram(family)
-  costs = nodes.map_items(id => cost_of(@items.key_at(id)))
-  best = try cheapest.cheapest(nodes, costs)
+  best = try cheapest.cheapest(@forest, @root(family), id => cost_of(@items.key_at(id)))
   Cheapest { items: @items_of(best.items), cost: best.cost }
 }
 
@@ -210,7 +208,9 @@ pub fn Store.catalog(self, family: Family<Item>) -> Catalog<Item> {
 }
 
 // Returns the number of nodes in the family's diagram, which is what a query's time depends on.
-pub fn Store.node_count(self, family: Family<Item>) -> Size { @diagram(family).nodes.size - 2 }
+pub fn Store.node_count(self, family: Family<Item>) -> Size {
+  @forest.reach(@root(family)).node_count()
+}
 
 // Returns the number of nodes that the store holds.
 pub fn Store.size(self) -> Size { @forest.size() - 2 }

@@ -41,3 +41,16 @@ test "of several cheapest members, the first that's listed is returned" {
   pairs = store.subsets_of_size([1, 2, 3, 4], 2)
   expect store.cheapest(pairs, _ => 7)?.items == store.sets(pairs).first()
 }
+
+test "totals are exact at the very ends of an Int's range" {
+  var store = Store<Int>.new(itself), priced = List<Int>()
+  pair = store.single([0, 1])
+  costs = [each(Int.max_value(), Int.max_value() - 1, Int.min_value()), each(-1, 0, 1)]
+  best = store.cheapest(pair, item => {
+    priced.push(item)
+    costs[item]
+  })
+
+  expect best == Cheapest<Int> { items: [0, 1], cost: i128(costs[0]) + costs[1] }
+  expect priced.sorted() == [0, 1]
+}

@@ -1,4 +1,4 @@
-import zdd { Family, Store, itself }
+import zdd { Family, Natural, Store, itself }
 
 fn numbers(size: Size) -> List<Int> { List.filled_by(size, number => number) }
 
@@ -35,4 +35,17 @@ test "the order changes a diagram's size, and not its count" {
   small = twins(edit together)
   expect apart.node_count(large) == 2046 and together.node_count(small) == 20
   expect apart.count(large).to_int() == 1024 and together.count(small).to_int() == 1024
+}
+
+test "counts are exact on both sides of each power of two that needs another digit or limb" {
+  var store = Store<Int>.new(itself), power = Natural(1)
+  for size in 0..2100 {
+    if size % 63 <= 1 or size % 64 == 0 {
+      all = store.subsets(numbers(size).map(item => -item))
+      expect store.count(all) == power
+      expect store.count(store.difference(all, store.single([]))) == power.minus(Natural(1))
+    }
+
+    power = power.plus(power)
+  }
 }
