@@ -1,4 +1,4 @@
-// Counts a diagram's sets, and numbers them.
+// Counts a diagram's sets.
 
 import ./diagram { Diagram }
 import ./forest { Forest, tree_of }
@@ -94,67 +94,7 @@ fn count_of_any_size(diagram: Diagram) -> Natural {
   counts[diagram.root]
 }
 
-// Numbers a diagram's sets from 0. At each node, the sets that lack its item come first.
-pub type Numbering { diagram: Diagram, counts: List<Natural> }
-  claim are_counts(@diagram.nodes, @counts) and @counts.size == @diagram.nodes.size
-
-pub fn Numbering.new(take diagram: Diagram) -> Numbering {
-  claim result.tree() == (old diagram).tree()
-
-  var counts: List<Natural> = [Natural(0), Natural(1)]
-  for id in 2..diagram.nodes.size {
-    invariant counts.size == id and are_counts(diagram.nodes, counts)
-
-    node = diagram.nodes[id]
-    counts.push(counts[node.low].plus(counts[node.high]))
-  }
-
-  Numbering { diagram, counts }
-}
-
-pub fn Numbering.count(self) -> Natural {
-  claim result.value() == size_of(@tree())
-
-  @counts[@diagram.root]
-}
-
-// Returns none unless the index is less than the count.
-pub fn Numbering.member(self, take index: Natural) -> List<ItemId>? {
-  claim (result is not none) == ((old index).value() < size_of(@tree()))
-  claim if result is some(set) { set == set_at(@tree(), (old index).value()) }
-
-  if not index.is_less_than(@counts[@diagram.root]) { return none }
-
-  var items = List<ItemId>(), id = @diagram.root
-  while not is_terminal(id) {
-    invariant items + set_at(tree_of(@diagram.nodes, id), index.value())
-      == set_at(@tree(), (old index).value())
-    decreases id
-
-    node = @diagram.nodes[id]
-    if index.minus(@counts[node.low]) is some(rest) {
-      items.push(node.item)
-      index = rest
-      id = node.high
-    } else {
-      id = node.low
-    }
-  }
-
-  items
-}
-
 // The claims above are written in these terms.
-
-pub spec fn Numbering.tree(self) -> Tree {
-  claim is_unambiguous(result)
-
-  @diagram.tree()
-}
-
-spec fn are_counts(nodes: [Node], counts: [Natural]) -> Bool {
-  every id, counted in counts { counted.value() == size_of(tree_of(nodes, id)) }
-}
 
 pub spec fn size_of(tree: Tree) -> Int {
   claim result >= 0

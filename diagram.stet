@@ -25,16 +25,3 @@ pub simd fn Diagram.new<Rank: Key + Ordered + Owned>(
   reach.each((id, _) => nodes.push(reach.renumbered(list[id], new_ids)))
   Diagram { nodes, root: new_ids[reach.slot(root)] }
 }
-
-// Returns a Map from each item that's in some set, to what `describe` says of it.
-pub fn Diagram.map_items<Value: Owned, E>(
-  self,
-  describe: fn(ItemId) -> Value fails E,
-) -> Map<ItemId, Value> fails E {
-  var values = Map<ItemId, Value>()
-  for node in @nodes[2..] {
-    if not values.has(node.item) { values[node.item] = describe(node.item) }
-  }
-
-  values
-}

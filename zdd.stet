@@ -4,8 +4,7 @@ pub module
 
 import ./cheapest
 import ./combine { Operation, combines }
-import ./counting { Numbering }
-import ./diagram { Diagram }
+import ./counting
 import ./forest { Forest }
 import ./nodes { ItemId, NodeId, is_terminal, no_sets }
 import ./join
@@ -13,6 +12,7 @@ import ./levels { Levels }
 import ./meaning { have_same_sets }
 import ./names { Names }
 import ./natural
+import ./numbering { Numbering }
 import ./rebuild
 import ./shortcuts
 
@@ -200,11 +200,16 @@ pub fn Store.sample<Item, Rank, E>(
 
 // Numbers the family's sets, so that any of them can be found or drawn without counting again.
 pub fn Store.catalog(self, family: Family<Item>) -> Catalog<Item> {
-  tested claim result.numbering.tree() == @tree(family)
+  tested claim result.count().value() == counting.size_of(@tree(family))
+  tested claim every index: u64 {
+    if index < result.count().value() {
+      result.member(Natural(index)) == @items_of(counting.set_at(@tree(family), Int(index)))
+    }
+  }
 
-  nodes = @diagram(family)
-  items = nodes.map_items(id => copy @items.key_at(id))
-  Catalog { items, numbering: Numbering(nodes) }
+  root = @root(family)
+  numbering = Numbering(@forest.nodes.list, @forest.reach(root), root)
+  Catalog { items: @items_of(numbering.items), numbering }
 }
 
 // Returns the number of nodes in the family's diagram, which is what a query's time depends on.
@@ -269,8 +274,6 @@ fn Store.root(self, family: Family<Item>) -> NodeId {
 
   @find(family) else panic("this family was reclaimed, or belongs to another store")
 }
-
-fn Store.diagram(self, family: Family<Item>) -> Diagram { Diagram(@forest, @root(family)) }
 
 fn Store.combine(edit self, operation: Operation, a: NodeId, b: NodeId) -> NodeId {
   require a < @forest.size() and b < @forest.size()
@@ -381,28 +384,22 @@ pub Sets<Item, Rank> is Iterator {
 }
 
 // One family's sets, numbered from 0. It keeps a count for each node, and doesn't need its store.
-pub type Catalog<Item: Copy + Owned> { items: Map<ItemId, Item>, numbering: Numbering }
+pub type Catalog<Item: Copy + Owned> { items: List<Item>, numbering: Numbering }
 
-pub fn Catalog.count(self) -> Natural {
-  tested claim result.value() == counting.size_of(@numbering.tree())
-
-  @numbering.count()
-}
+pub fn Catalog.count(self) -> Natural { @numbering.count }
 
 // Returns the set with this number, or none if the number isn't less than the count.
 pub fn Catalog.member(self, take index: Natural) -> List<Item>? {
-  tested claim (result is not none) == ((old index).value() < counting.size_of(@numbering.tree()))
+  claim (result is not none) == ((old index).value() < @count().value())
 
-  ids = try @numbering.member(index)
-  ids.map(id => copy @items[id])
+  positions = try @numbering.member(index)
+  positions.map(position => copy @items[position])
 }
 
 // Returns a member, or none if there are no sets. Each is equally likely if every call of
 // `random_bits` returns 64 fair bits. Bits that aren't random may be rejected forever.
 pub fn Catalog.sample<Item, E>(self, random_bits: fn() -> u64 fails E) -> List<Item>? fails E {
-  tested claim if succeeds {
-    (result is none) == (counting.size_of(@numbering.tree()) == 0)
-  }
+  claim if succeeds { (result is none) == (@count().value() == 0) }
 
-  @member(try @count().random_below(random_bits))
+  @member(try @numbering.count.random_below(random_bits))
 }

@@ -50,3 +50,30 @@ test "a catalog numbers the sets that lack an early item first" {
     == [[], ["b"], ["a"], ["a", "b"]]
   expect catalog.member(Natural(4)) is none
 }
+
+// Carries and borrows only travel far through limbs that are all zeros or all ones.
+type Limb = zeros | ones | top_bit | other(u64)
+
+test "the subset with a number has the items of its bits" (limbs: [Limb; 3], size: u8) {
+  var store = Store<Int>.new(itself)
+  items = List.filled_by(size % 192, item => item)
+  catalog = store.catalog(store.subsets(items))
+  words = limbs.map(limb => match limb {
+    :zeros => u64(0)
+    :ones => u64.max_value()
+    :top_bit => u64(1) << 63
+    :other(bits) => bits
+  })
+
+  // The last item is the lowest bit.
+  var index = List.filled(3, u64(0)), expected = List<Int>()
+  for item in items {
+    bit = items.size - 1 - item
+    if (words[bit / 64] >> (bit % 64)) & 1 == 1 {
+      index[bit / 64] |= u64(1) << (bit % 64)
+      expected.push(item)
+    }
+  }
+
+  expect catalog.member(Natural.from_limbs(index)) == expected
+}
