@@ -40,7 +40,7 @@ simd fn count_by_digits(list: [Node], reach: Reach, root: NodeId) -> Natural? {
     // Nodes before the first carry have no more digits.
     sums[first..first + skipped].fill(0)
     first += skipped
-    reach.each_from(first, (_, slot, _) => {
+    reach.each_from(first, (_, slot) => {
       Children { low, high } = children[slot]
       sums[slot] = (sums[low] & digit_mask) + (sums[high] & digit_mask) + (sums[slot] >> digit_bits)
     })

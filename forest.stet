@@ -5,11 +5,21 @@ import ./nodes {
   ItemId, Node, NodeId, Nodes, empty_set, is_terminal, is_well_linked, no_sets, terminal,
 }
 import ./order { Order }
-import ./reach { Reach, both_children }
+import ./reach { Reach }
 
 part proofs/forest
 
-pub data Forest<Rank: Key + Ordered + Owned> { order: Order<Rank>, nodes: Nodes }
+pub data Forest<Rank: Key + Ordered + Owned> {
+  order: Order<Rank>,
+  nodes: Nodes,
+  // The large ones, in order. A sweep needn't look for their nodes.
+  wholes: List<Whole> = [],
+}
+
+// Every node from `from` to `root` is in the root's diagram, as when one operation made them all.
+pub data Whole { from: NodeId, root: NodeId }
+
+const smallest_whole = 64
 
 pub fn Forest.new() -> Forest<Rank> {
   claim result.size() == 2 and result.order.ranks.size == 0
@@ -132,7 +142,21 @@ pub fn Forest.has(self, root: NodeId, items: [ItemId]) -> Bool {
   id == empty_set and found == items.size
 }
 
-pub simd fn Forest.reach(self, root: NodeId) -> Reach { Reach(@nodes.list, [root], both_children) }
+pub fn Forest.reach(self, root: NodeId) -> Reach {
+  Reach.of_all(@nodes.list, [root], @whole_from(root))
+}
+
+// Records that the newest node leads to all those from this id on.
+pub fn Forest.note_whole(edit self, from: Size) {
+  if @size() - from >= smallest_whole {
+    @wholes.push(Whole { from: NodeId(from), root: NodeId(@size() - 1) })
+  }
+}
+
+pub fn Forest.whole_from(self, root: NodeId) -> NodeId? {
+  whole = try @wholes.get(@wholes.partition_point(whole => whole.root < root))
+  if whole.root == root { whole.from } else { none }
+}
 
 // Drops every node that the roots don't lead to. The rest stay in order, and this returns the id
 // that each of them had.
@@ -151,7 +175,8 @@ pub simd fn Forest.keep_only(edit self, roots: [NodeId]) -> List<NodeId> {
   }
 
   @order.place_all()
-  reach = Reach(@nodes.list, roots, both_children)
+  highest = roots.max() else no_sets
+  reach = Reach.of_all(@nodes.list, roots, @whole_from(highest))
   new_ids = reach.new_ids()
   var kept: List<NodeId> = [no_sets, empty_set]
   kept.reserve_exact(reach.node_count())
@@ -164,6 +189,8 @@ pub simd fn Forest.keep_only(edit self, roots: [NodeId]) -> List<NodeId> {
     list.truncate(kept.size)
   })
 
+  @wholes.clear()
+  if roots.all(root => root == highest) { @note_whole(2) }
   kept
 }
 
@@ -216,7 +243,18 @@ pub spec fn tree_of(nodes: [Node], id: Int) -> Tree {
 }
 
 pub spec fn Forest.is_sound(self) -> Bool {
-  @order.is_sound() and @nodes.is_sound() and is_in_order(@order.ranks, @nodes.list)
+  @order.is_sound()
+    and @nodes.is_sound()
+    and is_in_order(@order.ranks, @nodes.list)
+    and @wholes.is_sorted_by(whole => whole.root)
+    and every whole in @wholes { @is_whole(whole) }
+}
+
+spec fn Forest.is_whole(self, whole: Whole) -> Bool {
+  2 <= whole.from <= whole.root and whole.root < @size() and {
+    children = Set.of(@nodes.list[whole.from..=whole.root].flat_map(node => [node.low, node.high]))
+    every id in whole.from..whole.root { children.has(id) }
+  }
 }
 
 spec fn is_in_order<Rank: Exact + Ordered>(ranks: [Rank], nodes: [Node]) -> Bool {

@@ -29,6 +29,14 @@ pub fn terminal(id: NodeId) -> Node { Node { item: no_item, low: id, high: no_se
 
 fn Node.youngest(self) -> NodeId { max(@low, @high) }
 
+// Returns the lowest child of these nodes other than `no_sets`.
+pub inline fn lowest_child(nodes: [Node]) -> Int {
+  // Taking 1 from each makes `no_sets` the highest.
+  var lowest = NodeId.max_value()
+  for node in nodes { lowest = min(lowest, min(node.low -% 1, node.high -% 1)) }
+  Int(lowest) + 1
+}
+
 fn Node.hash(self) -> Size {
   mixed = (u64(@low) | u64(@high) << 32) +% u64(@item) *% 0x9e37_79b9_7f4a_7c15
   Size((mixed *% 0xd6e8_feb8_6659_fd93).rotate_left(24) >> 8)

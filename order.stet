@@ -57,6 +57,23 @@ pub inline fn Order.is_before(self, a: ItemId, b: ItemId) -> Bool {
   }
 }
 
+// Compares many items with one. `places` is empty if that one has no place.
+pub type Mark { item: ItemId, place: u32, places: [u32] }
+
+pub fn Order.mark(self, item: ItemId) -> Mark {
+  if @places.get(item +% 1) is some(place) {
+    Mark { item, place, places: @places }
+  } else {
+    Mark { item, place: 0, places: @places[..0] }
+  }
+}
+
+pub inline fn Order.is_past(self, item: ItemId, mark: Mark) -> Bool {
+  if item +% 1 < mark.places.size { return mark.places[item +% 1] > mark.place }
+  hint.cold_path()
+  @is_before_by_rank(mark.item, item)
+}
+
 // Items of equal rank go in the order that they were added, so that no two ever tie.
 fn Order.is_before_by_rank(self, a: ItemId, b: ItemId) -> Bool {
   hint.no_inline()

@@ -6,30 +6,48 @@
 // the order that they're stored.
 
 import hint
-import ./nodes { Node, NodeId, empty_set, is_terminal, no_sets }
+import ./nodes { Node, NodeId, empty_set, is_terminal, lowest_child, no_sets }
 
 // Which of a node's children a sweep goes on to.
 pub data Follows { low: Bool, high: Bool }
 
-pub fn both_children(_id: NodeId, _node: Node) -> Follows { Follows { low: true, high: true } }
+fn both_children(_id: NodeId, _node: Node) -> Follows { Follows { low: true, high: true } }
 
-// Returns the node with `no_sets` in place of each child that isn't followed.
-pub inline fn Follows.cut(self, node: Node) -> Node {
-  low = node.low & (0 -% u32(@low))
-  high = node.high & (0 -% u32(@high))
-  Node { item: node.item, low, high }
+// The nodes from `from` up to some id, which follow each child that's `no_sets` or isn't below
+// `lowest_child`.
+pub data Stretch { from: NodeId, lowest_child: NodeId }
+
+// Bit n stands for the id `start + n`, whose slot is `slot + n`. `cut_lows` and `cut_highs` say
+// which of their children weren't followed.
+pub data Group { start: NodeId, slot: u32 = 0, bits: u64, cut_lows: u64, cut_highs: u64 }
+
+// Calls `visit` with the id and slot of each node, lowest first.
+pub inline fn Group.each<E>(self, visit: fn(NodeId, Size) fails E) fails E {
+  var bits = @bits
+  while bits != 0 {
+    n = bits.trailing_zeros()
+    visit(@start | NodeId(n), Int(@slot) + n)
+    bits &= bits - 1
+  }
 }
 
-// Bit n stands for the id `start + n`, whose slot is `slot + n`. `lows` and `highs` say which of
-// their children were followed.
-data Group { start: NodeId, slot: u32 = 0, bits: u64, lows: u64, highs: u64 }
+// Returns the node with `no_sets` in place of each child that wasn't followed.
+pub inline fn Group.cut(self, id: NodeId, take node: Node) -> Node {
+  if @cut_lows | @cut_highs != 0 {
+    bit = u64(1) << (id - @start)
+    if @cut_lows & bit != 0 { node.low = no_sets }
+    if @cut_highs & bit != 0 { node.high = no_sets }
+  }
+
+  node
+}
 
 // Slots rise with ids, and a terminal's slot is its id. A sweep gives out slots for 64 ids at a
 // time, so some go unused, but finding one takes just a subtraction.
 pub type Reach {
   pub readonly slot_count: Size,
   // The nodes other than the terminals, from the highest id down.
-  groups: List<Group>,
+  pub readonly groups: List<Group>,
   // For each 64 ids, how much lower their slots are. If few nodes were found, this is empty and
   // each group has just one node.
   gaps: List<u32>,
@@ -39,15 +57,24 @@ pub type Reach {
 // through a heap. So a small family in a large store uses a heap, and takes time by its own size.
 const ids_per_heap_step = 4096
 
-// `follows` may be called more than once for a node.
+// `whole_from` may say that the highest root leads to every node from that id up to its own.
+pub simd fn Reach.of_all(list: [Node], roots: [NodeId], whole_from: NodeId?) -> Reach {
+  Reach(list, roots, whole_from, (_, _) => Stretch { from: 0, lowest_child: 0 }, both_children)
+}
+
+// `follows` may be called more than once for a node. It isn't needed within a stretch, and
+// `stretch_in` returns one that ends at its second id, and goes back no further than the first.
 pub inline fn Reach.new(
   list: [Node],
   roots: [NodeId],
+  whole_from: NodeId?,
+  stretch_in: fn(NodeId, Size) -> Stretch,
   follows: fn(NodeId, Node) -> Follows,
 ) -> Reach {
   highest = max(roots.max() else empty_set, empty_set)
-  by_heap(list, roots, highest / ids_per_heap_step, follows)
-    else by_sweep(list, roots, highest, follows)
+  limit = if whole_from is none { highest / ids_per_heap_step } else { 0 }
+  by_heap(list, roots, limit, follows)
+    else by_sweep(list[..Int(highest) + 1], roots, whole_from, stretch_in, follows)
 }
 
 // Returns none if there are more than `limit` nodes.
@@ -64,10 +91,11 @@ inline fn by_heap(
     if groups.last()?.start == id { continue }
     if groups.size == limit { return none }
     followed = follows(id, list[id])
-    groups.push(Group { start: id, bits: 1, lows: u64(followed.low), highs: u64(followed.high) })
-    Node { low, high, .. } = followed.cut(list[id])
-    if not is_terminal(low) { waiting.push(low, is_higher) }
-    if not is_terminal(high) { waiting.push(high, is_higher) }
+    (cut_lows, cut_highs) = (u64(not followed.low), u64(not followed.high))
+    groups.push(Group { start: id, bits: 1, cut_lows, cut_highs })
+    Node { low, high, .. } = list[id]
+    if followed.low and not is_terminal(low) { waiting.push(low, is_higher) }
+    if followed.high and not is_terminal(high) { waiting.push(high, is_higher) }
   }
 
   slot_count = groups.size + 2
@@ -77,39 +105,54 @@ inline fn by_heap(
 
 fn is_higher(a: NodeId, b: NodeId) -> Bool { a > b }
 
+// The list ends at the highest root.
 inline fn by_sweep(
   list: [Node],
   roots: [NodeId],
-  highest: NodeId,
+  whole_from: NodeId?,
+  stretch_in: fn(NodeId, Size) -> Stretch,
   follows: fn(NodeId, Node) -> Follows,
 ) -> Reach {
-  var words = List.filled(highest / 64 + 1, u64(0)), groups = List<Group>()
+  var words = List.filled(list.size.ceil_div(64), u64(0)), groups = List<Group>()
   for root in roots { mark(edit words, root) }
   words[0] |= terminal_bits
-  for at in reverse 0..words.size {
-    if words[at] == 0 { continue }
 
-    // A node's children may be in its own word, so this goes on until that word gains no more.
-    start = NodeId(at * 64)
-    nodes = list[start..]
-    skipped = if at == 0 { terminal_bits } else { 0 }
-    var done = skipped, lows: u64 = 0, highs: u64 = 0
-    while words[at] != done {
-      var bits = words[at] & ~done
-      done |= bits
-      while bits != 0 {
-        n = bits.trailing_zeros()
-        followed = follows(start | NodeId(n), nodes[n])
-        lows |= u64(followed.low) << n
-        highs |= u64(followed.high) << n
-        Node { low, high, .. } = followed.cut(nodes[n])
-        mark(edit words, low)
-        mark(edit words, high)
-        bits &= bits - 1
-      }
+  // The nodes from `known_from` on are sure to be found, since no edge on the way to them is cut.
+  var stretch = Stretch { from: NodeId.max_value(), lowest_child: 0 }, known_from = list.size
+  if whole_from is some(from) {
+    stretch = stretch_in(from, list.size)
+    known_from = max(stretch.from, from)
+    mark_all(edit words, known_from, list.size)
+  }
+
+  var words_in_a_row = 0
+  for at in reverse 0..words.size {
+    if words[at] == 0 {
+      words_in_a_row = 0
+      continue
     }
 
-    groups.push(Group { start, bits: done & ~skipped, lows, highs })
+    words_in_a_row += 1
+    start = NodeId(at * 64)
+    nodes = list[start..].first_items(64)
+    for n in 0..64 by 5 { list.prefetch(Int(start) - prefetch_distance + n) }
+
+    // How far this looks ahead goes by the work that's been done, since it may be looking at
+    // garbage.
+    if start < stretch.from {
+      stretch = stretch_in(NodeId(max(start - 256 * words_in_a_row, 0)), start + nodes.size)
+    }
+
+    groups.push(
+      if start >= known_from and lowest_child(nodes) >= known_from {
+        Group { start, bits: words[at], cut_lows: 0, cut_highs: 0 }
+      } else if start >= stretch.from
+          and (stretch.lowest_child == 0 or lowest_child(nodes) >= stretch.lowest_child) {
+        visit_all(edit words, nodes, start)
+      } else {
+        visit(edit words, nodes, start, follows)
+      }
+    )
   }
 
   var gaps = List.filled(words.size, u32(0)), slot: Size = 0
@@ -119,12 +162,56 @@ inline fn by_sweep(
     slot += 64
   }
 
-  Reach { slot_count: slot - 63 + highest % 64, groups, gaps }
+  Reach { slot_count: slot - 63 + (list.size - 1) % 64, groups, gaps }
 }
 
 const terminal_bits: u64 = 0b11
 
+// The processor doesn't foresee reads that go down by words, and up within each.
+const prefetch_distance = 2048
+
+// Marks the children of the marked nodes in one word, which has the ids from `start` on.
+inline fn visit(
+  edit words: [u64],
+  nodes: [Node],
+  start: NodeId,
+  follows: fn(NodeId, Node) -> Follows,
+) -> Group {
+  skipped = if start == 0 { terminal_bits } else { 0 }
+  var done = skipped, cut_lows: u64 = 0, cut_highs: u64 = 0
+
+  // A node's children may be in its own word, so this goes on until that word gains no more.
+  while words[start / 64] != done {
+    var bits = words[start / 64] & ~done
+    done |= bits
+    while bits != 0 {
+      n = bits.trailing_zeros()
+      node = nodes[n]
+      followed = follows(start | NodeId(n), node)
+      if followed.low { mark(edit words, node.low) } else { cut_lows |= u64(1) << n }
+      if followed.high { mark(edit words, node.high) } else { cut_highs |= u64(1) << n }
+      bits &= bits - 1
+    }
+  }
+
+  Group { start, bits: done & ~skipped, cut_lows, cut_highs }
+}
+
+// This is the usual case, and by itself it has all the registers that it needs.
+simd fn visit_all(edit words: [u64], nodes: [Node], start: NodeId) -> Group {
+  hint.no_inline()
+
+  visit(edit words, nodes, start, both_children)
+}
+
 inline fn mark(edit words: [u64], id: NodeId) { words[id / 64] |= u64(1) << (id % 64) }
+
+fn mark_all(edit words: [u64], from: Size, end: Size) {
+  for at in from / 64..end.ceil_div(64) {
+    below_end = u64.max_value() >> max(at * 64 + 64 - end, 0)
+    words[at] |= below_end & (u64.max_value() <<% max(from - at * 64, 0))
+  }
+}
 
 // Returns the number of nodes, without the terminals.
 pub fn Reach.node_count(self) -> Size { @groups.sum(group => group.bits.count_ones()) }
@@ -145,25 +232,15 @@ fn Reach.search(self, id: NodeId) -> Int {
   if is_terminal(id) { id } else { @groups[@groups.partition_point(g => g.start > id)].slot }
 }
 
-// Calls `visit` with the id, the slot and the followed children of each node but the terminals,
-// lowest first. It may start a little before `first_slot`.
-pub inline fn Reach.each_from<E>(self, first_slot: Size, visit: fn(NodeId, Size, Follows) fails E)
-    fails E {
-  end = @groups.partition_point(group => group.slot + 64 > first_slot)
-  for group in reverse @groups[..end] {
-    Group { start, slot, lows, highs, .. } = group
-    var bits = group.bits
-    while bits != 0 {
-      n = bits.trailing_zeros()
-      followed = Follows { low: (lows >> n) & 1 != 0, high: (highs >> n) & 1 != 0 }
-      visit(start + NodeId(n), Int(slot) + n, followed)
-      bits &= bits - 1
-    }
-  }
+// Calls `visit` with the id and slot of each node but the terminals, lowest first.
+pub inline fn Reach.each<E>(self, visit: fn(NodeId, Size) fails E) fails E {
+  for group in reverse @groups { group.each(visit) }
 }
 
-pub inline fn Reach.each<E>(self, visit: fn(NodeId, Size) fails E) fails E {
-  @each_from(0, (id, slot, _) => visit(id, slot))
+// Does the same from `first_slot` on, or from a little before it.
+pub inline fn Reach.each_from(self, first_slot: Size, visit: fn(NodeId, Size)) {
+  end = @groups.partition_point(group => group.slot + 64 > first_slot)
+  for group in reverse @groups[..end] { group.each(visit) }
 }
 
 // Returns the node's new id for each slot, if the nodes that were found are moved together.

@@ -19,10 +19,7 @@ test "the heap and the sweep both find just the nodes below the roots" (seed: In
 
   expected = found.keys().sorted()
   heaped = by_heap(list, roots, list.size + roots.size, both_children)
-  for reach in [
-    heaped else panic("it had room for every node"),
-    Reach(list, roots, both_children),
-  ] {
+  for reach in [heaped else panic("it had room for every node"), Reach.of_all(list, roots, none)] {
     var visited: List<NodeId> = [no_sets, empty_set], last_slot = 1
     reach.each((id, slot) => {
       expect last_slot < slot < reach.slot_count and slot == reach.slot(id)

@@ -2,8 +2,8 @@
 
 import hint
 import ./forest { Forest }
-import ./nodes { ItemId, NodeId, Nodes, empty_set, no_item, no_sets }
-import ./reach { Follows, Reach }
+import ./nodes { ItemId, Node, NodeId, Nodes, empty_set, no_item, no_sets }
+import ./reach { Follows, Group, Reach, Stretch }
 
 // What becomes of an item's nodes.
 pub data Rule {
@@ -56,7 +56,7 @@ pub fn rebuild<Rank: Key + Ordered + Owned>(
   root: NodeId,
   landmarks: [ItemId],
   swap: fn(edit Forest<Rank>, edit [NodeId]),
-  rule_for: fn(ItemId, Size) -> Rule,
+  rule_for: readonly fn(ItemId, Size) -> Rule,
 ) -> NodeId {
   var edge: List<NodeId> = [empty_set]
   reach = find_nodes(forest, root, edit edge, item => {
@@ -66,7 +66,9 @@ pub fn rebuild<Rank: Key + Ordered + Owned>(
   var swapped = copy edge, answers = List.filled(reach.slot_count, no_sets)
   swap(edit forest, edit swapped)
   for at, id in edge { answers[reach.slot(id)] = swapped[at] }
+  first_new = forest.size()
   make_nodes(edit forest.nodes, reach, edit answers)
+  forest.note_whole(first_new)
   answers[reach.slot(root)]
 }
 
@@ -75,35 +77,74 @@ simd fn find_nodes<Rank: Key + Ordered + Owned>(
   forest: Forest<Rank>,
   root: NodeId,
   edit edge: List<NodeId>,
-  rule_for: fn(ItemId) -> Rule,
+  rule_for: readonly fn(ItemId) -> Rule,
 ) -> Reach {
   // Nodes of one item are mostly side by side, so its rule is kept until the item changes.
-  var item = no_item, rule = boundary
+  var item = no_item, rule = boundary, due = forest.order.mark(no_item)
   list = forest.nodes.list[..]
-  Reach(list, [root], (id, node) => {
-    if node.item != item {
-      hint.cold_path()
-      item = node.item
-      rule = rule_for(item)
-    }
-
-    if rule.due != no_item {
-      Follows {
-        low: rule.keeps_low & (not forest.is_before(rule.due, list[node.low].item)),
-        high: rule.keeps_high & (not forest.is_before(rule.due, list[node.high].item)),
+  Reach(
+    list,
+    [root],
+    forest.whole_from(root),
+    (limit, end) => plain_stretch(list[..end], limit, rule_for),
+    (id, node) => {
+      if node.item != item {
+        hint.cold_path()
+        item = node.item
+        rule = rule_for(item)
+        due = forest.order.mark(rule.due)
       }
-    } else {
-      if rule.is_boundary { edge.push(id) }
-      Follows { low: rule.keeps_low, high: rule.keeps_high }
-    }
-  })
+
+      if rule.due != no_item {
+        Follows {
+          low: rule.keeps_low and not forest.order.is_past(list[node.low].item, due),
+          high: rule.keeps_high and not forest.order.is_past(list[node.high].item, due),
+        }
+      } else {
+        if rule.is_boundary { edge.push(id) }
+        Follows { low: rule.keeps_low, high: rule.keeps_high }
+      }
+    },
+  )
+}
+
+// Returns the last nodes of the list, back to `limit` at most, that keep both children and have the
+// same item due. None of them can be past that item, so edges between them are followed.
+simd fn plain_stretch(
+  list: [Node],
+  limit: NodeId,
+  rule_for: readonly fn(ItemId) -> Rule,
+) -> Stretch {
+  hint.no_inline()
+
+  var from = list.size, plain: Rule? = none
+  while from > limit {
+    item = list[from - 1].item
+    rule = rule_for(item)
+    if not (rule.keeps_low and rule.keeps_high) or rule != (plain else rule) { break }
+    plain = rule
+    while from >= limit + 8 and have_item(list[from - 8..from], item) { from -= 8 }
+    while from > limit and list[from - 1].item == item { from -= 1 }
+  }
+
+  Stretch { from: NodeId(from), lowest_child: if plain?.due == no_item { 0 } else { NodeId(from) } }
+}
+
+inline fn have_item(nodes: [Node], item: ItemId) -> Bool {
+  var differences: u32 = 0
+  for node in nodes { differences |= node.item ^ item }
+  differences == 0
 }
 
 // Fills in an answer for each slot. The boundary's are there already, and the rest are `no_sets`.
 simd fn make_nodes(edit nodes: Nodes, reach: Reach, edit answers: [NodeId]) {
-  reach.each_from(0, (id, slot, followed) => {
+  for group in reverse reach.groups { make_group(edit nodes, reach, group, edit answers) }
+}
+
+inline fn make_group(edit nodes: Nodes, reach: Reach, group: Group, edit answers: [NodeId]) {
+  group.each((id, slot) => {
     node = nodes.list[id]
-    kept = followed.cut(node)
+    kept = group.cut(id, node)
     low = answers[reach.slot(kept.low)]
     high = answers[reach.slot(kept.high)]
     if high == no_sets {

@@ -29,7 +29,9 @@ pub fn combined<Rank: Key + Ordered + Owned>(
   }
 
   var roots = [left]
+  first_new = forest.size()
   levels.apply(edit forest, operation, edit roots, [right])
+  forest.note_whole(first_new)
   roots[0]
 }
 
