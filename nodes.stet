@@ -112,6 +112,13 @@ inline fn Nodes.note_near(edit self, node: Node, id: NodeId) {
   @last_parents[block] = id
 }
 
+fn Nodes.note_far(edit self, id: NodeId) {
+  number = @list[id].youngest() >> block_bits
+  @add_blocks(number)
+  @blocks[number].make_room(@list, 1)
+  @blocks[number].add(@list, id)
+}
+
 inline fn Nodes.link(edit self, node: Node, id: NodeId) {
   @previous[id & (@previous.size - 1)] = replace(edit @newest[node.hash() & (@newest.size - 1)], id)
 }
@@ -143,7 +150,12 @@ fn Nodes.widen(edit self) {
   window = min(@previous.size * 4, @widest_window)
   @newest = List.filled(2 * window, no_sets)
   @previous = List.filled(window, no_sets)
-  for id in max(@list.size - window, 2)..@list.size { @link(@list[id], NodeId(id)) }
+  @link_from(2)
+}
+
+// Nodes that are outside the window needn't be linked, since their children are too.
+fn Nodes.link_from(edit self, first: Size) {
+  for id in max(@list.size - @previous.size, first)..@list.size { @link(@list[id], NodeId(id)) }
 }
 
 inline fn Nodes.add_blocks(edit self, last: Size) {
@@ -205,6 +217,56 @@ fn Block.grow(edit self, list: [Node], more: Size) {
   }
 }
 
+// Adds copies of the nodes from `from` on, 64 at a time, and returns where it stopped. That's at
+// `end`, or at the first to have a child other than `no_sets` that's below `floor`. A copy's
+// children are as far back from it as the original's are, and the caller has to know that each copy
+// is new.
+pub simd fn Nodes.copy_shifted(edit self, from: NodeId, end: Size, floor: NodeId) -> Size {
+  first_copy = @list.size
+  shift = NodeId(first_copy - from)
+  var at: Size = from, farthest: u32 = 0
+  while at + 64 <= end and lowest_child(@list[at..at + 64]) >= floor {
+    var copies = [terminal(no_sets); 64], farthest_here: u32 = 0
+    originals = @list[at..at + 64]
+    for n in 0..64 {
+      Node { item, low, high } = originals[n]
+      copies[n] = Node {
+        item,
+        low: if low == no_sets { low } else { low + shift },
+        high: high + shift,
+      }
+
+      farthest_here = max(farthest_here, NodeId(at + n) - max(low, high))
+    }
+
+    @list.extend(copies)
+    if farthest_here > @previous.size {
+      for id in @list.size - 64..@list.size {
+        if not @is_near(@list[id], NodeId(id)) { @note_far(NodeId(id)) }
+      }
+    }
+
+    farthest = max(farthest, farthest_here)
+    at += 64
+  }
+
+  if at > from { @note_copies(first_copy, min(farthest, @previous.size)) }
+  at
+}
+
+// Does at once what `note_near` would for each node from `first` on. No near child is further back
+// than `farthest`.
+fn Nodes.note_copies(edit self, first: Size, farthest: Size) {
+  last = @list.size - 1
+  @last_parents.grow_to((last >> block_bits) + 1, no_sets)
+  for block in max(first - farthest, 0) >> block_bits..=last >> block_bits {
+    @last_parents[block] =
+      max(@last_parents[block], NodeId(min(((block + 1) << block_bits) + farthest, last)))
+  }
+
+  @link_from(first)
+}
+
 // Lets `rewrite` drop and renumber nodes. It has to leave them all different, and each after its
 // children.
 pub inline fn Nodes.rewrite(edit self, rewrite: fn(edit List<Node>)) {
@@ -214,14 +276,7 @@ pub inline fn Nodes.rewrite(edit self, rewrite: fn(edit List<Node>)) {
   rewrite(edit @list)
   for at in 2..@list.size {
     (node, id) = (@list[at], NodeId(at))
-    if @is_near(node, id) {
-      @note_near(node, id)
-    } else {
-      number = node.youngest() >> block_bits
-      @add_blocks(number)
-      @blocks[number].make_room(@list, 1)
-      @blocks[number].add(@list, id)
-    }
+    if @is_near(node, id) { @note_near(node, id) } else { @note_far(id) }
   }
 }
 

@@ -30,3 +30,29 @@ test "a node is found again however far back its children are" (seed: Int) {
     nodes.rewrite((edit list) => list.truncate(kept))
   }
 }
+
+test "copies are found like any other nodes" (seed: Int) {
+  var rng = random.new(seed)
+  var nodes = Nodes(widest_window: [1, 16, 128, 2048][rng.below(4)])
+
+  // Each of these has the one before it for a child, apart from a few that reach further back.
+  size = 64 * (1 + rng.below(40))
+  floor = 200
+  for id in 2..floor + size {
+    low = NodeId(if id <= floor { 0 } else { [0, floor + rng.below(id - floor)][rng.below(2)] })
+    high =
+      NodeId(if id <= floor or rng.below(20) > 0 { id - 1 } else { floor + rng.below(id - floor) })
+    expect nodes.branch(ItemId(id), low, high) == id
+  }
+
+  // A new node takes the floor's place.
+  image = nodes.branch(0, no_sets, empty_set)
+  end = nodes.copy_shifted(NodeId(floor + 1), floor + size, NodeId(floor))
+  expect end == floor + 1 + size - 64 and nodes.list.size == image + 1 + size - 64
+  for id in image..nodes.list.size {
+    Node { item, low, high } = nodes.list[id]
+    expect nodes.branch(item, low, high) == id
+  }
+
+  expect_same_ids(edit nodes, edit rng, 1000)
+}

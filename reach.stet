@@ -21,6 +21,9 @@ pub data Stretch { from: NodeId, lowest_child: NodeId }
 // which of their children weren't followed.
 pub data Group { start: NodeId, slot: u32 = 0, bits: u64, cut_lows: u64, cut_highs: u64 }
 
+// Says whether it has 64 nodes, and all their children were followed.
+pub fn Group.is_full(self) -> Bool { @bits == u64.max_value() and @cut_lows | @cut_highs == 0 }
+
 // Calls `visit` with the id and slot of each node, lowest first.
 pub inline fn Group.each<E>(self, visit: fn(NodeId, Size) fails E) fails E {
   var bits = @bits

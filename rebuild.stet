@@ -137,8 +137,60 @@ inline fn have_item(nodes: [Node], item: ItemId) -> Bool {
 }
 
 // Fills in an answer for each slot. The boundary's are there already, and the rest are `no_sets`.
+//
+// Well above the last item that changed, the new nodes are just the old ones with their ids
+// shifted. Those from `shifted_from` on have each become a new node, in order and with the same
+// shape. A node with only those for children will too, since no other could have come to have the
+// same children.
 simd fn make_nodes(edit nodes: Nodes, reach: Reach, edit answers: [NodeId]) {
-  for group in reverse reach.groups { make_group(edit nodes, reach, group, edit answers) }
+  groups = reach.groups[..]
+  var left = groups.size, shifted_from: NodeId = 0, shifted_to: Size = 0, full_to: Size = 0
+  while left > 0 {
+    group = groups[left - 1]
+    first_new = nodes.list.size
+    if group.start == shifted_to and group.is_full() {
+      if full_to <= group.start { full_to = end_of_full(groups[..left]) }
+      shifted_to = nodes.copy_shifted(group.start, full_to, shifted_from)
+      copied = shifted_to - group.start
+      for n, edit answer in answers[group.slot..group.slot + copied] {
+        answer = NodeId(first_new + n)
+      }
+
+      left -= copied / 64
+      if copied > 0 { continue }
+    }
+
+    make_group(edit nodes, reach, group, edit answers)
+    left -= 1
+    if group.is_full()
+        and have_same_shape(nodes.list[group.start..][..64], nodes.list[first_new..]) {
+      if group.start != shifted_to { shifted_from = group.start }
+      shifted_to = group.start + 64
+    }
+  }
+}
+
+// Returns the id at which the last group's run of full ones ends.
+fn end_of_full(groups: [Group]) -> Size {
+  var end: Size = groups[groups.size - 1].start
+  for group in reverse groups {
+    if group.start != end or not group.is_full() { break }
+    end += 64
+  }
+
+  end
+}
+
+// Says whether there's a new node for each old one, and no low child has lost all its sets.
+inline fn have_same_shape(before: [Node], after: [Node]) -> Bool {
+  if before.size != after.size { return false }
+
+  var is_same = true
+  for n in 0..before.size {
+    is_same = is_same & ((before[n].low == no_sets) == (after[n].low == no_sets))
+  }
+
+  is_same
 }
 
 inline fn make_group(edit nodes: Nodes, reach: Reach, group: Group, edit answers: [NodeId]) {

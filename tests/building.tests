@@ -59,3 +59,31 @@ test "a set's items come in order of rank, and then as they were first met" {
   family = store.single(["pear", "apple", "kiwi", "fig"])
   expect store.sets(family).list() == [["fig", "pear", "kiwi", "apple"]]
 }
+
+test "nodes that a filter makes equal are merged, even among hundreds that it just copies" {
+  // Nodes are copied 64 at a time, and the tail's length moves where those groups begin.
+  for tail_size in 64..128 {
+    var store = Store<Int>.new(itself)
+    dropped = store.single([3000])
+    tail = store.single(List.filled_by(tail_size, n => 2000 + n))
+    ends = store.join(tail, store.subsets([3000]))
+
+    middles = List.filled_by(64, n => store.join(store.single([1001 + n]), ends))
+
+    // Each of `marked` differs from one of `plain` only by a set that will be dropped.
+    marked = middles.map(middle => {
+      store.union(store.join(store.single([1000]), middle), dropped)
+    })
+
+    store.keep_only(marked)
+    plain = middles.map(middle => store.join(store.single([1000]), middle))
+    var family = store.empty()
+    for first, rest in marked + plain {
+      family = store.union(family, store.join(store.single([first]), rest))
+    }
+
+    store.keep_only([family])
+    expect store.lacking(family, [3000])
+      == store.difference(family, store.containing(family, [3000]))
+  }
+}

@@ -195,3 +195,32 @@ test "placements of queens agree with the plain ones" {
 
   expect stores.tuned.count(placed.tuned).to_int() == 40
 }
+
+test "changing the last items of a long diagram agrees with the plain one" (seed: Int) {
+  // Its top is copied in bulk, which mustn't begin until no two nodes can have become equal.
+  var rng = random.new(seed), stores = Stores(List.filled(100, 1))
+  gap = 1 + rng.below(60)
+  early = numbers(0, 96 - gap)
+  var family = stores.subsets_of_size(early + [96], 6 + rng.below(4))
+  for _ in 0..2 {
+    items = early.filter(_ => rng.below(8) > 0) + [97 + rng.below(3)]
+    others = stores.subsets_of_size(items, 2 + rng.below(4))
+    family = stores.apply(:union, family, others)
+  }
+
+  stores.tuned.keep_only([family.tuned])
+  late = [96 + rng.below(4)]
+  extra = stores.single([99])
+  for changed in [
+    stores.containing(family, late),
+    stores.lacking(family, late),
+    stores.apply(:join, family, extra),
+  ] {
+    stores.expect_agreement(changed)
+
+    // Making it again by pairs has to find the copies.
+    rest = stores.apply(:difference, changed, family)
+    shared = stores.apply(:intersection, changed, family)
+    expect stores.apply(:union, rest, shared) == changed
+  }
+}
