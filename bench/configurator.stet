@@ -60,17 +60,21 @@ fn serve(
   })
 }
 
-fn main() {
-  // Other seeds leave from 45,000 to 85,000 nodes.
-  seed = Env.args().first()?.to_int() else 36
+// Returns all that the shop learns, and logs how long it took.
+pub fn run(seed: Int) -> Text {
   var store = Store<Int>.new(itself), rng = random.new(seed)
   start = Clock.monotonic()
   valid = bundles(edit store, edit rng, groups: 100, rules: 600)
-  Console.print("{store.count(valid)} bundles in {store.node_count(valid)} nodes")
+  summary = "{store.count(valid)} bundles in {store.node_count(valid)} nodes"
   built = Clock.monotonic()
-  for line in serve(edit store, edit rng, valid, groups: 100, customers: 1000) {
-    Console.print(line)
-  }
-
+  lines = serve(edit store, edit rng, valid, groups: 100, customers: 1000)
   Log.line("rules: {(built - start).ms()} ms, customers: {(Clock.monotonic() - built).ms()} ms")
+  "{summary}\n{lines.join("\n")}"
+}
+
+// Other seeds leave from 45,000 to 85,000 nodes.
+pub const usual_seed = 36
+
+fn main() {
+  Console.print(run(Env.args().first()?.to_int() else usual_seed))
 }

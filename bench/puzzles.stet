@@ -62,16 +62,18 @@ fn queens(edit store: Store<Int>, side: Size) -> Family<Int> {
   placed
 }
 
-fn main() {
+// Returns what the generator finds, and logs how long it took.
+pub fn run() -> Text {
+  var lines = List<Text>()
   start = Clock.monotonic()
   var dominoes = Store<Domino, Domino>.new(itself)
   tiled = tilings(edit dominoes, 14)
-  Console.print("{dominoes.count(tiled)} tilings in {dominoes.node_count(tiled)} nodes")
+  lines.push("{dominoes.count(tiled)} tilings in {dominoes.node_count(tiled)} nodes")
 
   after_tilings = Clock.monotonic()
   var squares = Store<Int>.new(itself)
   placed = queens(edit squares, 12)
-  Console.print("{squares.count(placed)} placements in {squares.node_count(placed)} nodes")
+  lines.push("{squares.count(placed)} placements in {squares.node_count(placed)} nodes")
 
   after_queens = Clock.monotonic()
   catalog = dominoes.catalog(tiled)
@@ -82,8 +84,11 @@ fn main() {
     checksum = (checksum * 31 + upright) % 1_000_000_007
   }
 
-  Console.print("100,000 tilings were drawn, with the checksum {checksum}")
+  lines.push("100,000 tilings were drawn, with the checksum {checksum}")
   Log.line(
     "tilings: {(after_tilings - start).ms()} ms, queens: {(after_queens - after_tilings).ms()} ms, draws: {(Clock.monotonic() - after_queens).ms()} ms"
   )
+  lines.join("\n")
 }
+
+fn main() { Console.print(run()) }
