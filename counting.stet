@@ -19,33 +19,26 @@ const digit_mask: u64 = (1 << digit_bits) - 1
 // A longer count is quicker to add up a node at a time.
 const most_digits = 32
 
-data Children { low: u32, high: u32 }
-
 // Works out the lowest digit of every node's count, and then the next of those that have one, and
 // so on. Returns none if there are too many digits.
 simd fn count_by_digits(list: [Node], reach: Reach, root: NodeId) -> Natural? {
-  var children = List.filled(reach.slot_count, Children { low: 0, high: 0 })
-  var sums = List.filled(reach.slot_count, u64(0))
+  // Each sum is a node's digit, with the carry into its next one in the top bit.
+  var sums = List.filled(reach.slot_count, u64(0)), digits = List<u64>(), first: Size = 0
   sums[empty_set] = 1
-  reach.each((id, slot) => {
-    (low, high) = (reach.slot(list[id].low), reach.slot(list[id].high))
-    sums[slot] = (sums[low] & digit_mask) + (sums[high] & digit_mask)
-    children[slot] = Children { low: u32(low), high: u32(high) }
-  })
+  loop {
+    reach.each_from(first, (id, slot) => {
+      low = sums[reach.slot(list[id].low)] & digit_mask
+      high = sums[reach.slot(list[id].high)] & digit_mask
+      sums[slot] = low + high + (sums[slot] >> digit_bits)
+    })
 
-  var digits: List<u64> = [sums[reach.slot(root)] & digit_mask], first: Size = 0
-  while sums[first..].find_where(sum => sum > digit_mask) is some(skipped) {
+    digits.push(sums[reach.slot(root)] & digit_mask)
+    skipped = sums[first..].find_where(sum => sum > digit_mask) else break
     if digits.size == most_digits { return none }
 
     // Nodes before the first carry have no more digits.
     sums[first..first + skipped].fill(0)
     first += skipped
-    reach.each_from(first, (_, slot) => {
-      Children { low, high } = children[slot]
-      sums[slot] = (sums[low] & digit_mask) + (sums[high] & digit_mask) + (sums[slot] >> digit_bits)
-    })
-
-    digits.push(sums[reach.slot(root)] & digit_mask)
   }
 
   from_digits(digits)

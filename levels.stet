@@ -47,7 +47,7 @@ pub spec fn Levels.is_idle(self) -> Bool {
 }
 
 // Replaces each of `lefts` with the answer for it and the one of `rights` at the same position.
-pub fn Levels.apply<Rank: Key + Ordered + Owned>(
+pub simd fn Levels.apply<Rank: Key + Ordered + Owned>(
   edit self,
   edit forest: Forest<Rank>,
   operation: Operation,
@@ -176,7 +176,7 @@ inline fn halves(list: [Node], id: NodeId, item: ItemId) -> (NodeId, NodeId) {
   (id ^ ((id ^ node.low) & has_item), node.high & has_item)
 }
 
-fn Levels.make_nodes<Rank: Key + Ordered + Owned>(
+simd fn Levels.make_nodes<Rank: Key + Ordered + Owned>(
   edit self,
   edit forest: Forest<Rank>,
   step_count: Size,

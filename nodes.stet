@@ -45,8 +45,11 @@ fn Node.hash(self) -> Size {
 const first_window = 32
 const block_bits = 10
 
-// The recent nodes' tables fit in a processor's second cache at this size.
-pub const usual_widest_window = 1 << 15
+// At these sizes, the tables of recent nodes leave most of a processor's second cache for other
+// work.
+const usual_widest_window = 1 << 15
+
+fn hash_count(window: Size) -> Size { min(2 * window, 1 << 14) }
 
 // A node's id is its position in `list`. Its children have smaller ids.
 pub type Nodes {
@@ -72,7 +75,7 @@ pub fn Nodes.new(widest_window: Size = usual_widest_window) -> Nodes {
   window = min(first_window, widest_window)
   Nodes {
     list: [terminal(no_sets), terminal(empty_set)],
-    newest: List.filled(2 * window, no_sets),
+    newest: List.filled(hash_count(window), no_sets),
     previous: List.filled(window, no_sets),
     widest_window,
     last_parents: [],
@@ -148,7 +151,7 @@ fn Nodes.branch_far(edit self, node: Node) -> NodeId {
 // A small store has a small window. No child is treated as far until it can't get any wider.
 fn Nodes.widen(edit self) {
   window = min(@previous.size * 4, @widest_window)
-  @newest = List.filled(2 * window, no_sets)
+  @newest = List.filled(hash_count(window), no_sets)
   @previous = List.filled(window, no_sets)
   @link_from(2)
 }
@@ -222,21 +225,33 @@ fn Block.grow(edit self, list: [Node], more: Size) {
 // children are as far back from it as the original's are, and the caller has to know that each copy
 // is new.
 pub simd fn Nodes.copy_shifted(edit self, from: NodeId, end: Size, floor: NodeId) -> Size {
+  hint.no_inline()
+
   first_copy = @list.size
   shift = NodeId(first_copy - from)
-  var at: Size = from, farthest: u32 = 0
+  var at: Size = from, farthest: u32 = 0, copies = [terminal(no_sets); 64]
   while at + 64 <= end and lowest_child(@list[at..at + 64]) >= floor {
-    var copies = [terminal(no_sets); 64], farthest_here: u32 = 0
+    // The list's spare room isn't in the cache either.
+    for n in 0..64 by 5 {
+      @list.prefetch(at + 256 + n)
+      @list.prefetch(@list.size + 256 + n)
+    }
+
     originals = @list[at..at + 64]
+
+    // This tests that the ids fit, so nothing below wraps, and the loop can use vectors.
+    first = NodeId(@list.size + 64) - 64
+    var farthest_here: u32 = 0
     for n in 0..64 {
       Node { item, low, high } = originals[n]
-      copies[n] = Node {
+      node = Node {
         item,
-        low: if low == no_sets { low } else { low + shift },
-        high: high + shift,
+        low: if low == no_sets { low } else { low +% shift },
+        high: high +% shift,
       }
 
-      farthest_here = max(farthest_here, NodeId(at + n) - max(low, high))
+      copies[n] = node
+      farthest_here = max(farthest_here, first +% u32(n) -% node.youngest())
     }
 
     @list.extend(copies)
@@ -296,7 +311,7 @@ pub spec fn Nodes.is_sound(self) -> Bool {
     and @widest_window.is_power_of_two()
     and @previous.size.is_power_of_two()
     and min(first_window, @widest_window) <= @previous.size <= @widest_window
-    and @newest.size == 2 * @previous.size
+    and @newest.size == hash_count(@previous.size)
     and @blocks.size <= @last_parents.size
     and (every id in @newest + @last_parents { id < @list.size })
     and (every block in @blocks { block.is_sound(@list) })

@@ -193,7 +193,9 @@ inline fn have_same_shape(before: [Node], after: [Node]) -> Bool {
   is_same
 }
 
-inline fn make_group(edit nodes: Nodes, reach: Reach, group: Group, edit answers: [NodeId]) {
+simd fn make_group(edit nodes: Nodes, reach: Reach, group: Group, edit answers: [NodeId]) {
+  hint.no_inline()
+
   group.each((id, slot) => {
     node = nodes.list[id]
     kept = group.cut(id, node)
