@@ -174,7 +174,8 @@ pub simd fn Forest.keep_only(edit self, roots: [NodeId]) -> List<NodeId> {
     every i in 0..j { result[i] < result[j] }
   }
 
-  @order.place_all()
+  // Sorting the items is worth it if going through the nodes takes as long anyway.
+  if @order.ranks.size <= @size() { @order.place_all() }
   highest = roots.max() else no_sets
   reach = Reach.of_all(@nodes.list, roots, @whole_from(highest))
   new_ids = reach.new_ids()

@@ -63,6 +63,9 @@ pub type Nodes {
   // For each block, the last node that was made while its youngest child there was near.
   last_parents: List<NodeId>,
   blocks: List<Block>,
+  // The size of `list` before the last rewrite, and the most since its spare room was given back.
+  last_size: Size = 0,
+  peak_size: Size = 0,
 }
 
 // A hash table of the nodes whose youngest child is in one block of ids. It has those that were
@@ -288,7 +291,16 @@ pub inline fn Nodes.rewrite(edit self, rewrite: fn(edit List<Node>)) {
   @blocks.clear()
   @last_parents.clear()
   @newest.fill(no_sets)
+  size = @list.size
   rewrite(edit @list)
+
+  // A caller that fills the same room again and again is quicker, and peaks lower, if it's kept.
+  @peak_size = max(@peak_size, size)
+  if @peak_size > 4 * min(size, replace(edit @last_size, size)) {
+    @list.shrink_to_fit()
+    @peak_size = 0
+  }
+
   for at in 2..@list.size {
     (node, id) = (@list[at], NodeId(at))
     if @is_near(node, id) { @note_near(node, id) } else { @note_far(id) }

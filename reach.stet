@@ -75,7 +75,8 @@ pub inline fn Reach.new(
   follows: fn(NodeId, Node) -> Follows,
 ) -> Reach {
   highest = max(roots.max() else empty_set, empty_set)
-  limit = if whole_from is none { highest / ids_per_heap_step } else { 0 }
+  var limit = highest / ids_per_heap_step
+  if whole_from is some(from) and highest - from >= limit { limit = 0 }
   by_heap(list, roots, limit, follows)
     else by_sweep(list[..Int(highest) + 1], roots, whole_from, stretch_in, follows)
 }
@@ -232,7 +233,11 @@ pub inline fn Reach.slot(self, id: NodeId) -> Int {
 fn Reach.search(self, id: NodeId) -> Int {
   hint.no_inline()
 
-  if is_terminal(id) { id } else { @groups[@groups.partition_point(g => g.start > id)].slot }
+  if is_terminal(id) { return id }
+
+  // A small family's nodes were often made together.
+  if @groups.get(@groups[0].start - id) is some(group) and group.start == id { return group.slot }
+  @groups[@groups.partition_point(other => other.start > id)].slot
 }
 
 // Calls `visit` with the id and slot of each node but the terminals, lowest first.

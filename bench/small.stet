@@ -37,6 +37,11 @@ fn main() {
     List.filled_by(100_000, job => tiny_job(edit large, job * 3)).sum()
   })
 
+  timed("100,000 counts of 100 nodes beside them", () => {
+    family = large.lacking(large.subsets(List.filled_by(101, n => -1 - n)), [-1])
+    List.filled_by(100_000, _ => large.count(family).to_limbs().size).sum()
+  })
+
   timed("100,000 sets added one at a time", () => {
     var store = Store<Int>.new(itself), rng = random.new(1), family = store.empty()
     for _ in 0..100_000 {
@@ -50,5 +55,15 @@ fn main() {
     var store = Store<Int>.new(itself), family = store.empty()
     for item in reverse 0..300_000 { family = store.union(family, store.single([item])) }
     store.node_count(family)
+  })
+
+  timed("300,000 more, each reclaimed", () => {
+    var store = Store<Int>.new(itself), family = store.empty()
+    for item in reverse 0..300_000 {
+      family = store.single([item])
+      store.keep_only([family])
+    }
+
+    store.size()
   })
 }
