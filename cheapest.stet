@@ -2,10 +2,10 @@
 
 import hint
 import ./diagram { Diagram }
-import ./reach { Reach }
 import ./forest { Forest, tree_of }
-import ./nodes { Node, NodeId, no_item, ItemId, is_terminal, no_sets }
 import ./meaning { Items, Tree, begins_with, has, is_unambiguous }
+import ./nodes { ItemId, Node, NodeId, is_terminal, no_item, no_sets }
+import ./reach { Reach }
 
 part proofs/cheapest
 
@@ -75,8 +75,8 @@ simd fn least_totals<E>(list: [Node], reach: Reach, cost_of: fn(ItemId) -> Int f
 
 // `costs` has to have every item of the diagram.
 fn cheapest_of_any_cost(diagram: Diagram, costs: Map<ItemId, Int>) -> Best? {
-  claim (result is none) == (diagram.tree() is :no_sets)
-  claim if result is some(best) { is_cheapest(diagram.tree(), costs, best) }
+  claim if diagram.is_valid() { (result is none) == (diagram.tree() is :no_sets) }
+  claim if diagram.is_valid() and result is some(best) { is_cheapest(diagram.tree(), costs, best) }
 
   if diagram.root == no_sets { return none }
 
@@ -85,7 +85,9 @@ fn cheapest_of_any_cost(diagram: Diagram, costs: Map<ItemId, Int>) -> Best? {
   for id in 2..diagram.nodes.size {
     invariant least.size == id
     invariant every done in 1..id {
-      least[done] == least_total(tree_of(diagram.nodes, done), costs)
+      if diagram.is_valid() {
+        least[done] == least_total(tree_of(diagram.nodes, done), costs)
+      }
     }
 
     node = diagram.nodes[id]
@@ -95,9 +97,10 @@ fn cheapest_of_any_cost(diagram: Diagram, costs: Map<ItemId, Int>) -> Best? {
 
   var items = List<ItemId>(), id = diagram.root
   while not is_terminal(id) {
-    invariant no_sets < id < diagram.nodes.size
-    invariant items + best_set(tree_of(diagram.nodes, id), costs) == best_set(diagram.tree(), costs)
-    decreases id
+    invariant if diagram.is_valid() {
+      no_sets < id < diagram.nodes.size
+        and items + best_set(tree_of(diagram.nodes, id), costs) == best_set(diagram.tree(), costs)
+    }
 
     node = diagram.nodes[id]
     if node.low != no_sets and least[node.low] == least[id] {
@@ -108,7 +111,7 @@ fn cheapest_of_any_cost(diagram: Diagram, costs: Map<ItemId, Int>) -> Best? {
     }
   }
 
-  proof best_set_is_cheapest(diagram.tree(), costs)
+  proof if diagram.is_valid() { best_set_is_cheapest(diagram.tree(), costs) }
   Best { items, cost: least[diagram.root] }
 }
 

@@ -1,10 +1,11 @@
-// Union, intersection and difference.
+// Union, intersection and difference, a pair of nodes at a time. Levels is quicker, but a join
+// needs a cache that lasts from one union to the next.
 //
 // A diagram can be as deep as there are items, so this keeps its own stack and doesn't recurse.
 
 import ./forest { Forest }
-import ./nodes { ItemId, NodeId, is_terminal, no_sets }
 import ./meaning { Items, Tree, branched, has, is_reduced, starts_after }
+import ./nodes { ItemId, NodeId, is_terminal, no_sets }
 
 part proofs/combine
 
@@ -18,9 +19,13 @@ pub data Split { item: ItemId, low: Pair, high: Pair }
 
 pub fn split<Rank: Key + Ordered + Owned>(forest: Forest<Rank>, pair: Pair) -> Split {
   require not (is_terminal(pair.left) and is_terminal(pair.right))
-  claim pair.is_in(forest) and result.low.is_in(forest) and result.high.is_in(forest)
-  claim divides(forest, result.item, pair.left, result.low.left, result.high.left)
-  claim divides(forest, result.item, pair.right, result.low.right, result.high.right)
+  claim if forest.is_valid() {
+    pair.is_in(forest)
+      and result.low.is_in(forest)
+      and result.high.is_in(forest)
+      and divides(forest, result.item, pair.left, result.low.left, result.high.left)
+      and divides(forest, result.item, pair.right, result.low.right, result.high.right)
+  }
 
   Pair { left, right } = pair
   a = forest.node(left)
@@ -151,7 +156,7 @@ pub spec fn Pair.is_in<Rank: Key + Ordered + Owned>(self, forest: Forest<Rank>) 
 }
 
 pub spec fn Combiner.is_ready<Rank: Key + Ordered + Owned>(self, forest: Forest<Rank>) -> Bool {
-  @waiting.size == 0 and @is_sound(forest)
+  forest.is_valid() and @waiting.size == 0 and @is_sound(forest)
 }
 
 spec fn Combiner.is_sound<Rank: Key + Ordered + Owned>(self, forest: Forest<Rank>) -> Bool {

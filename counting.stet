@@ -2,9 +2,9 @@
 
 import ./diagram { Diagram }
 import ./forest { Forest, tree_of }
-import ./nodes { NodeId, empty_set, ItemId, Node, is_terminal }
 import ./meaning { Tree, begins_with, has, is_unambiguous }
 import ./natural { Natural }
+import ./nodes { ItemId, Node, NodeId, empty_set }
 import ./reach { Reach }
 
 pub fn count<Rank: Key + Ordered + Owned>(forest: Forest<Rank>, root: NodeId) -> Natural {
@@ -54,7 +54,7 @@ fn from_digits(digits: [u64]) -> Natural {
 }
 
 fn count_of_any_size(diagram: Diagram) -> Natural {
-  claim result.value() == size_of(diagram.tree())
+  claim if diagram.is_valid() { result.value() == size_of(diagram.tree()) }
 
   // A count can have a bit for each item, so each is dropped once its last parent has used it.
   var last_parents = List.filled(diagram.nodes.size, 0)
@@ -73,7 +73,7 @@ fn count_of_any_size(diagram: Diagram) -> Natural {
   for id in 2..diagram.nodes.size {
     invariant counts.size == id
     invariant every done in 0..id {
-      if last_parents[done] >= id or done == diagram.root {
+      if diagram.is_valid() and (last_parents[done] >= id or done == diagram.root) {
         counts[done].value() == size_of(tree_of(diagram.nodes, done))
       }
     }

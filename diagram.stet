@@ -1,17 +1,23 @@
-// One family's nodes, copied out of the forest so that a query can go through them in a single
-// pass, whatever else the forest holds.
+// One family's nodes, copied out of the forest for the plain queries, which take the counts and
+// totals that are too large for the quick ones.
 
-import ./forest { Forest, tree_of, trees_stay }
-import ./nodes { is_well_linked, ItemId, Node, NodeId, empty_set, is_terminal, no_sets }
+import ./forest { Forest, tree_of }
 import ./meaning { Tree, is_unambiguous }
+import ./nodes { Node, NodeId, is_well_linked }
 
 // A node's id is its position in the list. The terminals come first, and children come before their
 // parents.
 pub type Diagram { pub readonly nodes: List<Node>, pub readonly root: NodeId }
-  claim is_well_linked(@nodes) and @root < @nodes.size and is_unambiguous(tree_of(@nodes, @root))
-  claim @root == @nodes.size - 1 or @nodes.size == 2
 
 pub spec fn Diagram.tree(self) -> Tree { tree_of(@nodes, @root) }
+
+// The proofs about a diagram assume this, and that `new` gives it is only tested.
+pub spec fn Diagram.is_valid(self) -> Bool {
+  is_well_linked(@nodes)
+    and @root < @nodes.size
+    and is_unambiguous(@tree())
+    and (@root == @nodes.size - 1 or @nodes.size == 2)
+}
 
 pub simd fn Diagram.new<Rank: Key + Ordered + Owned>(
   forest: Forest<Rank>,

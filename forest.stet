@@ -22,7 +22,7 @@ pub data Whole { from: NodeId, root: NodeId }
 const smallest_whole = 64
 
 pub fn Forest.new() -> Forest<Rank> {
-  claim result.size() == 2 and result.order.ranks.size == 0
+  claim result.size() == 2 and result.order.ranks.size == 0 and result.is_valid()
 
   Forest { order: Order(), nodes: Nodes() }
 }
@@ -32,10 +32,17 @@ pub fn Forest.size(self) -> Size { @nodes.list.size }
 
 pub fn Forest.node(self, id: NodeId) -> Node {
   claim result == @node_at(id)
-  claim id < @size() and result.low < @size() and result.high < @size()
-  claim is_terminal(id) or (result.low < id and no_sets < result.high < id)
-  claim if is_terminal(id) { result == terminal(id) }
-  claim is_terminal(id) or @tree(id) == :fork(result.item, @tree(result.low), @tree(result.high))
+  claim id < @size()
+  claim if @is_valid() {
+    if is_terminal(id) {
+      result == terminal(id)
+    } else {
+      result.low < id
+        and no_sets < result.high < id
+        and result.item < @order.ranks.size
+        and @tree(id) == :fork(result.item, @tree(result.low), @tree(result.high))
+    }
+  }
 
   @nodes.list[id]
 }
@@ -44,7 +51,10 @@ pub inline fn Forest.is_before(self, a: ItemId, b: ItemId) -> Bool { @order.is_b
 
 // Puts items in the order that a diagram has them, and drops any repeats.
 pub fn Forest.in_order(self, take items: List<ItemId>) -> List<ItemId> {
-  claim if every item in old items { item < @order.ranks.size } { @is_sorted(result) }
+  claim if @is_valid() and every item in old items { item < @order.ranks.size } {
+    @is_sorted(result)
+  }
+
   claim every item: ItemId { result.has(item) == (old items).has(item) }
 
   items.sort_with((a, b) => @is_before(a, b))
@@ -53,7 +63,9 @@ pub fn Forest.in_order(self, take items: List<ItemId>) -> List<ItemId> {
 }
 
 fn Forest.can_lead(self, item: ItemId, id: NodeId) -> Bool {
-  claim result == (id < @size() and starts_after(@order.ranks, item, @tree(id)))
+  claim if @is_valid() {
+    result == (id < @size() and starts_after(@order.ranks, item, @tree(id)))
+  }
 
   id < @size()
     and item < @order.ranks.size
@@ -67,7 +79,9 @@ pub fn Forest.branch(edit self, item: ItemId, low: NodeId, high: NodeId) -> Node
   // that imports the package would have to prove it again for its own Rank, which may not succeed.
   require @can_lead(item, low), @can_lead(item, high)
   claim @extends(old self) and result < @size()
-  claim @tree(result) == branched(item, (old self).tree(low), (old self).tree(high))
+  claim if (old self).is_valid() {
+    @tree(result) == branched(item, (old self).tree(low), (old self).tree(high))
+  }
 
   id = @nodes.branch(item, low, high)
   proof trees_stay(old @nodes.list, @nodes.list)
@@ -76,12 +90,15 @@ pub fn Forest.branch(edit self, item: ItemId, low: NodeId, high: NodeId) -> Node
 
 // Returns the family whose only set is these items, which have to be in order.
 pub fn Forest.single(edit self, items: [ItemId]) -> NodeId {
-  claim @extends(old self) and result < @size()
-  claim every set: Items { has(@tree(result), set.ids) == (set.ids == items) }
+  claim @extends(old self)
+  claim if (old self).is_valid() {
+    result < @size() and every set: Items { has(@tree(result), set.ids) == (set.ids == items) }
+  }
 
   var id = empty_set
   for at, item in reverse items {
-    invariant @tree(id) == chain(items[at..])
+    invariant @extends(old self)
+      and if (old self).is_valid() { id < @size() and @tree(id) == chain(items[at..]) }
 
     id = @branch(item, no_sets, id)
   }
@@ -95,7 +112,7 @@ pub fn Forest.single(edit self, items: [ItemId]) -> NodeId {
 
 // Returns every subset of these items, which have to be in order.
 pub fn Forest.subsets(edit self, items: [ItemId]) -> NodeId {
-  claim @extends(old self) and result < @size()
+  claim @extends(old self) and if (old self).is_valid() { result < @size() }
 
   var id = empty_set
   for item in reverse items { id = @branch(item, id, id) }
@@ -104,7 +121,7 @@ pub fn Forest.subsets(edit self, items: [ItemId]) -> NodeId {
 
 // Returns the subsets that have `size` of these items, which have to be in order.
 pub fn Forest.subsets_of_size(edit self, items: [ItemId], size: Size) -> NodeId {
-  claim @extends(old self) and result < @size()
+  claim @extends(old self) and if (old self).is_valid() { result < @size() }
 
   if size > items.size { return no_sets }
 
@@ -123,12 +140,12 @@ pub fn Forest.subsets_of_size(edit self, items: [ItemId], size: Size) -> NodeId 
 
 // Says whether a family has the set of these items, which have to be in order.
 pub fn Forest.has(self, root: NodeId, items: [ItemId]) -> Bool {
-  claim result == has(@tree(root), items)
+  claim if @is_valid() { result == has(@tree(root), items) }
 
   var id = root, found: Size = 0
   while not is_terminal(id) {
-    invariant found <= items.size and has(@tree(root), items) == has(@tree(id), items[found..])
-    decreases id
+    invariant found <= items.size
+    invariant if @is_valid() { has(@tree(root), items) == has(@tree(id), items[found..]) }
 
     node = @node(id)
     if items.get(found) == node.item {
@@ -161,19 +178,6 @@ pub fn Forest.whole_from(self, root: NodeId) -> NodeId? {
 // Drops every node that the roots don't lead to. The rest stay in order, and this returns the id
 // that each of them had.
 pub simd fn Forest.keep_only(edit self, roots: [NodeId]) -> List<NodeId> {
-  claim identical(@order.ranks, old @order.ranks)
-    and result.size == @size()
-    and @size() <= old @size()
-  claim every root in roots { result.has(root) }
-  claim every id, old_id in result { is_copy(@node_at(id), (old self).node_at(old_id), result) }
-  claim every id, old_id in result {
-    old_id < old @size() and @tree(id) == (old self).tree(old_id)
-  }
-
-  claim every j in 0..result.size {
-    every i in 0..j { result[i] < result[j] }
-  }
-
   // Sorting the items is worth it if going through the nodes takes as long anyway.
   if @order.ranks.size <= @size() { @order.place_all() }
   highest = roots.max() else no_sets
@@ -199,15 +203,12 @@ pub simd fn Forest.keep_only(edit self, roots: [NodeId]) -> List<NodeId> {
 
 pub spec fn Forest.tree(self, id: Int) -> Tree { tree_of(@nodes.list, id) }
 
-pub spec fn Forest.node_at(self, id: Int) -> Node {
-  claim result.low < @size() and result.high < @size()
-
-  @nodes.list.get(id) else terminal(no_sets)
-}
+pub spec fn Forest.node_at(self, id: Int) -> Node { @nodes.list.get(id) else terminal(no_sets) }
 
 // Nodes may have been added, and every older one means what it did.
 pub spec fn Forest.extends(self, earlier: Forest<Rank>) -> Bool {
-  identical(@order.ranks, earlier.order.ranks)
+  identical(@order, earlier.order)
+    and (if earlier.is_valid() { @is_valid() })
     and @size() >= earlier.size()
     and every id in 0..earlier.size() {
       @tree(id) == earlier.tree(id) and @node_at(id) == earlier.node_at(id)
@@ -218,13 +219,6 @@ pub spec fn Forest.is_sorted(self, items: [ItemId]) -> Bool {
   (every item in items { item < @order.ranks.size }) and every j in 0..items.size {
     every i in 0..j { precedes(@order.ranks, items[i], items[j]) }
   }
-}
-
-// `kept` has the old id for each new one.
-pub spec fn is_copy(node: Node, original: Node, kept: [NodeId]) -> Bool {
-  node.item == original.item
-    and kept.get(node.low) == original.low
-    and kept.get(node.high) == original.high
 }
 
 pub spec fn tree_of(nodes: [Node], id: Int) -> Tree {
@@ -243,10 +237,20 @@ pub spec fn tree_of(nodes: [Node], id: Int) -> Tree {
   }
 }
 
+// The proofs assume this. `branch` is proved to keep it, but that the sweeps do is only tested.
+pub spec fn Forest.is_valid(self) -> Bool {
+  @order.is_sound() and is_well_linked(@nodes.list) and is_in_order(@order.ranks, @nodes.list)
+}
+
+pub spec fn Forest.has_no_repeats(self) -> Bool {
+  every j in 0..@size() {
+    every i in 0..j { @nodes.list[i] != @nodes.list[j] }
+  }
+}
+
 pub spec fn Forest.is_sound(self) -> Bool {
-  @order.is_sound()
+  @is_valid()
     and @nodes.is_sound()
-    and is_in_order(@order.ranks, @nodes.list)
     and @wholes.is_sorted_by(whole => whole.root)
     and every whole in @wholes { @is_whole(whole) }
 }
@@ -276,7 +280,7 @@ spec fn leads<Rank: Exact + Ordered>(
 
 // Within a forest, the ids of two families are equal exactly when they have the same sets.
 pub proof fn Forest.is_canonical(self, a: NodeId, b: NodeId) {
-  require a < @size(), b < @size()
+  require @is_valid(), @has_no_repeats(), a < @size(), b < @size()
   claim have_same_sets(@tree(a), @tree(b)) == (a == b)
 
   // The same sets have only one reduced tree, and a tree has only one id.

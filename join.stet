@@ -2,8 +2,8 @@
 
 import ./combine { Combiner, Pair, Split, combines, divides, split }
 import ./forest { Forest }
-import ./nodes { ItemId, NodeId, empty_set, no_sets }
 import ./meaning { Items, Tree, begins_with, branched, has, is_reduced, starts_after }
+import ./nodes { ItemId, NodeId, empty_set, no_sets }
 
 part proofs/join
 
@@ -27,16 +27,21 @@ fn join<Rank: Key + Ordered + Owned>(
   left: NodeId,
   right: NodeId,
 ) -> NodeId {
+  spec was_ready = is_ready(old forest, old answers, old unions)
+
   require left < forest.size() and right < forest.size()
-  claim forest.extends(old forest) and result < forest.size()
-  claim joins((old forest).tree(left), (old forest).tree(right), forest.tree(result))
+  claim forest.extends(old forest)
+  claim if was_ready { is_ready(forest, answers, unions) and result < forest.size() }
+  claim if was_ready {
+    joins((old forest).tree(left), (old forest).tree(right), forest.tree(result))
+  }
 
   var waiting = List<Pair>(), pair = Pair { left, right }
-  proof knows(forest, answers, pair)
+  proof if was_ready { knows(forest, answers, pair) }
   if known(answers, pair) is some(answer) { return answer }
   loop {
-    invariant forest.extends(old forest) and are_sound(forest, answers)
-    invariant unions.operation == :union and unions.is_ready(forest)
+    invariant forest.extends(old forest)
+    invariant if was_ready { is_ready(forest, answers, unions) }
     invariant (waiting.first() else pair) == Pair { left, right }
 
     parts = split(forest, pair)
@@ -63,7 +68,7 @@ fn join<Rank: Key + Ordered + Owned>(
     }
 
     [in_neither, in_left, in_right, in_both] = joined
-    proof {
+    proof if was_ready {
       stays_after(forest, parts.item, needed[0], in_neither)
       stays_after(forest, parts.item, needed[1], in_left)
       stays_after(forest, parts.item, needed[2], in_right)
@@ -71,22 +76,22 @@ fn join<Rank: Key + Ordered + Owned>(
     }
 
     in_one = unions.apply(edit forest, in_left, in_right)
-    proof combine.stays_after(
-      forest,
-      :union,
-      parts.item,
-      Pair { left: in_left, right: in_right },
-      in_one,
-    )
+    proof if was_ready {
+      combine.stays_after(
+        forest,
+        :union,
+        parts.item,
+        Pair { left: in_left, right: in_right },
+        in_one,
+      )
+    }
+
     high = unions.apply(edit forest, in_one, in_both)
-    proof combine.stays_after(
-      forest,
-      :union,
-      parts.item,
-      Pair { left: in_one, right: in_both },
-      high,
-    )
-    proof join_branches(forest, pair, parts, joined, in_one, high)
+    proof if was_ready {
+      combine.stays_after(forest, :union, parts.item, Pair { left: in_one, right: in_both }, high)
+    }
+
+    proof if was_ready { join_branches(forest, pair, parts, joined, in_one, high) }
     answer = forest.branch(parts.item, in_neither, high)
     answers[pair] = answer
     pair = waiting.pop() else return answer

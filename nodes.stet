@@ -88,14 +88,23 @@ pub fn Nodes.new(widest_window: Size = usual_widest_window) -> Nodes {
 
 // Returns the one id for the sets of `low`, and those of `high` with `item` added.
 pub inline fn Nodes.branch(edit self, item: ItemId, low: NodeId, high: NodeId) -> NodeId {
-  if high == no_sets { return low }
-  node = Node { item, low, high }
-  id = NodeId(@list.size)
-  if not @is_near(node, id) {
-    hint.cold_path()
-    return @branch_far(node)
+  claim if high == no_sets {
+    result == low and identical(self, old self)
+  } else {
+    has_or_adds(old @list, @list, Node { item, low, high }, result)
   }
 
+  if high == no_sets { return low }
+  node = Node { item, low, high }
+  if @is_near(node, NodeId(@list.size)) { return @branch_near(node) }
+  hint.cold_path()
+  @branch_far(node)
+}
+
+inline fn Nodes.branch_near(edit self, node: Node) -> NodeId {
+  claim has_or_adds(old @list, @list, node, result)
+
+  id = NodeId(@list.size)
   var other = @newest[node.hash() & (@newest.size - 1)]
   while other > node.youngest() {
     if @list[other] == node { return other }
@@ -130,11 +139,13 @@ inline fn Nodes.link(edit self, node: Node, id: NodeId) {
 }
 
 fn Nodes.branch_far(edit self, node: Node) -> NodeId {
+  claim has_or_adds(old @list, @list, node, result)
+
   hint.no_inline()
 
-  if @previous.size < @widest_window {
+  while @previous.size < @widest_window {
     @widen()
-    return @branch(node.item, node.low, node.high)
+    if @is_near(node, NodeId(@list.size)) { return @branch_near(node) }
   }
 
   number = node.youngest() >> block_bits
@@ -314,6 +325,10 @@ pub spec fn is_well_linked(list: [Node]) -> Bool {
     and list[0] == terminal(no_sets)
     and list[1] == terminal(empty_set)
     and every id in 2..list.size { list[id].low < id and no_sets < list[id].high < id }
+}
+
+spec fn has_or_adds(before: [Node], after: [Node], node: Node, id: NodeId) -> Bool {
+  after.get(id) == node and (after == before or after == before + [node])
 }
 
 // No node is there twice, and `branch` would find each of them.

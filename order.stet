@@ -5,6 +5,7 @@
 // rank is used.
 
 import hint
+import ./meaning { precedes }
 import ./nodes { ItemId, no_item }
 
 pub type Order<Rank: Key + Ordered + Owned> {
@@ -50,6 +51,8 @@ pub fn Order.place_all(edit self) {
 
 // Either of these may be `no_item`, which comes after every item.
 pub inline fn Order.is_before(self, a: ItemId, b: ItemId) -> Bool {
+  claim if @is_sound() and max(a, b) < @ranks.size { result == precedes(@ranks, a, b) }
+
   if a +% 1 < @places.size and b +% 1 < @places.size {
     @places[a +% 1] < @places[b +% 1]
   } else {
@@ -88,11 +91,10 @@ pub fn Order.count_before(self, items: [ItemId], item: ItemId) -> Size {
 
 // The items that have places have the first few, in the order of their ranks.
 pub spec fn Order.is_sound(self) -> Bool {
-  1 <= @places.size <= @ranks.size + 1 and @places[0] == u32.max_value() and {
-    placed = List.filled_by(@places.size - 1, item => ItemId(item))
-    sorted = placed.sorted_by(item => @places[item + 1])
-    every at, item in sorted {
-      @places[item + 1] == at and if at > 0 { @is_before_by_rank(sorted[at - 1], item) }
+  placed = @places.size - 1
+  0 <= placed <= @ranks.size < no_item and @places[0] == u32.max_value() and every a in 0..placed {
+    @places[a + 1] < placed and every b in 0..placed {
+      (@places[a + 1] < @places[b + 1]) == precedes(@ranks, ItemId(a), ItemId(b))
     }
   }
 }

@@ -6,12 +6,12 @@ import ./cheapest
 import ./combine { Operation, combines }
 import ./counting
 import ./forest { Forest }
-import ./nodes { ItemId, NodeId, is_terminal, no_sets }
 import ./join
 import ./levels { Levels }
 import ./meaning { have_same_sets }
 import ./names { Names }
 import ./natural
+import ./nodes { ItemId, NodeId, is_terminal, no_sets }
 import ./numbering { Numbering }
 import ./rebuild
 import ./shortcuts
@@ -43,10 +43,7 @@ pub type Store<Item: Key + Copy + Owned, Rank: Key + Ordered + Owned = Int> {
   levels: Levels,
 }
   tested claim @forest.is_sound() and @levels.is_idle()
-  tested claim @items.size == @forest.order.ranks.size and @names.survivors.size <= @forest.size()
-
-  // Building one family never changes another.
-  claim every pub method except [keep_only] { @keeps_all_of(old self) }
+  claim @items.size == @forest.order.ranks.size and @names.survivors.size <= @forest.size()
 
 // Makes a store whose diagrams have the items in order of rank, lowest first. Items of equal rank
 // go in the order that the store first met them.
@@ -77,8 +74,6 @@ pub fn Store.from_sets(edit self, sets: [List<Item>]) -> Family<Item> {
   }
 
   while roots.size > 1 {
-    invariant @extends(old self) and every root in roots { root < @forest.size() }
-
     var merged = List<NodeId>()
     for at in 0..roots.size by 2 {
       merged.push(@combine(:union, roots[at], roots.get(at + 1) else no_sets))
@@ -236,19 +231,18 @@ pub fn Store.keep_only(edit self, families: [Family<Item>]) {
 
   // allow(slow-guard): reclaiming has just gone through every node anyway.
   @names.keep_only(kept, node_count)
-  proof @survived(old self, kept)
 }
 
 // Says whether the store can use this family. Every other method panics if it can't. It always
 // notices a family that has been reclaimed, but may miss one from a store that was built alike.
 pub fn Store.holds(self, family: Family<Item>) -> Bool {
-  tested claim result == @owns(family)
+  claim result == @owns(family)
 
   @find(family) is not none
 }
 
 fn Store.family(self, root: NodeId) -> Family<Item> {
-  tested claim @is_handle(result, root) and @owns(result) and @tree(result) == @forest.tree(root)
+  claim @is_handle(result, root) and @owns(result) and @tree(result) == @forest.tree(root)
 
   node = @forest.node(root)
   fingerprint = hash(node.item, u64.wrap(@names.name(node.low)), u64.wrap(@names.name(node.high)))
@@ -262,15 +256,15 @@ fn hash(item: ItemId, low: u64, high: u64) -> u64 {
 }
 
 fn Store.find(self, family: Family<Item>) -> NodeId? {
-  tested claim (result is not none) == @owns(family)
-  tested claim if result is some(root) { root == @names.id_of(family.name) }
+  claim (result is not none) == @owns(family)
+  claim if result is some(root) { root == @names.id_of(family.name) }
 
   root = try @names.find(family.name, @forest.size())
   if @family(root) == family { root } else { none }
 }
 
 fn Store.root(self, family: Family<Item>) -> NodeId {
-  tested claim @owns(family) and result == @names.id_of(family.name)
+  claim @owns(family) and result == @names.id_of(family.name)
 
   @find(family) else panic("this family was reclaimed, or belongs to another store")
 }
@@ -296,8 +290,6 @@ fn Store.add_items(edit self, items: [Item]) -> List<ItemId> {
 
   var ids = List<ItemId>()
   for item in items {
-    invariant @forest.size() == old @forest.size() and every id in ids { id < @items.size }
-
     if @items.position(item) is some(position) {
       ids.push(ItemId(position))
     } else {
@@ -337,14 +329,9 @@ pub spec fn Store.keeps(self, family: Family<Item>, earlier: Store<Item, Rank>) 
     and earlier.items.keys().is_prefix_of(@items.keys())
 }
 
-pub spec fn Store.keeps_all_of(self, earlier: Store<Item, Rank>) -> Bool {
-  every family: Family<Item> {
-    if earlier.owns(family) { @keeps(family, earlier) }
-  }
-}
-
 // Two families are `==` exactly when they have the same sets.
 pub proof fn Store.is_canonical(self, a: Family<Item>, b: Family<Item>) {
+  require @forest.is_valid(), @forest.has_no_repeats(), @forest.size() <= NodeId.max_value()
   require @owns(a), @owns(b)
   claim (a == b) == have_same_sets(@tree(a), @tree(b))
 

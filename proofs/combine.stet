@@ -13,6 +13,7 @@ proof fn combine_branches<Rank: Key + Ordered + Owned>(
   low: NodeId,
   high: NodeId,
 ) {
+  require forest.is_valid()
   require divides(forest, parts.item, pair.left, parts.low.left, parts.high.left)
   require divides(forest, parts.item, pair.right, parts.low.right, parts.high.right)
   require is_answer(forest, operation, parts.low, low),
@@ -86,7 +87,7 @@ pub proof fn stays_after<Rank: Key + Ordered + Owned>(
   pair: Pair,
   answer: NodeId,
 ) {
-  require is_answer(forest, operation, pair, answer)
+  require forest.is_valid(), is_answer(forest, operation, pair, answer)
   require starts_after(forest.order.ranks, item, forest.tree(pair.left)),
     starts_after(forest.order.ranks, item, forest.tree(pair.right))
   claim starts_after(forest.order.ranks, item, forest.tree(answer))

@@ -6,7 +6,7 @@ pub proof fn trees_stay(earlier: [Node], nodes: [Node]) {
 }
 
 pub proof fn Forest.reduces(self, id: NodeId) {
-  require id < @size()
+  require @is_valid(), id < @size()
   claim is_reduced(@order.ranks, @tree(id))
   decreases id
 
@@ -17,7 +17,7 @@ pub proof fn Forest.reduces(self, id: NodeId) {
 }
 
 proof fn Forest.has_no_tree_twice(self, a: NodeId, b: NodeId) {
-  require a < @size(), b < @size()
+  require @is_valid(), @has_no_repeats(), a < @size(), b < @size()
   claim if @tree(a) == @tree(b) { a == b }
   decreases a
 

@@ -17,6 +17,14 @@ spec fn are_sound<Rank: Key + Ordered + Owned>(
   every pair, answer in answers { is_answer(forest, pair, answer) }
 }
 
+spec fn is_ready<Rank: Key + Ordered + Owned>(
+  forest: Forest<Rank>,
+  answers: Map<Pair, NodeId>,
+  unions: Combiner,
+) -> Bool {
+  are_sound(forest, answers) and unions.operation == :union and unions.is_ready(forest)
+}
+
 proof fn knows<Rank: Key + Ordered + Owned>(
   forest: Forest<Rank>,
   answers: Map<Pair, NodeId>,
@@ -228,7 +236,7 @@ proof fn join_branches<Rank: Key + Ordered + Owned>(
 
   spec answer = Halves { item: parts.item, low: forest.tree(joined[0]), high: forest.tree(high) }
 
-  require parts.low.is_in(forest), joined[0] < forest.size()
+  require forest.is_valid(), parts.low.is_in(forest), joined[0] < forest.size()
   require divides(forest, parts.item, pair.left, parts.low.left, parts.high.left)
   require divides(forest, parts.item, pair.right, parts.low.right, parts.high.right)
   require starts_after(forest.order.ranks, parts.item, answer.low)
@@ -263,7 +271,7 @@ proof fn stays_after<Rank: Key + Ordered + Owned>(
   spec a = forest.tree(pair.left)
   spec b = forest.tree(pair.right)
 
-  require is_answer(forest, pair, answer)
+  require forest.is_valid(), is_answer(forest, pair, answer)
   require starts_after(forest.order.ranks, item, a), starts_after(forest.order.ranks, item, b)
 
   claim starts_after(forest.order.ranks, item, forest.tree(answer))
