@@ -84,6 +84,8 @@ pub fn Forest.branch(edit self, item: ItemId, low: NodeId, high: NodeId) -> Node
   }
 
   id = @nodes.branch(item, low, high)
+
+  // Adding a node leaves what each older one means.
   proof trees_stay(old @nodes.list, @nodes.list)
   id
 }
@@ -144,7 +146,6 @@ pub fn Forest.has(self, root: NodeId, items: [ItemId]) -> Bool {
 
   var id = root, found: Size = 0
   while not is_terminal(id) {
-    invariant found <= items.size
     invariant if @is_valid() { has(@tree(root), items) == has(@tree(id), items[found..]) }
 
     node = @node(id)

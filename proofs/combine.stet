@@ -72,11 +72,11 @@ proof fn combine_trees<Rank: Exact + Ordered>(
     meaning.branched_has(ranks, item, a_low, a_high, set.ids)
     meaning.branched_has(ranks, item, b_low, b_high, set.ids)
     meaning.branched_has(ranks, item, low, high, set.ids)
+
+    // The set is decided by the low answer, or without its first item by the high one.
     combines_at(operation, a_low, b_low, low, set.ids)
     if set.ids.size > 0 { combines_at(operation, a_high, b_high, high, set.ids[1..]) }
   }
-
-  unfold combines(operation, a, b, answer)
 }
 
 // An answer has no item that its operands lack.

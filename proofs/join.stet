@@ -193,6 +193,8 @@ proof fn Quarters.are_complete<Rank: Exact + Ordered>(
     }
   } by {
     @answer.lifts(ranks, in_a or in_b, set.ids)
+
+    // It's still their union once the item is put back.
     union_lifts(a.item, in_a, in_b, set.ids, x_rest, y_rest)
   }
 }
