@@ -41,17 +41,32 @@ Compare two families of one store with `==`, which takes constant time.
 ## Using it well
 - **Choose the order.** `Store.new(rank_of)` takes a function from an item to its rank, which is an Int unless you say otherwise, as in `Store<Text, Text>`. Put items that depend on each other close together. Twenty pairs of items that go together take 40 nodes if each is next to its twin, and two million if they're apart. A join can grow exponentially too, and only memory limits it.
 - **Use a family only with its own store.** A call panics on one that `keep_only` freed. It usually notices one from another store too, but may not if the two were built alike. `holds(family)` makes the same test without the panic.
-- **Nodes are freed only by `keep_only`.** Each operation caches its own steps, and drops that cache when it returns.
-- **Time goes by nodes, and not by sets.** In test/large.stet, diagrams of millions of nodes, up to a million items deep, take a few hundred nanoseconds a node. A very long count costs more, and sampling keeps a count for every node: about 170 MB for all subsets of 50,000 items, which grows with the square of that number.
+- **Nodes are freed only by `keep_only`.** A node takes 12 bytes, and some take about as much again for an index. Each operation caches its own steps, and drops that cache when it returns. If you reclaim again and again at about the same size, the store keeps the freed room for its next nodes, and otherwise gives it back.
+- **Time goes by nodes, and not by sets.** It's least when few items matter: `containing` and `lacking`, a join with a family of later items, and a rule that leaves the early items free each take about 10 ns for a node above the last such item. In test/large.stet, diagrams of millions of nodes, up to a million items deep, take up to a few hundred nanoseconds a node. A very long count costs more, and sampling keeps a count for nearly every node: about 160 MB for all subsets of 50,000 items, which grows with the square of that number.
+
+## Speed
+Build a program in bench/ with `stet build` to time it. These were on one core of a 2.3 GHz Xeon.
+
+| Load | Time | Memory |
+|-|-|-|
+| bench/configurator.stet: 600 rules on 500 options, and then 1,000 customers | 1.8 s | 28 MB |
+| bench/puzzles.stet: tilings of a 14 by 14 board, 12 queens, and 100,000 draws | 0.9 s | 92 MB |
+
+bench/small.stet times tiny and unusual work. Each module's first comment says how it works, and nodes.stet is the place to start.
 
 ## What's proved
-The proofs are checked for stores whose items and ranks are Ints, and are about calls that return. They know each item by the number that the store gave it. Translating between items and those numbers is only tested.
+The quick code that most calls run is only tested. The proofs are checked for stores whose items and ranks are Ints, and are about calls that return. They know each item by the number that the store gave it.
 
-- A union, an intersection, a difference or a join has exactly the sets that it should.
+These are proved outright:
+- `Natural`'s addition, subtraction and comparison are exact, and a random one is below its bound.
+- A catalog returns a set for just the numbers below its count, and a sample unless that count is 0.
+
+These are proved if the store's nodes are properly linked, in order and all different. That they stay so is only tested.
 - Two families that a store holds are `==` exactly when they have the same sets.
-- A count is exactly the number of members, including the big-integer arithmetic. Printing it is only tested.
-- A catalog gives each member just one number, and each number below the count a member. That the number which a sample draws is uniform is only tested, by trying every pattern of bits for small families.
-- The cheapest member is a member, its cost is its items' total, and no member costs less. Collecting the costs from `cost_of` is only tested.
-- Building one family never changes another, and `keep_only` leaves the families that it's given as they were.
+- The part of a join where both families have items gives exactly the right sets. Rebuilding the nodes above that part is only tested.
+- The plain count, which is used above 2,016 bits, is exact. The plain search for the cheapest, which is used when the costs' sizes add up to 2^63 - 1 or more, finds a member that none costs less than. Copying the diagram out for them is only tested.
 
-The rest is only tested, mostly against a model that lists every set: which sets the five builders, `containing` and `lacking` give, `has` and `sets`, that a freed family stays refused, and that calls end and take the time described above. Indexes, overflow and the order of each new node's items are checked on every call.
+## What's tested
+Everything else is: which sets a union, an intersection, a difference, a join, a builder or a filter gives, other counts and cheapest members, which set a number or a draw gives, that draws are uniform, `has` and `sets`, printing counts, that a held family never changes and a freed one stays refused, and that calls end and take the time described above.
+
+tests/model.tests compares the package with a model that lists every set, tests/comparing.tests with plain diagrams of up to 140 items, and test/loads.stet with the untuned package's answers on the two loads. zdd.stet states most of these promises as `tested claim`s. Indexes and overflow are checked on every call.
