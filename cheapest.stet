@@ -1,6 +1,5 @@
 // Finds the set whose items cost the least in total.
 
-import hint
 import ./diagram { Diagram }
 import ./forest { Forest, tree_of }
 import ./meaning { Items, Tree, begins_with, has, is_unambiguous }
@@ -62,7 +61,6 @@ simd fn least_totals<E>(list: [Node], reach: Reach, cost_of: fn(ItemId) -> Int f
   reach.each((id, slot) => {
     node = list[id]
     if node.item != item {
-      hint.cold_path()
       item = node.item
       cost = cost_of(item)
     }

@@ -6,8 +6,6 @@
 // parents are newer still, so a small table of recent nodes is enough to find them. The parents of
 // a *far* child are in a table for its block of ids, which isn't filled in until it's needed.
 
-import hint
-
 pub type ItemId = u32
 pub type NodeId = u32
 
@@ -97,7 +95,6 @@ pub inline fn Nodes.branch(edit self, item: ItemId, low: NodeId, high: NodeId) -
   if high == no_sets { return low }
   node = Node { item, low, high }
   if @is_near(node, NodeId(@list.size)) { return @branch_near(node) }
-  hint.cold_path()
   @branch_far(node)
 }
 
@@ -141,8 +138,6 @@ inline fn Nodes.link(edit self, node: Node, id: NodeId) {
 fn Nodes.branch_far(edit self, node: Node) -> NodeId {
   claim has_or_adds(old @list, @list, node, result)
 
-  hint.no_inline()
-
   while @previous.size < @widest_window {
     @widen()
     if @is_near(node, NodeId(@list.size)) { return @branch_near(node) }
@@ -184,8 +179,6 @@ inline fn Nodes.add_blocks(edit self, last: Size) {
 
 // Brings a block's table up to date with the nodes that were made while their child was near.
 fn Nodes.fill(edit self, number: Size) {
-  hint.no_inline()
-
   first = max(max(number << block_bits, @blocks[number].filled_to), empty_set) + 1
   var missing = List.filled(@last_parents[number] + 1 - first, no_sets), count = 0
   for id in first..@last_parents[number] + 1 {
@@ -224,8 +217,6 @@ inline fn Block.make_room(edit self, list: [Node], more: Size) {
 }
 
 fn Block.grow(edit self, list: [Node], more: Size) {
-  hint.no_inline()
-
   capacity = 1 << (3 * (@size + more) + 8).bit_width()
   crowded = replace(edit @slots, List.filled(capacity, no_sets))
   @size = 0
@@ -239,8 +230,6 @@ fn Block.grow(edit self, list: [Node], more: Size) {
 // children are as far back from it as the original's are, and the caller has to know that each copy
 // is new.
 pub simd fn Nodes.copy_shifted(edit self, from: NodeId, end: Size, floor: NodeId) -> Size {
-  hint.no_inline()
-
   first_copy = @list.size
   shift = NodeId(first_copy - from)
   var at: Size = from, farthest: u32 = 0, copies = [terminal(no_sets); 64]

@@ -4,7 +4,6 @@
 // *forks*, which are the nodes that have sets both with and without their item, and keeps them
 // small.
 
-import hint
 import ./natural { Natural }
 import ./nodes { ItemId, Node, NodeId, empty_set, no_item, no_sets }
 import ./reach { Reach }
@@ -176,10 +175,7 @@ pub fn Numbering.member(self, index: Natural) -> List<u32>? {
 
 // Copies the whole run whatever its size, which takes no branch.
 inline fn add_run(edit set: List<u32>, edit size: Size, run: Run) {
-  if size + longest_run > set.size {
-    hint.cold_path()
-    set.grow_by(size + 128, 0)
-  }
+  if size + longest_run > set.size { set.grow_by(size + 128, 0) }
 
   set[size..size + longest_run].copy_from(run.items)
   size += run.size

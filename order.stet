@@ -4,7 +4,6 @@
 // can belong anywhere, so the places are only worked out again now and then, and until then its
 // rank is used.
 
-import hint
 import ./meaning { precedes }
 import ./nodes { ItemId, no_item }
 
@@ -73,14 +72,11 @@ pub fn Order.mark(self, item: ItemId) -> Mark {
 
 pub inline fn Order.is_past(self, item: ItemId, mark: Mark) -> Bool {
   if item +% 1 < mark.places.size { return mark.places[item +% 1] > mark.place }
-  hint.cold_path()
   @is_before_by_rank(mark.item, item)
 }
 
 // Items of equal rank go in the order that they were added, so that no two ever tie.
 fn Order.is_before_by_rank(self, a: ItemId, b: ItemId) -> Bool {
-  hint.no_inline()
-
   if max(a, b) == no_item or @ranks[a] == @ranks[b] { a < b } else { @ranks[a] < @ranks[b] }
 }
 

@@ -5,7 +5,6 @@
 // sweep up meets children first. Neither needs a stack or a hash table, and both read the nodes in
 // the order that they're stored.
 
-import hint
 import ./nodes { Node, NodeId, empty_set, is_terminal, lowest_child, no_sets }
 
 // Which of a node's children a sweep goes on to.
@@ -152,7 +151,7 @@ inline fn by_sweep(
         Group { start, bits: words[at], cut_lows: 0, cut_highs: 0 }
       } else if start >= stretch.from
           and (stretch.lowest_child == 0 or lowest_child(nodes) >= stretch.lowest_child) {
-        visit_all(edit words, nodes, start)
+        visit(edit words, nodes, start, both_children)
       } else {
         visit(edit words, nodes, start, follows)
       }
@@ -201,13 +200,6 @@ inline fn visit(
   Group { start, bits: done & ~skipped, cut_lows, cut_highs }
 }
 
-// This is the usual case, and by itself it has all the registers that it needs.
-simd fn visit_all(edit words: [u64], nodes: [Node], start: NodeId) -> Group {
-  hint.no_inline()
-
-  visit(edit words, nodes, start, both_children)
-}
-
 inline fn mark(edit words: [u64], id: NodeId) { words[id / 64] |= u64(1) << (id % 64) }
 
 fn mark_all(edit words: [u64], from: Size, end: Size) {
@@ -222,17 +214,12 @@ pub fn Reach.node_count(self) -> Size { @groups.sum(group => group.bits.count_on
 
 // The node has to be a terminal, or one that was found.
 pub inline fn Reach.slot(self, id: NodeId) -> Int {
-  if id / 64 >= @gaps.size {
-    hint.cold_path()
-    return @search(id)
-  }
+  if id / 64 >= @gaps.size { return @search(id) }
 
   Int(id) - @gaps[id / 64]
 }
 
 fn Reach.search(self, id: NodeId) -> Int {
-  hint.no_inline()
-
   if is_terminal(id) { return id }
 
   // A small family's nodes were often made together.

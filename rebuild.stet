@@ -1,6 +1,5 @@
 // Rebuilds the top of one diagram by a rule for each item, in two sweeps and with no cache.
 
-import hint
 import ./forest { Forest }
 import ./nodes { ItemId, Node, NodeId, Nodes, empty_set, no_item, no_sets }
 import ./reach { Follows, Group, Reach, Stretch }
@@ -89,7 +88,6 @@ simd fn find_nodes<Rank: Key + Ordered + Owned>(
     (limit, end) => plain_stretch(list[..end], limit, rule_for),
     (id, node) => {
       if node.item != item {
-        hint.cold_path()
         item = node.item
         rule = rule_for(item)
         due = forest.order.mark(rule.due)
@@ -115,8 +113,6 @@ simd fn plain_stretch(
   limit: NodeId,
   rule_for: readonly fn(ItemId) -> Rule,
 ) -> Stretch {
-  hint.no_inline()
-
   var from = list.size, plain: Rule? = none
   while from > limit {
     item = list[from - 1].item
@@ -194,8 +190,6 @@ inline fn have_same_shape(before: [Node], after: [Node]) -> Bool {
 }
 
 simd fn make_group(edit nodes: Nodes, reach: Reach, group: Group, edit answers: [NodeId]) {
-  hint.no_inline()
-
   group.each((id, slot) => {
     node = nodes.list[id]
     kept = group.cut(id, node)
