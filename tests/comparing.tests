@@ -14,6 +14,21 @@ fn Stores.new(take costs: List<Int>) -> Stores {
   Stores { tuned: Store<Int>.new(itself), plain: Plain(), costs }
 }
 
+// Ranks the items in runs that tie. The store meets the runs in any order, but each one's items in
+// their own, so its order should still be that of the plain diagrams.
+fn Stores.with_ties(take costs: List<Int>, run_size: Size) -> Stores {
+  var tuned = Store.new(run_of(_, run_size))
+  var runs = numbers(0, costs.size).chunks(run_size).map(run => run.reversed())
+  while not runs.is_empty() {
+    at = Sim.below(runs.size)
+    if runs[at].pop() is some(item) { _ = tuned.single([item]) } else { _ = runs.remove(at) }
+  }
+
+  Stores { tuned, plain: Plain(), costs }
+}
+
+fn run_of(item: Int, run_size: Size) -> Int { item / run_size }
+
 fn Stores.single(edit self, items: [Int]) -> Both {
   Both { tuned: @tuned.single(items), plain: @plain.single(items) }
 }
@@ -101,10 +116,23 @@ fn Stores.any_family(edit self, built: [Both]) -> Both {
 }
 
 test "generated families agree with the plain ones" (steps: u8) {
+  expect_generated_agreement(steps, has_ties: false)
+}
+
+test "generated families agree with the plain ones when ranks tie" (steps: u8) {
+  expect_generated_agreement(steps, has_ties: true)
+}
+
+fn expect_generated_agreement(steps: u8, has_ties: Bool) {
   // The counts take from one limb to three, and the largest costs overflow an Int.
   item_count = sim.one_of([6, 20, 70, 140])
   scale = sim.one_of([1, 1000, Int.max_value() / 3])
-  var stores = Stores(List.filled_by(item_count, _ => (Sim.below(7) - 3) * scale))
+  costs = List.filled_by(item_count, _ => (Sim.below(7) - 3) * scale)
+  var stores = if has_ties {
+    Stores.with_ties(costs, sim.one_of([2, 9, 140]))
+  } else {
+    Stores(costs)
+  }
 
   // The store meets some of the items early, and out of order.
   for _ in 0..Sim.below(4) { _ = stores.single(any_items(item_count)) }

@@ -1,5 +1,6 @@
 // Compares the package with a model that lists each family's sets, and shares no code with it.
 
+import random
 import zdd { Family, Natural, Store }
 
 // With so few items, generated families often overlap.
@@ -138,7 +139,11 @@ test "every answer agrees with the listed sets" (
   var built: List<Both> = [from_sets(edit store, first)]
   for step in steps { take_step(edit store, edit built, step) }
 
-  // These come last, to show that later work left the earlier families alone.
+  // This comes last, to show that later work left the earlier families alone.
+  expect_all_to_agree(edit store, built)
+}
+
+fn expect_all_to_agree(edit store: Store<Int>, built: [Both]) {
   for both in built {
     expect_agreement(store, both)
     expect store.from_sets(both.sets.map(items_of).reversed()) == both.family
@@ -147,6 +152,46 @@ test "every answer agrees with the listed sets" (
     }
   }
 }
+
+fn any_building_step(edit rng: random.Rng) -> Step {
+  (a, b, items) = (u8(rng.below(256)), u8(rng.below(256)), Bits(rng.below(1 << item_count)))
+  few = Bits(items & rng.below(1 << item_count))
+  match rng.below(10) {
+    0 => :union(a, b)
+    1 => :intersection(a, b)
+    2 => :difference(a, b)
+    3 => :join(a, b)
+    4 => :subsets(Bits((1 << item_count) - 1 - few))
+    5 => :subsets_of_size(items, SetSize(rng.below(4)))
+    6 => :containing(a, few)
+    7 => :lacking(a, few)
+    else => :from_sets(List.filled_by(rng.below(16), _ => Bits(rng.below(1 << item_count))))
+  }
+}
+
+// Only here are a family's nodes found by a heap, and its lowest ones kept in the far tables.
+test "every answer agrees with the listed sets beside 160,000 other nodes" {
+  set_time_limit(120s)
+  var rng = random.new(each(1, 2, 3))
+  ranks = List.filled_by(800, _ => rng.below(3))
+  var store = Store.new(rank_among(_, ranks))
+  others = store.subsets_of_size(List.filled_by(ranks.size, item => item), 400)
+  var built: List<Both> = [from_sets(edit store, [0])]
+  for _ in 0..2 {
+    for _ in 0..100 {
+      take_step(edit store, edit built, any_building_step(edit rng))
+    }
+
+    expect_all_to_agree(edit store, built)
+    built.retain(_ => rng.below(4) == 0)
+    store.keep_only(built.map(both => both.family) + [others])
+  }
+
+  expect store.size() > 160_000
+  expect_all_to_agree(edit store, built)
+}
+
+fn rank_among(item: Int, ranks: List<Int>) -> Int { ranks[item] }
 
 fn joined_position(i: Int, j: Int) -> Int {
   var position = 0
