@@ -51,9 +51,7 @@ pub inline fn Forest.is_before(self, a: ItemId, b: ItemId) -> Bool { @order.is_b
 
 // Puts items in the order that a diagram has them, and drops any repeats.
 pub fn Forest.in_order(self, take items: List<ItemId>) -> List<ItemId> {
-  claim if @is_valid() and every item in old items { item < @order.ranks.size } {
-    @is_sorted(result)
-  }
+  claim if every item in old items { item < @order.ranks.size } { @is_sorted(result) }
 
   claim every item: ItemId { result.has(item) == (old items).has(item) }
 
@@ -217,9 +215,7 @@ pub spec fn Forest.extends(self, earlier: Forest<Rank>) -> Bool {
 }
 
 pub spec fn Forest.is_sorted(self, items: [ItemId]) -> Bool {
-  (every item in items { item < @order.ranks.size }) and every j in 0..items.size {
-    every i in 0..j { precedes(@order.ranks, items[i], items[j]) }
-  }
+  meaning.is_sorted(@order.ranks, items)
 }
 
 pub spec fn tree_of(nodes: [Node], id: Int) -> Tree {
@@ -240,7 +236,7 @@ pub spec fn tree_of(nodes: [Node], id: Int) -> Tree {
 
 // The proofs assume this. `branch` is proved to keep it, but that the sweeps do is only tested.
 pub spec fn Forest.is_valid(self) -> Bool {
-  @order.is_sound() and is_well_linked(@nodes.list) and is_in_order(@order.ranks, @nodes.list)
+  is_well_linked(@nodes.list) and is_in_order(@order.ranks, @nodes.list)
 }
 
 pub spec fn Forest.has_no_repeats(self) -> Bool {

@@ -37,6 +37,13 @@ pub spec fn precedes<Rank: Exact + Ordered>(ranks: [Rank], a: ItemId, b: ItemId)
   a < ranks.size and b < ranks.size and (ranks[a] < ranks[b] or (ranks[a] == ranks[b] and a < b))
 }
 
+// The items are in order, and none is there twice.
+pub spec fn is_sorted<Rank: Exact + Ordered>(ranks: [Rank], items: [ItemId]) -> Bool {
+  (every item in items { item < ranks.size }) and every j in 0..items.size {
+    every i in 0..j { precedes(ranks, items[i], items[j]) }
+  }
+}
+
 pub spec fn starts_after<Rank: Exact + Ordered>(ranks: [Rank], item: ItemId, tree: Tree) -> Bool {
   item < ranks.size and if tree is :fork(first, _, _) { precedes(ranks, item, first) }
 }

@@ -4,7 +4,7 @@
 // can belong anywhere, so the places are only worked out again now and then, and until then its
 // rank is used.
 
-import ./meaning { precedes }
+import ./meaning { is_sorted, precedes }
 import ./nodes { ItemId, no_item }
 
 pub type Order<Rank: Key + Ordered + Owned> {
@@ -13,8 +13,13 @@ pub type Order<Rank: Key + Ordered + Owned> {
   // plus one, with wrapping.
   places: List<u32> = [u32.max_value()],
 }
+  claim are_places(@ranks, @places)
 
-pub fn Order.new() -> Order<Rank> { Order {} }
+pub fn Order.new() -> Order<Rank> {
+  claim result.ranks.size == 0
+
+  Order {}
+}
 
 pub fn Order.add(edit self, take rank: Rank) -> ItemId {
   require @ranks.size < no_item
@@ -35,22 +40,62 @@ fn Order.is_next(self, item: ItemId) -> Bool {
 // Gives every item a place if more than a small share have none, which keeps the sorting to a few
 // passes for each item.
 pub fn Order.settle(edit self) {
+  claim identical(@ranks, old @ranks)
+
   if (@ranks.size + 1 - @places.size) * 16 >= @places.size { @place_all() }
 }
 
 pub fn Order.place_all(edit self) {
+  claim identical(@ranks, old @ranks)
+
   if @places.size > @ranks.size { return }
 
-  var sorted = List.filled_by(@ranks.size, item => ItemId(item))
-  for item, place in @places[1..] { sorted[place] = ItemId(item) }
-  sorted.sort_with((a, b) => @is_before(a, b))
+  sorted = @sorted_items()
   @places.grow_to(@ranks.size + 1, 0)
-  for place, item in sorted { @places[item + 1] = u32(place) }
+  for place, item in sorted {
+    invariant @places.size == @ranks.size + 1 and @places[0] == u32.max_value()
+    invariant every done in 0..place { @places[sorted[done] + 1] == done }
+
+    @places[item + 1] = u32(place)
+  }
+
+  prove every item in 0..@ranks.size {
+    @places[item + 1] < sorted.size and sorted[@places[item + 1]] == item
+  } by {
+    prove sorted.has(ItemId(item))
+  }
+}
+
+fn Order.sorted_items(self) -> List<ItemId> {
+  claim result.size == @ranks.size and is_sorted(@ranks, result)
+  claim every item in 0..@ranks.size { result.has(ItemId(item)) }
+
+  // Those that have places start out in order, which leaves the sort little to do.
+  var sorted = List.filled_by(@ranks.size, item => ItemId(item))
+  for item, place in @places[1..] {
+    invariant sorted.size == @ranks.size
+    invariant every done in 0..item { sorted[@places[done + 1]] == done }
+    invariant every at in @places.size - 1..sorted.size { sorted[at] == at }
+
+    sorted[place] = ItemId(item)
+  }
+
+  proof every_place_is_taken(@ranks, @places)
+  prove every at in 0..@places.size - 1 {
+    sorted[at] < @places.size - 1 and @places[sorted[at] + 1] == at
+  } by {
+    prove @places[1..].has(u32(at))
+  }
+
+  prove sorted.all_distinct(item => item) and every item in sorted { item < @ranks.size }
+  sorted.sort_with((a, b) => @is_before(a, b))
+  proof pigeonhole_in_range(sorted, item => Int(item), 0, @ranks.size)
+  sorted
 }
 
 // Either of these may be `no_item`, which comes after every item.
 pub inline fn Order.is_before(self, a: ItemId, b: ItemId) -> Bool {
-  claim if @is_sound() and max(a, b) < @ranks.size { result == precedes(@ranks, a, b) }
+  claim if @knows(a) and @knows(b) { result == goes_before(@ranks, a, b) }
 
   if a +% 1 < @places.size and b +% 1 < @places.size {
     @places[a +% 1] < @places[b +% 1]
@@ -63,6 +108,8 @@ pub inline fn Order.is_before(self, a: ItemId, b: ItemId) -> Bool {
 pub type Mark { item: ItemId, place: u32, places: [u32] }
 
 pub fn Order.mark(self, item: ItemId) -> Mark {
+  claim @is_mark(result, item)
+
   if @places.get(item +% 1) is some(place) {
     Mark { item, place, places: @places }
   } else {
@@ -71,6 +118,12 @@ pub fn Order.mark(self, item: ItemId) -> Mark {
 }
 
 pub inline fn Order.is_past(self, item: ItemId, mark: Mark) -> Bool {
+  claim every marked: ItemId {
+    if @is_mark(mark, marked) and @knows(marked) and @knows(item) {
+      result == goes_before(@ranks, marked, item)
+    }
+  }
+
   if item +% 1 < mark.places.size { return mark.places[item +% 1] > mark.place }
   @is_before_by_rank(mark.item, item)
 }
@@ -82,15 +135,48 @@ fn Order.is_before_by_rank(self, a: ItemId, b: ItemId) -> Bool {
 
 // Returns how many of these items, which have to be in order, come before this one.
 pub fn Order.count_before(self, items: [ItemId], item: ItemId) -> Size {
+  claim if is_sorted(@ranks, items) and @knows(item) {
+    result == number_before(@ranks, items, item)
+  }
+
   items.partition_point(other => @is_before(other, item))
 }
 
+// The claims above are written in these terms.
+
+pub spec fn Order.knows(self, item: ItemId) -> Bool { item < @ranks.size or item == no_item }
+
+// This is `precedes`, with `no_item` after every item.
+pub spec fn goes_before<Rank: Exact + Ordered>(ranks: [Rank], a: ItemId, b: ItemId) -> Bool {
+  a != no_item and (b == no_item or precedes(ranks, a, b))
+}
+
+pub spec fn number_before<Rank: Exact + Ordered>(
+  ranks: [Rank],
+  items: [ItemId],
+  item: ItemId,
+) -> Int {
+  items.find_where(other => not goes_before(ranks, other, item)) else items.size
+}
+
+pub spec fn Order.is_mark(self, mark: Mark, item: ItemId) -> Bool {
+  mark.item == item
+    and (mark.places.size == 0 or (mark.places == @places and @places.get(item +% 1) == mark.place))
+}
+
 // The items that have places have the first few, in the order of their ranks.
-pub spec fn Order.is_sound(self) -> Bool {
-  placed = @places.size - 1
-  0 <= placed <= @ranks.size < no_item and @places[0] == u32.max_value() and every a in 0..placed {
-    @places[a + 1] < placed and every b in 0..placed {
-      (@places[a + 1] < @places[b + 1]) == precedes(@ranks, ItemId(a), ItemId(b))
+spec fn are_places<Rank: Exact + Ordered>(ranks: [Rank], places: [u32]) -> Bool {
+  placed = places.size - 1
+  0 <= placed <= ranks.size <= no_item and places[0] == u32.max_value() and every a in 0..placed {
+    places[a + 1] < placed and every b in 0..placed {
+      (places[a + 1] < places[b + 1]) == precedes(ranks, ItemId(a), ItemId(b))
     }
   }
+}
+
+proof fn every_place_is_taken<Rank: Exact + Ordered>(ranks: [Rank], places: [u32]) {
+  require are_places(ranks, places)
+  claim every place in 0..places.size - 1 { places[1..].has(u32(place)) }
+
+  pigeonhole_in_range(places[1..], place => Int(place), 0, places.size - 1)
 }
