@@ -58,7 +58,8 @@ simd fn least_totals<E>(list: [Node], reach: Reach, cost_of: fn(ItemId) -> Int f
 
   // Nodes of one item are mostly side by side.
   var item = no_item, cost = 0
-  reach.each((id, slot) => {
+  var walk = reach.walk()
+  while walk.next() is some((id, slot)) {
     node = list[id]
     if node.item != item {
       item = node.item
@@ -66,7 +67,7 @@ simd fn least_totals<E>(list: [Node], reach: Reach, cost_of: fn(ItemId) -> Int f
     }
 
     least[slot] = min(least[reach.slot(node.low)], least[reach.slot(node.high)] + cost)
-  })
+  }
 
   least
 }

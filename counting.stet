@@ -26,11 +26,12 @@ simd fn count_by_digits(list: [Node], reach: Reach, root: NodeId) -> Natural? {
   var sums = List.filled(reach.slot_count, u64(0)), digits = List<u64>(), first: Size = 0
   sums[empty_set] = 1
   loop {
-    reach.each_from(first, (id, slot) => {
+    var walk = reach.walk_from(first)
+    while walk.next() is some((id, slot)) {
       low = sums[reach.slot(list[id].low)] & digit_mask
       high = sums[reach.slot(list[id].high)] & digit_mask
       sums[slot] = low + high + (sums[slot] >> digit_bits)
-    })
+    }
 
     digits.push(sums[reach.slot(root)] & digit_mask)
     skipped = sums[first..].find_where(sum => sum > digit_mask) else break

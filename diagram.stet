@@ -25,9 +25,8 @@ pub simd fn Diagram.new<Rank: Key + Ordered + Owned>(
 ) -> Diagram {
   list = forest.nodes.list[..]
   reach = forest.reach(root)
-  new_ids = reach.new_ids()
-  var nodes = copy list[..2]
-  nodes.reserve_exact(reach.node_count())
-  reach.each((id, _) => nodes.push(reach.renumbered(list[id], new_ids)))
-  Diagram { nodes, root: new_ids[reach.slot(root)] }
+  ids = reach.ids()
+  var nodes = ids.map(id => list[id])
+  reach.renumber(edit nodes, ids, proof_only(list))
+  Diagram { nodes, root: NodeId(ids.partition_point(id => id < root)) }
 }

@@ -6,6 +6,7 @@ import ./nodes {
 }
 import ./order { Order }
 import ./reach { Reach }
+import ./search
 
 part proofs/forest
 
@@ -159,7 +160,7 @@ pub fn Forest.has(self, root: NodeId, items: [ItemId]) -> Bool {
 }
 
 pub fn Forest.reach(self, root: NodeId) -> Reach {
-  Reach.of_all(@nodes.list, [root], @whole_from(root))
+  search.find_all(@nodes.list, [root], @whole_from(root))
 }
 
 // Records that the newest node leads to all those from this id on.
@@ -180,19 +181,9 @@ pub simd fn Forest.keep_only(edit self, roots: [NodeId]) -> List<NodeId> {
   // Sorting the items is worth it if going through the nodes takes as long anyway.
   if @order.ranks.size <= @size() { @order.place_all() }
   highest = roots.max() else no_sets
-  reach = Reach.of_all(@nodes.list, roots, @whole_from(highest))
-  new_ids = reach.new_ids()
-  var kept: List<NodeId> = [no_sets, empty_set]
-  kept.reserve_exact(reach.node_count())
-  @nodes.rewrite((edit list) => {
-    reach.each((id, _) => {
-      list[kept.size] = reach.renumbered(list[id], new_ids)
-      kept.push(id)
-    })
-
-    list.truncate(kept.size)
-  })
-
+  reach = search.find_all(@nodes.list, roots, @whole_from(highest))
+  kept = reach.ids()
+  @nodes.keep_only(reach, kept)
   @wholes.clear()
   if roots.all(root => root == highest) { @note_whole(2) }
   kept

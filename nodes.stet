@@ -6,6 +6,8 @@
 // parents are newer still, so a small table of recent nodes is enough to find them. The parents of
 // a *far* child are in a table for its block of ids, which isn't filled in until it's needed.
 
+import ./reach { Reach }
+
 pub type ItemId = u32
 pub type NodeId = u32
 
@@ -29,6 +31,8 @@ fn Node.youngest(self) -> NodeId { max(@low, @high) }
 
 // Returns the lowest child of these nodes other than `no_sets`.
 pub inline fn lowest_child(nodes: [Node]) -> Int {
+  claim every node in nodes { node.is_above(result) }
+
   // Taking 1 from each makes `no_sets` the highest.
   var lowest = NodeId.max_value()
   for node in nodes { lowest = min(lowest, min(node.low -% 1, node.high -% 1)) }
@@ -285,14 +289,15 @@ fn Nodes.note_copies(edit self, first: Size, farthest: Size) {
   @link_from(first)
 }
 
-// Lets `rewrite` drop and renumber nodes. It has to leave them all different, and each after its
-// children.
-pub inline fn Nodes.rewrite(edit self, rewrite: fn(edit List<Node>)) {
+// Drops the nodes that weren't reached, and moves the rest together. `kept` has their ids.
+internal fn Nodes.keep_only(edit self, reach: Reach, kept: [NodeId]) {
   @blocks.clear()
   @last_parents.clear()
   @newest.fill(no_sets)
   size = @list.size
-  rewrite(edit @list)
+  for at, id in kept { @list[at] = @list[id] }
+  @list.truncate(kept.size)
+  reach.renumber(edit @list, kept, proof_only(old @list))
 
   // A caller that fills the same room again and again is quicker, and peaks lower, if it's kept.
   @peak_size = max(@peak_size, size)
@@ -308,6 +313,11 @@ pub inline fn Nodes.rewrite(edit self, rewrite: fn(edit List<Node>)) {
 }
 
 // Claims are written in these terms.
+
+// No child other than `no_sets` is below the floor.
+pub spec fn Node.is_above(self, floor: Int) -> Bool {
+  (@low == no_sets or @low >= floor) and (@high == no_sets or @high >= floor)
+}
 
 pub spec fn is_well_linked(list: [Node]) -> Bool {
   list.size >= 2

@@ -1,4 +1,5 @@
 import random
+import ./search
 
 // Asks for nodes whose children are near, far or terminals, and often for one that's there already.
 fn expect_same_ids(edit nodes: Nodes, edit rng: random.Rng, requests: Size) {
@@ -27,7 +28,8 @@ test "a node is found again however far back its children are" (seed: Int) {
   for _ in 0..3 {
     expect_same_ids(edit nodes, edit rng, [10, 300, 3000][rng.below(3)])
     kept = nodes.list.size - rng.below(nodes.list.size / 2)
-    nodes.rewrite((edit list) => list.truncate(kept))
+    ids = List.filled_by(kept, id => NodeId(id))
+    nodes.keep_only(search.find_all(nodes.list, ids, none), ids)
   }
 }
 

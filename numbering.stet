@@ -45,7 +45,8 @@ pub fn Numbering.new(list: [Node], reach: Reach, root: NodeId) -> Numbering {
 
   var forks: List<Fork> = [Fork { low_count: 0, ways: [end, end] }], limbs = List<u64>()
   var runs = Runs {}, items = Map<ItemId, ()>(), item = no_item, position: u32 = 0
-  reach.each((id, slot) => {
+  var walk = reach.walk()
+  while walk.next() is some((id, slot)) {
     node = list[id]
     if node.item != item {
       item = node.item
@@ -60,7 +61,7 @@ pub fn Numbering.new(list: [Node], reach: Reach, root: NodeId) -> Numbering {
       forks.push(Fork { low_count: low.count, ways: [low.way, with_item] })
       Below { count: add(edit limbs, low.count, high.count), way: way_to_last(forks) }
     }
-  })
+  }
 
   Below { count, way } = below[reach.slot(root)]
   total = Natural.from_limbs(List.filled_by(limb_count(limbs, count), at => limb(limbs, count, at)))

@@ -95,7 +95,7 @@ fn Order.sorted_items(self) -> List<ItemId> {
 
 // Either of these may be `no_item`, which comes after every item.
 pub inline fn Order.is_before(self, a: ItemId, b: ItemId) -> Bool {
-  claim if @knows(a) and @knows(b) { result == goes_before(@ranks, a, b) }
+  claim result == goes_before(@ranks, a, b)
 
   if a +% 1 < @places.size and b +% 1 < @places.size {
     @places[a +% 1] < @places[b +% 1]
@@ -119,9 +119,7 @@ pub fn Order.mark(self, item: ItemId) -> Mark {
 
 pub inline fn Order.is_past(self, item: ItemId, mark: Mark) -> Bool {
   claim every marked: ItemId {
-    if @is_mark(mark, marked) and @knows(marked) and @knows(item) {
-      result == goes_before(@ranks, marked, item)
-    }
+    if @is_mark(mark, marked) { result == goes_before(@ranks, marked, item) }
   }
 
   if item +% 1 < mark.places.size { return mark.places[item +% 1] > mark.place }
@@ -135,16 +133,12 @@ fn Order.is_before_by_rank(self, a: ItemId, b: ItemId) -> Bool {
 
 // Returns how many of these items, which have to be in order, come before this one.
 pub fn Order.count_before(self, items: [ItemId], item: ItemId) -> Size {
-  claim if is_sorted(@ranks, items) and @knows(item) {
-    result == number_before(@ranks, items, item)
-  }
+  claim if is_sorted(@ranks, items) { result == number_before(@ranks, items, item) }
 
   items.partition_point(other => @is_before(other, item))
 }
 
 // The claims above are written in these terms.
-
-pub spec fn Order.knows(self, item: ItemId) -> Bool { item < @ranks.size or item == no_item }
 
 // This is `precedes`, with `no_item` after every item.
 pub spec fn goes_before<Rank: Exact + Ordered>(ranks: [Rank], a: ItemId, b: ItemId) -> Bool {

@@ -1,20 +1,9 @@
-// Finds the nodes that some roots lead to, and gives each a slot, so that a list can hold a value
-// for each of them.
-//
-// Children have smaller ids than their parents, so one sweep down the ids finds them all, and one
-// sweep up meets children first. Neither needs a stack or a hash table, and both read the nodes in
-// the order that they're stored.
+// The nodes that some roots lead to, which search.stet finds. Each has a slot, so that a list can
+// hold a value for each of them. A walk up the ids meets children before their parents.
 
-import ./nodes { Node, NodeId, empty_set, is_terminal, lowest_child, no_sets }
+import ./nodes { Node, NodeId, empty_set, is_terminal, is_well_linked, no_sets }
 
-// Which of a node's children a sweep goes on to.
-pub data Follows { low: Bool, high: Bool }
-
-fn both_children(_id: NodeId, _node: Node) -> Follows { Follows { low: true, high: true } }
-
-// The nodes from `from` up to some id, which follow each child that's `no_sets` or isn't below
-// `lowest_child`.
-pub data Stretch { from: NodeId, lowest_child: NodeId }
+part proofs/reach
 
 // Bit n stands for the id `start + n`, whose slot is `slot + n`. `cut_lows` and `cut_highs` say
 // which of their children weren't followed.
@@ -23,18 +12,27 @@ pub data Group { start: NodeId, slot: u32 = 0, bits: u64, cut_lows: u64, cut_hig
 // Says whether it has 64 nodes, and all their children were followed.
 pub fn Group.is_full(self) -> Bool { @bits == u64.max_value() and @cut_lows | @cut_highs == 0 }
 
-// Calls `visit` with the id and slot of each node, lowest first.
-pub inline fn Group.each<E>(self, visit: fn(NodeId, Size) fails E) fails E {
-  var bits = @bits
-  while bits != 0 {
-    n = bits.trailing_zeros()
-    visit(@start | NodeId(n), Int(@slot) + n)
-    bits &= bits - 1
+// Removes the lowest node, and returns its id and slot.
+internal inline fn Group.take_lowest(edit self) -> (NodeId, Size) {
+  proved require @bits != 0 and @is_aligned()
+  claim self == Group { ..old self, bits: @bits } and @is_aligned()
+  claim (old self).has(result.0) and result.1 == @slot + result.0 - @start
+  claim every id: NodeId { @has(id) == ((old self).has(id) and id != result.0) }
+  claim every id: NodeId {
+    if (old self).has(id) { id >= result.0 }
   }
+
+  n = @bits.trailing_zeros()
+  proof lowest_bit(@bits)
+  prove @start | NodeId(n) == @start + n
+  @bits &= @bits - 1
+  (@start | NodeId(n), Int(@slot) + n)
 }
 
 // Returns the node with `no_sets` in place of each child that wasn't followed.
 pub inline fn Group.cut(self, id: NodeId, take node: Node) -> Node {
+  claim result == @kept(id, node)
+
   if @cut_lows | @cut_highs != 0 {
     bit = u64(1) << (id - @start)
     if @cut_lows & bit != 0 { node.low = no_sets }
@@ -54,159 +52,50 @@ pub type Reach {
   // each group has just one node.
   gaps: List<u32>,
 }
+  claim @slot_count >= 2 and is_laid_out(@groups, @gaps, @slot_count)
 
-// Clearing and scanning a bit for each of this many ids takes about as long as putting one node
-// through a heap. So a small family in a large store uses a heap, and takes time by its own size.
-const ids_per_heap_step = 4096
+// Takes groups of one node each, from the highest id down.
+internal fn Reach.of_nodes(take groups: List<Group>) -> Reach {
+  proved require are_apart(groups, 1) and every group in groups { group.is_node() }
+  claim are_alike(result.groups, groups)
 
-// `whole_from` may say that the highest root leads to every node from that id up to its own.
-pub simd fn Reach.of_all(list: [Node], roots: [NodeId], whole_from: NodeId?) -> Reach {
-  Reach(list, roots, whole_from, (_, _) => Stretch { from: 0, lowest_child: 0 }, both_children)
-}
+  spec given = groups
+  slot_count = groups.size + 2
+  for at, edit group in groups {
+    invariant are_alike(groups, given)
+    invariant every done in 0..at { groups[done].slot == slot_count - 1 - done }
 
-// `follows` may be called more than once for a node. It isn't needed within a stretch, and
-// `stretch_in` returns one that ends at its second id, and goes back no further than the first.
-pub inline fn Reach.new(
-  list: [Node],
-  roots: [NodeId],
-  whole_from: NodeId?,
-  stretch_in: fn(NodeId, Size) -> Stretch,
-  follows: fn(NodeId, Node) -> Follows,
-) -> Reach {
-  highest = max(roots.max() else empty_set, empty_set)
-  var limit = highest / ids_per_heap_step
-  if whole_from is some(from) and highest - from >= limit { limit = 0 }
-  by_heap(list, roots, limit, follows)
-    else by_sweep(list[..Int(highest) + 1], roots, whole_from, stretch_in, follows)
-}
-
-// Returns none if there are more than `limit` nodes.
-inline fn by_heap(
-  list: [Node],
-  roots: [NodeId],
-  limit: Size,
-  follows: fn(NodeId, Node) -> Follows,
-) -> Reach? {
-  if limit < roots.size { return none }
-
-  var waiting = Heap.of(roots.list(), is_higher), groups = List<Group>()
-  while waiting.pop(is_higher) is some(id) and not is_terminal(id) {
-    if groups.last()?.start == id { continue }
-    if groups.size == limit { return none }
-    followed = follows(id, list[id])
-    (cut_lows, cut_highs) = (u64(not followed.low), u64(not followed.high))
-    groups.push(Group { start: id, bits: 1, cut_lows, cut_highs })
-    Node { low, high, .. } = list[id]
-    if followed.low and not is_terminal(low) { waiting.push(low, is_higher) }
-    if followed.high and not is_terminal(high) { waiting.push(high, is_higher) }
+    group.slot = u32(slot_count - 1 - at)
   }
 
-  slot_count = groups.size + 2
-  for at, edit group in groups { group.slot = u32(slot_count - 1 - at) }
   Reach { slot_count, groups, gaps: [] }
 }
 
-fn is_higher(a: NodeId, b: NodeId) -> Bool { a > b }
-
-// The list ends at the highest root.
-inline fn by_sweep(
-  list: [Node],
-  roots: [NodeId],
-  whole_from: NodeId?,
-  stretch_in: fn(NodeId, Size) -> Stretch,
-  follows: fn(NodeId, Node) -> Follows,
-) -> Reach {
-  var words = List.filled(list.size.ceil_div(64), u64(0)), groups = List<Group>()
-  for root in roots { mark(edit words, root) }
-  words[0] |= terminal_bits
-
-  // The nodes from `known_from` on are sure to be found, since no edge on the way to them is cut.
-  var stretch = Stretch { from: NodeId.max_value(), lowest_child: 0 }, known_from = list.size
-  if whole_from is some(from) {
-    stretch = stretch_in(from, list.size)
-    known_from = max(stretch.from, from)
-    mark_all(edit words, known_from, list.size)
+// Takes groups of 64 ids each, from the one that has `highest` down to the terminals'.
+internal fn Reach.of_words(take groups: List<Group>, highest: NodeId) -> Reach {
+  proved require are_apart(groups, 64) and every group in groups { group.is_word() }
+  proved require groups.size > 0 and groups[groups.size - 1].start == 0
+  proved require groups[0].start == highest / 64 * 64
+  proved require every id: NodeId {
+    if groups[0].has(id) { id <= highest }
   }
 
-  var words_in_a_row = 0
-  for at in reverse 0..words.size {
-    if words[at] == 0 {
-      words_in_a_row = 0
-      continue
+  claim are_alike(result.groups, groups)
+
+  spec given = groups
+  var gaps = List.filled(highest / 64 + 1, u32(0))
+  last = groups.size - 1
+  for at, edit group in groups {
+    invariant are_alike(groups, given) and gaps.size == highest / 64 + 1
+    invariant every done in 0..at {
+      groups[done].slot == 64 * (last - done) and groups[done].has_gap(gaps)
     }
 
-    words_in_a_row += 1
-    start = NodeId(at * 64)
-    nodes = list[start..].first_items(64)
-    for n in 0..64 by 5 { list.prefetch(Int(start) - prefetch_distance + n) }
-
-    // How far this looks ahead goes by the work that's been done, since it may be looking at
-    // garbage.
-    if start < stretch.from {
-      stretch = stretch_in(NodeId(max(start - 256 * words_in_a_row, 0)), start + nodes.size)
-    }
-
-    groups.push(
-      if start >= known_from and lowest_child(nodes) >= known_from {
-        Group { start, bits: words[at], cut_lows: 0, cut_highs: 0 }
-      } else if start >= stretch.from
-          and (stretch.lowest_child == 0 or lowest_child(nodes) >= stretch.lowest_child) {
-        visit(edit words, nodes, start, both_children)
-      } else {
-        visit(edit words, nodes, start, follows)
-      }
-    )
-  }
-
-  var gaps = List.filled(words.size, u32(0)), slot: Size = 0
-  for edit group in reverse groups {
-    group.slot = u32(slot)
+    group.slot = u32(64 * (last - at))
     gaps[group.start / 64] = group.start - group.slot
-    slot += 64
   }
 
-  Reach { slot_count: slot - 63 + (list.size - 1) % 64, groups, gaps }
-}
-
-const terminal_bits: u64 = 0b11
-
-// The processor doesn't foresee reads that go down by words, and up within each.
-const prefetch_distance = 2048
-
-// Marks the children of the marked nodes in one word, which has the ids from `start` on.
-inline fn visit(
-  edit words: [u64],
-  nodes: [Node],
-  start: NodeId,
-  follows: fn(NodeId, Node) -> Follows,
-) -> Group {
-  skipped = if start == 0 { terminal_bits } else { 0 }
-  var done = skipped, cut_lows: u64 = 0, cut_highs: u64 = 0
-
-  // A node's children may be in its own word, so this goes on until that word gains no more.
-  while words[start / 64] != done {
-    var bits = words[start / 64] & ~done
-    done |= bits
-    while bits != 0 {
-      n = bits.trailing_zeros()
-      node = nodes[n]
-      followed = follows(start | NodeId(n), node)
-      if followed.low { mark(edit words, node.low) } else { cut_lows |= u64(1) << n }
-      if followed.high { mark(edit words, node.high) } else { cut_highs |= u64(1) << n }
-      bits &= bits - 1
-    }
-  }
-
-  Group { start, bits: done & ~skipped, cut_lows, cut_highs }
-}
-
-inline fn mark(edit words: [u64], id: NodeId) { words[id / 64] |= u64(1) << (id % 64) }
-
-fn mark_all(edit words: [u64], from: Size, end: Size) {
-  for at in from / 64..end.ceil_div(64) {
-    below_end = u64.max_value() >> max(at * 64 + 64 - end, 0)
-    words[at] |= below_end & (u64.max_value() <<% max(from - at * 64, 0))
-  }
+  Reach { slot_count: 64 * last + highest % 64 + 2, groups, gaps }
 }
 
 // Returns the number of nodes, without the terminals.
@@ -214,12 +103,16 @@ pub fn Reach.node_count(self) -> Size { @groups.sum(group => group.bits.count_on
 
 // The node has to be a terminal, or one that was found.
 pub inline fn Reach.slot(self, id: NodeId) -> Int {
+  claim if @has(id) { result == @slot_of(id) }
+
   if id / 64 >= @gaps.size { return @search(id) }
 
   Int(id) - @gaps[id / 64]
 }
 
 fn Reach.search(self, id: NodeId) -> Int {
+  claim if @has(id) and @gaps.size == 0 { result == @slot_of(id) }
+
   if is_terminal(id) { return id }
 
   // A small family's nodes were often made together.
@@ -227,29 +120,234 @@ fn Reach.search(self, id: NodeId) -> Int {
   @groups[@groups.partition_point(other => other.start > id)].slot
 }
 
-// Calls `visit` with the id and slot of each node but the terminals, lowest first.
-pub inline fn Reach.each<E>(self, visit: fn(NodeId, Size) fails E) fails E {
-  for group in reverse @groups { group.each(visit) }
+// Goes through the id and slot of each node but the terminals, lowest first.
+internal inline fn Reach.walk(self) -> Walk {
+  claim identical(result.reach, self) and result.from == 0
+
+  Walk { reach: self, left: @groups.size, from: proof_only(0) }
 }
 
 // Does the same from `first_slot` on, or from a little before it.
-pub inline fn Reach.each_from(self, first_slot: Size, visit: fn(NodeId, Size)) {
-  end = @groups.partition_point(group => group.slot + 64 > first_slot)
-  for group in reverse @groups[..end] { group.each(visit) }
+internal inline fn Reach.walk_from(self, first_slot: Size) -> Walk {
+  claim identical(result.reach, self)
+  claim every id: NodeId {
+    if @has_node(id) and id < result.from { @slot_of(id) < first_slot }
+  }
+
+  proof @slots_fall()
+  left = @groups.partition_point(group => group.slot + 64 > first_slot)
+  prove every at in left..@groups.size { @groups[at].slot + 64 <= first_slot } by {
+    if left < @groups.size { prove @groups[left].slot + 64 <= first_slot }
+  }
+
+  spec from = if left > 0 { Int(@groups[left - 1].start) } else { 1 << 32 }
+  prove every id: NodeId {
+    if @has_node(id) and id < from { @slot_of(id) < first_slot }
+  } by {
+    at = group_of(@groups, id)
+    @places(at, id)
+    if at < left { @places(left - 1, id) }
+    prove if at < left { @groups[at].start >= from }
+    prove @groups[at].has(id)
+    prove @groups[at].start <= id < @groups[at].start + 64
+    prove at >= left
+    prove @groups[at].slot + 64 <= first_slot
+  }
+
+  Walk { reach: self, left, from: proof_only(from) }
 }
 
-// Returns the node's new id for each slot, if the nodes that were found are moved together.
-pub fn Reach.new_ids(self) -> List<NodeId> {
-  var new_ids = List.filled(@slot_count, no_sets), last = empty_set
+// The nodes from the id `from` on are still to come. They're those of `group`, and then those of
+// the first `left` groups.
+internal type Walk {
+  pub readonly reach: read Reach,
+  left: Size,
+  group: Group = Group { start: 0, bits: 0, cut_lows: 0, cut_highs: 0 },
+  pub readonly from: ProofOnly<Int>,
+}
+  claim is_rest(@reach, @left, @group, @from)
+
+internal inline fn Walk.next(edit self) -> (NodeId, Size)? {
+  claim identical(@reach, old @reach)
+  claim if result is some((id, slot)) {
+    @reach.has_node(id) and slot == @reach.slot_of(id) and old @from <= id and @from == id + 1
+  }
+
+  // No node is skipped.
+  claim every other: NodeId {
+    if @reach.has_node(other) and other >= old @from { result is some((id, _)) and id <= other }
+  }
+
+  while @group.bits == 0 {
+    invariant identical(@reach, old @reach) and @from == old @from
+    invariant is_rest(@reach, @left, @group, @from)
+
+    proof moves_to_next_group(@reach, @left, @group, @from)
+    if @left == 0 { return none }
+    @left -= 1
+    @group = @reach.groups[@left]
+  }
+
+  spec before = @group
+  (id, slot) = @group.take_lowest()
+  proof moves_to_next_node(@reach, @left, before, @from, id, @group)
+  @from = proof_only(id + 1)
+  (id, slot)
+}
+
+// Returns the ids of the terminals and the nodes that were found, lowest first.
+internal fn Reach.ids(self) -> List<NodeId> {
+  claim @is_listed(result)
+
+  var ids: List<NodeId> = [no_sets, empty_set], walk = @walk()
+  ids.reserve_exact(@node_count())
+  while walk.next() is some((id, _)) {
+    invariant identical(walk.reach, self)
+    invariant ids.size >= 2 and ids[0] == no_sets and ids[1] == empty_set and are_rising(ids)
+    invariant every at, done in ids { @has(done) and at <= done < max(walk.from, 2) }
+    invariant every done: NodeId {
+      if @has_node(done) and done < walk.from { ids.has(done) }
+    }
+
+    ids.push(id)
+  }
+
+  ids
+}
+
+// `nodes` has the ones of `list` with these ids. This gives each child its position there.
+internal simd fn Reach.renumber(
+  self,
+  edit nodes: [Node],
+  ids: [NodeId],
+  list: ProofOnly<List<Node>>,
+) {
+  proved require @is_listed(ids) and @is_closed(list) and is_well_linked(list)
+  proved require nodes.size == ids.size and every at, id in ids { list.get(id) == nodes[at] }
+  claim is_renumbering(list, nodes, ids)
+
+  var new_ids = List.filled(@slot_count, no_sets)
   new_ids[empty_set] = empty_set
-  @each((_, slot) => {
-    last += 1
-    new_ids[slot] = last
-  })
+  for at in 2..ids.size {
+    invariant new_ids.size == @slot_count and nodes.size == ids.size
+    invariant every done in 0..at { new_ids[@slot_of(ids[done])] == done }
+    invariant every other, id in ids {
+      if other < 2 or other >= at { list.get(id) == nodes[other] }
+    }
 
-  new_ids
+    invariant every done in 2..at { is_copy(nodes[done], list[ids[done]], ids) }
+
+    Node { item, low, high } = nodes[at]
+    prove ids.find(low) is some(position) and position < at
+    prove ids.find(high) is some(position) and position < at
+    nodes[at] = Node { item, low: new_ids[@slot(low)], high: new_ids[@slot(high)] }
+    new_ids[@slot(ids[at])] = NodeId(at)
+  }
 }
 
-pub inline fn Reach.renumbered(self, node: Node, new_ids: [NodeId]) -> Node {
-  Node { item: node.item, low: new_ids[@slot(node.low)], high: new_ids[@slot(node.high)] }
+// The claims above are written in these terms.
+
+pub spec fn Group.has(self, id: Int) -> Bool { is_set(@bits, id - @start) }
+
+pub spec fn is_set(bits: u64, n: Int) -> Bool {
+  opaque
+
+  claim if result { 0 <= n < 64 and bits != 0 }
+
+  has_bit(bits, n)
+}
+
+pub spec fn Group.kept(self, id: Int, node: Node) -> Node {
+  Node {
+    item: node.item,
+    low: if is_set(@cut_lows, id - @start) { no_sets } else { node.low },
+    high: if is_set(@cut_highs, id - @start) { no_sets } else { node.high },
+  }
+}
+
+// The position of a group that has this id, or -1.
+pub spec fn group_of(groups: [Group], id: NodeId) -> Int {
+  opaque
+
+  claim -1 <= result < groups.size
+  claim if result >= 0 {
+    groups[result].has(id)
+  } else {
+    every group in groups { not group.has(id) }
+  }
+
+  groups.find_where(group => group.has(id)) else -1
+}
+
+// It was found, and isn't a terminal.
+pub spec fn Reach.has_node(self, id: NodeId) -> Bool { id >= 2 and group_of(@groups, id) >= 0 }
+
+pub spec fn Reach.has(self, id: NodeId) -> Bool { id < 2 or @has_node(id) }
+
+pub spec fn Reach.slot_of(self, id: NodeId) -> Int {
+  opaque
+
+  claim 0 <= result < @slot_count
+  claim if id < 2 { result == id } else if @has_node(id) { result >= 2 }
+
+  if not @has_node(id) { return min(id, 1) }
+  group = @groups[group_of(@groups, id)]
+  group.slot + id - group.start
+}
+
+// Both children of each node were found too.
+pub spec fn Reach.is_closed(self, list: [Node]) -> Bool {
+  every id: NodeId {
+    if @has_node(id) {
+      id < list.size and @has(list[id].low) and @has(list[id].high)
+    }
+  }
+}
+
+pub spec fn Reach.is_listed(self, ids: [NodeId]) -> Bool {
+  ids.size >= 2
+    and ids[0] == no_sets
+    and ids[1] == empty_set
+    and are_rising(ids)
+    and (every at, id in ids { @has(id) and at <= id })
+    and every id: NodeId {
+      if @has(id) { ids.has(id) }
+    }
+}
+
+pub spec fn are_rising(ids: [NodeId]) -> Bool {
+  every j in 0..ids.size {
+    every i in 0..j { ids[i] < ids[j] }
+  }
+}
+
+// `ids` has the old id for each new one.
+pub spec fn is_copy(node: Node, original: Node, ids: [NodeId]) -> Bool {
+  node.item == original.item
+    and ids.get(node.low) == original.low
+    and ids.get(node.high) == original.high
+}
+
+pub spec fn is_renumbering(list: [Node], nodes: [Node], ids: [NodeId]) -> Bool {
+  ids.size == nodes.size
+    and ids.size >= 2
+    and ids[0] == no_sets
+    and ids[1] == empty_set
+    and are_rising(ids)
+    and every at, id in ids { id < list.size and is_copy(nodes[at], list[id], ids) }
+}
+
+pub spec fn Group.is_node(self) -> Bool { @bits == 1 and @start >= 2 }
+
+pub spec fn Group.is_word(self) -> Bool { @start % 64 == 0 and not @has(0) and not @has(1) }
+
+pub spec fn are_apart(groups: [Group], width: Int) -> Bool {
+  every j in 0..groups.size {
+    every i in 0..j { groups[j].start + width <= groups[i].start }
+  }
+}
+
+// They differ only in their slots.
+pub spec fn are_alike(a: [Group], b: [Group]) -> Bool {
+  a.size == b.size and every at in 0..a.size { a[at] == Group { ..b[at], slot: a[at].slot } }
 }

@@ -6,7 +6,7 @@ import ./forest { Forest }
 import ./join
 import ./levels { Levels }
 import ./nodes { ItemId, NodeId, is_terminal }
-import ./rebuild { Rule, boundary, rebuild }
+import ./rebuild { Top }
 
 // With fewer free items than this, there's too little to gain.
 const fewest_free_items = 4
@@ -67,17 +67,11 @@ fn constrain<Rank: Key + Ordered + Owned>(
     tails.push(node.low)
   }
 
-  rebuild(
-    edit forest,
-    root,
-    free,
-    (edit same_forest, edit ids) => {
-      items = ids.map(id => same_forest.nodes.list[id].item)
-      rights = items.map(item => tails[same_forest.order.count_before(free, item)])
-      levels.apply(edit same_forest, operation, edit ids, rights)
-    },
-    (item, before) => if free.get(before) == item { Rule {} } else { boundary },
-  )
+  top = Top(forest, root, :pass_through, free)
+  rights = top.edge.map(id => tails[forest.order.count_before(free, forest.nodes.list[id].item)])
+  var swapped = copy top.edge
+  levels.apply(edit forest, operation, edit swapped, rights)
+  top.rebuild(edit forest, swapped)
 }
 
 // One family's nodes that come before all of the other's items keep their shape in a join.
@@ -94,11 +88,8 @@ pub fn joined<Rank: Key + Ordered + Owned>(
   }
 
   (earlier, later, start) = if forest.is_before(a, b) { (left, right, b) } else { (right, left, a) }
-  rebuild(
-    edit forest,
-    earlier,
-    [start],
-    (edit same_forest, edit ids) => join.join_each(edit same_forest, edit ids, later),
-    (item, before) => if before == 0 and item != start { Rule {} } else { boundary },
-  )
+  top = Top(forest, earlier, :stop_at, [start])
+  var swapped = copy top.edge
+  join.join_each(edit forest, edit swapped, later)
+  top.rebuild(edit forest, swapped)
 }

@@ -1,0 +1,156 @@
+part of reach
+
+// A node's id is `start | n`.
+pub spec fn Group.is_aligned(self) -> Bool { @start % 64 == 0 or @bits <= 1 }
+
+spec fn Group.has_gap(self, gaps: [u32]) -> Bool {
+  @start / 64 < gaps.size and gaps[@start / 64] == @start - @slot
+}
+
+spec fn is_laid_out(groups: [Group], gaps: [u32], slot_count: Int) -> Bool {
+  opaque
+
+  if gaps.size == 0 {
+    are_apart(groups, 1)
+      and slot_count == groups.size + 2
+      and every at, group in groups { group.is_node() and group.slot == slot_count - 1 - at }
+  } else {
+    are_apart(groups, 64)
+      and groups.size > 0
+      and groups[groups.size - 1].start == 0
+      and slot_count > groups[0].slot
+      and (every id: NodeId {
+        if groups[0].has(id) { groups[0].slot + id - groups[0].start < slot_count }
+      })
+      and every at, group in groups {
+        group.is_word() and group.slot == 64 * (groups.size - 1 - at) and group.has_gap(gaps)
+      }
+  }
+}
+
+pub proof fn only_bit(bits: u64, n: Int) {
+  about is_set(bits, n)
+  claim if bits == 1 { is_set(bits, n) == (n == 0) }
+}
+
+pub proof fn lowest_bit(bits: u64) {
+  require bits != 0
+  claim is_set(bits, bits.trailing_zeros())
+  claim every n in 0..64 {
+    if is_set(bits, n) { n >= bits.trailing_zeros() }
+  }
+
+  claim every n in 0..64 {
+    is_set(bits & (bits - 1), n) == (is_set(bits, n) and n != bits.trailing_zeros())
+  }
+}
+
+// A later group's nodes have lower ids and slots than an earlier one starts at.
+pub proof fn Reach.places(self, at: Int, id: NodeId) {
+  require 0 <= at < @groups.size
+  claim @groups[at].is_aligned()
+  claim if @groups[at].has(id) {
+    @has_node(id)
+      and group_of(@groups, id) == at
+      and @slot_of(id) == @groups[at].slot + id - @groups[at].start
+  }
+
+  claim every i in 0..at { @groups[at].start < @groups[i].start }
+  claim if @groups[at].has(id) {
+    every i in 0..at { id < @groups[i].start and @slot_of(id) < @groups[i].slot }
+  }
+}
+
+proof fn Reach.slots_fall(self) {
+  claim every j in 0..@groups.size {
+    every i in 0..j { @groups[j].slot < @groups[i].slot }
+  }
+
+  unfold is_laid_out(@groups, @gaps, @slot_count)
+}
+
+pub proof fn Reach.slots_rise(self, a: NodeId, b: NodeId) {
+  about @slot_of(a), @slot_of(b)
+  claim if @has(a) and @has(b) and a < b { @slot_of(a) < @slot_of(b) }
+
+  if @has_node(a) and @has_node(b) {
+    @places(group_of(@groups, a), a)
+    @places(group_of(@groups, b), b)
+  }
+}
+
+// The nodes from `from` on are those of `group`, and then those of the first `left` groups.
+spec fn is_rest(reach: Reach, left: Int, group: Group, from: Int) -> Bool {
+  opaque
+
+  0 <= left <= reach.groups.size
+    and group.is_aligned()
+    and (every i in 0..left { from <= reach.groups[i].start })
+    and (every id: NodeId {
+      if group.has(id) {
+        group_of(reach.groups, id) >= left
+          and id >= max(from, 2)
+          and reach.slot_of(id) == group.slot + id - group.start
+      }
+    })
+    and every id: NodeId {
+      if id >= from and group_of(reach.groups, id) >= left { group.has(id) }
+    }
+}
+
+proof fn moves_to_next_group(reach: Reach, left: Int, group: Group, from: Int) {
+  require is_rest(reach, left, group, from), group.bits == 0
+  claim 0 <= left <= reach.groups.size
+  claim if left == 0 {
+    every id: NodeId {
+      if reach.has_node(id) { id < from }
+    }
+  }
+
+  claim if left > 0 { is_rest(reach, left - 1, reach.groups[left - 1], from) }
+
+  unfold is_rest(reach, left, group, from)
+  if left > 0 {
+    next = reach.groups[left - 1]
+    reach.places(left - 1, 0)
+    prove every id: NodeId {
+      if next.has(id) {
+        group_of(reach.groups, id) == left - 1
+          and id >= 2
+          and reach.slot_of(id) == next.slot + id - next.start
+      }
+    } by {
+      reach.places(left - 1, id)
+    }
+
+    unfold is_rest(reach, left - 1, next, from)
+  }
+}
+
+proof fn moves_to_next_node(
+  reach: Reach,
+  left: Int,
+  group: Group,
+  from: Int,
+  lowest: NodeId,
+  rest: Group,
+) {
+  require is_rest(reach, left, group, from), group.has(lowest)
+  require rest.start == group.start, rest.slot == group.slot, rest.is_aligned()
+  require every id: NodeId { rest.has(id) == (group.has(id) and id != lowest) }
+  require every id: NodeId {
+    if group.has(id) { id >= lowest }
+  }
+
+  claim reach.has_node(lowest) and from <= lowest
+  claim reach.slot_of(lowest) == group.slot + lowest - group.start
+  claim every id: NodeId {
+    if reach.has_node(id) and id >= from { id >= lowest }
+  }
+
+  claim is_rest(reach, left, rest, lowest + 1)
+
+  unfold is_rest(reach, left, group, from)
+  reach.places(group_of(reach.groups, lowest), lowest)
+  unfold is_rest(reach, left, rest, lowest + 1)
+}
