@@ -65,29 +65,24 @@ pub fn Combiner.new(operation: Operation) -> Combiner {
 }
 
 // Every call on one Combiner has to be given the same forest.
-pub fn Combiner.apply<Rank: Key + Ordered + Owned>(
+internal fn Combiner.apply<Rank: Key + Ordered + Owned>(
   edit self,
   edit forest: Forest<Rank>,
   left: NodeId,
   right: NodeId,
 ) -> NodeId {
-  spec was_ready = (old self).is_ready(old forest)
-
+  proved require @is_ready(forest)
   require left < forest.size(), right < forest.size()
   claim forest.extends(old forest) and @operation == old @operation
-  claim if was_ready { @is_ready(forest) and result < forest.size() }
-  claim if was_ready {
-    combines(@operation, (old forest).tree(left), (old forest).tree(right), forest.tree(result))
-  }
+  claim @is_ready(forest) and result < forest.size()
+  claim combines(@operation, (old forest).tree(left), (old forest).tree(right), forest.tree(result))
 
   var pair = Pair { left, right }
-  proof if was_ready { @knows(forest, pair) }
+  proof @knows(forest, pair)
   if @known(pair) is some(answer) { return answer }
   loop {
     invariant forest.extends(old forest) and @operation == old @operation
-    invariant if was_ready {
-      @is_sound(forest) and (@waiting.first() else pair) == Pair { left, right }
-    }
+    invariant @is_sound(forest) and (@waiting.first() else pair) == Pair { left, right }
 
     parts = split(forest, pair)
     low = @known(parts.low) else {
@@ -100,7 +95,7 @@ pub fn Combiner.apply<Rank: Key + Ordered + Owned>(
       continue
     }
 
-    proof if was_ready {
+    proof {
       @knows(forest, parts.low)
       @knows(forest, parts.high)
       combine_branches(forest, @operation, pair, parts, low, high)

@@ -73,14 +73,29 @@ fn Forest.can_lead(self, item: ItemId, id: NodeId) -> Bool {
 
 // Returns the one id for the sets of `low`, and those of `high` with `item` added. The item has to
 // come before all of theirs.
-pub fn Forest.branch(edit self, item: ItemId, low: NodeId, high: NodeId) -> NodeId {
-  // This is tested as it runs. With a `proved require` here or in any other function, each program
-  // that imports the package would have to prove it again for its own Rank, which may not succeed.
+internal fn Forest.branch(edit self, item: ItemId, low: NodeId, high: NodeId) -> NodeId {
+  proved require @is_valid()
   require @can_lead(item, low), @can_lead(item, high)
   claim @extends(old self) and result < @size()
-  claim if (old self).is_valid() {
-    @tree(result) == branched(item, (old self).tree(low), (old self).tree(high))
-  }
+  claim @tree(result) == branched(item, (old self).tree(low), (old self).tree(high))
+
+  @branch_unchecked(item, low, high)
+}
+
+// Does the same for a sweep, where looking up the children's items would take too long. Only
+// `internal` and private functions may have a `proved require`. With one on a `pub` function, each
+// program that imports the package would have to prove it again for its own Rank.
+internal inline fn Forest.branch_unchecked(
+  edit self,
+  item: ItemId,
+  low: NodeId,
+  high: NodeId,
+) -> NodeId {
+  proved require @is_valid() and low < @size() and high < @size()
+  proved require starts_after(@order.ranks, item, @tree(low))
+  proved require starts_after(@order.ranks, item, @tree(high))
+  claim @extends(old self) and result < @size()
+  claim @tree(result) == branched(item, (old self).tree(low), (old self).tree(high))
 
   id = @nodes.branch(item, low, high)
 
@@ -90,16 +105,14 @@ pub fn Forest.branch(edit self, item: ItemId, low: NodeId, high: NodeId) -> Node
 }
 
 // Returns the family whose only set is these items, which have to be in order.
-pub fn Forest.single(edit self, items: [ItemId]) -> NodeId {
-  claim @extends(old self)
-  claim if (old self).is_valid() {
-    result < @size() and every set: Items { has(@tree(result), set.ids) == (set.ids == items) }
-  }
+internal fn Forest.single(edit self, items: [ItemId]) -> NodeId {
+  proved require @is_valid()
+  claim @extends(old self) and result < @size()
+  claim every set: Items { has(@tree(result), set.ids) == (set.ids == items) }
 
   var id = empty_set
   for at, item in reverse items {
-    invariant @extends(old self)
-      and if (old self).is_valid() { id < @size() and @tree(id) == chain(items[at..]) }
+    invariant @extends(old self) and id < @size() and @tree(id) == chain(items[at..])
 
     id = @branch(item, no_sets, id)
   }
@@ -112,8 +125,9 @@ pub fn Forest.single(edit self, items: [ItemId]) -> NodeId {
 }
 
 // Returns every subset of these items, which have to be in order.
-pub fn Forest.subsets(edit self, items: [ItemId]) -> NodeId {
-  claim @extends(old self) and if (old self).is_valid() { result < @size() }
+internal fn Forest.subsets(edit self, items: [ItemId]) -> NodeId {
+  proved require @is_valid()
+  claim @extends(old self) and result < @size()
 
   var id = empty_set
   for item in reverse items { id = @branch(item, id, id) }
@@ -121,8 +135,9 @@ pub fn Forest.subsets(edit self, items: [ItemId]) -> NodeId {
 }
 
 // Returns the subsets that have `size` of these items, which have to be in order.
-pub fn Forest.subsets_of_size(edit self, items: [ItemId], size: Size) -> NodeId {
-  claim @extends(old self) and if (old self).is_valid() { result < @size() }
+internal fn Forest.subsets_of_size(edit self, items: [ItemId], size: Size) -> NodeId {
+  proved require @is_valid()
+  claim @extends(old self) and result < @size()
 
   if size > items.size { return no_sets }
 
@@ -198,11 +213,9 @@ pub spec fn Forest.node_at(self, id: Int) -> Node { @nodes.list.get(id) else ter
 // Nodes may have been added, and every older one means what it did.
 pub spec fn Forest.extends(self, earlier: Forest<Rank>) -> Bool {
   identical(@order, earlier.order)
-    and (if earlier.is_valid() { @is_valid() })
-    and @size() >= earlier.size()
-    and every id in 0..earlier.size() {
-      @tree(id) == earlier.tree(id) and @node_at(id) == earlier.node_at(id)
-    }
+    and @is_valid()
+    and earlier.nodes.list.is_prefix_of(@nodes.list)
+    and every id in 0..earlier.size() { @tree(id) == earlier.tree(id) }
 }
 
 pub spec fn Forest.is_sorted(self, items: [ItemId]) -> Bool {
@@ -225,20 +238,14 @@ pub spec fn tree_of(nodes: [Node], id: Int) -> Tree {
   }
 }
 
-// The proofs assume this. `branch` is proved to keep it, but that the sweeps do is only tested.
+// The nodes are properly linked, in order and all different, and the index finds each of them.
 pub spec fn Forest.is_valid(self) -> Bool {
-  is_well_linked(@nodes.list) and is_in_order(@order.ranks, @nodes.list)
-}
-
-pub spec fn Forest.has_no_repeats(self) -> Bool {
-  every j in 0..@size() {
-    every i in 0..j { @nodes.list[i] != @nodes.list[j] }
-  }
+  @nodes.is_sound() and is_in_order(@order.ranks, @nodes.list)
 }
 
 pub spec fn Forest.is_sound(self) -> Bool {
   @is_valid()
-    and @nodes.is_sound()
+    and @nodes.has_right_sizes()
     and @wholes.is_sorted_by(whole => whole.root)
     and every whole in @wholes { @is_whole(whole) }
 }
@@ -268,7 +275,7 @@ spec fn leads<Rank: Exact + Ordered>(
 
 // Within a forest, the ids of two families are equal exactly when they have the same sets.
 pub proof fn Forest.is_canonical(self, a: NodeId, b: NodeId) {
-  require @is_valid(), @has_no_repeats(), a < @size(), b < @size()
+  require @is_valid(), a < @size(), b < @size()
   claim have_same_sets(@tree(a), @tree(b)) == (a == b)
 
   // The same sets have only one reduced tree, and a tree has only one id.

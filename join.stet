@@ -8,14 +8,28 @@ import ./nodes { ItemId, NodeId, empty_set, no_sets }
 part proofs/join
 
 // Replaces each of `lefts` with its join with `right`. They share their caches.
-pub fn join_each<Rank: Key + Ordered + Owned>(
+internal fn join_each<Rank: Key + Ordered + Owned>(
   edit forest: Forest<Rank>,
   edit lefts: [NodeId],
   right: NodeId,
 ) {
+  proved require forest.is_valid() and right < forest.size()
+  proved require every left in lefts { left < forest.size() }
+  claim forest.extends(old forest)
+  claim every at, left in old lefts {
+    lefts[at] < forest.size()
+      and joins(forest.tree(left), forest.tree(right), forest.tree(lefts[at]))
+  }
+
   var answers = Map<Pair, NodeId>(), unions = Combiner(:union)
-  for edit left in lefts {
-    left = join(edit forest, edit answers, edit unions, left, right)
+  for at in 0..lefts.size {
+    invariant forest.extends(old forest) and is_ready(forest, answers, unions)
+    invariant every later in at..lefts.size { lefts[later] == (old lefts)[later] }
+    invariant every done in 0..at {
+      is_answer(forest, Pair { left: (old lefts)[done], right }, lefts[done])
+    }
+
+    lefts[at] = join(edit forest, edit answers, edit unions, lefts[at], right)
   }
 }
 
@@ -27,21 +41,18 @@ fn join<Rank: Key + Ordered + Owned>(
   left: NodeId,
   right: NodeId,
 ) -> NodeId {
-  spec was_ready = is_ready(old forest, old answers, old unions)
-
+  proved require is_ready(forest, answers, unions)
   require left < forest.size() and right < forest.size()
   claim forest.extends(old forest)
-  claim if was_ready { is_ready(forest, answers, unions) and result < forest.size() }
-  claim if was_ready {
-    joins((old forest).tree(left), (old forest).tree(right), forest.tree(result))
-  }
+  claim is_ready(forest, answers, unions) and result < forest.size()
+  claim joins((old forest).tree(left), (old forest).tree(right), forest.tree(result))
 
   var waiting = List<Pair>(), pair = Pair { left, right }
-  proof if was_ready { knows(forest, answers, pair) }
+  proof knows(forest, answers, pair)
   if known(answers, pair) is some(answer) { return answer }
   loop {
     invariant forest.extends(old forest)
-    invariant if was_ready { is_ready(forest, answers, unions) }
+    invariant is_ready(forest, answers, unions)
     invariant (waiting.first() else pair) == Pair { left, right }
 
     parts = split(forest, pair)
@@ -68,7 +79,7 @@ fn join<Rank: Key + Ordered + Owned>(
     }
 
     [in_neither, in_left, in_right, in_both] = joined
-    proof if was_ready {
+    proof {
       stays_after(forest, parts.item, needed[0], in_neither)
       stays_after(forest, parts.item, needed[1], in_left)
       stays_after(forest, parts.item, needed[2], in_right)
@@ -76,7 +87,7 @@ fn join<Rank: Key + Ordered + Owned>(
     }
 
     in_one = unions.apply(edit forest, in_left, in_right)
-    proof if was_ready {
+    proof {
       combine.stays_after(
         forest,
         :union,
@@ -87,11 +98,11 @@ fn join<Rank: Key + Ordered + Owned>(
     }
 
     high = unions.apply(edit forest, in_one, in_both)
-    proof if was_ready {
+    proof {
       combine.stays_after(forest, :union, parts.item, Pair { left: in_one, right: in_both }, high)
     }
 
-    proof if was_ready { join_branches(forest, pair, parts, joined, in_one, high) }
+    proof join_branches(forest, pair, parts, joined, in_one, high)
     answer = forest.branch(parts.item, in_neither, high)
     answers[pair] = answer
     pair = waiting.pop() else return answer

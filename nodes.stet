@@ -6,7 +6,9 @@
 // parents are newer still, so a small table of recent nodes is enough to find them. The parents of
 // a *far* child are in a table for its block of ids, which isn't filled in until it's needed.
 
-import ./reach { Reach }
+import ./reach { Reach, is_renumbering }
+
+part proofs/nodes
 
 pub type ItemId = u32
 pub type NodeId = u32
@@ -44,6 +46,19 @@ fn Node.hash(self) -> Size {
   Size((mixed *% 0xd6e8_feb8_6659_fd93).rotate_left(24) >> 8)
 }
 
+// Returns where a hash table of this size has the node, or starts to look for it.
+inline fn Node.home(self, size: Size) -> Int {
+  claim result == home_of(self, size)
+
+  @hash() & (size - 1)
+}
+
+inline fn wrap(position: Int, size: Size) -> Int {
+  claim result == wrapped(position, size)
+
+  position & (size - 1)
+}
+
 const first_window = 32
 const block_bits = 10
 
@@ -76,6 +91,7 @@ type Block { slots: List<NodeId> = [], size: Size = 0, filled_to: NodeId = 0 }
 
 pub fn Nodes.new(widest_window: Size = usual_widest_window) -> Nodes {
   require widest_window.is_power_of_two()
+  claim result.is_sound() and result.list.size == 2
 
   window = min(first_window, widest_window)
   Nodes {
@@ -89,7 +105,9 @@ pub fn Nodes.new(widest_window: Size = usual_widest_window) -> Nodes {
 }
 
 // Returns the one id for the sets of `low`, and those of `high` with `item` added.
-pub inline fn Nodes.branch(edit self, item: ItemId, low: NodeId, high: NodeId) -> NodeId {
+internal inline fn Nodes.branch(edit self, item: ItemId, low: NodeId, high: NodeId) -> NodeId {
+  proved require @is_sound() and low < @list.size and high < @list.size
+  claim @is_sound()
   claim if high == no_sets {
     result == low and identical(self, old self)
   } else {
@@ -103,18 +121,36 @@ pub inline fn Nodes.branch(edit self, item: ItemId, low: NodeId, high: NodeId) -
 }
 
 inline fn Nodes.branch_near(edit self, node: Node) -> NodeId {
-  claim has_or_adds(old @list, @list, node, result)
+  proved require @is_sound() and node.can_be_at(@list.size)
+  proved require @list.size - node.youngest() <= @previous.size
+  claim @is_sound() and has_or_adds(old @list, @list, node, result)
 
   id = NodeId(@list.size)
-  var other = @newest[node.hash() & (@newest.size - 1)]
+  var other = @newest[node.home(@newest.size)]
+  proof @starts_search(node)
   while other > node.youngest() {
+    invariant @is_searched_to(node, other)
+
     if @list[other] == node { return other }
-    other = @previous[other & (@previous.size - 1)]
+    proof @searches_on(node, other)
+    other = @previous[wrap(other, @previous.size)]
   }
 
+  proof @ends_search(node, other)
+  @push(node)
   @note_near(node, id)
-  @list.push(node)
   id
+}
+
+// The caller has to put it in the index.
+inline fn Nodes.push(edit self, node: Node) {
+  proved require @is_sound() and node.can_be_at(@list.size) and not @list.has(node)
+  proved require @list.size <= NodeId.max_value()
+  claim @list == old @list + [node] and are_sound(@list) and @is_indexed_to(old @list.size)
+
+  spec before = self
+  @list.push(node)
+  proof before.stays_indexed(self)
 }
 
 inline fn Nodes.is_near(self, node: Node, id: NodeId) -> Bool {
@@ -122,182 +158,404 @@ inline fn Nodes.is_near(self, node: Node, id: NodeId) -> Bool {
 }
 
 inline fn Nodes.note_near(edit self, node: Node, id: NodeId) {
-  @link(node, id)
+  proved require @is_indexed_to(id) and @list.get(id) == node and @is_near(node, id)
+  claim @is_indexed_to(id + 1)
+
+  spec (floor, before) = (@floor(id), @tables())
+  @link(node, id, proof_only(floor))
+  proof @chains().move_on(floor, id + 1, @floor(id + 1), id + 1)
   block = node.youngest() >> block_bits
   if block >= @last_parents.size { @last_parents.grow_to(block + 1, no_sets) }
   @last_parents[block] = id
+  proof before.note_parents(@tables(), id, id, id + 1)
 }
 
-fn Nodes.note_far(edit self, id: NodeId) {
+// The near nodes are in the tables' care up to `near_end`.
+fn Nodes.note_far(edit self, id: NodeId, near_end: ProofOnly<Int>) {
+  proved require @tables().hold(near_end, id) and id < @list.size
+  claim @tables().hold(near_end, id + 1)
+
   number = @list[id].youngest() >> block_bits
   @add_blocks(number)
+  spec before = @tables()
+  proof before.have_table(near_end, id, number)
   @blocks[number].make_room(@list, 1)
   @blocks[number].add(@list, id)
+  proof before.change_block(@tables(), number, near_end, id, id + 1)
 }
 
-inline fn Nodes.link(edit self, node: Node, id: NodeId) {
-  @previous[id & (@previous.size - 1)] = replace(edit @newest[node.hash() & (@newest.size - 1)], id)
+inline fn Nodes.link(edit self, node: Node, id: NodeId, floor: ProofOnly<Int>) {
+  proved require @chains().hold(floor, id) and id - floor < @previous.size
+  proved require @list.get(id) == node and @is_near(node, id)
+  claim @chains().hold(floor, id + 1)
+
+  spec before = @chains()
+  @previous[wrap(id, @previous.size)] = replace(edit @newest[node.home(@newest.size)], id)
+  proof before.link(@chains(), floor, id)
 }
 
 fn Nodes.branch_far(edit self, node: Node) -> NodeId {
-  claim has_or_adds(old @list, @list, node, result)
+  proved require @is_sound() and node.can_be_at(@list.size)
+  proved require @list.size - node.youngest() > @previous.size
+  claim @is_sound() and has_or_adds(old @list, @list, node, result)
 
   while @previous.size < @widest_window {
+    invariant @is_sound() and @list == old @list and @list.size - node.youngest() > @previous.size
+
     @widen()
     if @is_near(node, NodeId(@list.size)) { return @branch_near(node) }
   }
 
+  spec size = @list.size
   number = node.youngest() >> block_bits
   @add_blocks(number)
   if @last_parents[number] > @blocks[number].filled_to { @fill(number) }
 
-  edit block = @blocks[number]
-  slot = block.slot_for(@list, node)
-  if block.slots[slot] != no_sets { return block.slots[slot] }
+  spec filled = @tables()
+  proof filled.have_table(size, size, number)
+  slot = @blocks[number].slot_for(@list, node)
+  proof filled.change_block(@tables(), number, size, size, size)
+  if @blocks[number].slots[slot] != no_sets { return @blocks[number].slots[slot] }
+
   id = NodeId(@list.size)
-  block.slots[slot] = id
-  block.size += 1
-  @list.push(node)
+  spec searched = @tables()
+  proof searched.lack(node)
+  @push(node)
+  spec pushed = @tables()
+  @blocks[number].slots[slot] = id
+  @blocks[number].size += 1
+  proof {
+    table_stays(searched.list, @list, searched.block(number).slots)
+    takes_slot(@list, searched.block(number).slots, @blocks[number].slots, slot, id)
+    pushed.change_block(@tables(), number, id, id, id + 1)
+    @passes_far(id)
+  }
+
   id
 }
 
 // A small store has a small window. No child is treated as far until it can't get any wider.
 fn Nodes.widen(edit self) {
+  proved require @is_sound() and @previous.size < @widest_window
+  claim @is_sound()
+
+  spec before = self
   window = min(@previous.size * 4, @widest_window)
   @newest = List.filled(hash_count(window), no_sets)
   @previous = List.filled(window, no_sets)
+  proof before.widens(self)
   @link_from(2)
 }
 
 // Nodes that are outside the window needn't be linked, since their children are too.
 fn Nodes.link_from(edit self, first: Size) {
-  for id in max(@list.size - @previous.size, first)..@list.size { @link(@list[id], NodeId(id)) }
+  proved require @chains().hold(@floor(first), first)
+  claim @chains().hold(@floor(@list.size), @list.size)
+
+  spec floor = @floor(@list.size)
+  start = max(@list.size - @previous.size, first)
+  proof @chains().have_bounds(@floor(first), first)
+  proof @chains().move_on(@floor(first), first, floor, start)
+  for at in start..@list.size {
+    invariant @chains().hold(floor, at) and @list == old @list
+    invariant @previous.size == old @previous.size
+
+    (node, id) = (@list[at], NodeId(at))
+    proof if not @is_near(node, id) { @chains().move_on(floor, at, floor, at + 1) }
+    if @is_near(node, id) { @link(node, id, proof_only(floor)) }
+  }
 }
 
 inline fn Nodes.add_blocks(edit self, last: Size) {
+  claim every near_end: Int, far_end: Int {
+    if (old self).tables().hold(near_end, far_end) { @tables().hold(near_end, far_end) }
+  }
+
+  spec before = @tables()
   if last >= @blocks.size {
     @blocks.grow_to(last + 1, Block {})
     @last_parents.grow_to(last + 1, no_sets)
+  }
+
+  prove every near_end: Int, far_end: Int {
+    if before.hold(near_end, far_end) { @tables().hold(near_end, far_end) }
+  } by {
+    before.add_empty_blocks(@tables(), near_end, far_end)
   }
 }
 
 // Brings a block's table up to date with the nodes that were made while their child was near.
 fn Nodes.fill(edit self, number: Size) {
-  first = max(max(number << block_bits, @blocks[number].filled_to), empty_set) + 1
-  var missing = List.filled(@last_parents[number] + 1 - first, no_sets), count = 0
-  for id in first..@last_parents[number] + 1 {
+  proved require @tables().hold(@list.size, @list.size) and is_well_linked(@list)
+  claim @tables().hold(@list.size, @list.size)
+  claim number < @blocks.size and @last_parents.get(number) == @blocks[number].filled_to
+
+  spec before = @tables()
+  proof before.have_table(@list.size, @list.size, number)
+  missing = @near_parents(number, @blocks[number].filled_to, @last_parents[number])
+  @blocks[number].add_all(@list, missing)
+  @blocks[number].filled_to = @last_parents[number]
+  proof before.change_block(@tables(), number, @list.size, @list.size, @list.size)
+}
+
+// Returns the nodes after one id, and up to another, whose youngest child is near and in a block.
+inline fn Nodes.near_parents(self, number: Size, after: NodeId, last: NodeId) -> List<NodeId> {
+  proved require is_well_linked(@list)
+  claim every id in result { 2 <= id < @list.size }
+  claim every id: NodeId {
+    if max(after, empty_set) < id <= last and @tables().is_near_parent(id, number) {
+      result.has(id)
+    }
+  }
+
+  first = max(max(number << block_bits, after), empty_set) + 1
+  var parents = List.filled(last + 1 - first, no_sets), count = 0
+  for id in first..last + 1 {
+    invariant 0 <= count <= id - first and parents.size == last + 1 - first
+    invariant every at in 0..count { 2 <= parents[at] < @list.size }
+    invariant every done: NodeId {
+      if first <= done < id and @tables().is_near_parent(done, number) {
+        parents[..count].has(done)
+      }
+    }
+
+    spec found = parents[..count]
     node = @list[id]
-    missing[count] = NodeId(id)
+    parents[count] = NodeId(id)
+    prove parents[..count] == found and parents[..count + 1] == found + [NodeId(id)]
     count += Int((node.youngest() >> block_bits == number) & @is_near(node, NodeId(id)))
   }
 
-  edit block = @blocks[number]
-  block.make_room(@list, count)
-  for id in missing[..count] { block.add(@list, id) }
-  block.filled_to = @last_parents[number]
+  parents.truncate(count)
+  parents
 }
 
 // Returns the slot that has this node, or else the free one where it would go.
 inline fn Block.slot_for(edit self, list: [Node], node: Node) -> Size {
-  @make_room(list, 1)
-  var slot = node.hash() & (@slots.size - 1)
-  while @slots[slot] != no_sets and list[@slots[slot]] != node {
-    slot = (slot + 1) & (@slots.size - 1)
+  proved require is_table(list, @slots)
+  claim is_table(list, @slots) and has_all_of(@slots, old @slots) and result < @slots.size
+  claim if @slots[result] != no_sets {
+    list.get(@slots[result]) == node
+  } else {
+    is_taken_up_to(@slots, home_of(node, @slots.size), result)
+      and every id in @slots { id == no_sets or list.get(id) != node }
   }
 
+  @make_room(list, 1)
+  var slot = node.home(@slots.size)
+  while @slots[slot] != no_sets and list[@slots[slot]] != node {
+    invariant is_probed(list, @slots, node, slot)
+
+    proof probes_on(list, @slots, node, slot)
+    slot = wrap(slot + 1, @slots.size)
+  }
+
+  proof if @slots[slot] == no_sets { ends_probe(list, @slots, node, slot) }
   slot
 }
 
 // Adds a node that the table has room for, and doesn't have yet.
 inline fn Block.add(edit self, list: [Node], id: NodeId) {
-  var slot = list[id].hash() & (@slots.size - 1)
-  while @slots[slot] != no_sets { slot = (slot + 1) & (@slots.size - 1) }
+  proved require is_table(list, @slots)
+  claim is_table(list, @slots) and has_all_of(@slots, old @slots) and @slots.has(id)
+
+  var slot = list[id].home(@slots.size)
+  while @slots[slot] != no_sets {
+    invariant slot >= 0 and is_taken_up_to(@slots, home_of(list[id], @slots.size), slot)
+
+    proof takes_next(list, @slots, home_of(list[id], @slots.size), slot)
+    slot = wrap(slot + 1, @slots.size)
+  }
+
+  spec before = @slots
   @slots[slot] = id
+  proof takes_slot(list, before, @slots, slot, id)
   @size += 1
 }
 
+inline fn Block.add_all(edit self, list: [Node], ids: [NodeId]) {
+  proved require is_table(list, @slots)
+  claim is_table(list, @slots) and has_all_of(@slots, old @slots) and has_all_of(@slots, ids)
+
+  @make_room(list, ids.size)
+  for at, id in ids {
+    invariant is_table(list, @slots) and has_all_of(@slots, old @slots)
+    invariant every done in 0..at { ids[done] == no_sets or @slots.has(ids[done]) }
+
+    @add(list, id)
+  }
+}
+
 inline fn Block.make_room(edit self, list: [Node], more: Size) {
+  proved require is_table(list, @slots)
+  claim is_table(list, @slots) and has_all_of(@slots, old @slots)
+
   if 2 * (@size + more) > @slots.size { @grow(list, more) }
 }
 
 fn Block.grow(edit self, list: [Node], more: Size) {
+  claim is_table(list, @slots) and has_all_of(@slots, old @slots)
+
   capacity = 1 << (3 * (@size + more) + 8).bit_width()
   crowded = replace(edit @slots, List.filled(capacity, no_sets))
+  prove is_ring_size(capacity)
+  prove is_table(list, @slots)
   @size = 0
-  for id in crowded {
+  for at, id in crowded {
+    invariant is_table(list, @slots)
+    invariant every done in 0..at { crowded[done] == no_sets or @slots.has(crowded[done]) }
+
     if id != no_sets { @add(list, id) }
   }
 }
 
 // Adds copies of the nodes from `from` on, 64 at a time, and returns where it stopped. That's at
 // `end`, or at the first to have a child other than `no_sets` that's below `floor`. A copy's
-// children are as far back from it as the original's are, and the caller has to know that each copy
-// is new.
-pub simd fn Nodes.copy_shifted(edit self, from: NodeId, end: Size, floor: NodeId) -> Size {
+// children are as far back from it as the original's are. The newest nodes have to be like those
+// from `floor` up to `from`, which makes each copy new.
+internal simd fn Nodes.copy_shifted(edit self, from: NodeId, end: Size, floor: NodeId) -> Size {
+  proved require @is_sound() and is_shifted(@list, floor, from) and end <= @list.size
+  claim @is_sound() and is_shifted(@list, floor, result) and from <= result <= max(from, end)
+  claim (result - from) % 64 == 0 and has_copies(old @list, @list, floor, from, result)
+
   first_copy = @list.size
   shift = NodeId(first_copy - from)
   var at: Size = from, farthest: u32 = 0, copies = [terminal(no_sets); 64]
+  proof begins_copies(@list, floor, from)
   while at + 64 <= end and lowest_child(@list[at..at + 64]) >= floor {
+    invariant from <= at <= max(from, end) and (at - from) % 64 == 0
+    invariant @list.size == first_copy + at - from and @list.size <= 1 << 32
+    invariant has_copies(old @list, @list, floor, from, at)
+    invariant @previous.size == old @previous.size and is_ring_size(@widest_window)
+    invariant @chains().hold(@floor(first_copy), first_copy)
+    invariant @tables().hold(first_copy, @list.size) and are_within(@list, first_copy, farthest)
+
     // The list's spare room isn't in the cache either.
     for n in 0..64 by 5 {
       @list.prefetch(at + 256 + n)
       @list.prefetch(@list.size + 256 + n)
     }
 
-    originals = @list[at..at + 64]
-
     // This tests that the ids fit, so nothing below wraps, and the loop can use vectors.
     first = NodeId(@list.size + 64) - 64
-    var farthest_here: u32 = 0
-    for n in 0..64 {
-      Node { item, low, high } = originals[n]
-      node = Node {
-        item,
-        low: if low == no_sets { low } else { low +% shift },
-        high: high +% shift,
-      }
-
-      copies[n] = node
-      farthest_here = max(farthest_here, first +% u32(n) -% node.youngest())
-    }
-
+    proof can_be_copied(old @list, @list, floor, from, at)
+    farthest_here = shift_nodes(@list[at..at + 64], shift, first, edit copies)
+    spec before = self
     @list.extend(copies)
-    if farthest_here > @previous.size {
-      for id in @list.size - 64..@list.size {
-        if not @is_near(@list[id], NodeId(id)) { @note_far(NodeId(id)) }
-      }
+    proof {
+      copies_more(old @list, before.list, copies, floor, from, at)
+      stay_within(before.list, copies, first_copy, farthest, farthest_here)
+      before.chains().stay(@chains(), @floor(first_copy), first_copy)
+      before.tables().stay(@tables(), first_copy, first)
     }
 
+    @note_far_from(first, farthest_here, proof_only(first_copy))
     farthest = max(farthest, farthest_here)
     at += 64
   }
 
+  proof copies_are_new(old @list, @list, floor, from, at)
   if at > from { @note_copies(first_copy, min(farthest, @previous.size)) }
   at
+}
+
+// The copies will have the ids from `first` on. This returns how far back their children are.
+inline fn shift_nodes(
+  originals: [Node],
+  shift: NodeId,
+  first: NodeId,
+  edit copies: [Node; 64],
+) -> u32 {
+  proved require originals.size == 64 and first + 64 <= NodeId.max_value()
+  proved require every n in 0..64 { originals[n].can_be_at(first - shift + n) }
+  claim every n in 0..64 {
+    is_shift(originals[n], copies[n], shift) and first + n - copies[n].youngest() <= result
+  }
+
+  var farthest: u32 = 0
+  for n in 0..64 {
+    invariant every done in 0..n {
+      is_shift(originals[done], copies[done], shift)
+        and first + done - copies[done].youngest() <= farthest
+    }
+
+    Node { item, low, high } = originals[n]
+    node = Node { item, low: if low == no_sets { low } else { low +% shift }, high: high +% shift }
+
+    prove is_shift(originals[n], node, shift) and node.youngest() < first + n
+    copies[n] = node
+    farthest = max(farthest, first +% u32(n) -% node.youngest())
+  }
+
+  farthest
+}
+
+// Notes each far node from `first` on. None has its child further back than `farthest`.
+inline fn Nodes.note_far_from(edit self, first: NodeId, farthest: u32, near_end: ProofOnly<Int>) {
+  proved require @tables().hold(near_end, first) and are_within(@list, first, farthest)
+  proved require first <= @list.size
+  claim @tables().hold(near_end, @list.size)
+
+  if farthest <= @previous.size {
+    proof @tables().skip(near_end, first, near_end, @list.size)
+    return
+  }
+
+  for at in first..@list.size {
+    invariant @tables().hold(near_end, at) and @list == old @list
+
+    id = NodeId(at)
+    proof if @is_near(@list[id], id) { @tables().skip(near_end, at, near_end, at + 1) }
+    if not @is_near(@list[id], id) { @note_far(id, near_end) }
+  }
 }
 
 // Does at once what `note_near` would for each node from `first` on. No near child is further back
 // than `farthest`.
 fn Nodes.note_copies(edit self, first: Size, farthest: Size) {
+  proved require are_sound(@list) and 2 <= first < @list.size
+  proved require @chains().hold(@floor(first), first) and @tables().hold(first, @list.size)
+  proved require farthest == @previous.size or are_within(@list, first, farthest)
+  claim @chains().hold(@floor(@list.size), @list.size) and @tables().hold(@list.size, @list.size)
+
+  spec before = @tables()
   last = @list.size - 1
-  @last_parents.grow_to((last >> block_bits) + 1, no_sets)
-  for block in max(first - farthest, 0) >> block_bits..=last >> block_bits {
+  (lowest, highest) = (max(first - farthest, 0) >> block_bits, last >> block_bits)
+  @last_parents.grow_to(highest + 1, no_sets)
+  for block in lowest..highest + 1 {
+    invariant @last_parents.size > highest
+    invariant every number: Size {
+      before.last_parent(number)
+        <= @tables().last_parent(number)
+        <= max(before.last_parent(number), last)
+    }
+
+    invariant every done in lowest..block {
+      @last_parents[done] >= min((done + 1) * 1024 + farthest, last)
+    }
+
     @last_parents[block] =
       max(@last_parents[block], NodeId(min(((block + 1) << block_bits) + farthest, last)))
   }
 
+  prove every id in first..@list.size {
+    if before.is_near(id) { id <= @tables().last_parent(before.number(id)) }
+  } by {
+    prove id - farthest <= @list[id].youngest() < id
+    prove lowest <= before.number(id) <= highest
+  }
+
+  proof before.note_parents(@tables(), first, @list.size, @list.size)
   @link_from(first)
 }
 
 // Drops the nodes that weren't reached, and moves the rest together. `kept` has their ids.
 internal fn Nodes.keep_only(edit self, reach: Reach, kept: [NodeId]) {
-  @blocks.clear()
-  @last_parents.clear()
-  @newest.fill(no_sets)
+  proved require @is_sound() and reach.is_listed(kept) and reach.is_closed(@list)
+  claim @is_sound() and is_renumbering(old @list, @list, kept)
+
   size = @list.size
-  for at, id in kept { @list[at] = @list[id] }
-  @list.truncate(kept.size)
-  reach.renumber(edit @list, kept, proof_only(old @list))
+  move_together(edit @list, reach, kept)
 
   // A caller that fills the same room again and again is quicker, and peaks lower, if it's kept.
   @peak_size = max(@peak_size, size)
@@ -306,9 +564,48 @@ internal fn Nodes.keep_only(edit self, reach: Reach, kept: [NodeId]) {
     @peak_size = 0
   }
 
+  proof {
+    (old self).chains().have_bounds((old self).floor(size), size)
+  }
+
+  @index_again()
+}
+
+inline fn move_together(edit list: List<Node>, reach: Reach, kept: [NodeId]) {
+  proved require are_sound(list) and reach.is_listed(kept) and reach.is_closed(list)
+  claim are_sound(list) and is_renumbering(old list, list, kept)
+
+  for at, id in kept {
+    invariant list.size == old list.size
+    invariant every done in 0..at { (old list).get(kept[done]) == list.get(done) }
+    invariant every later in at..list.size { list[later] == (old list)[later] }
+
+    list[at] = list[id]
+  }
+
+  list.truncate(kept.size)
+  reach.renumber(edit list, kept, proof_only(old list))
+  proof renumbering_is_sound(old list, list, kept)
+}
+
+inline fn Nodes.index_again(edit self) {
+  proved require are_sound(@list) and is_ring_size(@previous.size) and is_ring_size(@widest_window)
+  claim @is_sound() and @list == old @list
+
+  @blocks.clear()
+  @last_parents.clear()
+  @newest.fill(no_sets)
+  proof @starts_index()
   for at in 2..@list.size {
+    invariant @is_indexed_to(at) and @list == old @list
+
     (node, id) = (@list[at], NodeId(at))
-    if @is_near(node, id) { @note_near(node, id) } else { @note_far(id) }
+    if @is_near(node, id) {
+      @note_near(node, id)
+    } else {
+      @note_far(id, proof_only(at))
+      proof @passes_far(id)
+    }
   }
 }
 
@@ -326,43 +623,84 @@ pub spec fn is_well_linked(list: [Node]) -> Bool {
     and every id in 2..list.size { list[id].low < id and no_sets < list[id].high < id }
 }
 
-spec fn has_or_adds(before: [Node], after: [Node], node: Node, id: NodeId) -> Bool {
-  after.get(id) == node and (after == before or after == before + [node])
+pub spec fn has_or_adds(before: [Node], after: [Node], node: Node, id: NodeId) -> Bool {
+  after.get(id) == node and (after == before or (id == before.size and after == before + [node]))
 }
 
-// No node is there twice, and `branch` would find each of them.
+// `branch` would find each of the nodes.
 pub spec fn Nodes.is_sound(self) -> Bool {
-  is_well_linked(@list)
-    and Set.of(@list).size == @list.size
-    and @widest_window.is_power_of_two()
-    and @previous.size.is_power_of_two()
-    and min(first_window, @widest_window) <= @previous.size <= @widest_window
+  opaque
+
+  claim if result { are_sound(@list) }
+
+  are_sound(@list) and @is_indexed_to(@list.size)
+}
+
+pub spec fn are_sound(list: [Node]) -> Bool {
+  is_well_linked(list) and list.size <= 1 << 32 and has_no_repeats(list)
+}
+
+pub spec fn has_no_repeats(list: [Node]) -> Bool {
+  opaque
+
+  every j in 0..list.size {
+    every i in 0..j { list[i] != list[j] }
+  }
+}
+
+pub spec fn Node.can_be_at(self, id: Int) -> Bool { @low < id and no_sets < @high < id }
+
+pub spec fn is_shift(node: Node, image: Node, shift: Int) -> Bool {
+  image.item == node.item
+    and image.low == (if node.low == no_sets { 0 } else { node.low + shift })
+    and image.high == node.high + shift
+}
+
+// `list` has gained a copy of each node from `from` up to `to`.
+pub spec fn has_copies(earlier: [Node], list: [Node], floor: Int, from: Int, to: Int) -> Bool {
+  opaque
+
+  claim if result {
+    earlier.is_prefix_of(list) and list.size == earlier.size + to - from
+  }
+
+  0 <= from <= to <= earlier.size
+    and earlier.is_prefix_of(list)
+    and list.size == earlier.size + to - from
+    and every id in from..to {
+      earlier[id].is_above(floor)
+        and is_shift(earlier[id], list[id + earlier.size - from], earlier.size - from)
+    }
+}
+
+// The newest nodes are like those from `floor` up to `to`, one for one.
+pub spec fn is_shifted(list: [Node], floor: Int, to: Int) -> Bool {
+  opaque
+
+  claim if result { 2 <= floor <= to <= list.size }
+
+  shift = list.size - to
+  2 <= floor <= to <= list.size
+    and every id in floor..to { is_like(list[id], list[id + shift], floor, shift) }
+}
+
+pub spec fn is_like(node: Node, image: Node, floor: Int, shift: Int) -> Bool {
+  image.item == node.item
+    and (image.low == no_sets) == (node.low == no_sets)
+    and (if node.low >= floor { image.low == node.low + shift } else { image.low < floor + shift })
+    and if node.high >= floor {
+      image.high == node.high + shift
+    } else {
+      image.high < floor + shift
+    }
+}
+
+// Every table has a free slot, which ends a search, and none is larger than it should be.
+pub spec fn Nodes.has_right_sizes(self) -> Bool {
+  min(first_window, @widest_window) <= @previous.size <= @widest_window
     and @newest.size == hash_count(@previous.size)
     and @blocks.size <= @last_parents.size
-    and (every id in @newest + @last_parents { id < @list.size })
-    and (every block in @blocks { block.is_sound(@list) })
-    and every id in 2..@list.size { @can_find(@list[id], NodeId(id)) }
-}
-
-spec fn Block.is_sound(self, list: [Node]) -> Bool {
-  (@slots.is_empty() or @slots.size.is_power_of_two())
-    and @size == @slots.count(id => id != no_sets)
-    and @filled_to < list.size
-    and every id in @slots { id < list.size }
-}
-
-spec fn Nodes.can_find(self, node: Node, id: NodeId) -> Bool {
-  number = node.youngest() >> block_bits
-  block = @blocks.get(number) else Block {}
-  will_be_filled = @is_near(node, id) and block.filled_to < id <= (@last_parents.get(number) else 0)
-  is_still_near = @list.size - node.youngest() <= @previous.size
-  (will_be_filled or block.slots.has(id))
-    and if is_still_near { @leads_to(@newest[node.hash() & (@newest.size - 1)], id) }
-}
-
-spec fn Nodes.leads_to(self, from: NodeId, id: NodeId) -> Bool {
-  decreases from
-
-  next = @previous.get(from & (@previous.size - 1)) else from
-  from == id or (id <= next < from and @leads_to(next, id))
+    and every block in @blocks {
+      block.size == block.slots.count(id => id != no_sets) and 2 * block.size <= block.slots.size
+    }
 }

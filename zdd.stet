@@ -331,7 +331,7 @@ pub spec fn Store.keeps(self, family: Family<Item>, earlier: Store<Item, Rank>) 
 
 // Two families are `==` exactly when they have the same sets.
 pub proof fn Store.is_canonical(self, a: Family<Item>, b: Family<Item>) {
-  require @forest.is_valid(), @forest.has_no_repeats(), @forest.size() <= NodeId.max_value()
+  require @forest.is_valid()
   require @owns(a), @owns(b)
   claim (a == b) == have_same_sets(@tree(a), @tree(b))
 

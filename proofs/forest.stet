@@ -17,11 +17,12 @@ pub proof fn Forest.reduces(self, id: NodeId) {
 }
 
 proof fn Forest.has_no_tree_twice(self, a: NodeId, b: NodeId) {
-  require @is_valid(), @has_no_repeats(), a < @size(), b < @size()
+  require @is_valid(), a < @size(), b < @size()
   claim if @tree(a) == @tree(b) { a == b }
   decreases a
 
   if a >= 2 and b >= 2 {
+    nodes.differ(@nodes.list, a, b)
     @has_no_tree_twice(@nodes.list[a].low, @nodes.list[b].low)
     @has_no_tree_twice(@nodes.list[a].high, @nodes.list[b].high)
   }
