@@ -12,11 +12,13 @@ part proofs/cheapest
 pub data Best { items: List<ItemId>, cost: i128 }
 
 // `cost_of` is called once for each item of the diagram.
-pub fn cheapest<Rank: Key + Ordered + Owned, E>(
+internal fn cheapest<Rank: Key + Ordered + Owned, E>(
   forest: Forest<Rank>,
   root: NodeId,
   cost_of: fn(ItemId) -> Int fails E,
 ) -> Best? fails E {
+  proved require forest.is_valid() and root < forest.size()
+
   if root == no_sets { return none }
   list = forest.nodes.list[..]
   reach = forest.reach(root)
@@ -74,8 +76,9 @@ simd fn least_totals<E>(list: [Node], reach: Reach, cost_of: fn(ItemId) -> Int f
 
 // `costs` has to have every item of the diagram.
 fn cheapest_of_any_cost(diagram: Diagram, costs: Map<ItemId, Int>) -> Best? {
-  claim if diagram.is_valid() { (result is none) == (diagram.tree() is :no_sets) }
-  claim if diagram.is_valid() and result is some(best) { is_cheapest(diagram.tree(), costs, best) }
+  proved require diagram.is_valid()
+  claim (result is none) == (diagram.tree() is :no_sets)
+  claim if result is some(best) { is_cheapest(diagram.tree(), costs, best) }
 
   if diagram.root == no_sets { return none }
 
@@ -84,9 +87,7 @@ fn cheapest_of_any_cost(diagram: Diagram, costs: Map<ItemId, Int>) -> Best? {
   for id in 2..diagram.nodes.size {
     invariant least.size == id
     invariant every done in 1..id {
-      if diagram.is_valid() {
-        least[done] == least_total(tree_of(diagram.nodes, done), costs)
-      }
+      least[done] == least_total(tree_of(diagram.nodes, done), costs)
     }
 
     node = diagram.nodes[id]
@@ -96,10 +97,8 @@ fn cheapest_of_any_cost(diagram: Diagram, costs: Map<ItemId, Int>) -> Best? {
 
   var items = List<ItemId>(), id = diagram.root
   while not is_terminal(id) {
-    invariant if diagram.is_valid() {
-      no_sets < id < diagram.nodes.size
-        and items + best_set(tree_of(diagram.nodes, id), costs) == best_set(diagram.tree(), costs)
-    }
+    invariant no_sets < id < diagram.nodes.size
+    invariant items + best_set(tree_of(diagram.nodes, id), costs) == best_set(diagram.tree(), costs)
 
     node = diagram.nodes[id]
     if node.low != no_sets and least[node.low] == least[id] {
@@ -110,7 +109,7 @@ fn cheapest_of_any_cost(diagram: Diagram, costs: Map<ItemId, Int>) -> Best? {
     }
   }
 
-  proof if diagram.is_valid() { best_set_is_cheapest(diagram.tree(), costs) }
+  proof best_set_is_cheapest(diagram.tree(), costs)
   Best { items, cost: least[diagram.root] }
 }
 

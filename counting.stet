@@ -7,7 +7,9 @@ import ./natural { Natural }
 import ./nodes { ItemId, Node, NodeId, empty_set }
 import ./reach { Reach }
 
-pub fn count<Rank: Key + Ordered + Owned>(forest: Forest<Rank>, root: NodeId) -> Natural {
+internal fn count<Rank: Key + Ordered + Owned>(forest: Forest<Rank>, root: NodeId) -> Natural {
+  proved require forest.is_valid() and root < forest.size()
+
   count_by_digits(forest.nodes.list, forest.reach(root), root)
     else count_of_any_size(Diagram(forest, root))
 }
@@ -55,7 +57,8 @@ fn from_digits(digits: [u64]) -> Natural {
 }
 
 fn count_of_any_size(diagram: Diagram) -> Natural {
-  claim if diagram.is_valid() { result.value() == size_of(diagram.tree()) }
+  proved require diagram.is_valid()
+  claim result.value() == size_of(diagram.tree())
 
   // A count can have a bit for each item, so each is dropped once its last parent has used it.
   var last_parents = List.filled(diagram.nodes.size, 0)
@@ -70,11 +73,13 @@ fn count_of_any_size(diagram: Diagram) -> Natural {
     last_parents[node.high] = id
   }
 
+  last_parents[diagram.root] = diagram.nodes.size
+
   var counts: List<Natural> = [Natural(0), Natural(1)]
   for id in 2..diagram.nodes.size {
     invariant counts.size == id
     invariant every done in 0..id {
-      if diagram.is_valid() and (last_parents[done] >= id or done == diagram.root) {
+      if last_parents[done] >= id {
         counts[done].value() == size_of(tree_of(diagram.nodes, done))
       }
     }

@@ -1,9 +1,9 @@
 // One family's nodes, copied out of the forest for the plain queries, which take the counts and
 // totals that are too large for the quick ones.
 
-import ./forest { Forest, tree_of }
+import ./forest { Forest, renumbering_keeps_trees, tree_of }
 import ./meaning { Tree, is_unambiguous }
-import ./nodes { Node, NodeId, is_well_linked }
+import ./nodes { Node, NodeId, is_well_linked, renumbering_is_sound }
 
 // A node's id is its position in the list. The terminals come first, and children come before their
 // parents.
@@ -11,22 +11,30 @@ pub type Diagram { pub readonly nodes: List<Node>, pub readonly root: NodeId }
 
 pub spec fn Diagram.tree(self) -> Tree { tree_of(@nodes, @root) }
 
-// The proofs about a diagram assume this, and that `new` gives it is only tested.
 pub spec fn Diagram.is_valid(self) -> Bool {
-  is_well_linked(@nodes)
-    and @root < @nodes.size
-    and is_unambiguous(@tree())
-    and (@root == @nodes.size - 1 or @nodes.size == 2)
+  is_well_linked(@nodes) and @root < @nodes.size and is_unambiguous(@tree())
 }
 
-pub simd fn Diagram.new<Rank: Key + Ordered + Owned>(
+internal simd fn Diagram.new<Rank: Key + Ordered + Owned>(
   forest: Forest<Rank>,
   root: NodeId,
 ) -> Diagram {
+  proved require forest.is_valid() and root < forest.size()
+  claim result.is_valid() and result.tree() == forest.tree(root)
+
   list = forest.nodes.list[..]
   reach = forest.reach(root)
   ids = reach.ids()
   var nodes = ids.map(id => list[id])
   reach.renumber(edit nodes, ids, proof_only(list))
-  Diagram { nodes, root: NodeId(ids.partition_point(id => id < root)) }
+  position = ids.partition_point(id => id < root)
+  proof {
+    prove ids.find(root) == position
+    renumbering_is_sound(list, nodes, ids)
+    renumbering_keeps_trees(list, nodes, ids)
+    forest.reduces(root)
+    meaning.reduced_is_unambiguous(forest.order.ranks, forest.tree(root))
+  }
+
+  Diagram { nodes, root: NodeId(position) }
 }

@@ -5,7 +5,7 @@ import ./nodes {
   ItemId, Node, NodeId, Nodes, empty_set, is_terminal, is_well_linked, no_sets, terminal,
 }
 import ./order { Order }
-import ./reach { Reach }
+import ./reach { Reach, is_renumbering }
 import ./search
 
 part proofs/forest
@@ -174,7 +174,10 @@ pub fn Forest.has(self, root: NodeId, items: [ItemId]) -> Bool {
   id == empty_set and found == items.size
 }
 
-pub fn Forest.reach(self, root: NodeId) -> Reach {
+internal fn Forest.reach(self, root: NodeId) -> Reach {
+  proved require @is_valid() and root < @size()
+  claim result.is_closed(@nodes.list) and result.has(root)
+
   search.find_all(@nodes.list, [root], @whole_from(root))
 }
 
@@ -192,13 +195,21 @@ pub fn Forest.whole_from(self, root: NodeId) -> NodeId? {
 
 // Drops every node that the roots don't lead to. The rest stay in order, and this returns the id
 // that each of them had.
-pub simd fn Forest.keep_only(edit self, roots: [NodeId]) -> List<NodeId> {
+internal simd fn Forest.keep_only(edit self, roots: [NodeId]) -> List<NodeId> {
+  proved require @is_valid() and every root in roots { root < @size() }
+  claim @is_valid() and identical(@order.ranks, old @order.ranks)
+  claim is_renumbering(old @nodes.list, @nodes.list, result)
+  claim every id, old_id in result { @tree(id) == (old self).tree(old_id) }
+  claim every root in roots { result.has(root) }
+
   // Sorting the items is worth it if going through the nodes takes as long anyway.
   if @order.ranks.size <= @size() { @order.place_all() }
   highest = roots.max() else no_sets
   reach = search.find_all(@nodes.list, roots, @whole_from(highest))
   kept = reach.ids()
   @nodes.keep_only(reach, kept)
+  proof renumbering_keeps_trees(old @nodes.list, @nodes.list, kept)
+  proof renumbering_keeps_order(@order.ranks, old @nodes.list, @nodes.list, kept)
   @wholes.clear()
   if roots.all(root => root == highest) { @note_whole(2) }
   kept
@@ -243,9 +254,9 @@ pub spec fn Forest.is_valid(self) -> Bool {
   @nodes.is_sound() and is_in_order(@order.ranks, @nodes.list)
 }
 
-pub spec fn Forest.is_sound(self) -> Bool {
-  @is_valid()
-    and @nodes.has_right_sizes()
+// No answer depends on these, but time, memory and `node_count` do.
+pub spec fn Forest.is_tidy(self) -> Bool {
+  @nodes.has_right_sizes()
     and @wholes.is_sorted_by(whole => whole.root)
     and every whole in @wholes { @is_whole(whole) }
 }

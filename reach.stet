@@ -226,6 +226,7 @@ internal simd fn Reach.renumber(
   proved require nodes.size == ids.size and every at, id in ids { list.get(id) == nodes[at] }
   claim is_renumbering(list, nodes, ids)
 
+  prove ids.size <= list.size by { prove @has(ids[ids.size - 1]) }
   var new_ids = List.filled(@slot_count, no_sets)
   new_ids[empty_set] = empty_set
   for at in 2..ids.size {
@@ -330,7 +331,7 @@ pub spec fn is_copy(node: Node, original: Node, ids: [NodeId]) -> Bool {
 
 pub spec fn is_renumbering(list: [Node], nodes: [Node], ids: [NodeId]) -> Bool {
   ids.size == nodes.size
-    and ids.size >= 2
+    and 2 <= ids.size <= list.size
     and ids[0] == no_sets
     and ids[1] == empty_set
     and are_rising(ids)

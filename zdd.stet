@@ -13,6 +13,7 @@ import ./names { Names }
 import ./natural
 import ./nodes { ItemId, NodeId, is_terminal, no_sets }
 import ./numbering { Numbering }
+import ./reach { is_copy }
 import ./rebuild
 import ./shortcuts
 
@@ -42,7 +43,8 @@ pub type Store<Item: Key + Copy + Owned, Rank: Key + Ordered + Owned = Int> {
   names: Names,
   levels: Levels,
 }
-  tested claim @forest.is_sound() and @levels.is_idle()
+  claim @forest.is_valid() and @levels.is_idle()
+  tested claim @forest.is_tidy()
   claim @items.size == @forest.order.ranks.size and @names.survivors.size <= @forest.size()
 
 // Makes a store whose diagrams have the items in order of rank, lowest first. Items of equal rank
@@ -218,10 +220,10 @@ pub fn Store.size(self) -> Size { @forest.size() - 2 }
 // Frees the nodes that none of these families needs. They stay as they are, and still `==` any
 // equal family that's built later. Any other family mustn't be used again.
 pub fn Store.keep_only(edit self, families: [Family<Item>]) {
-  tested claim every family in families { @keeps(family, old self) }
+  claim every family in families { @keeps(family, old self) }
 
   // Any other family is either refused or unchanged.
-  tested claim every family: Family<Item> {
+  claim every family: Family<Item> {
     if (old self).owns(family) and @owns(family) { @keeps(family, old self) }
   }
 
@@ -231,6 +233,7 @@ pub fn Store.keep_only(edit self, families: [Family<Item>]) {
 
   // allow(slow-guard): reclaiming has just gone through every node anyway.
   @names.keep_only(kept, node_count)
+  proof @survived(old self, kept)
 }
 
 // Says whether the store can use this family. Every other method panics if it can't. It always
@@ -331,7 +334,6 @@ pub spec fn Store.keeps(self, family: Family<Item>, earlier: Store<Item, Rank>) 
 
 // Two families are `==` exactly when they have the same sets.
 pub proof fn Store.is_canonical(self, a: Family<Item>, b: Family<Item>) {
-  require @forest.is_valid()
   require @owns(a), @owns(b)
   claim (a == b) == have_same_sets(@tree(a), @tree(b))
 

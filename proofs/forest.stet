@@ -5,6 +5,42 @@ pub proof fn trees_stay(earlier: [Node], nodes: [Node]) {
   claim every id in 0..earlier.size { tree_of(nodes, id) == tree_of(earlier, id) }
 }
 
+pub proof fn renumbering_keeps_trees(earlier: [Node], nodes: [Node], ids: [NodeId]) {
+  require is_well_linked(earlier), is_well_linked(nodes), is_renumbering(earlier, nodes, ids)
+  claim every id, old_id in ids { tree_of(nodes, id) == tree_of(earlier, old_id) } by {
+    copy_has_same_tree(earlier, nodes, ids, id)
+  }
+}
+
+proof fn copy_has_same_tree(earlier: [Node], nodes: [Node], ids: [NodeId], id: Int) {
+  require is_well_linked(earlier), is_well_linked(nodes), is_renumbering(earlier, nodes, ids)
+  require 0 <= id < ids.size
+  claim tree_of(nodes, id) == tree_of(earlier, ids[id])
+  decreases id
+
+  if id >= 2 {
+    copy_has_same_tree(earlier, nodes, ids, nodes[id].low)
+    copy_has_same_tree(earlier, nodes, ids, nodes[id].high)
+  }
+}
+
+proof fn renumbering_keeps_order<Rank: Exact + Ordered>(
+  ranks: [Rank],
+  earlier: [Node],
+  nodes: [Node],
+  ids: [NodeId],
+) {
+  require is_well_linked(earlier), is_well_linked(nodes), is_renumbering(earlier, nodes, ids)
+  require is_in_order(ranks, earlier)
+  claim is_in_order(ranks, nodes)
+}
+
+pub proof fn Forest.has_more_items(self, earlier: Forest<Rank>) {
+  require earlier.is_valid(), identical(@nodes, earlier.nodes)
+  require earlier.order.ranks.is_prefix_of(@order.ranks)
+  claim @is_valid()
+}
+
 pub proof fn Forest.reduces(self, id: NodeId) {
   require @is_valid(), id < @size()
   claim is_reduced(@order.ranks, @tree(id))

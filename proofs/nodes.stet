@@ -606,8 +606,8 @@ pub proof fn differ(list: [Node], i: Int, j: Int) {
   unfold has_no_repeats(list)
 }
 
-proof fn renumbering_is_sound(earlier: [Node], list: [Node], ids: [NodeId]) {
-  require are_sound(earlier), is_renumbering(earlier, list, ids), list.size <= earlier.size
+pub proof fn renumbering_is_sound(earlier: [Node], list: [Node], ids: [NodeId]) {
+  require are_sound(earlier), is_renumbering(earlier, list, ids)
   claim are_sound(list)
 
   prove list[0] == terminal(no_sets) and list[1] == terminal(empty_set)
