@@ -2,7 +2,7 @@
 
 import ./meaning { Items, Tree, branched, has, have_same_sets, is_reduced, precedes, starts_after }
 import ./nodes {
-  ItemId, Node, NodeId, Nodes, empty_set, is_terminal, is_well_linked, no_sets, terminal,
+  ItemId, Node, NodeId, Nodes, empty_set, is_terminal, is_well_linked, no_item, no_sets, terminal,
 }
 import ./order { Order }
 import ./reach { Reach, is_renumbering }

@@ -5,9 +5,13 @@
 // only cache is a small table for one level, and the loops seldom take a branch that depends on the
 // data.
 
-import ./combine { Operation, Pair }
+import ./combine { Operation, Pair, Split, divides, is_answer }
 import ./forest { Forest }
-import ./nodes { ItemId, Node, NodeId, no_sets }
+import ./meaning { branched, starts_after }
+import ./nodes { ItemId, Node, NodeId, is_well_linked, no_item, no_sets, terminal }
+import ./order { goes_before }
+
+part proofs/levels
 
 // A pair whose answer is wanted. Step n splits into two that are side by side.
 //
@@ -38,16 +42,21 @@ pub type Levels {
   open: List<Open> = [],
 }
 
-pub fn Levels.new() -> Levels { Levels {} }
+pub fn Levels.new() -> Levels {
+  claim result.is_idle()
+
+  Levels {}
+}
 
 pub spec fn Levels.is_idle(self) -> Bool {
-  @queues.all(queue => queue.size == 0)
+  (every queue in @queues { queue.size == 0 })
+    and @queues.size <= no_item
     and @waiting.size + @done.size + @steps.size == 0
     and (@answers.first() else no_sets) == no_sets
 }
 
 // Replaces each of `lefts` with the answer for it and the one of `rights` at the same position.
-pub simd fn Levels.apply<Rank: Key + Ordered + Owned>(
+internal simd fn Levels.apply<Rank: Key + Ordered + Owned>(
   edit self,
   edit forest: Forest<Rank>,
   operation: Operation,
@@ -55,70 +64,191 @@ pub simd fn Levels.apply<Rank: Key + Ordered + Owned>(
   rights: [NodeId],
 ) {
   require lefts.size == rights.size
+  proved require @is_idle() and forest.is_valid()
+  proved require every at, left in lefts { left < forest.size() and rights[at] < forest.size() }
+  claim @is_idle() and forest.extends(old forest)
+  claim every at, left in old lefts {
+    is_answer(forest, operation, Pair { left, right: rights[at] }, lefts[at])
+  }
 
   @queues.grow_to(forest.order.ranks.size, Queue {})
+  var ledger: ProofOnly<Ledger<Rank>> =
+    proof_only(new_ledger(forest, operation, lefts.size, @queues))
+  var opened = @ask_first(operation, lefts, rights, edit ledger), step_count: Size = 1
+  spec first_asked = ledger.asked
+  @enqueue(forest, opened, edit ledger)
+  spec var waiting = @waiting.items()
+  while @waiting.pop((a, b) => forest.is_before(a, b)) is some(item) {
+    invariant waiting == @waiting.items() and are_waiting(@queues, waiting)
+    invariant @is_between_levels(ledger) and ledger.is_for(forest, operation, lefts.size)
+    invariant ledger.steps.size == step_count and first_asked.is_prefix_of(ledger.asked)
+    invariant ledger.has_splits(step_count) and ledger.has_levels(@done, step_count)
+
+    spec (before, queues) = (ledger, @queues)
+    steps = @drop_repeats(item, step_count, edit ledger)
+    proof stop_waiting(queues, waiting, item, @waiting.items())
+    opened = @split(forest.nodes.list, operation, item, steps, edit ledger)
+    @enqueue(forest, opened, edit ledger)
+    proof before.adds_level(ledger, @done, Level { item, steps: u32(steps) })
+    step_count += steps
+    @done.push(Level { item, steps: u32(steps) })
+    spec waiting = @waiting.items()
+  }
+
+  proof ledger.ends(@requests)
+  @steps.clear()
+  @make_nodes(edit forest, step_count, ledger)
+  for at in 0..lefts.size {
+    invariant every done in 0..at {
+      is_answer(forest, operation, ledger.asked[done], lefts[done])
+    }
+
+    proof ledger.finds_answer(forest, @requests, @answers, 1, at)
+    lefts[at] = answer_to(@requests[at], @answers)
+  }
+
+  if @requests.size > most_requests_kept { self = Levels { queues: @queues.take() } }
+}
+
+// Makes a request for each pair, and returns how many of them are open.
+inline fn Levels.ask_first<Rank: Key + Ordered + Owned>(
+  edit self,
+  operation: Operation,
+  lefts: [NodeId],
+  rights: [NodeId],
+  edit ledger: ProofOnly<Ledger<Rank>>,
+) -> Size {
+  proved require ledger.operation == operation and ledger.asked.size == 0 and ledger.opens.size == 0
+  proved require ledger.is_blank() and lefts.size == rights.size
+  proved require every at, left in lefts { ledger.has(Pair { left, right: rights[at] }) }
+  claim ledger.agrees(@requests) and ledger.has_only_asked(old ledger, @open, result)
+  claim ledger.asked.size == @requests.size == lefts.size
+  claim every at, left in lefts { ledger.asked[at] == Pair { left, right: rights[at] } }
+
   @requests.clear()
   @requests.grow_to(lefts.size, Request { left: no_sets, right: 0, next: 0 })
   @open.grow_to(lefts.size, Open { pair: Pair { left: no_sets, right: no_sets }, request: 0 })
 
-  var opened: Size = 0, step_count: Size = 1
+  var opened: Size = 0
+  proof ledger.starts(@requests)
   for at, left in lefts {
-    ask(edit @requests, edit @open, edit opened, operation, Pair { left, right: rights[at] }, at)
+    invariant ledger.agrees(@requests) and ledger.has_only_asked(old ledger, @open, opened)
+    invariant ledger.asked.size == at and @requests.size == lefts.size
+    invariant every done in 0..at {
+      ledger.asked[done] == Pair { left: lefts[done], right: rights[done] }
+    }
+
+    pair = Pair { left, right: rights[at] }
+    ask(edit @requests, edit @open, edit opened, operation, pair, at, edit ledger)
   }
 
-  @enqueue(forest, opened)
-  while @waiting.pop((a, b) => forest.is_before(a, b)) is some(item) {
-    steps = @drop_repeats(item, step_count)
-    step_count += steps
-    @done.push(Level { item, steps: u32(steps) })
-    opened = @split(forest.nodes.list, operation, item, steps)
-    @enqueue(forest, opened)
-  }
-
-  @steps.clear()
-  @make_nodes(edit forest, step_count)
-  for at, edit left in lefts { left = answer_to(@requests[at], @answers) }
-  if @requests.size > most_requests_kept { self = Levels { queues: @queues.take() } }
+  opened
 }
 
 // Allocating is nothing beside the work of a larger operation.
 const most_requests_kept = 1 << 16
 
 // Answers a request as if it's obvious, and adds it to `open` if it isn't.
-inline fn ask(
+inline fn ask<Rank: Key + Ordered + Owned>(
   edit requests: [Request],
   edit open: [Open],
   edit opened: Size,
   operation: Operation,
   pair: Pair,
   request: Size,
+  edit ledger: ProofOnly<Ledger<Rank>>,
 ) {
-  // If two ids are equal, or one is `no_sets`, then combining their bits gives the answer's id.
+  proved require ledger.agrees(requests) and ledger.operation == operation and ledger.has(pair)
+  proved require request == ledger.asked.size
+    and opened <= open.size
+    and ledger.opens == open[..opened]
+  claim ledger.agrees(requests) and ledger.has_only_asked(old ledger, open, opened)
+  claim ledger.asked == old ledger.asked + [pair]
+
+  requests[request] = Request { left: obvious_answer(operation, pair), right: 0, next: 0 }
+  open[opened] = Open { pair, request: u32(request) }
+  opened += Int((pair.left != pair.right) & (min(pair.left, pair.right) != no_sets))
+  proof ledger.asks(old requests, requests, pair, u32(request))
+  ledger = proof_only(ledger.after_ask(pair, u32(request)))
+}
+
+// If two ids are equal, or one is `no_sets`, then combining their bits gives the answer's id.
+inline fn obvious_answer(operation: Operation, pair: Pair) -> NodeId {
+  claim if is_obvious(pair) { result == plain_answer(operation, pair) }
+
   Pair { left, right } = pair
   keeps_left = u32(operation is not :intersection)
   keeps_right = u32(operation is :union)
-  obvious = (left & right) ^ (left * keeps_left) ^ (right * keeps_right)
-  requests[request] = Request { left: obvious, right: 0, next: 0 }
-  open[opened] = Open { pair, request: u32(request) }
-  opened += Int((left != right) & (min(left, right) != no_sets))
+  (left & right) ^ (left * keeps_left) ^ (right * keeps_right)
 }
 
 // Puts each open request in the queue of the first item that its pair has.
-fn Levels.enqueue<Rank: Key + Ordered + Owned>(edit self, forest: Forest<Rank>, opened: Size) {
+fn Levels.enqueue<Rank: Key + Ordered + Owned>(
+  edit self,
+  forest: Forest<Rank>,
+  opened: Size,
+  edit ledger: ProofOnly<Ledger<Rank>>,
+) {
+  proved require ledger.agrees(@requests) and ledger.queues == @queues and ledger.enqueued == 0
+  proved require opened <= @open.size and ledger.opens == @open[..opened]
+  proved require ledger.list == forest.nodes.list and identical(ledger.ranks, forest.order.ranks)
+  proved require are_waiting(@queues, @waiting.items())
+  claim ledger.agrees(@requests)
+    and ledger.queues == @queues
+    and are_waiting(@queues, @waiting.items())
+  claim ledger.opens.size == 0 and ledger.enqueued == 0 and ledger.has_same_work(old ledger)
+  claim @requests.size == old @requests.size and @queues.size == old @queues.size
+
   list = forest.nodes.list[..]
-  for Open { pair, request } in @open[..opened] {
+  for at, Open { pair, request } in @open[..opened] {
+    invariant ledger.agrees(@requests)
+      and ledger.queues == @queues
+      and ledger.has_same_work(old ledger)
+    invariant ledger.opens == old ledger.opens and ledger.enqueued == at
+    invariant are_waiting(@queues, @waiting.items())
+    invariant @requests.size == old @requests.size and @queues.size == old @queues.size
+
+    spec (requests, queues, waiting) = (@requests, @queues, @waiting.items())
     (a, b) = (list[pair.left].item, list[pair.right].item)
-    item = b ^ ((a ^ b) * u32(forest.is_before(a, b)))
+    item = either(forest.is_before(a, b), a, b)
     queue = @queues[item]
     if queue.size == 0 { @waiting.push(item, (x, y) => forest.is_before(x, y)) }
     @requests[request] = Request { left: pair.left, right: pair.right, next: queue.first }
     @queues[item] = Queue { first: request, size: queue.size + 1 }
+    proof start_waiting(queues, waiting, item, @queues[item], @waiting.items())
+    proof ledger.enqueues(requests, @requests, item, @queues[item])
+    ledger = proof_only(ledger.after_enqueue(request, item, @queues[item]))
   }
+
+  proof ledger.ends_enqueueing(@requests)
+  ledger = proof_only(Ledger { ..ledger, opens: [], enqueued: 0 })
+}
+
+// Chooses without a branch.
+inline fn either(is_first: Bool, a: u32, b: u32) -> u32 {
+  claim result == if is_first { a } else { b }
+
+  b ^ ((a ^ b) * u32(is_first))
 }
 
 // Empties an item's queue into `pairs`, gives each request its step, and returns how many steps
 // there are.
-fn Levels.drop_repeats(edit self, item: ItemId, first_step: Size) -> Size {
+fn Levels.drop_repeats<Rank: Key + Ordered + Owned>(
+  edit self,
+  item: ItemId,
+  first_step: Size,
+  edit ledger: ProofOnly<Ledger<Rank>>,
+) -> Size {
+  proved require ledger.agrees(@requests)
+    and ledger.queues == @queues
+    and ledger.steps.size == first_step
+  proved require first_step >= 1 and ledger.asked.size == ledger.low_request(first_step)
+  claim item < old @queues.size and @queues == (old @queues).with_item_at(item, Queue {})
+  claim ledger.agrees(@requests)
+    and ledger.queues == @queues
+    and @requests.size == old @requests.size
+  claim ledger.has_only_stepped(old ledger, item, @pairs, result)
+
   queue = replace(edit @queues[item], Queue {})
 
   // A table that's mostly free seldom needs a second look.
@@ -128,7 +258,14 @@ fn Levels.drop_repeats(edit self, item: ItemId, first_step: Size) -> Size {
 
   first = u32(first_step)
   var request = queue.first, count: u32 = 0
-  for _ in 0..queue.size {
+  for done in 0..queue.size {
+    invariant ledger.agrees(@requests) and @requests.size == old @requests.size
+    invariant ledger.has_only_stepped(old ledger, item, @pairs, count)
+    invariant ledger.queues
+      == @queues.with_item_at(item, Queue { first: request, size: u32(queue.size - done) })
+
+    proof ledger.has_next(@requests, item)
+    spec (requests, pairs) = (@requests, @pairs[..count])
     Request { left, right, next } = @requests[request]
     pair = Pair { left, right }
 
@@ -137,33 +274,64 @@ fn Levels.drop_repeats(edit self, item: ItemId, first_step: Size) -> Size {
     var slot = Size(((u64(left) | u64(right) << 32) *% 0x9e37_79b9_7f4a_7c15) >> (64 - bits))
     var position = min(@steps[slot] -% first, count)
     while @pairs[position] != pair {
+      invariant position <= count
+
       slot = (slot + 1) & ((1 << bits) - 1)
       position = min(@steps[slot] -% first, count)
     }
 
     @steps[slot] = first + position
     @requests[request] = Request { left: no_sets, right: first + position, next }
+    prove @pairs[..count] == pairs and @pairs[..count + 1] == pairs + [pair]
+    proof ledger.dequeues(requests, @requests, item, first + position)
+    ledger = proof_only(ledger.after_dequeue(item, first + position, next))
     count += u32(position == count)
     request = next
   }
 
+  proof ledger.empties(@requests, item)
+  ledger = proof_only(Ledger { ..ledger, queues: ledger.queues.with_item_at(item, Queue {}) })
   count
 }
 
 // Makes two requests for each of the level's pairs, and returns how many of them are open.
-fn Levels.split(edit self, list: [Node], operation: Operation, item: ItemId, steps: Size) -> Size {
+fn Levels.split<Rank: Key + Ordered + Owned>(
+  edit self,
+  list: [Node],
+  operation: Operation,
+  item: ItemId,
+  steps: Size,
+  edit ledger: ProofOnly<Ledger<Rank>>,
+) -> Size {
+  proved require ledger.agrees(@requests)
+    and ledger.asked.size == @requests.size
+    and ledger.opens.size == 0
+  proved require ledger.operation == operation and ledger.list == list and is_well_linked(list)
+  claim ledger.agrees(@requests) and ledger.has_only_asked(old ledger, @open, result)
+  claim ledger.asked.size == @requests.size == old @requests.size + 2 * steps
+    and steps <= @pairs.size
+  claim every at in 0..steps {
+    ledger.has_halves(old @requests.size + 2 * at, @pairs[at], item)
+  }
+
   first = @requests.size
   @requests.grow_by(2 * steps, Request { left: no_sets, right: 0, next: 0 })
   @open.grow_to(2 * steps, Open { pair: Pair { left: no_sets, right: no_sets }, request: 0 })
+  proof ledger.makes_room(old @requests, @requests)
 
   var opened: Size = 0
   for at, pair in @pairs[..steps] {
+    invariant ledger.agrees(@requests) and ledger.has_only_asked(old ledger, @open, opened)
+    invariant ledger.asked.size == first + 2 * at and @requests.size == first + 2 * steps
+    invariant every done in 0..at { ledger.has_halves(first + 2 * done, @pairs[done], item) }
+
     (a_low, a_high) = halves(list, pair.left, item)
     (b_low, b_high) = halves(list, pair.right, item)
     low = Pair { left: a_low, right: b_low }
     high = Pair { left: a_high, right: b_high }
-    ask(edit @requests, edit @open, edit opened, operation, low, first + 2 * at)
-    ask(edit @requests, edit @open, edit opened, operation, high, first + 2 * at + 1)
+    prove split_at(list, pair, item) == Split { item, low, high }
+    ask(edit @requests, edit @open, edit opened, operation, low, first + 2 * at, edit ledger)
+    ask(edit @requests, edit @open, edit opened, operation, high, first + 2 * at + 1, edit ledger)
   }
 
   opened
@@ -171,6 +339,9 @@ fn Levels.split(edit self, list: [Node], operation: Operation, item: ItemId, ste
 
 // Returns a family's sets that lack the item, and the others with the item taken out.
 inline fn halves(list: [Node], id: NodeId, item: ItemId) -> (NodeId, NodeId) {
+  claim id < list.size
+  claim result == if list[id].item == item { (list[id].low, list[id].high) } else { (id, no_sets) }
+
   node = list[id]
   has_item = u32(0) -% u32(node.item == item)
   (id ^ ((id ^ node.low) & has_item), node.high & has_item)
@@ -180,19 +351,42 @@ simd fn Levels.make_nodes<Rank: Key + Ordered + Owned>(
   edit self,
   edit forest: Forest<Rank>,
   step_count: Size,
+  ledger: ProofOnly<Ledger<Rank>>,
 ) {
+  proved require ledger.is_under(forest)
+    and ledger.is_settled(@requests)
+    and ledger.steps.size == step_count
+  proved require ledger.has_splits(step_count) and ledger.has_levels(@done, step_count)
+  proved require step_count >= 1 and @requests.size == ledger.low_request(step_count)
+  proved require (@answers.first() else no_sets) == no_sets
+  claim forest.extends(old forest) and @done.size == 0 and ledger.has_answers(forest, @answers, 1)
+
   @answers.grow_to(step_count, no_sets)
   var end = step_count, request = @requests.size
+  spec var done = @done
   while @done.pop() is some(level) {
+    invariant forest.extends(old forest) and ledger.has_answers(forest, @answers, end)
+    invariant done == @done and ledger.has_levels(done, end) and request == ledger.low_request(end)
+
+    proof unfold ledger.has_levels(done, end)
     for step in reverse end - level.steps..end {
+      invariant forest.extends(old forest) and ledger.has_answers(forest, @answers, step)
+      invariant request == ledger.low_request(step)
+
       request -= 2
+      proof ledger.answers_step(forest, @requests, @answers, step)
+      spec (before, answers) = (forest, @answers)
       low = answer_to(@requests[request], @answers)
       high = answer_to(@requests[request + 1], @answers)
-      @answers[step] = forest.nodes.branch(level.item, low, high)
+      @answers[step] = forest.branch_unchecked(level.item, low, high)
+      proof ledger.adds_answer(before, forest, answers, @answers, step)
     }
 
     end -= level.steps
+    spec done = @done
   }
+
+  proof unfold ledger.has_levels(done, end)
 }
 
 inline fn answer_to(request: Request, answers: [NodeId]) -> NodeId {

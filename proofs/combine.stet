@@ -5,7 +5,7 @@ proof fn Combiner.knows<Rank: Key + Ordered + Owned>(self, forest: Forest<Rank>,
   claim if @known(pair) is some(answer) { is_answer(forest, @operation, pair, answer) }
 }
 
-proof fn combine_branches<Rank: Key + Ordered + Owned>(
+pub proof fn combine_branches<Rank: Key + Ordered + Owned>(
   forest: Forest<Rank>,
   operation: Operation,
   pair: Pair,

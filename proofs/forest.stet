@@ -52,6 +52,23 @@ pub proof fn Forest.reduces(self, id: NodeId) {
   }
 }
 
+pub proof fn Forest.has_node(self, id: NodeId) {
+  spec node = @nodes.list[id]
+
+  require @is_valid(), id < @size()
+
+  claim if id < 2 {
+    node == terminal(id) and @tree(id) is not :fork(_, _, _)
+  } else {
+    node.can_be_at(id)
+      and node.item < @order.ranks.size <= no_item
+      and @tree(id) == :fork(node.item, @tree(node.low), @tree(node.high))
+      and @tree(node.high) is not :no_sets
+      and starts_after(@order.ranks, node.item, @tree(node.low))
+      and starts_after(@order.ranks, node.item, @tree(node.high))
+  }
+}
+
 proof fn Forest.has_no_tree_twice(self, a: NodeId, b: NodeId) {
   require @is_valid(), a < @size(), b < @size()
   claim if @tree(a) == @tree(b) { a == b }
