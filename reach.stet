@@ -305,6 +305,36 @@ pub spec fn Reach.is_closed(self, list: [Node]) -> Bool {
   }
 }
 
+// Where the last of the first `left` groups starts, or else the end of all ids.
+pub spec fn Reach.start_of(self, left: Int) -> Int {
+  if 0 < left <= @groups.size { @groups[left - 1].start } else { 1 << 32 }
+}
+
+pub spec fn Reach.is_uncut(self, id: NodeId) -> Bool {
+  @has_node(id) and @groups[group_of(@groups, id)].is_full()
+}
+
+// Every id from `start` up to `end` is in a full group, and their slots are side by side.
+pub spec fn Reach.has_run(self, start: NodeId, end: Int) -> Bool {
+  every id: NodeId {
+    if start <= id < end {
+      @is_uncut(id) and @slot_of(id) == @slot_of(start) + id - start
+    }
+  }
+}
+
+// From the last of the first `left` groups up to `end`, they're full and side by side.
+pub spec fn Reach.is_full_to(self, left: Int, end: Int) -> Bool {
+  start = @start_of(left)
+  count = (end - start) / 64
+  end <= start
+    or ((end - start) % 64 == 0
+      and count <= left <= @groups.size
+      and every at in left - count..left {
+        @groups[at].is_full() and @groups[at].start == start + 64 * (left - 1 - at)
+      })
+}
+
 pub spec fn Reach.is_listed(self, ids: [NodeId]) -> Bool {
   ids.size >= 2
     and ids[0] == no_sets

@@ -1,11 +1,20 @@
 // Rebuilds the top of one diagram by a rule for each item, in two sweeps and with no cache.
 
-import ./forest { Forest }
-import ./meaning { is_sorted }
-import ./nodes { ItemId, Node, NodeId, Nodes, empty_set, is_well_linked, no_item, no_sets }
+import ./combine { Operation, combines }
+import ./forest { Forest, tree_of, trees_stay }
+import ./join { joins }
+import ./meaning {
+  Items, Tree, begins_with, branched, has, is_reduced, is_sorted, precedes, starts_after,
+}
+import ./nodes {
+  ItemId, Node, NodeId, Nodes, empty_set, has_copies, is_like, is_shift, is_shifted, is_well_linked,
+  no_item, no_sets,
+}
 import ./order { Mark, Order, goes_before, number_before }
-import ./reach { Group, Reach }
+import ./reach { Group, Reach, group_of }
 import ./search { Follows, Guide, Plan, Stretch }
+
+part proofs/goals, proofs/rebuild
 
 // What to do about some items, which are called the *landmarks*.
 pub type Change =
@@ -48,11 +57,20 @@ internal fn containing<Rank: Key + Ordered + Owned>(
   root: NodeId,
   items: [ItemId],
 ) -> NodeId {
+  proved require forest.is_valid() and root < forest.size() and forest.is_sorted(items)
+  claim forest.extends(old forest) and result < forest.size()
+  claim keeps_sets_with((old forest).tree(root), items, forest.tree(result))
+
+  spec goal = Goal { ranks: forest.order.ranks, change: :demand, landmarks: items }
+  proof forest.reduces(root)
+  proof forest.has_node(root)
+  proof goal.demands_all(forest.tree(root))
   first = items.first() else return root
   if forest.order.is_before(first, forest.nodes.list[root].item) { return no_sets }
 
   top = Top(forest, root, :demand, items)
-  top.rebuild(edit forest, top.edge)
+  proof top.keeps_edge(forest, goal)
+  top.rebuild(edit forest, top.edge, proof_only(goal))
 }
 
 // Returns the family's sets that have none of these items, which have to be in order.
@@ -61,12 +79,18 @@ internal fn lacking<Rank: Key + Ordered + Owned>(
   root: NodeId,
   items: [ItemId],
 ) -> NodeId {
+  proved require forest.is_valid() and root < forest.size() and forest.is_sorted(items)
+  claim forest.extends(old forest) and result < forest.size()
+  claim keeps_sets_without((old forest).tree(root), items, forest.tree(result))
+
+  spec goal = Goal { ranks: forest.order.ranks, change: :forbid, landmarks: items }
   top = Top(forest, root, :forbid, items)
-  top.rebuild(edit forest, top.edge)
+  proof top.keeps_edge(forest, goal)
+  top.rebuild(edit forest, top.edge, proof_only(goal))
 }
 
 // The nodes of a diagram that a change leads to. `edge` has the boundary's, and `empty_set`.
-pub data Top { root: NodeId, reach: Reach, edge: List<NodeId> }
+pub data Top { root: NodeId, reach: Reach, edge: List<NodeId>, plan: ProofOnly<Plan> }
 
 // The landmarks have to be in order.
 internal simd fn Top.new<Rank: Key + Ordered + Owned>(
@@ -76,12 +100,15 @@ internal simd fn Top.new<Rank: Key + Ordered + Owned>(
   landmarks: [ItemId],
 ) -> Top {
   proved require forest.is_valid() and root < forest.size() and forest.is_sorted(landmarks)
+  claim result.root == root and result.is_top_of(forest, change, landmarks)
 
   due = forest.order.mark(no_item)
   var rules = Rules { order: forest.order, change, landmarks, item: no_item, rule: boundary, due }
   var found = search.find(forest.nodes.list, [root], forest.whole_from(root), edit rules)
+  spec plan = plan_for(forest.order.ranks, change, landmarks, forest.nodes.list)
+  prove found.obeys(plan)
   found.edge.push(empty_set)
-  Top { root, reach: found.reach, edge: found.edge }
+  Top { root, reach: found.reach, edge: found.edge, plan: proof_only(plan) }
 }
 
 // Returns the new root. `swapped` has what takes the place of each node of the edge.
@@ -89,11 +116,35 @@ internal fn Top.rebuild<Rank: Key + Ordered + Owned>(
   self,
   edit forest: Forest<Rank>,
   swapped: [NodeId],
+  goal: ProofOnly<Goal<Rank>>,
 ) -> NodeId {
+  proved require forest.is_valid() and goal.is_valid() and identical(goal.ranks, forest.order.ranks)
+  proved require @is_top_of(forest, goal.change, goal.landmarks) and swapped.size == @edge.size
+  proved require every at, id in @edge { goal.is_met_in(forest, id, swapped[at]) }
+  claim forest.extends(old forest) and goal.is_met_in(forest, @root, result)
+
   var answers = List.filled(@reach.slot_count, no_sets)
-  for at, id in @edge { answers[@reach.slot(id)] = swapped[at] }
+  for at, id in @edge {
+    invariant answers.size == @reach.slot_count
+      and every answer in answers { answer < forest.size() }
+    invariant every done in 0..at {
+      goal.is_met_in(forest, @edge[done], answers[@reach.slot_of(@edge[done])])
+    }
+
+    invariant every other: NodeId {
+      if @reach.has(other) and not @edge.has(other) { answers[@reach.slot_of(other)] == no_sets }
+    }
+
+    prove @edge.has(id) and @reach.has(id)
+    prove every done in 0..at { @edge.has(@edge[done]) and @reach.has(@edge[done]) }
+    answers[@reach.slot(id)] = swapped[at]
+  }
+
+  spec job = Job { plan: @plan, reach: @reach, list: forest.nodes.list, swaps: answers }
+  proof job.is_set_up(self, forest, goal)
   first_new = forest.size()
-  make_nodes(edit forest.nodes, @reach, edit answers)
+  make_nodes(edit forest.nodes, @reach, edit answers, proof_only(job))
+  proof job.is_right(old forest, forest, goal, answers, @root)
   forest.note_whole(first_new)
   answers[@reach.slot(@root)]
 }
@@ -216,38 +267,119 @@ inline fn have_item(nodes: [Node], item: ItemId) -> Bool {
 // shifted. Those from `shifted_from` on have each become a new node, in order and with the same
 // shape. A node with only those for children will too, since no other could have come to have the
 // same children.
-simd fn make_nodes(edit nodes: Nodes, reach: Reach, edit answers: [NodeId]) {
+simd fn make_nodes(edit nodes: Nodes, reach: Reach, edit answers: [NodeId], job: ProofOnly<Job>) {
+  proved require job.is_ready() and identical(job.reach, reach) and job.swaps == answers
+  proved require nodes.is_sound() and job.list == nodes.list
+  claim nodes.is_sound() and job.is_done_to(nodes.list, answers, 1 << 32)
+
   groups = reach.groups[..]
   var left = groups.size, shifted_from: NodeId = 0, shifted_to: Size = 0, full_to: Size = 0
+  proof job.starts()
   while left > 0 {
-    group = groups[left - 1]
-    first_new = nodes.list.size
-    if group.start == shifted_to and group.is_full() {
-      if full_to <= group.start { full_to = end_of_full(groups[..left]) }
-      shifted_to = nodes.copy_shifted(group.start, full_to, shifted_from)
-      copied = shifted_to - group.start
-      for n, edit answer in answers[group.slot..group.slot + copied] {
-        answer = NodeId(first_new + n)
-      }
+    invariant 0 <= left <= groups.size and nodes.is_sound()
+    invariant job.is_done_to(nodes.list, answers, reach.start_of(left))
+    invariant shifted_to <= reach.start_of(left) and reach.is_full_to(left, full_to)
+    invariant if shifted_to == reach.start_of(left) and shifted_to > 0 {
+      job.is_shifted(nodes.list, answers, shifted_from, shifted_to)
+    }
 
-      left -= copied / 64
+    group = groups[left - 1]
+    proof reach.spans(left - 1)
+    if group.start == shifted_to and group.is_full() {
+      if full_to <= group.start { full_to = end_of_full(reach, left) }
+      copied = copy_groups(edit nodes, reach, left, full_to, shifted_from, edit answers, job)
+      proof reach.stays_full(left, full_to, copied)
+      shifted_to += 64 * copied
+      left -= copied
       if copied > 0 { continue }
     }
 
-    make_group(edit nodes, reach, group, edit answers)
+    first_new = nodes.list.size
+    spec (list, before) = (nodes.list, answers)
+    make_group(edit nodes, reach, left - 1, edit answers, job)
+    proof reach.stays_full(left, full_to, 1)
     left -= 1
     if group.is_full()
         and have_same_shape(nodes.list[group.start..][..64], nodes.list[first_new..]) {
       if group.start != shifted_to { shifted_from = group.start }
       shifted_to = group.start + 64
+      proof job.shifts_group(list, before, nodes.list, answers, left, shifted_from)
     }
   }
 }
 
-// Returns the id at which the last group's run of full ones ends.
-fn end_of_full(groups: [Group]) -> Size {
-  var end: Size = groups[groups.size - 1].start
-  for group in reverse groups {
+// Copies as many of the first `left` groups as it can, from the last, and returns how many.
+inline fn copy_groups(
+  edit nodes: Nodes,
+  reach: Reach,
+  left: Size,
+  full_to: Size,
+  shifted_from: NodeId,
+  edit answers: [NodeId],
+  job: ProofOnly<Job>,
+) -> Size {
+  spec start = reach.start_of(left)
+
+  proved require job.is_ready() and identical(job.reach, reach) and nodes.is_sound()
+  proved require 0 < left <= reach.groups.size
+    and reach.is_full_to(left, full_to)
+    and full_to > start
+  proved require job.is_done_to(nodes.list, answers, start)
+  proved require job.is_shifted(nodes.list, answers, shifted_from, start)
+  claim nodes.is_sound() and result <= left and start + 64 * result <= full_to
+  claim job.is_done_to(nodes.list, answers, reach.start_of(left - result))
+  claim job.is_shifted(nodes.list, answers, shifted_from, start + 64 * result)
+
+  Group { start: first, slot, .. } = reach.groups[left - 1]
+  first_new = nodes.list.size
+  proof reach.has_full_run(left, full_to)
+  proof job.has_node(NodeId(full_to - 1))
+  copied = nodes.copy_shifted(first, full_to, shifted_from) - first
+  number_from(edit answers[slot..slot + copied], first_new)
+  proof {
+    prove every at in 0..answers.size {
+      answers[at]
+        == if slot <= at < slot + copied { first_new + at - slot } else { (old answers)[at] }
+    } by {
+      if slot <= at < slot + copied { prove answers[slot..slot + copied][at - slot] == answers[at] }
+    }
+
+    job.copies(
+      old nodes.list,
+      old answers,
+      nodes.list,
+      answers,
+      shifted_from,
+      first,
+      first + copied,
+    )
+    reach.stays_full(left, full_to, copied / 64)
+    job.skips(nodes.list, answers, first + copied, reach.start_of(left - copied / 64))
+  }
+
+  copied / 64
+}
+
+inline fn number_from(edit ids: [NodeId], first: Size) {
+  claim every n, id in ids { id == first + n }
+
+  for n, edit id in ids { id = NodeId(first + n) }
+}
+
+// Returns the id at which the run of full groups ends that begins with the last of the first
+// `left`.
+fn end_of_full(reach: Reach, left: Size) -> Size {
+  claim 0 < left <= reach.groups.size and reach.is_full_to(left, result)
+  claim if reach.groups[left - 1].is_full() { result > reach.start_of(left) }
+
+  groups = reach.groups[..left]
+  var end: Size = groups[left - 1].start
+  for at, group in reverse groups {
+    invariant end == reach.start_of(left) + 64 * (left - at)
+    invariant every done in at..left {
+      groups[done].is_full() and groups[done].start == reach.start_of(left) + 64 * (left - 1 - done)
+    }
+
     if group.start != end or not group.is_full() { break }
     end += 64
   }
@@ -257,20 +389,58 @@ fn end_of_full(groups: [Group]) -> Size {
 
 // Says whether there's a new node for each old one, and no low child has lost all its sets.
 inline fn have_same_shape(before: [Node], after: [Node]) -> Bool {
+  claim if result { are_same_shape(before, after) }
+
   if before.size != after.size { return false }
 
   var is_same = true
   for n in 0..before.size {
+    invariant if is_same {
+      every done in 0..n {
+        (before[done].low == no_sets) == (after[done].low == no_sets)
+      }
+    }
+
     is_same = is_same & ((before[n].low == no_sets) == (after[n].low == no_sets))
   }
 
   is_same
 }
 
-simd fn make_group(edit nodes: Nodes, reach: Reach, group: Group, edit answers: [NodeId]) {
+simd fn make_group(
+  edit nodes: Nodes,
+  reach: Reach,
+  at: Size,
+  edit answers: [NodeId],
+  job: ProofOnly<Job>,
+) {
+  spec start = reach.start_of(at + 1)
+
+  proved require job.is_ready() and identical(job.reach, reach) and nodes.is_sound()
+  proved require at < reach.groups.size and job.is_done_to(nodes.list, answers, start)
+  claim nodes.is_sound() and job.is_done_to(nodes.list, answers, reach.start_of(at))
+  claim job.has_grown(old nodes.list, old answers, nodes.list, answers, start, start + 64)
+
+  group = reach.groups[at]
   var rest = group
+  spec var from = start
+  proof reach.spans(at)
+  proof job.starts_growing(nodes.list, answers, start)
   while rest.bits != 0 {
+    invariant nodes.is_sound() and job.is_done_to(nodes.list, answers, from)
+    invariant start <= from <= min(start + 64, reach.start_of(at))
+    invariant rest == Group { ..group, bits: rest.bits } and rest.is_aligned()
+    invariant every id: NodeId { rest.has(id) == (group.has(id) and id >= from) }
+    invariant job.has_grown(old nodes.list, old answers, nodes.list, answers, start, from)
+
+    spec (list, before) = (nodes.list, answers)
     (id, slot) = rest.take_lowest()
+    proof {
+      reach.places(at, id)
+      job.skips(list, before, from, id)
+      job.comes_to(list, before, id)
+    }
+
     node = nodes.list[id]
     kept = group.cut(id, node)
     low = answers[reach.slot(kept.low)]
@@ -282,76 +452,103 @@ simd fn make_group(edit nodes: Nodes, reach: Reach, group: Group, edit answers: 
     } else {
       answers[slot] = nodes.branch(node.item, low, high)
     }
+
+    proof job.builds(list, before, nodes.list, answers, id)
+    proof job.grows(old nodes.list, old answers, list, before, nodes.list, answers, start, from, id)
+    spec from = id + 1
   }
+
+  proof job.skips(nodes.list, answers, from, reach.start_of(at))
+  proof job.ends_growing(old nodes.list, old answers, nodes.list, answers, start, from)
 }
 
 // The claims above are written in these terms.
 
-spec fn rule_of<Rank: Exact + Ordered>(
-  ranks: [Rank],
-  change: Change,
-  landmarks: [ItemId],
-  item: ItemId,
-) -> Rule {
+pub spec fn keeps_sets_with(tree: Tree, items: [ItemId], image: Tree) -> Bool {
   opaque
 
-  claim if result.is_boundary { result == boundary }
-  claim if result.keeps_low and result.due != no_item { not goes_before(ranks, result.due, item) }
-
-  before = number_before(ranks, landmarks, item)
-  change.rule(item, landmarks.get(before), landmarks.get(before + 1))
-}
-
-spec fn follows_of<Rank: Exact + Ordered>(
-  ranks: [Rank],
-  rule: Rule,
-  list: [Node],
-  node: Node,
-) -> Follows {
-  Follows {
-    low: rule.keeps_low and not goes_before(ranks, rule.due, list.get(node.low)?.item else no_item),
-    high: rule.keeps_high
-      and not goes_before(ranks, rule.due, list.get(node.high)?.item else no_item),
-    is_edge: rule.is_boundary,
+  every set: Items {
+    has(image, set.ids) == (has(tree, set.ids) and every item in items { set.ids.has(item) })
   }
 }
 
-spec fn plan_for<Rank: Exact + Ordered>(
-  ranks: [Rank],
-  change: Change,
-  landmarks: [ItemId],
-  list: [Node],
-) -> Plan {
-  Plan { list, steps: steps_for(ranks, change, landmarks, list) }
-}
-
-spec fn steps_for<Rank: Exact + Ordered>(
-  ranks: [Rank],
-  change: Change,
-  landmarks: [ItemId],
-  list: [Node],
-) -> [Follows] {
+pub spec fn keeps_sets_without(tree: Tree, items: [ItemId], image: Tree) -> Bool {
   opaque
 
-  claim result.size == list.size and every id in 0..list.size {
-    result[id]
-      == follows_of(ranks, rule_of(ranks, change, landmarks, list[id].item), list, list[id])
+  every set: Items {
+    has(image, set.ids) == (has(tree, set.ids) and every item in items { not set.ids.has(item) })
   }
-
-  list.map(node => follows_of(ranks, rule_of(ranks, change, landmarks, node.item), list, node))
 }
 
-proof fn stretch_is_plain<Rank: Exact + Ordered>(
-  ranks: [Rank],
+// What a change is for. `:pass_through` applies the operation to each tree and the other one, and
+// `:stop_at` joins them.
+pub spec data Goal<Rank: Exact + Ordered> {
+  ranks: List<Rank>,
+  change: Change,
+  landmarks: List<ItemId>,
+  operation: Operation = :intersection,
+  other: Tree = :no_sets,
+}
+
+pub spec fn Goal.is_valid(self) -> Bool {
+  is_sorted(@ranks, @landmarks)
+    and @ranks.size <= no_item
+    and is_reduced(@ranks, @other)
+    and match @change {
+      :demand | :forbid => true
+      :pass_through => @operation is not :union and starts_with_free(@other, @landmarks)
+      :stop_at => @other is :fork(first, _, _) and @landmarks == [first]
+    }
+}
+
+// The image is what the tree should become.
+pub spec fn Goal.is_met(self, tree: Tree, image: Tree) -> Bool {
+  match @change {
+    :demand => @is_demanded(tree, image)
+    :forbid => keeps_sets_without(tree, @landmarks, image)
+    :pass_through => combines(@operation, tree, @other, image)
+    :stop_at => joins(tree, @other, image)
+  }
+}
+
+pub spec fn Goal.is_met_in<Rank: Key + Ordered + Owned>(
+  self,
+  forest: Forest<Rank>,
+  id: NodeId,
+  image: NodeId,
+) -> Bool {
+  id < forest.size() and image < forest.size() and @is_met(forest.tree(id), forest.tree(image))
+}
+
+// The tree has a node for each of these items, with equal children, before it has any other.
+pub spec fn starts_with_free(tree: Tree, items: [ItemId]) -> Bool {
+  every n in 0..items.size {
+    tail(tree, n) == :fork(items[n], tail(tree, n + 1), tail(tree, n + 1))
+  }
+}
+
+pub spec fn tail(tree: Tree, steps: Int) -> Tree {
+  opaque
+
+  decreases max(steps, 0)
+
+  if steps <= 0 { return tree }
+  if tail(tree, steps - 1) is :fork(_, low, _) { low } else { :no_sets }
+}
+
+pub spec fn Top.is_top_of<Rank: Key + Ordered + Owned>(
+  self,
+  forest: Forest<Rank>,
   change: Change,
   landmarks: [ItemId],
-  list: [Node],
-  from: Int,
-  end: Int,
-  rule: Rule,
-) {
-  require is_well_linked(list), 0 <= from <= end <= list.size, rule.keeps_low, rule.keeps_high
-  require every id in from..end { rule == rule_of(ranks, change, landmarks, list[id].item) }
-  claim plan_for(ranks, change, landmarks, list)
-    .is_plain(from, end, if rule.due == no_item { 0 } else { from })
+) -> Bool {
+  @plan == plan_for(forest.order.ranks, change, landmarks, @plan.list)
+    and @plan.list.is_prefix_of(forest.nodes.list)
+    and is_well_linked(@plan.list)
+    and @reach.has(@root)
+    and is_cut_by(@reach, @plan)
+    and (every id in @edge { id < @plan.list.size })
+    and every id: NodeId {
+      @edge.has(id) == (id == empty_set or (@reach.has_node(id) and @plan.at(id).is_edge))
+    }
 }

@@ -1,30 +1,43 @@
 // Chooses how to combine two families. Where one of them has no say in the early items, the other's
 // nodes for those items are just rebuilt, which is quicker than working through pairs.
 
-import ./combine { Operation }
+import ./combine { Operation, Pair, combines, is_answer }
 import ./forest { Forest }
-import ./join
+import ./join { joins }
 import ./levels { Levels }
+import ./meaning { starts_after }
 import ./nodes { ItemId, NodeId, is_terminal }
-import ./rebuild { Top }
+import ./rebuild { Goal, Top, starts_with_free, tail }
 
 // With fewer free items than this, there's too little to gain.
 const fewest_free_items = 4
 
-pub fn combined<Rank: Key + Ordered + Owned>(
+internal fn combined<Rank: Key + Ordered + Owned>(
   edit forest: Forest<Rank>,
   edit levels: Levels,
   operation: Operation,
   left: NodeId,
   right: NodeId,
 ) -> NodeId {
+  proved require forest.is_valid()
+    and levels.is_idle()
+    and left < forest.size()
+    and right < forest.size()
+  claim forest.extends(old forest) and levels.is_idle()
+  claim is_answer(forest, operation, Pair { left, right }, result)
+
   if operation is not :union and not is_terminal(min(left, right)) and left != right {
     if starts_free(forest, right) {
       return constrain(edit forest, edit levels, operation, left, right)
     }
 
     if operation is :intersection and starts_free(forest, left) {
-      return constrain(edit forest, edit levels, operation, right, left)
+      root = constrain(edit forest, edit levels, operation, right, left)
+      prove combines(:intersection, forest.tree(left), forest.tree(right), forest.tree(root)) by {
+        unfold combines(:intersection, forest.tree(right), forest.tree(left), forest.tree(root))
+      }
+
+      return root
     }
   }
 
@@ -59,27 +72,76 @@ fn constrain<Rank: Key + Ordered + Owned>(
   root: NodeId,
   constraint: NodeId,
 ) -> NodeId {
-  // tails[n] is the constraint without its first n free items.
-  var free = List<ItemId>(), tails: List<NodeId> = [constraint]
-  while is_free(forest, tails[free.size]) {
-    node = forest.nodes.list[tails[free.size]]
-    free.push(node.item)
-    tails.push(node.low)
+  proved require forest.is_valid() and levels.is_idle() and operation is not :union
+  proved require root < forest.size() and constraint < forest.size()
+  claim forest.extends(old forest) and levels.is_idle()
+  claim is_answer(forest, operation, Pair { left: root, right: constraint }, result)
+
+  (free, tails) = free_items(forest, constraint)
+  spec goal = Goal {
+    ranks: forest.order.ranks,
+    change: :pass_through,
+    landmarks: free,
+    operation,
+    other: forest.tree(constraint),
   }
 
+  proof forest.reduces(constraint)
   top = Top(forest, root, :pass_through, free)
   rights = top.edge.map(id => tails[forest.order.count_before(free, forest.nodes.list[id].item)])
   var swapped = copy top.edge
   levels.apply(edit forest, operation, edit swapped, rights)
-  top.rebuild(edit forest, swapped)
+  prove every at, id in top.edge { goal.is_met_in(forest, id, swapped[at]) } by {
+    forest.has_node(id)
+    forest.reduces(id)
+    goal.needs_only_a_tail(forest.tree(id), forest.tree(swapped[at]))
+  }
+
+  top.rebuild(edit forest, swapped, proof_only(goal))
+}
+
+// Returns the free items that a family starts with, and what's left of it without the first n.
+inline fn free_items<Rank: Key + Ordered + Owned>(
+  forest: Forest<Rank>,
+  root: NodeId,
+) -> (List<ItemId>, List<NodeId>) {
+  proved require forest.is_valid() and root < forest.size()
+  claim forest.is_sorted(result.0) and starts_with_free(forest.tree(root), result.0)
+  claim result.1.size == result.0.size + 1 and every n, id in result.1 {
+    id < forest.size() and forest.tree(id) == tail(forest.tree(root), n)
+  }
+
+  spec tree = forest.tree(root)
+  var free = List<ItemId>(), tails: List<NodeId> = [root]
+  while is_free(forest, tails[free.size]) {
+    invariant tails.size == free.size + 1
+      and forest.is_sorted(free)
+      and starts_with_free(tree, free)
+    invariant every n, id in tails { id < forest.size() and forest.tree(id) == tail(tree, n) }
+    invariant every item in free {
+      starts_after(forest.order.ranks, item, forest.tree(tails[free.size]))
+    }
+
+    node = forest.nodes.list[tails[free.size]]
+    proof forest.has_node(tails[free.size])
+    prove tail(tree, free.size + 1) == forest.tree(node.low) by { unfold tail(tree, free.size + 1) }
+    free.push(node.item)
+    tails.push(node.low)
+  }
+
+  (free, tails)
 }
 
 // One family's nodes that come before all of the other's items keep their shape in a join.
-pub fn joined<Rank: Key + Ordered + Owned>(
+internal fn joined<Rank: Key + Ordered + Owned>(
   edit forest: Forest<Rank>,
   left: NodeId,
   right: NodeId,
 ) -> NodeId {
+  proved require forest.is_valid() and left < forest.size() and right < forest.size()
+  claim forest.extends(old forest) and result < forest.size()
+  claim joins(forest.tree(left), forest.tree(right), forest.tree(result))
+
   (a, b) = (forest.nodes.list[left].item, forest.nodes.list[right].item)
   if a == b or is_terminal(min(left, right)) {
     var roots = [left]
@@ -88,8 +150,19 @@ pub fn joined<Rank: Key + Ordered + Owned>(
   }
 
   (earlier, later, start) = if forest.is_before(a, b) { (left, right, b) } else { (right, left, a) }
+  spec goal = Goal {
+    ranks: forest.order.ranks,
+    change: :stop_at,
+    landmarks: [start],
+    other: forest.tree(later),
+  }
+
+  proof forest.has_node(later)
+  proof forest.reduces(later)
   top = Top(forest, earlier, :stop_at, [start])
   var swapped = copy top.edge
   join.join_each(edit forest, edit swapped, later)
-  top.rebuild(edit forest, swapped)
+  root = top.rebuild(edit forest, swapped, proof_only(goal))
+  proof join.commutes(forest.tree(earlier), forest.tree(later), forest.tree(root))
+  root
 }

@@ -289,10 +289,15 @@ fn Store.items_of(self, ids: [ItemId]) -> List<Item> { ids.map(id => copy @items
 
 // Returns the items' ids in order, after giving one to each item that's new.
 fn Store.add_items(edit self, items: [Item]) -> List<ItemId> {
-  tested claim @extends(old self) and @forest.is_sorted(result)
+  claim @extends(old self) and @forest.is_sorted(result)
 
   var ids = List<ItemId>()
   for item in items {
+    invariant @items.size == @forest.order.ranks.size and every id in ids { id < @items.size }
+    invariant (old @items).keys().is_prefix_of(@items.keys())
+    invariant (old @forest.order.ranks).is_prefix_of(@forest.order.ranks)
+    invariant identical(@forest.nodes, old @forest.nodes)
+
     if @items.position(item) is some(position) {
       ids.push(ItemId(position))
     } else {
@@ -302,6 +307,7 @@ fn Store.add_items(edit self, items: [Item]) -> List<ItemId> {
   }
 
   @forest.order.settle()
+  proof @forest.has_more_items(old @forest)
   @forest.in_order(ids)
 }
 

@@ -41,6 +41,15 @@ pub proof fn Forest.has_more_items(self, earlier: Forest<Rank>) {
   claim @is_valid()
 }
 
+pub proof fn Forest.has_reduced_additions(self, earlier: Forest<Rank>) {
+  require earlier.is_valid(), @nodes.is_sound(), identical(@order, earlier.order)
+  require earlier.nodes.list.is_prefix_of(@nodes.list)
+  require every id in earlier.size()..@size() { is_reduced(@order.ranks, @tree(id)) }
+  claim @extends(earlier)
+
+  trees_stay(earlier.nodes.list, @nodes.list)
+}
+
 pub proof fn Forest.reduces(self, id: NodeId) {
   require @is_valid(), id < @size()
   claim is_reduced(@order.ranks, @tree(id))

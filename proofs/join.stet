@@ -37,7 +37,7 @@ proof fn knows<Rank: Key + Ordered + Owned>(
   obvious_joins(forest.tree(pair.right))
 }
 
-proof fn obvious_joins(tree: Tree) {
+pub proof fn obvious_joins(tree: Tree) {
   claim joins(:no_sets, tree, :no_sets) and joins(tree, :no_sets, :no_sets)
   claim joins(:empty_set, tree, tree) and joins(tree, :empty_set, tree)
 
@@ -264,6 +264,33 @@ proof fn join_branches<Rank: Key + Ordered + Owned>(
 }
 
 // A join has no item that its operands lack.
+pub proof fn keeps_order<Rank: Exact + Ordered>(
+  ranks: [Rank],
+  item: ItemId,
+  a: Tree,
+  b: Tree,
+  answer: Tree,
+) {
+  require is_reduced(ranks, a), is_reduced(ranks, b), is_reduced(ranks, answer), joins(a, b, answer)
+  require starts_after(ranks, item, a), starts_after(ranks, item, b)
+  claim starts_after(ranks, item, answer)
+
+  if answer is :fork(first, _, _) {
+    set = meaning.example(answer)
+    meaning.has_example(ranks, answer)
+    prove set[0] == first and set.has(first)
+    prove is_union_from(a, b, set)
+    prove every x: Items, y: Items {
+      if has(a, x.ids) and has(b, y.ids) and unites(set, x.ids, y.ids) {
+        meaning.precedes(ranks, item, first)
+      }
+    } by {
+      meaning.items_come_after(ranks, item, a, x.ids)
+      meaning.items_come_after(ranks, item, b, y.ids)
+    }
+  }
+}
+
 proof fn stays_after<Rank: Key + Ordered + Owned>(
   forest: Forest<Rank>,
   item: ItemId,
@@ -279,16 +306,55 @@ proof fn stays_after<Rank: Key + Ordered + Owned>(
   claim starts_after(forest.order.ranks, item, forest.tree(answer))
 
   forest.reduces(pair.left)
-  if forest.tree(answer) is :fork(first, _, _) {
-    set = meaning.example(forest.tree(answer))
-    meaning.has_example(forest.order.ranks, forest.tree(answer))
-    prove set[0] == first and set.has(first)
-    prove every x: Items, y: Items {
-      if has(a, x.ids) and has(b, y.ids) and unites(set, x.ids, y.ids) {
-        meaning.precedes(forest.order.ranks, item, first)
-      }
-    } by {
-      meaning.items_come_after(forest.order.ranks, item, a, x.ids)
-    }
+  forest.reduces(pair.right)
+  forest.reduces(answer)
+  keeps_order(forest.order.ranks, item, a, b, forest.tree(answer))
+}
+
+// An item that comes before all of the other family's keeps its node.
+pub proof fn passes_earlier_item<Rank: Exact + Ordered>(
+  ranks: [Rank],
+  item: ItemId,
+  low: Tree,
+  high: Tree,
+  other: Tree,
+  new_low: Tree,
+  new_high: Tree,
+) {
+  require is_reduced(ranks, :fork(item, low, high)),
+    is_reduced(ranks, other),
+    is_reduced(ranks, new_low)
+  require starts_after(ranks, item, other), starts_after(ranks, item, new_low)
+  require joins(low, other, new_low), joins(high, other, new_high)
+  claim joins(:fork(item, low, high), other, branched(item, new_low, new_high))
+
+  obvious_joins(low)
+  obvious_joins(high)
+  prove combines(:union, new_high, :no_sets, new_high)
+  quarters = Quarters {
+    neither: new_low,
+    left: new_high,
+    right: :no_sets,
+    both: :no_sets,
+    one: new_high,
+    answer: Halves { item, low: new_low, high: new_high },
   }
+
+  quarters.make_the_join(
+    ranks,
+    Halves { item, low, high },
+    Halves { item, low: other, high: :no_sets },
+  )
+}
+
+pub proof fn commutes(a: Tree, b: Tree, answer: Tree) {
+  require joins(a, b, answer)
+  claim joins(b, a, answer)
+
+  prove every set: Items, x: Items, y: Items {
+    unites(set.ids, x.ids, y.ids) == unites(set.ids, y.ids, x.ids)
+  }
+
+  unfold joins(a, b, answer)
+  unfold joins(b, a, answer)
 }

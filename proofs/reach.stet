@@ -79,6 +79,103 @@ pub proof fn Reach.slots_rise(self, a: NodeId, b: NodeId) {
   }
 }
 
+proof fn has_every_bit(bits: u64) {
+  require bits == u64.max_value()
+  claim every n in 0..64 { is_set(bits, n) }
+}
+
+// A group has just the nodes from its start up to that of the next higher one.
+pub proof fn Reach.spans(self, at: Int) {
+  spec group = @groups[at]
+
+  require 0 <= at < @groups.size
+
+  claim group.is_aligned() and group.start < @start_of(at)
+  claim every id: NodeId {
+    group.has(id) == (@has_node(id) and group.start <= id < @start_of(at))
+  } by {
+    @places(at, id)
+    if @has_node(id) { @places(group_of(@groups, id), id) }
+  }
+
+  claim if group.is_full() {
+    group.start >= 2 and group.start + 64 <= @start_of(at) and every id: NodeId {
+      if group.start <= id < group.start + 64 { group.has(id) and @is_uncut(id) }
+    }
+  } by {
+    has_every_bit(group.bits)
+    @places(at, group.start)
+    prove group.start % 64 == 0
+    @places(at, group.start + 63)
+    prove every id: NodeId {
+      if group.has(id) { group_of(@groups, id) == at and id >= 2 }
+    } by {
+      @places(at, id)
+    }
+  }
+
+  @places(at, 0)
+}
+
+pub proof fn Reach.starts_at_lowest(self) {
+  claim every id: NodeId {
+    if @has_node(id) { id >= @start_of(@groups.size) }
+  } by {
+    @places(@groups.size - 1, id)
+  }
+}
+
+pub proof fn Reach.has_full_run(self, left: Int, end: Int) {
+  spec group = @groups[left - 1]
+
+  require 0 < left <= @groups.size, @is_full_to(left, end), end > group.start
+
+  claim end <= 1 << 32 and @has_run(group.start, end) and @slot_of(group.start) == group.slot
+
+  @spans(left - 1)
+  @spans(left - (end - group.start) / 64)
+  @places(left - 1, group.start)
+  prove every id: NodeId {
+    if group.start <= id < end {
+      @is_uncut(id) and @slot_of(id) == group.slot + id - group.start
+    }
+  } by {
+    at = left - 1 - (id - group.start) / 64
+    prove @groups[at].is_full() and @groups[at].start == group.start + 64 * (left - 1 - at)
+    @spans(at)
+    @places(at, id)
+    prove @groups[at].slot == group.slot + 64 * (left - 1 - at) by {
+      unfold is_laid_out(@groups, @gaps, @slot_count)
+    }
+  }
+}
+
+// Some groups are passed, which are all in the run if there's more than one.
+pub proof fn Reach.stays_full(self, left: Int, end: Int, count: Int) {
+  spec start = @start_of(left)
+  spec is_in_run = start + 64 * count <= end
+
+  require 0 < left <= @groups.size, @is_full_to(left, end), count >= 0, count == 1 or is_in_run
+
+  claim count <= left and @is_full_to(left - count, end)
+  claim if is_in_run {
+    start + 64 * count <= @start_of(left - count) and every id: NodeId {
+      not (start + 64 * count <= id < @start_of(left - count) and @has_node(id))
+    }
+  }
+
+  if count > 0 {
+    prove count <= left
+    @spans(left - count)
+    if is_in_run {
+      prove @groups[left - count].is_full()
+        and @groups[left - count].start == start + 64 * (count - 1)
+    }
+
+    if start + 64 * count < end { prove @start_of(left - count) == start + 64 * count }
+  }
+}
+
 // The nodes from `from` on are those of `group`, and then those of the first `left` groups.
 spec fn is_rest(reach: Reach, left: Int, group: Group, from: Int) -> Bool {
   opaque
