@@ -47,6 +47,9 @@ pub type Store<Item: Key + Copy + Owned, Rank: Key + Ordered + Owned = Int> {
   tested claim @forest.is_tidy()
   claim @items.size == @forest.order.ranks.size and @names.survivors.size <= @forest.size()
 
+  // Building one family never changes another.
+  claim every pub method except [keep_only] { @keeps_all_of(old self) }
+
 // Makes a store whose diagrams have the items in order of rank, lowest first. Items of equal rank
 // go in the order that the store first met them.
 pub fn Store.new(take rank_of: fn(Item) -> Rank) -> Store<Item, Rank> {
@@ -71,11 +74,15 @@ pub fn Store.from_sets(edit self, sets: [List<Item>]) -> Family<Item> {
   // Merging in pairs keeps the work near n log n, where adding one set at a time could take n^2.
   var roots = List<NodeId>()
   for items in sets {
+    invariant @extends(old self) and every root in roots { root < @forest.size() }
+
     ids = @add_items(items)
     roots.push(@forest.single(ids))
   }
 
   while roots.size > 1 {
+    invariant @extends(old self) and every root in roots { root < @forest.size() }
+
     var merged = List<NodeId>()
     for at in 0..roots.size by 2 {
       merged.push(@combine(:union, roots[at], roots.get(at + 1) else no_sets))
@@ -101,15 +108,14 @@ pub fn Store.subsets_of_size(edit self, items: [Item], size: Size) -> Family<Ite
 
 // Returns the sets that are in either family.
 pub fn Store.union(edit self, a: Family<Item>, b: Family<Item>) -> Family<Item> {
-  tested claim @owns(result)
-    and combines(:union, (old self).tree(a), (old self).tree(b), @tree(result))
+  claim @owns(result) and combines(:union, (old self).tree(a), (old self).tree(b), @tree(result))
 
   @family(@combine(:union, @root(a), @root(b)))
 }
 
 // Returns the sets that are in both families.
 pub fn Store.intersection(edit self, a: Family<Item>, b: Family<Item>) -> Family<Item> {
-  tested claim @owns(result)
+  claim @owns(result)
     and combines(:intersection, (old self).tree(a), (old self).tree(b), @tree(result))
 
   @family(@combine(:intersection, @root(a), @root(b)))
@@ -117,7 +123,7 @@ pub fn Store.intersection(edit self, a: Family<Item>, b: Family<Item>) -> Family
 
 // Returns the sets of `a` that aren't in `b`.
 pub fn Store.difference(edit self, a: Family<Item>, b: Family<Item>) -> Family<Item> {
-  tested claim @owns(result)
+  claim @owns(result)
     and combines(:difference, (old self).tree(a), (old self).tree(b), @tree(result))
 
   @family(@combine(:difference, @root(a), @root(b)))
@@ -126,7 +132,7 @@ pub fn Store.difference(edit self, a: Family<Item>, b: Family<Item>) -> Family<I
 // Returns every union of a set of `a` with a set of `b`. Its diagram can be exponentially larger
 // than theirs.
 pub fn Store.join(edit self, a: Family<Item>, b: Family<Item>) -> Family<Item> {
-  tested claim @owns(result) and join.joins((old self).tree(a), (old self).tree(b), @tree(result))
+  claim @owns(result) and join.joins((old self).tree(a), (old self).tree(b), @tree(result))
 
   left = @root(a)
   right = @root(b)
@@ -274,13 +280,8 @@ fn Store.root(self, family: Family<Item>) -> NodeId {
 
 fn Store.combine(edit self, operation: Operation, a: NodeId, b: NodeId) -> NodeId {
   require a < @forest.size() and b < @forest.size()
-  tested claim @extends(old self) and result < @forest.size()
-  tested claim combines(
-    operation,
-    (old @forest).tree(a),
-    (old @forest).tree(b),
-    @forest.tree(result),
-  )
+  claim @extends(old self) and result < @forest.size()
+  claim combines(operation, (old @forest).tree(a), (old @forest).tree(b), @forest.tree(result))
 
   shortcuts.combined(edit @forest, edit @levels, operation, a, b)
 }
@@ -336,6 +337,12 @@ pub spec fn Store.keeps(self, family: Family<Item>, earlier: Store<Item, Rank>) 
   @owns(family)
     and @tree(family) == earlier.tree(family)
     and earlier.items.keys().is_prefix_of(@items.keys())
+}
+
+pub spec fn Store.keeps_all_of(self, earlier: Store<Item, Rank>) -> Bool {
+  every family: Family<Item> {
+    if earlier.owns(family) { @keeps(family, earlier) }
+  }
 }
 
 // Two families are `==` exactly when they have the same sets.
