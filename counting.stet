@@ -3,12 +3,15 @@
 import ./diagram { Diagram }
 import ./forest { Forest, tree_of }
 import ./meaning { Tree, begins_with, has, is_unambiguous }
-import ./natural { Natural }
-import ./nodes { ItemId, Node, NodeId, empty_set }
+import ./natural { Natural, value_of, weight }
+import ./nodes { ItemId, Node, NodeId, empty_set, is_well_linked }
 import ./reach { Reach }
+
+part proofs/counting
 
 internal fn count<Rank: Key + Ordered + Owned>(forest: Forest<Rank>, root: NodeId) -> Natural {
   proved require forest.is_valid() and root < forest.size()
+  claim result.value() == size_of(forest.tree(root))
 
   count_by_digits(forest.nodes.list, forest.reach(root), root)
     else count_of_any_size(Diagram(forest, root))
@@ -24,36 +27,101 @@ const most_digits = 32
 // Works out the lowest digit of every node's count, and then the next of those that have one, and
 // so on. Returns none if there are too many digits.
 simd fn count_by_digits(list: [Node], reach: Reach, root: NodeId) -> Natural? {
+  spec total = size_of(tree_of(list, root))
+
+  proved require is_well_linked(list) and reach.is_closed(list) and reach.has(root)
+  claim if result is some(number) { number.value() == total }
+
   // Each sum is a node's digit, with the carry into its next one in the top bit.
   var sums = List.filled(reach.slot_count, u64(0)), digits = List<u64>(), first: Size = 0
   sums[empty_set] = 1
+  proof starts_counting(list, reach, sums)
   loop {
-    var walk = reach.walk_from(first)
-    while walk.next() is some((id, slot)) {
-      low = sums[reach.slot(list[id].low)] & digit_mask
-      high = sums[reach.slot(list[id].high)] & digit_mask
-      sums[slot] = low + high + (sums[slot] >> digit_bits)
+    invariant Round { list, reach, place: digits.size }.is_done_to(sums, first, 0)
+    invariant are_digits(digits, total)
+
+    spec round = Round { list, reach, place: digits.size }
+    add_digits(list, reach, edit sums, first, proof_only(round))
+    proof round.gives_digit(sums, first, root)
+    digits.push(sums[reach.slot(root)] & digit_mask)
+    spec added = sums
+    skipped = sums[first..].find_where(sum => sum > digit_mask) else {
+      prove every at in first..sums.size { sums[at] <= digit_mask } by {
+        prove sums[first..][at - first] == sums[at]
+      }
+
+      proof round.has_no_more(sums, first, sums.size, root)
+      return from_digits(digits, proof_only(Total { value: total }))
     }
 
-    digits.push(sums[reach.slot(root)] & digit_mask)
-    skipped = sums[first..].find_where(sum => sum > digit_mask) else break
     if digits.size == most_digits { return none }
 
     // Nodes before the first carry have no more digits.
+    prove every at in first..first + skipped { sums[at] <= digit_mask } by {
+      prove sums[first..][at - first] == sums[at]
+    }
+
     sums[first..first + skipped].fill(0)
+    proof round.carries(added, sums, first, first + skipped)
     first += skipped
   }
+}
 
-  from_digits(digits)
+// Works out one digit for each node from a slot on.
+inline fn add_digits(
+  list: [Node],
+  reach: Reach,
+  edit sums: [u64],
+  first: Size,
+  round: ProofOnly<Round>,
+) {
+  proved require round.list == list
+    and identical(round.reach, reach)
+    and round.is_done_to(sums, first, 0)
+  claim round.is_done_to(sums, first, 1 << 32)
+
+  var walk = reach.walk_from(first)
+  proof round.skips(sums, first, 0, walk.from)
+  spec var from = walk.from
+  while walk.next() is some((id, slot)) {
+    invariant identical(walk.reach, reach)
+      and from == walk.from
+      and round.is_done_to(sums, first, from)
+
+    spec before = sums
+    proof round.skips(sums, first, from, id)
+    low = sums[reach.slot(list[id].low)] & digit_mask
+    high = sums[reach.slot(list[id].high)] & digit_mask
+    sums[slot] = low + high + (sums[slot] >> digit_bits)
+    proof round.adds(before, sums, first, id)
+    spec from = walk.from
+  }
+
+  proof round.skips(sums, first, from, 1 << 32)
 }
 
 // Each limb has the rest of one digit, and the start of the next.
-fn from_digits(digits: [u64]) -> Natural {
+fn from_digits(digits: [u64], total: ProofOnly<Total>) -> Natural {
   require digits.size <= most_digits
+  proved require total.value >= 0
+    and are_digits(digits, total.value)
+    and above(total.value, digits.size) == 0
+  claim result.value() == total.value
 
-  Natural.from_limbs(List.filled_by(digits.size, at => {
-    digits[at] >> at | (digits.get(at + 1) else 0) <<% (digit_bits - at)
-  }))
+  var limbs = List<u64>()
+  limbs.reserve_exact(digits.size)
+  for at, digit in digits {
+    invariant limbs.size == at
+    invariant value_of(limbs) + weight(at) * shifted(above(total.value, at), at) == total.value
+
+    next = digits.get(at + 1) else 0
+    limb = digit >> at | next <<% (digit_bits - at)
+    proof makes_limb(total, digit, next, at)
+    proof natural.pushed(limbs, limb)
+    limbs.push(limb)
+  }
+
+  Natural.from_limbs(limbs)
 }
 
 fn count_of_any_size(diagram: Diagram) -> Natural {

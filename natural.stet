@@ -19,14 +19,14 @@ pub spec fn Natural.value(self) -> Int {
   value_of(@limbs)
 }
 
-spec fn value_of(limbs: [u64]) -> Int {
+pub spec fn value_of(limbs: [u64]) -> Int {
   claim result >= 0
 
   top = limbs.last() else return 0
   value_of(limbs[..limbs.size - 1]) + top * weight(limbs.size - 1)
 }
 
-spec fn weight(position: Int) -> Int {
+pub spec fn weight(position: Int) -> Int {
   claim result >= 1
 
   if position <= 0 { 1 } else { weight(position - 1) * (1 << 64) }

@@ -173,7 +173,7 @@ pub fn Store.sets(self, family: Family<Item>) -> Sets<Item, Rank> {
 
 // Returns the exact number of sets in the family.
 pub fn Store.count(self, family: Family<Item>) -> Natural {
-  tested claim result.value() == counting.size_of(@tree(family))
+  claim result.value() == counting.size_of(@tree(family))
 
   counting.count(@forest, @root(family))
 }
