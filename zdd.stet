@@ -185,10 +185,23 @@ pub fn Store.cheapest<Item, Rank, E>(
   family: Family<Item>,
   cost_of: fn(Item) -> Int fails E,
 ) -> Cheapest<Item>? fails E {
-  tested claim if succeeds { (result is none) == (@tree(family) is :no_sets) }
+  claim if succeeds { (result is none) == (@tree(family) is :no_sets) }
+  claim if succeeds and result is some(found) {
+    any costs: Map<ItemId, Int> {
+      @is_cheapest(family, costs, found) and every id, cost in costs {
+        if id < @items.size { cost_of(@items.key_at(id)) returns given and given == cost }
+      }
+    }
+  }
 
-  best = try cheapest.cheapest(@forest, @root(family), id => cost_of(@items.key_at(id)))
-  Cheapest { items: @items_of(best.items), cost: best.cost }
+  (best, _costs) = try cheapest.cheapest(@forest, @root(family), id => cost_of(@items.key_at(id)))
+  found = Cheapest { items: @items_of(best.items), cost: best.cost }
+  prove @is_cheapest(family, _costs, found)
+  prove every id, cost in _costs {
+    if id < @items.size { cost_of(@items.key_at(id)) returns given and given == cost }
+  }
+
+  found
 }
 
 // Returns a member, or none if the family has no sets. Each is equally likely if every call of
@@ -286,7 +299,11 @@ fn Store.combine(edit self, operation: Operation, a: NodeId, b: NodeId) -> NodeI
   shortcuts.combined(edit @forest, edit @levels, operation, a, b)
 }
 
-fn Store.items_of(self, ids: [ItemId]) -> List<Item> { ids.map(id => copy @items.key_at(id)) }
+fn Store.items_of(self, ids: [ItemId]) -> List<Item> {
+  claim @lists(result, ids)
+
+  ids.map(id => copy @items.key_at(id))
+}
 
 // Returns the items' ids in order, after giving one to each item that's new.
 fn Store.add_items(edit self, items: [Item]) -> List<ItemId> {
@@ -321,6 +338,27 @@ pub spec fn Store.tree(self, family: Family<Item>) -> Tree {
 
 pub spec fn Store.owns(self, family: Family<Item>) -> Bool {
   @is_handle(family, @names.id_of(family.name))
+}
+
+// The items are those that have these ids, in the same order.
+pub spec fn Store.lists(self, items: [Item], ids: [ItemId]) -> Bool {
+  items.size == ids.size
+    and every at, id in ids { id < @items.size and identical(items[at], @items.key_at(id)) }
+}
+
+// Every item of every member has a cost. What was found is a member with its items' total, and no
+// member costs less.
+pub spec fn Store.is_cheapest(
+  self,
+  family: Family<Item>,
+  costs: Map<ItemId, Int>,
+  found: Cheapest<Item>,
+) -> Bool {
+  cheapest.prices_all(@tree(family), costs) and any best: cheapest.Best {
+    @lists(found.items, best.items)
+      and found.cost == best.cost
+      and cheapest.is_cheapest(@tree(family), costs, best)
+  }
 }
 
 spec fn Store.is_handle(self, family: Family<Item>, id: Int) -> Bool {

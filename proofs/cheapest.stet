@@ -46,3 +46,120 @@ proof fn none_costs_less(tree: Tree, costs: Map<ItemId, Int>, set: [ItemId]) {
     }
   }
 }
+
+spec fn is_least_at(list: [Node], reach: Reach, prices: Prices, least: [Int], id: NodeId) -> Bool {
+  node = list.get(id) else return false
+  cost = prices.costs.get(node.item) else return false
+  with_item = (least.get(reach.slot_of(node.high)) else 0) + cost
+  without = least.get(reach.slot_of(node.low)) else 0
+  if prices.fit_in_an_int() {
+    least.get(reach.slot_of(id))
+      == if node.low == no_sets { with_item } else { min(without, with_item) }
+  }
+}
+
+// The nodes below `end` have their items' costs, and their totals if those fit.
+spec fn are_least(list: [Node], reach: Reach, prices: Prices, least: [Int], end: Int) -> Bool {
+  least.size == reach.slot_count
+    and least[0] == Int.max_value()
+    and least[1] == 0
+    and every id: NodeId {
+      if reach.has_node(id) and id < end { is_least_at(list, reach, prices, least, id) }
+    }
+}
+
+proof fn adds_least(
+  list: [Node],
+  reach: Reach,
+  prices: Prices,
+  least: [Int],
+  from: Int,
+  next_prices: Prices,
+  next: [Int],
+  id: NodeId,
+  with_item: Int,
+) {
+  spec node = list[id]
+
+  require is_well_linked(list),
+    reach.is_closed(list),
+    reach.has_node(id),
+    are_least(list, reach, prices, least, from)
+  require every other: NodeId { not (from <= other < id and reach.has_node(other)) }
+  require next_prices.bound >= prices.bound,
+    every item, cost in prices.costs { next_prices.costs.get(item) == cost }
+  require next_prices.costs.has(node.item), with_item <= Int.max_value()
+  require if next_prices.fit_in_an_int() {
+    with_item == least[reach.slot_of(node.high)] + next_prices.costs[node.item]
+  }
+
+  require next
+    == least.with_item_at(reach.slot_of(id), min(least[reach.slot_of(node.low)], with_item))
+
+  claim are_least(list, reach, next_prices, next, id + 1)
+
+  prove every other: NodeId {
+    if reach.has(other) and other < id { next[reach.slot_of(other)] == least[reach.slot_of(other)] }
+  } by {
+    reach.slots_rise(other, id)
+  }
+
+  prove is_least_at(list, reach, next_prices, next, id)
+  prove every other: NodeId {
+    if reach.has_node(other) and other < id { is_least_at(list, reach, next_prices, next, other) }
+  } by {
+    prove is_least_at(list, reach, prices, least, other) and list[other].can_be_at(other)
+  }
+}
+
+proof fn is_least_total(list: [Node], reach: Reach, prices: Prices, least: [Int], id: NodeId) {
+  require is_well_linked(list), reach.is_closed(list), reach.has(id)
+  require are_least(list, reach, prices, least, 1 << 32), prices.fit_in_an_int()
+  claim id == no_sets or least[reach.slot_of(id)] == least_total(tree_of(list, id), prices.costs)
+  decreases id
+
+  if id >= 2 {
+    prove is_least_at(list, reach, prices, least, id)
+    is_least_total(list, reach, prices, least, list[id].low)
+    is_least_total(list, reach, prices, least, list[id].high)
+  }
+}
+
+proof fn all_are_priced(list: [Node], reach: Reach, prices: Prices, least: [Int], root: NodeId) {
+  require is_well_linked(list), reach.is_closed(list), reach.has(root)
+  require are_least(list, reach, prices, least, 1 << 32)
+  claim prices_all(tree_of(list, root), prices.costs)
+
+  prove every set: Items {
+    if has(tree_of(list, root), set.ids) {
+      every item in set.ids { prices.costs.has(item) }
+    }
+  } by {
+    is_priced(list, reach, prices, least, root, set.ids)
+  }
+
+  unfold prices_all(tree_of(list, root), prices.costs)
+}
+
+proof fn is_priced(
+  list: [Node],
+  reach: Reach,
+  prices: Prices,
+  least: [Int],
+  id: NodeId,
+  set: [ItemId],
+) {
+  require is_well_linked(list), reach.is_closed(list), reach.has(id)
+  require are_least(list, reach, prices, least, 1 << 32), has(tree_of(list, id), set)
+  claim every item in set { prices.costs.has(item) }
+  decreases id
+
+  if id >= 2 {
+    prove is_least_at(list, reach, prices, least, id)
+    if begins_with(set, list[id].item) {
+      is_priced(list, reach, prices, least, list[id].high, set[1..])
+    } else {
+      is_priced(list, reach, prices, least, list[id].low, set)
+    }
+  }
+}
