@@ -52,17 +52,10 @@ internal fn cheapest<Rank: Key + Ordered + Owned, E>(
   if root == no_sets { return none }
   list = forest.nodes.list[..]
   reach = forest.reach(root)
-  prove every id: NodeId { not reach.has_node(id) or list[id].item != no_item } by {
-    forest.has_node(id)
-  }
-
+  proof forest.is_fit_for_queries(root)
   var prices = Prices {}
   least = least_totals(list, reach, edit prices, cost_of)
-  proof {
-    forest.reduces(root)
-    meaning.reduced_is_unambiguous(forest.order.ranks, forest.tree(root))
-    all_are_priced(list, reach, prices, least, root)
-  }
+  proof all_are_priced(list, reach, prices, least, root)
 
   best = if prices.fit_in_an_int() {
     follow_least(list, reach, least, root, proof_only(prices))

@@ -216,3 +216,8 @@ pub proof fn each_member_has_a_number(tree: Tree, set: [ItemId]) {
     }
   }
 }
+
+pub proof fn has_a_set(tree: Tree) {
+  require is_unambiguous(tree)
+  claim (size_of(tree) == 0) == (tree is :no_sets)
+}

@@ -32,8 +32,7 @@ internal simd fn Diagram.new<Rank: Key + Ordered + Owned>(
     prove ids.find(root) == position
     renumbering_is_sound(list, nodes, ids)
     renumbering_keeps_trees(list, nodes, ids)
-    forest.reduces(root)
-    meaning.reduced_is_unambiguous(forest.order.ranks, forest.tree(root))
+    forest.is_fit_for_queries(root)
   }
 
   Diagram { nodes, root: NodeId(position) }

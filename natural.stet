@@ -48,7 +48,11 @@ pub fn Natural.from_limbs(take limbs: List<u64>) -> Natural {
 }
 
 // Returns the number's digits in base 2^64, lowest first. Zero has none.
-pub fn Natural.to_limbs(self) -> [u64] { @limbs }
+pub fn Natural.to_limbs(self) -> [u64] {
+  claim value_of(result) == @value() and result.last() != 0
+
+  @limbs
+}
 
 // Returns none if the number is too large for an Int.
 pub fn Natural.to_int(self) -> Int? {

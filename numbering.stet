@@ -4,17 +4,22 @@
 // *forks*, which are the nodes that have sets both with and without their item, and keeps them
 // small.
 
-import ./natural { Natural }
-import ./nodes { ItemId, Node, NodeId, empty_set, no_item, no_sets }
+import ./counting { set_at, size_of }
+import ./forest { tree_of }
+import ./meaning { Tree, is_unambiguous }
+import ./natural { Natural, lowest, value_of, weight }
+import ./nodes { ItemId, Node, NodeId, empty_set, is_well_linked, no_item, no_sets }
 import ./reach { Reach }
 
+part proofs/numbering
+
 // Items that a path takes with no choice. The same few runs recur, so paths share them.
-data Run { items: [u32; longest_run], size: u32 }
+data Run { items: [u32; longest_run], size: u32, ids: ProofOnly<List<ItemId>> }
 
 const longest_run = 3
 
 // A path takes the items of a run, and then comes to a fork, or to its end if that's 0.
-data Way { run: u32, fork: u32 }
+data Way { run: u32, fork: u32, tree: ProofOnly<Tree> }
 
 // A count that's below `large` is just that. Any other is `large` plus a position in `limbs`, which
 // has the number of its limbs and then the limbs.
@@ -23,7 +28,7 @@ type Count = u64
 const large: Count = 1 << 63
 
 // The first way is for the `low_count` sets that lack the item.
-data Fork { low_count: Count, ways: [Way; 2] }
+data Fork { low_count: Count, ways: [Way; 2], tree: ProofOnly<Tree> }
 
 pub type Numbering {
   // The diagram's items. Runs and sets have positions in this list.
@@ -34,19 +39,45 @@ pub type Numbering {
   runs: List<Run>,
   limbs: List<u64>,
 }
+  claim @count.value() == size_of(@tree()) and is_unambiguous(@tree())
+  claim @chart().is_valid() and @chart().has(@start)
+
+pub spec fn Numbering.tree(self) -> Tree { @start.tree }
 
 // The sets below one node.
 data Below { count: Count, way: Way }
 
-pub fn Numbering.new(list: [Node], reach: Reach, root: NodeId) -> Numbering {
-  end = Way { run: 0, fork: 0 }
-  var below = List.filled(reach.slot_count, Below { count: 0, way: end })
-  below[empty_set].count = 1
+internal fn Numbering.new(list: [Node], reach: Reach, root: NodeId) -> Numbering {
+  proved require is_well_linked(list) and reach.is_closed(list) and reach.has(root)
+  proved require is_unambiguous(tree_of(list, root))
+  proved require every id: NodeId { not reach.has_node(id) or list[id].item != no_item }
+  claim result.tree() == tree_of(list, root)
 
-  var forks: List<Fork> = [Fork { low_count: 0, ways: [end, end] }], limbs = List<u64>()
+  end = Way { run: 0, fork: 0, tree: proof_only(:empty_set) }
+  nowhere = Way { ..end, tree: proof_only(:no_sets) }
+  var below = List.filled(reach.slot_count, Below { count: 0, way: nowhere })
+  below[empty_set] = Below { count: 1, way: end }
+
+  var forks: List<Fork> = [Fork { low_count: 0, ways: [end, end], tree: end.tree }]
+  var limbs = List<u64>()
   var runs = Runs {}, items = Map<ItemId, ()>(), item = no_item, position: u32 = 0
   var walk = reach.walk()
+  spec var from = walk.from
+  proof {
+    Chart { items: items.keys(), runs: runs.list, forks, limbs }.starts(list, reach, below)
+  }
+
   while walk.next() is some((id, slot)) {
+    spec chart = Chart { items: items.keys(), runs: runs.list, forks, limbs }
+
+    invariant identical(walk.reach, reach)
+      and from == walk.from
+      and chart.is_valid()
+      and runs.is_valid()
+    invariant chart.has_nodes(list, reach, below, from)
+    invariant item == no_item or items.keys().get(position) == item
+
+    spec before = Chart { items: items.keys(), runs: runs.list, forks, limbs }
     node = list[id]
     if node.item != item {
       item = node.item
@@ -54,117 +85,276 @@ pub fn Numbering.new(list: [Node], reach: Reach, root: NodeId) -> Numbering {
     }
 
     (low, high) = (below[reach.slot(node.low)], below[reach.slot(node.high)])
-    with_item = runs.lead_with(edit forks, position, high.way)
+    spec known = Chart { ..before, items: items.keys() }
+    proof {
+      before.gains(known)
+      before.has_node(known, list, reach, below, from, node.low)
+      before.has_node(known, list, reach, below, from, node.high)
+    }
+
+    with_item = runs.lead_with(edit forks, position, high.way, proof_only(known))
+    spec led = Chart { ..known, runs: runs.list, forks }
+    spec earlier = below
     below[slot] = if node.low == no_sets {
       Below { count: high.count, way: with_item }
     } else {
-      forks.push(Fork { low_count: low.count, ways: [low.way, with_item] })
-      Below { count: add(edit limbs, low.count, high.count), way: way_to_last(forks) }
+      forks.push(Fork {
+        low_count: low.count,
+        ways: [low.way, with_item],
+        tree: proof_only(tree_of(list, id)),
+      })
+
+      count = add(edit limbs, low.count, high.count)
+      proof led.gains(Chart { ..led, forks, limbs })
+      Below { count, way: way_to_last(forks) }
     }
+
+    proof before.adds_node(Chart { ..led, forks, limbs }, list, reach, earlier, below, from, id)
+    spec from = walk.from
   }
 
+  spec chart = Chart { items: items.keys(), runs: runs.list, forks, limbs }
+  proof chart.has_node(chart, list, reach, below, from, root)
   Below { count, way } = below[reach.slot(root)]
-  total = Natural.from_limbs(List.filled_by(limb_count(limbs, count), at => limb(limbs, count, at)))
-  Numbering { items: items.keys(), count: total, start: way, forks, runs: runs.list, limbs }
+  Numbering {
+    items: items.keys(),
+    count: to_natural(limbs, count),
+    start: way,
+    forks,
+    runs: runs.list,
+    limbs,
+  }
 }
 
-fn way_to_last(forks: [Fork]) -> Way { Way { run: 0, fork: u32(forks.size - 1) } }
+fn to_natural(limbs: [u64], count: Count) -> Natural {
+  proved require is_count(limbs, count)
+  claim result.value() == count_value(limbs, count)
+
+  own = List.filled_by(limb_count(limbs, count), at => limb(limbs, count, at))
+  prove own == limbs_of(limbs, count)
+  Natural.from_limbs(own)
+}
+
+fn way_to_last(forks: [Fork]) -> Way {
+  Way { run: 0, fork: u32(forks.size - 1), tree: proof_only(forks.last()?.tree else :no_sets) }
+}
 
 // For each run, `longer` has the last one that was made from it, or else the empty one. Nodes of
 // one item are mostly side by side, so that's enough to find nearly all the repeats.
 data Runs {
-  list: List<Run> = [Run { items: [no_item; longest_run], size: 0 }],
+  list: List<Run> = [Run { items: [no_item; longest_run], size: 0, ids: proof_only([]) }],
   longer: List<u32> = [0],
 }
 
 // Returns a way that takes an item, and then goes on as this one does.
-fn Runs.lead_with(edit self, edit forks: List<Fork>, item: u32, take way: Way) -> Way {
+fn Runs.lead_with(
+  edit self,
+  edit forks: List<Fork>,
+  item: u32,
+  take way: Way,
+  chart: ProofOnly<Chart>,
+) -> Way {
+  proved require chart.is_valid()
+    and identical(chart.runs, @list)
+    and identical(chart.forks, forks)
+    and @is_valid()
+  proved require chart.has(way)
+    and way.tree is not :no_sets
+    and item < min(chart.items.size, no_item)
+  claim @is_valid() and Chart { ..chart, runs: @list, forks }.is_valid()
+  claim Chart { ..chart, runs: @list, forks }.extends(chart)
+    and Chart { ..chart, runs: @list, forks }.has(result)
+  claim result.tree == :fork(chart.items[item], :no_sets, (old way).tree)
+    and result.tree is not :no_sets
+
   // A full run goes behind a fork at which every set takes the second way.
   if @list[way.run].size == longest_run {
-    forks.push(Fork { low_count: 0, ways: [way, way] })
+    forks.push(Fork { low_count: 0, ways: [way, way], tree: way.tree })
+    proof has_value(chart.limbs, 0)
+    proof chart.gains(Chart { ..chart, forks })
     way = way_to_last(forks)
   }
 
+  spec forked = Chart { ..chart, forks }
+  prove forked.is_valid() and forked.has(way) and way.tree == (old way).tree
+  proof forked.has_run(way.run)
+  spec ids = [chart.items[item]] + @list[way.run].ids
   if @list[@longer[way.run]].items[0] != item {
     rest = @list[way.run]
-    var run = Run { items: [item; longest_run], size: rest.size + 1 }
+    var run = Run { items: [item; longest_run], size: rest.size + 1, ids: proof_only(ids) }
     run.items[1..].copy_from(rest.items[..longest_run - 1])
+    prove run.items[0] == item and run.items[1] == rest.items[0] and run.items[2] == rest.items[1]
     @longer[way.run] = u32(@list.size)
     @list.push(run)
     @longer.push(0)
+    proof forked.gains(Chart { ..forked, runs: @list })
   }
 
-  Way { run: @longer[way.run], fork: way.fork }
+  run = @longer[way.run]
+  proof { Chart { ..forked, runs: @list }.has_run(run) }
+  prove @list[run].ids == ids and ids[1..] == @list[way.run].ids
+  Way { run, fork: way.fork, tree: proof_only(:fork(chart.items[item], :no_sets, way.tree)) }
 }
 
 inline fn limb_count(limbs: [u64], count: Count) -> Size {
+  proved require is_count(limbs, count)
+  claim result == limbs_of(limbs, count).size
+
   if count < large { Int(count != 0) } else { Size(limbs[Size(count - large)]) }
 }
 
 // Returns 0 past the highest limb.
 inline fn limb(limbs: [u64], count: Count, at: Size) -> u64 {
+  proved require is_count(limbs, count)
+  claim result == (limbs_of(limbs, count).get(at) else 0)
+
   if at >= limb_count(limbs, count) { return 0 }
   if count < large { count } else { limbs[Size(count - large) + 1 + at] }
 }
 
 fn add(edit limbs: List<u64>, a: Count, b: Count) -> Count {
-  if max(a, b) < large and a + b < large { return a + b }
+  spec a_limbs = limbs_of(old limbs, a)
+  spec b_limbs = limbs_of(old limbs, b)
+
+  proved require is_count(limbs, a) and is_count(limbs, b)
+  claim (old limbs).is_prefix_of(limbs) and is_count(limbs, result)
+  claim count_value(limbs, result) == value_of(a_limbs) + value_of(b_limbs)
+
+  proof has_value(limbs, a)
+  proof has_value(limbs, b)
+  if max(a, b) < large and a + b < large {
+    proof has_value(limbs, a + b)
+    return a + b
+  }
 
   start = limbs.size
   size = max(limb_count(limbs, a), limb_count(limbs, b))
   limbs.push(u64(size))
   var carry: u64 = 0
+  spec var total: List<u64> = []
   for at in 0..size {
+    invariant limbs == old limbs + [u64(size)] + total and total.size == at and carry <= 1
+    invariant value_of(total) + carry * weight(at) == lowest(a_limbs, at) + lowest(b_limbs, at)
+
+    proof count_stays(old limbs, limbs, a)
+    proof count_stays(old limbs, limbs, b)
     sum = i128(limb(limbs, a, at)) + limb(limbs, b, at) + carry
+    proof {
+      natural.next_limb(a_limbs, at)
+      natural.next_limb(b_limbs, at)
+      natural.pushed(total, u64.wrap(sum))
+    }
+
     limbs.push(u64.wrap(sum))
+    spec total = total + [u64.wrap(sum)]
     carry = u64(sum >> 64)
   }
 
   if carry != 0 {
     limbs.push(carry)
     limbs[start] += 1
+    proof natural.pushed(total, carry)
+    spec total = total + [carry]
   }
 
+  prove value_of(total) == value_of(a_limbs) + value_of(b_limbs)
+  proof is_large_sum(old limbs, limbs, a_limbs, b_limbs, total)
   large + u64(start)
 }
 
 // Takes the count from the index, unless it's the larger. Neither has a highest limb of 0.
 fn try_subtract(edit index: List<u64>, limbs: [u64], count: Count) -> Bool {
-  size = limb_count(limbs, count)
-  if index.size < size { return false }
+  proved require is_count(limbs, count) and is_trimmed(index)
+  claim is_trimmed(index) and result == (value_of(old index) >= count_value(limbs, count))
+  claim value_of(index) == value_of(old index) - if result { count_value(limbs, count) } else { 0 }
+
+  spec other = limbs_of(limbs, count)
+  proof has_value(limbs, count)
+  proof natural.shorter_is_less(index, other)
+  if index.size < limb_count(limbs, count) { return false }
 
   var top = index.size - 1
-  while top > 0 and index[top] == limb(limbs, count, top) { top -= 1 }
+  while top > 0 and index[top] == limb(limbs, count, top) {
+    invariant -1 <= top < index.size
+    invariant value_of(index) - lowest(index, top + 1) == value_of(other) - lowest(other, top + 1)
+
+    proof natural.next_limb(index, top)
+    proof natural.next_limb(other, top)
+    top -= 1
+  }
+
+  proof if top >= 0 { limb_decides(index, other, top) }
   if index[top] < limb(limbs, count, top) { return false }
 
   var borrow = 0
-  for at, edit own in index {
-    difference = i128(own) - limb(limbs, count, at) - borrow
-    own = u64.wrap(difference)
+  for at in 0..index.size {
+    invariant index.size == old index.size and 0 <= borrow <= 1
+    invariant every later in at..index.size { index[later] == (old index)[later] }
+    invariant value_of(index[..at]) - borrow * weight(at)
+      == lowest(old index, at) - lowest(other, at)
+
+    difference = i128(index[at]) - limb(limbs, count, at) - borrow
+    spec done = index[..at]
+    proof {
+      natural.next_limb(old index, at)
+      natural.next_limb(other, at)
+      natural.pushed(done, u64.wrap(difference))
+    }
+
+    index[at] = u64.wrap(difference)
+    prove index[..at + 1] == done + [u64.wrap(difference)]
     borrow = Int(difference < 0)
   }
 
-  while index.last() == 0 { _ = index.pop() }
+  proof natural.bounds(index)
+  prove value_of(index) == value_of(old index) - value_of(other)
+  while index.last() == 0 {
+    invariant value_of(index) == value_of(old index) - value_of(other)
+
+    _ = index.pop()
+  }
+
   true
 }
 
 // Returns the set's items as positions in `items`, or none unless the index is less than the count.
 pub fn Numbering.member(self, index: Natural) -> List<u32>? {
+  spec whole = set_at(@tree(), index.value())
+
+  claim (result is not none) == (index.value() < @count.value())
+  claim if result is some(positions) { are_positions(@items, positions, whole) }
+
   if not index.is_less_than(@count) { return none }
 
   var set = List<u32>(), size: Size = 0, way = @start, rest = copy index.to_limbs()
+  spec var taken: List<ItemId> = []
   while rest.size > 1 or (rest.first() else 0) >= large {
+    invariant size <= set.size and are_positions(@items, set[..size], taken) and is_trimmed(rest)
+    invariant @chart().leads_to(way, value_of(rest), taken, whole)
+
+    proof is_small_or_large(rest)
+    proof @chart().follows(way, value_of(rest), taken, whole)
+    proof adds_positions(@items, set[..size], taken, @runs[way.run])
     add_run(edit set, edit size, @runs[way.run])
+    spec taken = taken + @runs[way.run].ids
     fork = @forks[way.fork]
     way = fork.ways[Int(try_subtract(edit rest, @limbs, fork.low_count))]
   }
 
   // What's left of the index is now less than any large count, as it's stored or by its value.
+  proof is_small_or_large(rest)
   var small = rest.first() else 0
   loop {
+    invariant size <= set.size and are_positions(@items, set[..size], taken) and small < large
+    invariant @chart().leads_to(way, small, taken, whole)
+
+    proof @chart().follows(way, small, taken, whole)
+    proof adds_positions(@items, set[..size], taken, @runs[way.run])
     add_run(edit set, edit size, @runs[way.run])
+    spec taken = taken + @runs[way.run].ids
     if way.fork == 0 { break }
     fork = @forks[way.fork]
+    proof has_value(@limbs, fork.low_count)
     has_item = small >= fork.low_count
     small -= fork.low_count * u64(has_item)
     way = fork.ways[Int(has_item)]
@@ -176,8 +366,16 @@ pub fn Numbering.member(self, index: Natural) -> List<u32>? {
 
 // Copies the whole run whatever its size, which takes no branch.
 inline fn add_run(edit set: List<u32>, edit size: Size, run: Run) {
+  proved require size <= set.size and run.size <= longest_run
+  claim size <= set.size and set[..size] == (old set)[..old size] + run.items[..run.size]
+
   if size + longest_run > set.size { set.grow_by(size + 128, 0) }
 
   set[size..size + longest_run].copy_from(run.items)
   size += run.size
+}
+
+// The ids are those at these positions in `items`.
+pub spec fn are_positions(items: [ItemId], positions: [u32], ids: [ItemId]) -> Bool {
+  positions.size == ids.size and every at, position in positions { items.get(position) == ids[at] }
 }

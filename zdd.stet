@@ -8,7 +8,7 @@ import ./counting
 import ./forest { Forest }
 import ./join
 import ./levels { Levels }
-import ./meaning { have_same_sets }
+import ./meaning { Items, has, have_same_sets }
 import ./names { Names }
 import ./natural
 import ./nodes { ItemId, NodeId, is_terminal, no_sets }
@@ -211,20 +211,31 @@ pub fn Store.sample<Item, Rank, E>(
   family: Family<Item>,
   random_bits: fn() -> u64 fails E,
 ) -> List<Item>? fails E {
-  @catalog(family).sample(random_bits)
+  claim if succeeds { (result is none) == (@tree(family) is :no_sets) }
+  claim if succeeds and result is some(items) {
+    any set: Items { has(@tree(family), set.ids) and @lists(items, set.ids) }
+  }
+
+  catalog = @catalog(family)
+  proof counting.has_a_set(@tree(family))
+  catalog.sample(random_bits)
 }
 
 // Numbers the family's sets, so that any of them can be found or drawn without counting again.
 pub fn Store.catalog(self, family: Family<Item>) -> Catalog<Item> {
-  tested claim result.count().value() == counting.size_of(@tree(family))
-  tested claim every index: u64 {
-    if index < result.count().value() {
-      result.member(Natural(index)) == @items_of(counting.set_at(@tree(family), Int(index)))
+  claim result.count().value() == counting.size_of(@tree(family))
+  claim every index: Natural {
+    if result.member(index) is some(items) {
+      @lists(items, counting.set_at(@tree(family), index.value()))
     }
   }
 
+  claim result.numbering.tree() == @tree(family) and @lists(result.items, result.numbering.items)
+
   root = @root(family)
-  numbering = Numbering(@forest.nodes.list, @forest.reach(root), root)
+  reach = @forest.reach(root)
+  proof @forest.is_fit_for_queries(root)
+  numbering = Numbering(@forest.nodes.list, reach, root)
   Catalog { items: @items_of(numbering.items), numbering }
 }
 
@@ -431,6 +442,9 @@ pub fn Catalog.count(self) -> Natural { @numbering.count }
 // Returns the set with this number, or none if the number isn't less than the count.
 pub fn Catalog.member(self, take index: Natural) -> List<Item>? {
   claim (result is not none) == ((old index).value() < @count().value())
+  claim if result is some(items) {
+    @lists(items, counting.set_at(@numbering.tree(), (old index).value()))
+  }
 
   positions = try @numbering.member(index)
   positions.map(position => copy @items[position])
@@ -440,6 +454,22 @@ pub fn Catalog.member(self, take index: Natural) -> List<Item>? {
 // `random_bits` returns 64 fair bits. Bits that aren't random may be rejected forever.
 pub fn Catalog.sample<Item, E>(self, random_bits: fn() -> u64 fails E) -> List<Item>? fails E {
   claim if succeeds { (result is none) == (@count().value() == 0) }
+  claim if succeeds and result is some(items) {
+    any set: Items { has(@numbering.tree(), set.ids) and @lists(items, set.ids) }
+  }
 
-  @member(try @numbering.count.random_below(random_bits))
+  index = try @numbering.count.random_below(random_bits)
+  spec set = Items { ids: counting.set_at(@numbering.tree(), index.value()) }
+  proof counting.each_number_has_its_own_member(@numbering.tree(), index.value())
+  prove has(@numbering.tree(), set.ids)
+  @member(index)
+}
+
+// The items are those that the catalog has for these ids, in the same order.
+pub spec fn Catalog.lists(self, items: [Item], ids: [ItemId]) -> Bool {
+  items.size == ids.size and every at, id in ids {
+    any position in 0..@items.size {
+      @numbering.items.get(position) == id and identical(items[at], @items[position])
+    }
+  }
 }

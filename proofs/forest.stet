@@ -78,6 +78,19 @@ pub proof fn Forest.has_node(self, id: NodeId) {
   }
 }
 
+pub proof fn Forest.is_fit_for_queries(self, root: NodeId) {
+  require @is_valid(), root < @size()
+  claim meaning.is_unambiguous(@tree(root))
+  claim every id: NodeId {
+    if 2 <= id < @size() { @nodes.list[id].item != no_item }
+  } by {
+    @has_node(id)
+  }
+
+  @reduces(root)
+  meaning.reduced_is_unambiguous(@order.ranks, @tree(root))
+}
+
 proof fn Forest.has_no_tree_twice(self, a: NodeId, b: NodeId) {
   require @is_valid(), a < @size(), b < @size()
   claim if @tree(a) == @tree(b) { a == b }
