@@ -1,6 +1,9 @@
 // The nodes of all of one store's diagrams, and the order of their items.
 
-import ./meaning { Items, Tree, branched, has, have_same_sets, is_reduced, precedes, starts_after }
+import ./meaning {
+  Items, Tree, begins_with, branched, has, have_same_sets, is_reduced, is_subset, precedes,
+  starts_after,
+}
 import ./nodes {
   ItemId, Node, NodeId, Nodes, empty_set, is_terminal, is_well_linked, no_item, no_sets, terminal,
 }
@@ -126,18 +129,34 @@ internal fn Forest.single(edit self, items: [ItemId]) -> NodeId {
 
 // Returns every subset of these items, which have to be in order.
 internal fn Forest.subsets(edit self, items: [ItemId]) -> NodeId {
-  proved require @is_valid()
+  proved require @is_valid() and @is_sorted(items)
   claim @extends(old self) and result < @size()
+  claim every set: Items {
+    has(@tree(result), set.ids) == is_subset(@order.ranks, set.ids, items)
+  } by {
+    all_subsets_has(@order.ranks, items, set.ids)
+  }
 
   var id = empty_set
-  for item in reverse items { id = @branch(item, id, id) }
+  for at, item in reverse items {
+    invariant @extends(old self) and id < @size() and @tree(id) == all_subsets(items[at..])
+
+    id = @branch(item, id, id)
+  }
+
   id
 }
 
 // Returns the subsets that have `size` of these items, which have to be in order.
 internal fn Forest.subsets_of_size(edit self, items: [ItemId], size: Size) -> NodeId {
-  proved require @is_valid()
+  proved require @is_valid() and @is_sorted(items)
   claim @extends(old self) and result < @size()
+  claim every set: Items {
+    has(@tree(result), set.ids)
+      == (is_subset(@order.ranks, set.ids, items) and set.ids.size == size)
+  } by {
+    sized_subsets_has(@order.ranks, items, size, set.ids)
+  }
 
   if size > items.size { return no_sets }
 
@@ -145,8 +164,27 @@ internal fn Forest.subsets_of_size(edit self, items: [ItemId], size: Size) -> No
   var by_size = List.filled(size + 1, no_sets)
   by_size[0] = empty_set
   for at, item in reverse items {
+    invariant @extends(old self)
+      and by_size.size == size + 1
+      and every id in by_size { id < @size() }
+    invariant every n in max(size - at, 0)..size + 1 {
+      @tree(by_size[n]) == sized_subsets(items[at..], n)
+    }
+
     // Other sizes would be too small for the earlier items to make up, or too large to reach.
     for n in reverse max(size - at, 1)..min(size, items.size - at) + 1 {
+      invariant @extends(old self)
+        and by_size.size == size + 1
+        and every id in by_size { id < @size() }
+      invariant every left in max(size - at - 1, 0)..n {
+        @tree(by_size[left]) == sized_subsets(items[at + 1..], left)
+      }
+
+      invariant every done in n..size + 1 {
+        @tree(by_size[done]) == sized_subsets(items[at..], done)
+      }
+
+      prove items[at..][1..] == items[at + 1..]
       by_size[n] = @branch(item, by_size[n], by_size[n - 1])
     }
   }
@@ -155,12 +193,13 @@ internal fn Forest.subsets_of_size(edit self, items: [ItemId], size: Size) -> No
 }
 
 // Says whether a family has the set of these items, which have to be in order.
-pub fn Forest.has(self, root: NodeId, items: [ItemId]) -> Bool {
-  claim if @is_valid() { result == has(@tree(root), items) }
+internal fn Forest.has(self, root: NodeId, items: [ItemId]) -> Bool {
+  proved require @is_valid()
+  claim result == has(@tree(root), items)
 
   var id = root, found: Size = 0
   while not is_terminal(id) {
-    invariant if @is_valid() { has(@tree(root), items) == has(@tree(id), items[found..]) }
+    invariant has(@tree(root), items) == has(@tree(id), items[found..])
 
     node = @node(id)
     if items.get(found) == node.item {

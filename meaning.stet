@@ -44,6 +44,14 @@ pub spec fn is_sorted<Rank: Exact + Ordered>(ranks: [Rank], items: [ItemId]) -> 
   }
 }
 
+pub spec fn is_subset<Rank: Exact + Ordered>(
+  ranks: [Rank],
+  set: [ItemId],
+  items: [ItemId],
+) -> Bool {
+  is_sorted(ranks, set) and every item in set { items.has(item) }
+}
+
 pub spec fn starts_after<Rank: Exact + Ordered>(ranks: [Rank], item: ItemId, tree: Tree) -> Bool {
   item < ranks.size and if tree is :fork(first, _, _) { precedes(ranks, item, first) }
 }

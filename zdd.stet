@@ -60,50 +60,92 @@ pub fn Store.new(take rank_of: fn(Item) -> Rank) -> Store<Item, Rank> {
 pub fn itself<Item: Copy>(item: Item) -> Item { item }
 
 // Returns the family that has no sets.
-pub fn Store.empty(self) -> Family<Item> { @family(no_sets) }
+pub fn Store.empty(self) -> Family<Item> {
+  claim @owns(result) and @tree(result) is :no_sets
+
+  @family(no_sets)
+}
 
 // Returns the family whose only set is these items. Here and in every other list of items, their
 // order doesn't matter, and nor do repeats.
 pub fn Store.single(edit self, items: [Item]) -> Family<Item> {
+  claim @owns(result)
+  claim every set: Items { has(@tree(result), set.ids) == @is_set_of(set.ids, items) }
+
   ids = @add_items(items)
-  @family(@forest.single(ids))
+  root = @forest.single(ids)
+  proof @has_one_set_of(ids, items)
+  @family(root)
 }
 
 // Returns the family of these sets.
 pub fn Store.from_sets(edit self, sets: [List<Item>]) -> Family<Item> {
-  // Merging in pairs keeps the work near n log n, where adding one set at a time could take n^2.
-  var roots = List<NodeId>()
-  for items in sets {
-    invariant @extends(old self) and every root in roots { root < @forest.size() }
-
-    ids = @add_items(items)
-    roots.push(@forest.single(ids))
+  claim @owns(result)
+  claim every set: Items {
+    has(@tree(result), set.ids) == any items in sets { @is_set_of(set.ids, items) }
   }
 
-  while roots.size > 1 {
-    invariant @extends(old self) and every root in roots { root < @forest.size() }
-
-    var merged = List<NodeId>()
-    for at in 0..roots.size by 2 {
-      merged.push(@combine(:union, roots[at], roots.get(at + 1) else no_sets))
+  var roots = List<NodeId>()
+  spec var listed: List<Items> = []
+  for at, items in sets {
+    invariant @extends(old self) and roots.size == at and listed.size == at
+    invariant every done in 0..at {
+      roots[done] < @forest.size()
+        and @is_set_of(listed[done].ids, sets[done])
+        and is_only(@forest.tree(roots[done]), listed[done].ids)
     }
 
-    roots = merged
+    spec before = self
+    ids = @add_items(items)
+    root = @forest.single(ids)
+    prove every done in 0..at { @is_set_of(listed[done].ids, sets[done]) } by {
+      @keeps_set_of(before, listed[done].ids, sets[done])
+    }
+
+    prove is_only(@forest.tree(root), ids)
+    roots.push(root)
+    spec listed = listed + [Items { ids }]
   }
 
-  @family(roots.first() else no_sets)
+  spec built = self
+  root = @unite(roots)
+  prove every set: Items {
+    has(@forest.tree(root), set.ids) == any items in sets { @is_set_of(set.ids, items) }
+  } by {
+    prove every at, items in sets {
+      @is_set_of(set.ids, items) == has(built.forest.tree(roots[at]), set.ids)
+    } by {
+      @keeps_set_of(built, listed[at].ids, items)
+      @has_one_set_of(listed[at].ids, items)
+      unfold is_only(built.forest.tree(roots[at]), listed[at].ids)
+    }
+  }
+
+  @family(root)
 }
 
 // Returns every subset of these items, including the empty one.
 pub fn Store.subsets(edit self, items: [Item]) -> Family<Item> {
+  claim @owns(result)
+  claim every set: Items { has(@tree(result), set.ids) == @is_subset_of(set.ids, items) }
+
   ids = @add_items(items)
-  @family(@forest.subsets(ids))
+  root = @forest.subsets(ids)
+  proof @has_subsets_of(ids, items)
+  @family(root)
 }
 
 // Returns every set of exactly `size` of these items.
 pub fn Store.subsets_of_size(edit self, items: [Item], size: Size) -> Family<Item> {
+  claim @owns(result)
+  claim every set: Items {
+    has(@tree(result), set.ids) == (@is_subset_of(set.ids, items) and set.ids.size == size)
+  }
+
   ids = @add_items(items)
-  @family(@forest.subsets_of_size(ids, size))
+  root = @forest.subsets_of_size(ids, size)
+  proof @has_subsets_of(ids, items)
+  @family(root)
 }
 
 // Returns the sets that are in either family.
@@ -141,28 +183,60 @@ pub fn Store.join(edit self, a: Family<Item>, b: Family<Item>) -> Family<Item> {
 
 // Returns the family's sets that have all of these items.
 pub fn Store.containing(edit self, family: Family<Item>, items: [Item]) -> Family<Item> {
+  claim @owns(result) and @owns(family)
+  claim every set: Items {
+    has(@tree(result), set.ids)
+      == (has(@tree(family), set.ids) and every item in items { @has_item(set.ids, item) })
+  }
+
   ids = @add_items(items)
   root = @root(family)
-  @family(rebuild.containing(edit @forest, root, ids))
+  kept = rebuild.containing(edit @forest, root, ids)
+  proof @finds_items_of(ids, items)
+  proof unfold rebuild.keeps_sets_with(@forest.tree(root), ids, @forest.tree(kept))
+  @family(kept)
 }
 
 // Returns the family's sets that have none of these items.
 pub fn Store.lacking(edit self, family: Family<Item>, items: [Item]) -> Family<Item> {
+  claim @owns(result) and @owns(family)
+  claim every set: Items {
+    has(@tree(result), set.ids)
+      == (has(@tree(family), set.ids) and every item in items { not @has_item(set.ids, item) })
+  }
+
   ids = @add_items(items)
   root = @root(family)
-  @family(rebuild.lacking(edit @forest, root, ids))
+  kept = rebuild.lacking(edit @forest, root, ids)
+  proof @finds_items_of(ids, items)
+  proof unfold rebuild.keeps_sets_without(@forest.tree(root), ids, @forest.tree(kept))
+  @family(kept)
 }
 
 // Says whether the set of these items is a member of the family.
 pub fn Store.has(self, family: Family<Item>, items: [Item]) -> Bool {
+  claim result == any set: Items { has(@tree(family), set.ids) and @is_set_of(set.ids, items) }
+
   root = @root(family)
   var ids = List<ItemId>()
-  for item in items {
+  for at, item in items {
+    invariant @lists(items[..at], ids)
+
     // No family has an item that the store has never met.
-    ids.push(ItemId(@items.position(item) else return false))
+    position = @items.position(item) else {
+      prove every set: Items { not @is_set_of(set.ids, items) } by { @has_met_all(set.ids, items) }
+      return false
+    }
+
+    ids.push(ItemId(position))
   }
 
-  @forest.has(root, @forest.in_order(ids))
+  spec listed = ids
+  sorted = @forest.in_order(ids)
+  spec set = Items { ids: sorted }
+  proof @sorts_set_of(listed, set.ids, items)
+  proof @has_one_set_of(set.ids, items)
+  @forest.has(root, sorted)
 }
 
 // Goes through the family's sets one at a time, in the order that a Catalog numbers them.
@@ -310,6 +384,53 @@ fn Store.combine(edit self, operation: Operation, a: NodeId, b: NodeId) -> NodeI
   shortcuts.combined(edit @forest, edit @levels, operation, a, b)
 }
 
+// Merging in pairs keeps the work near n log n, where adding one at a time could take n^2.
+fn Store.unite(edit self, roots: [NodeId]) -> NodeId {
+  proved require every root in roots { root < @forest.size() }
+  claim @extends(old self) and result < @forest.size()
+  claim every set: Items {
+    has(@forest.tree(result), set.ids) == is_in_any(old @forest, roots, set.ids)
+  }
+
+  var left = copy roots
+  while left.size > 1 {
+    invariant @extends(old self) and every root in left { root < @forest.size() }
+    invariant every set: Items {
+      is_in_any(@forest, left, set.ids) == is_in_any(old @forest, roots, set.ids)
+    }
+
+    left = @unite_pairs(left)
+  }
+
+  left.first() else no_sets
+}
+
+fn Store.unite_pairs(edit self, roots: [NodeId]) -> List<NodeId> {
+  proved require every root in roots { root < @forest.size() }
+  claim @extends(old self) and every root in result { root < @forest.size() }
+  claim every set: Items {
+    is_in_any(@forest, result, set.ids) == is_in_any(old @forest, roots, set.ids)
+  }
+
+  var merged = List<NodeId>()
+  for at in 0..roots.size.ceil_div(2) {
+    invariant @extends(old self) and merged.size == at
+    invariant every done, root in merged {
+      root < @forest.size() and unites_pair(old @forest, roots, done, @forest.tree(root))
+    }
+
+    merged.push(@combine(:union, roots[2 * at], roots.get(2 * at + 1) else no_sets))
+  }
+
+  prove every set: Items {
+    is_in_any(@forest, merged, set.ids) == is_in_any(old @forest, roots, set.ids)
+  } by {
+    pairs_have_all(old @forest, roots, @forest, merged, set.ids)
+  }
+
+  merged
+}
+
 fn Store.items_of(self, ids: [ItemId]) -> List<Item> {
   claim @lists(result, ids)
 
@@ -318,11 +439,11 @@ fn Store.items_of(self, ids: [ItemId]) -> List<Item> {
 
 // Returns the items' ids in order, after giving one to each item that's new.
 fn Store.add_items(edit self, items: [Item]) -> List<ItemId> {
-  claim @extends(old self) and @forest.is_sorted(result)
+  claim @extends(old self) and @forest.is_sorted(result) and @is_set_of(result, items)
 
   var ids = List<ItemId>()
-  for item in items {
-    invariant @items.size == @forest.order.ranks.size and every id in ids { id < @items.size }
+  for at, item in items {
+    invariant @items.size == @forest.order.ranks.size and @lists(items[..at], ids)
     invariant (old @items).keys().is_prefix_of(@items.keys())
     invariant (old @forest.order.ranks).is_prefix_of(@forest.order.ranks)
     invariant identical(@forest.nodes, old @forest.nodes)
@@ -337,7 +458,10 @@ fn Store.add_items(edit self, items: [Item]) -> List<ItemId> {
 
   @forest.order.settle()
   proof @forest.has_more_items(old @forest)
-  @forest.in_order(ids)
+  spec listed = ids
+  sorted = @forest.in_order(ids)
+  proof @sorts_set_of(listed, sorted, items)
+  sorted
 }
 
 // The claims above are written in these terms.
@@ -355,6 +479,23 @@ pub spec fn Store.owns(self, family: Family<Item>) -> Bool {
 pub spec fn Store.lists(self, items: [Item], ids: [ItemId]) -> Bool {
   items.size == ids.size
     and every at, id in ids { id < @items.size and identical(items[at], @items.key_at(id)) }
+}
+
+// A set has an item if it has that item's id.
+pub spec fn Store.has_item(self, set: [ItemId], item: Item) -> Bool {
+  @items.position(item) is some(position)
+    and position <= ItemId.max_value()
+    and set.has(ItemId(position))
+}
+
+// A tree has each set as a list of ids in the store's order. This says whether it's the one that
+// has just these items.
+pub spec fn Store.is_set_of(self, set: [ItemId], items: [Item]) -> Bool {
+  @is_subset_of(set, items) and every item in items { @has_item(set, item) }
+}
+
+pub spec fn Store.is_subset_of(self, set: [ItemId], items: [Item]) -> Bool {
+  @forest.is_sorted(set) and every id in set { id < @items.size and items.has(@items.key_at(id)) }
 }
 
 // Every item of every member has a cost. What was found is a member with its items' total, and no
@@ -400,6 +541,15 @@ pub proof fn Store.is_canonical(self, a: Family<Item>, b: Family<Item>) {
   claim (a == b) == have_same_sets(@tree(a), @tree(b))
 
   @forest.is_canonical(NodeId(@names.id_of(a.name)), NodeId(@names.id_of(b.name)))
+}
+
+// Every member is a list of known items in the store's order, so no set is there in two ways.
+pub proof fn Store.has_sorted_members(self, family: Family<Item>, set: [ItemId]) {
+  require @owns(family), has(@tree(family), set)
+  claim @forest.is_sorted(set) and every id in set { id < @items.size }
+
+  @forest.reduces(NodeId(@names.id_of(family.name)))
+  meaning.members_are_sorted(@forest.order.ranks, @tree(family), set)
 }
 
 // An iterator over one family's sets. `path` has the items of the last one that it returned.

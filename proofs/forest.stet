@@ -114,3 +114,53 @@ proof fn chain_has(items: [ItemId], set: [ItemId]) {
 
   if items.size > 0 and set.size > 0 { chain_has(items[1..], set[1..]) }
 }
+
+spec fn all_subsets(items: [ItemId]) -> Tree {
+  claim result is not :no_sets
+
+  if items.size == 0 {
+    :empty_set
+  } else {
+    :fork(items[0], all_subsets(items[1..]), all_subsets(items[1..]))
+  }
+}
+
+proof fn all_subsets_has<Rank: Exact + Ordered>(ranks: [Rank], items: [ItemId], set: [ItemId]) {
+  require meaning.is_sorted(ranks, items)
+  claim has(all_subsets(items), set) == is_subset(ranks, set, items)
+  decreases items.size
+
+  if items.size > 0 {
+    meaning.splits_subset(ranks, set, items)
+    all_subsets_has(ranks, items[1..], if begins_with(set, items[0]) { set[1..] } else { set })
+  } else if set.size > 0 {
+    prove not items.has(set[0])
+  }
+}
+
+spec fn sized_subsets(items: [ItemId], size: Int) -> Tree {
+  claim (result is :no_sets) == (size < 0 or size > items.size)
+
+  if size == 0 { return :empty_set }
+  if size < 0 or items.size == 0 { return :no_sets }
+  branched(items[0], sized_subsets(items[1..], size), sized_subsets(items[1..], size - 1))
+}
+
+proof fn sized_subsets_has<Rank: Exact + Ordered>(
+  ranks: [Rank],
+  items: [ItemId],
+  size: Int,
+  set: [ItemId],
+) {
+  require meaning.is_sorted(ranks, items), size >= 0
+  claim has(sized_subsets(items, size), set) == (is_subset(ranks, set, items) and set.size == size)
+  decreases items.size
+
+  if items.size > 0 and size > 0 {
+    meaning.splits_subset(ranks, set, items)
+    sized_subsets_has(ranks, items[1..], size, set)
+    if set.size > 0 { sized_subsets_has(ranks, items[1..], size - 1, set[1..]) }
+  } else if items.size == 0 and set.size > 0 {
+    prove not items.has(set[0])
+  }
+}

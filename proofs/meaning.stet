@@ -113,3 +113,62 @@ pub proof fn low_sets_are_members(tree: Tree, set: [ItemId]) {
 proof fn first_item_may_begin(tree: Tree, set: [ItemId]) {
   claim if has(tree, set) and set.size > 0 { may_begin(tree, set[0]) }
 }
+
+pub proof fn splits_sorted<Rank: Exact + Ordered>(ranks: [Rank], set: [ItemId]) {
+  require set.size > 0
+  claim is_sorted(ranks, set)
+    == (set[0] < ranks.size
+      and is_sorted(ranks, set[1..])
+      and every item in set[1..] { precedes(ranks, set[0], item) })
+  claim every item: ItemId { set.has(item) == (item == set[0] or set[1..].has(item)) }
+
+  prove every at in 1..set.size { set[at] == set[1..][at - 1] }
+}
+
+pub proof fn members_are_sorted<Rank: Exact + Ordered>(ranks: [Rank], tree: Tree, set: [ItemId]) {
+  require is_reduced(ranks, tree), has(tree, set)
+  claim is_sorted(ranks, set)
+
+  if tree is :fork(item, low, high) {
+    if begins_with(set, item) {
+      members_are_sorted(ranks, high, set[1..])
+      items_come_after(ranks, item, high, set[1..])
+      splits_sorted(ranks, set)
+    } else {
+      members_are_sorted(ranks, low, set)
+    }
+  }
+}
+
+pub proof fn same_items_same_list<Rank: Exact + Ordered>(ranks: [Rank], a: [ItemId], b: [ItemId]) {
+  require is_sorted(ranks, a),
+    is_sorted(ranks, b),
+    every item: ItemId { a.has(item) == b.has(item) }
+  claim a == b
+  decreases a.size
+
+  if a.size > 0 { prove a.has(a[0]) }
+  if b.size > 0 { prove b.has(b[0]) }
+  if a.size > 0 and b.size > 0 {
+    splits_sorted(ranks, a)
+    splits_sorted(ranks, b)
+    prove a[0] == b[0] and not a[1..].has(a[0]) and not b[1..].has(b[0])
+    same_items_same_list(ranks, a[1..], b[1..])
+  }
+}
+
+// A subset either begins with the first item, or doesn't have it.
+pub proof fn splits_subset<Rank: Exact + Ordered>(ranks: [Rank], set: [ItemId], items: [ItemId]) {
+  require is_sorted(ranks, items), items.size > 0
+  claim is_sorted(ranks, items[1..])
+  claim if begins_with(set, items[0]) {
+    is_subset(ranks, set, items) == is_subset(ranks, set[1..], items[1..])
+      and not is_subset(ranks, set, items[1..])
+  } else {
+    is_subset(ranks, set, items) == is_subset(ranks, set, items[1..])
+  }
+
+  splits_sorted(ranks, items)
+  prove not items[1..].has(items[0])
+  if set.size > 0 { splits_sorted(ranks, set) }
+}
