@@ -8,7 +8,7 @@ import ./counting
 import ./forest { Forest }
 import ./join
 import ./levels { Levels }
-import ./meaning { Items, has, have_same_sets }
+import ./meaning { has, have_same_sets }
 import ./names { Names }
 import ./natural
 import ./nodes { ItemId, NodeId, is_terminal, no_sets }
@@ -19,8 +19,9 @@ import ./shortcuts
 
 part proofs/store
 
-// What claims call a family's sets. Only proofs can use it.
+// What claims call a family's sets, and one set. Only proofs can use them.
 pub type Tree = meaning.Tree
+pub type Items = meaning.Items
 
 // A whole number of any size.
 pub type Natural = natural.Natural
@@ -241,8 +242,13 @@ pub fn Store.has(self, family: Family<Item>, items: [Item]) -> Bool {
 
 // Goes through the family's sets one at a time, in the order that a Catalog numbers them.
 pub fn Store.sets(self, family: Family<Item>) -> Sets<Item, Rank> {
+  claim identical(result.store, self) and result.to_come().size == counting.size_of(@tree(family))
+  claim every index, set in result.to_come() { set.ids == counting.set_at(@tree(family), index) }
+
   root = @root(family)
-  Sets { store: self, path: [], forks: if root == no_sets { [] } else { [Fork { id: root }] } }
+  fork = Fork { id: root, prefix: proof_only([]) }
+  proof lists_in_order([], @tree(family))
+  Sets { store: self, path: [], forks: if root == no_sets { [] } else { [fork] } }
 }
 
 // Returns the exact number of sets in the family.
@@ -558,24 +564,42 @@ pub type Sets<Item: Key + Copy + Owned, Rank: Key + Ordered + Owned = Int> {
   path: List<ItemId>,
   forks: List<Fork>,
 }
+  claim are_on_path(@store.forest, @path, @forks)
+
+pub spec fn Sets.to_come(self) -> [Items] { sets_at(@store.forest, @forks) }
 
 // The sets below `id` are still to come. They begin with `depth` items of the path, and then
-// `item`.
-type Fork { id: NodeId, depth: Size = 0, item: ItemId? = none }
+// `item`, which together are the prefix.
+type Fork { id: NodeId, depth: Size = 0, item: ItemId? = none, prefix: ProofOnly<List<ItemId>> }
 
 pub Sets<Item, Rank> is Iterator {
   fn next(edit self) -> List<Item>? {
+    claim identical(@store, old @store) and (result is none) == ((old self).to_come().size == 0)
+    claim if result is some(items) {
+      (old self).to_come().first() is some(set)
+        and @store.lists(items, set.ids)
+        and @to_come() == (old self).to_come()[1..]
+    }
+
+    spec to_come = @to_come()
     fork = try @forks.pop()
     @path.truncate(fork.depth)
     if fork.item is some(item) { @path.push(item) }
     var id = fork.id
     while not is_terminal(id) {
+      invariant identical(@store, old @store) and no_sets < id < @store.forest.size()
+      invariant are_on_path(@store.forest, @path, @forks)
+      invariant listing(@path, @store.forest.tree(id)) + sets_at(@store.forest, @forks) == to_come
+
+      spec forks = @forks
       node = @store.forest.node(id)
       if node.low == no_sets {
         @path.push(node.item)
         id = node.high
       } else {
-        @forks.push(Fork { id: node.high, depth: @path.size, item: node.item })
+        prefix: ProofOnly<List<ItemId>> = proof_only(@path + [node.item])
+        @forks.push(Fork { id: node.high, depth: @path.size, item: node.item, prefix })
+        prove @forks[..@forks.size - 1] == forks
         id = node.low
       }
     }
