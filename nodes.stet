@@ -244,11 +244,12 @@ fn Nodes.widen(edit self) {
   @newest = List.filled(hash_count(window), no_sets)
   @previous = List.filled(window, no_sets)
   proof before.widens(self)
-  @link_from(2)
+  @link_from(2, are_all_near: false)
 }
 
 // Nodes that are outside the window needn't be linked, since their children are too.
-fn Nodes.link_from(edit self, first: Size) {
+inline fn Nodes.link_from(edit self, first: Size, are_all_near: Bool) {
+  proved require if are_all_near { are_within(@list, first, @previous.size) }
   proved require @chains().hold(@floor(first), first)
   claim @chains().hold(@floor(@list.size), @list.size)
 
@@ -262,7 +263,7 @@ fn Nodes.link_from(edit self, first: Size) {
 
     (node, id) = (@list[at], NodeId(at))
     proof if not @is_near(node, id) { @chains().move_on(floor, at, floor, at + 1) }
-    if @is_near(node, id) { @link(node, id, proof_only(floor)) }
+    if are_all_near or @is_near(node, id) { @link(node, id, proof_only(floor)) }
   }
 }
 
@@ -546,7 +547,7 @@ fn Nodes.note_copies(edit self, first: Size, farthest: Size) {
   }
 
   proof before.note_parents(@tables(), first, @list.size, @list.size)
-  @link_from(first)
+  @link_from(first, are_all_near: farthest < @previous.size)
 }
 
 // Drops the nodes that weren't reached, and moves the rest together. `kept` has their ids.
