@@ -247,7 +247,7 @@ fn Levels.drop_repeats<Rank: Key + Ordered + Owned>(
   claim ledger.agrees(@requests)
     and ledger.queues == @queues
     and @requests.size == old @requests.size
-  claim ledger.has_only_stepped(old ledger, item, @pairs, result)
+  claim ledger.has_only_stepped(old ledger, item, @pairs, result) and result <= u32.max_value()
 
   queue = replace(edit @queues[item], Queue {})
 

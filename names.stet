@@ -46,6 +46,14 @@ pub fn Names.keep_only(edit self, kept: [NodeId], node_count: Size) {
     id < kept.size or @name_of(id) >= (old self).name_of(node_count)
   }
 
+  claim every name: Int {
+    if (old self).id_of(name) < node_count and name >= 0 { @id_of(name) < kept.size }
+  }
+
+  claim every name: Int {
+    if (old self).is_retired(name) { @is_retired(name) }
+  }
+
   @survivors = kept.map(id => @name(id))
   @reclaimed += node_count - kept.size
 }
@@ -64,6 +72,9 @@ pub spec fn Names.id_of(self, name: Int) -> Int {
     @survivors.find(name) else -1
   }
 }
+
+// It was given out, and its node has been reclaimed.
+pub spec fn Names.is_retired(self, name: Int) -> Bool { name >= 0 and @id_of(name) < 0 }
 
 pub proof fn Names.finds_each_name(self, id: Int) {
   require id >= 0

@@ -51,6 +51,9 @@ pub type Store<Item: Key + Copy + Owned, Rank: Key + Ordered + Owned = Int> {
   // Building one family never changes another.
   claim every pub method except [keep_only] { @keeps_all_of(old self) }
 
+  // A family that was freed is never taken for a later one.
+  claim every pub method { @has_freed_all_of(old self) }
+
 // Makes a store whose diagrams have the items in order of rank, lowest first. Items of equal rank
 // go in the order that the store first met them.
 pub fn Store.new(take rank_of: fn(Item) -> Rank) -> Store<Item, Rank> {
@@ -332,9 +335,9 @@ pub fn Store.size(self) -> Size { @forest.size() - 2 }
 pub fn Store.keep_only(edit self, families: [Family<Item>]) {
   claim every family in families { @keeps(family, old self) }
 
-  // Any other family is either refused or unchanged.
+  // Any other family is either freed or unchanged.
   claim every family: Family<Item> {
-    if (old self).owns(family) and @owns(family) { @keeps(family, old self) }
+    if (old self).owns(family) { @has_freed(family) or @keeps(family, old self) }
   }
 
   roots = families.map(family => @root(family))
@@ -481,6 +484,12 @@ pub spec fn Store.owns(self, family: Family<Item>) -> Bool {
   @is_handle(family, @names.id_of(family.name))
 }
 
+pub spec fn Store.has_freed(self, family: Family<Item>) -> Bool {
+  claim if result { not @owns(family) }
+
+  @names.is_retired(family.name)
+}
+
 // The items are those that have these ids, in the same order.
 pub spec fn Store.lists(self, items: [Item], ids: [ItemId]) -> Bool {
   items.size == ids.size
@@ -538,6 +547,12 @@ pub spec fn Store.keeps(self, family: Family<Item>, earlier: Store<Item, Rank>) 
 pub spec fn Store.keeps_all_of(self, earlier: Store<Item, Rank>) -> Bool {
   every family: Family<Item> {
     if earlier.owns(family) { @keeps(family, earlier) }
+  }
+}
+
+pub spec fn Store.has_freed_all_of(self, earlier: Store<Item, Rank>) -> Bool {
+  every family: Family<Item> {
+    if earlier.has_freed(family) { @has_freed(family) }
   }
 }
 

@@ -1,4 +1,4 @@
-// Stores this small let every `tested claim` be checked in full on each call.
+// Stores this small let the `tested claim` be checked in full on each call.
 
 type Item = Int where 0 <= it < 4
 

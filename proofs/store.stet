@@ -22,11 +22,12 @@ proof fn Store.survived(self, earlier: Store<Item, Rank>, kept: [NodeId]) {
   require @is_pruned(earlier, kept)
   claim every family: Family<Item> {
     if earlier.owns(family)
-        and (@owns(family) or any id in kept { id == earlier.names.id_of(family.name) }) {
+        and (0 <= @names.id_of(family.name) < kept.size
+          or any id in kept { id == earlier.names.id_of(family.name) }) {
       @keeps(family, earlier)
     }
   } by {
-    if @owns(family) {
+    if 0 <= @names.id_of(family.name) < kept.size {
       // If its name is still in use, that's by a copy of the same node.
       earlier.names.finds_each_name(kept[@names.id_of(family.name)])
     } else if kept.find_where(id => id == earlier.names.id_of(family.name)) is some(id) {
