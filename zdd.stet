@@ -73,7 +73,7 @@ pub fn Store.empty(self) -> Family<Item> {
 // Returns the family whose only set is these items. Here and in every other list of items, their
 // order doesn't matter, and nor do repeats.
 pub fn Store.single(edit self, items: [Item]) -> Family<Item> {
-  claim @owns(result)
+  claim @owns(result) and @knows(items)
   claim every set: Items { has(@tree(result), set.ids) == @is_set_of(set.ids, items) }
 
   ids = @add_items(items)
@@ -84,7 +84,7 @@ pub fn Store.single(edit self, items: [Item]) -> Family<Item> {
 
 // Returns the family of these sets.
 pub fn Store.from_sets(edit self, sets: [List<Item>]) -> Family<Item> {
-  claim @owns(result)
+  claim @owns(result) and every items in sets { @knows(items) }
   claim every set: Items {
     has(@tree(result), set.ids) == any items in sets { @is_set_of(set.ids, items) }
   }
@@ -125,12 +125,13 @@ pub fn Store.from_sets(edit self, sets: [List<Item>]) -> Family<Item> {
     }
   }
 
+  prove every at, items in sets { @knows(items) } by { @keeps_set_of(built, listed[at].ids, items) }
   @family(root)
 }
 
 // Returns every subset of these items, including the empty one.
 pub fn Store.subsets(edit self, items: [Item]) -> Family<Item> {
-  claim @owns(result)
+  claim @owns(result) and @knows(items)
   claim every set: Items { has(@tree(result), set.ids) == @is_subset_of(set.ids, items) }
 
   ids = @add_items(items)
@@ -141,7 +142,7 @@ pub fn Store.subsets(edit self, items: [Item]) -> Family<Item> {
 
 // Returns every set of exactly `size` of these items.
 pub fn Store.subsets_of_size(edit self, items: [Item], size: Size) -> Family<Item> {
-  claim @owns(result)
+  claim @owns(result) and @knows(items)
   claim every set: Items {
     has(@tree(result), set.ids) == (@is_subset_of(set.ids, items) and set.ids.size == size)
   }
@@ -501,6 +502,11 @@ pub spec fn Store.has_item(self, set: [ItemId], item: Item) -> Bool {
   @items.position(item) is some(position)
     and position <= ItemId.max_value()
     and set.has(ItemId(position))
+}
+
+// Each of these items has an id.
+pub spec fn Store.knows(self, items: [Item]) -> Bool {
+  every item in items { @items.has(item) }
 }
 
 // A tree has each set as a list of ids in the store's order. This says whether it's the one that

@@ -44,7 +44,7 @@ proof fn Store.finds_each_item(self) {
 
 proof fn Store.has_met_all(self, set: [ItemId], items: [Item]) {
   require @is_set_of(set, items)
-  claim every item in items { @items.has(item) }
+  claim @knows(items)
 }
 
 proof fn Store.sorts_set_of(self, listed: [ItemId], set: [ItemId], items: [Item]) {
