@@ -37,8 +37,9 @@ simd fn count_by_digits(list: [Node], reach: Reach, root: NodeId) -> Natural? {
   sums[empty_set] = 1
   proof starts_counting(list, reach, sums)
   loop {
-    invariant Round { list, reach, place: digits.size }.is_done_to(sums, first, 0)
+    // The digits so far are the total's, and each sum has the carry into the next.
     invariant are_digits(digits, total)
+      and Round { list, reach, place: digits.size }.is_done_to(sums, first, 0)
 
     spec round = Round { list, reach, place: digits.size }
     add_digits(list, reach, edit sums, first, proof_only(round))
@@ -46,10 +47,6 @@ simd fn count_by_digits(list: [Node], reach: Reach, root: NodeId) -> Natural? {
     digits.push(sums[reach.slot(root)] & digit_mask)
     spec added = sums
     skipped = sums[first..].find_where(sum => sum > digit_mask) else {
-      prove every at in first..sums.size { sums[at] <= digit_mask } by {
-        prove sums[first..][at - first] == sums[at]
-      }
-
       proof round.has_no_more(sums, first, sums.size, root)
       return from_digits(digits, proof_only(Total { value: total }))
     }
@@ -57,10 +54,6 @@ simd fn count_by_digits(list: [Node], reach: Reach, root: NodeId) -> Natural? {
     if digits.size == most_digits { return none }
 
     // Nodes before the first carry have no more digits.
-    prove every at in first..first + skipped { sums[at] <= digit_mask } by {
-      prove sums[first..][at - first] == sums[at]
-    }
-
     sums[first..first + skipped].fill(0)
     proof round.carries(added, sums, first, first + skipped)
     first += skipped
@@ -81,7 +74,6 @@ inline fn add_digits(
   claim round.is_done_to(sums, first, 1 << 32)
 
   var walk = reach.walk_from(first)
-  proof round.skips(sums, first, 0, walk.from)
   spec var from = walk.from
   while walk.next() is some((id, slot)) {
     invariant identical(walk.reach, reach)
@@ -89,15 +81,12 @@ inline fn add_digits(
       and round.is_done_to(sums, first, from)
 
     spec before = sums
-    proof round.skips(sums, first, from, id)
     low = sums[reach.slot(list[id].low)] & digit_mask
     high = sums[reach.slot(list[id].high)] & digit_mask
     sums[slot] = low + high + (sums[slot] >> digit_bits)
     proof round.adds(before, sums, first, id)
     spec from = walk.from
   }
-
-  proof round.skips(sums, first, from, 1 << 32)
 }
 
 // Each limb has the rest of one digit, and the start of the next.
@@ -117,7 +106,6 @@ fn from_digits(digits: [u64], total: ProofOnly<Total>) -> Natural {
     next = digits.get(at + 1) else 0
     limb = digit >> at | next <<% (digit_bits - at)
     proof makes_limb(total, digit, next, at)
-    proof natural.pushed(limbs, limb)
     limbs.push(limb)
   }
 

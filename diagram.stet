@@ -29,8 +29,6 @@ internal simd fn Diagram.new<Rank: Key + Ordered + Owned>(
   reach.renumber(edit nodes, ids, proof_only(list))
   position = ids.partition_point(id => id < root)
   proof {
-    prove ids.find(root) == position
-    renumbering_is_sound(list, nodes, ids)
     renumbering_keeps_trees(list, nodes, ids)
     forest.is_fit_for_queries(root)
   }

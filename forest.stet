@@ -173,18 +173,10 @@ internal fn Forest.subsets_of_size(edit self, items: [ItemId], size: Size) -> No
 
     // Other sizes would be too small for the earlier items to make up, or too large to reach.
     for n in reverse max(size - at, 1)..min(size, items.size - at) + 1 {
-      invariant @extends(old self)
-        and by_size.size == size + 1
-        and every id in by_size { id < @size() }
-      invariant every left in max(size - at - 1, 0)..n {
-        @tree(by_size[left]) == sized_subsets(items[at + 1..], left)
-      }
-
       invariant every done in n..size + 1 {
         @tree(by_size[done]) == sized_subsets(items[at..], done)
       }
 
-      prove items[at..][1..] == items[at + 1..]
       by_size[n] = @branch(item, by_size[n], by_size[n - 1])
     }
   }
@@ -248,7 +240,6 @@ internal simd fn Forest.keep_only(edit self, roots: [NodeId]) -> List<NodeId> {
   kept = reach.ids()
   @nodes.keep_only(reach, kept)
   proof renumbering_keeps_trees(old @nodes.list, @nodes.list, kept)
-  proof renumbering_keeps_order(@order.ranks, old @nodes.list, @nodes.list, kept)
   @wholes.clear()
   if roots.all(root => root == highest) { @note_whole(2) }
   kept
@@ -332,5 +323,4 @@ pub proof fn Forest.is_canonical(self, a: NodeId, b: NodeId) {
   @reduces(a)
   @reduces(b)
   meaning.same_sets_same_tree(@order.ranks, @tree(a), @tree(b))
-  @has_no_tree_twice(a, b)
 }

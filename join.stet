@@ -23,12 +23,6 @@ internal fn join_each<Rank: Key + Ordered + Owned>(
 
   var answers = Map<Pair, NodeId>(), unions = Combiner(:union)
   for at in 0..lefts.size {
-    invariant forest.extends(old forest) and is_ready(forest, answers, unions)
-    invariant every later in at..lefts.size { lefts[later] == (old lefts)[later] }
-    invariant every done in 0..at {
-      is_answer(forest, Pair { left: (old lefts)[done], right }, lefts[done])
-    }
-
     lefts[at] = join(edit forest, edit answers, edit unions, lefts[at], right)
   }
 }

@@ -82,11 +82,12 @@ internal simd fn Levels.apply<Rank: Key + Ordered + Owned>(
     invariant waiting == @waiting.items() and are_waiting(@queues, waiting)
     invariant @is_between_levels(ledger) and ledger.is_for(forest, operation, lefts.size)
     invariant ledger.steps.size == step_count and first_asked.is_prefix_of(ledger.asked)
+
+    // Each step has its two requests, and is in its first item's level.
     invariant ledger.has_splits(step_count) and ledger.has_levels(@done, step_count)
 
     spec (before, queues) = (ledger, @queues)
     steps = @drop_repeats(item, step_count, edit ledger)
-    proof stop_waiting(queues, waiting, item, @waiting.items())
     opened = @split(forest.nodes.list, operation, item, steps, edit ledger)
     @enqueue(forest, opened, edit ledger)
     proof before.adds_level(ledger, @done, Level { item, steps: u32(steps) })
@@ -130,13 +131,8 @@ inline fn Levels.ask_first<Rank: Key + Ordered + Owned>(
   @open.grow_to(lefts.size, Open { pair: Pair { left: no_sets, right: no_sets }, request: 0 })
 
   var opened: Size = 0
-  proof ledger.starts(@requests)
   for at, left in lefts {
     invariant ledger.agrees(@requests) and ledger.has_only_asked(old ledger, @open, opened)
-    invariant ledger.asked.size == at and @requests.size == lefts.size
-    invariant every done in 0..at {
-      ledger.asked[done] == Pair { left: lefts[done], right: rights[done] }
-    }
 
     pair = Pair { left, right: rights[at] }
     ask(edit @requests, edit @open, edit opened, operation, pair, at, edit ledger)
@@ -168,7 +164,6 @@ inline fn ask<Rank: Key + Ordered + Owned>(
   requests[request] = Request { left: obvious_answer(operation, pair), right: 0, next: 0 }
   open[opened] = Open { pair, request: u32(request) }
   opened += Int((pair.left != pair.right) & (min(pair.left, pair.right) != no_sets))
-  proof ledger.asks(old requests, requests, pair, u32(request))
   ledger = proof_only(ledger.after_ask(pair, u32(request)))
 }
 
@@ -205,8 +200,6 @@ fn Levels.enqueue<Rank: Key + Ordered + Owned>(
       and ledger.queues == @queues
       and ledger.has_same_work(old ledger)
     invariant ledger.opens == old ledger.opens and ledger.enqueued == at
-    invariant are_waiting(@queues, @waiting.items())
-    invariant @requests.size == old @requests.size and @queues.size == old @queues.size
 
     spec (requests, queues, waiting) = (@requests, @queues, @waiting.items())
     (a, b) = (list[pair.left].item, list[pair.right].item)
@@ -220,7 +213,6 @@ fn Levels.enqueue<Rank: Key + Ordered + Owned>(
     ledger = proof_only(ledger.after_enqueue(request, item, @queues[item]))
   }
 
-  proof ledger.ends_enqueueing(@requests)
   ledger = proof_only(Ledger { ..ledger, opens: [], enqueued: 0 })
 }
 
@@ -259,7 +251,6 @@ fn Levels.drop_repeats<Rank: Key + Ordered + Owned>(
   first = u32(first_step)
   var request = queue.first, count: u32 = 0
   for done in 0..queue.size {
-    invariant ledger.agrees(@requests) and @requests.size == old @requests.size
     invariant ledger.has_only_stepped(old ledger, item, @pairs, count)
     invariant ledger.queues
       == @queues.with_item_at(item, Queue { first: request, size: u32(queue.size - done) })
@@ -274,15 +265,12 @@ fn Levels.drop_repeats<Rank: Key + Ordered + Owned>(
     var slot = Size(((u64(left) | u64(right) << 32) *% 0x9e37_79b9_7f4a_7c15) >> (64 - bits))
     var position = min(@steps[slot] -% first, count)
     while @pairs[position] != pair {
-      invariant position <= count
-
       slot = (slot + 1) & ((1 << bits) - 1)
       position = min(@steps[slot] -% first, count)
     }
 
     @steps[slot] = first + position
     @requests[request] = Request { left: no_sets, right: first + position, next }
-    prove @pairs[..count] == pairs and @pairs[..count + 1] == pairs + [pair]
     proof ledger.dequeues(requests, @requests, item, first + position)
     ledger = proof_only(ledger.after_dequeue(item, first + position, next))
     count += u32(position == count)
@@ -317,19 +305,16 @@ fn Levels.split<Rank: Key + Ordered + Owned>(
   first = @requests.size
   @requests.grow_by(2 * steps, Request { left: no_sets, right: 0, next: 0 })
   @open.grow_to(2 * steps, Open { pair: Pair { left: no_sets, right: no_sets }, request: 0 })
-  proof ledger.makes_room(old @requests, @requests)
 
   var opened: Size = 0
   for at, pair in @pairs[..steps] {
     invariant ledger.agrees(@requests) and ledger.has_only_asked(old ledger, @open, opened)
-    invariant ledger.asked.size == first + 2 * at and @requests.size == first + 2 * steps
     invariant every done in 0..at { ledger.has_halves(first + 2 * done, @pairs[done], item) }
 
     (a_low, a_high) = halves(list, pair.left, item)
     (b_low, b_high) = halves(list, pair.right, item)
     low = Pair { left: a_low, right: b_low }
     high = Pair { left: a_high, right: b_high }
-    prove split_at(list, pair, item) == Split { item, low, high }
     ask(edit @requests, edit @open, edit opened, operation, low, first + 2 * at, edit ledger)
     ask(edit @requests, edit @open, edit opened, operation, high, first + 2 * at + 1, edit ledger)
   }
@@ -368,25 +353,19 @@ simd fn Levels.make_nodes<Rank: Key + Ordered + Owned>(
     invariant forest.extends(old forest) and ledger.has_answers(forest, @answers, end)
     invariant done == @done and ledger.has_levels(done, end) and request == ledger.low_request(end)
 
-    proof unfold ledger.has_levels(done, end)
     for step in reverse end - level.steps..end {
       invariant forest.extends(old forest) and ledger.has_answers(forest, @answers, step)
-      invariant request == ledger.low_request(step)
 
       request -= 2
       proof ledger.answers_step(forest, @requests, @answers, step)
-      spec (before, answers) = (forest, @answers)
       low = answer_to(@requests[request], @answers)
       high = answer_to(@requests[request + 1], @answers)
       @answers[step] = forest.branch_unchecked(level.item, low, high)
-      proof ledger.adds_answer(before, forest, answers, @answers, step)
     }
 
     end -= level.steps
     spec done = @done
   }
-
-  proof unfold ledger.has_levels(done, end)
 }
 
 inline fn answer_to(request: Request, answers: [NodeId]) -> NodeId {

@@ -129,6 +129,7 @@ inline fn Nodes.branch_near(edit self, node: Node) -> NodeId {
   var other = @newest[node.home(@newest.size)]
   proof @starts_search(node)
   while other > node.youngest() {
+    // The chain skips no node with this hash.
     invariant @is_searched_to(node, other)
 
     if @list[other] == node { return other }
@@ -136,7 +137,6 @@ inline fn Nodes.branch_near(edit self, node: Node) -> NodeId {
     other = @previous[wrap(other, @previous.size)]
   }
 
-  proof @ends_search(node, other)
   @push(node)
   @note_near(node, id)
   id
@@ -177,11 +177,8 @@ fn Nodes.note_far(edit self, id: NodeId, near_end: ProofOnly<Int>) {
 
   number = @list[id].youngest() >> block_bits
   @add_blocks(number)
-  spec before = @tables()
-  proof before.have_table(near_end, id, number)
   @blocks[number].make_room(@list, 1)
   @blocks[number].add(@list, id)
-  proof before.change_block(@tables(), number, near_end, id, id + 1)
 }
 
 inline fn Nodes.link(edit self, node: Node, id: NodeId, floor: ProofOnly<Int>) {
@@ -225,7 +222,6 @@ fn Nodes.branch_far(edit self, node: Node) -> NodeId {
   @blocks[number].slots[slot] = id
   @blocks[number].size += 1
   proof {
-    table_stays(searched.list, @list, searched.block(number).slots)
     takes_slot(@list, searched.block(number).slots, @blocks[number].slots, slot, id)
     pushed.change_block(@tables(), number, id, id, id + 1)
     @passes_far(id)
@@ -239,11 +235,9 @@ fn Nodes.widen(edit self) {
   proved require @is_sound() and @previous.size < @widest_window
   claim @is_sound()
 
-  spec before = self
   window = min(@previous.size * 4, @widest_window)
   @newest = List.filled(hash_count(window), no_sets)
   @previous = List.filled(window, no_sets)
-  proof before.widens(self)
   @link_from(2, are_all_near: false)
 }
 
@@ -255,14 +249,8 @@ inline fn Nodes.link_from(edit self, first: Size, are_all_near: Bool) {
 
   spec floor = @floor(@list.size)
   start = max(@list.size - @previous.size, first)
-  proof @chains().have_bounds(@floor(first), first)
-  proof @chains().move_on(@floor(first), first, floor, start)
   for at in start..@list.size {
-    invariant @chains().hold(floor, at) and @list == old @list
-    invariant @previous.size == old @previous.size
-
     (node, id) = (@list[at], NodeId(at))
-    proof if not @is_near(node, id) { @chains().move_on(floor, at, floor, at + 1) }
     if are_all_near or @is_near(node, id) { @link(node, id, proof_only(floor)) }
   }
 }
@@ -272,16 +260,9 @@ inline fn Nodes.add_blocks(edit self, last: Size) {
     if (old self).tables().hold(near_end, far_end) { @tables().hold(near_end, far_end) }
   }
 
-  spec before = @tables()
   if last >= @blocks.size {
     @blocks.grow_to(last + 1, Block {})
     @last_parents.grow_to(last + 1, no_sets)
-  }
-
-  prove every near_end: Int, far_end: Int {
-    if before.hold(near_end, far_end) { @tables().hold(near_end, far_end) }
-  } by {
-    before.add_empty_blocks(@tables(), near_end, far_end)
   }
 }
 
@@ -291,12 +272,9 @@ fn Nodes.fill(edit self, number: Size) {
   claim @tables().hold(@list.size, @list.size)
   claim number < @blocks.size and @last_parents.get(number) == @blocks[number].filled_to
 
-  spec before = @tables()
-  proof before.have_table(@list.size, @list.size, number)
   missing = @near_parents(number, @blocks[number].filled_to, @last_parents[number])
   @blocks[number].add_all(@list, missing)
   @blocks[number].filled_to = @last_parents[number]
-  proof before.change_block(@tables(), number, @list.size, @list.size, @list.size)
 }
 
 // Returns the nodes after one id, and up to another, whose youngest child is near and in a block.
@@ -312,18 +290,8 @@ inline fn Nodes.near_parents(self, number: Size, after: NodeId, last: NodeId) ->
   first = max(max(number << block_bits, after), empty_set) + 1
   var parents = List.filled(last + 1 - first, no_sets), count = 0
   for id in first..last + 1 {
-    invariant 0 <= count <= id - first and parents.size == last + 1 - first
-    invariant every at in 0..count { 2 <= parents[at] < @list.size }
-    invariant every done: NodeId {
-      if first <= done < id and @tables().is_near_parent(done, number) {
-        parents[..count].has(done)
-      }
-    }
-
-    spec found = parents[..count]
     node = @list[id]
     parents[count] = NodeId(id)
-    prove parents[..count] == found and parents[..count + 1] == found + [NodeId(id)]
     count += Int((node.youngest() >> block_bits == number) & @is_near(node, NodeId(id)))
   }
 
@@ -345,13 +313,13 @@ inline fn Block.slot_for(edit self, list: [Node], node: Node) -> Size {
   @make_room(list, 1)
   var slot = node.home(@slots.size)
   while @slots[slot] != no_sets and list[@slots[slot]] != node {
+    // Each slot since the node's home has some other node.
     invariant is_probed(list, @slots, node, slot)
 
     proof probes_on(list, @slots, node, slot)
     slot = wrap(slot + 1, @slots.size)
   }
 
-  proof if @slots[slot] == no_sets { ends_probe(list, @slots, node, slot) }
   slot
 }
 
@@ -364,13 +332,10 @@ inline fn Block.add(edit self, list: [Node], id: NodeId) {
   while @slots[slot] != no_sets {
     invariant slot >= 0 and is_taken_up_to(@slots, home_of(list[id], @slots.size), slot)
 
-    proof takes_next(list, @slots, home_of(list[id], @slots.size), slot)
     slot = wrap(slot + 1, @slots.size)
   }
 
-  spec before = @slots
   @slots[slot] = id
-  proof takes_slot(list, before, @slots, slot, id)
   @size += 1
 }
 
@@ -379,12 +344,7 @@ inline fn Block.add_all(edit self, list: [Node], ids: [NodeId]) {
   claim is_table(list, @slots) and has_all_of(@slots, old @slots) and has_all_of(@slots, ids)
 
   @make_room(list, ids.size)
-  for at, id in ids {
-    invariant is_table(list, @slots) and has_all_of(@slots, old @slots)
-    invariant every done in 0..at { ids[done] == no_sets or @slots.has(ids[done]) }
-
-    @add(list, id)
-  }
+  for id in ids { @add(list, id) }
 }
 
 inline fn Block.make_room(edit self, list: [Node], more: Size) {
@@ -399,13 +359,8 @@ fn Block.grow(edit self, list: [Node], more: Size) {
 
   capacity = 1 << (3 * (@size + more) + 8).bit_width()
   crowded = replace(edit @slots, List.filled(capacity, no_sets))
-  prove is_ring_size(capacity)
-  prove is_table(list, @slots)
   @size = 0
-  for at, id in crowded {
-    invariant is_table(list, @slots)
-    invariant every done in 0..at { crowded[done] == no_sets or @slots.has(crowded[done]) }
-
+  for id in crowded {
     if id != no_sets { @add(list, id) }
   }
 }
@@ -422,14 +377,10 @@ internal simd fn Nodes.copy_shifted(edit self, from: NodeId, end: Size, floor: N
   first_copy = @list.size
   shift = NodeId(first_copy - from)
   var at: Size = from, farthest: u32 = 0, copies = [terminal(no_sets); 64]
-  proof begins_copies(@list, floor, from)
   while at + 64 <= end and lowest_child(@list[at..at + 64]) >= floor {
-    invariant from <= at <= max(from, end) and (at - from) % 64 == 0
-    invariant @list.size == first_copy + at - from and @list.size <= 1 << 32
+    // The far copies are in the tables, and the near ones wait for `note_copies`.
     invariant has_copies(old @list, @list, floor, from, at)
-    invariant @previous.size == old @previous.size and is_ring_size(@widest_window)
-    invariant @chains().hold(@floor(first_copy), first_copy)
-    invariant @tables().hold(first_copy, @list.size) and are_within(@list, first_copy, farthest)
+      and @tables().hold(first_copy, @list.size)
 
     // The list's spare room isn't in the cache either.
     for n in 0..64 by 5 {
@@ -439,13 +390,10 @@ internal simd fn Nodes.copy_shifted(edit self, from: NodeId, end: Size, floor: N
 
     // This tests that the ids fit, so nothing below wraps, and the loop can use vectors.
     first = NodeId(@list.size + 64) - 64
-    proof can_be_copied(old @list, @list, floor, from, at)
     farthest_here = shift_nodes(@list[at..at + 64], shift, first, edit copies)
     spec before = self
     @list.extend(copies)
     proof {
-      copies_more(old @list, before.list, copies, floor, from, at)
-      stay_within(before.list, copies, first_copy, farthest, farthest_here)
       before.chains().stay(@chains(), @floor(first_copy), first_copy)
       before.tables().stay(@tables(), first_copy, first)
     }
@@ -475,15 +423,9 @@ inline fn shift_nodes(
 
   var farthest: u32 = 0
   for n in 0..64 {
-    invariant every done in 0..n {
-      is_shift(originals[done], copies[done], shift)
-        and first + done - copies[done].youngest() <= farthest
-    }
-
     Node { item, low, high } = originals[n]
     node = Node { item, low: if low == no_sets { low } else { low +% shift }, high: high +% shift }
 
-    prove is_shift(originals[n], node, shift) and node.youngest() < first + n
     copies[n] = node
     farthest = max(farthest, first +% u32(n) -% node.youngest())
   }
@@ -497,16 +439,10 @@ inline fn Nodes.note_far_from(edit self, first: NodeId, farthest: u32, near_end:
   proved require first <= @list.size
   claim @tables().hold(near_end, @list.size)
 
-  if farthest <= @previous.size {
-    proof @tables().skip(near_end, first, near_end, @list.size)
-    return
-  }
+  if farthest <= @previous.size { return }
 
   for at in first..@list.size {
-    invariant @tables().hold(near_end, at) and @list == old @list
-
     id = NodeId(at)
-    proof if @is_near(@list[id], id) { @tables().skip(near_end, at, near_end, at + 1) }
     if not @is_near(@list[id], id) { @note_far(id, near_end) }
   }
 }
@@ -524,26 +460,8 @@ fn Nodes.note_copies(edit self, first: Size, farthest: Size) {
   (lowest, highest) = (max(first - farthest, 0) >> block_bits, last >> block_bits)
   @last_parents.grow_to(highest + 1, no_sets)
   for block in lowest..highest + 1 {
-    invariant @last_parents.size > highest
-    invariant every number: Size {
-      before.last_parent(number)
-        <= @tables().last_parent(number)
-        <= max(before.last_parent(number), last)
-    }
-
-    invariant every done in lowest..block {
-      @last_parents[done] >= min((done + 1) * 1024 + farthest, last)
-    }
-
     @last_parents[block] =
       max(@last_parents[block], NodeId(min(((block + 1) << block_bits) + farthest, last)))
-  }
-
-  prove every id in first..@list.size {
-    if before.is_near(id) { id <= @tables().last_parent(before.number(id)) }
-  } by {
-    prove id - farthest <= @list[id].youngest() < id
-    prove lowest <= before.number(id) <= highest
   }
 
   proof before.note_parents(@tables(), first, @list.size, @list.size)
@@ -565,10 +483,6 @@ internal fn Nodes.keep_only(edit self, reach: Reach, kept: [NodeId]) {
     @peak_size = 0
   }
 
-  proof {
-    (old self).chains().have_bounds((old self).floor(size), size)
-  }
-
   @index_again()
 }
 
@@ -576,17 +490,10 @@ inline fn move_together(edit list: List<Node>, reach: Reach, kept: [NodeId]) {
   proved require are_sound(list) and reach.is_listed(kept) and reach.is_closed(list)
   claim are_sound(list) and is_renumbering(old list, list, kept)
 
-  for at, id in kept {
-    invariant list.size == old list.size
-    invariant every done in 0..at { (old list).get(kept[done]) == list.get(done) }
-    invariant every later in at..list.size { list[later] == (old list)[later] }
-
-    list[at] = list[id]
-  }
+  for at, id in kept { list[at] = list[id] }
 
   list.truncate(kept.size)
   reach.renumber(edit list, kept, proof_only(old list))
-  proof renumbering_is_sound(old list, list, kept)
 }
 
 inline fn Nodes.index_again(edit self) {
@@ -596,10 +503,7 @@ inline fn Nodes.index_again(edit self) {
   @blocks.clear()
   @last_parents.clear()
   @newest.fill(no_sets)
-  proof @starts_index()
   for at in 2..@list.size {
-    invariant @is_indexed_to(at) and @list == old @list
-
     (node, id) = (@list[at], NodeId(at))
     if @is_near(node, id) {
       @note_near(node, id)

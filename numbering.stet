@@ -74,8 +74,10 @@ internal fn Numbering.new(list: [Node], reach: Reach, root: NodeId) -> Numbering
       and from == walk.from
       and chart.is_valid()
       and runs.is_valid()
-    invariant chart.has_nodes(list, reach, below, from)
     invariant item == no_item or items.keys().get(position) == item
+
+    // Each node so far has its count, and a way to its sets.
+    invariant chart.has_nodes(list, reach, below, from)
 
     spec before = Chart { items: items.keys(), runs: runs.list, forks, limbs }
     node = list[id]
@@ -87,7 +89,6 @@ internal fn Numbering.new(list: [Node], reach: Reach, root: NodeId) -> Numbering
     (low, high) = (below[reach.slot(node.low)], below[reach.slot(node.high)])
     spec known = Chart { ..before, items: items.keys() }
     proof {
-      before.gains(known)
       before.has_node(known, list, reach, below, from, node.low)
       before.has_node(known, list, reach, below, from, node.high)
     }
@@ -131,7 +132,6 @@ fn to_natural(limbs: [u64], count: Count) -> Natural {
   claim result.value() == count_value(limbs, count)
 
   own = List.filled_by(limb_count(limbs, count), at => limb(limbs, count, at))
-  prove own == limbs_of(limbs, count)
   Natural.from_limbs(own)
 }
 
@@ -175,24 +175,17 @@ fn Runs.lead_with(
     way = way_to_last(forks)
   }
 
-  spec forked = Chart { ..chart, forks }
-  prove forked.is_valid() and forked.has(way) and way.tree == (old way).tree
-  proof forked.has_run(way.run)
   spec ids = [chart.items[item]] + @list[way.run].ids
   if @list[@longer[way.run]].items[0] != item {
     rest = @list[way.run]
     var run = Run { items: [item; longest_run], size: rest.size + 1, ids: proof_only(ids) }
     run.items[1..].copy_from(rest.items[..longest_run - 1])
-    prove run.items[0] == item and run.items[1] == rest.items[0] and run.items[2] == rest.items[1]
     @longer[way.run] = u32(@list.size)
     @list.push(run)
     @longer.push(0)
-    proof forked.gains(Chart { ..forked, runs: @list })
   }
 
   run = @longer[way.run]
-  proof { Chart { ..forked, runs: @list }.has_run(run) }
-  prove @list[run].ids == ids and ids[1..] == @list[way.run].ids
   Way { run, fork: way.fork, tree: proof_only(:fork(chart.items[item], :no_sets, way.tree)) }
 }
 
@@ -220,12 +213,7 @@ fn add(edit limbs: List<u64>, a: Count, b: Count) -> Count {
   claim (old limbs).is_prefix_of(limbs) and is_count(limbs, result)
   claim count_value(limbs, result) == value_of(a_limbs) + value_of(b_limbs)
 
-  proof has_value(limbs, a)
-  proof has_value(limbs, b)
-  if max(a, b) < large and a + b < large {
-    proof has_value(limbs, a + b)
-    return a + b
-  }
+  if max(a, b) < large and a + b < large { return a + b }
 
   start = limbs.size
   size = max(limb_count(limbs, a), limb_count(limbs, b))
@@ -253,11 +241,9 @@ fn add(edit limbs: List<u64>, a: Count, b: Count) -> Count {
   if carry != 0 {
     limbs.push(carry)
     limbs[start] += 1
-    proof natural.pushed(total, carry)
     spec total = total + [carry]
   }
 
-  prove value_of(total) == value_of(a_limbs) + value_of(b_limbs)
   proof is_large_sum(old limbs, limbs, a_limbs, b_limbs, total)
   large + u64(start)
 }
@@ -269,17 +255,13 @@ fn try_subtract(edit index: List<u64>, limbs: [u64], count: Count) -> Bool {
   claim value_of(index) == value_of(old index) - if result { count_value(limbs, count) } else { 0 }
 
   spec other = limbs_of(limbs, count)
-  proof has_value(limbs, count)
   proof natural.shorter_is_less(index, other)
   if index.size < limb_count(limbs, count) { return false }
 
   var top = index.size - 1
   while top > 0 and index[top] == limb(limbs, count, top) {
-    invariant -1 <= top < index.size
     invariant value_of(index) - lowest(index, top + 1) == value_of(other) - lowest(other, top + 1)
 
-    proof natural.next_limb(index, top)
-    proof natural.next_limb(other, top)
     top -= 1
   }
 
@@ -308,11 +290,7 @@ fn try_subtract(edit index: List<u64>, limbs: [u64], count: Count) -> Bool {
 
   proof natural.bounds(index)
   prove value_of(index) == value_of(old index) - value_of(other)
-  while index.last() == 0 {
-    invariant value_of(index) == value_of(old index) - value_of(other)
-
-    _ = index.pop()
-  }
+  while index.last() == 0 { _ = index.pop() }
 
   true
 }
@@ -332,9 +310,7 @@ pub fn Numbering.member(self, index: Natural) -> List<u32>? {
     invariant size <= set.size and are_positions(@items, set[..size], taken) and is_trimmed(rest)
     invariant @chart().leads_to(way, value_of(rest), taken, whole)
 
-    proof is_small_or_large(rest)
     proof @chart().follows(way, value_of(rest), taken, whole)
-    proof adds_positions(@items, set[..size], taken, @runs[way.run])
     add_run(edit set, edit size, @runs[way.run])
     spec taken = taken + @runs[way.run].ids
     fork = @forks[way.fork]
@@ -346,10 +322,11 @@ pub fn Numbering.member(self, index: Natural) -> List<u32>? {
   var small = rest.first() else 0
   loop {
     invariant size <= set.size and are_positions(@items, set[..size], taken) and small < large
+
+    // What's been taken, and then the way's set with this number, make the set that's wanted.
     invariant @chart().leads_to(way, small, taken, whole)
 
     proof @chart().follows(way, small, taken, whole)
-    proof adds_positions(@items, set[..size], taken, @runs[way.run])
     add_run(edit set, edit size, @runs[way.run])
     spec taken = taken + @runs[way.run].ids
     if way.fork == 0 { break }

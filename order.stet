@@ -54,15 +54,12 @@ pub fn Order.place_all(edit self) {
   @places.grow_to(@ranks.size + 1, 0)
   for place, item in sorted {
     invariant @places.size == @ranks.size + 1 and @places[0] == u32.max_value()
-    invariant every done in 0..place { @places[sorted[done] + 1] == done }
 
     @places[item + 1] = u32(place)
   }
 
   prove every item in 0..@ranks.size {
     @places[item + 1] < sorted.size and sorted[@places[item + 1]] == item
-  } by {
-    prove sorted.has(ItemId(item))
   }
 }
 
@@ -73,7 +70,6 @@ fn Order.sorted_items(self) -> List<ItemId> {
   // Those that have places start out in order, which leaves the sort little to do.
   var sorted = List.filled_by(@ranks.size, item => ItemId(item))
   for item, place in @places[1..] {
-    invariant sorted.size == @ranks.size
     invariant every done in 0..item { sorted[@places[done + 1]] == done }
     invariant every at in @places.size - 1..sorted.size { sorted[at] == at }
 
@@ -83,8 +79,6 @@ fn Order.sorted_items(self) -> List<ItemId> {
   proof every_place_is_taken(@ranks, @places)
   prove every at in 0..@places.size - 1 {
     sorted[at] < @places.size - 1 and @places[sorted[at] + 1] == at
-  } by {
-    prove @places[1..].has(u32(at))
   }
 
   prove sorted.all_distinct(item => item) and every item in sorted { item < @ranks.size }

@@ -23,8 +23,6 @@ internal inline fn Group.take_lowest(edit self) -> (NodeId, Size) {
   }
 
   n = @bits.trailing_zeros()
-  proof lowest_bit(@bits)
-  prove @start | NodeId(n) == @start + n
   @bits &= @bits - 1
   (@start | NodeId(n), Int(@slot) + n)
 }
@@ -59,14 +57,8 @@ internal fn Reach.of_nodes(take groups: List<Group>) -> Reach {
   proved require are_apart(groups, 1) and every group in groups { group.is_node() }
   claim are_alike(result.groups, groups)
 
-  spec given = groups
   slot_count = groups.size + 2
-  for at, edit group in groups {
-    invariant are_alike(groups, given)
-    invariant every done in 0..at { groups[done].slot == slot_count - 1 - done }
-
-    group.slot = u32(slot_count - 1 - at)
-  }
+  for at, edit group in groups { group.slot = u32(slot_count - 1 - at) }
 
   Reach { slot_count, groups, gaps: [] }
 }
@@ -82,11 +74,9 @@ internal fn Reach.of_words(take groups: List<Group>, highest: NodeId) -> Reach {
 
   claim are_alike(result.groups, groups)
 
-  spec given = groups
   var gaps = List.filled(highest / 64 + 1, u32(0))
   last = groups.size - 1
   for at, edit group in groups {
-    invariant are_alike(groups, given) and gaps.size == highest / 64 + 1
     invariant every done in 0..at {
       groups[done].slot == 64 * (last - done) and groups[done].has_gap(gaps)
     }
@@ -134,25 +124,10 @@ internal inline fn Reach.walk_from(self, first_slot: Size) -> Walk {
     if @has_node(id) and id < result.from { @slot_of(id) < first_slot }
   }
 
-  proof @slots_fall()
   left = @groups.partition_point(group => group.slot + 64 > first_slot)
-  prove every at in left..@groups.size { @groups[at].slot + 64 <= first_slot } by {
-    if left < @groups.size { prove @groups[left].slot + 64 <= first_slot }
-  }
+  prove every at in left..@groups.size { @groups[at].slot + 64 <= first_slot }
 
   spec from = if left > 0 { Int(@groups[left - 1].start) } else { 1 << 32 }
-  prove every id: NodeId {
-    if @has_node(id) and id < from { @slot_of(id) < first_slot }
-  } by {
-    at = group_of(@groups, id)
-    @places(at, id)
-    if at < left { @places(left - 1, id) }
-    prove if at < left { @groups[at].start >= from }
-    prove @groups[at].has(id)
-    prove @groups[at].start <= id < @groups[at].start + 64
-    prove at >= left
-    prove @groups[at].slot + 64 <= first_slot
-  }
 
   Walk { reach: self, left, from: proof_only(from) }
 }
@@ -179,10 +154,6 @@ internal inline fn Walk.next(edit self) -> (NodeId, Size)? {
   }
 
   while @group.bits == 0 {
-    invariant identical(@reach, old @reach) and @from == old @from
-    invariant is_rest(@reach, @left, @group, @from)
-
-    proof moves_to_next_group(@reach, @left, @group, @from)
     if @left == 0 { return none }
     @left -= 1
     @group = @reach.groups[@left]
@@ -202,7 +173,6 @@ internal fn Reach.ids(self) -> List<NodeId> {
   var ids: List<NodeId> = [no_sets, empty_set], walk = @walk()
   ids.reserve_exact(@node_count())
   while walk.next() is some((id, _)) {
-    invariant identical(walk.reach, self)
     invariant ids.size >= 2 and ids[0] == no_sets and ids[1] == empty_set and are_rising(ids)
     invariant every at, done in ids { @has(done) and at <= done < max(walk.from, 2) }
     invariant every done: NodeId {
@@ -226,21 +196,12 @@ internal simd fn Reach.renumber(
   proved require nodes.size == ids.size and every at, id in ids { list.get(id) == nodes[at] }
   claim is_renumbering(list, nodes, ids)
 
-  prove ids.size <= list.size by { prove @has(ids[ids.size - 1]) }
   var new_ids = List.filled(@slot_count, no_sets)
   new_ids[empty_set] = empty_set
   for at in 2..ids.size {
-    invariant new_ids.size == @slot_count and nodes.size == ids.size
     invariant every done in 0..at { new_ids[@slot_of(ids[done])] == done }
-    invariant every other, id in ids {
-      if other < 2 or other >= at { list.get(id) == nodes[other] }
-    }
-
-    invariant every done in 2..at { is_copy(nodes[done], list[ids[done]], ids) }
 
     Node { item, low, high } = nodes[at]
-    prove ids.find(low) is some(position) and position < at
-    prove ids.find(high) is some(position) and position < at
     nodes[at] = Node { item, low: new_ids[@slot(low)], high: new_ids[@slot(high)] }
     new_ids[@slot(ids[at])] = NodeId(at)
   }

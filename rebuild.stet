@@ -63,7 +63,6 @@ internal fn containing<Rank: Key + Ordered + Owned>(
 
   spec goal = Goal { ranks: forest.order.ranks, change: :demand, landmarks: items }
   proof forest.reduces(root)
-  proof forest.has_node(root)
   proof goal.demands_all(forest.tree(root))
   first = items.first() else return root
   if forest.order.is_before(first, forest.nodes.list[root].item) { return no_sets }
@@ -125,23 +124,14 @@ internal fn Top.rebuild<Rank: Key + Ordered + Owned>(
 
   var answers = List.filled(@reach.slot_count, no_sets)
   for at, id in @edge {
-    invariant answers.size == @reach.slot_count
-      and every answer in answers { answer < forest.size() }
     invariant every done in 0..at {
       goal.is_met_in(forest, @edge[done], answers[@reach.slot_of(@edge[done])])
     }
 
-    invariant every other: NodeId {
-      if @reach.has(other) and not @edge.has(other) { answers[@reach.slot_of(other)] == no_sets }
-    }
-
-    prove @edge.has(id) and @reach.has(id)
-    prove every done in 0..at { @edge.has(@edge[done]) and @reach.has(@edge[done]) }
     answers[@reach.slot(id)] = swapped[at]
   }
 
   spec job = Job { plan: @plan, reach: @reach, list: forest.nodes.list, swaps: answers }
-  proof job.is_set_up(self, forest, goal)
   first_new = forest.size()
   make_nodes(edit forest.nodes, @reach, edit answers, proof_only(job))
   proof job.is_right(old forest, forest, goal, answers, @root)
@@ -201,7 +191,6 @@ Rules<Rank> is Guide {
 
     var from = end, plain: Rule? = none
     while from > limit {
-      invariant 0 <= from <= end and (from == end or end <= list.size)
       invariant if plain is some(rule) { rule.keeps_low and rule.keeps_high }
       invariant every id in from..end {
         plain == rule_of(@order.ranks, @change, @landmarks, list[id].item)
@@ -214,9 +203,6 @@ Rules<Rank> is Guide {
     }
 
     floor = if plain?.due == no_item { 0 } else { NodeId(from) }
-    proof if is_well_linked(list) and plain is some(rule) and from < end {
-      stretch_is_plain(@order.ranks, @change, @landmarks, list, from, end, rule)
-    }
 
     Stretch { from: NodeId(from), lowest_child: floor }
   }
@@ -229,17 +215,9 @@ simd fn start_of_item(list: [Node], limit: NodeId, end: Size) -> Size {
 
   item = list[end - 1].item
   var from = end
-  while from >= limit + 8 and have_item(list[from - 8..from], item) {
-    invariant 0 <= from <= end and every id in from..end { list[id].item == item }
+  while from >= limit + 8 and have_item(list[from - 8..from], item) { from -= 8 }
 
-    from -= 8
-  }
-
-  while from > limit and list[from - 1].item == item {
-    invariant 0 <= from <= end and every id in from..end { list[id].item == item }
-
-    from -= 1
-  }
+  while from > limit and list[from - 1].item == item { from -= 1 }
 
   from
 }
@@ -250,13 +228,7 @@ inline fn have_item(nodes: [Node], item: ItemId) -> Bool {
   }
 
   var differences: u32 = 0
-  for at, node in nodes {
-    invariant if differences == 0 {
-      every done in 0..at { nodes[done].item == item }
-    }
-
-    differences |= node.item ^ item
-  }
+  for node in nodes { differences |= node.item ^ item }
 
   differences == 0
 }
@@ -274,9 +246,7 @@ simd fn make_nodes(edit nodes: Nodes, reach: Reach, edit answers: [NodeId], job:
 
   groups = reach.groups[..]
   var left = groups.size, shifted_from: NodeId = 0, shifted_to: Size = 0, full_to: Size = 0
-  proof job.starts()
   while left > 0 {
-    invariant 0 <= left <= groups.size and nodes.is_sound()
     invariant job.is_done_to(nodes.list, answers, reach.start_of(left))
     invariant shifted_to <= reach.start_of(left) and reach.is_full_to(left, full_to)
     invariant if shifted_to == reach.start_of(left) and shifted_to > 0 {
@@ -297,7 +267,6 @@ simd fn make_nodes(edit nodes: Nodes, reach: Reach, edit answers: [NodeId], job:
     first_new = nodes.list.size
     spec (list, before) = (nodes.list, answers)
     make_group(edit nodes, reach, left - 1, edit answers, job)
-    proof reach.stays_full(left, full_to, 1)
     left -= 1
     if group.is_full()
         and have_same_shape(nodes.list[group.start..][..64], nodes.list[first_new..]) {
@@ -337,13 +306,6 @@ inline fn copy_groups(
   copied = nodes.copy_shifted(first, full_to, shifted_from) - first
   number_from(edit answers[slot..slot + copied], first_new)
   proof {
-    prove every at in 0..answers.size {
-      answers[at]
-        == if slot <= at < slot + copied { first_new + at - slot } else { (old answers)[at] }
-    } by {
-      if slot <= at < slot + copied { prove answers[slot..slot + copied][at - slot] == answers[at] }
-    }
-
     job.copies(
       old nodes.list,
       old answers,
@@ -354,7 +316,6 @@ inline fn copy_groups(
       first + copied,
     )
     reach.stays_full(left, full_to, copied / 64)
-    job.skips(nodes.list, answers, first + copied, reach.start_of(left - copied / 64))
   }
 
   copied / 64
@@ -374,12 +335,7 @@ fn end_of_full(reach: Reach, left: Size) -> Size {
 
   groups = reach.groups[..left]
   var end: Size = groups[left - 1].start
-  for at, group in reverse groups {
-    invariant end == reach.start_of(left) + 64 * (left - at)
-    invariant every done in at..left {
-      groups[done].is_full() and groups[done].start == reach.start_of(left) + 64 * (left - 1 - done)
-    }
-
+  for group in reverse groups {
     if group.start != end or not group.is_full() { break }
     end += 64
   }
@@ -395,12 +351,6 @@ inline fn have_same_shape(before: [Node], after: [Node]) -> Bool {
 
   var is_same = true
   for n in 0..before.size {
-    invariant if is_same {
-      every done in 0..n {
-        (before[done].low == no_sets) == (after[done].low == no_sets)
-      }
-    }
-
     is_same = is_same & ((before[n].low == no_sets) == (after[n].low == no_sets))
   }
 
@@ -424,12 +374,9 @@ simd fn make_group(
   group = reach.groups[at]
   var rest = group
   spec var from = start
-  proof reach.spans(at)
-  proof job.starts_growing(nodes.list, answers, start)
   while rest.bits != 0 {
     invariant nodes.is_sound() and job.is_done_to(nodes.list, answers, from)
     invariant start <= from <= min(start + 64, reach.start_of(at))
-    invariant rest == Group { ..group, bits: rest.bits } and rest.is_aligned()
     invariant every id: NodeId { rest.has(id) == (group.has(id) and id >= from) }
     invariant job.has_grown(old nodes.list, old answers, nodes.list, answers, start, from)
 
@@ -437,7 +384,6 @@ simd fn make_group(
     (id, slot) = rest.take_lowest()
     proof {
       reach.places(at, id)
-      job.skips(list, before, from, id)
       job.comes_to(list, before, id)
     }
 
@@ -454,12 +400,10 @@ simd fn make_group(
     }
 
     proof job.builds(list, before, nodes.list, answers, id)
-    proof job.grows(old nodes.list, old answers, list, before, nodes.list, answers, start, from, id)
     spec from = id + 1
   }
 
   proof job.skips(nodes.list, answers, from, reach.start_of(at))
-  proof job.ends_growing(old nodes.list, old answers, nodes.list, answers, start, from)
 }
 
 // The claims above are written in these terms.

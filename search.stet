@@ -87,13 +87,11 @@ inline fn by_heap<G: Guide>(list: [Node], roots: [NodeId], limit: Size, edit gui
 
   var waiting = Waiting(roots), groups = List<Group>(), edge = List<NodeId>()
   while waiting.pop() is some(id) {
-    invariant identical(guide.plan(list), plan)
     invariant are_apart(groups, 1) and every group in groups { group.is_node() }
     invariant every other: NodeId {
       if waiting.has(other) and groups.size > 0 { other <= groups[groups.size - 1].start }
     }
 
-    invariant plan.is_recorded(groups, edge)
     invariant every root in roots { is_found(groups, root) or waiting.has(root) }
     invariant every group in groups {
       kept = plan.kept(group.start)
@@ -111,17 +109,13 @@ inline fn by_heap<G: Guide>(list: [Node], roots: [NodeId], limit: Size, edit gui
     followed = guide.follows(list, id)
     (cut_lows, cut_highs) = (u64(not followed.low), u64(not followed.high))
     group = Group { start: id, bits: 1, cut_lows, cut_highs }
-    spec edge_before = edge
     if followed.is_edge { edge.push(id) }
-    prove every other: NodeId { group.has(other) == (other == id) }
-    proof plan.records(groups, edge_before, group, edge)
     groups.push(group)
     if followed.low { waiting.push(low) }
     if followed.high { waiting.push(high) }
   }
 
   spec unplaced = groups
-  prove plan.is_closed(groups)
   found = Found { reach: Reach.of_nodes(groups), edge }
   proof plan.is_obeyed(unplaced, found)
   found
@@ -193,7 +187,6 @@ inline fn by_sweep<G: Guide>(
     mark_all(edit words, known_from, end)
   }
 
-  prove plan.is_plain(known_from, end, known_from)
   var words_in_a_row = 0, everything = Everything {}
   for at in reverse 0..words.size {
     invariant identical(guide.plan(list), plan) and words.size == highest / 64 + 1
@@ -202,10 +195,6 @@ inline fn by_sweep<G: Guide>(
     invariant every root in roots { is_marked(words, root) }
     invariant every id: NodeId {
       if id < 2 or known_from <= id < end { is_marked(words, id) }
-    }
-
-    invariant every id: NodeId {
-      if is_marked(words, id) { id < end }
     }
 
     invariant plan.is_swept(words, groups, edge, at * 64)
@@ -240,7 +229,6 @@ inline fn by_sweep<G: Guide>(
       group = visit(edit words, edit edge, list, start, edit guide)
     }
 
-    proof plan.sweeps_word(before, Marks { words, edge }, groups, group)
     groups.push(group)
   }
 
@@ -273,11 +261,9 @@ inline fn visit<G: Guide>(
 
   skipped = if start == 0 { terminal_bits } else { 0 }
   var done = skipped, cut_lows: u64 = 0, cut_highs: u64 = 0
-  proof plan.begins_visit(before, start)
 
   // A node's children may be in its own word, so this goes on until that word gains no more.
   while words[start / 64] != done {
-    invariant identical(guide.plan(list), plan) and done & skipped == skipped
     invariant plan.is_visit(
       before,
       Marks { words, edge },
@@ -290,7 +276,6 @@ inline fn visit<G: Guide>(
     while bits != 0 {
       spec group = Group { start, bits: done & ~skipped & ~bits, cut_lows, cut_highs }
 
-      invariant identical(guide.plan(list), plan) and bits & done & ~skipped == bits
       invariant plan.is_visit(before, Marks { words, edge }, group)
         and are_marked(words, start, bits)
 
@@ -329,15 +314,9 @@ inline fn first_marks(roots: [NodeId], end: Size) -> List<u64> {
   claim every id: NodeId { is_marked(result, id) == (id < 2 or roots.has(id)) }
 
   var words = List.filled(end.ceil_div(64), u64(0))
-  prove every id: NodeId { not is_marked(words, id) }
   mark(edit words, no_sets)
   mark(edit words, empty_set)
-  for at, root in roots {
-    invariant words.size == (end + 63) / 64
-    invariant every id: NodeId { is_marked(words, id) == (id < 2 or roots[..at].has(id)) }
-
-    mark(edit words, root)
-  }
+  for root in roots { mark(edit words, root) }
 
   words
 }
@@ -348,7 +327,6 @@ inline fn mark(edit words: [u64], id: NodeId) {
   }
 
   word = words[id / 64]
-  proof sets_bit(word, id % 64)
   words[id / 64] = word | u64(1) << (id % 64)
 }
 
@@ -363,16 +341,9 @@ fn mark_all(edit words: [u64], from: Size, end: Size) {
     }
 
     (below, above) = (max(from - at * 64, 0), max(at * 64 + 64 - end, 0))
-    spec before = words
     word = words[at]
     proof sets_bits(word, below, above)
     words[at] = word | (u64.max_value() >> above) & (u64.max_value() <<% below)
-    prove every id: NodeId {
-      is_marked(words, id) == (is_marked(before, id) or (id / 64 == at and from <= id < end))
-    } by {
-      unfold is_marked(words, id)
-      unfold is_marked(before, id)
-    }
   }
 }
 

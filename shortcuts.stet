@@ -33,9 +33,7 @@ internal fn combined<Rank: Key + Ordered + Owned>(
 
     if operation is :intersection and starts_free(forest, left) {
       root = constrain(edit forest, edit levels, operation, right, left)
-      prove combines(:intersection, forest.tree(left), forest.tree(right), forest.tree(root)) by {
-        unfold combines(:intersection, forest.tree(right), forest.tree(left), forest.tree(root))
-      }
+      prove combines(:intersection, forest.tree(left), forest.tree(right), forest.tree(root))
 
       return root
     }
@@ -92,8 +90,6 @@ fn constrain<Rank: Key + Ordered + Owned>(
   var swapped = copy top.edge
   levels.apply(edit forest, operation, edit swapped, rights)
   prove every at, id in top.edge { goal.is_met_in(forest, id, swapped[at]) } by {
-    forest.has_node(id)
-    forest.reduces(id)
     goal.needs_only_a_tail(forest.tree(id), forest.tree(swapped[at]))
   }
 
@@ -114,17 +110,13 @@ inline fn free_items<Rank: Key + Ordered + Owned>(
   spec tree = forest.tree(root)
   var free = List<ItemId>(), tails: List<NodeId> = [root]
   while is_free(forest, tails[free.size]) {
-    invariant tails.size == free.size + 1
-      and forest.is_sorted(free)
-      and starts_with_free(tree, free)
     invariant every n, id in tails { id < forest.size() and forest.tree(id) == tail(tree, n) }
     invariant every item in free {
       starts_after(forest.order.ranks, item, forest.tree(tails[free.size]))
     }
 
     node = forest.nodes.list[tails[free.size]]
-    proof forest.has_node(tails[free.size])
-    prove tail(tree, free.size + 1) == forest.tree(node.low) by { unfold tail(tree, free.size + 1) }
+    prove tail(tree, free.size + 1) == forest.tree(node.low)
     free.push(node.item)
     tails.push(node.low)
   }
@@ -157,7 +149,6 @@ internal fn joined<Rank: Key + Ordered + Owned>(
     other: forest.tree(later),
   }
 
-  proof forest.has_node(later)
   proof forest.reduces(later)
   top = Top(forest, earlier, :stop_at, [start])
   var swapped = copy top.edge

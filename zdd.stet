@@ -44,6 +44,7 @@ pub type Store<Item: Key + Copy + Owned, Rank: Key + Ordered + Owned = Int> {
   names: Names,
   levels: Levels,
 }
+  // The nodes are properly linked, in order and all different.
   claim @forest.is_valid() and @levels.is_idle()
   tested claim @forest.is_tidy()
   claim @items.size == @forest.order.ranks.size and @names.survivors.size <= @forest.size()
@@ -99,13 +100,8 @@ pub fn Store.from_sets(edit self, sets: [List<Item>]) -> Family<Item> {
         and is_only(@forest.tree(roots[done]), listed[done].ids)
     }
 
-    spec before = self
     ids = @add_items(items)
     root = @forest.single(ids)
-    prove every done in 0..at { @is_set_of(listed[done].ids, sets[done]) } by {
-      @keeps_set_of(before, listed[done].ids, sets[done])
-    }
-
     prove is_only(@forest.tree(root), ids)
     roots.push(root)
     spec listed = listed + [Items { ids }]
@@ -198,7 +194,6 @@ pub fn Store.containing(edit self, family: Family<Item>, items: [Item]) -> Famil
   root = @root(family)
   kept = rebuild.containing(edit @forest, root, ids)
   proof @finds_items_of(ids, items)
-  proof unfold rebuild.keeps_sets_with(@forest.tree(root), ids, @forest.tree(kept))
   @family(kept)
 }
 
@@ -214,7 +209,6 @@ pub fn Store.lacking(edit self, family: Family<Item>, items: [Item]) -> Family<I
   root = @root(family)
   kept = rebuild.lacking(edit @forest, root, ids)
   proof @finds_items_of(ids, items)
-  proof unfold rebuild.keeps_sets_without(@forest.tree(root), ids, @forest.tree(kept))
   @family(kept)
 }
 
@@ -228,18 +222,12 @@ pub fn Store.has(self, family: Family<Item>, items: [Item]) -> Bool {
     invariant @lists(items[..at], ids)
 
     // No family has an item that the store has never met.
-    position = @items.position(item) else {
-      prove every set: Items { not @is_set_of(set.ids, items) } by { @has_met_all(set.ids, items) }
-      return false
-    }
-
+    position = @items.position(item) else return false
     ids.push(ItemId(position))
   }
 
-  spec listed = ids
   sorted = @forest.in_order(ids)
   spec set = Items { ids: sorted }
-  proof @sorts_set_of(listed, set.ids, items)
   proof @has_one_set_of(set.ids, items)
   @forest.has(root, sorted)
 }
@@ -404,7 +392,6 @@ fn Store.unite(edit self, roots: [NodeId]) -> NodeId {
 
   var left = copy roots
   while left.size > 1 {
-    invariant @extends(old self) and every root in left { root < @forest.size() }
     invariant every set: Items {
       is_in_any(@forest, left, set.ids) == is_in_any(old @forest, roots, set.ids)
     }
@@ -452,12 +439,7 @@ fn Store.add_items(edit self, items: [Item]) -> List<ItemId> {
   claim @extends(old self) and @forest.is_sorted(result) and @is_set_of(result, items)
 
   var ids = List<ItemId>()
-  for at, item in items {
-    invariant @items.size == @forest.order.ranks.size and @lists(items[..at], ids)
-    invariant (old @items).keys().is_prefix_of(@items.keys())
-    invariant (old @forest.order.ranks).is_prefix_of(@forest.order.ranks)
-    invariant identical(@forest.nodes, old @forest.nodes)
-
+  for item in items {
     if @items.position(item) is some(position) {
       ids.push(ItemId(position))
     } else {
@@ -467,7 +449,6 @@ fn Store.add_items(edit self, items: [Item]) -> List<ItemId> {
   }
 
   @forest.order.settle()
-  proof @forest.has_more_items(old @forest)
   spec listed = ids
   sorted = @forest.in_order(ids)
   proof @sorts_set_of(listed, sorted, items)
@@ -609,7 +590,6 @@ pub Sets<Item, Rank> is Iterator {
     var id = fork.id
     while not is_terminal(id) {
       invariant identical(@store, old @store) and no_sets < id < @store.forest.size()
-      invariant are_on_path(@store.forest, @path, @forks)
       invariant listing(@path, @store.forest.tree(id)) + sets_at(@store.forest, @forks) == to_come
 
       spec forks = @forks
@@ -654,9 +634,7 @@ pub fn Catalog.sample<Item, E>(self, random_bits: fn() -> u64 fails E) -> List<I
   }
 
   index = try @numbering.count.random_below(random_bits)
-  spec set = Items { ids: counting.set_at(@numbering.tree(), index.value()) }
   proof counting.each_number_has_its_own_member(@numbering.tree(), index.value())
-  prove has(@numbering.tree(), set.ids)
   @member(index)
 }
 

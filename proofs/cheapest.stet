@@ -97,19 +97,6 @@ proof fn adds_least(
     == least.with_item_at(reach.slot_of(id), min(least[reach.slot_of(node.low)], with_item))
 
   claim are_least(list, reach, next_prices, next, id + 1)
-
-  prove every other: NodeId {
-    if reach.has(other) and other < id { next[reach.slot_of(other)] == least[reach.slot_of(other)] }
-  } by {
-    reach.slots_rise(other, id)
-  }
-
-  prove is_least_at(list, reach, next_prices, next, id)
-  prove every other: NodeId {
-    if reach.has_node(other) and other < id { is_least_at(list, reach, next_prices, next, other) }
-  } by {
-    prove is_least_at(list, reach, prices, least, other) and list[other].can_be_at(other)
-  }
 }
 
 proof fn is_least_total(list: [Node], reach: Reach, prices: Prices, least: [Int], id: NodeId) {
@@ -119,7 +106,6 @@ proof fn is_least_total(list: [Node], reach: Reach, prices: Prices, least: [Int]
   decreases id
 
   if id >= 2 {
-    prove is_least_at(list, reach, prices, least, id)
     is_least_total(list, reach, prices, least, list[id].low)
     is_least_total(list, reach, prices, least, list[id].high)
   }
@@ -129,37 +115,4 @@ proof fn all_are_priced(list: [Node], reach: Reach, prices: Prices, least: [Int]
   require is_well_linked(list), reach.is_closed(list), reach.has(root)
   require are_least(list, reach, prices, least, 1 << 32)
   claim prices_all(tree_of(list, root), prices.costs)
-
-  prove every set: Items {
-    if has(tree_of(list, root), set.ids) {
-      every item in set.ids { prices.costs.has(item) }
-    }
-  } by {
-    is_priced(list, reach, prices, least, root, set.ids)
-  }
-
-  unfold prices_all(tree_of(list, root), prices.costs)
-}
-
-proof fn is_priced(
-  list: [Node],
-  reach: Reach,
-  prices: Prices,
-  least: [Int],
-  id: NodeId,
-  set: [ItemId],
-) {
-  require is_well_linked(list), reach.is_closed(list), reach.has(id)
-  require are_least(list, reach, prices, least, 1 << 32), has(tree_of(list, id), set)
-  claim every item in set { prices.costs.has(item) }
-  decreases id
-
-  if id >= 2 {
-    prove is_least_at(list, reach, prices, least, id)
-    if begins_with(set, list[id].item) {
-      is_priced(list, reach, prices, least, list[id].high, set[1..])
-    } else {
-      is_priced(list, reach, prices, least, list[id].low, set)
-    }
-  }
 }

@@ -75,7 +75,6 @@ proof fn combine_trees<Rank: Exact + Ordered>(
 
     // The set is decided by the low answer, or without its first item by the high one.
     combines_at(operation, a_low, b_low, low, set.ids)
-    if set.ids.size > 0 { combines_at(operation, a_high, b_high, high, set.ids[1..]) }
   }
 }
 

@@ -106,9 +106,6 @@ spec fn Round.is_done_to(self, sums: [u64], first: Int, end: Int) -> Bool {
 proof fn Round.drops_digit(self, id: NodeId) {
   require @place >= 0
   claim @next().rest(id) == @rest(id) / (1 << digit_bits)
-
-  unfold @rest(id)
-  unfold @next().rest(id)
 }
 
 proof fn starts_counting(list: [Node], reach: Reach, sums: [u64]) {
@@ -120,34 +117,6 @@ proof fn starts_counting(list: [Node], reach: Reach, sums: [u64]) {
   }
 
   claim round.is_done_to(sums, 0, 0)
-
-  prove every id: NodeId { round.rest(id) == size_of(tree_of(list, id)) }
-  prove every id: NodeId {
-    if reach.has(id) { round.is_right_at(sums, 0, 0, id) }
-  }
-
-  unfold round.is_done_to(sums, 0, 0)
-}
-
-proof fn Round.skips(self, sums: [u64], first: Int, from: Int, to: Int) {
-  require @is_done_to(sums, first, from), from <= max(to, 2) or to >= 1 << 32
-  require every id: NodeId {
-    if from <= id < to and @reach.has_node(id) { @reach.slot_of(id) < first }
-  }
-
-  claim @is_done_to(sums, first, to)
-
-  unfold @is_done_to(sums, first, from)
-  prove every id: NodeId {
-    if @reach.has(id) { @is_right_at(sums, first, to, id) }
-  } by {
-    prove @is_right_at(sums, first, from, id)
-    @drops_digit(id)
-    @drops_digit(@children(id).low)
-    @drops_digit(@children(id).high)
-  }
-
-  unfold @is_done_to(sums, first, to)
 }
 
 proof fn Round.adds(self, sums: [u64], after: [u64], first: Int, id: NodeId) {
@@ -165,33 +134,18 @@ proof fn Round.adds(self, sums: [u64], after: [u64], first: Int, id: NodeId) {
 
   unfold @is_done_to(sums, first, id)
   prove @is_right_at(after, first, id + 1, id) by {
-    prove @is_right_at(sums, first, id, id) and @reach.has(node.low) and @reach.has(node.high)
     prove @has_digit(sums[@reach.slot_of(node.low)], node.low)
     prove @has_digit(sums[@reach.slot_of(node.high)], node.high)
     @drops_digit(id)
     @drops_digit(node.low)
     @drops_digit(node.high)
   }
-
-  prove every other: NodeId {
-    if @reach.has(other) { @is_right_at(after, first, id + 1, other) }
-  } by {
-    @reach.slots_rise(id, other)
-    @reach.slots_rise(other, id)
-    prove @is_right_at(sums, first, id, other)
-  }
-
-  unfold @is_done_to(after, first, id + 1)
 }
 
 proof fn Round.gives_digit(self, sums: [u64], first: Int, id: NodeId) {
   require @is_done_to(sums, first, 1 << 32), @reach.has(id)
   claim sums[@reach.slot_of(id)] & digit_mask
     == above(size_of(tree_of(@list, id)), @place) % (1 << digit_bits)
-
-  unfold @is_done_to(sums, first, 1 << 32)
-  prove @is_right_at(sums, first, 1 << 32, id)
-  unfold @rest(id)
 }
 
 // A node has no more digits if no node up to it has a carry.
@@ -201,18 +155,12 @@ proof fn Round.has_no_more(self, sums: [u64], first: Int, end: Int, id: NodeId) 
   claim @next().rest(id) == 0 and above(size_of(tree_of(@list, id)), @place + 1) == 0
   decreases id
 
-  prove @is_right_at(sums, first, 1 << 32, id) and is_well_linked(@list) and @place >= 0 by {
-    unfold @is_done_to(sums, first, 1 << 32)
-  }
+  prove @is_right_at(sums, first, 1 << 32, id) and is_well_linked(@list) and @place >= 0
 
-  @drops_digit(id)
   if id >= 2 {
     @has_no_more(sums, first, end, @list[id].low)
     @has_no_more(sums, first, end, @list[id].high)
   }
-
-  prove @next().rest(id) == 0
-  unfold @next().rest(id)
 }
 
 proof fn Round.carries(self, sums: [u64], after: [u64], first: Int, end: Int) {
@@ -224,15 +172,9 @@ proof fn Round.carries(self, sums: [u64], after: [u64], first: Int, end: Int) {
 
   claim @next().is_done_to(after, end, 0)
 
-  unfold @is_done_to(sums, first, 1 << 32)
-  prove @is_right_at(sums, first, 1 << 32, 0) and @is_right_at(sums, first, 1 << 32, 1)
-  prove end >= 2
   prove every id: NodeId {
     if @reach.has(id) { @next().is_right_at(after, end, 0, id) }
   } by {
-    prove @is_right_at(sums, first, 1 << 32, id)
     if @reach.slot_of(id) < end { @has_no_more(sums, first, end, id) }
   }
-
-  unfold @next().is_done_to(after, end, 0)
 }

@@ -24,17 +24,6 @@ proof fn copy_has_same_tree(earlier: [Node], nodes: [Node], ids: [NodeId], id: I
   }
 }
 
-proof fn renumbering_keeps_order<Rank: Exact + Ordered>(
-  ranks: [Rank],
-  earlier: [Node],
-  nodes: [Node],
-  ids: [NodeId],
-) {
-  require is_well_linked(earlier), is_well_linked(nodes), is_renumbering(earlier, nodes, ids)
-  require is_in_order(ranks, earlier)
-  claim is_in_order(ranks, nodes)
-}
-
 pub proof fn Forest.has_more_items(self, earlier: Forest<Rank>) {
   require earlier.is_valid(), identical(@nodes, earlier.nodes)
   require earlier.order.ranks.is_prefix_of(@order.ranks)
@@ -83,24 +72,10 @@ pub proof fn Forest.is_fit_for_queries(self, root: NodeId) {
   claim meaning.is_unambiguous(@tree(root))
   claim every id: NodeId {
     if 2 <= id < @size() { @nodes.list[id].item != no_item }
-  } by {
-    @has_node(id)
   }
 
   @reduces(root)
   meaning.reduced_is_unambiguous(@order.ranks, @tree(root))
-}
-
-proof fn Forest.has_no_tree_twice(self, a: NodeId, b: NodeId) {
-  require @is_valid(), a < @size(), b < @size()
-  claim if @tree(a) == @tree(b) { a == b }
-  decreases a
-
-  if a >= 2 and b >= 2 {
-    nodes.differ(@nodes.list, a, b)
-    @has_no_tree_twice(@nodes.list[a].low, @nodes.list[b].low)
-    @has_no_tree_twice(@nodes.list[a].high, @nodes.list[b].high)
-  }
 }
 
 spec fn chain(items: [ItemId]) -> Tree {
@@ -131,11 +106,8 @@ proof fn all_subsets_has<Rank: Exact + Ordered>(ranks: [Rank], items: [ItemId], 
   decreases items.size
 
   if items.size > 0 {
-    meaning.splits_subset(ranks, set, items)
     all_subsets_has(ranks, items[1..], if begins_with(set, items[0]) { set[1..] } else { set })
-  } else if set.size > 0 {
-    prove not items.has(set[0])
-  }
+  } else if set.size > 0 {}
 }
 
 spec fn sized_subsets(items: [ItemId], size: Int) -> Tree {
@@ -157,10 +129,7 @@ proof fn sized_subsets_has<Rank: Exact + Ordered>(
   decreases items.size
 
   if items.size > 0 and size > 0 {
-    meaning.splits_subset(ranks, set, items)
     sized_subsets_has(ranks, items[1..], size, set)
     if set.size > 0 { sized_subsets_has(ranks, items[1..], size - 1, set[1..]) }
-  } else if items.size == 0 and set.size > 0 {
-    prove not items.has(set[0])
-  }
+  } else if items.size == 0 and set.size > 0 {}
 }

@@ -56,21 +56,6 @@ spec fn steps_for<Rank: Exact + Ordered>(
   list.map(node => follows_of(ranks, rule_of(ranks, change, landmarks, node.item), list, node))
 }
 
-proof fn stretch_is_plain<Rank: Exact + Ordered>(
-  ranks: [Rank],
-  change: Change,
-  landmarks: [ItemId],
-  list: [Node],
-  from: Int,
-  end: Int,
-  rule: Rule,
-) {
-  require is_well_linked(list), 0 <= from <= end <= list.size, rule.keeps_low, rule.keeps_high
-  require every id in from..end { rule == rule_of(ranks, change, landmarks, list[id].item) }
-  claim plan_for(ranks, change, landmarks, list)
-    .is_plain(from, end, if rule.due == no_item { 0 } else { from })
-}
-
 spec fn first_of(tree: Tree) -> ItemId {
   if tree is :fork(item, _, _) { item } else { no_item }
 }
@@ -80,59 +65,9 @@ proof fn has_no_earlier_item<Rank: Exact + Ordered>(ranks: [Rank], tree: Tree, s
   claim every item in set {
     item < ranks.size and not goes_before(ranks, item, first_of(tree))
   }
-
-  if tree is :fork(item, low, high) {
-    if begins_with(set, item) {
-      meaning.items_come_after(ranks, item, high, set[1..])
-    } else {
-      meaning.items_come_after(ranks, item, low, set)
-    }
-  }
-}
-
-// The landmarks before `number_before` are those that come before the item.
-proof fn Goal.divides_landmarks(self, item: ItemId) {
-  spec before = number_before(@ranks, @landmarks, item)
-
-  require @is_valid(), item < @ranks.size or item == no_item
-
-  claim 0 <= before <= @landmarks.size
-  claim every at, landmark in @landmarks { goes_before(@ranks, landmark, item) == (at < before) }
 }
 
 spec fn Goal.rule(self, item: ItemId) -> Rule { rule_of(@ranks, @change, @landmarks, item) }
-
-proof fn Goal.explains_rule(self, item: ItemId) {
-  spec rule = @rule(item)
-  spec is_past_all = every landmark in @landmarks { goes_before(@ranks, landmark, item) }
-
-  require @is_valid(), item < @ranks.size
-
-  claim match @change {
-    :demand => if rule.is_boundary {
-      is_past_all
-    } else {
-      rule.keeps_high
-        and rule.keeps_low == not @landmarks.has(item)
-        and (rule.due == no_item or (@landmarks.has(rule.due) and precedes(@ranks, item, rule.due)))
-        and every landmark in @landmarks {
-          if precedes(@ranks, item, landmark) { not goes_before(@ranks, landmark, rule.due) }
-        }
-    }
-    :forbid => if rule.is_boundary {
-      is_past_all
-    } else {
-      rule == Rule { keeps_high: not @landmarks.has(item) }
-    }
-    :pass_through => rule.is_boundary or (rule == Rule {} and @landmarks.has(item))
-    :stop_at => rule.is_boundary or (rule == Rule {} and starts_after(@ranks, item, @other))
-  }
-
-  @divides_landmarks(item)
-  unfold rule_of(@ranks, @change, @landmarks, item)
-  before = number_before(@ranks, @landmarks, item)
-  prove @landmarks.has(item) == (@landmarks.get(before) == item)
-}
 
 // The set has each landmark that doesn't come before the item.
 spec fn Goal.has_the_rest(self, item: ItemId, set: [ItemId]) -> Bool {
@@ -160,16 +95,10 @@ proof fn Goal.demands_all(self, tree: Tree) {
     } by {
       has_no_earlier_item(@ranks, tree, set.ids)
     }
-
-    unfold keeps_sets_with(tree, @landmarks, :no_sets)
   }
 
   claim every image: Tree {
     if not is_too_late and @is_demanded(tree, image) { keeps_sets_with(tree, @landmarks, image) }
-  } by {
-    prove every landmark in @landmarks { not goes_before(@ranks, landmark, first_of(tree)) }
-    unfold @is_demanded(tree, image)
-    unfold keeps_sets_with(tree, @landmarks, image)
   }
 }
 
@@ -178,27 +107,13 @@ proof fn Goal.leaves_alone(self, tree: Tree) {
   require @is_valid(), is_reduced(@ranks, tree), @change is :demand | :forbid
   require every landmark in @landmarks { goes_before(@ranks, landmark, first_of(tree)) }
   claim @is_met(tree, tree)
-
-  prove every set: Items {
-    if has(tree, set.ids) {
-      every landmark in @landmarks { not set.ids.has(landmark) }
-    }
-  } by {
-    has_no_earlier_item(@ranks, tree, set.ids)
-  }
-
-  unfold @is_demanded(tree, tree)
-  unfold keeps_sets_without(tree, @landmarks, tree)
 }
 
 proof fn Top.keeps_edge<Rank: Key + Ordered + Owned>(self, forest: Forest<Rank>, goal: Goal<Rank>) {
   require forest.is_valid(), goal.is_valid(), identical(goal.ranks, forest.order.ranks)
   require @is_top_of(forest, goal.change, goal.landmarks), goal.change is :demand | :forbid
   claim every id in @edge { goal.is_met_in(forest, id, id) } by {
-    prove @edge.has(id)
-    forest.has_node(id)
     forest.reduces(id)
-    if id >= 2 { goal.explains_rule(forest.nodes.list[id].item) }
     goal.leaves_alone(forest.tree(id))
   }
 }
@@ -210,7 +125,7 @@ proof fn passes_free_items(tree: Tree, items: [ItemId], count: Int, set: [ItemId
   claim has(tree, set) == has(tail(tree, count), set)
   decreases count
 
-  if count > 0 { passes_free_items(tree, items, count - 1, set) } else { unfold tail(tree, 0) }
+  if count > 0 { passes_free_items(tree, items, count - 1, set) }
 }
 
 pub proof fn Goal.needs_only_a_tail(self, tree: Tree, image: Tree) {
@@ -221,16 +136,12 @@ pub proof fn Goal.needs_only_a_tail(self, tree: Tree, image: Tree) {
 
   claim @is_met(tree, image)
 
-  @divides_landmarks(first_of(tree))
   prove every set: Items { combine.agrees(@operation, tree, @other, image, set.ids) } by {
-    combine.combines_at(@operation, tree, tail(@other, count), image, set.ids)
     if has(tree, set.ids) {
       has_no_earlier_item(@ranks, tree, set.ids)
       passes_free_items(@other, @landmarks, count, set.ids)
     }
   }
-
-  unfold combines(@operation, tree, @other, image)
 }
 
 proof fn Goal.ignores_free_item(self, set: [ItemId]) {
@@ -257,36 +168,6 @@ spec fn Goal.filters(self, tree: Tree, image: Tree, set: [ItemId]) -> Bool {
   has(image, set) == (has(tree, set) and @keeps(tree, set))
 }
 
-proof fn Goal.filters_each(self, tree: Tree, image: Tree, ids: [ItemId]) {
-  require @is_valid(), @change is not :stop_at, @is_met(tree, image)
-  claim @filters(tree, image, ids)
-
-  set = Items { ids }
-  prove @filters(tree, image, set.ids) by {
-    cases @change
-    unfold @is_demanded(tree, image)
-    unfold keeps_sets_without(tree, @landmarks, image)
-    unfold combines(@operation, tree, @other, image)
-  }
-}
-
-proof fn Goal.filters_all(self, tree: Tree, image: Tree) {
-  require @is_valid(), @change is not :stop_at, every set: Items { @filters(tree, image, set.ids) }
-  claim @is_met(tree, image)
-
-  cases @change
-  unfold @is_demanded(tree, image)
-  unfold keeps_sets_without(tree, @landmarks, image)
-  unfold combines(@operation, tree, @other, image)
-}
-
-proof fn Goal.is_met_by_nothing(self) {
-  require @is_valid()
-  claim @is_met(:no_sets, :no_sets)
-
-  if @change is :stop_at { join.obvious_joins(@other) } else { @filters_all(:no_sets, :no_sets) }
-}
-
 proof fn Goal.keeps_order(self, item: ItemId, tree: Tree, image: Tree) {
   require @is_valid(), @is_met(tree, image), is_reduced(@ranks, tree), is_reduced(@ranks, image)
   require starts_after(@ranks, item, tree),
@@ -298,7 +179,6 @@ proof fn Goal.keeps_order(self, item: ItemId, tree: Tree, image: Tree) {
   } else {
     set = meaning.example(image)
     meaning.has_example(@ranks, image)
-    @filters_each(tree, image, set)
     meaning.items_come_after(@ranks, item, tree, set)
   }
 }
@@ -321,16 +201,9 @@ proof fn Goal.keeps_below(self, item: ItemId, low: Tree, high: Tree, set: [ItemI
 
   claim @keeps(tree, set) == (@follows(item, is_high, child) and @keeps(child, rest))
 
-  @explains_rule(item)
-  meaning.items_come_after(@ranks, item, child, rest)
   has_no_earlier_item(@ranks, child, rest)
-  prove every other: ItemId {
-    set.has(other) == (rest.has(other) or (is_high and other == item))
-  }
 
-  prove not rest.has(item) and goes_before(@ranks, item, first_of(child))
   if @change is :pass_through and is_high { @ignores_free_item(set) }
-  cases @change, is_high, @follows(item, is_high, child)
 }
 
 spec fn Goal.is_met_below(self, item: ItemId, is_high: Bool, child: Tree, image: Tree) -> Bool {
@@ -355,8 +228,6 @@ proof fn Goal.is_met_above(
 
   prove if @change is :stop_at {
     @rule(item) == Rule {} and starts_after(@ranks, item, @other)
-  } by {
-    @explains_rule(item)
   }
 
   if @follows(item, false, low) { @keeps_order(item, low, new_low) }
@@ -365,15 +236,7 @@ proof fn Goal.is_met_above(
     join.passes_earlier_item(@ranks, item, low, high, @other, new_low, new_high)
   } else {
     prove every set: Items { @filters(tree, image, set.ids) } by {
-      meaning.branched_has(@ranks, item, new_low, new_high, set.ids)
       if has(tree, set.ids) { @keeps_below(item, low, high, set.ids) }
-      if begins_with(set.ids, item) {
-        if @follows(item, true, high) { @filters_each(high, new_high, set.ids[1..]) }
-      } else if @follows(item, false, low) {
-        @filters_each(low, new_low, set.ids)
-      }
     }
-
-    @filters_all(tree, image)
   }
 }

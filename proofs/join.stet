@@ -279,14 +279,12 @@ pub proof fn keeps_order<Rank: Exact + Ordered>(
     set = meaning.example(answer)
     meaning.has_example(ranks, answer)
     prove set[0] == first and set.has(first)
-    prove is_union_from(a, b, set)
     prove every x: Items, y: Items {
       if has(a, x.ids) and has(b, y.ids) and unites(set, x.ids, y.ids) {
         meaning.precedes(ranks, item, first)
       }
     } by {
       meaning.items_come_after(ranks, item, a, x.ids)
-      meaning.items_come_after(ranks, item, b, y.ids)
     }
   }
 }
@@ -306,8 +304,6 @@ proof fn stays_after<Rank: Key + Ordered + Owned>(
   claim starts_after(forest.order.ranks, item, forest.tree(answer))
 
   forest.reduces(pair.left)
-  forest.reduces(pair.right)
-  forest.reduces(answer)
   keeps_order(forest.order.ranks, item, a, b, forest.tree(answer))
 }
 
@@ -328,9 +324,6 @@ pub proof fn passes_earlier_item<Rank: Exact + Ordered>(
   require joins(low, other, new_low), joins(high, other, new_high)
   claim joins(:fork(item, low, high), other, branched(item, new_low, new_high))
 
-  obvious_joins(low)
-  obvious_joins(high)
-  prove combines(:union, new_high, :no_sets, new_high)
   quarters = Quarters {
     neither: new_low,
     left: new_high,
@@ -350,11 +343,4 @@ pub proof fn passes_earlier_item<Rank: Exact + Ordered>(
 pub proof fn commutes(a: Tree, b: Tree, answer: Tree) {
   require joins(a, b, answer)
   claim joins(b, a, answer)
-
-  prove every set: Items, x: Items, y: Items {
-    unites(set.ids, x.ids, y.ids) == unites(set.ids, y.ids, x.ids)
-  }
-
-  unfold joins(a, b, answer)
-  unfold joins(b, a, answer)
 }

@@ -238,21 +238,6 @@ spec fn Ledger.agrees(self, requests: [Request]) -> Bool {
     and @has_steps()
 }
 
-proof fn Ledger.starts(self, requests: [Request]) {
-  require @is_blank(), @asked.size == 0, @opens.size == 0
-  claim @agrees(requests)
-
-  unfold @agrees(requests)
-}
-
-proof fn Ledger.makes_room(self, requests: [Request], more: [Request]) {
-  require @agrees(requests), requests.is_prefix_of(more)
-  claim @agrees(more)
-
-  unfold @agrees(requests)
-  unfold @agrees(more)
-}
-
 spec fn Ledger.after_ask(self, pair: Pair, request: u32) -> Ledger<Rank> {
   Ledger {
     ..self,
@@ -261,29 +246,6 @@ spec fn Ledger.after_ask(self, pair: Pair, request: u32) -> Ledger<Rank> {
       + [if is_obvious(pair) { Status.settled } else { Status.open(@opens.size) }],
     opens: if is_obvious(pair) { @opens } else { @opens + [Open { pair, request }] },
   }
-}
-
-proof fn Ledger.asks(self, requests: [Request], after: [Request], pair: Pair, at: u32) {
-  spec next = @after_ask(pair, at)
-
-  require @agrees(requests),
-    @has(pair),
-    at == @asked.size,
-    at < requests.size,
-    after.size == requests.size
-  require after == requests.with_item_at(at, after[at])
-  require if is_obvious(pair) {
-    after[at].right == 0 and after[at].left == plain_answer(@operation, pair)
-  }
-
-  claim next.agrees(after)
-
-  unfold @agrees(requests)
-  prove next.has_requests(after)
-  prove next.has_opens()
-  prove next.has_queues()
-  prove next.has_one_at_each_depth()
-  unfold next.agrees(after)
 }
 
 spec fn Ledger.after_enqueue(self, request: u32, item: ItemId, queue: Queue) -> Ledger<Rank> {
@@ -314,25 +276,6 @@ proof fn Ledger.enqueues(self, requests: [Request], after: [Request], item: Item
   })
 
   claim open.request < @statuses.size and next.agrees(after)
-
-  unfold @agrees(requests)
-  prove @statuses.get(open.request) == Status.open(@enqueued) and @asked[open.request] == open.pair
-  prove next.has_requests(after)
-  prove next.has_opens()
-  prove next.has_queues()
-  prove next.has_one_at_each_depth()
-  unfold next.agrees(after)
-}
-
-proof fn Ledger.ends_enqueueing(self, requests: [Request]) {
-  spec next = Ledger { ..self, opens: [], enqueued: 0 }
-
-  require @agrees(requests), @enqueued == @opens.size
-
-  claim next.agrees(requests)
-
-  unfold @agrees(requests)
-  unfold next.agrees(requests)
 }
 
 proof fn Ledger.has_next(self, requests: [Request], item: ItemId) {
@@ -342,9 +285,6 @@ proof fn Ledger.has_next(self, requests: [Request], item: ItemId) {
 
   claim at < @asked.size and @first(@asked[at]) == item
   claim @asked[at] == Pair { left: requests[at].left, right: requests[at].right }
-
-  unfold @agrees(requests)
-  prove @is_queued(at, item, @queues[item].size)
 }
 
 spec fn Ledger.after_dequeue(self, item: ItemId, step: Int, next: u32) -> Ledger<Rank> {
@@ -368,22 +308,6 @@ proof fn Ledger.dequeues(self, requests: [Request], after: [Request], item: Item
     == requests.with_item_at(at, Request { left: no_sets, right: step, next: requests[at].next })
 
   claim next.agrees(after)
-
-  unfold @agrees(requests)
-  prove @is_queued(at, item, @queues[item].size)
-  prove @agrees_at(requests[at], at, @asked[at], @statuses[at])
-  prove every other in 0..@asked.size {
-    next.agrees_at(after[other], other, @asked[other], next.statuses[other])
-  } by {
-    prove @agrees_at(requests[other], other, @asked[other], @statuses[other])
-    cases other == at, @statuses[other]
-  }
-
-  prove next.has_opens()
-  prove next.has_queues()
-  prove next.has_one_at_each_depth()
-  prove next.has_steps()
-  unfold next.agrees(after)
 }
 
 proof fn Ledger.empties(self, requests: [Request], item: ItemId) {
@@ -392,10 +316,6 @@ proof fn Ledger.empties(self, requests: [Request], item: ItemId) {
   require @agrees(requests), item < @queues.size, @queues[item].size == 0
 
   claim next.agrees(requests)
-
-  unfold @agrees(requests)
-  prove next.has_requests(requests)
-  unfold next.agrees(requests)
 }
 
 // The heap has the item of each queue that isn't empty. Its order only matters to the time taken.
@@ -420,11 +340,6 @@ proof fn start_waiting(
   }
 
   claim are_waiting(queues.with_item_at(item, queue), after)
-}
-
-proof fn stop_waiting(queues: [Queue], items: [ItemId], item: ItemId, after: [ItemId]) {
-  require are_waiting(queues, items), item < queues.size, is_permutation(after + [item], items)
-  claim are_waiting(queues.with_item_at(item, Queue {}), after)
 }
 
 spec fn Ledger.has_splits(self, end: Int) -> Bool {
@@ -454,12 +369,9 @@ proof fn Ledger.keeps_levels(self, next: Ledger<Rank>, levels: [Level], end: Int
   claim next.has_levels(levels, end)
   decreases levels.size
 
-  unfold @has_levels(levels, end)
   if levels.last() is some(level) {
     @keeps_levels(next, levels[..levels.size - 1], end - level.steps)
   }
-
-  unfold next.has_levels(levels, end)
 }
 
 proof fn Ledger.adds_level(self, next: Ledger<Rank>, levels: [Level], level: Level) {
@@ -477,23 +389,7 @@ proof fn Ledger.adds_level(self, next: Ledger<Rank>, levels: [Level], level: Lev
 
   claim next.has_splits(next.steps.size) and next.has_levels(levels + [level], next.steps.size)
 
-  prove every step in first..next.steps.size {
-    next.first(next.steps[step]) == level.item
-      and next.has_halves(@low_request(step), next.steps[step], level.item)
-  } by {
-    at = step - first
-    prove next.first(next.steps[first + at]) == level.item
-    prove next.has_halves(@low_request(first) + 2 * at, next.steps[first + at], level.item)
-  }
-
-  prove next.has_splits(next.steps.size) by {
-    unfold @has_splits(first)
-    unfold next.has_splits(next.steps.size)
-  }
-
   @keeps_levels(next, levels, first)
-  prove (levels + [level])[..levels.size] == levels
-  unfold next.has_levels(levels + [level], next.steps.size)
 }
 
 spec fn Ledger.is_settled(self, requests: [Request]) -> Bool {
@@ -508,11 +404,6 @@ proof fn Ledger.ends(self, requests: [Request]) {
   require @agrees(requests), @asked.size == requests.size, @opens.size == 0
   require @queues.size <= no_item, are_waiting(@queues, [])
   claim @is_settled(requests) and every queue in @queues { queue.size == 0 }
-
-  prove every item in 0..@queues.size { @queues[ItemId(item)].size == 0 }
-
-  unfold @agrees(requests)
-  unfold @is_settled(requests)
 }
 
 // The steps from this one on have their answers.
@@ -544,19 +435,6 @@ proof fn Ledger.finds_answer<Rank: Key + Ordered + Owned>(
 
   claim at < @asked.size and request.right < answers.size
   claim is_answer(forest, @operation, @asked[at], request.left | answers[request.right])
-
-  unfold @is_settled(requests)
-  prove @has(@asked[at]) and @is_answered(request, at, @asked[at])
-  if request.right == 0 { is_plain(forest, @operation, @asked[at]) }
-}
-
-proof fn is_plain<Rank: Key + Ordered + Owned>(
-  forest: Forest<Rank>,
-  operation: Operation,
-  pair: Pair,
-) {
-  require forest.is_valid(), pair.is_in(forest), is_obvious(pair)
-  claim is_answer(forest, operation, pair, plain_answer(operation, pair))
 }
 
 proof fn Ledger.divides_at_first<Rank: Key + Ordered + Owned>(
@@ -571,11 +449,6 @@ proof fn Ledger.divides_at_first<Rank: Key + Ordered + Owned>(
   claim parts.item == @first(pair)
   claim divides(forest, parts.item, pair.left, parts.low.left, parts.high.left)
   claim divides(forest, parts.item, pair.right, parts.low.right, parts.high.right)
-
-  unfold first_item(@ranks, @list, pair)
-  unfold split_at(@list, pair, @first(pair))
-  forest.has_node(pair.left)
-  forest.has_node(pair.right)
 }
 
 proof fn Ledger.answers_step<Rank: Key + Ordered + Owned>(
@@ -606,30 +479,10 @@ proof fn Ledger.answers_step<Rank: Key + Ordered + Owned>(
     branched(item, forest.tree(low), forest.tree(high)),
   )
 
-  prove @has_halves(at, pair, item) by { unfold @has_splits(@steps.size) }
-  prove @asked.size == requests.size and @has(pair) and not is_obvious(pair) by {
-    unfold @is_settled(requests)
-  }
+  prove @has_halves(at, pair, item)
 
   @finds_answer(forest, requests, answers, step + 1, at)
   @finds_answer(forest, requests, answers, step + 1, at + 1)
   @divides_at_first(forest, pair)
   combine.combine_branches(forest, @operation, pair, split_at(@list, pair, item), low, high)
-}
-
-proof fn Ledger.adds_answer<Rank: Key + Ordered + Owned>(
-  self,
-  earlier: Forest<Rank>,
-  forest: Forest<Rank>,
-  answers: [NodeId],
-  after: [NodeId],
-  step: Int,
-) {
-  require step >= 1,
-    @has_answers(earlier, answers, step + 1),
-    forest.extends(earlier),
-    after.size == answers.size
-  require after == answers.with_item_at(step, after[step]),
-    is_answer(forest, @operation, @steps[step], after[step])
-  claim @has_answers(forest, after, step)
 }

@@ -121,8 +121,6 @@ pub proof fn splits_sorted<Rank: Exact + Ordered>(ranks: [Rank], set: [ItemId]) 
       and is_sorted(ranks, set[1..])
       and every item in set[1..] { precedes(ranks, set[0], item) })
   claim every item: ItemId { set.has(item) == (item == set[0] or set[1..].has(item)) }
-
-  prove every at in 1..set.size { set[at] == set[1..][at - 1] }
 }
 
 pub proof fn members_are_sorted<Rank: Exact + Ordered>(ranks: [Rank], tree: Tree, set: [ItemId]) {
@@ -133,7 +131,6 @@ pub proof fn members_are_sorted<Rank: Exact + Ordered>(ranks: [Rank], tree: Tree
     if begins_with(set, item) {
       members_are_sorted(ranks, high, set[1..])
       items_come_after(ranks, item, high, set[1..])
-      splits_sorted(ranks, set)
     } else {
       members_are_sorted(ranks, low, set)
     }
@@ -147,14 +144,7 @@ pub proof fn same_items_same_list<Rank: Exact + Ordered>(ranks: [Rank], a: [Item
   claim a == b
   decreases a.size
 
-  if a.size > 0 { prove a.has(a[0]) }
-  if b.size > 0 { prove b.has(b[0]) }
-  if a.size > 0 and b.size > 0 {
-    splits_sorted(ranks, a)
-    splits_sorted(ranks, b)
-    prove a[0] == b[0] and not a[1..].has(a[0]) and not b[1..].has(b[0])
-    same_items_same_list(ranks, a[1..], b[1..])
-  }
+  if a.size > 0 and b.size > 0 { same_items_same_list(ranks, a[1..], b[1..]) }
 }
 
 // A subset either begins with the first item, or doesn't have it.
@@ -167,8 +157,4 @@ pub proof fn splits_subset<Rank: Exact + Ordered>(ranks: [Rank], set: [ItemId], 
   } else {
     is_subset(ranks, set, items) == is_subset(ranks, set, items[1..])
   }
-
-  splits_sorted(ranks, items)
-  prove not items[1..].has(items[0])
-  if set.size > 0 { splits_sorted(ranks, set) }
 }

@@ -24,22 +24,6 @@ spec fn home_of(node: Node, size: Int) -> Int {
   node.hash() & (size - 1)
 }
 
-proof fn wraps_apart(a: Int, b: Int, size: Int) {
-  require is_ring_size(size), 0 <= a < b < a + size, b <= 1 << 32
-  claim wrapped(a, size) != wrapped(b, size)
-
-  unfold is_ring_size(size)
-  prove a & (size - 1) != b & (size - 1) by bits
-}
-
-proof fn wraps_round(position: Int, size: Int) {
-  require is_ring_size(size), 0 <= position < size
-  claim wrapped(position + 1, size) == if position + 1 == size { 0 } else { position + 1 }
-
-  unfold is_ring_size(size)
-  unfold wrapped(position + 1, size)
-}
-
 // The index has the nodes below `end`.
 spec fn Nodes.is_indexed_to(self, end: Int) -> Bool {
   is_ring_size(@widest_window) and @chains().hold(@floor(end), end) and @tables().hold(end, end)
@@ -87,20 +71,10 @@ spec fn Chains.hold(self, floor: Int, end: Int) -> Bool {
     }
 }
 
-proof fn Chains.have_bounds(self, floor: Int, end: Int) {
-  require @hold(floor, end)
-  claim is_ring_size(@previous.size) and 2 <= floor and 2 <= end <= @list.size
-
-  unfold @hold(floor, end)
-}
-
 proof fn Chains.move_on(self, floor: Int, end: Int, next_floor: Int, next_end: Int) {
   require @hold(floor, end), floor <= next_floor, end <= next_end <= @list.size
   require every id in max(end, next_floor)..next_end { @key(id) < 0 }
   claim @hold(next_floor, next_end)
-
-  unfold @hold(floor, end)
-  unfold @hold(next_floor, next_end)
 }
 
 proof fn Chains.stay(self, later: Chains, floor: Int, end: Int) {
@@ -108,9 +82,7 @@ proof fn Chains.stay(self, later: Chains, floor: Int, end: Int) {
   require later.newest == @newest, later.previous == @previous
   claim later.hold(floor, end)
 
-  unfold @hold(floor, end)
   prove every id in 0..end { later.key(id) == @key(id) }
-  unfold later.hold(floor, end)
 }
 
 proof fn Chains.link(self, next: Chains, floor: Int, id: NodeId) {
@@ -127,8 +99,6 @@ proof fn Chains.link(self, next: Chains, floor: Int, id: NodeId) {
   unfold @hold(floor, id)
   prove every other in floor..id {
     next.previous[wrapped(other, window)] == @previous[wrapped(other, window)]
-  } by {
-    wraps_apart(other, id, window)
   }
 
   prove every other in 0..@newest.size { next.is_last(next.newest[other], other, floor, id + 1) }
@@ -150,12 +120,7 @@ proof fn Nodes.starts_search(self, node: Node) {
   require home_of(node, @newest.size) < @newest.size
   claim @is_searched_to(node, @newest[home_of(node, @newest.size)])
 
-  key = home_of(node, @newest.size)
-  unfold @is_sound()
   unfold @chains().hold(@floor(@list.size), @list.size)
-  prove @chains().is_last(@newest[key], key, @floor(@list.size), @list.size)
-  prove every id in 0..@list.size { @list[id] != node or @chains().key(id) == key }
-  unfold @is_searched_to(node, @newest[key])
 }
 
 proof fn Nodes.searches_on(self, node: Node, link: NodeId) {
@@ -166,22 +131,7 @@ proof fn Nodes.searches_on(self, node: Node, link: NodeId) {
 
   claim 0 <= slot < @previous.size and @is_searched_to(node, @previous[slot])
 
-  key = home_of(node, @newest.size)
-  unfold @is_sound()
   unfold @chains().hold(@floor(@list.size), @list.size)
-  unfold @is_searched_to(node, link)
-  prove @chains().is_last(@previous[slot], key, @floor(@list.size), link)
-  prove every id in 0..@list.size { @list[id] != node or @chains().key(id) == key }
-  unfold @is_searched_to(node, @previous[slot])
-}
-
-proof fn Nodes.ends_search(self, node: Node, link: NodeId) {
-  require is_well_linked(@list), node.high != no_sets
-  require @is_searched_to(node, link), link <= node.youngest()
-  claim not @list.has(node)
-
-  unfold @is_searched_to(node, link)
-  prove every id in 0..@list.size { @list[id] != node }
 }
 
 // One block's hash table.
@@ -217,39 +167,10 @@ spec fn is_probed(list: [Node], slots: [NodeId], node: Node, end: Int) -> Bool {
   }
 }
 
-proof fn takes_next(list: [Node], slots: [NodeId], home: Int, slot: Int) {
-  require is_table(list, slots), 0 <= slot < slots.size, slots[slot] != no_sets
-  require is_taken_up_to(slots, home, slot), home >= 0
-  claim is_ring_size(slots.size)
-  claim if home < slots.size { is_taken_up_to(slots, home, wrapped(slot + 1, slots.size)) }
-
-  unfold is_table(list, slots)
-  wraps_round(slot, slots.size)
-}
-
 proof fn probes_on(list: [Node], slots: [NodeId], node: Node, slot: Int) {
   require is_table(list, slots), is_probed(list, slots, node, slot), slot < slots.size
   require slots[slot] != no_sets, list.get(slots[slot]) != node
   claim is_probed(list, slots, node, wrapped(slot + 1, slots.size))
-
-  prove is_ring_size(slots.size) by { unfold is_table(list, slots) }
-
-  wraps_round(slot, slots.size)
-}
-
-proof fn ends_probe(list: [Node], slots: [NodeId], node: Node, slot: Int) {
-  require is_table(list, slots), is_probed(list, slots, node, slot)
-  require slot < slots.size, slots[slot] == no_sets
-  claim is_taken_up_to(slots, home_of(node, slots.size), slot)
-  claim every id in slots { id == no_sets or list.get(id) != node }
-
-  home = home_of(node, slots.size)
-  unfold is_table(list, slots)
-  prove every other, id in slots { id == no_sets or list.get(id) != node } by {
-    prove is_taken_up_to(slots, home, other)
-    prove not is_between(home, slot, other)
-    prove is_between(home, other, slot)
-  }
 }
 
 proof fn takes_slot(list: [Node], slots: [NodeId], next: [NodeId], slot: Int, id: NodeId) {
@@ -257,21 +178,6 @@ proof fn takes_slot(list: [Node], slots: [NodeId], next: [NodeId], slot: Int, id
   require is_taken_up_to(slots, home_of(list[id], slots.size), slot)
   require next == slots.with_item_at(slot, id)
   claim is_table(list, next) and has_all_of(next, slots) and next.has(id)
-
-  prove next[slot] == id
-  prove every at, other in slots { other == no_sets or next[at] == other }
-  prove has_all_of(next, slots)
-
-  unfold is_table(list, slots)
-  unfold is_table(list, next)
-}
-
-proof fn table_stays(earlier: [Node], list: [Node], slots: [NodeId]) {
-  require is_table(earlier, slots), earlier.is_prefix_of(list)
-  claim is_table(list, slots)
-
-  unfold is_table(earlier, slots)
-  unfold is_table(list, slots)
 }
 
 // The far part of the index.
@@ -319,51 +225,12 @@ proof fn Tables.have_table(self, near_end: Int, far_end: Int, number: Int) {
   require @hold(near_end, far_end)
   claim is_table(@list, @block(number).slots)
   claim @block(number).filled_to < near_end and @last_parent(number) < near_end
-
-  unfold @hold(near_end, far_end)
 }
 
 proof fn Tables.stay(self, later: Tables, near_end: Int, far_end: Int) {
   require @hold(near_end, far_end), @list.is_prefix_of(later.list), later.window == @window
   require later.last_parents == @last_parents, later.blocks == @blocks
   claim later.hold(near_end, far_end)
-
-  unfold @hold(near_end, far_end)
-  prove every block in @blocks { is_table(later.list, block.slots) } by {
-    table_stays(@list, later.list, block.slots)
-  }
-
-  prove every id: NodeId { id >= far_end or later.youngest(id) == @youngest(id) }
-  unfold later.hold(near_end, far_end)
-}
-
-proof fn Tables.add_empty_blocks(self, next: Tables, near_end: Int, far_end: Int) {
-  require next.list == @list, next.window == @window
-  require @blocks.is_prefix_of(next.blocks), @last_parents.is_prefix_of(next.last_parents)
-  require every at in @blocks.size..next.blocks.size { next.blocks[at] == Block {} }
-  require every at in @last_parents.size..next.last_parents.size {
-    next.last_parents[at] == no_sets
-  }
-
-  claim if @hold(near_end, far_end) { next.hold(near_end, far_end) }
-
-  prove is_table(@list, [])
-  prove every id: NodeId { next.has(id) == @has(id) }
-
-  unfold @hold(near_end, far_end)
-  unfold next.hold(near_end, far_end)
-}
-
-proof fn Tables.skip(self, near_end: Int, far_end: Int, next_near: Int, next_far: Int) {
-  require @hold(near_end, far_end),
-    near_end <= next_near <= next_far,
-    far_end <= next_far <= @list.size
-  require every id in near_end..next_near { not @is_near(id) }
-  require every id in far_end..next_far { @is_near(id) }
-  claim @hold(next_near, next_far)
-
-  unfold @hold(near_end, far_end)
-  unfold @hold(next_near, next_far)
 }
 
 proof fn Tables.note_parents(self, next: Tables, near_end: Int, far_end: Int, end: Int) {
@@ -382,20 +249,6 @@ proof fn Tables.note_parents(self, next: Tables, near_end: Int, far_end: Int, en
   }
 
   claim next.hold(end, end)
-
-  unfold @hold(near_end, far_end)
-  prove every number in 0..next.last_parents.size { next.last_parents[number] < end } by {
-    prove next.last_parent(number) < end
-  }
-
-  prove every id: NodeId {
-    if 2 <= id < end { next.has(id) }
-  } by {
-    prove @block(@number(id)).filled_to < near_end and @last_parent(@number(id)) < near_end
-    prove next.last_parent(@number(id)) >= @last_parent(@number(id))
-  }
-
-  unfold next.hold(end, end)
 }
 
 // One block's table has gained nodes, which may let `filled_to` or the end move on.
@@ -426,15 +279,6 @@ proof fn Tables.change_block(
   }
 
   claim next.hold(near_end, next_far)
-
-  unfold @hold(near_end, far_end)
-  prove every id: NodeId {
-    if 2 <= id < @list.size and @has(id) { next.has(id) }
-  } by {
-    cases @number(id) == number
-  }
-
-  unfold next.hold(near_end, next_far)
 }
 
 proof fn Tables.lack(self, node: Node) {
@@ -445,30 +289,15 @@ proof fn Tables.lack(self, node: Node) {
   require every id in @block(number).slots { id == no_sets or @list.get(id) != node }
 
   claim not @list.has(node)
-
-  unfold @hold(@list.size, @list.size)
-  prove every id in 0..@list.size { @list[id] != node } by {
-    prove id >= 2 and @number(id) == number and @has(NodeId(id))
-  }
 }
 
 // The whole index.
-
-proof fn Nodes.starts_index(self) {
-  require @list.size >= 2, is_ring_size(@previous.size), is_ring_size(@widest_window)
-  require @blocks.size == 0, @last_parents.size == 0, every id in @newest { id == no_sets }
-  claim @is_indexed_to(2)
-
-  unfold @chains().hold(@floor(2), 2)
-  unfold @tables().hold(2, 2)
-}
 
 proof fn Nodes.stays_indexed(self, later: Nodes) {
   require @is_sound(), @list.is_prefix_of(later.list)
   require identical(later, Nodes { ..self, list: later.list })
   claim later.is_indexed_to(@list.size)
 
-  unfold @is_sound()
   @chains().stay(later.chains(), @floor(@list.size), @list.size)
   @tables().stay(later.tables(), @list.size, @list.size)
 }
@@ -477,33 +306,6 @@ proof fn Nodes.passes_far(self, id: NodeId) {
   require is_ring_size(@widest_window), @chains().hold(@floor(id), id), @tables().hold(id, id + 1)
   require id < @list.size, not @is_near(@list[id], id)
   claim @is_indexed_to(id + 1)
-
-  @chains().move_on(@floor(id), id, @floor(id + 1), id + 1)
-  @tables().skip(id, id + 1, id + 1, id + 1)
-}
-
-proof fn Nodes.widens(self, next: Nodes) {
-  require @is_sound(), @previous.size < @widest_window
-  require identical(next, Nodes { ..self, newest: next.newest, previous: next.previous })
-  require next.previous.size == min(@previous.size * 4, @widest_window)
-  require every id in next.newest { id == no_sets }
-  claim is_ring_size(next.widest_window) and next.chains().hold(next.floor(2), 2)
-  claim next.tables().hold(@list.size, @list.size)
-
-  unfold @is_sound()
-  @chains().have_bounds(@floor(@list.size), @list.size)
-  quadruples(@previous.size)
-  prove next.chains().hold(next.floor(2), 2) by { unfold next.chains().hold(next.floor(2), 2) }
-  unfold @tables().hold(@list.size, @list.size)
-  unfold next.tables().hold(@list.size, @list.size)
-}
-
-proof fn quadruples(size: Size) {
-  require is_ring_size(size)
-  claim is_ring_size(size * 4)
-
-  unfold is_ring_size(size)
-  prove (size * 4).is_power_of_two() by bits
 }
 
 // Copying.
@@ -513,113 +315,19 @@ spec fn are_within(list: [Node], first: Int, farthest: Int) -> Bool {
   every id in max(first, 0)..list.size { id - list[id].youngest() <= farthest }
 }
 
-proof fn stay_within(list: [Node], copies: [Node], first: Int, farthest: Int, farthest_here: Int) {
-  require are_within(list, first, farthest)
-  require every n, node in copies { list.size + n - node.youngest() <= farthest_here }
-  claim are_within(list + copies, list.size, farthest_here)
-  claim are_within(list + copies, first, max(farthest, farthest_here))
-}
-
-proof fn begins_copies(list: [Node], floor: Int, from: Int) {
-  require 0 <= from <= list.size
-  claim has_copies(list, list, floor, from, from)
-}
-
-proof fn can_be_copied(earlier: [Node], list: [Node], floor: Int, from: Int, at: Int) {
-  require is_well_linked(earlier), has_copies(earlier, list, floor, from, at)
-  require 2 <= at, at + 64 <= earlier.size
-  claim list[at..at + 64] == earlier[at..at + 64]
-  claim every n in 0..64 { list[at..at + 64][n].can_be_at(at + n) }
-}
-
-proof fn copies_more(
-  earlier: [Node],
-  list: [Node],
-  copies: [Node],
-  floor: Int,
-  from: Int,
-  at: Int,
-) {
-  require has_copies(earlier, list, floor, from, at),
-    0 <= at,
-    at + 64 <= earlier.size,
-    copies.size == 64
-  require every node in earlier[at..at + 64] { node.is_above(floor) }
-  require every n in 0..64 {
-    is_shift(earlier[at..at + 64][n], copies[n], earlier.size - from)
-  }
-
-  claim has_copies(earlier, list + copies, floor, from, at + 64)
-
-  shift = earlier.size - from
-  unfold has_copies(earlier, list, floor, from, at)
-  prove every id in from..at + 64 {
-    earlier[id].is_above(floor) and is_shift(earlier[id], (list + copies)[id + shift], shift)
-  } by {
-    if id >= at {
-      prove earlier[at..at + 64][id - at] == earlier[id]
-        and (list + copies)[id + shift] == copies[id - at]
-    }
-  }
-
-  unfold has_copies(earlier, list + copies, floor, from, at + 64)
-}
-
 // A node that equalled a copy would be above its high child, and so be like some other original.
 proof fn copies_are_new(earlier: [Node], list: [Node], floor: Int, from: Int, to: Int) {
   require are_sound(earlier), is_shifted(earlier, floor, from), list.size <= 1 << 32
   require has_copies(earlier, list, floor, from, to)
   claim are_sound(list) and is_shifted(list, floor, to)
-
-  shift = earlier.size - from
-  unfold has_copies(earlier, list, floor, from, to)
-  prove every id in earlier.size..list.size { list[id].can_be_at(id) } by {
-    prove is_shift(earlier[id - shift], list[id], shift)
-  }
-
-  prove is_well_linked(list)
-  prove every id in floor..to { is_like(earlier[id], list[id + shift], floor, shift) } by {
-    unfold is_shifted(earlier, floor, from)
-  }
-
-  prove is_shifted(list, floor, to) by { unfold is_shifted(list, floor, to) }
-  prove every j in 0..list.size {
-    every i in 0..j { list[i] != list[j] }
-  } by {
-    if j < earlier.size {
-      differ(earlier, i, j)
-    } else {
-      prove earlier[j - shift].is_above(floor) and is_shift(earlier[j - shift], list[j], shift)
-      prove i - shift >= floor
-      prove is_like(earlier[i - shift], list[i], floor, shift)
-      differ(earlier, i - shift, j - shift)
-    }
-  }
-
-  unfold has_no_repeats(list)
 }
 
 pub proof fn differ(list: [Node], i: Int, j: Int) {
   require has_no_repeats(list), 0 <= i < list.size, 0 <= j < list.size
   claim i == j or list[i] != list[j]
-
-  unfold has_no_repeats(list)
 }
 
 pub proof fn renumbering_is_sound(earlier: [Node], list: [Node], ids: [NodeId]) {
   require are_sound(earlier), is_renumbering(earlier, list, ids)
   claim are_sound(list)
-
-  prove list[0] == terminal(no_sets) and list[1] == terminal(empty_set)
-  prove every id in 2..list.size { list[id].can_be_at(id) } by {
-    prove ids[id] >= 2 and earlier[ids[id]].can_be_at(ids[id])
-  }
-
-  prove every j in 0..list.size {
-    every i in 0..j { list[i] != list[j] }
-  } by {
-    differ(earlier, ids[i], ids[j])
-  }
-
-  unfold has_no_repeats(list)
 }

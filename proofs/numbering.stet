@@ -38,22 +38,11 @@ proof fn has_value(limbs: [u64], count: Count) {
   } else {
     count_value(limbs, count) >= large
   }
-
-  unfold is_count(limbs, count)
-  unfold limbs_of(limbs, count)
 }
 
 proof fn count_stays(limbs: [u64], longer: [u64], count: Count) {
   require is_count(limbs, count), limbs.is_prefix_of(longer)
   claim is_count(longer, count) and limbs_of(longer, count) == limbs_of(limbs, count)
-
-  unfold is_count(limbs, count)
-  prove limbs_of(longer, count) == limbs_of(limbs, count) by {
-    unfold limbs_of(limbs, count)
-    unfold limbs_of(longer, count)
-  }
-
-  unfold is_count(longer, count)
 }
 
 proof fn is_large_sum(earlier: [u64], limbs: [u64], a: [u64], b: [u64], total: [u64]) {
@@ -70,12 +59,7 @@ proof fn is_large_sum(earlier: [u64], limbs: [u64], a: [u64], b: [u64], total: [
 
   claim is_count(limbs, count) and limbs_of(limbs, count) == total
 
-  natural.bounds(a)
-  natural.bounds(b)
   natural.bounds(total[..total.size - 1])
-  prove is_trimmed(total)
-  prove limbs_of(limbs, count) == total by { unfold limbs_of(limbs, count) }
-  unfold is_count(limbs, count)
 }
 
 proof fn limb_decides(a: [u64], b: [u64], at: Int) {
@@ -91,7 +75,6 @@ proof fn limb_decides(a: [u64], b: [u64], at: Int) {
   natural.bounds(b[..min(at, b.size)])
   natural.weight_grows(min(at, a.size), at)
   natural.weight_grows(min(at, b.size), at)
-  prove lowest(a, at) < weight(at) and lowest(b, at) < weight(at)
 }
 
 proof fn is_small_or_large(limbs: [u64]) {
@@ -101,9 +84,6 @@ proof fn is_small_or_large(limbs: [u64]) {
   } else {
     value_of(limbs) == (limbs.first() else 0)
   }
-
-  natural.bounds(limbs)
-  if limbs.size > 1 { natural.weight_grows(1, limbs.size - 1) }
 }
 
 // The tree's sets, each with these items in front.
@@ -187,36 +167,13 @@ spec fn Runs.is_valid(self) -> Bool {
   }
 }
 
-proof fn Chart.has_run(self, at: Int) {
-  require @is_valid(), 0 <= at < @runs.size
-  claim @runs[at].is_among(@items)
-
-  unfold @is_valid()
-}
-
-proof fn Chart.keeps_fork(self, next: Chart, fork: Fork) {
-  require @has_fork(fork), next.extends(self)
-  claim next.has_fork(fork)
-
-  count_stays(@limbs, next.limbs, fork.low_count)
-}
-
 proof fn Chart.gains(self, next: Chart) {
   require @is_valid(), next.extends(self)
   require every at in @runs.size..next.runs.size { next.runs[at].is_among(next.items) }
   require every at in @forks.size..next.forks.size { @has_fork(next.forks[at]) }
   claim next.is_valid()
 
-  unfold @is_valid()
-  prove every at in 1..next.forks.size { next.has_fork(next.forks[at]) } by {
-    @keeps_fork(next, next.forks[at])
-  }
-
-  prove every at, run in next.runs { run.is_among(next.items) } by {
-    if at < @runs.size { prove @runs[at].is_among(@items) }
-  }
-
-  unfold next.is_valid()
+  prove every at in 1..next.forks.size { next.has_fork(next.forks[at]) }
 }
 
 // It has these nodes' counts and ways, for the ids below `end`.
@@ -250,11 +207,6 @@ proof fn Chart.starts(self, list: [Node], reach: Reach, below: [Below]) {
   }
 
   claim @is_valid() and @has_nodes(list, reach, below, 0)
-
-  has_value(@limbs, 0)
-  has_value(@limbs, 1)
-  unfold @is_valid()
-  unfold @has_nodes(list, reach, below, 0)
 }
 
 proof fn Chart.has_node(
@@ -269,7 +221,6 @@ proof fn Chart.has_node(
   require @has_nodes(list, reach, below, end), next.extends(self), reach.has(id), id < max(end, 2)
   claim next.describes(below[reach.slot_of(id)], tree_of(list, id))
 
-  unfold @has_nodes(list, reach, below, end)
   count_stays(@limbs, next.limbs, below[reach.slot_of(id)].count)
 }
 
@@ -297,11 +248,8 @@ proof fn Chart.adds_node(
       next.describes(after[reach.slot_of(other)], tree_of(list, other))
     }
   } by {
-    reach.slots_rise(other, id)
     @has_node(next, list, reach, below, end, other)
   }
-
-  unfold next.has_nodes(list, reach, after, id + 1)
 }
 
 // The set that's wanted has the items taken so far, and then those of the way's set with this
@@ -326,15 +274,5 @@ proof fn Chart.follows(self, way: Way, index: Int, taken: [ItemId], whole: [Item
       and @leads_to(fork.ways[1], index - low_count, taken + run.ids, whole)
   }
 
-  prove run.is_among(@items)
-      and if way.fork == 0 { fork.tree is :empty_set } else { @has_fork(fork) } by {
-    unfold @is_valid()
-  }
-
   numbers_behind(run.ids, fork.tree, index)
-}
-
-proof fn adds_positions(items: [ItemId], positions: [u32], ids: [ItemId], run: Run) {
-  require are_positions(items, positions, ids), run.is_among(items)
-  claim are_positions(items, positions + run.items[..run.size], ids + run.ids)
 }

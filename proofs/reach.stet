@@ -61,22 +61,9 @@ pub proof fn Reach.places(self, at: Int, id: NodeId) {
   }
 }
 
-proof fn Reach.slots_fall(self) {
-  claim every j in 0..@groups.size {
-    every i in 0..j { @groups[j].slot < @groups[i].slot }
-  }
-
-  unfold is_laid_out(@groups, @gaps, @slot_count)
-}
-
 pub proof fn Reach.slots_rise(self, a: NodeId, b: NodeId) {
   about @slot_of(a), @slot_of(b)
   claim if @has(a) and @has(b) and a < b { @slot_of(a) < @slot_of(b) }
-
-  if @has_node(a) and @has_node(b) {
-    @places(group_of(@groups, a), a)
-    @places(group_of(@groups, b), b)
-  }
 }
 
 proof fn has_every_bit(bits: u64) {
@@ -93,9 +80,6 @@ pub proof fn Reach.spans(self, at: Int) {
   claim group.is_aligned() and group.start < @start_of(at)
   claim every id: NodeId {
     group.has(id) == (@has_node(id) and group.start <= id < @start_of(at))
-  } by {
-    @places(at, id)
-    if @has_node(id) { @places(group_of(@groups, id), id) }
   }
 
   claim if group.is_full() {
@@ -104,24 +88,12 @@ pub proof fn Reach.spans(self, at: Int) {
     }
   } by {
     has_every_bit(group.bits)
-    @places(at, group.start)
-    prove group.start % 64 == 0
-    @places(at, group.start + 63)
-    prove every id: NodeId {
-      if group.has(id) { group_of(@groups, id) == at and id >= 2 }
-    } by {
-      @places(at, id)
-    }
   }
-
-  @places(at, 0)
 }
 
 pub proof fn Reach.starts_at_lowest(self) {
   claim every id: NodeId {
     if @has_node(id) { id >= @start_of(@groups.size) }
-  } by {
-    @places(@groups.size - 1, id)
   }
 }
 
@@ -132,9 +104,6 @@ pub proof fn Reach.has_full_run(self, left: Int, end: Int) {
 
   claim end <= 1 << 32 and @has_run(group.start, end) and @slot_of(group.start) == group.slot
 
-  @spans(left - 1)
-  @spans(left - (end - group.start) / 64)
-  @places(left - 1, group.start)
   prove every id: NodeId {
     if group.start <= id < end {
       @is_uncut(id) and @slot_of(id) == group.slot + id - group.start
@@ -142,11 +111,6 @@ pub proof fn Reach.has_full_run(self, left: Int, end: Int) {
   } by {
     at = left - 1 - (id - group.start) / 64
     prove @groups[at].is_full() and @groups[at].start == group.start + 64 * (left - 1 - at)
-    @spans(at)
-    @places(at, id)
-    prove @groups[at].slot == group.slot + 64 * (left - 1 - at) by {
-      unfold is_laid_out(@groups, @gaps, @slot_count)
-    }
   }
 }
 
@@ -162,17 +126,6 @@ pub proof fn Reach.stays_full(self, left: Int, end: Int, count: Int) {
     start + 64 * count <= @start_of(left - count) and every id: NodeId {
       not (start + 64 * count <= id < @start_of(left - count) and @has_node(id))
     }
-  }
-
-  if count > 0 {
-    prove count <= left
-    @spans(left - count)
-    if is_in_run {
-      prove @groups[left - count].is_full()
-        and @groups[left - count].start == start + 64 * (count - 1)
-    }
-
-    if start + 64 * count < end { prove @start_of(left - count) == start + 64 * count }
   }
 }
 
@@ -193,35 +146,6 @@ spec fn is_rest(reach: Reach, left: Int, group: Group, from: Int) -> Bool {
     and every id: NodeId {
       if id >= from and group_of(reach.groups, id) >= left { group.has(id) }
     }
-}
-
-proof fn moves_to_next_group(reach: Reach, left: Int, group: Group, from: Int) {
-  require is_rest(reach, left, group, from), group.bits == 0
-  claim 0 <= left <= reach.groups.size
-  claim if left == 0 {
-    every id: NodeId {
-      if reach.has_node(id) { id < from }
-    }
-  }
-
-  claim if left > 0 { is_rest(reach, left - 1, reach.groups[left - 1], from) }
-
-  unfold is_rest(reach, left, group, from)
-  if left > 0 {
-    next = reach.groups[left - 1]
-    reach.places(left - 1, 0)
-    prove every id: NodeId {
-      if next.has(id) {
-        group_of(reach.groups, id) == left - 1
-          and id >= 2
-          and reach.slot_of(id) == next.slot + id - next.start
-      }
-    } by {
-      reach.places(left - 1, id)
-    }
-
-    unfold is_rest(reach, left - 1, next, from)
-  }
 }
 
 proof fn moves_to_next_node(
@@ -246,8 +170,4 @@ proof fn moves_to_next_node(
   }
 
   claim is_rest(reach, left, rest, lowest + 1)
-
-  unfold is_rest(reach, left, group, from)
-  reach.places(group_of(reach.groups, lowest), lowest)
-  unfold is_rest(reach, left, rest, lowest + 1)
 }

@@ -59,8 +59,6 @@ proof fn Job.has_node(self, id: NodeId) {
   }
 
   claim if @reach.is_uncut(id) { kept == @plan.list[id] and not @plan.at(id).is_edge }
-
-  unfold @is_ready()
 }
 
 spec fn Job.is_built(self, list: [Node], answers: [NodeId], id: NodeId) -> Bool {
@@ -107,22 +105,10 @@ spec fn Job.is_done_to(self, list: [Node], answers: [NodeId], end: Int) -> Bool 
     and every new in @list.size..list.size { @is_an_answer(answers, end, new) }
 }
 
-proof fn Job.starts(self) {
-  require @is_ready()
-  claim @is_done_to(@list, @swaps, @reach.start_of(@reach.groups.size))
-
-  @reach.starts_at_lowest()
-  unfold @is_ready()
-  unfold @is_done_to(@list, @swaps, @reach.start_of(@reach.groups.size))
-}
-
 proof fn Job.skips(self, list: [Node], answers: [NodeId], from: Int, to: Int) {
   require @is_done_to(list, answers, from), from <= to
   require every id: NodeId { not (from <= id < to and @reach.has_node(id)) }
   claim @is_done_to(list, answers, to)
-
-  unfold @is_done_to(list, answers, from)
-  unfold @is_done_to(list, answers, to)
 }
 
 proof fn Job.comes_to(self, list: [Node], answers: [NodeId], id: NodeId) {
@@ -141,9 +127,6 @@ proof fn Job.comes_to(self, list: [Node], answers: [NodeId], id: NodeId) {
   } else {
     @answer(answers, id) == no_sets
   }
-
-  @has_node(id)
-  unfold @is_done_to(list, answers, id)
 }
 
 // Only this node's answer has changed, and any new node is that answer.
@@ -174,9 +157,6 @@ proof fn Job.leaves_others(
   require @is_step(list, answers, next_list, next, id)
   claim every other: NodeId {
     if @reach.has(other) and other != id { @answer(next, other) == @answer(answers, other) }
-  } by {
-    @reach.slots_rise(id, other)
-    @reach.slots_rise(other, id)
   }
 }
 
@@ -205,21 +185,6 @@ proof fn Job.advances(
 
   require every new in list.size..next_list.size { @is_an_answer(next, to, new) }
   claim @is_done_to(next_list, next, to)
-
-  unfold @is_done_to(list, answers, from)
-  prove @answer(next, no_sets) == no_sets
-  prove every id: NodeId {
-    if @reach.has(id) { @is_as_due(next_list, next, to, id) }
-  } by {
-    prove @is_as_due(list, answers, from, id)
-    if id >= 2 { @has_node(id) }
-  }
-
-  prove every new in @list.size..next_list.size { @is_an_answer(next, to, new) } by {
-    if new < list.size { prove @is_an_answer(answers, from, new) }
-  }
-
-  unfold @is_done_to(next_list, next, to)
 }
 
 proof fn Job.builds(
@@ -245,9 +210,7 @@ proof fn Job.builds(
   @has_node(id)
   @comes_to(list, answers, id)
   @leaves_others(list, answers, next_list, next, id)
-  prove @is_built(next_list, next, id) and every answer in next { answer < next_list.size } by {
-    unfold @is_done_to(list, answers, id)
-  }
+  prove @is_built(next_list, next, id) and every answer in next { answer < next_list.size }
 
   @advances(list, answers, next_list, next, id, id + 1)
 }
@@ -276,47 +239,6 @@ spec fn Job.has_grown(
         }
       }
     }
-}
-
-proof fn Job.starts_growing(self, list: [Node], answers: [NodeId], start: Int) {
-  claim @has_grown(list, answers, list, answers, start, start)
-}
-
-proof fn Job.grows(
-  self,
-  earlier: [Node],
-  before: [NodeId],
-  list: [Node],
-  answers: [NodeId],
-  next_list: [Node],
-  next: [NodeId],
-  start: Int,
-  end: Int,
-  id: NodeId,
-) {
-  require @has_grown(earlier, before, list, answers, start, end), end <= id
-  require @is_step(list, answers, next_list, next, id)
-  claim @has_grown(earlier, before, next_list, next, start, id + 1)
-
-  @leaves_others(list, answers, next_list, next, id)
-  unfold @has_grown(earlier, before, list, answers, start, end)
-  unfold @has_grown(earlier, before, next_list, next, start, id + 1)
-}
-
-proof fn Job.ends_growing(
-  self,
-  earlier: [Node],
-  before: [NodeId],
-  list: [Node],
-  answers: [NodeId],
-  start: Int,
-  end: Int,
-) {
-  require @has_grown(earlier, before, list, answers, start, end), end <= start + 64
-  claim @has_grown(earlier, before, list, answers, start, start + 64)
-
-  unfold @has_grown(earlier, before, list, answers, start, end)
-  unfold @has_grown(earlier, before, list, answers, start, start + 64)
 }
 
 // The ids from `floor` up to `end` have the newest nodes for answers, in order, and no lower id
@@ -363,10 +285,6 @@ proof fn Job.shifts_group(
   claim @is_shifted(list, answers, floor, start + 64)
 
   shift = earlier.size - start
-  @reach.spans(at)
-  prove list.size == earlier.size + 64 and earlier.is_prefix_of(list) by {
-    unfold @has_grown(earlier, before, list, answers, start, start + 64)
-  }
 
   prove every id: NodeId {
     if id < floor {
@@ -374,33 +292,9 @@ proof fn Job.shifts_group(
     } else if id < start + 64 {
       @reach.has_node(id) and @answer(answers, id) == id + shift
     }
-  } by {
-    unfold @has_grown(earlier, before, list, answers, start, start + 64)
-    unfold @is_shifted(earlier, before, floor, start)
-    prove @answer(before, id) < earlier.size by { unfold @is_done_to(earlier, before, start) }
   }
 
-  prove every id in floor..start + 64 { is_like(list[id], list[id + shift], floor, shift) } by {
-    if id < start {
-      unfold is_shifted(earlier, floor, start)
-      prove is_like(earlier[id], earlier[id + shift], floor, shift)
-    } else {
-      node = NodeId(id)
-      prove @reach.groups[at].has(node) and @reach.is_uncut(node)
-      @has_node(node)
-      prove @is_as_due(list, answers, @reach.start_of(at), node) by {
-        unfold @is_done_to(list, answers, @reach.start_of(at))
-      }
-
-      prove list[start..][..64][id - start] == list[id]
-        and list[earlier.size..][id - start] == list[id + shift]
-      prove list[id] == @plan.list[id] and @answer(answers, node) == id + shift
-      prove @answer(answers, list[id].low) < id + shift
-    }
-  }
-
-  prove is_shifted(list, floor, start + 64) by { unfold is_shifted(list, floor, start + 64) }
-  unfold @is_shifted(list, answers, floor, start + 64)
+  prove every id in floor..start + 64 { is_like(list[id], list[id + shift], floor, shift) }
 }
 
 proof fn Job.copies(
@@ -434,40 +328,13 @@ proof fn Job.copies(
       @answer(answers, id) == if start <= id < end { id + shift } else { @answer(before, id) }
     }
   } by {
-    if end > start {
-      @reach.slots_rise(id, start)
-      @reach.slots_rise(NodeId(end - 1), id)
-    }
+    if end > start { @reach.slots_rise(NodeId(end - 1), id) }
   }
 
-  prove every id: NodeId {
-    if id < floor {
-      not @reach.has(id) or @answer(answers, id) < floor + shift
-    } else if id < end {
-      @reach.has_node(id) and @answer(answers, id) == id + shift
-    }
-  } by {
-    unfold @is_shifted(earlier, before, floor, start)
-  }
-
-  prove @is_shifted(list, answers, floor, end) by { unfold @is_shifted(list, answers, floor, end) }
   prove @answer(answers, no_sets) == no_sets
-  prove every id: NodeId {
-    if start <= id < end { @is_built(list, answers, id) }
-  } by {
-    @has_node(id)
-    unfold has_copies(earlier, list, floor, start, end)
-    prove earlier[id] == @plan.kept(id)
-      and earlier[id].is_above(floor)
-      and is_shift(earlier[id], list[id + shift], shift)
-  }
 
   prove every new in earlier.size..list.size { @is_an_answer(answers, end, new) } by {
     prove @reach.has_node(NodeId(new - shift)) and @answer(answers, NodeId(new - shift)) == new
-  }
-
-  prove every answer in answers { answer < list.size } by {
-    unfold @is_done_to(earlier, before, start)
   }
 
   @advances(earlier, before, list, answers, start, end)
@@ -491,28 +358,6 @@ spec fn Job.is_for<Rank: Key + Ordered + Owned>(
     }
 }
 
-proof fn Job.is_set_up<Rank: Key + Ordered + Owned>(
-  self,
-  top: Top,
-  forest: Forest<Rank>,
-  goal: Goal<Rank>,
-) {
-  require forest.is_valid(), goal.is_valid(), identical(goal.ranks, forest.order.ranks)
-  require top.is_top_of(forest, goal.change, goal.landmarks)
-  require @plan == top.plan, identical(@reach, top.reach), @list == forest.nodes.list
-  require @swaps.size == @reach.slot_count, every swap in @swaps { swap < @list.size }
-  require every id in top.edge { goal.is_met_in(forest, id, @answer(@swaps, id)) }
-  require every id: NodeId {
-    if @reach.has(id) and not top.edge.has(id) { @answer(@swaps, id) == no_sets }
-  }
-
-  claim @is_ready() and @is_for(forest, goal)
-
-  prove @answer(@swaps, no_sets) == no_sets
-
-  unfold @is_ready()
-}
-
 proof fn Job.meets<Rank: Key + Ordered + Owned>(
   self,
   forest: Forest<Rank>,
@@ -531,15 +376,7 @@ proof fn Job.meets<Rank: Key + Ordered + Owned>(
 
   decreases id
 
-  prove @answer(answers, id) < list.size and @is_as_due(list, answers, 1 << 32, id) by {
-    unfold @is_done_to(list, answers, 1 << 32)
-  }
-
-  if id >= 2 { @has_node(id) }
-  if id == no_sets {
-    goal.is_met_by_nothing()
-  } else if id == empty_set or @plan.at(id).is_edge {
-    prove goal.is_met_in(forest, id, @answer(@swaps, id))
+  if id == no_sets {} else if id == empty_set or @plan.at(id).is_edge {
     forest.reduces(@answer(@swaps, id))
     trees_stay(@list, list)
   } else {
@@ -577,13 +414,7 @@ proof fn Job.meets_above<Rank: Key + Ordered + Owned>(
 
   node = forest.nodes.list[id]
   forest.has_node(id)
-  forest.has_node(node.low)
-  forest.has_node(node.high)
   forest.reduces(id)
-  prove @plan.at(id) == follows_of(goal.ranks, goal.rule(node.item), @plan.list, node)
-  prove @plan.at(id).low == goal.follows(node.item, false, forest.tree(node.low))
-  prove @plan.at(id).high == goal.follows(node.item, true, forest.tree(node.high))
-  prove image == branched(node.item, low, high)
   goal.is_met_above(node.item, forest.tree(node.low), forest.tree(node.high), low, high)
 }
 
@@ -606,10 +437,6 @@ proof fn Job.is_right<Rank: Key + Ordered + Owned>(
     if @reach.has(id) { is_reduced(goal.ranks, forest.tree(@answer(answers, id))) }
   } by {
     @meets(earlier, goal, list, answers, id)
-  }
-
-  prove every new in @list.size..list.size { is_reduced(goal.ranks, forest.tree(new)) } by {
-    prove @is_an_answer(answers, 1 << 32, new) by { unfold @is_done_to(list, answers, 1 << 32) }
   }
 
   forest.has_reduced_additions(earlier)

@@ -8,11 +8,6 @@ spec fn is_marked(words: [u64], id: NodeId) -> Bool {
 
 spec fn is_found(groups: [Group], id: NodeId) -> Bool { id < 2 or group_of(groups, id) >= 0 }
 
-proof fn sets_bit(bits: u64, n: Int) {
-  require 0 <= n < 64
-  claim every k in 0..64 { is_set(bits | u64(1) << n, k) == (is_set(bits, k) or k == n) }
-}
-
 proof fn sets_bits(bits: u64, below: Int, above: Int) {
   require 0 <= below < 64, 0 <= above < 64
   claim every k in 0..64 {
@@ -46,43 +41,6 @@ spec fn Plan.is_closed(self, groups: [Group]) -> Bool {
   }
 }
 
-proof fn one_more_group(groups: [Group], group: Group, id: NodeId) {
-  claim (group_of(groups + [group], id) >= 0) == (group_of(groups, id) >= 0 or group.has(id))
-
-  prove (groups + [group])[groups.size] == group
-
-  if group_of(groups, id) >= 0 { prove (groups + [group])[group_of(groups, id)].has(id) }
-}
-
-proof fn Plan.records(self, groups: [Group], edge: [NodeId], group: Group, longer: [NodeId]) {
-  require @is_recorded(groups, edge), @cuts(group)
-  require every id: NodeId {
-    longer.has(id) == (edge.has(id) or (group.has(id) and @at(id).is_edge))
-  }
-
-  claim @is_recorded(groups + [group], longer)
-  claim every id: NodeId {
-    (group_of(groups + [group], id) >= 0) == (group_of(groups, id) >= 0 or group.has(id))
-  }
-
-  prove every id: NodeId {
-    (group_of(groups + [group], id) >= 0) == (group_of(groups, id) >= 0 or group.has(id))
-  } by {
-    one_more_group(groups, group, id)
-  }
-
-  unfold @is_recorded(groups, edge)
-  unfold @is_recorded(groups + [group], longer)
-}
-
-proof fn alike_groups(a: [Group], b: [Group], id: NodeId) {
-  require are_alike(a, b)
-  claim (group_of(a, id) >= 0) == (group_of(b, id) >= 0)
-
-  if group_of(a, id) >= 0 { prove b[group_of(a, id)].has(id) }
-  if group_of(b, id) >= 0 { prove a[group_of(b, id)].has(id) }
-}
-
 proof fn Plan.is_obeyed(self, groups: [Group], found: Found) {
   require @is_recorded(groups, found.edge),
     @is_closed(groups),
@@ -93,18 +51,7 @@ proof fn Plan.is_obeyed(self, groups: [Group], found: Found) {
   }
 
   placed = found.reach.groups
-  unfold @is_recorded(groups, found.edge)
-  prove every id: NodeId { (group_of(placed, id) >= 0) == (group_of(groups, id) >= 0) } by {
-    alike_groups(placed, groups, id)
-  }
-
-  prove every id: NodeId {
-    if group_of(placed, id) >= 0 {
-      2 <= id < @list.size and placed[group_of(placed, id)].kept(id, @list[id]) == @kept(id)
-    }
-  } by {
-    prove groups[group_of(placed, id)].has(id) and @cuts(groups[group_of(placed, id)])
-  }
+  prove every id: NodeId { (group_of(placed, id) >= 0) == (group_of(groups, id) >= 0) }
 }
 
 // What a visit changes.
@@ -192,25 +139,9 @@ spec fn skipped_in(start: NodeId) -> u64 {
   if start == 0 { terminal_bits } else { 0 }
 }
 
-proof fn Plan.begins_visit(self, marks: Marks, start: NodeId) {
-  claim @is_visit(marks, marks, Group { start, bits: 0, cut_lows: 0, cut_highs: 0 })
-}
-
 proof fn clears_bits(bits: u64, cleared: u64) {
   claim every n in 0..64 {
     is_set(bits & ~cleared, n) == (is_set(bits, n) and not is_set(cleared, n))
-  }
-}
-
-proof fn word_marks(words: [u64], start: NodeId) {
-  require start % 64 == 0, start / 64 < words.size
-  claim every id: NodeId {
-    if start <= id < start + 64 {
-      is_marked(words, id) == is_set(words[start / 64], id - start)
-    }
-  } by {
-    prove id / 64 == start / 64 and id % 64 == id - start
-    unfold is_marked(words, id)
   }
 }
 
@@ -219,11 +150,7 @@ proof fn begins_pass(words: [u64], start: NodeId, done: u64, skipped: u64) {
 
   require start % 64 == 0, start / 64 < words.size, done & skipped == skipped
 
-  claim are_marked(words, start, bits) by {
-    word_marks(words, start)
-    clears_bits(words[start / 64], done)
-    unfold are_marked(words, start, bits)
-  }
+  claim are_marked(words, start, bits) by { clears_bits(words[start / 64], done) }
 
   claim (done | bits) & ~skipped & ~bits == done & ~skipped
   claim bits & (done | bits) & ~skipped == bits and (done | bits) & skipped == skipped
@@ -256,9 +183,6 @@ proof fn takes_bit(words: [u64], start: NodeId, done: u64, skipped: u64, bits: u
 
   moves_bit(start, done, skipped, bits)
   reach.lowest_bit(bits)
-  unfold are_marked(words, start, bits)
-  unfold are_marked(words, start, rest)
-  unfold is_set(done & ~skipped & ~bits, n)
 }
 
 proof fn Plan.visits_node(
@@ -291,61 +215,31 @@ proof fn Plan.visits_node(
   }
 
   claim @is_visit(first, after, next)
-  claim are_marked(after.words, group.start, rest) by {
-    unfold are_marked(before.words, group.start, rest)
-    unfold are_marked(after.words, group.start, rest)
-  }
+  claim are_marked(after.words, group.start, rest)
 
-  prove every k in 0..64 { is_set(next.bits, k) == (is_set(group.bits, k) or k == n) } by {
-    sets_bit(group.bits, n)
-  }
+  prove every k in 0..64 { is_set(next.bits, k) == (is_set(group.bits, k) or k == n) }
 
   prove every k in 0..64 {
     is_set(next.cut_lows, k) == (is_set(group.cut_lows, k) or (k == n and not step.low))
-  } by {
-    sets_bit(group.cut_lows, n)
   }
 
   prove every k in 0..64 {
     is_set(next.cut_highs, k) == (is_set(group.cut_highs, k) or (k == n and not step.high))
-  } by {
-    sets_bit(group.cut_highs, n)
   }
 
   prove every other: NodeId { next.has(other) == (group.has(other) or other == id) }
-  prove every other: NodeId {
-    after.edge.has(other) == (before.edge.has(other) or (other == id and step.is_edge))
-  }
-
-  unfold @is_visit(first, before, group)
-  prove @cuts(next)
-  unfold @is_visit(first, after, next)
 }
 
 proof fn ends_visit(words: [u64], group: Group) {
   require group.start % 64 == 0, group.start / 64 < words.size
   require group.bits == words[group.start / 64] & ~skipped_in(group.start)
   claim has_all_marked(group, words)
-
-  word_marks(words, group.start)
-  clears_bits(words[group.start / 64], skipped_in(group.start))
-  prove every n in 2..64 { not is_set(terminal_bits, n) }
-  unfold has_all_marked(group, words)
 }
 
 spec fn Plan.is_word_above(self, start: NodeId, nodes: [Node], end: Int, floor: Int) -> Bool {
   start <= end <= @list.size
     and nodes == @list[start..min(start + 64, end)]
     and every node in nodes { node.is_above(floor) }
-}
-
-proof fn Plan.word_is_above(self, start: NodeId, nodes: [Node], end: Int, floor: Int) {
-  require @is_word_above(start, nodes, end, floor)
-  claim every id: NodeId {
-    if start <= id < min(start + 64, end) { @list[id].is_above(floor) }
-  } by {
-    prove nodes[id - start] == @list[id]
-  }
 }
 
 // Nodes whose children are all marked already can be taken as they are.
@@ -359,25 +253,6 @@ proof fn Plan.needs_no_visit(self, marks: Marks, group: Group, nodes: [Node], fr
   }
 
   claim @is_visit(marks, marks, group) and has_all_marked(group, marks.words)
-
-  word_marks(marks.words, group.start)
-  @word_is_above(group.start, nodes, end, from)
-  prove every id: NodeId {
-    if group.has(id) {
-      is_marked(marks.words, id) and id < end and @kept(id) == @list[id] and not @at(id).is_edge
-    }
-  }
-
-  prove @cuts(group)
-  prove every id: NodeId {
-    if group.has(id) { @has_marked_children(marks.words, id) }
-  } by {
-    prove id < end and @kept(id) == @list[id] and @list[id].is_above(from)
-    prove @list[id].low < id and @list[id].high < id
-  }
-
-  prove has_all_marked(group, marks.words) by { unfold has_all_marked(group, marks.words) }
-  unfold @is_visit(marks, marks, group)
 }
 
 // Within a stretch, following every child is just what the plan says.
@@ -400,15 +275,6 @@ proof fn Plan.needs_no_guide(
   }
 
   claim @is_visit(before, after, group)
-
-  @word_is_above(group.start, nodes, end, stretch.lowest_child)
-  unfold all.is_visit(before, after, group)
-  prove mark_limit(before.words) < end
-  prove every id: NodeId {
-    if group.has(id) { id < end and @kept(id) == @list[id] and not @at(id).is_edge }
-  }
-
-  unfold @is_visit(before, after, group)
 }
 
 // The groups have just the marked nodes from `from` on, and those have been visited.
@@ -433,36 +299,6 @@ proof fn Plan.skips_word(self, words: [u64], groups: [Group], edge: [NodeId], at
   require 0 <= at < words.size, words[at] == 0, is_marked(words, no_sets)
   require @is_swept(words, groups, edge, at * 64 + 64)
   claim @is_swept(words, groups, edge, at * 64)
-
-  prove every id: NodeId {
-    if at * 64 <= id < at * 64 + 64 { not is_marked(words, id) }
-  } by {
-    unfold is_marked(words, id)
-  }
-
-  unfold @is_swept(words, groups, edge, at * 64 + 64)
-  unfold @is_swept(words, groups, edge, at * 64)
-}
-
-proof fn Plan.sweeps_word(self, before: Marks, after: Marks, groups: [Group], group: Group) {
-  require @is_swept(before.words, groups, before.edge, group.start + 64), group.start % 64 == 0
-  require group.start / 64 < before.words.size, after.words.size == before.words.size
-  require @is_visit(before, after, group), has_all_marked(group, after.words)
-  claim @is_swept(after.words, groups + [group], after.edge, group.start)
-  claim every id: NodeId {
-    if is_marked(before.words, id) { is_marked(after.words, id) }
-  }
-
-  claim every id: NodeId {
-    if is_marked(after.words, id) { id <= mark_limit(before.words) }
-  }
-
-  unfold @is_swept(before.words, groups, before.edge, group.start + 64)
-  unfold @is_visit(before, after, group)
-  unfold has_all_marked(group, after.words)
-  @records(groups, before.edge, group, after.edge)
-  prove group.is_word()
-  unfold @is_swept(after.words, groups + [group], after.edge, group.start)
 }
 
 proof fn Plan.ends_sweep(self, words: [u64], groups: [Group], edge: [NodeId], highest: NodeId) {
@@ -482,13 +318,5 @@ proof fn Plan.ends_sweep(self, words: [u64], groups: [Group], edge: [NodeId], hi
   claim groups.size > 0 and groups[0].start == highest / 64 * 64
   claim groups.size > 0 and every id: NodeId {
     if groups[0].has(id) { id <= highest }
-  }
-
-  unfold @is_swept(words, groups, edge, 0)
-  prove is_found(groups, highest)
-  prove every id: NodeId {
-    if groups[0].has(id) { id <= highest }
-  } by {
-    prove group_of(groups, id) >= 0
   }
 }

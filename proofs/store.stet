@@ -30,54 +30,23 @@ proof fn Store.survived(self, earlier: Store<Item, Rank>, kept: [NodeId]) {
     if 0 <= @names.id_of(family.name) < kept.size {
       // If its name is still in use, that's by a copy of the same node.
       earlier.names.finds_each_name(kept[@names.id_of(family.name)])
-    } else if kept.find_where(id => id == earlier.names.id_of(family.name)) is some(id) {
-      @names.finds_each_name(id)
-    }
+    } else if kept.find_where(id => id == earlier.names.id_of(family.name)) is some(id) {}
   }
 }
 
 // Between items and their ids.
-
-proof fn Store.finds_each_item(self) {
-  claim every id in 0..@items.size { @items.position(@items.key_at(id)) == id }
-}
-
-proof fn Store.has_met_all(self, set: [ItemId], items: [Item]) {
-  require @is_set_of(set, items)
-  claim @knows(items)
-}
 
 proof fn Store.sorts_set_of(self, listed: [ItemId], set: [ItemId], items: [Item]) {
   require @lists(items, listed),
     @forest.is_sorted(set),
     every id: ItemId { set.has(id) == listed.has(id) }
   claim @is_set_of(set, items)
-
-  @finds_each_item()
-  prove every id in set { id < @items.size and items.has(@items.key_at(id)) } by {
-    prove listed.has(id)
-  }
-
-  prove every at, item in items { @has_item(set, item) } by {
-    prove @items.position(item) == Int(listed[at]) and listed.has(listed[at])
-  }
-}
-
-proof fn Store.has_ids_of(self, ids: [ItemId], items: [Item]) {
-  require @is_set_of(ids, items)
-  claim every id: ItemId {
-    ids.has(id) == (id < @items.size and items.has(@items.key_at(id)))
-  }
-
-  @finds_each_item()
 }
 
 proof fn Store.has_one_set_of(self, ids: [ItemId], items: [Item]) {
   require @is_set_of(ids, items)
   claim every set: Items { @is_set_of(set.ids, items) == (set.ids == ids) } by {
     if @is_set_of(set.ids, items) {
-      @has_ids_of(ids, items)
-      @has_ids_of(set.ids, items)
       meaning.same_items_same_list(@forest.order.ranks, ids, set.ids)
     }
   }
@@ -88,8 +57,6 @@ proof fn Store.has_subsets_of(self, ids: [ItemId], items: [Item]) {
   claim every set: Items {
     @is_subset_of(set.ids, items) == meaning.is_subset(@forest.order.ranks, set.ids, ids)
   }
-
-  @has_ids_of(ids, items)
 }
 
 proof fn Store.finds_items_of(self, ids: [ItemId], items: [Item]) {
@@ -102,19 +69,11 @@ proof fn Store.finds_items_of(self, ids: [ItemId], items: [Item]) {
     (every id in ids { not set.ids.has(id) })
       == every item in items { not @has_item(set.ids, item) }
   }
-
-  @finds_each_item()
 }
 
 proof fn Store.keeps_set_of(self, earlier: Store<Item, Rank>, set: [ItemId], items: [Item]) {
   require @extends(earlier), earlier.is_set_of(set, items)
   claim @is_set_of(set, items)
-
-  prove every id in 0..earlier.items.size { identical(@items.key_at(id), earlier.items.key_at(id)) }
-
-  @finds_each_item()
-  prove @forest.is_sorted(set)
-  prove every item in items { @items.position(item) == earlier.items.position(item) }
 }
 
 // Uniting many families.
@@ -153,28 +112,6 @@ proof fn pairs_have_all<Rank: Key + Ordered + Owned>(
   require merged.size == (roots.size + 1) / 2
   require every at, root in merged { unites_pair(earlier, roots, at, forest.tree(root)) }
   claim is_in_any(forest, merged, set) == is_in_any(earlier, roots, set)
-
-  if merged.find_where(root => has(forest.tree(root), set)) is some(at) {
-    pair_has(earlier, roots, at, forest.tree(merged[at]), set)
-  } else if roots.find_where(root => has(earlier.tree(root), set)) is some(at) {
-    pair_has(earlier, roots, at / 2, forest.tree(merged[at / 2]), set)
-  }
-}
-
-proof fn pair_has<Rank: Key + Ordered + Owned>(
-  forest: Forest<Rank>,
-  roots: [NodeId],
-  at: Int,
-  union: Tree,
-  set: [ItemId],
-) {
-  spec (a, b) = (roots.get(2 * at) else no_sets, roots.get(2 * at + 1) else no_sets)
-
-  require unites_pair(forest, roots, at, union)
-
-  claim has(union, set) == (has(forest.tree(a), set) or has(forest.tree(b), set))
-
-  combine.combines_at(:union, forest.tree(a), forest.tree(b), union, set)
 }
 
 // Going through a family's sets.
