@@ -34,28 +34,36 @@ inline fn Prices.look_up<E>(edit self, item: ItemId, cost_of: fn(ItemId) -> Int 
 }
 
 // `cost_of` is called once for each item of the diagram, and this returns its answers too.
-internal fn cheapest<Rank: Key + Ordered + Owned, E>(
+pub fn cheapest<Rank: Key + Ordered + Owned, E>(
   forest: Forest<Rank>,
   root: NodeId,
   cost_of: fn(ItemId) -> Int fails E,
 ) -> (Best, Map<ItemId, Int>)? fails E {
-  proved require forest.is_valid() and root < forest.size()
-  claim if succeeds { (result is none) == (root == no_sets) }
-  claim if succeeds and result is some((best, costs)) {
-    is_cheapest(forest.tree(root), costs, best) and prices_all(forest.tree(root), costs)
+  spec was_ready = forest.is_valid() and root < forest.size()
+
+  claim if was_ready {
+    if succeeds { (result is none) == (root == no_sets) }
   }
 
-  claim if succeeds and result is some((_, costs)) {
-    every item, cost in costs { cost_of(item) returns given and given == cost }
+  claim if was_ready {
+    if succeeds and result is some((best, costs)) {
+      is_cheapest(forest.tree(root), costs, best) and prices_all(forest.tree(root), costs)
+    }
+  }
+
+  claim if was_ready {
+    if succeeds and result is some((_, costs)) {
+      every item, cost in costs { cost_of(item) returns given and given == cost }
+    }
   }
 
   if root == no_sets { return none }
   list = forest.nodes.list[..]
   reach = forest.reach(root)
-  proof forest.is_fit_for_queries(root)
+  proof if was_ready { forest.is_fit_for_queries(root) }
   var prices = Prices {}
   least = least_totals(list, reach, edit prices, cost_of)
-  proof all_are_priced(list, reach, prices, least, root)
+  proof if was_ready { all_are_priced(list, reach, prices, least, root) }
 
   best = if prices.fit_in_an_int() {
     follow_least(list, reach, least, root, proof_only(prices))
@@ -74,11 +82,19 @@ simd fn least_totals<E>(
   edit prices: Prices,
   cost_of: fn(ItemId) -> Int fails E,
 ) -> List<Int> fails E {
-  proved require is_well_linked(list) and reach.is_closed(list) and prices.costs.size == 0
-  proved require every id: NodeId { not reach.has_node(id) or list[id].item != no_item }
-  claim if succeeds { are_least(list, reach, prices, result, 1 << 32) }
-  claim if succeeds {
-    every item, cost in prices.costs { cost_of(item) returns given and given == cost }
+  spec was_ready = old (is_well_linked(list)
+    and reach.is_closed(list)
+    and prices.costs.size == 0
+    and every id: NodeId { not reach.has_node(id) or list[id].item != no_item })
+
+  claim if was_ready {
+    if succeeds { are_least(list, reach, prices, result, 1 << 32) }
+  }
+
+  claim if was_ready {
+    if succeeds {
+      every item, cost in prices.costs { cost_of(item) returns given and given == cost }
+    }
   }
 
   var least = List.filled(reach.slot_count, 0)
@@ -89,12 +105,20 @@ simd fn least_totals<E>(
   var walk = reach.walk()
   spec var from = walk.from
   while walk.next() is some((id, slot)) {
-    invariant identical(walk.reach, reach)
-      and from == walk.from
-      and are_least(list, reach, prices, least, from)
-    invariant item == no_item
-      or (prices.costs.get(item) is some(known) and (cost == known or not prices.fit_in_an_int()))
-    invariant every other, known in prices.costs { cost_of(other) returns given and given == known }
+    invariant if was_ready {
+      identical(walk.reach, reach)
+        and from == walk.from
+        and are_least(list, reach, prices, least, from)
+    }
+
+    invariant if was_ready {
+      item == no_item
+        or (prices.costs.get(item) is some(known) and (cost == known or not prices.fit_in_an_int()))
+    }
+
+    invariant if was_ready {
+      every other, known in prices.costs { cost_of(other) returns given and given == known }
+    }
 
     spec (earlier_prices, earlier) = (prices, least)
     node = list[id]
@@ -108,7 +132,10 @@ simd fn least_totals<E>(
 
     with_item = least[reach.slot(node.high)] + cost
     least[slot] = min(least[reach.slot(node.low)], with_item)
-    proof adds_least(list, reach, earlier_prices, earlier, from, prices, least, id, with_item)
+    proof if was_ready {
+      adds_least(list, reach, earlier_prices, earlier, from, prices, least, id, with_item)
+    }
+
     spec from = walk.from
   }
 
@@ -124,24 +151,29 @@ inline fn follow_least(
 ) -> Best {
   spec tree = tree_of(list, root)
   spec costs = prices.costs
-
-  proved require is_well_linked(list)
+  spec was_ready = is_well_linked(list)
     and reach.is_closed(list)
     and reach.has(root)
     and root != no_sets
-  proved require are_least(list, reach, prices, least, 1 << 32)
+    and are_least(list, reach, prices, least, 1 << 32)
     and prices.fit_in_an_int()
     and is_unambiguous(tree)
-  claim is_cheapest(tree, costs, result)
+
+  claim if was_ready { is_cheapest(tree, costs, result) }
 
   var items = List<ItemId>(), id = root
   while not is_terminal(id) {
-    invariant id != no_sets and reach.has(id)
-    invariant items + best_set(tree_of(list, id), costs) == best_set(tree, costs)
+    invariant if was_ready { id != no_sets and reach.has(id) }
+    invariant if was_ready {
+      items + best_set(tree_of(list, id), costs) == best_set(tree, costs)
+    }
 
     node = list[id]
-    proof is_least_total(list, reach, prices, least, id)
-    proof is_least_total(list, reach, prices, least, node.low)
+    proof if was_ready {
+      is_least_total(list, reach, prices, least, id)
+      is_least_total(list, reach, prices, least, node.low)
+    }
+
     if node.low != no_sets and least[reach.slot(node.low)] == least[reach.slot(id)] {
       id = node.low
     } else {
@@ -150,22 +182,28 @@ inline fn follow_least(
     }
   }
 
-  proof is_least_total(list, reach, prices, least, root)
-  proof best_set_is_cheapest(tree, costs)
+  proof if was_ready {
+    is_least_total(list, reach, prices, least, root)
+    best_set_is_cheapest(tree, costs)
+  }
+
   Best { items, cost: least[reach.slot(root)] }
 }
 
 // `costs` has to have every item of the diagram.
 fn cheapest_of_any_cost(diagram: Diagram, costs: Map<ItemId, Int>) -> Best {
-  proved require diagram.is_valid() and diagram.tree() is not :no_sets
-  claim is_cheapest(diagram.tree(), costs, result)
+  spec was_ready = diagram.is_valid() and diagram.tree() is not :no_sets
+
+  claim if was_ready { is_cheapest(diagram.tree(), costs, result) }
 
   // Each node's least total. The first is never read, since `no_sets` has nothing to cost.
   var least: List<i128> = [0, 0]
   for id in 2..diagram.nodes.size {
-    invariant least.size == id
-    invariant every done in 1..id {
-      least[done] == least_total(tree_of(diagram.nodes, done), costs)
+    invariant if was_ready { least.size == id }
+    invariant if was_ready {
+      every done in 1..id {
+        least[done] == least_total(tree_of(diagram.nodes, done), costs)
+      }
     }
 
     node = diagram.nodes[id]
@@ -175,8 +213,10 @@ fn cheapest_of_any_cost(diagram: Diagram, costs: Map<ItemId, Int>) -> Best {
 
   var items = List<ItemId>(), id = diagram.root
   while not is_terminal(id) {
-    invariant no_sets < id < diagram.nodes.size
-    invariant items + best_set(tree_of(diagram.nodes, id), costs) == best_set(diagram.tree(), costs)
+    invariant if was_ready { no_sets < id < diagram.nodes.size }
+    invariant if was_ready {
+      items + best_set(tree_of(diagram.nodes, id), costs) == best_set(diagram.tree(), costs)
+    }
 
     node = diagram.nodes[id]
     if node.low != no_sets and least[node.low] == least[id] {
@@ -187,7 +227,7 @@ fn cheapest_of_any_cost(diagram: Diagram, costs: Map<ItemId, Int>) -> Best {
     }
   }
 
-  proof best_set_is_cheapest(diagram.tree(), costs)
+  proof if was_ready { best_set_is_cheapest(diagram.tree(), costs) }
   Best { items, cost: least[diagram.root] }
 }
 

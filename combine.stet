@@ -65,24 +65,29 @@ pub fn Combiner.new(operation: Operation) -> Combiner {
 }
 
 // Every call on one Combiner has to be given the same forest.
-internal fn Combiner.apply<Rank: Key + Ordered + Owned>(
+pub fn Combiner.apply<Rank: Key + Ordered + Owned>(
   edit self,
   edit forest: Forest<Rank>,
   left: NodeId,
   right: NodeId,
 ) -> NodeId {
-  proved require @is_ready(forest)
+  spec was_ready = old (@is_ready(forest))
+
   require left < forest.size(), right < forest.size()
-  claim forest.extends(old forest) and @operation == old @operation
-  claim @is_ready(forest) and result < forest.size()
-  claim combines(@operation, (old forest).tree(left), (old forest).tree(right), forest.tree(result))
+  claim if was_ready { forest.extends(old forest) and @operation == old @operation }
+  claim if was_ready { @is_ready(forest) and result < forest.size() }
+  claim if was_ready {
+    combines(@operation, (old forest).tree(left), (old forest).tree(right), forest.tree(result))
+  }
 
   var pair = Pair { left, right }
-  proof @knows(forest, pair)
+  proof if was_ready { @knows(forest, pair) }
   if @known(pair) is some(answer) { return answer }
   loop {
-    invariant forest.extends(old forest) and @operation == old @operation
-    invariant @is_sound(forest) and (@waiting.first() else pair) == Pair { left, right }
+    invariant if was_ready { forest.extends(old forest) and @operation == old @operation }
+    invariant if was_ready {
+      @is_sound(forest) and (@waiting.first() else pair) == Pair { left, right }
+    }
 
     parts = split(forest, pair)
     low = @known(parts.low) else {
@@ -95,7 +100,7 @@ internal fn Combiner.apply<Rank: Key + Ordered + Owned>(
       continue
     }
 
-    proof {
+    proof if was_ready {
       @knows(forest, parts.low)
       @knows(forest, parts.high)
       combine_branches(forest, @operation, pair, parts, low, high)

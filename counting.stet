@@ -9,9 +9,10 @@ import ./reach { Reach }
 
 part proofs/counting
 
-internal fn count<Rank: Key + Ordered + Owned>(forest: Forest<Rank>, root: NodeId) -> Natural {
-  proved require forest.is_valid() and root < forest.size()
-  claim result.value() == size_of(forest.tree(root))
+pub fn count<Rank: Key + Ordered + Owned>(forest: Forest<Rank>, root: NodeId) -> Natural {
+  spec was_ready = forest.is_valid() and root < forest.size()
+
+  claim if was_ready { result.value() == size_of(forest.tree(root)) }
 
   count_by_digits(forest.nodes.list, forest.reach(root), root)
     else count_of_any_size(Diagram(forest, root))
@@ -28,26 +29,30 @@ const most_digits = 32
 // so on. Returns none if there are too many digits.
 simd fn count_by_digits(list: [Node], reach: Reach, root: NodeId) -> Natural? {
   spec total = size_of(tree_of(list, root))
+  spec was_ready = is_well_linked(list) and reach.is_closed(list) and reach.has(root)
 
-  proved require is_well_linked(list) and reach.is_closed(list) and reach.has(root)
-  claim if result is some(number) { number.value() == total }
+  claim if was_ready {
+    if result is some(number) { number.value() == total }
+  }
 
   // Each sum is a node's digit, with the carry into its next one in the top bit.
   var sums = List.filled(reach.slot_count, u64(0)), digits = List<u64>(), first: Size = 0
   sums[empty_set] = 1
-  proof starts_counting(list, reach, sums)
+  proof if was_ready { starts_counting(list, reach, sums) }
   loop {
     // The digits so far are the total's, and each sum has the carry into the next.
-    invariant are_digits(digits, total)
-      and Round { list, reach, place: digits.size }.is_done_to(sums, first, 0)
+    invariant if was_ready {
+      are_digits(digits, total)
+        and Round { list, reach, place: digits.size }.is_done_to(sums, first, 0)
+    }
 
     spec round = Round { list, reach, place: digits.size }
     add_digits(list, reach, edit sums, first, proof_only(round))
-    proof round.gives_digit(sums, first, root)
+    proof if was_ready { round.gives_digit(sums, first, root) }
     digits.push(sums[reach.slot(root)] & digit_mask)
     spec added = sums
     skipped = sums[first..].find_where(sum => sum > digit_mask) else {
-      proof round.has_no_more(sums, first, sums.size, root)
+      proof if was_ready { round.has_no_more(sums, first, sums.size, root) }
       return from_digits(digits, proof_only(Total { value: total }))
     }
 
@@ -55,7 +60,7 @@ simd fn count_by_digits(list: [Node], reach: Reach, root: NodeId) -> Natural? {
 
     // Nodes before the first carry have no more digits.
     sums[first..first + skipped].fill(0)
-    proof round.carries(added, sums, first, first + skipped)
+    proof if was_ready { round.carries(added, sums, first, first + skipped) }
     first += skipped
   }
 }
@@ -68,44 +73,46 @@ inline fn add_digits(
   first: Size,
   round: ProofOnly<Round>,
 ) {
-  proved require round.list == list
-    and identical(round.reach, reach)
-    and round.is_done_to(sums, first, 0)
-  claim round.is_done_to(sums, first, 1 << 32)
+  spec was_ready =
+    old (round.list == list and identical(round.reach, reach) and round.is_done_to(sums, first, 0))
+
+  claim if was_ready { round.is_done_to(sums, first, 1 << 32) }
 
   var walk = reach.walk_from(first)
   spec var from = walk.from
   while walk.next() is some((id, slot)) {
-    invariant identical(walk.reach, reach)
-      and from == walk.from
-      and round.is_done_to(sums, first, from)
+    invariant if was_ready {
+      identical(walk.reach, reach) and from == walk.from and round.is_done_to(sums, first, from)
+    }
 
     spec before = sums
     low = sums[reach.slot(list[id].low)] & digit_mask
     high = sums[reach.slot(list[id].high)] & digit_mask
     sums[slot] = low + high + (sums[slot] >> digit_bits)
-    proof round.adds(before, sums, first, id)
+    proof if was_ready { round.adds(before, sums, first, id) }
     spec from = walk.from
   }
 }
 
 // Each limb has the rest of one digit, and the start of the next.
 fn from_digits(digits: [u64], total: ProofOnly<Total>) -> Natural {
+  spec was_ready =
+    total.value >= 0 and are_digits(digits, total.value) and above(total.value, digits.size) == 0
+
   require digits.size <= most_digits
-  proved require total.value >= 0
-    and are_digits(digits, total.value)
-    and above(total.value, digits.size) == 0
-  claim result.value() == total.value
+  claim if was_ready { result.value() == total.value }
 
   var limbs = List<u64>()
   limbs.reserve_exact(digits.size)
   for at, digit in digits {
-    invariant limbs.size == at
-    invariant value_of(limbs) + weight(at) * shifted(above(total.value, at), at) == total.value
+    invariant if was_ready { limbs.size == at }
+    invariant if was_ready {
+      value_of(limbs) + weight(at) * shifted(above(total.value, at), at) == total.value
+    }
 
     next = digits.get(at + 1) else 0
     limb = digit >> at | next <<% (digit_bits - at)
-    proof makes_limb(total, digit, next, at)
+    proof if was_ready { makes_limb(total, digit, next, at) }
     limbs.push(limb)
   }
 
@@ -113,15 +120,18 @@ fn from_digits(digits: [u64], total: ProofOnly<Total>) -> Natural {
 }
 
 fn count_of_any_size(diagram: Diagram) -> Natural {
-  proved require diagram.is_valid()
-  claim result.value() == size_of(diagram.tree())
+  spec was_ready = diagram.is_valid()
+
+  claim if was_ready { result.value() == size_of(diagram.tree()) }
 
   // A count can have a bit for each item, so each is dropped once its last parent has used it.
   var last_parents = List.filled(diagram.nodes.size, 0)
   for id in 2..diagram.nodes.size {
-    invariant every parent in 2..id {
-      last_parents[diagram.nodes[parent].low] >= parent
-        and last_parents[diagram.nodes[parent].high] >= parent
+    invariant if was_ready {
+      every parent in 2..id {
+        last_parents[diagram.nodes[parent].low] >= parent
+          and last_parents[diagram.nodes[parent].high] >= parent
+      }
     }
 
     node = diagram.nodes[id]
@@ -133,10 +143,12 @@ fn count_of_any_size(diagram: Diagram) -> Natural {
 
   var counts: List<Natural> = [Natural(0), Natural(1)]
   for id in 2..diagram.nodes.size {
-    invariant counts.size == id
-    invariant every done in 0..id {
-      if last_parents[done] >= id {
-        counts[done].value() == size_of(tree_of(diagram.nodes, done))
+    invariant if was_ready { counts.size == id }
+    invariant if was_ready {
+      every done in 0..id {
+        if last_parents[done] >= id {
+          counts[done].value() == size_of(tree_of(diagram.nodes, done))
+        }
       }
     }
 

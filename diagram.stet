@@ -15,12 +15,13 @@ pub spec fn Diagram.is_valid(self) -> Bool {
   is_well_linked(@nodes) and @root < @nodes.size and is_unambiguous(@tree())
 }
 
-internal simd fn Diagram.new<Rank: Key + Ordered + Owned>(
+pub simd fn Diagram.new<Rank: Key + Ordered + Owned>(
   forest: Forest<Rank>,
   root: NodeId,
 ) -> Diagram {
-  proved require forest.is_valid() and root < forest.size()
-  claim result.is_valid() and result.tree() == forest.tree(root)
+  spec was_ready = forest.is_valid() and root < forest.size()
+
+  claim if was_ready { result.is_valid() and result.tree() == forest.tree(root) }
 
   list = forest.nodes.list[..]
   reach = forest.reach(root)
@@ -28,7 +29,7 @@ internal simd fn Diagram.new<Rank: Key + Ordered + Owned>(
   var nodes = ids.map(id => list[id])
   reach.renumber(edit nodes, ids, proof_only(list))
   position = ids.partition_point(id => id < root)
-  proof {
+  proof if was_ready {
     renumbering_keeps_trees(list, nodes, ids)
     forest.is_fit_for_queries(root)
   }

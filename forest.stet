@@ -1,4 +1,9 @@
 // The nodes of all of one store's diagrams, and the order of their items.
+//
+// Here and in the other modules, a claim that needs something of its caller holds `if was_ready`,
+// and validity is a claim of each function and not of a type. A program that imports the package
+// has to prove each `proved require` and type's claim again for its own Rank, which would take
+// minutes and might not succeed. test/importing.sh checks for that.
 
 import ./meaning {
   Items, Tree, begins_with, branched, has, have_same_sets, is_reduced, is_subset, precedes,
@@ -55,7 +60,9 @@ pub inline fn Forest.is_before(self, a: ItemId, b: ItemId) -> Bool { @order.is_b
 
 // Puts items in the order that a diagram has them, and drops any repeats.
 pub fn Forest.in_order(self, take items: List<ItemId>) -> List<ItemId> {
-  claim if every item in old items { item < @order.ranks.size } { @is_sorted(result) }
+  claim if @order.is_valid() and every item in old items { item < @order.ranks.size } {
+    @is_sorted(result)
+  }
 
   claim every item: ItemId { result.has(item) == (old items).has(item) }
 
@@ -76,51 +83,64 @@ fn Forest.can_lead(self, item: ItemId, id: NodeId) -> Bool {
 
 // Returns the one id for the sets of `low`, and those of `high` with `item` added. The item has to
 // come before all of theirs.
-internal fn Forest.branch(edit self, item: ItemId, low: NodeId, high: NodeId) -> NodeId {
-  proved require @is_valid()
+pub fn Forest.branch(edit self, item: ItemId, low: NodeId, high: NodeId) -> NodeId {
+  spec was_ready = old (@is_valid())
+
   require @can_lead(item, low), @can_lead(item, high)
-  claim @extends(old self) and result < @size()
-  claim @tree(result) == branched(item, (old self).tree(low), (old self).tree(high))
+  claim if was_ready { @extends(old self) and result < @size() }
+  claim if was_ready {
+    @tree(result) == branched(item, (old self).tree(low), (old self).tree(high))
+  }
 
   @branch_unchecked(item, low, high)
 }
 
-// Does the same for a sweep, where looking up the children's items would take too long. Only
-// `internal` and private functions may have a `proved require`. With one on a `pub` function, each
-// program that imports the package would have to prove it again for its own Rank.
-internal inline fn Forest.branch_unchecked(
+// Does the same for a sweep, where looking up the children's items would take too long.
+pub inline fn Forest.branch_unchecked(
   edit self,
   item: ItemId,
   low: NodeId,
   high: NodeId,
 ) -> NodeId {
-  proved require @is_valid() and low < @size() and high < @size()
-  proved require starts_after(@order.ranks, item, @tree(low))
-  proved require starts_after(@order.ranks, item, @tree(high))
-  claim @extends(old self) and result < @size()
-  claim @tree(result) == branched(item, (old self).tree(low), (old self).tree(high))
+  spec was_ready = old (@is_valid()
+    and low < @size()
+    and high < @size()
+    and starts_after(@order.ranks, item, @tree(low))
+    and starts_after(@order.ranks, item, @tree(high)))
+
+  claim if was_ready { @extends(old self) and result < @size() }
+  claim if was_ready {
+    @tree(result) == branched(item, (old self).tree(low), (old self).tree(high))
+  }
 
   id = @nodes.branch(item, low, high)
 
   // Adding a node leaves what each older one means.
-  proof trees_stay(old @nodes.list, @nodes.list)
+  proof if was_ready { trees_stay(old @nodes.list, @nodes.list) }
   id
 }
 
 // Returns the family whose only set is these items, which have to be in order.
-internal fn Forest.single(edit self, items: [ItemId]) -> NodeId {
-  proved require @is_valid()
-  claim @extends(old self) and result < @size()
-  claim every set: Items { has(@tree(result), set.ids) == (set.ids == items) }
+pub fn Forest.single(edit self, items: [ItemId]) -> NodeId {
+  spec was_ready = old (@is_valid())
+
+  claim if was_ready { @extends(old self) and result < @size() }
+  claim if was_ready {
+    every set: Items { has(@tree(result), set.ids) == (set.ids == items) }
+  }
 
   var id = empty_set
   for at, item in reverse items {
-    invariant @extends(old self) and id < @size() and @tree(id) == chain(items[at..])
+    invariant if was_ready {
+      @extends(old self) and id < @size() and @tree(id) == chain(items[at..])
+    }
 
     id = @branch(item, no_sets, id)
   }
 
-  prove every set: Items { has(chain(items), set.ids) == (set.ids == items) } by {
+  prove every set: Items {
+    if was_ready { has(chain(items), set.ids) == (set.ids == items) }
+  } by {
     chain_has(items, set.ids)
   }
 
@@ -128,18 +148,23 @@ internal fn Forest.single(edit self, items: [ItemId]) -> NodeId {
 }
 
 // Returns every subset of these items, which have to be in order.
-internal fn Forest.subsets(edit self, items: [ItemId]) -> NodeId {
-  proved require @is_valid() and @is_sorted(items)
-  claim @extends(old self) and result < @size()
+pub fn Forest.subsets(edit self, items: [ItemId]) -> NodeId {
+  spec was_ready = old (@is_valid() and @is_sorted(items))
+
+  claim if was_ready { @extends(old self) and result < @size() }
   claim every set: Items {
-    has(@tree(result), set.ids) == is_subset(@order.ranks, set.ids, items)
+    if was_ready {
+      has(@tree(result), set.ids) == is_subset(@order.ranks, set.ids, items)
+    }
   } by {
     all_subsets_has(@order.ranks, items, set.ids)
   }
 
   var id = empty_set
   for at, item in reverse items {
-    invariant @extends(old self) and id < @size() and @tree(id) == all_subsets(items[at..])
+    invariant if was_ready {
+      @extends(old self) and id < @size() and @tree(id) == all_subsets(items[at..])
+    }
 
     id = @branch(item, id, id)
   }
@@ -148,12 +173,15 @@ internal fn Forest.subsets(edit self, items: [ItemId]) -> NodeId {
 }
 
 // Returns the subsets that have `size` of these items, which have to be in order.
-internal fn Forest.subsets_of_size(edit self, items: [ItemId], size: Size) -> NodeId {
-  proved require @is_valid() and @is_sorted(items)
-  claim @extends(old self) and result < @size()
+pub fn Forest.subsets_of_size(edit self, items: [ItemId], size: Size) -> NodeId {
+  spec was_ready = old (@is_valid() and @is_sorted(items))
+
+  claim if was_ready { @extends(old self) and result < @size() }
   claim every set: Items {
-    has(@tree(result), set.ids)
-      == (is_subset(@order.ranks, set.ids, items) and set.ids.size == size)
+    if was_ready {
+      has(@tree(result), set.ids)
+        == (is_subset(@order.ranks, set.ids, items) and set.ids.size == size)
+    }
   } by {
     sized_subsets_has(@order.ranks, items, size, set.ids)
   }
@@ -164,17 +192,18 @@ internal fn Forest.subsets_of_size(edit self, items: [ItemId], size: Size) -> No
   var by_size = List.filled(size + 1, no_sets)
   by_size[0] = empty_set
   for at, item in reverse items {
-    invariant @extends(old self)
-      and by_size.size == size + 1
-      and every id in by_size { id < @size() }
-    invariant every n in max(size - at, 0)..size + 1 {
-      @tree(by_size[n]) == sized_subsets(items[at..], n)
+    invariant if was_ready {
+      @extends(old self) and by_size.size == size + 1 and every id in by_size { id < @size() }
+    }
+
+    invariant if was_ready {
+      every n in max(size - at, 0)..size + 1 { @tree(by_size[n]) == sized_subsets(items[at..], n) }
     }
 
     // Other sizes would be too small for the earlier items to make up, or too large to reach.
     for n in reverse max(size - at, 1)..min(size, items.size - at) + 1 {
-      invariant every done in n..size + 1 {
-        @tree(by_size[done]) == sized_subsets(items[at..], done)
+      invariant if was_ready {
+        every done in n..size + 1 { @tree(by_size[done]) == sized_subsets(items[at..], done) }
       }
 
       by_size[n] = @branch(item, by_size[n], by_size[n - 1])
@@ -185,13 +214,14 @@ internal fn Forest.subsets_of_size(edit self, items: [ItemId], size: Size) -> No
 }
 
 // Says whether a family has the set of these items, which have to be in order.
-internal fn Forest.has(self, root: NodeId, items: [ItemId]) -> Bool {
-  proved require @is_valid()
-  claim result == has(@tree(root), items)
+pub fn Forest.has(self, root: NodeId, items: [ItemId]) -> Bool {
+  spec was_ready = @is_valid()
+
+  claim if was_ready { result == has(@tree(root), items) }
 
   var id = root, found: Size = 0
   while not is_terminal(id) {
-    invariant has(@tree(root), items) == has(@tree(id), items[found..])
+    invariant if was_ready { has(@tree(root), items) == has(@tree(id), items[found..]) }
 
     node = @node(id)
     if items.get(found) == node.item {
@@ -205,9 +235,10 @@ internal fn Forest.has(self, root: NodeId, items: [ItemId]) -> Bool {
   id == empty_set and found == items.size
 }
 
-internal fn Forest.reach(self, root: NodeId) -> Reach {
-  proved require @is_valid() and root < @size()
-  claim result.is_closed(@nodes.list) and result.has(root)
+pub fn Forest.reach(self, root: NodeId) -> Reach {
+  spec was_ready = @is_valid() and root < @size()
+
+  claim if was_ready { result.is_closed(@nodes.list) and result.has(root) }
 
   search.find_all(@nodes.list, [root], @whole_from(root))
 }
@@ -226,12 +257,18 @@ pub fn Forest.whole_from(self, root: NodeId) -> NodeId? {
 
 // Drops every node that the roots don't lead to. The rest stay in order, and this returns the id
 // that each of them had.
-internal simd fn Forest.keep_only(edit self, roots: [NodeId]) -> List<NodeId> {
-  proved require @is_valid() and every root in roots { root < @size() }
-  claim @is_valid() and identical(@order.ranks, old @order.ranks)
-  claim is_renumbering(old @nodes.list, @nodes.list, result)
-  claim every id, old_id in result { @tree(id) == (old self).tree(old_id) }
-  claim every root in roots { result.has(root) }
+pub simd fn Forest.keep_only(edit self, roots: [NodeId]) -> List<NodeId> {
+  spec was_ready = old (@is_valid() and every root in roots { root < @size() })
+
+  claim if was_ready { @is_valid() and identical(@order.ranks, old @order.ranks) }
+  claim if was_ready { is_renumbering(old @nodes.list, @nodes.list, result) }
+  claim if was_ready {
+    every id, old_id in result { @tree(id) == (old self).tree(old_id) }
+  }
+
+  claim if was_ready {
+    every root in roots { result.has(root) }
+  }
 
   // Sorting the items is worth it if going through the nodes takes as long anyway.
   if @order.ranks.size <= @size() { @order.place_all() }
@@ -239,7 +276,7 @@ internal simd fn Forest.keep_only(edit self, roots: [NodeId]) -> List<NodeId> {
   reach = search.find_all(@nodes.list, roots, @whole_from(highest))
   kept = reach.ids()
   @nodes.keep_only(reach, kept)
-  proof renumbering_keeps_trees(old @nodes.list, @nodes.list, kept)
+  proof if was_ready { renumbering_keeps_trees(old @nodes.list, @nodes.list, kept) }
   @wholes.clear()
   if roots.all(root => root == highest) { @note_whole(2) }
   kept
@@ -281,7 +318,7 @@ pub spec fn tree_of(nodes: [Node], id: Int) -> Tree {
 
 // The nodes are properly linked, in order and all different, and the index finds each of them.
 pub spec fn Forest.is_valid(self) -> Bool {
-  @nodes.is_sound() and is_in_order(@order.ranks, @nodes.list)
+  @order.is_valid() and @nodes.is_sound() and is_in_order(@order.ranks, @nodes.list)
 }
 
 // No answer depends on these, but time, memory and `node_count` do.

@@ -8,17 +8,21 @@ import ./nodes { ItemId, NodeId, empty_set, no_sets }
 part proofs/join
 
 // Replaces each of `lefts` with its join with `right`. They share their caches.
-internal fn join_each<Rank: Key + Ordered + Owned>(
+pub fn join_each<Rank: Key + Ordered + Owned>(
   edit forest: Forest<Rank>,
   edit lefts: [NodeId],
   right: NodeId,
 ) {
-  proved require forest.is_valid() and right < forest.size()
-  proved require every left in lefts { left < forest.size() }
-  claim forest.extends(old forest)
-  claim every at, left in old lefts {
-    lefts[at] < forest.size()
-      and joins(forest.tree(left), forest.tree(right), forest.tree(lefts[at]))
+  spec was_ready = old (forest.is_valid()
+    and right < forest.size()
+    and every left in lefts { left < forest.size() })
+
+  claim if was_ready { forest.extends(old forest) }
+  claim if was_ready {
+    every at, left in old lefts {
+      lefts[at] < forest.size()
+        and joins(forest.tree(left), forest.tree(right), forest.tree(lefts[at]))
+    }
   }
 
   var answers = Map<Pair, NodeId>(), unions = Combiner(:union)
@@ -35,19 +39,22 @@ fn join<Rank: Key + Ordered + Owned>(
   left: NodeId,
   right: NodeId,
 ) -> NodeId {
-  proved require is_ready(forest, answers, unions)
+  spec was_ready = old (is_ready(forest, answers, unions))
+
   require left < forest.size() and right < forest.size()
-  claim forest.extends(old forest)
-  claim is_ready(forest, answers, unions) and result < forest.size()
-  claim joins((old forest).tree(left), (old forest).tree(right), forest.tree(result))
+  claim if was_ready { forest.extends(old forest) }
+  claim if was_ready { is_ready(forest, answers, unions) and result < forest.size() }
+  claim if was_ready {
+    joins((old forest).tree(left), (old forest).tree(right), forest.tree(result))
+  }
 
   var waiting = List<Pair>(), pair = Pair { left, right }
-  proof knows(forest, answers, pair)
+  proof if was_ready { knows(forest, answers, pair) }
   if known(answers, pair) is some(answer) { return answer }
   loop {
-    invariant forest.extends(old forest)
-    invariant is_ready(forest, answers, unions)
-    invariant (waiting.first() else pair) == Pair { left, right }
+    invariant if was_ready { forest.extends(old forest) }
+    invariant if was_ready { is_ready(forest, answers, unions) }
+    invariant if was_ready { (waiting.first() else pair) == Pair { left, right } }
 
     parts = split(forest, pair)
 
@@ -61,7 +68,7 @@ fn join<Rank: Key + Ordered + Owned>(
 
     var joined = [no_sets; 4], found = 0
     while found < 4 and known(answers, needed[found]) is some(answer) {
-      invariant 0 <= found <= 4
+      invariant if was_ready { 0 <= found <= 4 }
 
       joined[found] = answer
       found += 1
@@ -73,7 +80,7 @@ fn join<Rank: Key + Ordered + Owned>(
     }
 
     [in_neither, in_left, in_right, in_both] = joined
-    proof {
+    proof if was_ready {
       stays_after(forest, parts.item, needed[0], in_neither)
       stays_after(forest, parts.item, needed[1], in_left)
       stays_after(forest, parts.item, needed[2], in_right)
@@ -81,7 +88,7 @@ fn join<Rank: Key + Ordered + Owned>(
     }
 
     in_one = unions.apply(edit forest, in_left, in_right)
-    proof {
+    proof if was_ready {
       combine.stays_after(
         forest,
         :union,
@@ -92,11 +99,11 @@ fn join<Rank: Key + Ordered + Owned>(
     }
 
     high = unions.apply(edit forest, in_one, in_both)
-    proof {
+    proof if was_ready {
       combine.stays_after(forest, :union, parts.item, Pair { left: in_one, right: in_both }, high)
     }
 
-    proof join_branches(forest, pair, parts, joined, in_one, high)
+    proof if was_ready { join_branches(forest, pair, parts, joined, in_one, high) }
     answer = forest.branch(parts.item, in_neither, high)
     answers[pair] = answer
     pair = waiting.pop() else return answer

@@ -56,19 +56,23 @@ pub spec fn Levels.is_idle(self) -> Bool {
 }
 
 // Replaces each of `lefts` with the answer for it and the one of `rights` at the same position.
-internal simd fn Levels.apply<Rank: Key + Ordered + Owned>(
+pub simd fn Levels.apply<Rank: Key + Ordered + Owned>(
   edit self,
   edit forest: Forest<Rank>,
   operation: Operation,
   edit lefts: [NodeId],
   rights: [NodeId],
 ) {
+  spec was_ready = old (@is_idle()
+    and forest.is_valid()
+    and every at, left in lefts { left < forest.size() and rights[at] < forest.size() })
+
   require lefts.size == rights.size
-  proved require @is_idle() and forest.is_valid()
-  proved require every at, left in lefts { left < forest.size() and rights[at] < forest.size() }
-  claim @is_idle() and forest.extends(old forest)
-  claim every at, left in old lefts {
-    is_answer(forest, operation, Pair { left, right: rights[at] }, lefts[at])
+  claim if was_ready { @is_idle() and forest.extends(old forest) }
+  claim if was_ready {
+    every at, left in old lefts {
+      is_answer(forest, operation, Pair { left, right: rights[at] }, lefts[at])
+    }
   }
 
   @queues.grow_to(forest.order.ranks.size, Queue {})
@@ -79,32 +83,47 @@ internal simd fn Levels.apply<Rank: Key + Ordered + Owned>(
   @enqueue(forest, opened, edit ledger)
   spec var waiting = @waiting.items()
   while @waiting.pop((a, b) => forest.is_before(a, b)) is some(item) {
-    invariant waiting == @waiting.items() and are_waiting(@queues, waiting)
-    invariant @is_between_levels(ledger) and ledger.is_for(forest, operation, lefts.size)
-    invariant ledger.steps.size == step_count and first_asked.is_prefix_of(ledger.asked)
+    invariant if was_ready {
+      waiting == @waiting.items() and are_waiting(@queues, waiting)
+    }
+
+    invariant if was_ready {
+      @is_between_levels(ledger) and ledger.is_for(forest, operation, lefts.size)
+    }
+
+    invariant if was_ready {
+      ledger.steps.size == step_count and first_asked.is_prefix_of(ledger.asked)
+    }
 
     // Each step has its two requests, and is in its first item's level.
-    invariant ledger.has_splits(step_count) and ledger.has_levels(@done, step_count)
+    invariant if was_ready {
+      ledger.has_splits(step_count) and ledger.has_levels(@done, step_count)
+    }
 
     spec (before, queues) = (ledger, @queues)
     steps = @drop_repeats(item, step_count, edit ledger)
     opened = @split(forest.nodes.list, operation, item, steps, edit ledger)
     @enqueue(forest, opened, edit ledger)
-    proof before.adds_level(ledger, @done, Level { item, steps: u32(steps) })
+    proof if was_ready {
+      before.adds_level(ledger, @done, Level { item, steps: u32(steps) })
+    }
+
     step_count += steps
     @done.push(Level { item, steps: u32(steps) })
     spec waiting = @waiting.items()
   }
 
-  proof ledger.ends(@requests)
+  proof if was_ready { ledger.ends(@requests) }
   @steps.clear()
   @make_nodes(edit forest, step_count, ledger)
   for at in 0..lefts.size {
-    invariant every done in 0..at {
-      is_answer(forest, operation, ledger.asked[done], lefts[done])
+    invariant if was_ready {
+      every done in 0..at {
+        is_answer(forest, operation, ledger.asked[done], lefts[done])
+      }
     }
 
-    proof ledger.finds_answer(forest, @requests, @answers, 1, at)
+    proof if was_ready { ledger.finds_answer(forest, @requests, @answers, 1, at) }
     lefts[at] = answer_to(@requests[at], @answers)
   }
 
@@ -119,12 +138,21 @@ inline fn Levels.ask_first<Rank: Key + Ordered + Owned>(
   rights: [NodeId],
   edit ledger: ProofOnly<Ledger<Rank>>,
 ) -> Size {
-  proved require ledger.operation == operation and ledger.asked.size == 0 and ledger.opens.size == 0
-  proved require ledger.is_blank() and lefts.size == rights.size
-  proved require every at, left in lefts { ledger.has(Pair { left, right: rights[at] }) }
-  claim ledger.agrees(@requests) and ledger.has_only_asked(old ledger, @open, result)
-  claim ledger.asked.size == @requests.size == lefts.size
-  claim every at, left in lefts { ledger.asked[at] == Pair { left, right: rights[at] } }
+  spec was_ready = old (ledger.operation == operation
+    and ledger.asked.size == 0
+    and ledger.opens.size == 0
+    and ledger.is_blank()
+    and lefts.size == rights.size
+    and every at, left in lefts { ledger.has(Pair { left, right: rights[at] }) })
+
+  claim if was_ready {
+    ledger.agrees(@requests) and ledger.has_only_asked(old ledger, @open, result)
+  }
+
+  claim if was_ready { ledger.asked.size == @requests.size == lefts.size }
+  claim if was_ready {
+    every at, left in lefts { ledger.asked[at] == Pair { left, right: rights[at] } }
+  }
 
   @requests.clear()
   @requests.grow_to(lefts.size, Request { left: no_sets, right: 0, next: 0 })
@@ -132,7 +160,9 @@ inline fn Levels.ask_first<Rank: Key + Ordered + Owned>(
 
   var opened: Size = 0
   for at, left in lefts {
-    invariant ledger.agrees(@requests) and ledger.has_only_asked(old ledger, @open, opened)
+    invariant if was_ready {
+      ledger.agrees(@requests) and ledger.has_only_asked(old ledger, @open, opened)
+    }
 
     pair = Pair { left, right: rights[at] }
     ask(edit @requests, edit @open, edit opened, operation, pair, at, edit ledger)
@@ -154,12 +184,18 @@ inline fn ask<Rank: Key + Ordered + Owned>(
   request: Size,
   edit ledger: ProofOnly<Ledger<Rank>>,
 ) {
-  proved require ledger.agrees(requests) and ledger.operation == operation and ledger.has(pair)
-  proved require request == ledger.asked.size
+  spec was_ready = old (ledger.agrees(requests)
+    and ledger.operation == operation
+    and ledger.has(pair)
+    and request == ledger.asked.size
     and opened <= open.size
-    and ledger.opens == open[..opened]
-  claim ledger.agrees(requests) and ledger.has_only_asked(old ledger, open, opened)
-  claim ledger.asked == old ledger.asked + [pair]
+    and ledger.opens == open[..opened])
+
+  claim if was_ready {
+    ledger.agrees(requests) and ledger.has_only_asked(old ledger, open, opened)
+  }
+
+  claim if was_ready { ledger.asked == old ledger.asked + [pair] }
 
   requests[request] = Request { left: obvious_answer(operation, pair), right: 0, next: 0 }
   open[opened] = Open { pair, request: u32(request) }
@@ -184,22 +220,35 @@ fn Levels.enqueue<Rank: Key + Ordered + Owned>(
   opened: Size,
   edit ledger: ProofOnly<Ledger<Rank>>,
 ) {
-  proved require ledger.agrees(@requests) and ledger.queues == @queues and ledger.enqueued == 0
-  proved require opened <= @open.size and ledger.opens == @open[..opened]
-  proved require ledger.list == forest.nodes.list and identical(ledger.ranks, forest.order.ranks)
-  proved require are_waiting(@queues, @waiting.items())
-  claim ledger.agrees(@requests)
+  spec was_ready = old (forest.order.is_valid()
+    and ledger.agrees(@requests)
     and ledger.queues == @queues
-    and are_waiting(@queues, @waiting.items())
-  claim ledger.opens.size == 0 and ledger.enqueued == 0 and ledger.has_same_work(old ledger)
-  claim @requests.size == old @requests.size and @queues.size == old @queues.size
+    and ledger.enqueued == 0
+    and opened <= @open.size
+    and ledger.opens == @open[..opened]
+    and ledger.list == forest.nodes.list
+    and identical(ledger.ranks, forest.order.ranks)
+    and are_waiting(@queues, @waiting.items()))
+
+  claim if was_ready {
+    ledger.agrees(@requests) and ledger.queues == @queues and are_waiting(@queues, @waiting.items())
+  }
+
+  claim if was_ready {
+    ledger.opens.size == 0 and ledger.enqueued == 0 and ledger.has_same_work(old ledger)
+  }
+
+  claim if was_ready {
+    @requests.size == old @requests.size and @queues.size == old @queues.size
+  }
 
   list = forest.nodes.list[..]
   for at, Open { pair, request } in @open[..opened] {
-    invariant ledger.agrees(@requests)
-      and ledger.queues == @queues
-      and ledger.has_same_work(old ledger)
-    invariant ledger.opens == old ledger.opens and ledger.enqueued == at
+    invariant if was_ready {
+      ledger.agrees(@requests) and ledger.queues == @queues and ledger.has_same_work(old ledger)
+    }
+
+    invariant if was_ready { ledger.opens == old ledger.opens and ledger.enqueued == at }
 
     spec (requests, queues, waiting) = (@requests, @queues, @waiting.items())
     (a, b) = (list[pair.left].item, list[pair.right].item)
@@ -208,8 +257,11 @@ fn Levels.enqueue<Rank: Key + Ordered + Owned>(
     if queue.size == 0 { @waiting.push(item, (x, y) => forest.is_before(x, y)) }
     @requests[request] = Request { left: pair.left, right: pair.right, next: queue.first }
     @queues[item] = Queue { first: request, size: queue.size + 1 }
-    proof start_waiting(queues, waiting, item, @queues[item], @waiting.items())
-    proof ledger.enqueues(requests, @requests, item, @queues[item])
+    proof if was_ready {
+      start_waiting(queues, waiting, item, @queues[item], @waiting.items())
+      ledger.enqueues(requests, @requests, item, @queues[item])
+    }
+
     ledger = proof_only(ledger.after_enqueue(request, item, @queues[item]))
   }
 
@@ -231,15 +283,23 @@ fn Levels.drop_repeats<Rank: Key + Ordered + Owned>(
   first_step: Size,
   edit ledger: ProofOnly<Ledger<Rank>>,
 ) -> Size {
-  proved require ledger.agrees(@requests)
+  spec was_ready = old (ledger.agrees(@requests)
     and ledger.queues == @queues
     and ledger.steps.size == first_step
-  proved require first_step >= 1 and ledger.asked.size == ledger.low_request(first_step)
-  claim item < old @queues.size and @queues == (old @queues).with_item_at(item, Queue {})
-  claim ledger.agrees(@requests)
-    and ledger.queues == @queues
-    and @requests.size == old @requests.size
-  claim ledger.has_only_stepped(old ledger, item, @pairs, result) and result <= u32.max_value()
+    and first_step >= 1
+    and ledger.asked.size == ledger.low_request(first_step))
+
+  claim if was_ready {
+    item < old @queues.size and @queues == (old @queues).with_item_at(item, Queue {})
+  }
+
+  claim if was_ready {
+    ledger.agrees(@requests) and ledger.queues == @queues and @requests.size == old @requests.size
+  }
+
+  claim if was_ready {
+    ledger.has_only_stepped(old ledger, item, @pairs, result) and result <= u32.max_value()
+  }
 
   queue = replace(edit @queues[item], Queue {})
 
@@ -251,11 +311,13 @@ fn Levels.drop_repeats<Rank: Key + Ordered + Owned>(
   first = u32(first_step)
   var request = queue.first, count: u32 = 0
   for done in 0..queue.size {
-    invariant ledger.has_only_stepped(old ledger, item, @pairs, count)
-    invariant ledger.queues
-      == @queues.with_item_at(item, Queue { first: request, size: u32(queue.size - done) })
+    invariant if was_ready { ledger.has_only_stepped(old ledger, item, @pairs, count) }
+    invariant if was_ready {
+      ledger.queues
+        == @queues.with_item_at(item, Queue { first: request, size: u32(queue.size - done) })
+    }
 
-    proof ledger.has_next(@requests, item)
+    proof if was_ready { ledger.has_next(@requests, item) }
     spec (requests, pairs) = (@requests, @pairs[..count])
     Request { left, right, next } = @requests[request]
     pair = Pair { left, right }
@@ -271,14 +333,14 @@ fn Levels.drop_repeats<Rank: Key + Ordered + Owned>(
 
     @steps[slot] = first + position
     @requests[request] = Request { left: no_sets, right: first + position, next }
-    proof ledger.dequeues(requests, @requests, item, first + position)
+    proof if was_ready { ledger.dequeues(requests, @requests, item, first + position) }
     ledger = proof_only(ledger.after_dequeue(item, first + position, next))
     count += u32(position == count)
     request = next
   }
 
-  proof ledger.empties(@requests, item)
-  ledger = proof_only(Ledger { ..ledger, queues: ledger.queues.with_item_at(item, Queue {}) })
+  proof if was_ready { ledger.empties(@requests, item) }
+  ledger = proof_only(ledger.after_emptying(item))
   count
 }
 
@@ -291,25 +353,45 @@ fn Levels.split<Rank: Key + Ordered + Owned>(
   steps: Size,
   edit ledger: ProofOnly<Ledger<Rank>>,
 ) -> Size {
-  proved require ledger.agrees(@requests)
+  spec was_ready = old (ledger.agrees(@requests)
     and ledger.asked.size == @requests.size
     and ledger.opens.size == 0
-  proved require ledger.operation == operation and ledger.list == list and is_well_linked(list)
-  claim ledger.agrees(@requests) and ledger.has_only_asked(old ledger, @open, result)
-  claim ledger.asked.size == @requests.size == old @requests.size + 2 * steps
-    and steps <= @pairs.size
-  claim every at in 0..steps {
-    ledger.has_halves(old @requests.size + 2 * at, @pairs[at], item)
+    and ledger.operation == operation
+    and ledger.list == list
+    and is_well_linked(list))
+
+  claim if was_ready {
+    ledger.agrees(@requests) and ledger.has_only_asked(old ledger, @open, result)
+  }
+
+  claim if was_ready {
+    ledger.asked.size == @requests.size == old @requests.size + 2 * steps and steps <= @pairs.size
+  }
+
+  claim if was_ready {
+    every at in 0..steps {
+      ledger.has_halves(old @requests.size + 2 * at, @pairs[at], item)
+    }
   }
 
   first = @requests.size
   @requests.grow_by(2 * steps, Request { left: no_sets, right: 0, next: 0 })
   @open.grow_to(2 * steps, Open { pair: Pair { left: no_sets, right: no_sets }, request: 0 })
+  proof if was_ready { ledger.makes_room(old @requests, @requests) }
 
   var opened: Size = 0
   for at, pair in @pairs[..steps] {
-    invariant ledger.agrees(@requests) and ledger.has_only_asked(old ledger, @open, opened)
-    invariant every done in 0..at { ledger.has_halves(first + 2 * done, @pairs[done], item) }
+    invariant if was_ready {
+      ledger.agrees(@requests) and ledger.has_only_asked(old ledger, @open, opened)
+    }
+
+    invariant if was_ready {
+      ledger.asked.size == first + 2 * at and @requests.size == first + 2 * steps
+    }
+
+    invariant if was_ready {
+      every done in 0..at { ledger.has_halves(first + 2 * done, @pairs[done], item) }
+    }
 
     (a_low, a_high) = halves(list, pair.left, item)
     (b_low, b_high) = halves(list, pair.right, item)
@@ -338,26 +420,38 @@ simd fn Levels.make_nodes<Rank: Key + Ordered + Owned>(
   step_count: Size,
   ledger: ProofOnly<Ledger<Rank>>,
 ) {
-  proved require ledger.is_under(forest)
+  spec was_ready = old (ledger.is_under(forest)
     and ledger.is_settled(@requests)
     and ledger.steps.size == step_count
-  proved require ledger.has_splits(step_count) and ledger.has_levels(@done, step_count)
-  proved require step_count >= 1 and @requests.size == ledger.low_request(step_count)
-  proved require (@answers.first() else no_sets) == no_sets
-  claim forest.extends(old forest) and @done.size == 0 and ledger.has_answers(forest, @answers, 1)
+    and ledger.has_splits(step_count)
+    and ledger.has_levels(@done, step_count)
+    and step_count >= 1
+    and @requests.size == ledger.low_request(step_count)
+    and (@answers.first() else no_sets) == no_sets)
+
+  claim if was_ready {
+    forest.extends(old forest) and @done.size == 0 and ledger.has_answers(forest, @answers, 1)
+  }
 
   @answers.grow_to(step_count, no_sets)
   var end = step_count, request = @requests.size
   spec var done = @done
   while @done.pop() is some(level) {
-    invariant forest.extends(old forest) and ledger.has_answers(forest, @answers, end)
-    invariant done == @done and ledger.has_levels(done, end) and request == ledger.low_request(end)
+    invariant if was_ready {
+      forest.extends(old forest) and ledger.has_answers(forest, @answers, end)
+    }
+
+    invariant if was_ready {
+      done == @done and ledger.has_levels(done, end) and request == ledger.low_request(end)
+    }
 
     for step in reverse end - level.steps..end {
-      invariant forest.extends(old forest) and ledger.has_answers(forest, @answers, step)
+      invariant if was_ready {
+        forest.extends(old forest) and ledger.has_answers(forest, @answers, step)
+      }
 
       request -= 2
-      proof ledger.answers_step(forest, @requests, @answers, step)
+      proof if was_ready { ledger.answers_step(forest, @requests, @answers, step) }
       low = answer_to(@requests[request], @answers)
       high = answer_to(@requests[request + 1], @answers)
       @answers[step] = forest.branch_unchecked(level.item, low, high)

@@ -105,13 +105,16 @@ pub fn Nodes.new(widest_window: Size = usual_widest_window) -> Nodes {
 }
 
 // Returns the one id for the sets of `low`, and those of `high` with `item` added.
-internal inline fn Nodes.branch(edit self, item: ItemId, low: NodeId, high: NodeId) -> NodeId {
-  proved require @is_sound() and low < @list.size and high < @list.size
-  claim @is_sound()
-  claim if high == no_sets {
-    result == low and identical(self, old self)
-  } else {
-    has_or_adds(old @list, @list, Node { item, low, high }, result)
+pub inline fn Nodes.branch(edit self, item: ItemId, low: NodeId, high: NodeId) -> NodeId {
+  spec was_ready = old (@is_sound() and low < @list.size and high < @list.size)
+
+  claim if was_ready { @is_sound() }
+  claim if was_ready {
+    if high == no_sets {
+      result == low and identical(self, old self)
+    } else {
+      has_or_adds(old @list, @list, Node { item, low, high }, result)
+    }
   }
 
   if high == no_sets { return low }
@@ -121,19 +124,21 @@ internal inline fn Nodes.branch(edit self, item: ItemId, low: NodeId, high: Node
 }
 
 inline fn Nodes.branch_near(edit self, node: Node) -> NodeId {
-  proved require @is_sound() and node.can_be_at(@list.size)
-  proved require @list.size - node.youngest() <= @previous.size
-  claim @is_sound() and has_or_adds(old @list, @list, node, result)
+  spec was_ready = old (@is_sound()
+    and node.can_be_at(@list.size)
+    and @list.size - node.youngest() <= @previous.size)
+
+  claim if was_ready { @is_sound() and has_or_adds(old @list, @list, node, result) }
 
   id = NodeId(@list.size)
   var other = @newest[node.home(@newest.size)]
-  proof @starts_search(node)
+  proof if was_ready { @starts_search(node) }
   while other > node.youngest() {
     // The chain skips no node with this hash.
-    invariant @is_searched_to(node, other)
+    invariant if was_ready { @is_searched_to(node, other) }
 
     if @list[other] == node { return other }
-    proof @searches_on(node, other)
+    proof if was_ready { @searches_on(node, other) }
     other = @previous[wrap(other, @previous.size)]
   }
 
@@ -144,13 +149,18 @@ inline fn Nodes.branch_near(edit self, node: Node) -> NodeId {
 
 // The caller has to put it in the index.
 inline fn Nodes.push(edit self, node: Node) {
-  proved require @is_sound() and node.can_be_at(@list.size) and not @list.has(node)
-  proved require @list.size <= NodeId.max_value()
-  claim @list == old @list + [node] and are_sound(@list) and @is_indexed_to(old @list.size)
+  spec was_ready = old (@is_sound()
+    and node.can_be_at(@list.size)
+    and not @list.has(node)
+    and @list.size <= NodeId.max_value())
+
+  claim if was_ready {
+    @list == old @list + [node] and are_sound(@list) and @is_indexed_to(old @list.size)
+  }
 
   spec before = self
   @list.push(node)
-  proof before.stays_indexed(self)
+  proof if was_ready { before.stays_indexed(self) }
 }
 
 inline fn Nodes.is_near(self, node: Node, id: NodeId) -> Bool {
@@ -158,22 +168,24 @@ inline fn Nodes.is_near(self, node: Node, id: NodeId) -> Bool {
 }
 
 inline fn Nodes.note_near(edit self, node: Node, id: NodeId) {
-  proved require @is_indexed_to(id) and @list.get(id) == node and @is_near(node, id)
-  claim @is_indexed_to(id + 1)
+  spec was_ready = old (@is_indexed_to(id) and @list.get(id) == node and @is_near(node, id))
+
+  claim if was_ready { @is_indexed_to(id + 1) }
 
   spec (floor, before) = (@floor(id), @tables())
   @link(node, id, proof_only(floor))
-  proof @chains().move_on(floor, id + 1, @floor(id + 1), id + 1)
+  proof if was_ready { @chains().move_on(floor, id + 1, @floor(id + 1), id + 1) }
   block = node.youngest() >> block_bits
   if block >= @last_parents.size { @last_parents.grow_to(block + 1, no_sets) }
   @last_parents[block] = id
-  proof before.note_parents(@tables(), id, id, id + 1)
+  proof if was_ready { before.note_parents(@tables(), id, id, id + 1) }
 }
 
 // The near nodes are in the tables' care up to `near_end`.
 fn Nodes.note_far(edit self, id: NodeId, near_end: ProofOnly<Int>) {
-  proved require @tables().hold(near_end, id) and id < @list.size
-  claim @tables().hold(near_end, id + 1)
+  spec was_ready = old (@tables().hold(near_end, id) and id < @list.size)
+
+  claim if was_ready { @tables().hold(near_end, id + 1) }
 
   number = @list[id].youngest() >> block_bits
   @add_blocks(number)
@@ -182,22 +194,29 @@ fn Nodes.note_far(edit self, id: NodeId, near_end: ProofOnly<Int>) {
 }
 
 inline fn Nodes.link(edit self, node: Node, id: NodeId, floor: ProofOnly<Int>) {
-  proved require @chains().hold(floor, id) and id - floor < @previous.size
-  proved require @list.get(id) == node and @is_near(node, id)
-  claim @chains().hold(floor, id + 1)
+  spec was_ready = old (@chains().hold(floor, id)
+    and id - floor < @previous.size
+    and @list.get(id) == node
+    and @is_near(node, id))
+
+  claim if was_ready { @chains().hold(floor, id + 1) }
 
   spec before = @chains()
   @previous[wrap(id, @previous.size)] = replace(edit @newest[node.home(@newest.size)], id)
-  proof before.link(@chains(), floor, id)
+  proof if was_ready { before.link(@chains(), floor, id) }
 }
 
 fn Nodes.branch_far(edit self, node: Node) -> NodeId {
-  proved require @is_sound() and node.can_be_at(@list.size)
-  proved require @list.size - node.youngest() > @previous.size
-  claim @is_sound() and has_or_adds(old @list, @list, node, result)
+  spec was_ready = old (@is_sound()
+    and node.can_be_at(@list.size)
+    and @list.size - node.youngest() > @previous.size)
+
+  claim if was_ready { @is_sound() and has_or_adds(old @list, @list, node, result) }
 
   while @previous.size < @widest_window {
-    invariant @is_sound() and @list == old @list and @list.size - node.youngest() > @previous.size
+    invariant if was_ready {
+      @is_sound() and @list == old @list and @list.size - node.youngest() > @previous.size
+    }
 
     @widen()
     if @is_near(node, NodeId(@list.size)) { return @branch_near(node) }
@@ -209,19 +228,19 @@ fn Nodes.branch_far(edit self, node: Node) -> NodeId {
   if @last_parents[number] > @blocks[number].filled_to { @fill(number) }
 
   spec filled = @tables()
-  proof filled.have_table(size, size, number)
+  proof if was_ready { filled.have_table(size, size, number) }
   slot = @blocks[number].slot_for(@list, node)
-  proof filled.change_block(@tables(), number, size, size, size)
+  proof if was_ready { filled.change_block(@tables(), number, size, size, size) }
   if @blocks[number].slots[slot] != no_sets { return @blocks[number].slots[slot] }
 
   id = NodeId(@list.size)
   spec searched = @tables()
-  proof searched.lack(node)
+  proof if was_ready { searched.lack(node) }
   @push(node)
   spec pushed = @tables()
   @blocks[number].slots[slot] = id
   @blocks[number].size += 1
-  proof {
+  proof if was_ready {
     takes_slot(@list, searched.block(number).slots, @blocks[number].slots, slot, id)
     pushed.change_block(@tables(), number, id, id, id + 1)
     @passes_far(id)
@@ -232,20 +251,24 @@ fn Nodes.branch_far(edit self, node: Node) -> NodeId {
 
 // A small store has a small window. No child is treated as far until it can't get any wider.
 fn Nodes.widen(edit self) {
-  proved require @is_sound() and @previous.size < @widest_window
-  claim @is_sound()
+  spec was_ready = old (@is_sound() and @previous.size < @widest_window)
 
+  claim if was_ready { @is_sound() }
+
+  spec before = self
   window = min(@previous.size * 4, @widest_window)
   @newest = List.filled(hash_count(window), no_sets)
   @previous = List.filled(window, no_sets)
+  proof if was_ready { before.widens(self) }
   @link_from(2, are_all_near: false)
 }
 
 // Nodes that are outside the window needn't be linked, since their children are too.
 inline fn Nodes.link_from(edit self, first: Size, are_all_near: Bool) {
-  proved require if are_all_near { are_within(@list, first, @previous.size) }
-  proved require @chains().hold(@floor(first), first)
-  claim @chains().hold(@floor(@list.size), @list.size)
+  spec was_ready = old ((if are_all_near { are_within(@list, first, @previous.size) })
+    and @chains().hold(@floor(first), first))
+
+  claim if was_ready { @chains().hold(@floor(@list.size), @list.size) }
 
   spec floor = @floor(@list.size)
   start = max(@list.size - @previous.size, first)
@@ -268,9 +291,12 @@ inline fn Nodes.add_blocks(edit self, last: Size) {
 
 // Brings a block's table up to date with the nodes that were made while their child was near.
 fn Nodes.fill(edit self, number: Size) {
-  proved require @tables().hold(@list.size, @list.size) and is_well_linked(@list)
-  claim @tables().hold(@list.size, @list.size)
-  claim number < @blocks.size and @last_parents.get(number) == @blocks[number].filled_to
+  spec was_ready = old (@tables().hold(@list.size, @list.size) and is_well_linked(@list))
+
+  claim if was_ready { @tables().hold(@list.size, @list.size) }
+  claim if was_ready {
+    number < @blocks.size and @last_parents.get(number) == @blocks[number].filled_to
+  }
 
   missing = @near_parents(number, @blocks[number].filled_to, @last_parents[number])
   @blocks[number].add_all(@list, missing)
@@ -279,11 +305,17 @@ fn Nodes.fill(edit self, number: Size) {
 
 // Returns the nodes after one id, and up to another, whose youngest child is near and in a block.
 inline fn Nodes.near_parents(self, number: Size, after: NodeId, last: NodeId) -> List<NodeId> {
-  proved require is_well_linked(@list)
-  claim every id in result { 2 <= id < @list.size }
-  claim every id: NodeId {
-    if max(after, empty_set) < id <= last and @tables().is_near_parent(id, number) {
-      result.has(id)
+  spec was_ready = is_well_linked(@list)
+
+  claim if was_ready {
+    every id in result { 2 <= id < @list.size }
+  }
+
+  claim if was_ready {
+    every id: NodeId {
+      if max(after, empty_set) < id <= last and @tables().is_near_parent(id, number) {
+        result.has(id)
+      }
     }
   }
 
@@ -301,22 +333,28 @@ inline fn Nodes.near_parents(self, number: Size, after: NodeId, last: NodeId) ->
 
 // Returns the slot that has this node, or else the free one where it would go.
 inline fn Block.slot_for(edit self, list: [Node], node: Node) -> Size {
-  proved require is_table(list, @slots)
-  claim is_table(list, @slots) and has_all_of(@slots, old @slots) and result < @slots.size
-  claim if @slots[result] != no_sets {
-    list.get(@slots[result]) == node
-  } else {
-    is_taken_up_to(@slots, home_of(node, @slots.size), result)
-      and every id in @slots { id == no_sets or list.get(id) != node }
+  spec was_ready = old (is_table(list, @slots))
+
+  claim if was_ready {
+    is_table(list, @slots) and has_all_of(@slots, old @slots) and result < @slots.size
+  }
+
+  claim if was_ready {
+    if @slots[result] != no_sets {
+      list.get(@slots[result]) == node
+    } else {
+      is_taken_up_to(@slots, home_of(node, @slots.size), result)
+        and every id in @slots { id == no_sets or list.get(id) != node }
+    }
   }
 
   @make_room(list, 1)
   var slot = node.home(@slots.size)
   while @slots[slot] != no_sets and list[@slots[slot]] != node {
     // Each slot since the node's home has some other node.
-    invariant is_probed(list, @slots, node, slot)
+    invariant if was_ready { is_probed(list, @slots, node, slot) }
 
-    proof probes_on(list, @slots, node, slot)
+    proof if was_ready { probes_on(list, @slots, node, slot) }
     slot = wrap(slot + 1, @slots.size)
   }
 
@@ -325,12 +363,17 @@ inline fn Block.slot_for(edit self, list: [Node], node: Node) -> Size {
 
 // Adds a node that the table has room for, and doesn't have yet.
 inline fn Block.add(edit self, list: [Node], id: NodeId) {
-  proved require is_table(list, @slots)
-  claim is_table(list, @slots) and has_all_of(@slots, old @slots) and @slots.has(id)
+  spec was_ready = old (is_table(list, @slots))
+
+  claim if was_ready {
+    is_table(list, @slots) and has_all_of(@slots, old @slots) and @slots.has(id)
+  }
 
   var slot = list[id].home(@slots.size)
   while @slots[slot] != no_sets {
-    invariant slot >= 0 and is_taken_up_to(@slots, home_of(list[id], @slots.size), slot)
+    invariant if was_ready {
+      slot >= 0 and is_taken_up_to(@slots, home_of(list[id], @slots.size), slot)
+    }
 
     slot = wrap(slot + 1, @slots.size)
   }
@@ -340,16 +383,20 @@ inline fn Block.add(edit self, list: [Node], id: NodeId) {
 }
 
 inline fn Block.add_all(edit self, list: [Node], ids: [NodeId]) {
-  proved require is_table(list, @slots)
-  claim is_table(list, @slots) and has_all_of(@slots, old @slots) and has_all_of(@slots, ids)
+  spec was_ready = old (is_table(list, @slots))
+
+  claim if was_ready {
+    is_table(list, @slots) and has_all_of(@slots, old @slots) and has_all_of(@slots, ids)
+  }
 
   @make_room(list, ids.size)
   for id in ids { @add(list, id) }
 }
 
 inline fn Block.make_room(edit self, list: [Node], more: Size) {
-  proved require is_table(list, @slots)
-  claim is_table(list, @slots) and has_all_of(@slots, old @slots)
+  spec was_ready = old (is_table(list, @slots))
+
+  claim if was_ready { is_table(list, @slots) and has_all_of(@slots, old @slots) }
 
   if 2 * (@size + more) > @slots.size { @grow(list, more) }
 }
@@ -369,18 +416,33 @@ fn Block.grow(edit self, list: [Node], more: Size) {
 // `end`, or at the first to have a child other than `no_sets` that's below `floor`. A copy's
 // children are as far back from it as the original's are. The newest nodes have to be like those
 // from `floor` up to `from`, which makes each copy new.
-internal simd fn Nodes.copy_shifted(edit self, from: NodeId, end: Size, floor: NodeId) -> Size {
-  proved require @is_sound() and is_shifted(@list, floor, from) and end <= @list.size
-  claim @is_sound() and is_shifted(@list, floor, result) and from <= result <= max(from, end)
-  claim (result - from) % 64 == 0 and has_copies(old @list, @list, floor, from, result)
+pub simd fn Nodes.copy_shifted(edit self, from: NodeId, end: Size, floor: NodeId) -> Size {
+  spec was_ready = old (@is_sound() and is_shifted(@list, floor, from) and end <= @list.size)
+
+  claim if was_ready {
+    @is_sound() and is_shifted(@list, floor, result) and from <= result <= max(from, end)
+  }
+
+  claim if was_ready {
+    (result - from) % 64 == 0 and has_copies(old @list, @list, floor, from, result)
+  }
 
   first_copy = @list.size
   shift = NodeId(first_copy - from)
   var at: Size = from, farthest: u32 = 0, copies = [terminal(no_sets); 64]
   while at + 64 <= end and lowest_child(@list[at..at + 64]) >= floor {
+    invariant if was_ready {
+      from <= at <= max(from, end) and (at - from) % 64 == 0 and @list.size <= 1 << 32
+    }
+
+    invariant if was_ready {
+      @chains().hold(@floor(first_copy), first_copy) and are_within(@list, first_copy, farthest)
+    }
+
     // The far copies are in the tables, and the near ones wait for `note_copies`.
-    invariant has_copies(old @list, @list, floor, from, at)
-      and @tables().hold(first_copy, @list.size)
+    invariant if was_ready {
+      has_copies(old @list, @list, floor, from, at) and @tables().hold(first_copy, @list.size)
+    }
 
     // The list's spare room isn't in the cache either.
     for n in 0..64 by 5 {
@@ -393,7 +455,7 @@ internal simd fn Nodes.copy_shifted(edit self, from: NodeId, end: Size, floor: N
     farthest_here = shift_nodes(@list[at..at + 64], shift, first, edit copies)
     spec before = self
     @list.extend(copies)
-    proof {
+    proof if was_ready {
       before.chains().stay(@chains(), @floor(first_copy), first_copy)
       before.tables().stay(@tables(), first_copy, first)
     }
@@ -403,7 +465,7 @@ internal simd fn Nodes.copy_shifted(edit self, from: NodeId, end: Size, floor: N
     at += 64
   }
 
-  proof copies_are_new(old @list, @list, floor, from, at)
+  proof if was_ready { copies_are_new(old @list, @list, floor, from, at) }
   if at > from { @note_copies(first_copy, min(farthest, @previous.size)) }
   at
 }
@@ -415,10 +477,14 @@ inline fn shift_nodes(
   first: NodeId,
   edit copies: [Node; 64],
 ) -> u32 {
-  proved require originals.size == 64 and first + 64 <= NodeId.max_value()
-  proved require every n in 0..64 { originals[n].can_be_at(first - shift + n) }
-  claim every n in 0..64 {
-    is_shift(originals[n], copies[n], shift) and first + n - copies[n].youngest() <= result
+  spec was_ready = originals.size == 64
+    and first + 64 <= NodeId.max_value()
+    and every n in 0..64 { originals[n].can_be_at(first - shift + n) }
+
+  claim if was_ready {
+    every n in 0..64 {
+      is_shift(originals[n], copies[n], shift) and first + n - copies[n].youngest() <= result
+    }
   }
 
   var farthest: u32 = 0
@@ -435,9 +501,11 @@ inline fn shift_nodes(
 
 // Notes each far node from `first` on. None has its child further back than `farthest`.
 inline fn Nodes.note_far_from(edit self, first: NodeId, farthest: u32, near_end: ProofOnly<Int>) {
-  proved require @tables().hold(near_end, first) and are_within(@list, first, farthest)
-  proved require first <= @list.size
-  claim @tables().hold(near_end, @list.size)
+  spec was_ready = old (@tables().hold(near_end, first)
+    and are_within(@list, first, farthest)
+    and first <= @list.size)
+
+  claim if was_ready { @tables().hold(near_end, @list.size) }
 
   if farthest <= @previous.size { return }
 
@@ -450,10 +518,15 @@ inline fn Nodes.note_far_from(edit self, first: NodeId, farthest: u32, near_end:
 // Does at once what `note_near` would for each node from `first` on. No near child is further back
 // than `farthest`.
 fn Nodes.note_copies(edit self, first: Size, farthest: Size) {
-  proved require are_sound(@list) and 2 <= first < @list.size
-  proved require @chains().hold(@floor(first), first) and @tables().hold(first, @list.size)
-  proved require farthest == @previous.size or are_within(@list, first, farthest)
-  claim @chains().hold(@floor(@list.size), @list.size) and @tables().hold(@list.size, @list.size)
+  spec was_ready = old (are_sound(@list)
+    and 2 <= first < @list.size
+    and @chains().hold(@floor(first), first)
+    and @tables().hold(first, @list.size)
+    and (farthest == @previous.size or are_within(@list, first, farthest)))
+
+  claim if was_ready {
+    @chains().hold(@floor(@list.size), @list.size) and @tables().hold(@list.size, @list.size)
+  }
 
   spec before = @tables()
   last = @list.size - 1
@@ -464,14 +537,18 @@ fn Nodes.note_copies(edit self, first: Size, farthest: Size) {
       max(@last_parents[block], NodeId(min(((block + 1) << block_bits) + farthest, last)))
   }
 
-  proof before.note_parents(@tables(), first, @list.size, @list.size)
+  proof if was_ready {
+    before.note_parents(@tables(), first, @list.size, @list.size)
+  }
+
   @link_from(first, are_all_near: farthest < @previous.size)
 }
 
 // Drops the nodes that weren't reached, and moves the rest together. `kept` has their ids.
-internal fn Nodes.keep_only(edit self, reach: Reach, kept: [NodeId]) {
-  proved require @is_sound() and reach.is_listed(kept) and reach.is_closed(@list)
-  claim @is_sound() and is_renumbering(old @list, @list, kept)
+pub fn Nodes.keep_only(edit self, reach: Reach, kept: [NodeId]) {
+  spec was_ready = old (@is_sound() and reach.is_listed(kept) and reach.is_closed(@list))
+
+  claim if was_ready { @is_sound() and is_renumbering(old @list, @list, kept) }
 
   size = @list.size
   move_together(edit @list, reach, kept)
@@ -487,8 +564,9 @@ internal fn Nodes.keep_only(edit self, reach: Reach, kept: [NodeId]) {
 }
 
 inline fn move_together(edit list: List<Node>, reach: Reach, kept: [NodeId]) {
-  proved require are_sound(list) and reach.is_listed(kept) and reach.is_closed(list)
-  claim are_sound(list) and is_renumbering(old list, list, kept)
+  spec was_ready = old (are_sound(list) and reach.is_listed(kept) and reach.is_closed(list))
+
+  claim if was_ready { are_sound(list) and is_renumbering(old list, list, kept) }
 
   for at, id in kept { list[at] = list[id] }
 
@@ -497,8 +575,10 @@ inline fn move_together(edit list: List<Node>, reach: Reach, kept: [NodeId]) {
 }
 
 inline fn Nodes.index_again(edit self) {
-  proved require are_sound(@list) and is_ring_size(@previous.size) and is_ring_size(@widest_window)
-  claim @is_sound() and @list == old @list
+  spec was_ready =
+    old (are_sound(@list) and is_ring_size(@previous.size) and is_ring_size(@widest_window))
+
+  claim if was_ready { @is_sound() and @list == old @list }
 
   @blocks.clear()
   @last_parents.clear()
@@ -509,7 +589,7 @@ inline fn Nodes.index_again(edit self) {
       @note_near(node, id)
     } else {
       @note_far(id, proof_only(at))
-      proof @passes_far(id)
+      proof if was_ready { @passes_far(id) }
     }
   }
 }

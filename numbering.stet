@@ -39,19 +39,27 @@ pub type Numbering {
   runs: List<Run>,
   limbs: List<u64>,
 }
-  claim @count.value() == size_of(@tree()) and is_unambiguous(@tree())
-  claim @chart().is_valid() and @chart().has(@start)
+
+pub spec fn Numbering.is_valid(self) -> Bool {
+  @count.value() == size_of(@tree())
+    and is_unambiguous(@tree())
+    and @chart().is_valid()
+    and @chart().has(@start)
+}
 
 pub spec fn Numbering.tree(self) -> Tree { @start.tree }
 
 // The sets below one node.
 data Below { count: Count, way: Way }
 
-internal fn Numbering.new(list: [Node], reach: Reach, root: NodeId) -> Numbering {
-  proved require is_well_linked(list) and reach.is_closed(list) and reach.has(root)
-  proved require is_unambiguous(tree_of(list, root))
-  proved require every id: NodeId { not reach.has_node(id) or list[id].item != no_item }
-  claim result.tree() == tree_of(list, root)
+pub fn Numbering.new(list: [Node], reach: Reach, root: NodeId) -> Numbering {
+  spec was_ready = is_well_linked(list)
+    and reach.is_closed(list)
+    and reach.has(root)
+    and is_unambiguous(tree_of(list, root))
+    and every id: NodeId { not reach.has_node(id) or list[id].item != no_item }
+
+  claim if was_ready { result.is_valid() and result.tree() == tree_of(list, root) }
 
   end = Way { run: 0, fork: 0, tree: proof_only(:empty_set) }
   nowhere = Way { ..end, tree: proof_only(:no_sets) }
@@ -63,21 +71,21 @@ internal fn Numbering.new(list: [Node], reach: Reach, root: NodeId) -> Numbering
   var runs = Runs {}, items = Map<ItemId, ()>(), item = no_item, position: u32 = 0
   var walk = reach.walk()
   spec var from = walk.from
-  proof {
+  proof if was_ready {
     Chart { items: items.keys(), runs: runs.list, forks, limbs }.starts(list, reach, below)
   }
 
   while walk.next() is some((id, slot)) {
     spec chart = Chart { items: items.keys(), runs: runs.list, forks, limbs }
 
-    invariant identical(walk.reach, reach)
-      and from == walk.from
-      and chart.is_valid()
-      and runs.is_valid()
-    invariant item == no_item or items.keys().get(position) == item
+    invariant if was_ready {
+      identical(walk.reach, reach) and from == walk.from and chart.is_valid() and runs.is_valid()
+    }
+
+    invariant if was_ready { item == no_item or items.keys().get(position) == item }
 
     // Each node so far has its count, and a way to its sets.
-    invariant chart.has_nodes(list, reach, below, from)
+    invariant if was_ready { chart.has_nodes(list, reach, below, from) }
 
     spec before = Chart { items: items.keys(), runs: runs.list, forks, limbs }
     node = list[id]
@@ -88,7 +96,8 @@ internal fn Numbering.new(list: [Node], reach: Reach, root: NodeId) -> Numbering
 
     (low, high) = (below[reach.slot(node.low)], below[reach.slot(node.high)])
     spec known = Chart { ..before, items: items.keys() }
-    proof {
+    proof if was_ready {
+      before.gains(known)
       before.has_node(known, list, reach, below, from, node.low)
       before.has_node(known, list, reach, below, from, node.high)
     }
@@ -106,16 +115,19 @@ internal fn Numbering.new(list: [Node], reach: Reach, root: NodeId) -> Numbering
       })
 
       count = add(edit limbs, low.count, high.count)
-      proof led.gains(Chart { ..led, forks, limbs })
+      proof if was_ready { led.gains(Chart { ..led, forks, limbs }) }
       Below { count, way: way_to_last(forks) }
     }
 
-    proof before.adds_node(Chart { ..led, forks, limbs }, list, reach, earlier, below, from, id)
+    proof if was_ready {
+      before.adds_node(Chart { ..led, forks, limbs }, list, reach, earlier, below, from, id)
+    }
+
     spec from = walk.from
   }
 
   spec chart = Chart { items: items.keys(), runs: runs.list, forks, limbs }
-  proof chart.has_node(chart, list, reach, below, from, root)
+  proof if was_ready { chart.has_node(chart, list, reach, below, from, root) }
   Below { count, way } = below[reach.slot(root)]
   Numbering {
     items: items.keys(),
@@ -128,8 +140,9 @@ internal fn Numbering.new(list: [Node], reach: Reach, root: NodeId) -> Numbering
 }
 
 fn to_natural(limbs: [u64], count: Count) -> Natural {
-  proved require is_count(limbs, count)
-  claim result.value() == count_value(limbs, count)
+  spec was_ready = is_count(limbs, count)
+
+  claim if was_ready { result.value() == count_value(limbs, count) }
 
   own = List.filled_by(limb_count(limbs, count), at => limb(limbs, count, at))
   Natural.from_limbs(own)
@@ -154,28 +167,41 @@ fn Runs.lead_with(
   take way: Way,
   chart: ProofOnly<Chart>,
 ) -> Way {
-  proved require chart.is_valid()
+  spec was_ready = old (chart.is_valid()
     and identical(chart.runs, @list)
     and identical(chart.forks, forks)
     and @is_valid()
-  proved require chart.has(way)
+    and chart.has(way)
     and way.tree is not :no_sets
-    and item < min(chart.items.size, no_item)
-  claim @is_valid() and Chart { ..chart, runs: @list, forks }.is_valid()
-  claim Chart { ..chart, runs: @list, forks }.extends(chart)
-    and Chart { ..chart, runs: @list, forks }.has(result)
-  claim result.tree == :fork(chart.items[item], :no_sets, (old way).tree)
-    and result.tree is not :no_sets
+    and item < min(chart.items.size, no_item))
+
+  claim if was_ready {
+    @is_valid() and Chart { ..chart, runs: @list, forks }.is_valid()
+  }
+
+  claim if was_ready {
+    Chart { ..chart, runs: @list, forks }.extends(chart)
+      and Chart { ..chart, runs: @list, forks }.has(result)
+  }
+
+  claim if was_ready {
+    result.tree == :fork(chart.items[item], :no_sets, (old way).tree)
+      and result.tree is not :no_sets
+  }
 
   // A full run goes behind a fork at which every set takes the second way.
   if @list[way.run].size == longest_run {
     forks.push(Fork { low_count: 0, ways: [way, way], tree: way.tree })
-    proof has_value(chart.limbs, 0)
-    proof chart.gains(Chart { ..chart, forks })
+    proof if was_ready {
+      has_value(chart.limbs, 0)
+      chart.gains(Chart { ..chart, forks })
+    }
+
     way = way_to_last(forks)
   }
 
-  spec ids = [chart.items[item]] + @list[way.run].ids
+  spec id = chart.items.get(item) else no_item
+  spec ids = [id] + @list[way.run].ids
   if @list[@longer[way.run]].items[0] != item {
     rest = @list[way.run]
     var run = Run { items: [item; longest_run], size: rest.size + 1, ids: proof_only(ids) }
@@ -186,20 +212,22 @@ fn Runs.lead_with(
   }
 
   run = @longer[way.run]
-  Way { run, fork: way.fork, tree: proof_only(:fork(chart.items[item], :no_sets, way.tree)) }
+  Way { run, fork: way.fork, tree: proof_only(:fork(id, :no_sets, way.tree)) }
 }
 
 inline fn limb_count(limbs: [u64], count: Count) -> Size {
-  proved require is_count(limbs, count)
-  claim result == limbs_of(limbs, count).size
+  spec was_ready = is_count(limbs, count)
+
+  claim if was_ready { result == limbs_of(limbs, count).size }
 
   if count < large { Int(count != 0) } else { Size(limbs[Size(count - large)]) }
 }
 
 // Returns 0 past the highest limb.
 inline fn limb(limbs: [u64], count: Count, at: Size) -> u64 {
-  proved require is_count(limbs, count)
-  claim result == (limbs_of(limbs, count).get(at) else 0)
+  spec was_ready = is_count(limbs, count)
+
+  claim if was_ready { result == (limbs_of(limbs, count).get(at) else 0) }
 
   if at >= limb_count(limbs, count) { return 0 }
   if count < large { count } else { limbs[Size(count - large) + 1 + at] }
@@ -208,10 +236,12 @@ inline fn limb(limbs: [u64], count: Count, at: Size) -> u64 {
 fn add(edit limbs: List<u64>, a: Count, b: Count) -> Count {
   spec a_limbs = limbs_of(old limbs, a)
   spec b_limbs = limbs_of(old limbs, b)
+  spec was_ready = old (is_count(limbs, a) and is_count(limbs, b))
 
-  proved require is_count(limbs, a) and is_count(limbs, b)
-  claim (old limbs).is_prefix_of(limbs) and is_count(limbs, result)
-  claim count_value(limbs, result) == value_of(a_limbs) + value_of(b_limbs)
+  claim if was_ready { (old limbs).is_prefix_of(limbs) and is_count(limbs, result) }
+  claim if was_ready {
+    count_value(limbs, result) == value_of(a_limbs) + value_of(b_limbs)
+  }
 
   if max(a, b) < large and a + b < large { return a + b }
 
@@ -221,13 +251,21 @@ fn add(edit limbs: List<u64>, a: Count, b: Count) -> Count {
   var carry: u64 = 0
   spec var total: List<u64> = []
   for at in 0..size {
-    invariant limbs == old limbs + [u64(size)] + total and total.size == at and carry <= 1
-    invariant value_of(total) + carry * weight(at) == lowest(a_limbs, at) + lowest(b_limbs, at)
+    invariant if was_ready {
+      limbs == old limbs + [u64(size)] + total and total.size == at and carry <= 1
+    }
 
-    proof count_stays(old limbs, limbs, a)
-    proof count_stays(old limbs, limbs, b)
+    invariant if was_ready {
+      value_of(total) + carry * weight(at) == lowest(a_limbs, at) + lowest(b_limbs, at)
+    }
+
+    proof if was_ready {
+      count_stays(old limbs, limbs, a)
+      count_stays(old limbs, limbs, b)
+    }
+
     sum = i128(limb(limbs, a, at)) + limb(limbs, b, at) + carry
-    proof {
+    proof if was_ready {
       natural.next_limb(a_limbs, at)
       natural.next_limb(b_limbs, at)
       natural.pushed(total, u64.wrap(sum))
@@ -244,52 +282,64 @@ fn add(edit limbs: List<u64>, a: Count, b: Count) -> Count {
     spec total = total + [carry]
   }
 
-  proof is_large_sum(old limbs, limbs, a_limbs, b_limbs, total)
+  proof if was_ready { is_large_sum(old limbs, limbs, a_limbs, b_limbs, total) }
   large + u64(start)
 }
 
 // Takes the count from the index, unless it's the larger. Neither has a highest limb of 0.
 fn try_subtract(edit index: List<u64>, limbs: [u64], count: Count) -> Bool {
-  proved require is_count(limbs, count) and is_trimmed(index)
-  claim is_trimmed(index) and result == (value_of(old index) >= count_value(limbs, count))
-  claim value_of(index) == value_of(old index) - if result { count_value(limbs, count) } else { 0 }
+  spec was_ready = old (is_count(limbs, count) and is_trimmed(index))
+
+  claim if was_ready {
+    is_trimmed(index) and result == (value_of(old index) >= count_value(limbs, count))
+  }
+
+  claim if was_ready {
+    value_of(index) == value_of(old index) - if result { count_value(limbs, count) } else { 0 }
+  }
 
   spec other = limbs_of(limbs, count)
-  proof natural.shorter_is_less(index, other)
+  proof if was_ready { natural.shorter_is_less(index, other) }
   if index.size < limb_count(limbs, count) { return false }
 
   var top = index.size - 1
   while top > 0 and index[top] == limb(limbs, count, top) {
-    invariant value_of(index) - lowest(index, top + 1) == value_of(other) - lowest(other, top + 1)
+    invariant if was_ready {
+      value_of(index) - lowest(index, top + 1) == value_of(other) - lowest(other, top + 1)
+    }
 
     top -= 1
   }
 
-  proof if top >= 0 { limb_decides(index, other, top) }
+  proof if was_ready and top >= 0 { limb_decides(index, other, top) }
   if index[top] < limb(limbs, count, top) { return false }
 
   var borrow = 0
   for at in 0..index.size {
-    invariant index.size == old index.size and 0 <= borrow <= 1
-    invariant every later in at..index.size { index[later] == (old index)[later] }
-    invariant value_of(index[..at]) - borrow * weight(at)
-      == lowest(old index, at) - lowest(other, at)
+    invariant if was_ready { index.size == old index.size and 0 <= borrow <= 1 }
+    invariant if was_ready {
+      every later in at..index.size { index[later] == (old index)[later] }
+    }
+
+    invariant if was_ready {
+      value_of(index[..at]) - borrow * weight(at) == lowest(old index, at) - lowest(other, at)
+    }
 
     difference = i128(index[at]) - limb(limbs, count, at) - borrow
     spec done = index[..at]
-    proof {
+    proof if was_ready {
       natural.next_limb(old index, at)
       natural.next_limb(other, at)
       natural.pushed(done, u64.wrap(difference))
     }
 
     index[at] = u64.wrap(difference)
-    prove index[..at + 1] == done + [u64.wrap(difference)]
+    prove if was_ready { index[..at + 1] == done + [u64.wrap(difference)] }
     borrow = Int(difference < 0)
   }
 
-  proof natural.bounds(index)
-  prove value_of(index) == value_of(old index) - value_of(other)
+  proof if was_ready { natural.bounds(index) }
+  prove if was_ready { value_of(index) == value_of(old index) - value_of(other) }
   while index.last() == 0 { _ = index.pop() }
 
   true
@@ -298,19 +348,25 @@ fn try_subtract(edit index: List<u64>, limbs: [u64], count: Count) -> Bool {
 // Returns the set's items as positions in `items`, or none unless the index is less than the count.
 pub fn Numbering.member(self, index: Natural) -> List<u32>? {
   spec whole = set_at(@tree(), index.value())
+  spec was_ready = @is_valid()
 
-  claim (result is not none) == (index.value() < @count.value())
-  claim if result is some(positions) { are_positions(@items, positions, whole) }
+  claim if was_ready { (result is not none) == (index.value() < @count.value()) }
+  claim if was_ready {
+    if result is some(positions) { are_positions(@items, positions, whole) }
+  }
 
   if not index.is_less_than(@count) { return none }
 
   var set = List<u32>(), size: Size = 0, way = @start, rest = copy index.to_limbs()
   spec var taken: List<ItemId> = []
   while rest.size > 1 or (rest.first() else 0) >= large {
-    invariant size <= set.size and are_positions(@items, set[..size], taken) and is_trimmed(rest)
-    invariant @chart().leads_to(way, value_of(rest), taken, whole)
+    invariant if was_ready {
+      size <= set.size and are_positions(@items, set[..size], taken) and is_trimmed(rest)
+    }
 
-    proof @chart().follows(way, value_of(rest), taken, whole)
+    invariant if was_ready { @chart().leads_to(way, value_of(rest), taken, whole) }
+
+    proof if was_ready { @chart().follows(way, value_of(rest), taken, whole) }
     add_run(edit set, edit size, @runs[way.run])
     spec taken = taken + @runs[way.run].ids
     fork = @forks[way.fork]
@@ -318,20 +374,22 @@ pub fn Numbering.member(self, index: Natural) -> List<u32>? {
   }
 
   // What's left of the index is now less than any large count, as it's stored or by its value.
-  proof is_small_or_large(rest)
+  proof if was_ready { is_small_or_large(rest) }
   var small = rest.first() else 0
   loop {
-    invariant size <= set.size and are_positions(@items, set[..size], taken) and small < large
+    invariant if was_ready {
+      size <= set.size and are_positions(@items, set[..size], taken) and small < large
+    }
 
     // What's been taken, and then the way's set with this number, make the set that's wanted.
-    invariant @chart().leads_to(way, small, taken, whole)
+    invariant if was_ready { @chart().leads_to(way, small, taken, whole) }
 
-    proof @chart().follows(way, small, taken, whole)
+    proof if was_ready { @chart().follows(way, small, taken, whole) }
     add_run(edit set, edit size, @runs[way.run])
     spec taken = taken + @runs[way.run].ids
     if way.fork == 0 { break }
     fork = @forks[way.fork]
-    proof has_value(@limbs, fork.low_count)
+    proof if was_ready { has_value(@limbs, fork.low_count) }
     has_item = small >= fork.low_count
     small -= fork.low_count * u64(has_item)
     way = fork.ways[Int(has_item)]
@@ -343,8 +401,11 @@ pub fn Numbering.member(self, index: Natural) -> List<u32>? {
 
 // Copies the whole run whatever its size, which takes no branch.
 inline fn add_run(edit set: List<u32>, edit size: Size, run: Run) {
-  proved require size <= set.size and run.size <= longest_run
-  claim size <= set.size and set[..size] == (old set)[..old size] + run.items[..run.size]
+  spec was_ready = old (size <= set.size and run.size <= longest_run)
+
+  claim if was_ready {
+    size <= set.size and set[..size] == (old set)[..old size] + run.items[..run.size]
+  }
 
   if size + longest_run > set.size { set.grow_by(size + 128, 0) }
 

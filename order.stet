@@ -13,10 +13,9 @@ pub type Order<Rank: Key + Ordered + Owned> {
   // plus one, with wrapping.
   places: List<u32> = [u32.max_value()],
 }
-  claim are_places(@ranks, @places)
 
 pub fn Order.new() -> Order<Rank> {
-  claim result.ranks.size == 0
+  claim result.ranks.size == 0 and result.is_valid()
 
   Order {}
 }
@@ -24,6 +23,7 @@ pub fn Order.new() -> Order<Rank> {
 pub fn Order.add(edit self, take rank: Rank) -> ItemId {
   require @ranks.size < no_item
   claim result == old @ranks.size and identical(@ranks, old @ranks + [old rank])
+  claim if (old self).is_valid() { @is_valid() }
 
   item = ItemId(@ranks.size)
   @ranks.push(rank)
@@ -40,56 +40,79 @@ fn Order.is_next(self, item: ItemId) -> Bool {
 // Gives every item a place if more than a small share have none, which keeps the sorting to a few
 // passes for each item.
 pub fn Order.settle(edit self) {
-  claim identical(@ranks, old @ranks)
+  claim identical(@ranks, old @ranks) and if (old self).is_valid() { @is_valid() }
 
   if (@ranks.size + 1 - @places.size) * 16 >= @places.size { @place_all() }
 }
 
 pub fn Order.place_all(edit self) {
-  claim identical(@ranks, old @ranks)
+  spec was_ready = old (@is_valid())
+
+  claim if was_ready { @is_valid() }
 
   if @places.size > @ranks.size { return }
 
   sorted = @sorted_items()
   @places.grow_to(@ranks.size + 1, 0)
   for place, item in sorted {
-    invariant @places.size == @ranks.size + 1 and @places[0] == u32.max_value()
+    invariant if was_ready {
+      @places.size == @ranks.size + 1 and @places[0] == u32.max_value()
+    }
 
     @places[item + 1] = u32(place)
   }
 
-  prove every item in 0..@ranks.size {
-    @places[item + 1] < sorted.size and sorted[@places[item + 1]] == item
+  prove if was_ready {
+    every item in 0..@ranks.size {
+      @places[item + 1] < sorted.size and sorted[@places[item + 1]] == item
+    }
   }
 }
 
 fn Order.sorted_items(self) -> List<ItemId> {
-  claim result.size == @ranks.size and is_sorted(@ranks, result)
-  claim every item in 0..@ranks.size { result.has(ItemId(item)) }
+  spec was_ready = @is_valid()
+
+  claim if was_ready { result.size == @ranks.size and is_sorted(@ranks, result) }
+  claim if was_ready {
+    every item in 0..@ranks.size { result.has(ItemId(item)) }
+  }
 
   // Those that have places start out in order, which leaves the sort little to do.
   var sorted = List.filled_by(@ranks.size, item => ItemId(item))
   for item, place in @places[1..] {
-    invariant every done in 0..item { sorted[@places[done + 1]] == done }
-    invariant every at in @places.size - 1..sorted.size { sorted[at] == at }
+    invariant if was_ready {
+      every done in 0..item { sorted[@places[done + 1]] == done }
+    }
+
+    invariant if was_ready {
+      every at in @places.size - 1..sorted.size { sorted[at] == at }
+    }
 
     sorted[place] = ItemId(item)
   }
 
-  proof every_place_is_taken(@ranks, @places)
-  prove every at in 0..@places.size - 1 {
-    sorted[at] < @places.size - 1 and @places[sorted[at] + 1] == at
+  proof if was_ready { every_place_is_taken(@ranks, @places) }
+  prove if was_ready {
+    every at in 0..@places.size - 1 {
+      sorted[at] < @places.size - 1 and @places[sorted[at] + 1] == at
+    }
   }
 
-  prove sorted.all_distinct(item => item) and every item in sorted { item < @ranks.size }
+  prove if was_ready {
+    sorted.all_distinct(item => item) and every item in sorted { item < @ranks.size }
+  }
+
   sorted.sort_with((a, b) => @is_before(a, b))
-  proof pigeonhole_in_range(sorted, item => Int(item), 0, @ranks.size)
+  proof if was_ready {
+    pigeonhole_in_range(sorted, item => Int(item), 0, @ranks.size)
+  }
+
   sorted
 }
 
 // Either of these may be `no_item`, which comes after every item.
 pub inline fn Order.is_before(self, a: ItemId, b: ItemId) -> Bool {
-  claim result == goes_before(@ranks, a, b)
+  claim if @is_valid() { result == goes_before(@ranks, a, b) }
 
   if a +% 1 < @places.size and b +% 1 < @places.size {
     @places[a +% 1] < @places[b +% 1]
@@ -113,7 +136,7 @@ pub fn Order.mark(self, item: ItemId) -> Mark {
 
 pub inline fn Order.is_past(self, item: ItemId, mark: Mark) -> Bool {
   claim every marked: ItemId {
-    if @is_mark(mark, marked) { result == goes_before(@ranks, marked, item) }
+    if @is_valid() and @is_mark(mark, marked) { result == goes_before(@ranks, marked, item) }
   }
 
   if item +% 1 < mark.places.size { return mark.places[item +% 1] > mark.place }
@@ -127,12 +150,14 @@ fn Order.is_before_by_rank(self, a: ItemId, b: ItemId) -> Bool {
 
 // Returns how many of these items, which have to be in order, come before this one.
 pub fn Order.count_before(self, items: [ItemId], item: ItemId) -> Size {
-  claim if is_sorted(@ranks, items) { result == number_before(@ranks, items, item) }
+  claim if @is_valid() and is_sorted(@ranks, items) { result == number_before(@ranks, items, item) }
 
   items.partition_point(other => @is_before(other, item))
 }
 
 // The claims above are written in these terms.
+
+pub spec fn Order.is_valid(self) -> Bool { are_places(@ranks, @places) }
 
 // This is `precedes`, with `no_item` after every item.
 pub spec fn goes_before<Rank: Exact + Ordered>(ranks: [Rank], a: ItemId, b: ItemId) -> Bool {

@@ -13,13 +13,22 @@ pub data Group { start: NodeId, slot: u32 = 0, bits: u64, cut_lows: u64, cut_hig
 pub fn Group.is_full(self) -> Bool { @bits == u64.max_value() and @cut_lows | @cut_highs == 0 }
 
 // Removes the lowest node, and returns its id and slot.
-internal inline fn Group.take_lowest(edit self) -> (NodeId, Size) {
-  proved require @bits != 0 and @is_aligned()
-  claim self == Group { ..old self, bits: @bits } and @is_aligned()
-  claim (old self).has(result.0) and result.1 == @slot + result.0 - @start
-  claim every id: NodeId { @has(id) == ((old self).has(id) and id != result.0) }
-  claim every id: NodeId {
-    if (old self).has(id) { id >= result.0 }
+pub inline fn Group.take_lowest(edit self) -> (NodeId, Size) {
+  spec was_ready = old (@bits != 0 and @is_aligned())
+
+  claim if was_ready { self == Group { ..old self, bits: @bits } and @is_aligned() }
+  claim if was_ready {
+    (old self).has(result.0) and result.1 == @slot + result.0 - @start
+  }
+
+  claim if was_ready {
+    every id: NodeId { @has(id) == ((old self).has(id) and id != result.0) }
+  }
+
+  claim if was_ready {
+    every id: NodeId {
+      if (old self).has(id) { id >= result.0 }
+    }
   }
 
   n = @bits.trailing_zeros()
@@ -53,10 +62,12 @@ pub type Reach {
   claim @slot_count >= 2 and is_laid_out(@groups, @gaps, @slot_count)
 
 // Takes groups of one node each, from the highest id down.
-internal fn Reach.of_nodes(take groups: List<Group>) -> Reach {
-  proved require are_apart(groups, 1) and every group in groups { group.is_node() }
+pub fn Reach.of_nodes(take groups: List<Group>) -> Reach {
+  require every group in groups { group.bits == 1 and group.start >= 2 }
+  require every at in 1..groups.size { groups[at].start < groups[at - 1].start }
   claim are_alike(result.groups, groups)
 
+  prove are_apart(groups, 1)
   slot_count = groups.size + 2
   for at, edit group in groups { group.slot = u32(slot_count - 1 - at) }
 
@@ -64,15 +75,17 @@ internal fn Reach.of_nodes(take groups: List<Group>) -> Reach {
 }
 
 // Takes groups of 64 ids each, from the one that has `highest` down to the terminals'.
-internal fn Reach.of_words(take groups: List<Group>, highest: NodeId) -> Reach {
-  proved require are_apart(groups, 64) and every group in groups { group.is_word() }
-  proved require groups.size > 0 and groups[groups.size - 1].start == 0
-  proved require groups[0].start == highest / 64 * 64
-  proved require every id: NodeId {
-    if groups[0].has(id) { id <= highest }
-  }
-
+pub fn Reach.of_words(take groups: List<Group>, highest: NodeId) -> Reach {
+  require every group in groups { group.start % 64 == 0 }
+  require every at in 1..groups.size { groups[at].start < groups[at - 1].start }
+  require groups.last() is some(lowest) and lowest.start == 0 and lowest.bits & 0b11 == 0
+  require groups[0].start == highest / 64 * 64 and groups[0].bits >> (highest % 64) <= 1
   claim are_alike(result.groups, groups)
+
+  prove are_apart(groups, 64) and every group in groups { group.is_word() }
+  prove every n in 0..64 {
+    if is_set(groups[0].bits, n) { n <= highest % 64 }
+  }
 
   var gaps = List.filled(highest / 64 + 1, u32(0))
   last = groups.size - 1
@@ -111,14 +124,14 @@ fn Reach.search(self, id: NodeId) -> Int {
 }
 
 // Goes through the id and slot of each node but the terminals, lowest first.
-internal inline fn Reach.walk(self) -> Walk {
+pub inline fn Reach.walk(self) -> Walk {
   claim identical(result.reach, self) and result.from == 0
 
   Walk { reach: self, left: @groups.size, from: proof_only(0) }
 }
 
 // Does the same from `first_slot` on, or from a little before it.
-internal inline fn Reach.walk_from(self, first_slot: Size) -> Walk {
+pub inline fn Reach.walk_from(self, first_slot: Size) -> Walk {
   claim identical(result.reach, self)
   claim every id: NodeId {
     if @has_node(id) and id < result.from { @slot_of(id) < first_slot }
@@ -134,7 +147,7 @@ internal inline fn Reach.walk_from(self, first_slot: Size) -> Walk {
 
 // The nodes from the id `from` on are still to come. They're those of `group`, and then those of
 // the first `left` groups.
-internal type Walk {
+pub type Walk {
   pub readonly reach: read Reach,
   left: Size,
   group: Group = Group { start: 0, bits: 0, cut_lows: 0, cut_highs: 0 },
@@ -142,7 +155,7 @@ internal type Walk {
 }
   claim is_rest(@reach, @left, @group, @from)
 
-internal inline fn Walk.next(edit self) -> (NodeId, Size)? {
+pub inline fn Walk.next(edit self) -> (NodeId, Size)? {
   claim identical(@reach, old @reach)
   claim if result is some((id, slot)) {
     @reach.has_node(id) and slot == @reach.slot_of(id) and old @from <= id and @from == id + 1
@@ -167,7 +180,7 @@ internal inline fn Walk.next(edit self) -> (NodeId, Size)? {
 }
 
 // Returns the ids of the terminals and the nodes that were found, lowest first.
-internal fn Reach.ids(self) -> List<NodeId> {
+pub fn Reach.ids(self) -> List<NodeId> {
   claim @is_listed(result)
 
   var ids: List<NodeId> = [no_sets, empty_set], walk = @walk()
@@ -186,20 +199,21 @@ internal fn Reach.ids(self) -> List<NodeId> {
 }
 
 // `nodes` has the ones of `list` with these ids. This gives each child its position there.
-internal simd fn Reach.renumber(
-  self,
-  edit nodes: [Node],
-  ids: [NodeId],
-  list: ProofOnly<List<Node>>,
-) {
-  proved require @is_listed(ids) and @is_closed(list) and is_well_linked(list)
-  proved require nodes.size == ids.size and every at, id in ids { list.get(id) == nodes[at] }
-  claim is_renumbering(list, nodes, ids)
+pub simd fn Reach.renumber(self, edit nodes: [Node], ids: [NodeId], list: ProofOnly<List<Node>>) {
+  spec was_ready = old (@is_listed(ids)
+    and @is_closed(list)
+    and is_well_linked(list)
+    and nodes.size == ids.size
+    and every at, id in ids { list.get(id) == nodes[at] })
+
+  claim if was_ready { is_renumbering(list, nodes, ids) }
 
   var new_ids = List.filled(@slot_count, no_sets)
   new_ids[empty_set] = empty_set
   for at in 2..ids.size {
-    invariant every done in 0..at { new_ids[@slot_of(ids[done])] == done }
+    invariant if was_ready {
+      every done in 0..at { new_ids[@slot_of(ids[done])] == done }
+    }
 
     Node { item, low, high } = nodes[at]
     nodes[at] = Node { item, low: new_ids[@slot(low)], high: new_ids[@slot(high)] }

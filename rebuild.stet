@@ -52,39 +52,48 @@ fn Change.rule(self, item: ItemId, landmark: ItemId?, later: ItemId?) -> Rule {
 }
 
 // Returns the family's sets that have all of these items, which have to be in order.
-internal fn containing<Rank: Key + Ordered + Owned>(
+pub fn containing<Rank: Key + Ordered + Owned>(
   edit forest: Forest<Rank>,
   root: NodeId,
   items: [ItemId],
 ) -> NodeId {
-  proved require forest.is_valid() and root < forest.size() and forest.is_sorted(items)
-  claim forest.extends(old forest) and result < forest.size()
-  claim keeps_sets_with((old forest).tree(root), items, forest.tree(result))
+  spec was_ready = old (forest.is_valid() and root < forest.size() and forest.is_sorted(items))
+
+  claim if was_ready { forest.extends(old forest) and result < forest.size() }
+  claim if was_ready {
+    keeps_sets_with((old forest).tree(root), items, forest.tree(result))
+  }
 
   spec goal = Goal { ranks: forest.order.ranks, change: :demand, landmarks: items }
-  proof forest.reduces(root)
-  proof goal.demands_all(forest.tree(root))
+  proof if was_ready {
+    forest.reduces(root)
+    goal.demands_all(forest.tree(root))
+  }
+
   first = items.first() else return root
   if forest.order.is_before(first, forest.nodes.list[root].item) { return no_sets }
 
   top = Top(forest, root, :demand, items)
-  proof top.keeps_edge(forest, goal)
+  proof if was_ready { top.keeps_edge(forest, goal) }
   top.rebuild(edit forest, top.edge, proof_only(goal))
 }
 
 // Returns the family's sets that have none of these items, which have to be in order.
-internal fn lacking<Rank: Key + Ordered + Owned>(
+pub fn lacking<Rank: Key + Ordered + Owned>(
   edit forest: Forest<Rank>,
   root: NodeId,
   items: [ItemId],
 ) -> NodeId {
-  proved require forest.is_valid() and root < forest.size() and forest.is_sorted(items)
-  claim forest.extends(old forest) and result < forest.size()
-  claim keeps_sets_without((old forest).tree(root), items, forest.tree(result))
+  spec was_ready = old (forest.is_valid() and root < forest.size() and forest.is_sorted(items))
+
+  claim if was_ready { forest.extends(old forest) and result < forest.size() }
+  claim if was_ready {
+    keeps_sets_without((old forest).tree(root), items, forest.tree(result))
+  }
 
   spec goal = Goal { ranks: forest.order.ranks, change: :forbid, landmarks: items }
   top = Top(forest, root, :forbid, items)
-  proof top.keeps_edge(forest, goal)
+  proof if was_ready { top.keeps_edge(forest, goal) }
   top.rebuild(edit forest, top.edge, proof_only(goal))
 }
 
@@ -92,40 +101,51 @@ internal fn lacking<Rank: Key + Ordered + Owned>(
 pub data Top { root: NodeId, reach: Reach, edge: List<NodeId>, plan: ProofOnly<Plan> }
 
 // The landmarks have to be in order.
-internal simd fn Top.new<Rank: Key + Ordered + Owned>(
+pub simd fn Top.new<Rank: Key + Ordered + Owned>(
   forest: Forest<Rank>,
   root: NodeId,
   change: Change,
   landmarks: [ItemId],
 ) -> Top {
-  proved require forest.is_valid() and root < forest.size() and forest.is_sorted(landmarks)
-  claim result.root == root and result.is_top_of(forest, change, landmarks)
+  spec was_ready = forest.is_valid() and root < forest.size() and forest.is_sorted(landmarks)
+
+  claim if was_ready {
+    result.root == root and result.is_top_of(forest, change, landmarks)
+  }
 
   due = forest.order.mark(no_item)
   var rules = Rules { order: forest.order, change, landmarks, item: no_item, rule: boundary, due }
   var found = search.find(forest.nodes.list, [root], forest.whole_from(root), edit rules)
   spec plan = plan_for(forest.order.ranks, change, landmarks, forest.nodes.list)
-  prove found.obeys(plan)
+  prove if was_ready { found.obeys(plan) }
   found.edge.push(empty_set)
   Top { root, reach: found.reach, edge: found.edge, plan: proof_only(plan) }
 }
 
 // Returns the new root. `swapped` has what takes the place of each node of the edge.
-internal fn Top.rebuild<Rank: Key + Ordered + Owned>(
+pub fn Top.rebuild<Rank: Key + Ordered + Owned>(
   self,
   edit forest: Forest<Rank>,
   swapped: [NodeId],
   goal: ProofOnly<Goal<Rank>>,
 ) -> NodeId {
-  proved require forest.is_valid() and goal.is_valid() and identical(goal.ranks, forest.order.ranks)
-  proved require @is_top_of(forest, goal.change, goal.landmarks) and swapped.size == @edge.size
-  proved require every at, id in @edge { goal.is_met_in(forest, id, swapped[at]) }
-  claim forest.extends(old forest) and goal.is_met_in(forest, @root, result)
+  spec was_ready = old (forest.is_valid()
+    and goal.is_valid()
+    and identical(goal.ranks, forest.order.ranks)
+    and @is_top_of(forest, goal.change, goal.landmarks)
+    and swapped.size == @edge.size
+    and every at, id in @edge { goal.is_met_in(forest, id, swapped[at]) })
+
+  claim if was_ready {
+    forest.extends(old forest) and goal.is_met_in(forest, @root, result)
+  }
 
   var answers = List.filled(@reach.slot_count, no_sets)
   for at, id in @edge {
-    invariant every done in 0..at {
-      goal.is_met_in(forest, @edge[done], answers[@reach.slot_of(@edge[done])])
+    invariant if was_ready {
+      every done in 0..at {
+        goal.is_met_in(forest, @edge[done], answers[@reach.slot_of(@edge[done])])
+      }
     }
 
     answers[@reach.slot(id)] = swapped[at]
@@ -134,7 +154,7 @@ internal fn Top.rebuild<Rank: Key + Ordered + Owned>(
   spec job = Job { plan: @plan, reach: @reach, list: forest.nodes.list, swaps: answers }
   first_new = forest.size()
   make_nodes(edit forest.nodes, @reach, edit answers, proof_only(job))
-  proof job.is_right(old forest, forest, goal, answers, @root)
+  proof if was_ready { job.is_right(old forest, forest, goal, answers, @root) }
   forest.note_whole(first_new)
   answers[@reach.slot(@root)]
 }
@@ -149,22 +169,30 @@ type Rules<Rank: Key + Ordered + Owned> {
   rule: Rule,
   due: Mark,
 }
-  claim is_sorted(@order.ranks, @landmarks)
-  claim @rule == rule_of(@order.ranks, @change, @landmarks, @item)
+
+spec fn Rules.is_valid(self) -> Bool {
+  @order.is_valid()
+    and is_sorted(@order.ranks, @landmarks)
+    and @rule == rule_of(@order.ranks, @change, @landmarks, @item)
     and @order.is_mark(@due, @rule.due)
+}
 
 fn Rules.rule_for(self, item: ItemId) -> Rule {
-  claim result == rule_of(@order.ranks, @change, @landmarks, item)
+  claim if @is_valid() { result == rule_of(@order.ranks, @change, @landmarks, item) }
 
   before = @order.count_before(@landmarks, item)
   @change.rule(item, @landmarks.get(before), @landmarks.get(before + 1))
 }
 
 Rules<Rank> is Guide {
-  spec fn plan(self, list: [Node]) -> Plan { plan_for(@order.ranks, @change, @landmarks, list) }
+  spec fn plan(self, list: [Node]) -> Plan {
+    Plan { ..plan_for(@order.ranks, @change, @landmarks, list), is_sure: @is_valid() }
+  }
 
   inline fn follows(edit self, list: [Node], id: NodeId) -> Follows {
-    claim identical(@plan(list), (old self).plan(list)) and result == @plan(list).at(id)
+    claim if (old self).is_valid() {
+      identical(@plan(list), (old self).plan(list)) and result == @plan(list).at(id)
+    }
 
     node = list[id]
     if node.item != @item {
@@ -187,13 +215,17 @@ Rules<Rank> is Guide {
   // so edges between them are followed.
   inline fn stretch_in(self, list: [Node], limit: NodeId, end: Size) -> Stretch {
     claim result.lowest_child <= result.from
-    claim if is_well_linked(list) { @plan(list).is_plain(result.from, end, result.lowest_child) }
+    claim if @is_valid() and is_well_linked(list) {
+      @plan(list).is_plain(result.from, end, result.lowest_child)
+    }
 
     var from = end, plain: Rule? = none
     while from > limit {
       invariant if plain is some(rule) { rule.keeps_low and rule.keeps_high }
       invariant every id in from..end {
-        plain == rule_of(@order.ranks, @change, @landmarks, list[id].item)
+        if @is_valid() {
+          plain == rule_of(@order.ranks, @change, @landmarks, list[id].item)
+        }
       }
 
       rule = @rule_for(list[from - 1].item)
@@ -240,25 +272,36 @@ inline fn have_item(nodes: [Node], item: ItemId) -> Bool {
 // shape. A node with only those for children will too, since no other could have come to have the
 // same children.
 simd fn make_nodes(edit nodes: Nodes, reach: Reach, edit answers: [NodeId], job: ProofOnly<Job>) {
-  proved require job.is_ready() and identical(job.reach, reach) and job.swaps == answers
-  proved require nodes.is_sound() and job.list == nodes.list
-  claim nodes.is_sound() and job.is_done_to(nodes.list, answers, 1 << 32)
+  spec was_ready = old (job.is_ready()
+    and identical(job.reach, reach)
+    and job.swaps == answers
+    and nodes.is_sound()
+    and job.list == nodes.list)
+
+  claim if was_ready {
+    nodes.is_sound() and job.is_done_to(nodes.list, answers, 1 << 32)
+  }
 
   groups = reach.groups[..]
   var left = groups.size, shifted_from: NodeId = 0, shifted_to: Size = 0, full_to: Size = 0
   while left > 0 {
-    invariant job.is_done_to(nodes.list, answers, reach.start_of(left))
-    invariant shifted_to <= reach.start_of(left) and reach.is_full_to(left, full_to)
-    invariant if shifted_to == reach.start_of(left) and shifted_to > 0 {
-      job.is_shifted(nodes.list, answers, shifted_from, shifted_to)
+    invariant if was_ready { job.is_done_to(nodes.list, answers, reach.start_of(left)) }
+    invariant if was_ready {
+      shifted_to <= reach.start_of(left) and reach.is_full_to(left, full_to)
+    }
+
+    invariant if was_ready {
+      if shifted_to == reach.start_of(left) and shifted_to > 0 {
+        job.is_shifted(nodes.list, answers, shifted_from, shifted_to)
+      }
     }
 
     group = groups[left - 1]
-    proof reach.spans(left - 1)
+    proof if was_ready { reach.spans(left - 1) }
     if group.start == shifted_to and group.is_full() {
       if full_to <= group.start { full_to = end_of_full(reach, left) }
       copied = copy_groups(edit nodes, reach, left, full_to, shifted_from, edit answers, job)
-      proof reach.stays_full(left, full_to, copied)
+      proof if was_ready { reach.stays_full(left, full_to, copied) }
       shifted_to += 64 * copied
       left -= copied
       if copied > 0 { continue }
@@ -272,7 +315,9 @@ simd fn make_nodes(edit nodes: Nodes, reach: Reach, edit answers: [NodeId], job:
         and have_same_shape(nodes.list[group.start..][..64], nodes.list[first_new..]) {
       if group.start != shifted_to { shifted_from = group.start }
       shifted_to = group.start + 64
-      proof job.shifts_group(list, before, nodes.list, answers, left, shifted_from)
+      proof if was_ready {
+        job.shifts_group(list, before, nodes.list, answers, left, shifted_from)
+      }
     }
   }
 }
@@ -288,24 +333,37 @@ inline fn copy_groups(
   job: ProofOnly<Job>,
 ) -> Size {
   spec start = reach.start_of(left)
-
-  proved require job.is_ready() and identical(job.reach, reach) and nodes.is_sound()
-  proved require 0 < left <= reach.groups.size
+  spec was_ready = old (job.is_ready()
+    and identical(job.reach, reach)
+    and nodes.is_sound()
+    and 0 < left <= reach.groups.size
     and reach.is_full_to(left, full_to)
     and full_to > start
-  proved require job.is_done_to(nodes.list, answers, start)
-  proved require job.is_shifted(nodes.list, answers, shifted_from, start)
-  claim nodes.is_sound() and result <= left and start + 64 * result <= full_to
-  claim job.is_done_to(nodes.list, answers, reach.start_of(left - result))
-  claim job.is_shifted(nodes.list, answers, shifted_from, start + 64 * result)
+    and job.is_done_to(nodes.list, answers, start)
+    and job.is_shifted(nodes.list, answers, shifted_from, start))
+
+  claim if was_ready {
+    nodes.is_sound() and result <= left and start + 64 * result <= full_to
+  }
+
+  claim if was_ready {
+    job.is_done_to(nodes.list, answers, reach.start_of(left - result))
+  }
+
+  claim if was_ready {
+    job.is_shifted(nodes.list, answers, shifted_from, start + 64 * result)
+  }
 
   Group { start: first, slot, .. } = reach.groups[left - 1]
   first_new = nodes.list.size
-  proof reach.has_full_run(left, full_to)
-  proof job.has_node(NodeId(full_to - 1))
+  proof if was_ready {
+    reach.has_full_run(left, full_to)
+    job.has_node(NodeId(full_to - 1))
+  }
+
   copied = nodes.copy_shifted(first, full_to, shifted_from) - first
   number_from(edit answers[slot..slot + copied], first_new)
-  proof {
+  proof if was_ready {
     job.copies(
       old nodes.list,
       old answers,
@@ -365,24 +423,40 @@ simd fn make_group(
   job: ProofOnly<Job>,
 ) {
   spec start = reach.start_of(at + 1)
+  spec was_ready = old (job.is_ready()
+    and identical(job.reach, reach)
+    and nodes.is_sound()
+    and at < reach.groups.size
+    and job.is_done_to(nodes.list, answers, start))
 
-  proved require job.is_ready() and identical(job.reach, reach) and nodes.is_sound()
-  proved require at < reach.groups.size and job.is_done_to(nodes.list, answers, start)
-  claim nodes.is_sound() and job.is_done_to(nodes.list, answers, reach.start_of(at))
-  claim job.has_grown(old nodes.list, old answers, nodes.list, answers, start, start + 64)
+  claim if was_ready {
+    nodes.is_sound() and job.is_done_to(nodes.list, answers, reach.start_of(at))
+  }
+
+  claim if was_ready {
+    job.has_grown(old nodes.list, old answers, nodes.list, answers, start, start + 64)
+  }
 
   group = reach.groups[at]
   var rest = group
   spec var from = start
   while rest.bits != 0 {
-    invariant nodes.is_sound() and job.is_done_to(nodes.list, answers, from)
-    invariant start <= from <= min(start + 64, reach.start_of(at))
-    invariant every id: NodeId { rest.has(id) == (group.has(id) and id >= from) }
-    invariant job.has_grown(old nodes.list, old answers, nodes.list, answers, start, from)
+    invariant if was_ready {
+      nodes.is_sound() and job.is_done_to(nodes.list, answers, from)
+    }
+
+    invariant if was_ready { start <= from <= min(start + 64, reach.start_of(at)) }
+    invariant if was_ready {
+      every id: NodeId { rest.has(id) == (group.has(id) and id >= from) }
+    }
+
+    invariant if was_ready {
+      job.has_grown(old nodes.list, old answers, nodes.list, answers, start, from)
+    }
 
     spec (list, before) = (nodes.list, answers)
     (id, slot) = rest.take_lowest()
-    proof {
+    proof if was_ready {
       reach.places(at, id)
       job.comes_to(list, before, id)
     }
@@ -399,11 +473,11 @@ simd fn make_group(
       answers[slot] = nodes.branch(node.item, low, high)
     }
 
-    proof job.builds(list, before, nodes.list, answers, id)
+    proof if was_ready { job.builds(list, before, nodes.list, answers, id) }
     spec from = id + 1
   }
 
-  proof job.skips(nodes.list, answers, from, reach.start_of(at))
+  proof if was_ready { job.skips(nodes.list, answers, from, reach.start_of(at)) }
 }
 
 // The claims above are written in these terms.

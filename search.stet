@@ -48,23 +48,31 @@ pub data Found { reach: Reach, edge: List<NodeId> }
 const ids_per_heap_step = 4096
 
 // `whole_from` may say that the highest root leads to every node from that id up to its own.
-internal simd fn find_all(list: [Node], roots: [NodeId], whole_from: NodeId?) -> Reach {
-  proved require is_well_linked(list) and every root in roots { root < list.size }
-  claim result.is_closed(list) and every root in roots { result.has(root) }
+pub simd fn find_all(list: [Node], roots: [NodeId], whole_from: NodeId?) -> Reach {
+  spec was_ready = is_well_linked(list) and every root in roots { root < list.size }
+
+  claim if was_ready {
+    result.is_closed(list) and every root in roots { result.has(root) }
+  }
 
   var guide = Everything {}
   found = find(list, roots, whole_from, edit guide)
   found.reach
 }
 
-internal inline fn find<G: Guide>(
+pub inline fn find<G: Guide>(
   list: [Node],
   roots: [NodeId],
   whole_from: NodeId?,
   edit guide: G,
 ) -> Found {
-  proved require is_well_linked(list) and every root in roots { root < list.size }
-  claim result.obeys((old guide).plan(list)) and every root in roots { result.reach.has(root) }
+  spec was_ready = (old guide).plan(list).is_sure
+    and is_well_linked(list)
+    and every root in roots { root < list.size }
+
+  claim if was_ready {
+    result.obeys((old guide).plan(list)) and every root in roots { result.reach.has(root) }
+  }
 
   highest = max(roots.max() else empty_set, empty_set)
   var limit = highest / ids_per_heap_step
@@ -76,31 +84,45 @@ internal inline fn find<G: Guide>(
 // Returns none if there are more than `limit` nodes.
 inline fn by_heap<G: Guide>(list: [Node], roots: [NodeId], limit: Size, edit guide: G) -> Found? {
   spec plan = (old guide).plan(list)
+  spec was_ready = plan.is_sure
+    and is_well_linked(list)
+    and every root in roots { root < list.size }
 
-  proved require is_well_linked(list) and every root in roots { root < list.size }
-  claim identical(guide.plan(list), plan)
-  claim if result is some(found) {
-    found.obeys(plan) and every root in roots { found.reach.has(root) }
+  claim if was_ready { identical(guide.plan(list), plan) }
+  claim if was_ready {
+    if result is some(found) {
+      found.obeys(plan) and every root in roots { found.reach.has(root) }
+    }
   }
 
   if limit < roots.size { return none }
 
   var waiting = Waiting(roots), groups = List<Group>(), edge = List<NodeId>()
   while waiting.pop() is some(id) {
-    invariant are_apart(groups, 1) and every group in groups { group.is_node() }
-    invariant every other: NodeId {
-      if waiting.has(other) and groups.size > 0 { other <= groups[groups.size - 1].start }
+    invariant if was_ready {
+      are_apart(groups, 1) and every group in groups { group.is_node() }
     }
 
-    invariant every root in roots { is_found(groups, root) or waiting.has(root) }
-    invariant every group in groups {
-      kept = plan.kept(group.start)
-      (is_found(groups, kept.low) or waiting.has(kept.low))
-        and (is_found(groups, kept.high) or waiting.has(kept.high))
+    invariant if was_ready {
+      every other: NodeId {
+        if waiting.has(other) and groups.size > 0 { other <= groups[groups.size - 1].start }
+      }
+    }
+
+    invariant if was_ready {
+      every root in roots { is_found(groups, root) or waiting.has(root) }
+    }
+
+    invariant if was_ready {
+      every group in groups {
+        kept = plan.kept(group.start)
+        (is_found(groups, kept.low) or waiting.has(kept.low))
+          and (is_found(groups, kept.high) or waiting.has(kept.high))
+      }
     }
 
     if groups.last()?.start == id {
-      prove groups[groups.size - 1].has(id)
+      prove if was_ready { groups[groups.size - 1].has(id) }
       continue
     }
 
@@ -117,7 +139,7 @@ inline fn by_heap<G: Guide>(list: [Node], roots: [NodeId], limit: Size, edit gui
 
   spec unplaced = groups
   found = Found { reach: Reach.of_nodes(groups), edge }
-  proof plan.is_obeyed(unplaced, found)
+  proof if was_ready { plan.is_obeyed(unplaced, found) }
   found
 }
 
@@ -171,10 +193,14 @@ inline fn by_sweep<G: Guide>(
   edit guide: G,
 ) -> Found {
   spec plan = (old guide).plan(list)
+  spec was_ready = plan.is_sure
+    and is_well_linked(list)
+    and every root in roots { root <= highest }
+    and (empty_set <= highest < list.size and (highest == empty_set or roots.has(highest)))
 
-  proved require is_well_linked(list) and every root in roots { root <= highest }
-  proved require empty_set <= highest < list.size and (highest == empty_set or roots.has(highest))
-  claim result.obeys(plan) and every root in roots { result.reach.has(root) }
+  claim if was_ready {
+    result.obeys(plan) and every root in roots { result.reach.has(root) }
+  }
 
   end = Int(highest) + 1
   var words = first_marks(roots, end), groups = List<Group>(), edge = List<NodeId>()
@@ -189,18 +215,29 @@ inline fn by_sweep<G: Guide>(
 
   var words_in_a_row = 0, everything = Everything {}
   for at in reverse 0..words.size {
-    invariant identical(guide.plan(list), plan) and words.size == highest / 64 + 1
-    invariant stretch.from == NodeId.max_value()
-      or plan.is_plain(stretch.from, min(at * 64, end), stretch.lowest_child)
-    invariant every root in roots { is_marked(words, root) }
-    invariant every id: NodeId {
-      if id < 2 or known_from <= id < end { is_marked(words, id) }
+    invariant if was_ready {
+      identical(guide.plan(list), plan) and words.size == highest / 64 + 1
     }
 
-    invariant plan.is_swept(words, groups, edge, at * 64)
+    invariant if was_ready {
+      stretch.from == NodeId.max_value()
+        or plan.is_plain(stretch.from, min(at * 64, end), stretch.lowest_child)
+    }
+
+    invariant if was_ready {
+      every root in roots { is_marked(words, root) }
+    }
+
+    invariant if was_ready {
+      every id: NodeId {
+        if id < 2 or known_from <= id < end { is_marked(words, id) }
+      }
+    }
+
+    invariant if was_ready { plan.is_swept(words, groups, edge, at * 64) }
 
     if words[at] == 0 {
-      proof plan.skips_word(words, groups, edge, at)
+      proof if was_ready { plan.skips_word(words, groups, edge, at) }
       words_in_a_row = 0
       continue
     }
@@ -220,11 +257,13 @@ inline fn by_sweep<G: Guide>(
     spec before = Marks { words, edge }
     var group = Group { start, bits: words[at], cut_lows: 0, cut_highs: 0 }
     if start >= known_from and lowest_child(nodes) >= known_from {
-      proof plan.needs_no_visit(before, group, nodes, known_from, end)
+      proof if was_ready { plan.needs_no_visit(before, group, nodes, known_from, end) }
     } else if start >= stretch.from
         and (stretch.lowest_child == 0 or lowest_child(nodes) >= stretch.lowest_child) {
       group = visit(edit words, edit edge, list, start, edit everything)
-      proof plan.needs_no_guide(before, Marks { words, edge }, group, nodes, stretch, end)
+      proof if was_ready {
+        plan.needs_no_guide(before, Marks { words, edge }, group, nodes, stretch, end)
+      }
     } else {
       group = visit(edit words, edit edge, list, start, edit guide)
     }
@@ -233,9 +272,9 @@ inline fn by_sweep<G: Guide>(
   }
 
   spec unplaced = groups
-  proof plan.ends_sweep(words, groups, edge, highest)
+  proof if was_ready { plan.ends_sweep(words, groups, edge, highest) }
   found = Found { reach: Reach.of_words(groups, highest), edge }
-  proof plan.is_obeyed(unplaced, found)
+  proof if was_ready { plan.is_obeyed(unplaced, found) }
   found
 }
 
@@ -254,57 +293,64 @@ inline fn visit<G: Guide>(
 ) -> Group {
   spec plan = (old guide).plan(list)
   spec before = Marks { words: old words, edge: old edge }
+  spec was_ready = plan.is_sure and is_well_linked(list) and start % 64 == 0
 
-  proved require is_well_linked(list) and start % 64 == 0
-  claim identical(guide.plan(list), plan) and result.start == start
-  claim plan.is_visit(before, Marks { words, edge }, result) and has_all_marked(result, words)
+  claim if was_ready { identical(guide.plan(list), plan) and result.start == start }
+  claim if was_ready {
+    plan.is_visit(before, Marks { words, edge }, result) and has_all_marked(result, words)
+  }
 
   skipped = if start == 0 { terminal_bits } else { 0 }
   var done = skipped, cut_lows: u64 = 0, cut_highs: u64 = 0
 
   // A node's children may be in its own word, so this goes on until that word gains no more.
   while words[start / 64] != done {
-    invariant plan.is_visit(
-      before,
-      Marks { words, edge },
-      Group { start, bits: done & ~skipped, cut_lows, cut_highs },
-    )
+    invariant if was_ready {
+      plan.is_visit(
+        before,
+        Marks { words, edge },
+        Group { start, bits: done & ~skipped, cut_lows, cut_highs },
+      )
+    }
 
     var bits = words[start / 64] & ~done
-    proof begins_pass(words, start, done, skipped)
+    proof if was_ready { begins_pass(words, start, done, skipped) }
     done |= bits
     while bits != 0 {
       spec group = Group { start, bits: done & ~skipped & ~bits, cut_lows, cut_highs }
 
-      invariant plan.is_visit(before, Marks { words, edge }, group)
-        and are_marked(words, start, bits)
+      invariant if was_ready {
+        plan.is_visit(before, Marks { words, edge }, group) and are_marked(words, start, bits)
+      }
 
       n = bits.trailing_zeros()
       id = start | NodeId(n)
       spec earlier = Marks { words, edge }
       spec visited = Group { start, bits: done & ~skipped & ~bits, cut_lows, cut_highs }
-      proof takes_bit(words, start, done, skipped, bits)
+      proof if was_ready { takes_bit(words, start, done, skipped, bits) }
       node = list[id]
       followed = guide.follows(list, id)
       if followed.is_edge { edge.push(id) }
       if followed.low { mark(edit words, node.low) } else { cut_lows |= u64(1) << n }
       if followed.high { mark(edit words, node.high) } else { cut_highs |= u64(1) << n }
       bits &= bits - 1
-      proof plan.visits_node(
-        before,
-        earlier,
-        Marks { words, edge },
-        visited,
-        Group { start, bits: done & ~skipped & ~bits, cut_lows, cut_highs },
-        id,
-        n,
-        bits,
-      )
+      proof if was_ready {
+        plan.visits_node(
+          before,
+          earlier,
+          Marks { words, edge },
+          visited,
+          Group { start, bits: done & ~skipped & ~bits, cut_lows, cut_highs },
+          id,
+          n,
+          bits,
+        )
+      }
     }
   }
 
   group = Group { start, bits: done & ~skipped, cut_lows, cut_highs }
-  proof ends_visit(words, group)
+  proof if was_ready { ends_visit(words, group) }
   group
 }
 
@@ -350,7 +396,8 @@ fn mark_all(edit words: [u64], from: Size, end: Size) {
 // The claims above are written in these terms.
 
 // What a search should do at each node of a list. It follows both children of any that has no step.
-pub spec data Plan { list: List<Node>, steps: List<Follows> }
+// A guide that was set up wrongly isn't sure to keep to it.
+pub spec data Plan { list: List<Node>, steps: List<Follows>, is_sure: Bool = true }
 
 pub spec fn Plan.at(self, id: NodeId) -> Follows { @steps.get(id) else both_children }
 

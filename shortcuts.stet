@@ -12,19 +12,18 @@ import ./rebuild { Goal, Top, starts_with_free, tail }
 // With fewer free items than this, there's too little to gain.
 const fewest_free_items = 4
 
-internal fn combined<Rank: Key + Ordered + Owned>(
+pub fn combined<Rank: Key + Ordered + Owned>(
   edit forest: Forest<Rank>,
   edit levels: Levels,
   operation: Operation,
   left: NodeId,
   right: NodeId,
 ) -> NodeId {
-  proved require forest.is_valid()
-    and levels.is_idle()
-    and left < forest.size()
-    and right < forest.size()
-  claim forest.extends(old forest) and levels.is_idle()
-  claim is_answer(forest, operation, Pair { left, right }, result)
+  spec was_ready =
+    old (forest.is_valid() and levels.is_idle() and left < forest.size() and right < forest.size())
+
+  claim if was_ready { forest.extends(old forest) and levels.is_idle() }
+  claim if was_ready { is_answer(forest, operation, Pair { left, right }, result) }
 
   if operation is not :union and not is_terminal(min(left, right)) and left != right {
     if starts_free(forest, right) {
@@ -33,7 +32,9 @@ internal fn combined<Rank: Key + Ordered + Owned>(
 
     if operation is :intersection and starts_free(forest, left) {
       root = constrain(edit forest, edit levels, operation, right, left)
-      prove combines(:intersection, forest.tree(left), forest.tree(right), forest.tree(root))
+      prove if was_ready {
+        combines(:intersection, forest.tree(left), forest.tree(right), forest.tree(root))
+      }
 
       return root
     }
@@ -70,10 +71,16 @@ fn constrain<Rank: Key + Ordered + Owned>(
   root: NodeId,
   constraint: NodeId,
 ) -> NodeId {
-  proved require forest.is_valid() and levels.is_idle() and operation is not :union
-  proved require root < forest.size() and constraint < forest.size()
-  claim forest.extends(old forest) and levels.is_idle()
-  claim is_answer(forest, operation, Pair { left: root, right: constraint }, result)
+  spec was_ready = old (forest.is_valid()
+    and levels.is_idle()
+    and operation is not :union
+    and root < forest.size()
+    and constraint < forest.size())
+
+  claim if was_ready { forest.extends(old forest) and levels.is_idle() }
+  claim if was_ready {
+    is_answer(forest, operation, Pair { left: root, right: constraint }, result)
+  }
 
   (free, tails) = free_items(forest, constraint)
   spec goal = Goal {
@@ -84,12 +91,14 @@ fn constrain<Rank: Key + Ordered + Owned>(
     other: forest.tree(constraint),
   }
 
-  proof forest.reduces(constraint)
+  proof if was_ready { forest.reduces(constraint) }
   top = Top(forest, root, :pass_through, free)
   rights = top.edge.map(id => tails[forest.order.count_before(free, forest.nodes.list[id].item)])
   var swapped = copy top.edge
   levels.apply(edit forest, operation, edit swapped, rights)
-  prove every at, id in top.edge { goal.is_met_in(forest, id, swapped[at]) } by {
+  prove every at, id in top.edge {
+    if was_ready { goal.is_met_in(forest, id, swapped[at]) }
+  } by {
     goal.needs_only_a_tail(forest.tree(id), forest.tree(swapped[at]))
   }
 
@@ -101,22 +110,33 @@ inline fn free_items<Rank: Key + Ordered + Owned>(
   forest: Forest<Rank>,
   root: NodeId,
 ) -> (List<ItemId>, List<NodeId>) {
-  proved require forest.is_valid() and root < forest.size()
-  claim forest.is_sorted(result.0) and starts_with_free(forest.tree(root), result.0)
-  claim result.1.size == result.0.size + 1 and every n, id in result.1 {
-    id < forest.size() and forest.tree(id) == tail(forest.tree(root), n)
+  spec was_ready = forest.is_valid() and root < forest.size()
+
+  claim if was_ready {
+    forest.is_sorted(result.0) and starts_with_free(forest.tree(root), result.0)
+  }
+
+  claim if was_ready {
+    result.1.size == result.0.size + 1 and every n, id in result.1 {
+      id < forest.size() and forest.tree(id) == tail(forest.tree(root), n)
+    }
   }
 
   spec tree = forest.tree(root)
   var free = List<ItemId>(), tails: List<NodeId> = [root]
   while is_free(forest, tails[free.size]) {
-    invariant every n, id in tails { id < forest.size() and forest.tree(id) == tail(tree, n) }
-    invariant every item in free {
-      starts_after(forest.order.ranks, item, forest.tree(tails[free.size]))
+    invariant if was_ready {
+      every n, id in tails { id < forest.size() and forest.tree(id) == tail(tree, n) }
+    }
+
+    invariant if was_ready {
+      every item in free {
+        starts_after(forest.order.ranks, item, forest.tree(tails[free.size]))
+      }
     }
 
     node = forest.nodes.list[tails[free.size]]
-    prove tail(tree, free.size + 1) == forest.tree(node.low)
+    prove if was_ready { tail(tree, free.size + 1) == forest.tree(node.low) }
     free.push(node.item)
     tails.push(node.low)
   }
@@ -125,14 +145,17 @@ inline fn free_items<Rank: Key + Ordered + Owned>(
 }
 
 // One family's nodes that come before all of the other's items keep their shape in a join.
-internal fn joined<Rank: Key + Ordered + Owned>(
+pub fn joined<Rank: Key + Ordered + Owned>(
   edit forest: Forest<Rank>,
   left: NodeId,
   right: NodeId,
 ) -> NodeId {
-  proved require forest.is_valid() and left < forest.size() and right < forest.size()
-  claim forest.extends(old forest) and result < forest.size()
-  claim joins(forest.tree(left), forest.tree(right), forest.tree(result))
+  spec was_ready = old (forest.is_valid() and left < forest.size() and right < forest.size())
+
+  claim if was_ready { forest.extends(old forest) and result < forest.size() }
+  claim if was_ready {
+    joins(forest.tree(left), forest.tree(right), forest.tree(result))
+  }
 
   (a, b) = (forest.nodes.list[left].item, forest.nodes.list[right].item)
   if a == b or is_terminal(min(left, right)) {
@@ -149,11 +172,14 @@ internal fn joined<Rank: Key + Ordered + Owned>(
     other: forest.tree(later),
   }
 
-  proof forest.reduces(later)
+  proof if was_ready { forest.reduces(later) }
   top = Top(forest, earlier, :stop_at, [start])
   var swapped = copy top.edge
   join.join_each(edit forest, edit swapped, later)
   root = top.rebuild(edit forest, swapped, proof_only(goal))
-  proof join.commutes(forest.tree(earlier), forest.tree(later), forest.tree(root))
+  proof if was_ready {
+    join.commutes(forest.tree(earlier), forest.tree(later), forest.tree(root))
+  }
+
   root
 }

@@ -16,6 +16,7 @@ import ./numbering { Numbering }
 import ./reach { is_copy }
 import ./rebuild
 import ./shortcuts
+import ./uniting
 
 part proofs/store
 
@@ -44,20 +45,27 @@ pub type Store<Item: Key + Copy + Owned, Rank: Key + Ordered + Owned = Int> {
   names: Names,
   levels: Levels,
 }
-  // The nodes are properly linked, in order and all different.
-  claim @forest.is_valid() and @levels.is_idle()
+  // A new store is valid, so every store is. forest.stet says why this isn't the type's own claim.
+  claim every pub method {
+    if (old self).is_valid() { @is_valid() }
+  }
   tested claim @forest.is_tidy()
-  claim @items.size == @forest.order.ranks.size and @names.survivors.size <= @forest.size()
 
   // Building one family never changes another.
-  claim every pub method except [keep_only] { @keeps_all_of(old self) }
+  claim every pub method except [keep_only] {
+    if (old self).is_valid() { @keeps_all_of(old self) }
+  }
 
   // A family that was freed is never taken for a later one.
-  claim every pub method { @has_freed_all_of(old self) }
+  claim every pub method {
+    if (old self).is_valid() { @has_freed_all_of(old self) }
+  }
 
 // Makes a store whose diagrams have the items in order of rank, lowest first. Items of equal rank
 // go in the order that the store first met them.
 pub fn Store.new(take rank_of: fn(Item) -> Rank) -> Store<Item, Rank> {
+  claim result.is_valid()
+
   Store { rank_of, items: Set(), forest: Forest.new(), names: Names(), levels: Levels() }
 }
 
@@ -66,7 +74,7 @@ pub fn itself<Item: Copy>(item: Item) -> Item { item }
 
 // Returns the family that has no sets.
 pub fn Store.empty(self) -> Family<Item> {
-  claim @owns(result) and @tree(result) is :no_sets
+  claim if @is_valid() { @owns(result) and @tree(result) is :no_sets }
 
   @family(no_sets)
 }
@@ -74,43 +82,61 @@ pub fn Store.empty(self) -> Family<Item> {
 // Returns the family whose only set is these items. Here and in every other list of items, their
 // order doesn't matter, and nor do repeats.
 pub fn Store.single(edit self, items: [Item]) -> Family<Item> {
-  claim @owns(result) and @knows(items)
-  claim every set: Items { has(@tree(result), set.ids) == @is_set_of(set.ids, items) }
+  spec was_valid = (old self).is_valid()
+
+  claim if was_valid { @owns(result) and @knows(items) }
+  claim if was_valid {
+    every set: Items { has(@tree(result), set.ids) == @is_set_of(set.ids, items) }
+  }
 
   ids = @add_items(items)
   root = @forest.single(ids)
-  proof @has_one_set_of(ids, items)
+  proof if was_valid { @has_one_set_of(ids, items) }
   @family(root)
 }
 
 // Returns the family of these sets.
 pub fn Store.from_sets(edit self, sets: [List<Item>]) -> Family<Item> {
-  claim @owns(result) and every items in sets { @knows(items) }
-  claim every set: Items {
-    has(@tree(result), set.ids) == any items in sets { @is_set_of(set.ids, items) }
+  spec was_valid = (old self).is_valid()
+
+  claim if was_valid {
+    @owns(result) and every items in sets { @knows(items) }
+  }
+
+  claim if was_valid {
+    every set: Items {
+      has(@tree(result), set.ids) == any items in sets { @is_set_of(set.ids, items) }
+    }
   }
 
   var roots = List<NodeId>()
   spec var listed: List<Items> = []
   for at, items in sets {
-    invariant @extends(old self) and roots.size == at and listed.size == at
-    invariant every done in 0..at {
-      roots[done] < @forest.size()
-        and @is_set_of(listed[done].ids, sets[done])
-        and is_only(@forest.tree(roots[done]), listed[done].ids)
+    invariant if was_valid {
+      @is_valid() and @extends(old self) and roots.size == at and listed.size == at
+    }
+
+    invariant if was_valid {
+      every done in 0..at {
+        roots[done] < @forest.size()
+          and @is_set_of(listed[done].ids, sets[done])
+          and is_only(@forest.tree(roots[done]), listed[done].ids)
+      }
     }
 
     ids = @add_items(items)
     root = @forest.single(ids)
-    prove is_only(@forest.tree(root), ids)
+    prove if was_valid { is_only(@forest.tree(root), ids) }
     roots.push(root)
     spec listed = listed + [Items { ids }]
   }
 
   spec built = self
-  root = @unite(roots)
+  root = uniting.unite(edit @forest, edit @levels, roots)
   prove every set: Items {
-    has(@forest.tree(root), set.ids) == any items in sets { @is_set_of(set.ids, items) }
+    if was_valid {
+      has(@forest.tree(root), set.ids) == any items in sets { @is_set_of(set.ids, items) }
+    }
   } by {
     prove every at, items in sets {
       @is_set_of(set.ids, items) == has(built.forest.tree(roots[at]), set.ids)
@@ -121,53 +147,70 @@ pub fn Store.from_sets(edit self, sets: [List<Item>]) -> Family<Item> {
     }
   }
 
-  prove every at, items in sets { @knows(items) } by { @keeps_set_of(built, listed[at].ids, items) }
+  prove every at, items in sets {
+    if was_valid { @knows(items) }
+  } by {
+    @keeps_set_of(built, listed[at].ids, items)
+  }
+
   @family(root)
 }
 
 // Returns every subset of these items, including the empty one.
 pub fn Store.subsets(edit self, items: [Item]) -> Family<Item> {
-  claim @owns(result) and @knows(items)
-  claim every set: Items { has(@tree(result), set.ids) == @is_subset_of(set.ids, items) }
+  spec was_valid = (old self).is_valid()
+
+  claim if was_valid { @owns(result) and @knows(items) }
+  claim if was_valid {
+    every set: Items { has(@tree(result), set.ids) == @is_subset_of(set.ids, items) }
+  }
 
   ids = @add_items(items)
   root = @forest.subsets(ids)
-  proof @has_subsets_of(ids, items)
+  proof if was_valid { @has_subsets_of(ids, items) }
   @family(root)
 }
 
 // Returns every set of exactly `size` of these items.
 pub fn Store.subsets_of_size(edit self, items: [Item], size: Size) -> Family<Item> {
-  claim @owns(result) and @knows(items)
-  claim every set: Items {
-    has(@tree(result), set.ids) == (@is_subset_of(set.ids, items) and set.ids.size == size)
+  spec was_valid = (old self).is_valid()
+
+  claim if was_valid { @owns(result) and @knows(items) }
+  claim if was_valid {
+    every set: Items {
+      has(@tree(result), set.ids) == (@is_subset_of(set.ids, items) and set.ids.size == size)
+    }
   }
 
   ids = @add_items(items)
   root = @forest.subsets_of_size(ids, size)
-  proof @has_subsets_of(ids, items)
+  proof if was_valid { @has_subsets_of(ids, items) }
   @family(root)
 }
 
 // Returns the sets that are in either family.
 pub fn Store.union(edit self, a: Family<Item>, b: Family<Item>) -> Family<Item> {
-  claim @owns(result) and combines(:union, (old self).tree(a), (old self).tree(b), @tree(result))
+  claim if (old self).is_valid() {
+    @owns(result) and combines(:union, (old self).tree(a), (old self).tree(b), @tree(result))
+  }
 
   @family(@combine(:union, @root(a), @root(b)))
 }
 
 // Returns the sets that are in both families.
 pub fn Store.intersection(edit self, a: Family<Item>, b: Family<Item>) -> Family<Item> {
-  claim @owns(result)
-    and combines(:intersection, (old self).tree(a), (old self).tree(b), @tree(result))
+  claim if (old self).is_valid() {
+    @owns(result) and combines(:intersection, (old self).tree(a), (old self).tree(b), @tree(result))
+  }
 
   @family(@combine(:intersection, @root(a), @root(b)))
 }
 
 // Returns the sets of `a` that aren't in `b`.
 pub fn Store.difference(edit self, a: Family<Item>, b: Family<Item>) -> Family<Item> {
-  claim @owns(result)
-    and combines(:difference, (old self).tree(a), (old self).tree(b), @tree(result))
+  claim if (old self).is_valid() {
+    @owns(result) and combines(:difference, (old self).tree(a), (old self).tree(b), @tree(result))
+  }
 
   @family(@combine(:difference, @root(a), @root(b)))
 }
@@ -175,7 +218,9 @@ pub fn Store.difference(edit self, a: Family<Item>, b: Family<Item>) -> Family<I
 // Returns every union of a set of `a` with a set of `b`. Its diagram can be exponentially larger
 // than theirs.
 pub fn Store.join(edit self, a: Family<Item>, b: Family<Item>) -> Family<Item> {
-  claim @owns(result) and join.joins((old self).tree(a), (old self).tree(b), @tree(result))
+  claim if (old self).is_valid() {
+    @owns(result) and join.joins((old self).tree(a), (old self).tree(b), @tree(result))
+  }
 
   left = @root(a)
   right = @root(b)
@@ -184,42 +229,52 @@ pub fn Store.join(edit self, a: Family<Item>, b: Family<Item>) -> Family<Item> {
 
 // Returns the family's sets that have all of these items.
 pub fn Store.containing(edit self, family: Family<Item>, items: [Item]) -> Family<Item> {
-  claim @owns(result) and @owns(family)
-  claim every set: Items {
-    has(@tree(result), set.ids)
-      == (has(@tree(family), set.ids) and every item in items { @has_item(set.ids, item) })
+  spec was_valid = (old self).is_valid()
+
+  claim if was_valid { @owns(result) and @owns(family) }
+  claim if was_valid {
+    every set: Items {
+      has(@tree(result), set.ids)
+        == (has(@tree(family), set.ids) and every item in items { @has_item(set.ids, item) })
+    }
   }
 
   ids = @add_items(items)
   root = @root(family)
   kept = rebuild.containing(edit @forest, root, ids)
-  proof @finds_items_of(ids, items)
+  proof if was_valid { @finds_items_of(ids, items) }
   @family(kept)
 }
 
 // Returns the family's sets that have none of these items.
 pub fn Store.lacking(edit self, family: Family<Item>, items: [Item]) -> Family<Item> {
-  claim @owns(result) and @owns(family)
-  claim every set: Items {
-    has(@tree(result), set.ids)
-      == (has(@tree(family), set.ids) and every item in items { not @has_item(set.ids, item) })
+  spec was_valid = (old self).is_valid()
+
+  claim if was_valid { @owns(result) and @owns(family) }
+  claim if was_valid {
+    every set: Items {
+      has(@tree(result), set.ids)
+        == (has(@tree(family), set.ids) and every item in items { not @has_item(set.ids, item) })
+    }
   }
 
   ids = @add_items(items)
   root = @root(family)
   kept = rebuild.lacking(edit @forest, root, ids)
-  proof @finds_items_of(ids, items)
+  proof if was_valid { @finds_items_of(ids, items) }
   @family(kept)
 }
 
 // Says whether the set of these items is a member of the family.
 pub fn Store.has(self, family: Family<Item>, items: [Item]) -> Bool {
-  claim result == any set: Items { has(@tree(family), set.ids) and @is_set_of(set.ids, items) }
+  claim if @is_valid() {
+    result == any set: Items { has(@tree(family), set.ids) and @is_set_of(set.ids, items) }
+  }
 
   root = @root(family)
   var ids = List<ItemId>()
   for at, item in items {
-    invariant @lists(items[..at], ids)
+    invariant if @is_valid() { @lists(items[..at], ids) }
 
     // No family has an item that the store has never met.
     position = @items.position(item) else return false
@@ -228,24 +283,31 @@ pub fn Store.has(self, family: Family<Item>, items: [Item]) -> Bool {
 
   sorted = @forest.in_order(ids)
   spec set = Items { ids: sorted }
-  proof @has_one_set_of(set.ids, items)
+  proof if @is_valid() { @has_one_set_of(set.ids, items) }
   @forest.has(root, sorted)
 }
 
 // Goes through the family's sets one at a time, in the order that a Catalog numbers them.
 pub fn Store.sets(self, family: Family<Item>) -> Sets<Item, Rank> {
-  claim identical(result.store, self) and result.to_come().size == counting.size_of(@tree(family))
-  claim every index, set in result.to_come() { set.ids == counting.set_at(@tree(family), index) }
+  claim if @is_valid() {
+    result.is_valid()
+      and identical(result.store, self)
+      and result.to_come().size == counting.size_of(@tree(family))
+  }
+
+  claim if @is_valid() {
+    every index, set in result.to_come() { set.ids == counting.set_at(@tree(family), index) }
+  }
 
   root = @root(family)
   fork = Fork { id: root, prefix: proof_only([]) }
-  proof lists_in_order([], @tree(family))
+  proof if @is_valid() { lists_in_order([], @tree(family)) }
   Sets { store: self, path: [], forks: if root == no_sets { [] } else { [fork] } }
 }
 
 // Returns the exact number of sets in the family.
 pub fn Store.count(self, family: Family<Item>) -> Natural {
-  claim result.value() == counting.size_of(@tree(family))
+  claim if @is_valid() { result.value() == counting.size_of(@tree(family)) }
 
   counting.count(@forest, @root(family))
 }
@@ -257,8 +319,8 @@ pub fn Store.cheapest<Item, Rank, E>(
   family: Family<Item>,
   cost_of: fn(Item) -> Int fails E,
 ) -> Cheapest<Item>? fails E {
-  claim if succeeds { (result is none) == (@tree(family) is :no_sets) }
-  claim if succeeds and result is some(found) {
+  claim if @is_valid() and succeeds { (result is none) == (@tree(family) is :no_sets) }
+  claim if @is_valid() and succeeds and result is some(found) {
     any costs: Map<ItemId, Int> {
       @is_cheapest(family, costs, found) and every id, cost in costs {
         if id < @items.size { cost_of(@items.key_at(id)) returns given and given == cost }
@@ -268,9 +330,11 @@ pub fn Store.cheapest<Item, Rank, E>(
 
   (best, _costs) = try cheapest.cheapest(@forest, @root(family), id => cost_of(@items.key_at(id)))
   found = Cheapest { items: @items_of(best.items), cost: best.cost }
-  prove @is_cheapest(family, _costs, found)
-  prove every id, cost in _costs {
-    if id < @items.size { cost_of(@items.key_at(id)) returns given and given == cost }
+  prove if @is_valid() { @is_cheapest(family, _costs, found) }
+  prove if @is_valid() {
+    every id, cost in _costs {
+      if id < @items.size { cost_of(@items.key_at(id)) returns given and given == cost }
+    }
   }
 
   found
@@ -283,30 +347,37 @@ pub fn Store.sample<Item, Rank, E>(
   family: Family<Item>,
   random_bits: fn() -> u64 fails E,
 ) -> List<Item>? fails E {
-  claim if succeeds { (result is none) == (@tree(family) is :no_sets) }
-  claim if succeeds and result is some(items) {
+  claim if @is_valid() and succeeds { (result is none) == (@tree(family) is :no_sets) }
+  claim if @is_valid() and succeeds and result is some(items) {
     any set: Items { has(@tree(family), set.ids) and @lists(items, set.ids) }
   }
 
   catalog = @catalog(family)
-  proof counting.has_a_set(@tree(family))
+  proof if @is_valid() { counting.has_a_set(@tree(family)) }
   catalog.sample(random_bits)
 }
 
 // Numbers the family's sets, so that any of them can be found or drawn without counting again.
 pub fn Store.catalog(self, family: Family<Item>) -> Catalog<Item> {
-  claim result.count().value() == counting.size_of(@tree(family))
-  claim every index: Natural {
-    if result.member(index) is some(items) {
-      @lists(items, counting.set_at(@tree(family), index.value()))
+  claim if @is_valid() {
+    result.is_valid() and result.count().value() == counting.size_of(@tree(family))
+  }
+
+  claim if @is_valid() {
+    every index: Natural {
+      if result.member(index) is some(items) {
+        @lists(items, counting.set_at(@tree(family), index.value()))
+      }
     }
   }
 
-  claim result.numbering.tree() == @tree(family) and @lists(result.items, result.numbering.items)
+  claim if @is_valid() {
+    result.numbering.tree() == @tree(family) and @lists(result.items, result.numbering.items)
+  }
 
   root = @root(family)
   reach = @forest.reach(root)
-  proof @forest.is_fit_for_queries(root)
+  proof if @is_valid() { @forest.is_fit_for_queries(root) }
   numbering = Numbering(@forest.nodes.list, reach, root)
   Catalog { items: @items_of(numbering.items), numbering }
 }
@@ -322,11 +393,17 @@ pub fn Store.size(self) -> Size { @forest.size() - 2 }
 // Frees the nodes that none of these families needs. They stay as they are, and still `==` any
 // equal family that's built later. Any other family mustn't be used again.
 pub fn Store.keep_only(edit self, families: [Family<Item>]) {
-  claim every family in families { @keeps(family, old self) }
+  spec was_valid = (old self).is_valid()
+
+  claim if was_valid {
+    every family in families { @keeps(family, old self) }
+  }
 
   // Any other family is either freed or unchanged.
-  claim every family: Family<Item> {
-    if (old self).owns(family) { @has_freed(family) or @keeps(family, old self) }
+  claim if was_valid {
+    every family: Family<Item> {
+      if (old self).owns(family) { @has_freed(family) or @keeps(family, old self) }
+    }
   }
 
   roots = families.map(family => @root(family))
@@ -335,7 +412,7 @@ pub fn Store.keep_only(edit self, families: [Family<Item>]) {
 
   // allow(slow-guard): reclaiming has just gone through every node anyway.
   @names.keep_only(kept, node_count)
-  proof @survived(old self, kept)
+  proof if was_valid { @survived(old self, kept) }
 }
 
 // Says whether the store can use this family. Every other method panics if it can't. It always
@@ -375,57 +452,18 @@ fn Store.root(self, family: Family<Item>) -> NodeId {
 }
 
 fn Store.combine(edit self, operation: Operation, a: NodeId, b: NodeId) -> NodeId {
+  spec was_valid = (old self).is_valid()
+
   require a < @forest.size() and b < @forest.size()
-  claim @extends(old self) and result < @forest.size()
-  claim combines(operation, (old @forest).tree(a), (old @forest).tree(b), @forest.tree(result))
+  claim if was_valid {
+    @is_valid() and @extends(old self) and result < @forest.size()
+  }
+
+  claim if was_valid {
+    combines(operation, (old @forest).tree(a), (old @forest).tree(b), @forest.tree(result))
+  }
 
   shortcuts.combined(edit @forest, edit @levels, operation, a, b)
-}
-
-// Merging in pairs keeps the work near n log n, where adding one at a time could take n^2.
-fn Store.unite(edit self, roots: [NodeId]) -> NodeId {
-  proved require every root in roots { root < @forest.size() }
-  claim @extends(old self) and result < @forest.size()
-  claim every set: Items {
-    has(@forest.tree(result), set.ids) == is_in_any(old @forest, roots, set.ids)
-  }
-
-  var left = copy roots
-  while left.size > 1 {
-    invariant every set: Items {
-      is_in_any(@forest, left, set.ids) == is_in_any(old @forest, roots, set.ids)
-    }
-
-    left = @unite_pairs(left)
-  }
-
-  left.first() else no_sets
-}
-
-fn Store.unite_pairs(edit self, roots: [NodeId]) -> List<NodeId> {
-  proved require every root in roots { root < @forest.size() }
-  claim @extends(old self) and every root in result { root < @forest.size() }
-  claim every set: Items {
-    is_in_any(@forest, result, set.ids) == is_in_any(old @forest, roots, set.ids)
-  }
-
-  var merged = List<NodeId>()
-  for at in 0..roots.size.ceil_div(2) {
-    invariant @extends(old self) and merged.size == at
-    invariant every done, root in merged {
-      root < @forest.size() and unites_pair(old @forest, roots, done, @forest.tree(root))
-    }
-
-    merged.push(@combine(:union, roots[2 * at], roots.get(2 * at + 1) else no_sets))
-  }
-
-  prove every set: Items {
-    is_in_any(@forest, merged, set.ids) == is_in_any(old @forest, roots, set.ids)
-  } by {
-    pairs_have_all(old @forest, roots, @forest, merged, set.ids)
-  }
-
-  merged
 }
 
 fn Store.items_of(self, ids: [ItemId]) -> List<Item> {
@@ -436,10 +474,22 @@ fn Store.items_of(self, ids: [ItemId]) -> List<Item> {
 
 // Returns the items' ids in order, after giving one to each item that's new.
 fn Store.add_items(edit self, items: [Item]) -> List<ItemId> {
-  claim @extends(old self) and @forest.is_sorted(result) and @is_set_of(result, items)
+  spec was_valid = (old self).is_valid()
+
+  claim if was_valid {
+    @is_valid() and @extends(old self) and @forest.is_sorted(result) and @is_set_of(result, items)
+  }
 
   var ids = List<ItemId>()
-  for item in items {
+  for at, item in items {
+    invariant if was_valid {
+      @forest.order.is_valid() and @items.size == @forest.order.ranks.size
+    }
+
+    invariant if was_valid {
+      @lists(items[..at], ids) and (old @forest.order.ranks).is_prefix_of(@forest.order.ranks)
+    }
+
     if @items.position(item) is some(position) {
       ids.push(ItemId(position))
     } else {
@@ -451,11 +501,19 @@ fn Store.add_items(edit self, items: [Item]) -> List<ItemId> {
   @forest.order.settle()
   spec listed = ids
   sorted = @forest.in_order(ids)
-  proof @sorts_set_of(listed, sorted, items)
+  proof if was_valid { @sorts_set_of(listed, sorted, items) }
   sorted
 }
 
 // The claims above are written in these terms.
+
+// Among other things, the nodes are properly linked, in order and all different.
+pub spec fn Store.is_valid(self) -> Bool {
+  @forest.is_valid()
+    and @levels.is_idle()
+    and @items.size == @forest.order.ranks.size
+    and @names.survivors.size <= @forest.size()
+}
 
 // The family's sets, with each item's id in place of the item.
 pub spec fn Store.tree(self, family: Family<Item>) -> Tree {
@@ -545,7 +603,7 @@ pub spec fn Store.has_freed_all_of(self, earlier: Store<Item, Rank>) -> Bool {
 
 // Two families are `==` exactly when they have the same sets.
 pub proof fn Store.is_canonical(self, a: Family<Item>, b: Family<Item>) {
-  require @owns(a), @owns(b)
+  require @is_valid(), @owns(a), @owns(b)
   claim (a == b) == have_same_sets(@tree(a), @tree(b))
 
   @forest.is_canonical(NodeId(@names.id_of(a.name)), NodeId(@names.id_of(b.name)))
@@ -553,7 +611,7 @@ pub proof fn Store.is_canonical(self, a: Family<Item>, b: Family<Item>) {
 
 // Every member is a list of known items in the store's order, so no set is there in two ways.
 pub proof fn Store.has_sorted_members(self, family: Family<Item>, set: [ItemId]) {
-  require @owns(family), has(@tree(family), set)
+  require @is_valid(), @owns(family), has(@tree(family), set)
   claim @forest.is_sorted(set) and every id in set { id < @items.size }
 
   @forest.reduces(NodeId(@names.id_of(family.name)))
@@ -566,7 +624,10 @@ pub type Sets<Item: Key + Copy + Owned, Rank: Key + Ordered + Owned = Int> {
   path: List<ItemId>,
   forks: List<Fork>,
 }
-  claim are_on_path(@store.forest, @path, @forks)
+
+pub spec fn Sets.is_valid(self) -> Bool {
+  @store.is_valid() and are_on_path(@store.forest, @path, @forks)
+}
 
 pub spec fn Sets.to_come(self) -> [Items] { sets_at(@store.forest, @forks) }
 
@@ -576,8 +637,14 @@ type Fork { id: NodeId, depth: Size = 0, item: ItemId? = none, prefix: ProofOnly
 
 pub Sets<Item, Rank> is Iterator {
   fn next(edit self) -> List<Item>? {
-    claim identical(@store, old @store) and (result is none) == ((old self).to_come().size == 0)
-    claim if result is some(items) {
+    spec was_valid = (old self).is_valid()
+
+    claim identical(@store, old @store)
+    claim if was_valid {
+      @is_valid() and (result is none) == ((old self).to_come().size == 0)
+    }
+
+    claim if was_valid and result is some(items) {
       (old self).to_come().first() is some(set)
         and @store.lists(items, set.ids)
         and @to_come() == (old self).to_come()[1..]
@@ -589,8 +656,11 @@ pub Sets<Item, Rank> is Iterator {
     if fork.item is some(item) { @path.push(item) }
     var id = fork.id
     while not is_terminal(id) {
-      invariant identical(@store, old @store) and no_sets < id < @store.forest.size()
-      invariant listing(@path, @store.forest.tree(id)) + sets_at(@store.forest, @forks) == to_come
+      invariant identical(@store, old @store)
+      invariant if was_valid { @is_valid() and no_sets < id < @store.forest.size() }
+      invariant if was_valid {
+        listing(@path, @store.forest.tree(id)) + sets_at(@store.forest, @forks) == to_come
+      }
 
       spec forks = @forks
       node = @store.forest.node(id)
@@ -612,12 +682,18 @@ pub Sets<Item, Rank> is Iterator {
 // One family's sets, numbered from 0. It keeps a count for each node, and doesn't need its store.
 pub type Catalog<Item: Copy + Owned> { items: List<Item>, numbering: Numbering }
 
+// Every catalog is, since a store gives only valid ones and none is ever changed.
+pub spec fn Catalog.is_valid(self) -> Bool { @numbering.is_valid() }
+
 pub fn Catalog.count(self) -> Natural { @numbering.count }
 
 // Returns the set with this number, or none if the number isn't less than the count.
 pub fn Catalog.member(self, take index: Natural) -> List<Item>? {
-  claim (result is not none) == ((old index).value() < @count().value())
-  claim if result is some(items) {
+  claim if @is_valid() {
+    (result is not none) == ((old index).value() < @count().value())
+  }
+
+  claim if @is_valid() and result is some(items) {
     @lists(items, counting.set_at(@numbering.tree(), (old index).value()))
   }
 
@@ -628,13 +704,16 @@ pub fn Catalog.member(self, take index: Natural) -> List<Item>? {
 // Returns a member, or none if there are no sets. Each is equally likely if every call of
 // `random_bits` returns 64 fair bits. Bits that aren't random may be rejected forever.
 pub fn Catalog.sample<Item, E>(self, random_bits: fn() -> u64 fails E) -> List<Item>? fails E {
-  claim if succeeds { (result is none) == (@count().value() == 0) }
-  claim if succeeds and result is some(items) {
+  claim if @is_valid() and succeeds { (result is none) == (@count().value() == 0) }
+  claim if @is_valid() and succeeds and result is some(items) {
     any set: Items { has(@numbering.tree(), set.ids) and @lists(items, set.ids) }
   }
 
   index = try @numbering.count.random_below(random_bits)
-  proof counting.each_number_has_its_own_member(@numbering.tree(), index.value())
+  proof if @is_valid() {
+    counting.each_number_has_its_own_member(@numbering.tree(), index.value())
+  }
+
   @member(index)
 }
 

@@ -24,12 +24,6 @@ proof fn copy_has_same_tree(earlier: [Node], nodes: [Node], ids: [NodeId], id: I
   }
 }
 
-pub proof fn Forest.has_more_items(self, earlier: Forest<Rank>) {
-  require earlier.is_valid(), identical(@nodes, earlier.nodes)
-  require earlier.order.ranks.is_prefix_of(@order.ranks)
-  claim @is_valid()
-}
-
 pub proof fn Forest.has_reduced_additions(self, earlier: Forest<Rank>) {
   require earlier.is_valid(), @nodes.is_sound(), identical(@order, earlier.order)
   require earlier.nodes.list.is_prefix_of(@nodes.list)

@@ -238,6 +238,14 @@ spec fn Ledger.agrees(self, requests: [Request]) -> Bool {
     and @has_steps()
 }
 
+proof fn Ledger.makes_room(self, requests: [Request], more: [Request]) {
+  require @agrees(requests), requests.is_prefix_of(more)
+  claim @agrees(more)
+
+  unfold @agrees(requests)
+  unfold @agrees(more)
+}
+
 spec fn Ledger.after_ask(self, pair: Pair, request: u32) -> Ledger<Rank> {
   Ledger {
     ..self,
@@ -310,8 +318,16 @@ proof fn Ledger.dequeues(self, requests: [Request], after: [Request], item: Item
   claim next.agrees(after)
 }
 
+spec fn Ledger.after_emptying(self, item: ItemId) -> Ledger<Rank> {
+  if item < @queues.size {
+    Ledger { ..self, queues: @queues.with_item_at(item, Queue {}) }
+  } else {
+    self
+  }
+}
+
 proof fn Ledger.empties(self, requests: [Request], item: ItemId) {
-  spec next = Ledger { ..self, queues: @queues.with_item_at(item, Queue {}) }
+  spec next = @after_emptying(item)
 
   require @agrees(requests), item < @queues.size, @queues[item].size == 0
 

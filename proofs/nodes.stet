@@ -308,6 +308,30 @@ proof fn Nodes.passes_far(self, id: NodeId) {
   claim @is_indexed_to(id + 1)
 }
 
+proof fn Nodes.widens(self, next: Nodes) {
+  require @is_sound(), @previous.size < @widest_window
+  require identical(next, Nodes { ..self, newest: next.newest, previous: next.previous })
+  require next.previous.size == min(@previous.size * 4, @widest_window)
+  require every id in next.newest { id == no_sets }
+  claim is_ring_size(next.widest_window) and next.chains().hold(next.floor(2), 2)
+  claim next.tables().hold(@list.size, @list.size)
+
+  unfold @is_sound()
+  unfold @chains().hold(@floor(@list.size), @list.size)
+  quadruples(@previous.size)
+  prove next.chains().hold(next.floor(2), 2) by { unfold next.chains().hold(next.floor(2), 2) }
+  unfold @tables().hold(@list.size, @list.size)
+  unfold next.tables().hold(@list.size, @list.size)
+}
+
+proof fn quadruples(size: Size) {
+  require is_ring_size(size)
+  claim is_ring_size(size * 4)
+
+  unfold is_ring_size(size)
+  prove (size * 4).is_power_of_two() by bits
+}
+
 // Copying.
 
 // No node from `first` on has its youngest child further back than this.

@@ -37,6 +37,7 @@ proof fn Store.survived(self, earlier: Store<Item, Rank>, kept: [NodeId]) {
 // Between items and their ids.
 
 proof fn Store.sorts_set_of(self, listed: [ItemId], set: [ItemId], items: [Item]) {
+  require @items.size == @forest.order.ranks.size <= ItemId.max_value()
   require @lists(items, listed),
     @forest.is_sorted(set),
     every id: ItemId { set.has(id) == listed.has(id) }
@@ -44,6 +45,7 @@ proof fn Store.sorts_set_of(self, listed: [ItemId], set: [ItemId], items: [Item]
 }
 
 proof fn Store.has_one_set_of(self, ids: [ItemId], items: [Item]) {
+  require @items.size == @forest.order.ranks.size <= ItemId.max_value()
   require @is_set_of(ids, items)
   claim every set: Items { @is_set_of(set.ids, items) == (set.ids == ids) } by {
     if @is_set_of(set.ids, items) {
@@ -53,6 +55,7 @@ proof fn Store.has_one_set_of(self, ids: [ItemId], items: [Item]) {
 }
 
 proof fn Store.has_subsets_of(self, ids: [ItemId], items: [Item]) {
+  require @items.size == @forest.order.ranks.size <= ItemId.max_value()
   require @is_set_of(ids, items)
   claim every set: Items {
     @is_subset_of(set.ids, items) == meaning.is_subset(@forest.order.ranks, set.ids, ids)
@@ -60,6 +63,7 @@ proof fn Store.has_subsets_of(self, ids: [ItemId], items: [Item]) {
 }
 
 proof fn Store.finds_items_of(self, ids: [ItemId], items: [Item]) {
+  require @items.size == @forest.order.ranks.size <= ItemId.max_value()
   require @is_set_of(ids, items)
   claim every set: Items {
     (every id in ids { set.ids.has(id) }) == every item in items { @has_item(set.ids, item) }
@@ -72,46 +76,16 @@ proof fn Store.finds_items_of(self, ids: [ItemId], items: [Item]) {
 }
 
 proof fn Store.keeps_set_of(self, earlier: Store<Item, Rank>, set: [ItemId], items: [Item]) {
+  require @items.size == @forest.order.ranks.size <= ItemId.max_value()
   require @extends(earlier), earlier.is_set_of(set, items)
   claim @is_set_of(set, items)
 }
 
-// Uniting many families.
-
+// A family with one set.
 spec fn is_only(tree: Tree, ids: [ItemId]) -> Bool {
   opaque
 
   every set: Items { has(tree, set.ids) == (set.ids == ids) }
-}
-
-spec fn is_in_any<Rank: Key + Ordered + Owned>(
-  forest: Forest<Rank>,
-  roots: [NodeId],
-  set: [ItemId],
-) -> Bool {
-  any root in roots { has(forest.tree(root), set) }
-}
-
-spec fn unites_pair<Rank: Key + Ordered + Owned>(
-  forest: Forest<Rank>,
-  roots: [NodeId],
-  at: Int,
-  union: Tree,
-) -> Bool {
-  (a, b) = (roots.get(2 * at) else no_sets, roots.get(2 * at + 1) else no_sets)
-  combines(:union, forest.tree(a), forest.tree(b), union)
-}
-
-proof fn pairs_have_all<Rank: Key + Ordered + Owned>(
-  earlier: Forest<Rank>,
-  roots: [NodeId],
-  forest: Forest<Rank>,
-  merged: [NodeId],
-  set: [ItemId],
-) {
-  require merged.size == (roots.size + 1) / 2
-  require every at, root in merged { unites_pair(earlier, roots, at, forest.tree(root)) }
-  claim is_in_any(forest, merged, set) == is_in_any(earlier, roots, set)
 }
 
 // Going through a family's sets.
