@@ -122,6 +122,13 @@ pub simd fn Top.new<Rank: Key + Ordered + Owned>(
   Top { root, reach: found.reach, edge: found.edge, plan: proof_only(plan) }
 }
 
+// It's apart from `rebuild`, and has no Rank, so that an importer needn't prove that again.
+inline fn Top.job(self, list: [Node], swaps: [NodeId]) -> ProofOnly<Job> {
+  claim identical(result, Job { plan: @plan, reach: @reach, list, swaps })
+
+  proof_only(Job { plan: @plan, reach: @reach, list, swaps })
+}
+
 // Returns the new root. `swapped` has what takes the place of each node of the edge.
 pub fn Top.rebuild<Rank: Key + Ordered + Owned>(
   self,
@@ -151,9 +158,9 @@ pub fn Top.rebuild<Rank: Key + Ordered + Owned>(
     answers[@reach.slot(id)] = swapped[at]
   }
 
-  spec job = Job { plan: @plan, reach: @reach, list: forest.nodes.list, swaps: answers }
+  job = @job(forest.nodes.list, answers)
   first_new = forest.size()
-  make_nodes(edit forest.nodes, @reach, edit answers, proof_only(job))
+  make_nodes(edit forest.nodes, @reach, edit answers, job)
   proof if was_ready { job.is_right(old forest, forest, goal, answers, @root) }
   forest.note_whole(first_new)
   answers[@reach.slot(@root)]
