@@ -55,18 +55,22 @@ Build a program in bench/ with `stet build` to time it. These were on one core o
 bench/small.stet times tiny and unusual work. Each module's first comment says how it works, and nodes.stet is the place to start.
 
 ## What's proved
-The quick code that most calls run is only tested. The proofs are checked for stores whose items and ranks are Ints, and are about calls that return. They know each item by the number that the store gave it.
+The proofs are about the code that callers really run, and about calls that return. zdd.stet states them as claims, and proofs/ has the reasons. The claims hold `if is_valid()`. It's proved that a new store is valid, and that every method leaves it so. They're checked for the item and rank types of the programs here, which include Ints. A program that imports the package doesn't have to prove them again, and test/importing.sh tries one that has a rank type of its own.
 
-These are proved outright:
-- `Natural`'s addition, subtraction and comparison are exact, and a random one is below its bound.
-- A catalog returns a set for just the numbers below its count, and a sample unless that count is 0.
+- A union, an intersection, a difference or a join has exactly the sets that it should.
+- So does each family from `empty`, `single`, `from_sets`, `subsets`, `subsets_of_size`, `containing` or `lacking`, and `has` is true of just the members.
+- Two families that a store holds are `==` exactly when they have the same sets. The store's nodes always stay properly linked, in order and all different, which is what that rests on.
+- A count is exactly the number of members, at any size. `Natural`'s addition, subtraction and comparison are exact too. Printing a count is only tested.
+- `cheapest` gives none only if there are no sets. Otherwise it gives a member and its total, and no member costs less. That's for a `cost_of` that has no effects and changes nothing. How often it's called, and which of several cheapest members is returned, are only tested.
+- A catalog gives each member just one number, and each number below the count a member. `sets` goes through them once each, in that order.
+- A sample is a member, and is none only if there are no sets. That every member is as likely as any other is only tested, by trying every pattern of bits for small families.
+- Building one family never changes another. `keep_only` leaves the families that it's given as they were, and any other is either unchanged or refused from then on. That it frees the nodes which aren't needed is only tested.
 
-These are proved if the store's nodes are properly linked, in order and all different. That they stay so is only tested.
-- Two families that a store holds are `==` exactly when they have the same sets.
-- The part of a join where both families have items gives exactly the right sets. Rebuilding the nodes above that part is only tested.
-- The plain count, which is used above 2,016 bits, is exact. The plain search for the cheapest, which is used when the costs' sizes add up to 2^63 - 1 or more, finds a member that none costs less than. Copying the diagram out for them is only tested.
+## What's only tested
+As well as what's named above:
+- That calls end, don't panic on valid input, and take the time and memory described here. Indexes and overflow are checked on every call. test/scaling.stet checks that a tiny family's work takes no longer in a large store, and test/large.stet runs diagrams of millions of nodes.
+- That the store's order is the one that `rank_of` asks for. The answers are proved right in whatever order it has.
+- That a search finds no nodes but a family's own. So `node_count` is only tested, and so is the store's one `tested claim`, which is about its tables' sizes and its shortcuts for searches.
+- That a family from another store is usually noticed.
 
-## What's tested
-Everything else is: which sets a union, an intersection, a difference, a join, a builder or a filter gives, other counts and cheapest members, which set a number or a draw gives, that draws are uniform, `has` and `sets`, printing counts, that a held family never changes and a freed one stays refused, and that calls end and take the time described above.
-
-tests/model.tests compares the package with a model that lists every set, tests/comparing.tests with plain diagrams of up to 140 items, and test/loads.stet with the untuned package's answers on the two loads. zdd.stet states most of these promises as `tested claim`s. Indexes and overflow are checked on every call.
+The tests also cover what's proved. tests/model.tests compares the package with a model that lists every set, in small stores and beside 160,000 other nodes. tests/comparing.tests compares it with plain diagrams of up to 140 items, with and without tied ranks, and test/loads.stet with the untuned package's answers on the two loads.
