@@ -199,7 +199,6 @@ fn cheapest_of_any_cost(diagram: Diagram, costs: Map<ItemId, Int>) -> Best {
   // Each node's least total. The first is never read, since `no_sets` has nothing to cost.
   var least: List<i128> = [0, 0]
   for id in 2..diagram.nodes.size {
-    invariant if was_ready { least.size == id }
     invariant if was_ready {
       every done in 1..id {
         least[done] == least_total(tree_of(diagram.nodes, done), costs)
@@ -213,7 +212,6 @@ fn cheapest_of_any_cost(diagram: Diagram, costs: Map<ItemId, Int>) -> Best {
 
   var items = List<ItemId>(), id = diagram.root
   while not is_terminal(id) {
-    invariant if was_ready { no_sets < id < diagram.nodes.size }
     invariant if was_ready {
       items + best_set(tree_of(diagram.nodes, id), costs) == best_set(diagram.tree(), costs)
     }

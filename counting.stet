@@ -105,7 +105,6 @@ fn from_digits(digits: [u64], total: ProofOnly<Total>) -> Natural {
   var limbs = List<u64>()
   limbs.reserve_exact(digits.size)
   for at, digit in digits {
-    invariant if was_ready { limbs.size == at }
     invariant if was_ready {
       value_of(limbs) + weight(at) * shifted(above(total.value, at), at) == total.value
     }

@@ -160,10 +160,6 @@ inline fn Levels.ask_first<Rank: Key + Ordered + Owned>(
 
   var opened: Size = 0
   for at, left in lefts {
-    invariant if was_ready {
-      ledger.agrees(@requests) and ledger.has_only_asked(old ledger, @open, opened)
-    }
-
     pair = Pair { left, right: rights[at] }
     ask(edit @requests, edit @open, edit opened, operation, pair, at, edit ledger)
   }
@@ -257,10 +253,7 @@ fn Levels.enqueue<Rank: Key + Ordered + Owned>(
     if queue.size == 0 { @waiting.push(item, (x, y) => forest.is_before(x, y)) }
     @requests[request] = Request { left: pair.left, right: pair.right, next: queue.first }
     @queues[item] = Queue { first: request, size: queue.size + 1 }
-    proof if was_ready {
-      start_waiting(queues, waiting, item, @queues[item], @waiting.items())
-      ledger.enqueues(requests, @requests, item, @queues[item])
-    }
+    proof if was_ready { ledger.enqueues(requests, @requests, item, @queues[item]) }
 
     ledger = proof_only(ledger.after_enqueue(request, item, @queues[item]))
   }
@@ -377,7 +370,6 @@ fn Levels.split<Rank: Key + Ordered + Owned>(
   first = @requests.size
   @requests.grow_by(2 * steps, Request { left: no_sets, right: 0, next: 0 })
   @open.grow_to(2 * steps, Open { pair: Pair { left: no_sets, right: no_sets }, request: 0 })
-  proof if was_ready { ledger.makes_room(old @requests, @requests) }
 
   var opened: Size = 0
   for at, pair in @pairs[..steps] {

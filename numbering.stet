@@ -192,10 +192,7 @@ fn Runs.lead_with(
   // A full run goes behind a fork at which every set takes the second way.
   if @list[way.run].size == longest_run {
     forks.push(Fork { low_count: 0, ways: [way, way], tree: way.tree })
-    proof if was_ready {
-      has_value(chart.limbs, 0)
-      chart.gains(Chart { ..chart, forks })
-    }
+    proof if was_ready { has_value(chart.limbs, 0) }
 
     way = way_to_last(forks)
   }
@@ -339,7 +336,6 @@ fn try_subtract(edit index: List<u64>, limbs: [u64], count: Count) -> Bool {
   }
 
   proof if was_ready { natural.bounds(index) }
-  prove if was_ready { value_of(index) == value_of(old index) - value_of(other) }
   while index.last() == 0 { _ = index.pop() }
 
   true

@@ -98,10 +98,6 @@ fn Order.sorted_items(self) -> List<ItemId> {
     }
   }
 
-  prove if was_ready {
-    sorted.all_distinct(item => item) and every item in sorted { item < @ranks.size }
-  }
-
   sorted.sort_with((a, b) => @is_before(a, b))
   proof if was_ready {
     pigeonhole_in_range(sorted, item => Int(item), 0, @ranks.size)

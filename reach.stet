@@ -67,7 +67,6 @@ pub fn Reach.of_nodes(take groups: List<Group>) -> Reach {
   require every at in 1..groups.size { groups[at].start < groups[at - 1].start }
   claim are_alike(result.groups, groups)
 
-  prove are_apart(groups, 1)
   slot_count = groups.size + 2
   for at, edit group in groups { group.slot = u32(slot_count - 1 - at) }
 

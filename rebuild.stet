@@ -228,7 +228,6 @@ Rules<Rank> is Guide {
 
     var from = end, plain: Rule? = none
     while from > limit {
-      invariant if plain is some(rule) { rule.keeps_low and rule.keeps_high }
       invariant every id in from..end {
         if @is_valid() {
           plain == rule_of(@order.ranks, @change, @landmarks, list[id].item)

@@ -121,10 +121,7 @@ inline fn by_heap<G: Guide>(list: [Node], roots: [NodeId], limit: Size, edit gui
       }
     }
 
-    if groups.last()?.start == id {
-      prove if was_ready { groups[groups.size - 1].has(id) }
-      continue
-    }
+    if groups.last()?.start == id { continue }
 
     if groups.size == limit { return none }
     Node { low, high, .. } = list[id]

@@ -31,12 +31,7 @@ pub fn combined<Rank: Key + Ordered + Owned>(
     }
 
     if operation is :intersection and starts_free(forest, left) {
-      root = constrain(edit forest, edit levels, operation, right, left)
-      prove if was_ready {
-        combines(:intersection, forest.tree(left), forest.tree(right), forest.tree(root))
-      }
-
-      return root
+      return constrain(edit forest, edit levels, operation, right, left)
     }
   }
 
@@ -136,7 +131,6 @@ inline fn free_items<Rank: Key + Ordered + Owned>(
     }
 
     node = forest.nodes.list[tails[free.size]]
-    prove if was_ready { tail(tree, free.size + 1) == forest.tree(node.low) }
     free.push(node.item)
     tails.push(node.low)
   }

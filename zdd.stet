@@ -126,7 +126,6 @@ pub fn Store.from_sets(edit self, sets: [List<Item>]) -> Family<Item> {
 
     ids = @add_items(items)
     root = @forest.single(ids)
-    prove if was_valid { is_only(@forest.tree(root), ids) }
     roots.push(root)
     spec listed = listed + [Items { ids }]
   }
@@ -143,7 +142,6 @@ pub fn Store.from_sets(edit self, sets: [List<Item>]) -> Family<Item> {
     } by {
       @keeps_set_of(built, listed[at].ids, items)
       @has_one_set_of(listed[at].ids, items)
-      unfold is_only(built.forest.tree(roots[at]), listed[at].ids)
     }
   }
 
@@ -656,13 +654,11 @@ pub Sets<Item, Rank> is Iterator {
     if fork.item is some(item) { @path.push(item) }
     var id = fork.id
     while not is_terminal(id) {
-      invariant identical(@store, old @store)
       invariant if was_valid { @is_valid() and no_sets < id < @store.forest.size() }
       invariant if was_valid {
         listing(@path, @store.forest.tree(id)) + sets_at(@store.forest, @forks) == to_come
       }
 
-      spec forks = @forks
       node = @store.forest.node(id)
       if node.low == no_sets {
         @path.push(node.item)
@@ -670,7 +666,6 @@ pub Sets<Item, Rank> is Iterator {
       } else {
         prefix: ProofOnly<List<ItemId>> = proof_only(@path + [node.item])
         @forks.push(Fork { id: node.high, depth: @path.size, item: node.item, prefix })
-        prove @forks[..@forks.size - 1] == forks
         id = node.low
       }
     }

@@ -108,6 +108,7 @@ proof fn Round.drops_digit(self, id: NodeId) {
   claim @next().rest(id) == @rest(id) / (1 << digit_bits)
 }
 
+// The first round starts from the terminals' counts, with no carries.
 proof fn starts_counting(list: [Node], reach: Reach, sums: [u64]) {
   spec round = Round { list, reach, place: 0 }
 

@@ -226,10 +226,6 @@ proof fn Goal.is_met_above(
 
   claim is_reduced(@ranks, image) and @is_met(tree, image)
 
-  prove if @change is :stop_at {
-    @rule(item) == Rule {} and starts_after(@ranks, item, @other)
-  }
-
   if @follows(item, false, low) { @keeps_order(item, low, new_low) }
   if @follows(item, true, high) { @keeps_order(item, high, new_high) }
   if @change is :stop_at {

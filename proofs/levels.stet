@@ -238,14 +238,6 @@ spec fn Ledger.agrees(self, requests: [Request]) -> Bool {
     and @has_steps()
 }
 
-proof fn Ledger.makes_room(self, requests: [Request], more: [Request]) {
-  require @agrees(requests), requests.is_prefix_of(more)
-  claim @agrees(more)
-
-  unfold @agrees(requests)
-  unfold @agrees(more)
-}
-
 spec fn Ledger.after_ask(self, pair: Pair, request: u32) -> Ledger<Rank> {
   Ledger {
     ..self,
@@ -339,23 +331,6 @@ spec fn are_waiting(queues: [Queue], items: [ItemId]) -> Bool {
   every item: ItemId {
     if item < queues.size and queues[item].size > 0 { items.has(item) }
   }
-}
-
-proof fn start_waiting(
-  queues: [Queue],
-  items: [ItemId],
-  item: ItemId,
-  queue: Queue,
-  after: [ItemId],
-) {
-  require are_waiting(queues, items), item < queues.size
-  require if queues[item].size == 0 {
-    is_permutation(after, items + [item])
-  } else {
-    after == items
-  }
-
-  claim are_waiting(queues.with_item_at(item, queue), after)
 }
 
 spec fn Ledger.has_splits(self, end: Int) -> Bool {

@@ -316,20 +316,12 @@ proof fn Nodes.widens(self, next: Nodes) {
   claim is_ring_size(next.widest_window) and next.chains().hold(next.floor(2), 2)
   claim next.tables().hold(@list.size, @list.size)
 
-  unfold @is_sound()
-  unfold @chains().hold(@floor(@list.size), @list.size)
   quadruples(@previous.size)
-  prove next.chains().hold(next.floor(2), 2) by { unfold next.chains().hold(next.floor(2), 2) }
-  unfold @tables().hold(@list.size, @list.size)
-  unfold next.tables().hold(@list.size, @list.size)
 }
 
 proof fn quadruples(size: Size) {
   require is_ring_size(size)
   claim is_ring_size(size * 4)
-
-  unfold is_ring_size(size)
-  prove (size * 4).is_power_of_two() by bits
 }
 
 // Copying.

@@ -172,8 +172,6 @@ proof fn Chart.gains(self, next: Chart) {
   require every at in @runs.size..next.runs.size { next.runs[at].is_among(next.items) }
   require every at in @forks.size..next.forks.size { @has_fork(next.forks[at]) }
   claim next.is_valid()
-
-  prove every at in 1..next.forks.size { next.has_fork(next.forks[at]) }
 }
 
 // It has these nodes' counts and ways, for the ids below `end`.

@@ -331,8 +331,6 @@ proof fn Job.copies(
     if end > start { @reach.slots_rise(NodeId(end - 1), id) }
   }
 
-  prove @answer(answers, no_sets) == no_sets
-
   prove every new in earlier.size..list.size { @is_an_answer(answers, end, new) } by {
     prove @reach.has_node(NodeId(new - shift)) and @answer(answers, NodeId(new - shift)) == new
   }

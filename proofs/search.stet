@@ -139,18 +139,12 @@ spec fn skipped_in(start: NodeId) -> u64 {
   if start == 0 { terminal_bits } else { 0 }
 }
 
-proof fn clears_bits(bits: u64, cleared: u64) {
-  claim every n in 0..64 {
-    is_set(bits & ~cleared, n) == (is_set(bits, n) and not is_set(cleared, n))
-  }
-}
-
 proof fn begins_pass(words: [u64], start: NodeId, done: u64, skipped: u64) {
   spec bits = words[start / 64] & ~done
 
   require start % 64 == 0, start / 64 < words.size, done & skipped == skipped
 
-  claim are_marked(words, start, bits) by { clears_bits(words[start / 64], done) }
+  claim are_marked(words, start, bits)
 
   claim (done | bits) & ~skipped & ~bits == done & ~skipped
   claim bits & (done | bits) & ~skipped == bits and (done | bits) & skipped == skipped
@@ -218,14 +212,6 @@ proof fn Plan.visits_node(
   claim are_marked(after.words, group.start, rest)
 
   prove every k in 0..64 { is_set(next.bits, k) == (is_set(group.bits, k) or k == n) }
-
-  prove every k in 0..64 {
-    is_set(next.cut_lows, k) == (is_set(group.cut_lows, k) or (k == n and not step.low))
-  }
-
-  prove every k in 0..64 {
-    is_set(next.cut_highs, k) == (is_set(group.cut_highs, k) or (k == n and not step.high))
-  }
 
   prove every other: NodeId { next.has(other) == (group.has(other) or other == id) }
 }
@@ -301,6 +287,7 @@ proof fn Plan.skips_word(self, words: [u64], groups: [Group], edge: [NodeId], at
   claim @is_swept(words, groups, edge, at * 64)
 }
 
+// Once the sweep has passed the last word, it has found all that was marked, and their children.
 proof fn Plan.ends_sweep(self, words: [u64], groups: [Group], edge: [NodeId], highest: NodeId) {
   require @is_swept(words, groups, edge, 0), words.size == highest / 64 + 1
   require is_marked(words, highest),
