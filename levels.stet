@@ -298,7 +298,8 @@ fn Levels.drop_repeats<Rank: Key + Ordered + Owned>(
 
   // A table that's mostly free seldom needs a second look.
   bits = u64(queue.size).bit_width() + if queue.size < 1 << 13 { 3 } else { 1 }
-  @steps.grow_to(1 << bits, 0)
+  table_size = 1 << bits
+  @steps.grow_to(table_size, 0)
   @pairs.grow_to(queue.size, Pair { left: no_sets, right: no_sets })
 
   first = u32(first_step)
@@ -317,10 +318,10 @@ fn Levels.drop_repeats<Rank: Key + Ordered + Owned>(
 
     // A free slot leads to the next position, where this pair is put in case it's new.
     @pairs[count] = pair
-    var slot = Size(((u64(left) | u64(right) << 32) *% 0x9e37_79b9_7f4a_7c15) >> (64 - bits))
+    var slot = home(pair, table_size)
     var position = min(@steps[slot] -% first, count)
     while @pairs[position] != pair {
-      slot = (slot + 1) & ((1 << bits) - 1)
+      slot = (slot + 1) & (table_size - 1)
       position = min(@steps[slot] -% first, count)
     }
 
@@ -335,6 +336,12 @@ fn Levels.drop_repeats<Rank: Key + Ordered + Owned>(
   proof if was_ready { ledger.empties(@requests, item) }
   ledger = proof_only(ledger.after_emptying(item))
   count
+}
+
+// Returns where a hash table of this size has the pair, or starts to look for it.
+inline fn home(pair: Pair, size: Size) -> Int {
+  key = u64(pair.left) | u64(pair.right) << 32
+  Size((key *% 0x9e37_79b9_7f4a_7c15) >> (64 - size.trailing_zeros()))
 }
 
 // Makes two requests for each of the level's pairs, and returns how many of them are open.

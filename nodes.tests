@@ -1,4 +1,5 @@
 import random
+import ./crowding { any_spacings, extra_probes, most_extra_probes, table_sizes }
 import ./search
 
 // Asks for nodes whose children are near, far or terminals, and often for one that's there already.
@@ -57,4 +58,18 @@ test "copies are found like any other nodes" (seed: Int) {
   }
 
   expect_same_ids(edit nodes, edit rng, 1000)
+}
+
+test "evenly spaced nodes don't crowd a table of any size" {
+  set_time_limit(120s)
+  var rng = random.new(1)
+  size = each(table_sizes)
+  for _ in 0..100 {
+    [item, low, high] = any_spacings(edit rng, 3) else panic("there are three")
+    probes = extra_probes(size, n => {
+      Node { item: item.at(n), low: low.at(n), high: high.at(n) }.home(size)
+    })
+
+    expect probes <= most_extra_probes
+  }
 }
