@@ -7,6 +7,7 @@
 
 import ./combine { Operation, Pair, Split, divides, is_answer }
 import ./forest { Forest }
+import ./hashing { scramble }
 import ./meaning { branched, starts_after }
 import ./nodes { ItemId, Node, NodeId, is_well_linked, no_item, no_sets, terminal }
 import ./order { goes_before }
@@ -340,8 +341,7 @@ fn Levels.drop_repeats<Rank: Key + Ordered + Owned>(
 
 // Returns where a hash table of this size has the pair, or starts to look for it.
 inline fn home(pair: Pair, size: Size) -> Int {
-  key = u64(pair.left) | u64(pair.right) << 32
-  Size((key *% 0x9e37_79b9_7f4a_7c15) >> (64 - size.trailing_zeros()))
+  scramble(u64(pair.left) | u64(pair.right) << 32) & (size - 1)
 }
 
 // Makes two requests for each of the level's pairs, and returns how many of them are open.

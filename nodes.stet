@@ -6,6 +6,7 @@
 // parents are newer still, so a small table of recent nodes is enough to find them. The parents of
 // a *far* child are in a table for its block of ids, which isn't filled in until it's needed.
 
+import ./hashing { scramble }
 import ./reach { Reach, is_renumbering }
 
 part proofs/nodes
@@ -42,8 +43,7 @@ pub inline fn lowest_child(nodes: [Node]) -> Int {
 }
 
 fn Node.hash(self) -> Size {
-  mixed = (u64(@low) | u64(@high) << 32) +% u64(@item) *% 0x9e37_79b9_7f4a_7c15
-  Size((mixed *% 0xd6e8_feb8_6659_fd93).rotate_left(24) >> 8)
+  scramble((u64(@low) | u64(@high) << 32) +% u64(@item) *% 0x9e37_79b9_7f4a_7c15)
 }
 
 // Returns where a hash table of this size has the node, or starts to look for it.
