@@ -39,10 +39,10 @@ demo/configurator.stet counts and prices a shop's bicycles, and demo/tilings.ste
 Compare two families of one store with `==`, which takes constant time.
 
 ## Using it well
-- **Choose the order.** `Store.new(rank_of)` takes a function from an item to its rank, which is an Int unless you say otherwise, as in `Store<Text, Text>`. Put items that depend on each other close together. Twenty pairs of items that go together take 40 nodes if each is next to its twin, and two million if they're apart. A join can grow exponentially too, and only memory limits it.
-- **Use a family only with its own store.** A call panics on one that `keep_only` freed. It usually notices one from another store too, but may not if the two were built alike. `holds(family)` makes the same test without the panic.
-- **Nodes are freed only by `keep_only`.** A node takes 12 bytes, and some take about as much again for an index. Each operation caches its own steps, and drops that cache when it returns. If you reclaim again and again at about the same size, the store keeps the freed room for its next nodes, and otherwise gives it back.
-- **Time goes by nodes, and not by sets.** It's least when few items matter: `containing` and `lacking`, a join with a family of later items, and a rule that leaves the early items free each take about 10 ns for a node above the last such item. In test/large.stet, diagrams of millions of nodes, up to a million items deep, take up to a few hundred nanoseconds a node. A very long count costs more, and sampling keeps a count for nearly every node: about 160 MB for all subsets of 50,000 items, which grows with the square of that number.
+- **Choose the order.** `Store.new(rank_of)` takes a function from an item to its rank, which is an Int unless you say otherwise, as in `Store<Text, Text>`. It can't be a float. Put items that depend on each other close together. Twenty pairs of items that go together take 40 nodes if each is next to its twin, and two million if they're apart. A join can grow exponentially too, and only memory limits it.
+- **Use a family only with its own store.** A call panics on one that `keep_only` freed. `holds(family)` makes the same test without the panic. Don't rely on either to notice a family from another store, or one that was built in a copy of this store. If the two stores were built by similar calls, even with different items, it may be taken for one of this store's own, and the answers are then wrong with no warning.
+- **Nodes are freed only by `keep_only`.** A node takes 12 bytes, and 8 more once `keep_only` has kept it. Some take about 12 more for an index. Each operation caches its own steps, and drops that cache when it returns. If you reclaim again and again at about the same size, the store keeps the freed room for its next nodes, and otherwise gives it back.
+- **Time goes by nodes, and not by sets.** It's least when few items matter: `containing` and `lacking`, a join with a family of later items, and a rule that leaves the early items free each take about 10 ns for a node above the last such item. In test/large.stet, diagrams of millions of nodes, up to a million items deep, take up to a few hundred nanoseconds a node. Combining two families goes by pairs of their nodes, so at worst its time and memory go by the product of their sizes, even if the answer is small. A very long count costs more, and sampling keeps a count for nearly every node: about 160 MB for all subsets of 50,000 items, which grows with the square of that number.
 
 ## Speed
 Build a program in bench/ with `stet build` to time it. These were on one core of a 2.3 GHz Xeon.
@@ -68,9 +68,9 @@ The proofs are about the code that callers really run, and about calls that retu
 
 ## What's only tested
 As well as what's named above:
-- That calls end, don't panic on valid input, and take the time and memory described here. Indexes and overflow are checked on every call. test/scaling.stet checks that a tiny family's work takes no longer in a large store, and test/large.stet runs diagrams of millions of nodes.
+- That calls end, don't panic on valid input, and take the time and memory described here. Indexes and overflow are checked on every call. test/scaling.stet checks that a tiny family's work takes no longer in a large store, test/large.stet runs diagrams of millions of nodes, and test/crowding.stet checks that a union's time doesn't depend on which family was built first.
 - That the store's order is the one that `rank_of` asks for. The answers are proved right in whatever order it has.
 - That a search finds no nodes but a family's own. So `node_count` is only tested, and so is the store's one `tested claim`, which is about its tables' sizes and its shortcuts for searches.
-- That a family from another store is usually noticed.
+- That a family from another store is sometimes noticed.
 
 The tests also cover what's proved. tests/model.tests compares the package with a model that lists every set, in small stores and beside 160,000 other nodes. tests/comparing.tests compares it with plain diagrams of up to 140 items, with and without tied ranks, and test/loads.stet with the untuned package's answers on the two loads.
