@@ -1,5 +1,5 @@
-// One family's nodes, copied out of the forest for the plain queries, which take the counts and
-// totals that are too large for the quick ones.
+// One family's nodes, copied out of the forest. That's for the queries that go through them several
+// times, and for the plain ones, which take the counts and totals too large for the quick ones.
 
 import ./forest { Forest, renumbering_keeps_trees, tree_of }
 import ./meaning { Tree, is_unambiguous }
@@ -7,7 +7,11 @@ import ./nodes { Node, NodeId, is_well_linked, renumbering_is_sound }
 
 // A node's id is its position in the list. The terminals come first, and children come before their
 // parents.
-pub type Diagram { pub readonly nodes: List<Node>, pub readonly root: NodeId }
+pub type Diagram {
+  pub readonly nodes: List<Node>,
+  pub readonly root: NodeId,
+  pub readonly forest_ids: List<NodeId>,
+}
 
 pub spec fn Diagram.tree(self) -> Tree { tree_of(@nodes, @root) }
 
@@ -34,5 +38,5 @@ pub simd fn Diagram.new<Rank: Key + Ordered + Owned>(
     forest.is_fit_for_queries(root)
   }
 
-  Diagram { nodes, root: NodeId(position) }
+  Diagram { nodes, root: NodeId(position), forest_ids: ids }
 }

@@ -2,9 +2,11 @@
 
 pub module
 
+import ./budget
 import ./cheapest
 import ./combine { Operation, combines }
 import ./counting
+import ./diagram { Diagram }
 import ./forest { Forest }
 import ./join
 import ./levels { Levels }
@@ -13,6 +15,7 @@ import ./names { Names }
 import ./natural
 import ./nodes { ItemId, NodeId, is_terminal, no_sets }
 import ./numbering { Numbering }
+import ./priced { Priced }
 import ./reach { is_copy }
 import ./rebuild
 import ./shortcuts
@@ -338,6 +341,35 @@ pub fn Store.cheapest<Item, Rank, E>(
   found
 }
 
+// Returns the members whose totals are between the bounds, both included. `cost_of` is called as it
+// is for `cheapest`. The diagram can be exponentially larger than the family's.
+pub fn Store.price_range<Item, Rank, E>(
+  edit self,
+  family: Family<Item>,
+  cost_of: fn(Item) -> Int fails E,
+  at_least: i128? = none,
+  at_most: i128? = none,
+) -> Family<Item> fails E {
+  priced = @priced(family, cost_of)
+
+  // Either bound alone might take a huge diagram.
+  if at_least is some(least) and at_most is some(most) and least > most { return @empty() }
+
+  affordable = if at_most is some(most) {
+    budget.up_to(edit @forest, priced, most)
+  } else {
+    @root(family)
+  }
+
+  too_cheap = if at_least is some(least) and least > i128.min_value() {
+    budget.up_to(edit @forest, priced, least - 1)
+  } else {
+    no_sets
+  }
+
+  @family(@combine(:difference, affordable, too_cheap))
+}
+
 // Returns a member, or none if the family has no sets. Each is equally likely if every call of
 // `random_bits` returns 64 fair bits. This counts the family, so use a Catalog to draw many.
 pub fn Store.sample<Item, Rank, E>(
@@ -462,6 +494,14 @@ fn Store.combine(edit self, operation: Operation, a: NodeId, b: NodeId) -> NodeI
   }
 
   shortcuts.combined(edit @forest, edit @levels, operation, a, b)
+}
+
+fn Store.priced<Item, Rank, E>(
+  self,
+  family: Family<Item>,
+  cost_of: fn(Item) -> Int fails E,
+) -> Priced fails E {
+  Priced(Diagram(@forest, @root(family)), id => cost_of(@items.key_at(id)))
 }
 
 fn Store.items_of(self, ids: [ItemId]) -> List<Item> {

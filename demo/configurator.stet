@@ -1,4 +1,5 @@
-// Counts the bicycles that a shop can build, and finds the cheapest that meets a customer's wishes.
+// Counts the bicycles that a shop can build, finds the cheapest that meets a customer's wishes, and
+// shows another customer what fits their budget.
 
 import zdd { Family, Store }
 
@@ -45,4 +46,8 @@ fn main() {
   if store.cheapest(wanted, part => part.price) is some(best) {
     Console.print("The cheapest costs {best.cost}: {best.items.map(part => part.name).join(", ")}")
   }
+
+  budget = 490
+  affordable = store.price_range(valid, part => part.price, at_most: budget)
+  Console.print("{store.count(affordable)} bicycles cost at most {budget}")
 }

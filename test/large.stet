@@ -5,20 +5,20 @@ import big { Nat }
 import random
 import zdd { Family, Store, itself }
 
-data Wrong { what: Text }
+pub data Wrong { what: Text }
 
-fn confirm(is_right: Bool, what: Str) {
+pub fn confirm(is_right: Bool, what: Str) {
   if not is_right { fail Wrong { what } }
 }
 
-fn timed<T, E>(what: Str, work: fn() -> T fails E) -> T fails E {
+pub fn timed<T, E>(what: Str, work: fn() -> T fails E) -> T fails E {
   start = Clock.monotonic()
   answer = work()
   Console.print("{what}: {(Clock.monotonic() - start).ms()} ms")
   answer
 }
 
-fn numbers(size: Size) -> List<Int> { List.filled_by(size, number => number) }
+pub fn numbers(size: Size) -> List<Int> { List.filled_by(size, number => number) }
 
 // These diagrams are far deeper than a call stack could go.
 fn deep(size: Size) {
@@ -40,6 +40,10 @@ fn deep(size: Size) {
   confirm(best is some(found) and found.items == [size - 2, size - 1], "cheapest")
   drawn = timed("sample", () => store.sample(twos, () => rng.next()))
   confirm(drawn is some(set) and store.has(twos, set), "sample")
+
+  // Only the last item costs anything, so no node's answer is obvious until the very bottom.
+  dear = timed("price range", () => store.price_range(twos, item => item / (size - 1), at_least: 1))
+  confirm(dear == store.containing(twos, [size - 1]), "price range")
 }
 
 // This count has a bit for each item.

@@ -245,3 +245,41 @@ test "no member costs less than the cheapest" (
   // Small costs tie more often.
   expect_cheapest(ranks, sets, costs.map(cost => cost % 3))
 }
+
+fn total_of(items: [Int], costs: [Int]) -> i128 { items.sum(item => i128(costs[item])) }
+
+// A bound only matters when it's near some set's total.
+type Offset = Int where -1 <= it <= 1
+type Bound = left_out | near(Bits, Offset) | exactly(i128)
+
+fn Bound.amount(self, costs: [Int]) -> i128? {
+  match self {
+    :left_out => none
+    :near(bits, offset) => total_of(items_of(bits), costs) + offset
+    :exactly(amount) => amount
+  }
+}
+
+fn expect_price_range(ranks: Ranks, sets: [Bits], costs: [Int], lower: Bound, upper: Bound) {
+  var store = Store.new(rank_in(_, ranks))
+  both = from_sets(edit store, sets)
+  (at_least, at_most) = (lower.amount(costs), upper.amount(costs))
+  family = store.price_range(both.family, item => costs[item], at_least, at_most)
+  in_range = both.sets.filter(bits => {
+    total = total_of(items_of(bits), costs)
+    (at_least else total) <= total <= (at_most else total)
+  })
+
+  expect_all_to_agree(edit store, [both, Both { family, sets: in_range }])
+}
+
+test "a price range has the listed sets whose totals are in it" (
+  ranks: Ranks,
+  sets: List<Bits>,
+  costs: [Int; item_count],
+  lower: Bound,
+  upper: Bound,
+) {
+  expect_price_range(ranks, sets, costs, lower, upper)
+  expect_price_range(ranks, sets, costs.map(cost => cost % 3), lower, upper)
+}

@@ -1,0 +1,99 @@
+// Shopping by price. The bicycles' cases are in demo/configurator.tests.
+
+import sim
+import tasks
+import zdd { Family, Store, itself }
+
+fn numbers(size: Size) -> List<Int> { List.filled_by(size, number => number) }
+
+// The items 1, 2 and 3 cost -2, 0 and 2.
+fn around_zero(item: Int) -> Int { 2 * item - 4 }
+
+test "a price range takes costs that are zero or negative" {
+  var store = Store<Int>.new(itself)
+  all = store.subsets([1, 2, 3])
+  expect store.price_range(all, around_zero, at_least: 1) == store.from_sets([[3], [2, 3]])
+
+  bare = store.single([])
+  expect store.price_range(bare, around_zero, at_most: 0) == bare
+  expect store.price_range(bare, around_zero, at_most: -1) == store.empty()
+}
+
+test "a bound is exact beyond 64 bits" {
+  var store = Store<Int>.new(itself)
+  all = store.subsets([1, 2, 3])
+  bound: i128 = 18446744073709551614
+  pairs = store.price_range(all, _ => Int.max_value(), bound, bound)
+  expect pairs == store.subsets_of_size([1, 2, 3], 2)
+}
+
+test "a bound can be at either end of an i128's range" {
+  var store = Store<Int>.new(itself)
+  all = store.subsets([1, 2, 3])
+  cost = each(Int.min_value(), -1, 0, 1, Int.max_value())
+  (lowest, highest) = (i128.min_value(), i128.max_value())
+  expect store.price_range(all, _ => cost, lowest, highest) == all
+  expect store.price_range(all, _ => cost, lowest + 1, highest - 1) == all
+  expect store.price_range(all, _ => cost, at_least: highest) == store.empty()
+  expect store.price_range(all, _ => cost, at_most: lowest) == store.empty()
+  expect store.price_range(all, _ => cost, highest, lowest) == store.empty()
+}
+
+test "a price range doesn't step through 10^18 amounts" {
+  var store = Store<Int>.new(itself)
+  all = store.subsets(numbers(60))
+  bound: i128 = 1_000_000_000_000_000_000
+  cheap = store.price_range(all, item => 1 << item, at_most: bound)
+  expect store.count(cheap).to_int() == 1_000_000_000_000_000_001 and store.node_count(cheap) == 118
+
+  dear = store.price_range(all, item => 1 << item, at_least: bound + 1)
+  expect dear == store.difference(all, cheap)
+  narrow = store.price_range(all, item => 1 << item, bound - 6, bound)
+  expect store.count(narrow).to_int() == 7
+}
+
+type Call = price_range
+
+fn make<E>(call: Call, edit store: Store<Int>, family: Family<Int>, cost_of: fn(Int) -> Int fails E)
+    fails E {
+  match call {
+    :price_range => _ = store.price_range(family, cost_of, each(4, 9), 6)
+  }
+}
+
+test "each call asks once for the cost of each item that's in a member" {
+  var store = Store<Int>.new(itself), asked = List<Int>()
+  family = store.lacking(store.subsets_of_size(numbers(6), 2), [3])
+  make(each(Call.all), edit store, family, item => {
+    asked.push(item)
+    item
+  })
+
+  expect asked.sorted() == [0, 1, 2, 4, 5]
+}
+
+data NoPrice { item: Int }
+
+test "a failure to price an item reaches the caller, and leaves the store usable" {
+  var store = Store<Int>.new(itself)
+  family = store.subsets_of_size(numbers(4), 2)
+  (size, unpriced) = (store.size(), each(0..4))
+  expect make(each(Call.all), edit store, family, item => {
+    if item == unpriced { fail NoPrice { item } }
+    item
+  }) fails NoPrice { item: unpriced }
+
+  expect store.size() == size
+  expect store.price_range(family, item => item, 3, 3) == store.from_sets([[0, 3], [1, 2]])
+}
+
+test "each call refuses a reclaimed family" {
+  call = each(Call.all)
+  sim.allow_panics(1)
+  expect tasks.isolated(() => {
+    var store = Store<Int>.new(itself)
+    stale = store.single([1])
+    store.keep_only([])
+    make(call, edit store, stale, item => item)
+  }) fails tasks.StopReport { .. }
+}
