@@ -16,6 +16,7 @@ import ./natural
 import ./nodes { ItemId, NodeId, is_terminal, no_sets }
 import ./numbering { Numbering }
 import ./priced { Priced }
+import ./ranking { Ranking }
 import ./reach { is_copy }
 import ./rebuild
 import ./shortcuts
@@ -370,6 +371,17 @@ pub fn Store.price_range<Item, Rank, E>(
   @family(@combine(:difference, affordable, too_cheap))
 }
 
+// Goes through the members and their totals, lowest first, and equal ones in the order of `sets`.
+// `cost_of` is called as it is for `cheapest`, before this returns.
+pub fn Store.cheapest_first<Item, Rank, E>(
+  self,
+  family: Family<Item>,
+  cost_of: fn(Item) -> Int fails E,
+) -> CheapestFirst<Item> fails E {
+  priced = @priced(family, cost_of)
+  CheapestFirst { items: @items_of(priced.costs.keys()), ranking: Ranking(priced) }
+}
+
 // Returns a member, or none if the family has no sets. Each is equally likely if every call of
 // `random_bits` returns 64 fair bits. This counts the family, so use a Catalog to draw many.
 pub fn Store.sample<Item, Rank, E>(
@@ -711,6 +723,16 @@ pub Sets<Item, Rank> is Iterator {
     }
 
     @store.items_of(@path)
+  }
+}
+
+// An iterator over one family's members, from the cheapest up. It doesn't need its store.
+pub type CheapestFirst<Item: Copy + Owned> { items: List<Item>, ranking: Ranking }
+
+pub CheapestFirst<Item> is Iterator {
+  fn next(edit self) -> Cheapest<Item>? {
+    ranked = try @ranking.next()
+    Cheapest { items: ranked.positions.map(position => copy @items[position]), cost: ranked.total }
   }
 }
 

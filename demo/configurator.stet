@@ -36,6 +36,8 @@ fn bicycles(edit store: Store<Part>) -> Family<Part> {
   store.difference(valid, store.lacking(store.containing(valid, [:child_seat]), [:rack]))
 }
 
+fn names(parts: [Part]) -> Text { parts.map(part => part.name).join(", ") }
+
 fn main() {
   var store = Store.new(position)
   valid = bicycles(edit store)
@@ -44,10 +46,15 @@ fn main() {
   wanted = store.containing(valid, [:motor, :child_seat])
   Console.print("{store.count(wanted)} have a motor and a child seat")
   if store.cheapest(wanted, part => part.price) is some(best) {
-    Console.print("The cheapest costs {best.cost}: {best.items.map(part => part.name).join(", ")}")
+    Console.print("The cheapest costs {best.cost}: {names(best.items)}")
   }
 
   budget = 490
   affordable = store.price_range(valid, part => part.price, at_most: budget)
   Console.print("{store.count(affordable)} bicycles cost at most {budget}")
+  Console.print("The cheapest of them are:")
+  for bicycle in store.cheapest_first(affordable, part => part.price) {
+    if bicycle.cost > 400 { break }
+    Console.print("  {bicycle.cost}: {names(bicycle.items)}")
+  }
 }

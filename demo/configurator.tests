@@ -10,6 +10,10 @@ test "the demo prints what can be worked out by hand" {
     "4 have a motor and a child seat",
     "The cheapest costs 1645: steel_frame, disc_brakes, motor, battery, rack, child_seat",
     "10 bicycles cost at most 490",
+    "The cheapest of them are:",
+    "  340: steel_frame, rim_brakes",
+    "  370: steel_frame, rim_brakes, lights",
+    "  375: steel_frame, rim_brakes, rack",
   ]
 }
 
@@ -32,4 +36,36 @@ test "no bounds leave every bicycle, and crossed ones leave none" {
   expect store.price_range(valid, price) == valid
   nothing = store.price_range(valid, price, at_least: 1550, at_most: 1520)
   expect nothing == store.empty()
+  expect store.cheapest_first(nothing, price).count() == 0
+}
+
+fn ranked(store: Store<Part>, family: Family<Part>) -> List<Text> {
+  store.cheapest_first(family, price).map(bicycle => "{bicycle.cost} {names(bicycle.items)}")
+}
+
+test "cheapest first goes through all the bicycles, and adds no nodes" {
+  var store = Store.new(position)
+  valid = bicycles(edit store)
+  size = store.size()
+  all = ranked(store, valid)
+  expect all[..3] == [
+    "340 steel_frame, rim_brakes",
+    "370 steel_frame, rim_brakes, lights",
+    "375 steel_frame, rim_brakes, rack",
+  ]
+
+  expect all[41..] == ["2650 carbon_frame, disc_brakes, motor, battery, lights"]
+  expect store.size() == size
+}
+
+test "a range's bicycles come cheapest first, and equal ones as they're listed" {
+  var store = Store.new(position)
+  valid = bicycles(edit store)
+  between = store.price_range(valid, price, at_least: 1520, at_most: 1550)
+  expect ranked(store, between) == [
+    "1520 carbon_frame, disc_brakes",
+    "1520 steel_frame, disc_brakes, motor, battery",
+    "1550 carbon_frame, disc_brakes, lights",
+    "1550 steel_frame, disc_brakes, motor, battery, lights",
+  ]
 }

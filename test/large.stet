@@ -46,6 +46,31 @@ fn deep(size: Size) {
   confirm(dear == store.containing(twos, [size - 1]), "price range")
 }
 
+// Each member here is far down a chain of low children, so walking there for each would take hours.
+fn deep_ranking(size: Size) {
+  var store = Store<Int>.new(itself)
+  ones = store.subsets_of_size(numbers(size), 1)
+  twos = store.subsets_of_size(numbers(size), 2)
+  for sign in [-1, 0, 1] {
+    last = timed("{size} singletons, cheapest first", () => {
+      store.cheapest_first(ones, item => sign * item).last()
+    })
+
+    confirm(last?.items == [if sign > 0 { size - 1 } else { 0 }], "the dearest singleton")
+  }
+
+  // The cheapest pairs are those that have the last item.
+  pair = timed("100,000 pairs, cheapest first", () => {
+    store.cheapest_first(twos, item => -(item / (size - 1))).get(99_999)
+  })
+
+  confirm(pair?.items == [size - 100_001, size - 1], "the 100,000th pair")
+
+  all = store.subsets(numbers(size))
+  second = timed("two long sets, cheapest first", () => store.cheapest_first(all, _ => -1).get(1))
+  confirm(second is some(found) and found.items == numbers(size)[1..], "a long set")
+}
+
 // This count has a bit for each item.
 fn long_count(size: Size) {
   var store = Store<Int>.new(itself), rng = random.new(1)
@@ -89,6 +114,7 @@ fn wide(pairs: Size) {
 
 fn main() {
   deep(1_000_000)
+  deep_ranking(1_000_000)
   long_count(50_000)
   wide(20)
 }

@@ -25,6 +25,10 @@ fn main() {
   var store = Store<Int>.new(itself)
   valid = bundles(edit store)
   confirm(store.node_count(valid) == 7937, "the bundles")
+  confirm(store.cheapest_first(valid, price).first()?.cost == 1216, "the cheapest bundle")
+  later =
+    timed("10,000 bundles, cheapest first", () => store.cheapest_first(valid, price).get(9999))
+  confirm(later?.cost == 1246, "the 10,000th bundle")
 
   cheap = timed("an upper bound", () => store.price_range(valid, price, at_most: 1600))
   confirm("{store.count(cheap)}" == "1310845625447834856927824", "the cheap bundles")

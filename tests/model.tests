@@ -1,7 +1,7 @@
 // Compares the package with a model that lists each family's sets, and shares no code with it.
 
 import random
-import zdd { Family, Natural, Store }
+import zdd { Cheapest, Family, Natural, Store }
 
 // With so few items, generated families often overlap.
 const item_count = 5
@@ -282,4 +282,24 @@ test "a price range has the listed sets whose totals are in it" (
 ) {
   expect_price_range(ranks, sets, costs, lower, upper)
   expect_price_range(ranks, sets, costs.map(cost => cost % 3), lower, upper)
+}
+
+fn expect_cheapest_first(ranks: Ranks, sets: [Bits], costs: [Int]) {
+  var store = Store.new(rank_in(_, ranks))
+  family = from_sets(edit store, sets).family
+  listed = store.sets(family).map(items => Cheapest { items, cost: total_of(items, costs) })
+
+  // The sort is stable.
+  ranked = store.cheapest_first(family, item => costs[item]).list()
+  expect ranked == listed.sorted_by(member => member.cost)
+  expect ranked.first() == store.cheapest(family, item => costs[item])
+}
+
+test "cheapest first gives the listed sets, sorted by their totals" (
+  ranks: Ranks,
+  sets: List<Bits>,
+  costs: [Int; item_count],
+) {
+  expect_cheapest_first(ranks, sets, costs)
+  expect_cheapest_first(ranks, sets, costs.map(cost => cost % 3))
 }

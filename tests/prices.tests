@@ -1,8 +1,9 @@
 // Shopping by price. The bicycles' cases are in demo/configurator.tests.
 
+import random
 import sim
 import tasks
-import zdd { Family, Store, itself }
+import zdd { Cheapest, CheapestFirst, Family, Store, itself }
 
 fn numbers(size: Size) -> List<Int> { List.filled_by(size, number => number) }
 
@@ -52,12 +53,76 @@ test "a price range doesn't step through 10^18 amounts" {
   expect store.count(narrow).to_int() == 7
 }
 
-type Call = price_range
+// Returns the totals and items of the first few members, or of all if there are no more.
+fn first_members(take members: CheapestFirst<Int>, count: Size) -> List<(i128, List<Int>)> {
+  numbers(count).filter_map(_ => members.next()).map(member => (member.cost, member.items))
+}
+
+test "equal totals come in the order that sets are listed" {
+  var store = Store<Int>.new(itself)
+  all = store.subsets([1, 2, 3])
+  expect first_members(store.cheapest_first(all, around_zero), 10) == [
+    (-2, [1]),
+    (-2, [1, 2]),
+    (0, []),
+    (0, [2]),
+    (0, [1, 3]),
+    (0, [1, 2, 3]),
+    (2, [3]),
+    (2, [2, 3]),
+  ]
+}
+
+test "cheapest first has exact totals beyond 64 bits" {
+  var store = Store<Int>.new(itself)
+  all = store.subsets([1, 2, 3])
+  expect store.cheapest_first(all, _ => Int.max_value()).last()
+    == Cheapest<Int> { items: [1, 2, 3], cost: 27670116110564327421 }
+}
+
+test "the first of 2^200 members that tie come at once" {
+  var store = Store<Int>.new(itself)
+  all = store.subsets(numbers(200))
+  expect first_members(store.cheapest_first(all, _ => 0), 4)
+    == [(0, []), (0, [199]), (0, [198]), (0, [198, 199])]
+}
+
+test "cheapest first goes on after its family is reclaimed" {
+  var store = Store<Int>.new(itself)
+  ones = store.subsets_of_size([1, 2, 3], 1)
+  members = store.cheapest_first(ones, item => item)
+  store.keep_only([])
+  _ = store.subsets([4, 5, 6])
+  expect first_members(members, 4) == [(1, [1]), (2, [2]), (3, [3])]
+}
+
+// The model's five items are too few for a long chain of low children, or many answers at a node.
+test "each call agrees with the listed sets of up to 60 items" (seed: Int) {
+  var store = Store<Int>.new(itself), rng = random.new(seed)
+  (item_count, spread, longest) = (1 + rng.below(60), 1 << rng.below(8), 1 + rng.below(8))
+  costs = List.filled_by(item_count, _ => rng.below(spread) - spread / 3)
+  sets = List.filled_by(rng.below(100), _ => {
+    List.filled_by(rng.below(longest + 1), _ => rng.below(item_count))
+  })
+
+  family = store.from_sets(sets)
+  listed = store.sets(family).map(items => Cheapest { items, cost: items.sum(item => costs[item]) })
+  expect store.cheapest_first(family, item => costs[item]).list()
+    == listed.sorted_by(member => member.cost)
+
+  (at_least, at_most) = (rng.below(spread) - spread / 2, rng.below(spread))
+  in_range = listed.filter(member => at_least <= member.cost <= at_most)
+  expect store.price_range(family, item => costs[item], at_least, at_most)
+    == store.from_sets(in_range.map(member => member.items))
+}
+
+type Call = price_range | cheapest_first
 
 fn make<E>(call: Call, edit store: Store<Int>, family: Family<Int>, cost_of: fn(Int) -> Int fails E)
     fails E {
   match call {
     :price_range => _ = store.price_range(family, cost_of, each(4, 9), 6)
+    :cheapest_first => _ = store.cheapest_first(family, cost_of).count()
   }
 }
 
