@@ -1,0 +1,92 @@
+// Counts of any size that share one list of limbs, so that every node can have one without an
+// allocation for each.
+
+import ./natural { Natural, lowest, value_of, weight }
+
+part proofs/packed
+
+// A count that's below `large` is just that. Any other is `large` plus a position in `limbs`, which
+// has the number of its limbs and then the limbs.
+pub type Count = u64
+
+pub const large: Count = 1 << 63
+
+pub fn to_natural(limbs: [u64], count: Count) -> Natural {
+  spec was_ready = is_count(limbs, count)
+
+  claim if was_ready { result.value() == count_value(limbs, count) }
+
+  own = List.filled_by(limb_count(limbs, count), at => limb(limbs, count, at))
+  Natural.from_limbs(own)
+}
+
+pub inline fn limb_count(limbs: [u64], count: Count) -> Size {
+  spec was_ready = is_count(limbs, count)
+
+  claim if was_ready { result == limbs_of(limbs, count).size }
+
+  if count < large { Int(count != 0) } else { Size(limbs[Size(count - large)]) }
+}
+
+// Returns 0 past the highest limb.
+pub inline fn limb(limbs: [u64], count: Count, at: Size) -> u64 {
+  spec was_ready = is_count(limbs, count)
+
+  claim if was_ready { result == (limbs_of(limbs, count).get(at) else 0) }
+
+  if at >= limb_count(limbs, count) { return 0 }
+  if count < large { count } else { limbs[Size(count - large) + 1 + at] }
+}
+
+pub fn add(edit limbs: List<u64>, a: Count, b: Count) -> Count {
+  spec a_limbs = limbs_of(old limbs, a)
+  spec b_limbs = limbs_of(old limbs, b)
+  spec was_ready = old (is_count(limbs, a) and is_count(limbs, b))
+
+  claim if was_ready { (old limbs).is_prefix_of(limbs) and is_count(limbs, result) }
+  claim if was_ready {
+    count_value(limbs, result) == value_of(a_limbs) + value_of(b_limbs)
+  }
+
+  if max(a, b) < large and a + b < large { return a + b }
+
+  start = limbs.size
+  size = max(limb_count(limbs, a), limb_count(limbs, b))
+  limbs.push(u64(size))
+  var carry: u64 = 0
+  spec var total: List<u64> = []
+  for at in 0..size {
+    invariant if was_ready {
+      limbs == old limbs + [u64(size)] + total and total.size == at and carry <= 1
+    }
+
+    invariant if was_ready {
+      value_of(total) + carry * weight(at) == lowest(a_limbs, at) + lowest(b_limbs, at)
+    }
+
+    proof if was_ready {
+      count_stays(old limbs, limbs, a)
+      count_stays(old limbs, limbs, b)
+    }
+
+    sum = i128(limb(limbs, a, at)) + limb(limbs, b, at) + carry
+    proof if was_ready {
+      natural.next_limb(a_limbs, at)
+      natural.next_limb(b_limbs, at)
+      natural.pushed(total, u64.wrap(sum))
+    }
+
+    limbs.push(u64.wrap(sum))
+    spec total = total + [u64.wrap(sum)]
+    carry = u64(sum >> 64)
+  }
+
+  if carry != 0 {
+    limbs.push(carry)
+    limbs[start] += 1
+    spec total = total + [carry]
+  }
+
+  proof if was_ready { is_large_sum(old limbs, limbs, a_limbs, b_limbs, total) }
+  large + u64(start)
+}
