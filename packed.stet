@@ -90,3 +90,52 @@ pub fn add(edit limbs: List<u64>, a: Count, b: Count) -> Count {
   proof if was_ready { is_large_sum(old limbs, limbs, a_limbs, b_limbs, total) }
   large + u64(start)
 }
+
+// A sum of products of counts. Unlike a Natural, it may have zeros for its highest limbs.
+pub type Sum { limbs: List<u64> }
+
+pub fn Sum.new() -> Sum { Sum { limbs: [] } }
+
+pub fn Sum.total(self) -> Natural { Natural.from_limbs(@limbs) }
+
+pub inline fn Sum.add_product(edit self, limbs: [u64], a: Count, b: Count) {
+  if a < large { return @add_multiple(limbs, b, a, 0) }
+  for place, factor in large_limbs(limbs, a) {
+    // Each free item doubles a count, so the longest ones are mostly zeros.
+    if factor != 0 { @add_multiple(limbs, b, factor, place) }
+  }
+}
+
+// Here and below, what's added is first moved up by `place` limbs.
+inline fn Sum.add_multiple(edit self, limbs: [u64], count: Count, factor: u64, place: Size) {
+  if count < large {
+    return @add_carry(@add_limb(count, factor, 0, place), place + 1)
+  }
+
+  own = large_limbs(limbs, count)
+  var carry: u64 = 0
+  for at, other in own { carry = @add_limb(other, factor, carry, place + at) }
+
+  @add_carry(carry, place + own.size)
+}
+
+// Adds `x * y + carry` to one limb, and returns what's left for the next.
+inline fn Sum.add_limb(edit self, x: u64, y: u64, carry: u64, place: Size) -> u64 {
+  while @limbs.size <= place { @limbs.push(0) }
+
+  sum = i128(x *% y) + carry + @limbs[place]
+  @limbs[place] = u64.wrap(sum)
+  x.mul_high(y) + u64(sum >> 64)
+}
+
+inline fn Sum.add_carry(edit self, take carry: u64, take place: Size) {
+  while carry != 0 {
+    carry = @add_limb(0, 0, carry, place)
+    place += 1
+  }
+}
+
+inline fn large_limbs(limbs: [u64], count: Count) -> [u64] {
+  start = Size(count - large)
+  limbs[start + 1..start + 1 + Size(limbs[start])]
+}

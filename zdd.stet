@@ -15,6 +15,7 @@ import ./names { Names }
 import ./natural
 import ./nodes { ItemId, NodeId, is_terminal, no_sets }
 import ./numbering { Numbering }
+import ./options
 import ./priced { Priced }
 import ./ranking { Ranking }
 import ./reach { is_copy }
@@ -39,6 +40,9 @@ Family is Equal
 
 // A member of a family, and the sum of its items' costs.
 pub data Cheapest<Item> { items: List<Item>, cost: i128 }
+
+// An item, the number of members that have it, and the lowest total among those.
+pub data OptionRow<Item> { item: Item, count: Natural, lowest_total: i128 }
 
 // Holds the diagrams of any number of families, which share the parts that they have in common.
 pub type Store<Item: Key + Copy + Owned, Rank: Key + Ordered + Owned = Int> {
@@ -380,6 +384,21 @@ pub fn Store.cheapest_first<Item, Rank, E>(
 ) -> CheapestFirst<Item> fails E {
   priced = @priced(family, cost_of)
   CheapestFirst { items: @items_of(priced.costs.keys()), ranking: Ranking(priced) }
+}
+
+// Returns a row for each item that's in some member, in the store's order. `cost_of` is called as
+// it is for `cheapest`.
+pub fn Store.option_table<Item, Rank, E>(
+  self,
+  family: Family<Item>,
+  cost_of: fn(Item) -> Int fails E,
+) -> List<OptionRow<Item>> fails E {
+  priced = @priced(family, cost_of)
+  rows = options.rows(priced)
+  @forest.in_order(priced.costs.keys()).map(id => {
+    row = rows[priced.costs.position(id) else panic("each item has a cost")]
+    OptionRow { item: copy @items.key_at(id), count: row.count.total(), lowest_total: row.least }
+  })
 }
 
 // Returns a member, or none if the family has no sets. Each is equally likely if every call of

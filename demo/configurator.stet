@@ -57,4 +57,9 @@ fn main() {
     if bicycle.cost > 400 { break }
     Console.print("  {bicycle.cost}: {names(bicycle.items)}")
   }
+
+  Console.print("These parts can still be picked:")
+  for row in store.option_table(affordable, part => part.price) {
+    Console.print("  {row.item.name}: in {row.count}, from {row.lowest_total}")
+  }
 }

@@ -14,6 +14,14 @@ test "the demo prints what can be worked out by hand" {
     "  340: steel_frame, rim_brakes",
     "  370: steel_frame, rim_brakes, lights",
     "  375: steel_frame, rim_brakes, rack",
+    "These parts can still be picked:",
+    "  steel_frame: in 9, from 340",
+    "  alloy_frame: in 1, from 490",
+    "  rim_brakes: in 6, from 340",
+    "  disc_brakes: in 4, from 420",
+    "  rack: in 5, from 375",
+    "  child_seat: in 1, from 465",
+    "  lights: in 4, from 370",
   ]
 }
 
@@ -37,6 +45,7 @@ test "no bounds leave every bicycle, and crossed ones leave none" {
   nothing = store.price_range(valid, price, at_least: 1550, at_most: 1520)
   expect nothing == store.empty()
   expect store.cheapest_first(nothing, price).count() == 0
+  expect store.option_table(nothing, price).is_empty()
 }
 
 fn ranked(store: Store<Part>, family: Family<Part>) -> List<Text> {
@@ -68,4 +77,22 @@ test "a range's bicycles come cheapest first, and equal ones as they're listed" 
     "1550 carbon_frame, disc_brakes, lights",
     "1550 steel_frame, disc_brakes, motor, battery, lights",
   ]
+}
+
+test "a table prices only the parts that are left, adds no nodes, and outlasts reclaiming" {
+  var store = Store.new(position), asked = List<Part>()
+  valid = bicycles(edit store)
+  affordable = store.price_range(valid, price, at_most: 490)
+  size = store.size()
+  table = store.option_table(affordable, part => {
+    asked.push(part)
+    part.price
+  })
+
+  expect asked.sorted_by(position)
+    == Part.all.filter(part => part is not :carbon_frame | :motor | :battery)
+  expect store.size() == size
+
+  store.keep_only([affordable])
+  expect store.option_table(affordable, price) == table
 }

@@ -40,6 +40,10 @@ fn deep(size: Size) {
   confirm(best is some(found) and found.items == [size - 2, size - 1], "cheapest")
   drawn = timed("sample", () => store.sample(twos, () => rng.next()))
   confirm(drawn is some(set) and store.has(twos, set), "sample")
+  rows = timed("option table", () => store.option_table(twos, item => item))
+  confirm(rows.map(row => row.item) == items, "the table's items")
+  confirm(rows.all(row => row.count.to_int() == size - 1), "the table's counts")
+  confirm(rows.all(row => row.lowest_total == max(row.item, 1)), "the table's totals")
 
   // Only the last item costs anything, so no node's answer is obvious until the very bottom.
   dear = timed("price range", () => store.price_range(twos, item => item / (size - 1), at_least: 1))
@@ -79,6 +83,8 @@ fn long_count(size: Size) {
   confirm("{count}" == Nat.from_u64(1).shl(size).decimal(), "a long count")
   drawn = timed("sampling one", () => store.sample(all, () => rng.next()))
   confirm(drawn is some(set) and (set.size - size / 2).abs() < size / 20, "a long sample")
+  rows = timed("their option table", () => store.option_table(all, item => item))
+  confirm(rows.size == size and rows.all(row => row.count.plus(row.count) == count), "a long table")
 }
 
 // Returns the sets that have both or neither of n and n + pairs. In this order of the items, each

@@ -21,6 +21,27 @@ fn bundles(edit store: Store<Int>) -> Family<Int> {
   valid
 }
 
+// The best of several rounds leaves out the time that other programs took.
+fn best_time(is_done_right: fn() -> Bool) -> Duration {
+  var best = 1h
+  for _ in 0..10 {
+    start = Clock.monotonic()
+    confirm(is_done_right(), "a timed answer")
+    best = min(best, Clock.monotonic() - start)
+  }
+
+  best
+}
+
+fn time_table(store: Store<Int>, family: Family<Int>) {
+  counting = best_time(() => not store.count(family).is_zero())
+  tabling = best_time(() => store.option_table(family, price).size == option_count)
+  Console.print("{store.node_count(family)} nodes: a count takes {counting}, and a table {tabling}")
+
+  // It takes about 8 counts, and one for each option would take 500.
+  confirm(tabling < counting * 60, "a table's time")
+}
+
 fn main() {
   var store = Store<Int>.new(itself)
   valid = bundles(edit store)
@@ -33,6 +54,14 @@ fn main() {
   cheap = timed("an upper bound", () => store.price_range(valid, price, at_most: 1600))
   confirm("{store.count(cheap)}" == "1310845625447834856927824", "the cheap bundles")
   confirm(store.node_count(cheap) == 703_452, "the cheap bundles' nodes")
+
+  rows = store.option_table(cheap, price).map(row => "{row.item} {row.count} {row.lowest_total}")
+  confirm(rows.size == option_count, "the number of rows")
+  confirm(rows[0] == "0 289676852810301996947217 1233", "option 0")
+  confirm(rows[2] == "2 3193005316793956375628 1280", "option 2")
+  confirm(rows[3] == "3 887093257473028687666515 1216", "option 3")
+  time_table(store, valid)
+  time_table(store, cheap)
 
   dear = timed("a lower bound", () => store.price_range(valid, price, at_least: 1550))
   between = timed("both bounds", () => store.price_range(valid, price, 1550, 1600))

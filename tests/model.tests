@@ -1,7 +1,7 @@
 // Compares the package with a model that lists each family's sets, and shares no code with it.
 
 import random
-import zdd { Cheapest, Family, Natural, Store }
+import zdd { Cheapest, Family, Natural, OptionRow, Store }
 
 // With so few items, generated families often overlap.
 const item_count = 5
@@ -302,4 +302,27 @@ test "cheapest first gives the listed sets, sorted by their totals" (
 ) {
   expect_cheapest_first(ranks, sets, costs)
   expect_cheapest_first(ranks, sets, costs.map(cost => cost % 3))
+}
+
+fn expect_option_table(ranks: Ranks, sets: [Bits], costs: [Int]) {
+  var store = Store.new(rank_in(_, ranks))
+  both = from_sets(edit store, sets)
+  table = store.option_table(both.family, item => costs[item])
+
+  everything = store.single(items_of((1 << item_count) - 1))
+  in_order = store.sets(everything).first() else panic("it has one set")
+  expect table == in_order.filter_map(item => {
+    having = both.sets.map(items_of).filter(items => items.has(item))
+    lowest_total = try having.map(items => total_of(items, costs)).min()
+    OptionRow { item, count: Natural(u64(having.size)), lowest_total }
+  })
+}
+
+test "an option table has the rows that the listed sets give" (
+  ranks: Ranks,
+  sets: List<Bits>,
+  costs: [Int; item_count],
+) {
+  expect_option_table(ranks, sets, costs)
+  expect_option_table(ranks, sets, costs.map(cost => cost % 3))
 }

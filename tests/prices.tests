@@ -3,7 +3,7 @@
 import random
 import sim
 import tasks
-import zdd { Cheapest, CheapestFirst, Family, Store, itself }
+import zdd { Cheapest, CheapestFirst, Family, Natural, OptionRow, Store, itself }
 
 fn numbers(size: Size) -> List<Int> { List.filled_by(size, number => number) }
 
@@ -46,6 +46,8 @@ test "a price range doesn't step through 10^18 amounts" {
   bound: i128 = 1_000_000_000_000_000_000
   cheap = store.price_range(all, item => 1 << item, at_most: bound)
   expect store.count(cheap).to_int() == 1_000_000_000_000_000_001 and store.node_count(cheap) == 118
+  expect rows_of(store.option_table(cheap, item => 1 << item))[59]
+    == "59: 423539247696576513 from 576460752303423488"
 
   dear = store.price_range(all, item => 1 << item, at_least: bound + 1)
   expect dear == store.difference(all, cheap)
@@ -96,6 +98,39 @@ test "cheapest first goes on after its family is reclaimed" {
   expect first_members(members, 4) == [(1, [1]), (2, [2]), (3, [3])]
 }
 
+fn rows_of(table: [OptionRow<Int>]) -> List<Text> {
+  table.map(row => "{row.item}: {row.count} from {row.lowest_total}")
+}
+
+test "an option table takes costs that are zero or negative" {
+  var store = Store<Int>.new(itself)
+  (all, bare) = (store.subsets([1, 2, 3]), store.single([]))
+  expect rows_of(store.option_table(all, around_zero))
+    == ["1: 4 from -2", "2: 4 from -2", "3: 4 from 0"]
+  expect store.option_table(bare, around_zero).is_empty()
+}
+
+test "an option table's counts are exact beyond 64 bits" {
+  var store = Store<Int>.new(itself)
+  all = store.subsets(numbers(200))
+  count = Natural.from_limbs([0, 0, 0, 1 << 7])
+  expect store.option_table(all, _ => 0)
+    == numbers(200).map(item => OptionRow { item, count, lowest_total: 0 })
+}
+
+test "each row agrees with filtering by its item, where counts have several limbs" {
+  set_time_limit(120s)
+  var store = Store<Int>.new(itself)
+  family = store.subsets_of_size(numbers(240), 50)
+  costs = numbers(240).map(item => item * 37 % 101 - 30)
+  table = store.option_table(family, item => costs[item])
+  for item in 0..240 by 7 {
+    having = store.containing(family, [item])
+    expect table[item].item == item and table[item].count == store.count(having)
+    expect store.cheapest(having, other => costs[other])?.cost == table[item].lowest_total
+  }
+}
+
 // The model's five items are too few for a long chain of low children, or many answers at a node.
 test "each call agrees with the listed sets of up to 60 items" (seed: Int) {
   var store = Store<Int>.new(itself), rng = random.new(seed)
@@ -116,13 +151,14 @@ test "each call agrees with the listed sets of up to 60 items" (seed: Int) {
     == store.from_sets(in_range.map(member => member.items))
 }
 
-type Call = price_range | cheapest_first
+type Call = price_range | cheapest_first | option_table
 
 fn make<E>(call: Call, edit store: Store<Int>, family: Family<Int>, cost_of: fn(Int) -> Int fails E)
     fails E {
   match call {
     :price_range => _ = store.price_range(family, cost_of, each(4, 9), 6)
     :cheapest_first => _ = store.cheapest_first(family, cost_of).count()
+    :option_table => _ = store.option_table(family, cost_of)
   }
 }
 
