@@ -6,9 +6,16 @@
 // Banbara, Horiyama, Kawahara, Takigawa and Yamaguchi.
 
 import sorted { SortedMap }
+import ./cheapest { least_total, prices_all, total }
+import ./combine
 import ./forest { Forest }
-import ./nodes { NodeId, no_sets }
+import ./levels { Levels }
+import ./meaning { Items, Tree, begins_with, branched, has, is_unambiguous }
+import ./nodes { ItemId, NodeId, no_sets }
 import ./priced { Priced }
+import ./shortcuts
+
+part proofs/budget
 
 // Which sets of a node of the priced diagram cost at most the budget?
 data Question { id: NodeId, budget: i128 }
@@ -26,23 +33,106 @@ type Answers {
   found: List<SortedMap<i128, Answer>>,
 }
 
+// Returns the family of the sets whose totals are between the bounds, both included.
+pub fn between<Rank: Key + Ordered + Owned>(
+  edit forest: Forest<Rank>,
+  edit levels: Levels,
+  priced: Priced,
+  at_least: i128?,
+  at_most: i128?,
+) -> NodeId {
+  spec tree = priced.diagram.tree()
+  spec costs = priced.costs
+  spec was_ready = old (forest.is_valid()
+    and levels.is_idle()
+    and priced.is_valid()
+    and priced.diagram.is_from(forest)
+    and prices_all(tree, costs))
+
+  claim if was_ready {
+    forest.extends(old forest) and levels.is_idle() and result < forest.size()
+  }
+
+  claim if was_ready {
+    is_price_range(tree, costs, at_least, at_most, forest.tree(result))
+  }
+
+  // Either bound alone might take a huge diagram.
+  if at_least is some(least) and at_most is some(most) and least > most { return no_sets }
+
+  cheap_enough = if at_most is some(most) {
+    up_to(edit forest, priced, most)
+  } else {
+    priced.diagram.forest_ids[priced.diagram.root]
+  }
+
+  too_cheap = if at_least is some(least) and least > i128.min_value() {
+    up_to(edit forest, priced, least - 1)
+  } else {
+    no_sets
+  }
+
+  kept = shortcuts.combined(edit forest, edit levels, :difference, cheap_enough, too_cheap)
+  prove every set: Items {
+    if was_ready {
+      has(forest.tree(kept), set.ids)
+        == (has(tree, set.ids) and is_between(total(set.ids, costs), at_least, at_most))
+    }
+  } by {
+    combine.combines_at(
+      :difference,
+      forest.tree(cheap_enough),
+      forest.tree(too_cheap),
+      forest.tree(kept),
+      set.ids,
+    )
+    if at_most is some(most) { affordable_has(tree, costs, most, set.ids) }
+    if at_least is some(least) { affordable_has(tree, costs, least - 1, set.ids) }
+    if has(tree, set.ids) {
+      priced.has_node(priced.diagram.root)
+      cheapest.none_costs_less(tree, costs, set.ids)
+    }
+  }
+
+  kept
+}
+
 // Returns the family of the sets that cost at most the budget. This keeps its own stack, since a
 // diagram can be as deep as there are items.
-pub fn up_to<Rank: Key + Ordered + Owned>(
+fn up_to<Rank: Key + Ordered + Owned>(
   edit forest: Forest<Rank>,
   priced: Priced,
   budget: i128,
 ) -> NodeId {
+  spec was_ready = old (forest.is_valid() and priced.is_valid() and priced.diagram.is_from(forest))
+
+  claim if was_ready { forest.extends(old forest) and result < forest.size() }
+  claim if was_ready {
+    forest.tree(result) == affordable(priced.diagram.tree(), priced.costs, budget)
+  }
+
   var answers = Answers {
     most: greatest_totals(priced),
     found: List.filled_by(priced.size(), _ => SortedMap<i128, Answer>.new()),
   }
 
   var waiting = List<Question>(), question = Question { id: priced.diagram.root, budget }
+  proof if was_ready { answers.knows(forest, priced, question) }
   if answers.known(priced, question) is some(answer) { return answer.root }
   first_new = forest.size()
   loop {
+    invariant if was_ready { forest.extends(old forest) }
+    invariant if was_ready { answers.are_sound(forest, priced) }
+    invariant if was_ready {
+      (waiting.first() else question) == Question { id: priced.diagram.root, budget }
+    }
+
+    invariant if was_ready {
+      question.id >= 2 and every other in waiting { other.id >= 2 }
+    }
+
     (node, cost) = (priced.node(question.id), priced.cost(question.id))
+    proof if was_ready { priced.has_node(question.id) }
     without = Question { id: node.low, budget: question.budget }
     low = answers.known(priced, without) else {
       waiting.push(replace(edit question, without))
@@ -55,9 +145,28 @@ pub fn up_to<Rank: Key + Ordered + Owned>(
       continue
     }
 
+    proof if was_ready {
+      answers.knows(forest, priced, without)
+      answers.knows(forest, priced, with_item)
+    }
+
+    spec (earlier, before) = (forest, answers)
     root = forest.branch(node.item, low.root, high.root)
     answer = Answer { from: max(low.from, high.from + cost), to: min(low.to, high.to + cost), root }
     _ = answers.found[question.id].put(answer.to, answer)
+    proof if was_ready {
+      joins_answers(
+        priced.tree(question.id),
+        priced.costs,
+        low,
+        earlier.tree(low.root),
+        high,
+        earlier.tree(high.root),
+        answer,
+      )
+      before.stay_sound(earlier, forest, priced)
+    }
+
     question = waiting.pop() else {
       forest.note_whole(first_new)
       return root
@@ -80,18 +189,54 @@ fn Answers.known(self, priced: Priced, question: Question) -> Answer? {
     return Answer { from: @most[id], to: unlimited, root: priced.diagram.forest_ids[id] }
   }
 
-  var later = @found[id].iter().at_least(budget)
+  look_up(@found[id], budget)
+}
+
+inline fn look_up(found: SortedMap<i128, Answer>, budget: i128) -> Answer? {
+  claim if found.is_valid() and result is some(answer) {
+    answer.from <= budget
+      and any entry in found.entries() { entry.value == answer and budget <= entry.key }
+  }
+
+  var later = found.iter().at_least(budget)
   entry = try later.next()
   if entry.value.from <= budget { entry.value } else { none }
 }
 
 fn greatest_totals(priced: Priced) -> List<i128> {
+  claim if priced.is_valid() { are_greatest(priced, result, priced.size()) }
+
   var most = List.filled(priced.size(), i128(0))
   for id in 2..priced.size() {
+    invariant if priced.is_valid() { are_greatest(priced, most, id) }
+
+    proof if priced.is_valid() { priced.has_node(id) }
     node = priced.node(id)
     with_item = most[node.high] + priced.cost(id)
     most[id] = if node.low == no_sets { with_item } else { max(most[node.low], with_item) }
   }
 
   most
+}
+
+// The claims above are written in these terms.
+
+// Every item of every member has a cost, and `kept` has just the members whose totals are in range.
+pub spec fn is_price_range(
+  tree: Tree,
+  costs: Map<ItemId, Int>,
+  at_least: i128?,
+  at_most: i128?,
+  kept: Tree,
+) -> Bool {
+  opaque
+
+  prices_all(tree, costs) and every set: Items {
+    has(kept, set.ids)
+      == (has(tree, set.ids) and is_between(total(set.ids, costs), at_least, at_most))
+  }
+}
+
+spec fn is_between(amount: Int, at_least: i128?, at_most: i128?) -> Bool {
+  (if at_least is some(least) { least <= amount }) and if at_most is some(most) { amount <= most }
 }

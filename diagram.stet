@@ -19,6 +19,12 @@ pub spec fn Diagram.is_valid(self) -> Bool {
   is_well_linked(@nodes) and @root < @nodes.size and is_unambiguous(@tree())
 }
 
+pub spec fn Diagram.is_from<Rank: Key + Ordered + Owned>(self, forest: Forest<Rank>) -> Bool {
+  @forest_ids.size == @nodes.size and every id, original in @forest_ids {
+    original < forest.size() and forest.tree(original) == tree_of(@nodes, id)
+  }
+}
+
 pub simd fn Diagram.new<Rank: Key + Ordered + Owned>(
   forest: Forest<Rank>,
   root: NodeId,
@@ -26,6 +32,7 @@ pub simd fn Diagram.new<Rank: Key + Ordered + Owned>(
   spec was_ready = forest.is_valid() and root < forest.size()
 
   claim if was_ready { result.is_valid() and result.tree() == forest.tree(root) }
+  claim if was_ready { result.is_from(forest) }
 
   list = forest.nodes.list[..]
   reach = forest.reach(root)

@@ -1,7 +1,12 @@
 // A family's diagram with its items' costs, which is where each way to shop by price starts.
 
+import ./cheapest { least_total, prices_all }
 import ./diagram { Diagram }
-import ./nodes { ItemId, Node, NodeId, no_sets }
+import ./forest { tree_of }
+import ./meaning { Items, Tree, begins_with, has }
+import ./nodes { ItemId, Node, is_well_linked, no_sets }
+
+part proofs/priced
 
 pub type Priced {
   pub readonly diagram: Diagram,
@@ -15,10 +20,26 @@ pub type Priced {
 
 // `cost_of` is called once for each item of the diagram.
 pub fn Priced.new<E>(take diagram: Diagram, cost_of: fn(ItemId) -> Int fails E) -> Priced fails E {
+  spec was_ready = old (diagram.is_valid())
+
+  claim if succeeds { identical(result.diagram, old diagram) }
+  claim if was_ready {
+    if succeeds {
+      result.is_valid() and prices_all(result.diagram.tree(), result.costs)
+    }
+  }
+
+  claim if succeeds {
+    every item, cost in result.costs { cost_of(item) returns given and given == cost }
+  }
+
   size = diagram.nodes.size
   var costs = Map<ItemId, Int>()
   var positions = List.filled(size, u32(0)), least = List.filled(size, i128(0))
   for id in 2..size {
+    invariant every item, cost in costs { cost_of(item) returns given and given == cost }
+    invariant if was_ready { Priced { diagram, costs, positions, least }.is_done_to(id) }
+
     node = diagram.nodes[id]
     position =
       costs.position(node.item) else costs.position_or_insert(node.item, cost_of(node.item))
@@ -27,7 +48,9 @@ pub fn Priced.new<E>(take diagram: Diagram, cost_of: fn(ItemId) -> Int fails E) 
     least[id] = if node.low == no_sets { with_item } else { min(least[node.low], with_item) }
   }
 
-  Priced { diagram, costs, positions, least }
+  priced = Priced { diagram, costs, positions, least }
+  proof if was_ready { priced.is_finished() }
+  priced
 }
 
 // Returns the number of nodes, including the terminals.
@@ -37,3 +60,42 @@ pub fn Priced.node(self, id: Int) -> Node { @diagram.nodes[id] }
 
 // Returns the cost of a node's item.
 pub fn Priced.cost(self, id: Int) -> Int { @costs.value_at(@positions[id]) }
+
+// Claims are written in these terms.
+
+pub spec fn Priced.tree(self, id: Int) -> Tree { tree_of(@diagram.nodes, id) }
+
+pub spec fn Priced.is_valid(self) -> Bool {
+  opaque
+
+  claim if result {
+    @diagram.is_valid() and @positions.size == @size() and @least.size == @size() and @least[1] == 0
+  }
+
+  @diagram.is_valid() and @is_done_to(@size())
+}
+
+// All that's known of a node other than `no_sets`.
+pub proof fn Priced.has_node(self, id: Int) {
+  spec node = @diagram.nodes[id]
+
+  require @is_valid(), 1 <= id < @size()
+
+  claim @least[id] == least_total(@tree(id), @costs)
+  claim if id >= 2 {
+    node.can_be_at(id)
+      and @tree(id) == :fork(node.item, @tree(node.low), @tree(node.high))
+      and @positions[id] < @costs.size
+      and @costs.key_at(@positions[id]) == node.item
+      and @costs.get(node.item) == @costs.value_at(@positions[id])
+  }
+
+  decreases id
+
+  unfold @is_valid()
+  if id >= 2 {
+    prove @is_right_at(id)
+    @has_node(node.high)
+    if node.low != no_sets { @has_node(node.low) }
+  }
+}

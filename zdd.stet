@@ -2,7 +2,7 @@
 
 pub module
 
-import ./budget
+import ./budget { is_price_range }
 import ./cheapest
 import ./combine { Operation, combines }
 import ./counting
@@ -355,24 +355,21 @@ pub fn Store.price_range<Item, Rank, E>(
   at_least: i128? = none,
   at_most: i128? = none,
 ) -> Family<Item> fails E {
+  spec was_valid = (old self).is_valid()
+
+  claim if was_valid and succeeds { @owns(result) and @owns(family) }
+  claim if was_valid and succeeds {
+    any costs: Map<ItemId, Int> {
+      is_price_range(@tree(family), costs, at_least, at_most, @tree(result))
+        and every id, cost in costs {
+          if id < @items.size { cost_of(@items.key_at(id)) returns given and given == cost }
+        }
+    }
+  }
+
   priced = @priced(family, cost_of)
-
-  // Either bound alone might take a huge diagram.
-  if at_least is some(least) and at_most is some(most) and least > most { return @empty() }
-
-  affordable = if at_most is some(most) {
-    budget.up_to(edit @forest, priced, most)
-  } else {
-    @root(family)
-  }
-
-  too_cheap = if at_least is some(least) and least > i128.min_value() {
-    budget.up_to(edit @forest, priced, least - 1)
-  } else {
-    no_sets
-  }
-
-  @family(@combine(:difference, affordable, too_cheap))
+  kept = budget.between(edit @forest, edit @levels, priced, at_least, at_most)
+  @family(kept)
 }
 
 // Goes through the members and their totals, lowest first, and equal ones in the order of `sets`.
@@ -532,6 +529,20 @@ fn Store.priced<Item, Rank, E>(
   family: Family<Item>,
   cost_of: fn(Item) -> Int fails E,
 ) -> Priced fails E {
+  claim if succeeds { @owns(family) }
+  claim if @is_valid() and succeeds {
+    result.is_valid()
+      and result.diagram.is_from(@forest)
+      and result.diagram.tree() == @tree(family)
+      and cheapest.prices_all(@tree(family), result.costs)
+  }
+
+  claim if succeeds {
+    every id, cost in result.costs {
+      if id < @items.size { cost_of(@items.key_at(id)) returns given and given == cost }
+    }
+  }
+
   Priced(Diagram(@forest, @root(family)), id => cost_of(@items.key_at(id)))
 }
 

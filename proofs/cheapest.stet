@@ -1,6 +1,6 @@
 part of cheapest
 
-spec fn least_total(tree: Tree, costs: Map<ItemId, Int>) -> Int {
+pub spec fn least_total(tree: Tree, costs: Map<ItemId, Int>) -> Int {
   :fork(item, low, high) = tree else return 0
   with_item = least_total(high, costs) + (costs.get(item) else 0)
   if low is :no_sets { with_item } else { min(least_total(low, costs), with_item) }
@@ -34,7 +34,7 @@ proof fn best_set_is_cheapest(tree: Tree, costs: Map<ItemId, Int>) {
   }
 }
 
-proof fn none_costs_less(tree: Tree, costs: Map<ItemId, Int>, set: [ItemId]) {
+pub proof fn none_costs_less(tree: Tree, costs: Map<ItemId, Int>, set: [ItemId]) {
   require has(tree, set)
   claim total(set, costs) >= least_total(tree, costs)
 

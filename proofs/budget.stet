@@ -1,0 +1,178 @@
+part of budget
+
+spec fn affordable(tree: Tree, costs: Map<ItemId, Int>, budget: Int) -> Tree {
+  match tree {
+    :no_sets => :no_sets
+    :empty_set => if budget >= 0 { :empty_set } else { :no_sets }
+    :fork(item, low, high) => branched(
+      item,
+      affordable(low, costs, budget),
+      affordable(high, costs, budget - (costs.get(item) else 0)),
+    )
+  }
+}
+
+proof fn affordable_has(tree: Tree, costs: Map<ItemId, Int>, budget: Int, set: [ItemId]) {
+  require is_unambiguous(tree)
+  claim has(affordable(tree, costs, budget), set)
+    == (has(tree, set) and total(set, costs) <= budget)
+
+  if tree is :fork(item, low, high) {
+    affordable_has(low, costs, budget, set)
+    meaning.low_sets_are_members(tree, set)
+    if begins_with(set, item) {
+      affordable_has(high, costs, budget - (costs.get(item) else 0), set[1..])
+    }
+  }
+}
+
+spec fn greatest_total(tree: Tree, costs: Map<ItemId, Int>) -> Int {
+  :fork(item, low, high) = tree else return 0
+  with_item = greatest_total(high, costs) + (costs.get(item) else 0)
+  if low is :no_sets { with_item } else { max(greatest_total(low, costs), with_item) }
+}
+
+spec fn are_greatest(priced: Priced, most: [i128], end: Int) -> Bool {
+  most.size == priced.size()
+    and end <= most.size
+    and every id in 1..end { most[id] == greatest_total(priced.tree(id), priced.costs) }
+}
+
+proof fn affords_none(tree: Tree, costs: Map<ItemId, Int>, budget: Int) {
+  require budget < least_total(tree, costs)
+  claim affordable(tree, costs, budget) is :no_sets
+
+  if tree is :fork(item, low, high) {
+    if low is not :no_sets { affords_none(low, costs, budget) }
+    affords_none(high, costs, budget - (costs.get(item) else 0))
+  }
+}
+
+proof fn affords_all(tree: Tree, costs: Map<ItemId, Int>, budget: Int) {
+  require is_unambiguous(tree), budget >= greatest_total(tree, costs)
+  claim affordable(tree, costs, budget) == tree
+
+  if tree is :fork(item, low, high) {
+    if low is not :no_sets { affords_all(low, costs, budget) }
+    affords_all(high, costs, budget - (costs.get(item) else 0))
+  }
+}
+
+// Each budget of the answer's span leaves just `kept` of the tree.
+spec fn Answer.leaves(self, tree: Tree, costs: Map<ItemId, Int>, kept: Tree) -> Bool {
+  opaque
+
+  every budget in @from..@to + 1 { affordable(tree, costs, budget) == kept }
+}
+
+proof fn Answer.leaves_at(self, tree: Tree, costs: Map<ItemId, Int>, kept: Tree, budget: Int) {
+  require @leaves(tree, costs, kept), @from <= budget <= @to
+  claim affordable(tree, costs, budget) == kept
+}
+
+proof fn joins_answers(
+  tree: Tree,
+  costs: Map<ItemId, Int>,
+  low: Answer,
+  low_kept: Tree,
+  high: Answer,
+  high_kept: Tree,
+  answer: Answer,
+) {
+  require tree is :fork(item, without, with_item)
+    and low.leaves(without, costs, low_kept)
+    and high.leaves(with_item, costs, high_kept)
+    and costs.get(item) is some(cost)
+    and answer.from == max(low.from, high.from + cost)
+    and answer.to == min(low.to, high.to + cost)
+  claim tree is :fork(item, _, _)
+    and answer.leaves(tree, costs, branched(item, low_kept, high_kept))
+
+  if tree is :fork(item, without, with_item) {
+    prove every budget in answer.from..answer.to + 1 {
+      affordable(tree, costs, budget) == branched(item, low_kept, high_kept)
+    } by {
+      low.leaves_at(without, costs, low_kept, budget)
+      high.leaves_at(with_item, costs, high_kept, budget - (costs.get(item) else 0))
+    }
+  }
+}
+
+spec fn Answer.is_for<Rank: Key + Ordered + Owned>(
+  self,
+  forest: Forest<Rank>,
+  priced: Priced,
+  id: Int,
+) -> Bool {
+  @root < forest.size() and @leaves(priced.tree(id), priced.costs, forest.tree(@root))
+}
+
+spec fn Answers.are_sound<Rank: Key + Ordered + Owned>(
+  self,
+  forest: Forest<Rank>,
+  priced: Priced,
+) -> Bool {
+  priced.diagram.is_from(forest)
+    and are_greatest(priced, @most, priced.size())
+    and @found.size == priced.size()
+    and every id, found in @found {
+      found.is_valid() and every entry in found.entries() {
+        entry.key == entry.value.to and entry.value.is_for(forest, priced, id)
+      }
+    }
+}
+
+proof fn Answers.stay_sound<Rank: Key + Ordered + Owned>(
+  self,
+  earlier: Forest<Rank>,
+  forest: Forest<Rank>,
+  priced: Priced,
+) {
+  require @are_sound(earlier, priced), forest.extends(earlier)
+  claim @are_sound(forest, priced)
+}
+
+proof fn Answers.knows<Rank: Key + Ordered + Owned>(
+  self,
+  forest: Forest<Rank>,
+  priced: Priced,
+  question: Question,
+) {
+  spec (id, costs) = (question.id, priced.costs)
+  spec tree = priced.tree(id)
+
+  require forest.is_valid(), priced.is_valid(), @are_sound(forest, priced), id < priced.size()
+
+  claim if @known(priced, question) is some(answer) {
+    answer.is_for(forest, priced, id)
+      and forest.tree(answer.root) == affordable(tree, costs, question.budget)
+  }
+
+  forest.is_fit_for_queries(priced.diagram.forest_ids[id])
+  if @known(priced, question) is some(answer) {
+    if id == no_sets {
+      prove answer.leaves(tree, costs, :no_sets)
+    } else if question.budget < priced.least[id] {
+      priced.has_node(id)
+      affords_none(tree, costs, question.budget)
+      prove every budget in answer.from..answer.to + 1 {
+        affordable(tree, costs, budget) is :no_sets
+      } by {
+        affords_none(tree, costs, budget)
+      }
+
+      prove answer.leaves(tree, costs, :no_sets)
+    } else if question.budget >= @most[id] {
+      affords_all(tree, costs, question.budget)
+      prove every budget in answer.from..answer.to + 1 {
+        affordable(tree, costs, budget) == tree
+      } by {
+        affords_all(tree, costs, budget)
+      }
+
+      prove answer.leaves(tree, costs, tree)
+    } else {
+      answer.leaves_at(tree, costs, forest.tree(answer.root), question.budget)
+    }
+  }
+}
