@@ -2,7 +2,7 @@
 // times, and for the plain ones, which take the counts and totals too large for the quick ones.
 
 import ./forest { Forest, renumbering_keeps_trees, tree_of }
-import ./meaning { Tree, is_unambiguous }
+import ./meaning { Tree, is_unambiguous, repeats_first }
 import ./nodes { Node, NodeId, is_well_linked, renumbering_is_sound }
 
 // A node's id is its position in the list. The terminals come first, and children come before their
@@ -16,8 +16,12 @@ pub type Diagram {
 pub spec fn Diagram.tree(self) -> Tree { tree_of(@nodes, @root) }
 
 pub spec fn Diagram.is_valid(self) -> Bool {
-  is_well_linked(@nodes) and @root < @nodes.size and is_unambiguous(@tree())
+  is_well_linked(@nodes)
+    and @root < @nodes.size
+    and every id in 0..@nodes.size { is_well_formed(tree_of(@nodes, id)) }
 }
+
+spec fn is_well_formed(tree: Tree) -> Bool { is_unambiguous(tree) and not repeats_first(tree) }
 
 pub spec fn Diagram.is_from<Rank: Key + Ordered + Owned>(self, forest: Forest<Rank>) -> Bool {
   @forest_ids.size == @nodes.size and every id, original in @forest_ids {
@@ -42,7 +46,11 @@ pub simd fn Diagram.new<Rank: Key + Ordered + Owned>(
   position = ids.partition_point(id => id < root)
   proof if was_ready {
     renumbering_keeps_trees(list, nodes, ids)
-    forest.is_fit_for_queries(root)
+    prove every id in 0..nodes.size { is_well_formed(tree_of(nodes, id)) } by {
+      forest.is_fit_for_queries(ids[id])
+      forest.reduces(ids[id])
+      meaning.cannot_repeat(forest.order.ranks, tree_of(nodes, id))
+    }
   }
 
   Diagram { nodes, root: NodeId(position), forest_ids: ids }

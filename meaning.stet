@@ -80,3 +80,12 @@ pub spec fn is_unambiguous(tree: Tree) -> Bool {
 spec fn may_begin(tree: Tree, item: ItemId) -> Bool {
   tree is :fork(first, low, _) and (first == item or may_begin(low, item))
 }
+
+pub spec fn mentions(tree: Tree, item: ItemId) -> Bool {
+  tree is :fork(first, low, high) and (first == item or mentions(low, item) or mentions(high, item))
+}
+
+// Some set has the tree's first item twice.
+pub spec fn repeats_first(tree: Tree) -> Bool {
+  tree is :fork(item, _, high) and mentions(high, item)
+}

@@ -94,13 +94,36 @@ pub fn add(edit limbs: List<u64>, a: Count, b: Count) -> Count {
 // A sum of products of counts. Unlike a Natural, it may have zeros for its highest limbs.
 pub type Sum { limbs: List<u64> }
 
-pub fn Sum.new() -> Sum { Sum { limbs: [] } }
+pub spec fn Sum.value(self) -> Int { value_of(@limbs) }
 
-pub fn Sum.total(self) -> Natural { Natural.from_limbs(@limbs) }
+pub fn Sum.new() -> Sum {
+  claim result.value() == 0
+
+  Sum { limbs: [] }
+}
+
+pub fn Sum.total(self) -> Natural {
+  claim result.value() == @value()
+
+  Natural.from_limbs(@limbs)
+}
 
 pub inline fn Sum.add_product(edit self, limbs: [u64], a: Count, b: Count) {
+  spec was_ready = is_count(limbs, a) and is_count(limbs, b)
+
+  claim if was_ready {
+    @value() == (old self).value() + count_value(limbs, a) * count_value(limbs, b)
+  }
+
+  proof if was_ready { has_value(limbs, a) }
   if a < large { return @add_multiple(limbs, b, a, 0) }
   for place, factor in large_limbs(limbs, a) {
+    invariant if was_ready {
+      @value() == (old self).value() + lowest(limbs_of(limbs, a), place) * count_value(limbs, b)
+    }
+
+    proof if was_ready { natural.next_limb(limbs_of(limbs, a), place) }
+
     // Each free item doubles a count, so the longest ones are mostly zeros.
     if factor != 0 { @add_multiple(limbs, b, factor, place) }
   }
@@ -108,34 +131,63 @@ pub inline fn Sum.add_product(edit self, limbs: [u64], a: Count, b: Count) {
 
 // Here and below, what's added is first moved up by `place` limbs.
 inline fn Sum.add_multiple(edit self, limbs: [u64], count: Count, factor: u64, place: Size) {
+  spec was_ready = is_count(limbs, count)
+
+  claim if was_ready {
+    @value() == (old self).value() + count_value(limbs, count) * factor * weight(place)
+  }
+
+  proof if was_ready { has_value(limbs, count) }
   if count < large {
     return @add_carry(@add_limb(count, factor, 0, place), place + 1)
   }
 
   own = large_limbs(limbs, count)
   var carry: u64 = 0
-  for at, other in own { carry = @add_limb(other, factor, carry, place + at) }
+  for at, other in own {
+    invariant @value() + carry * weight(place + at)
+      == (old self).value() + lowest(own, at) * factor * weight(place)
+
+    proof natural.next_limb(own, at)
+    proof weights_multiply(place, at)
+    carry = @add_limb(other, factor, carry, place + at)
+  }
 
   @add_carry(carry, place + own.size)
 }
 
 // Adds `x * y + carry` to one limb, and returns what's left for the next.
 inline fn Sum.add_limb(edit self, x: u64, y: u64, carry: u64, place: Size) -> u64 {
-  while @limbs.size <= place { @limbs.push(0) }
+  claim @value() + result * weight(place + 1)
+    == (old self).value() + (x * y + carry) * weight(place)
+
+  while @limbs.size <= place {
+    invariant @value() == (old self).value()
+
+    proof natural.pushed(@limbs, 0)
+    @limbs.push(0)
+  }
 
   sum = i128(x *% y) + carry + @limbs[place]
+  proof changes_limb(@limbs, place, u64.wrap(sum))
   @limbs[place] = u64.wrap(sum)
   x.mul_high(y) + u64(sum >> 64)
 }
 
 inline fn Sum.add_carry(edit self, take carry: u64, take place: Size) {
+  claim @value() == old (@value() + carry * weight(place))
+
   while carry != 0 {
+    invariant @value() + carry * weight(place) == old (@value() + carry * weight(place))
+
     carry = @add_limb(0, 0, carry, place)
     place += 1
   }
 }
 
 inline fn large_limbs(limbs: [u64], count: Count) -> [u64] {
+  claim if is_count(limbs, count) { result == limbs_of(limbs, count) }
+
   start = Size(count - large)
   limbs[start + 1..start + 1 + Size(limbs[start])]
 }

@@ -390,12 +390,36 @@ pub fn Store.option_table<Item, Rank, E>(
   family: Family<Item>,
   cost_of: fn(Item) -> Int fails E,
 ) -> List<OptionRow<Item>> fails E {
+  claim if @is_valid() and succeeds {
+    any costs: Map<ItemId, Int> {
+      @is_option_table(family, costs, result) and every id, cost in costs {
+        if id < @items.size { cost_of(@items.key_at(id)) returns given and given == cost }
+      }
+    }
+  }
+
   priced = @priced(family, cost_of)
   rows = options.rows(priced)
-  @forest.in_order(priced.costs.keys()).map(id => {
+  ids = @forest.in_order(priced.costs.keys())
+  var table = List<OptionRow<Item>>()
+  for at, id in ids {
+    invariant table.size == at
+    invariant if @is_valid() {
+      every done in 0..at { @is_row(family, priced.costs, ids[done], table[done]) }
+    }
+
     row = rows[priced.costs.position(id) else panic("each item has a cost")]
-    OptionRow { item: copy @items.key_at(id), count: row.count.total(), lowest_total: row.least }
-  })
+    table.push(OptionRow {
+      item: copy @items.key_at(id),
+      count: row.count.total(),
+      lowest_total: row.least,
+    })
+  }
+
+  spec listed = Items { ids }
+  prove if @is_valid() { @forest.is_sorted(listed.ids) }
+  prove if @is_valid() { @is_option_table(family, priced.costs, table) }
+  table
 }
 
 // Returns a member, or none if the family has no sets. Each is equally likely if every call of
@@ -651,6 +675,33 @@ pub spec fn Store.is_cheapest(
       and found.cost == best.cost
       and cheapest.is_cheapest(@tree(family), costs, best)
   }
+}
+
+// Every item of every member has a cost, and each item with a cost has a row, in the store's order.
+pub spec fn Store.is_option_table(
+  self,
+  family: Family<Item>,
+  costs: Map<ItemId, Int>,
+  table: [OptionRow<Item>],
+) -> Bool {
+  cheapest.prices_all(@tree(family), costs) and any listed: Items {
+    @forest.is_sorted(listed.ids)
+      and (every id: ItemId { listed.ids.has(id) == costs.has(id) })
+      and table.size == listed.ids.size
+      and every at, row in table { @is_row(family, costs, listed.ids[at], row) }
+  }
+}
+
+pub spec fn Store.is_row(
+  self,
+  family: Family<Item>,
+  costs: Map<ItemId, Int>,
+  id: ItemId,
+  row: OptionRow<Item>,
+) -> Bool {
+  id < @items.size
+    and identical(row.item, @items.key_at(id))
+    and options.is_row(@tree(family), costs, id, row.count.value(), row.lowest_total)
 }
 
 spec fn Store.is_handle(self, family: Family<Item>, id: Int) -> Bool {

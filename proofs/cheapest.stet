@@ -6,7 +6,7 @@ pub spec fn least_total(tree: Tree, costs: Map<ItemId, Int>) -> Int {
   if low is :no_sets { with_item } else { min(least_total(low, costs), with_item) }
 }
 
-spec fn best_set(tree: Tree, costs: Map<ItemId, Int>) -> [ItemId] {
+pub spec fn best_set(tree: Tree, costs: Map<ItemId, Int>) -> [ItemId] {
   :fork(item, low, high) = tree else return []
   if low is not :no_sets and least_total(low, costs) == least_total(tree, costs) {
     best_set(low, costs)
@@ -15,7 +15,7 @@ spec fn best_set(tree: Tree, costs: Map<ItemId, Int>) -> [ItemId] {
   }
 }
 
-proof fn best_set_is_cheapest(tree: Tree, costs: Map<ItemId, Int>) {
+pub proof fn best_set_is_cheapest(tree: Tree, costs: Map<ItemId, Int>) {
   require is_unambiguous(tree), tree is not :no_sets
   claim has(tree, best_set(tree, costs))
     and total(best_set(tree, costs), costs) == least_total(tree, costs)

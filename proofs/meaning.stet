@@ -101,6 +101,23 @@ proof fn cannot_begin<Rank: Exact + Ordered>(ranks: [Rank], item: ItemId, tree: 
   claim not may_begin(tree, item)
 }
 
+pub proof fn cannot_repeat<Rank: Exact + Ordered>(ranks: [Rank], tree: Tree) {
+  require is_reduced(ranks, tree)
+  claim not repeats_first(tree)
+
+  if tree is :fork(item, _, high) { cannot_mention(ranks, item, high) }
+}
+
+proof fn cannot_mention<Rank: Exact + Ordered>(ranks: [Rank], item: ItemId, tree: Tree) {
+  require is_reduced(ranks, tree), starts_after(ranks, item, tree)
+  claim not mentions(tree, item)
+
+  if tree is :fork(_, low, high) {
+    cannot_mention(ranks, item, low)
+    cannot_mention(ranks, item, high)
+  }
+}
+
 pub proof fn low_sets_are_members(tree: Tree, set: [ItemId]) {
   require is_unambiguous(tree)
   claim if tree is :fork(item, low, _) and has(low, set) {

@@ -61,3 +61,18 @@ proof fn is_large_sum(earlier: [u64], limbs: [u64], a: [u64], b: [u64], total: [
 
   natural.bounds(total[..total.size - 1])
 }
+
+proof fn weights_multiply(a: Int, b: Int) {
+  require a >= 0, b >= 0
+  claim weight(a + b) == weight(a) * weight(b)
+  decreases b
+
+  if b > 0 { weights_multiply(a, b - 1) }
+}
+
+proof fn changes_limb(limbs: [u64], at: Int, next: u64) {
+  require 0 <= at < limbs.size
+  claim value_of(limbs.with_item_at(at, next)) == value_of(limbs) + (next - limbs[at]) * weight(at)
+
+  if at < limbs.size - 1 { changes_limb(limbs[..limbs.size - 1], at, next) }
+}
