@@ -25,9 +25,10 @@ import ./uniting
 
 part proofs/store
 
-// What claims call a family's sets, and one set. Only proofs can use them.
+// What claims call a family's sets, one set, and sets with their costs. Only proofs can use them.
 pub type Tree = meaning.Tree
 pub type Items = meaning.Items
+pub type Listing = ranking.Listing
 
 // A whole number of any size.
 pub type Natural = natural.Natural
@@ -379,6 +380,20 @@ pub fn Store.cheapest_first<Item, Rank, E>(
   family: Family<Item>,
   cost_of: fn(Item) -> Int fails E,
 ) -> CheapestFirst<Item> fails E {
+  claim if @is_valid() and succeeds {
+    result.is_valid()
+      and result.last_given() == -1
+      and result.listing().tree == @tree(family)
+      and cheapest.prices_all(@tree(family), result.listing().costs)
+      and @lists(result.items, result.listing().costs.keys())
+  }
+
+  claim if succeeds {
+    every id, cost in result.listing().costs {
+      if id < @items.size { cost_of(@items.key_at(id)) returns given and given == cost }
+    }
+  }
+
   priced = @priced(family, cost_of)
   CheapestFirst { items: @items_of(priced.costs.keys()), ranking: Ranking(priced) }
 }
@@ -810,8 +825,36 @@ pub Sets<Item, Rank> is Iterator {
 // An iterator over one family's members, from the cheapest up. It doesn't need its store.
 pub type CheapestFirst<Item: Copy + Owned> { items: List<Item>, ranking: Ranking }
 
+pub spec fn CheapestFirst.is_valid(self) -> Bool { @ranking.is_valid() }
+
+pub spec fn CheapestFirst.listing(self) -> Listing { @ranking.listing() }
+
+// The number that a Catalog has for the last member that was given, or -1 before the first.
+pub spec fn CheapestFirst.last_given(self) -> Int { @ranking.last() }
+
+// The items are those that the iterator has for these ids, in the same order.
+pub spec fn CheapestFirst.lists(self, items: [Item], ids: [ItemId]) -> Bool {
+  items.size == ids.size and every at, id in ids {
+    any position in 0..@items.size {
+      @listing().costs.keys().get(position) == id and identical(items[at], @items[position])
+    }
+  }
+}
+
 pub CheapestFirst<Item> is Iterator {
   fn next(edit self) -> Cheapest<Item>? {
+    spec was_valid = (old self).is_valid()
+    spec last = (old self).last_given()
+
+    claim identical(@items, old @items) and identical(@listing(), (old self).listing())
+    claim if was_valid { @is_valid() }
+    claim if was_valid and result is none { @listing().is_last(last) and @last_given() == last }
+    claim if was_valid and result is some(member) {
+      @listing().is_next(last, @last_given())
+        and member.cost == @listing().total(@last_given())
+        and @lists(member.items, counting.set_at(@listing().tree, @last_given()))
+    }
+
     ranked = try @ranking.next()
     Cheapest { items: ranked.positions.map(position => copy @items[position]), cost: ranked.total }
   }
