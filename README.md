@@ -23,7 +23,7 @@ fn main() {
 }
 ```
 
-demo/configurator.stet counts and prices a shop's bicycles, and demo/tilings.stet draws a random domino tiling.
+demo/configurator.stet counts a shop's bicycles and shops among them by price, and demo/tilings.stet draws a random domino tiling.
 
 | To | Call the store's |
 |-|-|
@@ -33,10 +33,46 @@ demo/configurator.stet counts and prices a shop's bicycles, and demo/tilings.ste
 | Look at members | `has(family, items)`, and `sets(family)`, an iterator that you can stop early |
 | Count | `count(family)`, a `Natural` of any size that prints in decimal |
 | Optimise | `cheapest(family, cost_of)`, where an item's cost is any Int |
+| Shop by price | `price_range(family, cost_of, at_least, at_most)`, `cheapest_first(family, cost_of)`, `option_table(family, cost_of)` |
 | Sample | `sample(family, random_bits)`. To draw many, or to find a set by its number, make a `catalog(family)` |
 | Watch and free memory | `node_count(family)`, `size()`, `keep_only(families)` |
 
 Compare two families of one store with `==`, which takes constant time.
+
+## Shopping by price
+A member's total is the sum of its items' costs, which may be zero or negative. Totals and bounds are i128s, and exact.
+
+```stet
+import local/zdd { Store, itself }
+
+fn price(topping: Int) -> Int { 100 * topping }
+
+fn main() {
+  var store = Store<Int>.new(itself)
+  pizzas = store.subsets_of_size([1, 2, 3, 4], 2)
+
+  // Both bounds are included, and either can be left out. This is a family like any other.
+  affordable = store.price_range(pizzas, price, at_least: 400, at_most: 600)
+
+  // Equal totals come in the order of `sets`.
+  for pizza in store.cheapest_first(affordable, price) {
+    if pizza.cost > 500 { break }
+    Console.print("{pizza.cost} {pizza.items}")  // 400 [1, 3], then 500 [2, 3] and 500 [1, 4]
+  }
+
+  // Each item that's in some member has a row, in the store's order.
+  for row in store.option_table(affordable, price) {
+    Console.print("{row.item} is in {row.count}, from {row.lowest_total}")  // 1 is in 2, from 400
+  }
+}
+```
+
+Like `cheapest`, each call starts by asking once for the cost of each item that's in some member. If `cost_of` fails, so does the call, and the store is unchanged. Only `price_range` adds nodes to the store.
+
+- **A price range's diagram can grow exponentially,** and only memory limits it. In test/shop.stet, one bound turns 7,937 nodes into 703,452, in about a second. It doesn't list members or step through amounts. Its time and memory go by the different sets of members that the bound leaves below each of the family's nodes, which at worst is the product of the two diagrams' sizes.
+- **Two bounds may cost as much as taking each alone and intersecting,** however narrow the range is. The nodes for each bound stay until `keep_only`.
+- **Cheapest first** goes through the diagram a few times to start. Each member that you take then costs time and memory by its number of items, however many others tie with it. That memory is kept until you drop the iterator. It doesn't need the store, so you can build and reclaim while you use it.
+- **An option table** takes about as long as 5 to 13 counts: 50 ms for those 703,452 nodes. It keeps counts for every node, as sampling does. Very long counts cost more, since multiplying them goes by the square of their length.
 
 ## Using it well
 - **Choose the order.** `Store.new(rank_of)` takes a function from an item to its rank, which is an Int unless you say otherwise, as in `Store<Text, Text>`. It can't be a float. Put items that depend on each other close together. Twenty pairs of items that go together take 40 nodes if each is next to its twin, and two million if they're apart. A join can grow exponentially too, and only memory limits it.
@@ -62,13 +98,17 @@ The proofs are about the code that callers really run, and about calls that retu
 - Two families that a store holds are `==` exactly when they have the same sets. The store's nodes always stay properly linked, in order and all different, which is what that rests on.
 - A count is exactly the number of members, at any size. `Natural`'s addition, subtraction and comparison are exact too. Printing a count is only tested.
 - `cheapest` gives none only if there are no sets. Otherwise it gives a member and its total, and no member costs less. That's for a `cost_of` that has no effects and changes nothing. How often it's called, and which of several cheapest members is returned, are only tested.
+- A price range has exactly the members whose totals are within its bounds.
+- `cheapest_first` gives each member with its total. Each is the very next one, by total and then in the order of `sets`, and it ends only when none is left. So none is skipped or repeated.
+- An option table has a row for each item of each member, in the store's order, with exactly the number of members that have it and their lowest total. That other items have no row is only tested.
+- Those three are also for a `cost_of` that has no effects and changes nothing. How often it's called, and what happens if it fails, are only tested.
 - A catalog gives each member just one number, and each number below the count a member. `sets` goes through them once each, in that order.
 - A sample is a member, and is none only if there are no sets. That every member is as likely as any other is only tested, by trying every pattern of bits for small families.
 - Building one family never changes another. `keep_only` leaves the families that it's given as they were, and any other is either unchanged or refused from then on. That it frees the nodes which aren't needed is only tested.
 
 ## What's only tested
 As well as what's named above:
-- That calls end, don't panic on valid input, and take the time and memory described here. Indexes and overflow are checked on every call. test/scaling.stet checks that a tiny family's work takes no longer in a large store, test/large.stet runs diagrams of millions of nodes, and test/crowding.stet checks that a union's time doesn't depend on which family was built first.
+- That calls end, don't panic on valid input, and take the time and memory described here. Indexes and overflow are checked on every call. test/scaling.stet checks that a tiny family's work takes no longer in a large store, test/large.stet runs diagrams of millions of nodes, test/shop.stet compares an option table's time with a count's, and test/crowding.stet checks that a union's time doesn't depend on which family was built first.
 - That the store's order is the one that `rank_of` asks for. The answers are proved right in whatever order it has.
 - That a search finds no nodes but a family's own. So `node_count` is only tested, and so is the store's one `tested claim`, which is about its tables' sizes and its shortcuts for searches.
 - That a family from another store is sometimes noticed.
