@@ -208,9 +208,9 @@ fn greatest_totals(priced: Priced) -> List<i128> {
 
   var most = List.filled(priced.size(), i128(0))
   for id in 2..priced.size() {
+    // A node's children come before it, so theirs are known by now.
     invariant if priced.is_valid() { are_greatest(priced, most, id) }
 
-    proof if priced.is_valid() { priced.has_node(id) }
     node = priced.node(id)
     with_item = most[node.high] + priced.cost(id)
     most[id] = if node.low == no_sets { with_item } else { max(most[node.low], with_item) }

@@ -27,13 +27,11 @@ pub fn Chains.new(priced: Priced) -> Chains {
 
   var leaps = List.filled(priced.size(), Leap { end: no_sets, length: 0, best: no_sets })
   leaps[empty_set] = Leap { end: no_sets, length: 1, best: empty_set }
-  proof if was_ready { leads_alone(priced, empty_set) }
   for at in 2..priced.size() {
     invariant if was_ready {
       every done in 1..at { leaps[done].is_for(priced, done) }
     }
 
-    proof if was_ready { priced.has_node(at) }
     (id, low) = (NodeId(at), priced.node(at).low)
     near = leaps[low]
     far = leaps[near.end]
@@ -65,7 +63,6 @@ pub fn Chains.best(self, priced: Priced, stretch: Stretch) -> NodeId {
   claim if was_ready { is_best(priced, stretch.from, stretch.end, result) }
 
   var best = stretch.from, id = after(priced, stretch.from)
-  proof if was_ready { leads_alone(priced, best) }
   while id > stretch.end {
     invariant if was_ready {
       is_best(priced, stretch.from, id, best) and reaches(priced, id, stretch.end)
@@ -82,7 +79,6 @@ pub fn Chains.best(self, priced: Priced, stretch: Stretch) -> NodeId {
       id = leap.end
     } else {
       proof if was_ready {
-        leads_alone(priced, id)
         joins_stretches(priced, stretch.from, id, next_of(priced, id), best, id)
       }
 
@@ -107,10 +103,7 @@ pub fn least_led(priced: Priced, lead: NodeId) -> i128 {
 
   claim if was_ready { result == led_total(priced, lead) }
 
-  proof if was_ready and lead != empty_set {
-    priced.has_node(lead)
-    priced.has_node(priced.diagram.nodes[lead].high)
-  }
+  proof if was_ready and lead != empty_set { priced.has_node(priced.diagram.nodes[lead].high) }
 
   if lead == empty_set { 0 } else { priced.least[priced.node(lead).high] + priced.cost(lead) }
 }

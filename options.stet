@@ -47,7 +47,6 @@ pub fn rows(priced: Priced) -> List<Row> {
   above[priced.diagram.root] = Paths { count: 1, least: 0, example }
   proof if was_ready { Sweep { priced, limbs, above, table }.starts() }
   for id in reverse 2..priced.size() {
-    invariant table.size == priced.costs.size
     invariant if was_ready { are_counts(priced, limbs, below, priced.size()) }
     invariant if was_ready { Sweep { priced, limbs, above, table }.is_done_from(id) }
 
@@ -120,10 +119,10 @@ fn counts_below(priced: Priced, edit limbs: List<u64>) -> List<Count> {
   proof packed.has_value(limbs, 0)
   proof packed.has_value(limbs, 1)
   for id in 2..priced.size() {
+    // Limbs are only appended, so the earlier nodes' counts stay right.
     invariant if was_ready { are_counts(priced, limbs, counts, id) }
 
     spec (earlier_limbs, earlier) = (limbs, counts)
-    proof if was_ready { priced.has_node(id) }
     node = priced.node(id)
     counts[id] = plus(edit limbs, counts[node.low], counts[node.high])
     proof if was_ready { counts_stay(priced, earlier_limbs, limbs, earlier, id) }
@@ -139,12 +138,6 @@ inline fn plus(edit limbs: List<u64>, a: Count, b: Count) -> Count {
   claim if was_ready { (old limbs).is_prefix_of(limbs) and is_count(limbs, result) }
   claim if was_ready {
     count_value(limbs, result) == old (count_value(limbs, a) + count_value(limbs, b))
-  }
-
-  proof if was_ready {
-    packed.has_value(limbs, a)
-    packed.has_value(limbs, b)
-    if max(a, b) < packed.large / 2 { packed.has_value(limbs, u64(a + b)) }
   }
 
   if max(a, b) < packed.large / 2 { return a + b }

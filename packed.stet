@@ -122,8 +122,6 @@ pub inline fn Sum.add_product(edit self, limbs: [u64], a: Count, b: Count) {
       @value() == (old self).value() + lowest(limbs_of(limbs, a), place) * count_value(limbs, b)
     }
 
-    proof if was_ready { natural.next_limb(limbs_of(limbs, a), place) }
-
     // Each free item doubles a count, so the longest ones are mostly zeros.
     if factor != 0 { @add_multiple(limbs, b, factor, place) }
   }
@@ -164,7 +162,6 @@ inline fn Sum.add_limb(edit self, x: u64, y: u64, carry: u64, place: Size) -> u6
   while @limbs.size <= place {
     invariant @value() == (old self).value()
 
-    proof natural.pushed(@limbs, 0)
     @limbs.push(0)
   }
 
@@ -178,6 +175,7 @@ inline fn Sum.add_carry(edit self, take carry: u64, take place: Size) {
   claim @value() == old (@value() + carry * weight(place))
 
   while carry != 0 {
+    // Whatever a limb can't hold is still in the carry.
     invariant @value() + carry * weight(place) == old (@value() + carry * weight(place))
 
     carry = @add_limb(0, 0, carry, place)

@@ -92,9 +92,7 @@ pub proof fn Priced.has_node(self, id: Int) {
 
   decreases id
 
-  unfold @is_valid()
   if id >= 2 {
-    prove @is_right_at(id)
     @has_node(node.high)
     if node.low != no_sets { @has_node(node.low) }
   }

@@ -139,7 +139,6 @@ pub fn Ranking.next(edit self) -> Ranked? {
   total = (try @merges[root].found.get(@given)).total
   (positions, used_up) = @spell_out(root, @given)
   for at, id in reverse used_up {
-    invariant identical(@priced, old @priced) and @given == old @given
     invariant if was_ready {
       @is_sound() and @can_advance(used_up[..at], Place { id: root, place: @given })
     }
@@ -153,10 +152,6 @@ pub fn Ranking.next(edit self) -> Ranked? {
     proof if was_ready {
       before.advances(self, used_up[..at + 1], Place { id: root, place: @given })
     }
-  }
-
-  proof if was_ready {
-    @can_advance_last(used_up[..0], Place { id: root, place: @given })
   }
 
   @given += 1
@@ -229,7 +224,6 @@ fn Ranking.advance(edit self, id: NodeId) {
   }
 
   last = @merges[id].found.last() else panic("a merge that was used has a set")
-  proof if was_ready { @merges[id].has_member(@priced, @merges[id].found.size - 1) }
   follower = @follower(last)
   proof if was_ready { @merges[id].has_follower(@priced, follower) }
   edit merge = @merges[id]

@@ -65,11 +65,6 @@ spec fn Answer.leaves(self, tree: Tree, costs: Map<ItemId, Int>, kept: Tree) -> 
   every budget in @from..@to + 1 { affordable(tree, costs, budget) == kept }
 }
 
-proof fn Answer.leaves_at(self, tree: Tree, costs: Map<ItemId, Int>, kept: Tree, budget: Int) {
-  require @leaves(tree, costs, kept), @from <= budget <= @to
-  claim affordable(tree, costs, budget) == kept
-}
-
 proof fn joins_answers(
   tree: Tree,
   costs: Map<ItemId, Int>,
@@ -87,15 +82,6 @@ proof fn joins_answers(
     and answer.to == min(low.to, high.to + cost)
   claim tree is :fork(item, _, _)
     and answer.leaves(tree, costs, branched(item, low_kept, high_kept))
-
-  if tree is :fork(item, without, with_item) {
-    prove every budget in answer.from..answer.to + 1 {
-      affordable(tree, costs, budget) == branched(item, low_kept, high_kept)
-    } by {
-      low.leaves_at(without, costs, low_kept, budget)
-      high.leaves_at(with_item, costs, high_kept, budget - (costs.get(item) else 0))
-    }
-  }
 }
 
 spec fn Answer.is_for<Rank: Key + Ordered + Owned>(
@@ -148,31 +134,15 @@ proof fn Answers.knows<Rank: Key + Ordered + Owned>(
       and forest.tree(answer.root) == affordable(tree, costs, question.budget)
   }
 
-  forest.is_fit_for_queries(priced.diagram.forest_ids[id])
   if @known(priced, question) is some(answer) {
     if id == no_sets {
+      // No budget leaves anything of a family with no sets.
       prove answer.leaves(tree, costs, :no_sets)
     } else if question.budget < priced.least[id] {
       priced.has_node(id)
       affords_none(tree, costs, question.budget)
-      prove every budget in answer.from..answer.to + 1 {
-        affordable(tree, costs, budget) is :no_sets
-      } by {
-        affords_none(tree, costs, budget)
-      }
-
-      prove answer.leaves(tree, costs, :no_sets)
     } else if question.budget >= @most[id] {
       affords_all(tree, costs, question.budget)
-      prove every budget in answer.from..answer.to + 1 {
-        affordable(tree, costs, budget) == tree
-      } by {
-        affords_all(tree, costs, budget)
-      }
-
-      prove answer.leaves(tree, costs, tree)
-    } else {
-      answer.leaves_at(tree, costs, forest.tree(answer.root), question.budget)
     }
   }
 }

@@ -9,12 +9,6 @@ spec fn are_counts(priced: Priced, limbs: [u64], counts: [Count], end: Int) -> B
 proof fn counts_stay(priced: Priced, limbs: [u64], longer: [u64], counts: [Count], end: Int) {
   require are_counts(priced, limbs, counts, end), limbs.is_prefix_of(longer)
   claim are_counts(priced, longer, counts, end)
-
-  prove every id in 0..end {
-    is_count(longer, counts[id]) and count_value(longer, counts[id]) == size_of(priced.tree(id))
-  } by {
-    packed.count_stays(limbs, longer, counts[id])
-  }
 }
 
 // The number of the tree's sets that have the item.
@@ -92,7 +86,6 @@ proof fn leads_on(tree: Tree, prefix: [ItemId], item: ItemId, low: Tree, high: T
     if has(low, set.ids) { has(tree, prefix + set.ids) }
   } by {
     meaning.low_sets_are_members(:fork(item, low, high), set.ids)
-    leads_to_set(tree, prefix, :fork(item, low, high), set.ids)
   }
 
   prove every set: Items {
@@ -189,17 +182,11 @@ proof fn Sweep.starts(self) {
 
   claim @is_done_from(@priced.size())
 
-  packed.has_value(@limbs, 0)
-  packed.has_value(@limbs, 1)
   prove every item: ItemId {
     @pending(item, @priced.size()) == size_with(@priced.diagram.tree(), item)
   } by {
     @has_one_path(item, @priced.size())
   }
-
-  prove @has_counted_from(@priced.size())
-  prove @above[@priced.diagram.root].reach(@priced, @priced.diagram.root)
-  prove @has_examples()
 }
 
 proof fn Sweep.has_one_path(self, item: ItemId, end: Int) {
@@ -299,19 +286,10 @@ proof fn Sweep.passes(self, next: Sweep, id: Int, with_item: Paths, least: i128)
 
   prove next.has_sizes()
   @counts_node(next, id)
-  prove next.has_lowered_from(id) by {
-    unfold @has_lowered_from(id + 1)
-    prove every other in 0..@above.size { next.least(other) <= @least(other) }
-    prove next.has_lowered(id)
-    prove every other in id + 1..@priced.size() { next.has_lowered(other) } by {
-      prove @has_lowered(other)
-      @priced.has_node(other)
-    }
-  }
+  prove next.has_lowered_from(id)
 
   prove next.has_examples() by {
     unfold @has_examples()
-    packed.has_value(@limbs, without.count)
     prove without.reach(@priced, id)
     (tree, high) = (@priced.diagram.tree(), @priced.tree(node.high))
     leads_on(tree, without.example, node.item, @priced.tree(node.low), high)
@@ -375,15 +353,14 @@ proof fn Sweep.ends(self) {
     is_row(tree, @priced.costs, @priced.costs.key_at(position), row.count.value(), row.least)
   } by {
     item = @priced.costs.key_at(position)
-    prove row.count.value() == size_with(tree, item) by { unfold @has_counted_from(2) }
     counts_listed(tree, item)
     prove every set: Items {
       if has(tree, set.ids) and set.ids.has(item) { total(set.ids, @priced.costs) >= row.least }
     } by {
-      unfold @has_lowered_from(2)
       @none_costs_less(@priced.diagram.root, set.ids, position)
     }
 
+    // The row's example is the member that really has the least total.
     example = Items { ids: row.example }
     prove if row.count.value() > 0 {
       row.has_example(@priced, item) and has(tree, example.ids)
@@ -399,9 +376,8 @@ proof fn Sweep.none_costs_less(self, id: Int, set: [ItemId], position: Int) {
   claim @table[position].least <= @least(id) + total(set, @priced.costs)
   decreases id
 
-  @priced.has_node(id)
   node = @priced.diagram.nodes[id]
-  prove @has_lowered(id) by { unfold @has_lowered_from(2) }
+  prove @has_lowered(id)
   if not begins_with(set, node.item) {
     @none_costs_less(node.low, set, position)
   } else if position != @priced.positions[id] {

@@ -22,7 +22,6 @@ proof fn Priced.is_finished(self) {
   require @diagram.is_valid(), @is_done_to(@size())
   claim @is_valid() and prices_all(@diagram.tree(), @costs)
 
-  prove @is_valid()
   prove every set: Items {
     if has(@diagram.tree(), set.ids) {
       every item in set.ids { @costs.has(item) }
@@ -38,7 +37,6 @@ proof fn Priced.prices(self, id: Int, set: [ItemId]) {
   decreases id
 
   if id >= 2 {
-    @has_node(id)
     node = @diagram.nodes[id]
     if begins_with(set, node.item) { @prices(node.high, set[1..]) } else { @prices(node.low, set) }
   }

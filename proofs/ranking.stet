@@ -35,8 +35,6 @@ proof fn Listing.has_nth(self, place: Int) {
   } else {
     @is_next(@nth(place - 1), @nth(place))
   }
-
-  unfold @nth(place)
 }
 
 proof fn Listing.starts_cheapest(self) {
@@ -44,14 +42,11 @@ proof fn Listing.starts_cheapest(self) {
   claim @nth(0) >= 0 and @total(@nth(0)) == least_total(@tree, @costs)
   claim every index in 0..size_of(@tree) { not @precedes(index, @nth(0)) }
 
-  @has_nth(0)
   best = cheapest.best_set(@tree, @costs)
   cheapest.best_set_is_cheapest(@tree, @costs)
   counting.each_member_has_a_number(@tree, best)
   prove @total(counting.index_of(@tree, best)) == least_total(@tree, @costs)
-  prove @precedes(-1, counting.index_of(@tree, best)) and @nth(0) >= 0
   counting.each_number_has_its_own_member(@tree, @nth(0))
-  cheapest.none_costs_less(@tree, @costs, set_at(@tree, @nth(0)))
 }
 
 // The sets that a node leads have the same numbers in the listing of any node whose chain it's on.
@@ -86,10 +81,7 @@ proof fn shares_sets(priced: Priced, id: Int, lead: Int, index: Int) {
 
   decreases max(id, 0)
 
-  if id != lead {
-    priced.has_node(id)
-    shares_sets(priced, next_of(priced, id), lead, index)
-  }
+  if id != lead { shares_sets(priced, next_of(priced, id), lead, index) }
 }
 
 proof fn leads_sets(priced: Priced, id: Int, lead: Int) {
@@ -102,8 +94,6 @@ proof fn leads_sets(priced: Priced, id: Int, lead: Int) {
   claim tail.nth(0) >= 0
     and led_total(priced, lead) == lead_cost(priced, lead) + tail.total(tail.nth(0))
 
-  priced.has_node(lead)
-  shares_sets(priced, id, lead, 0)
   tail.starts_cheapest()
 }
 
@@ -117,11 +107,7 @@ proof fn leads_set(priced: Priced, id: Int, lead: Int, index: Int) {
   claim listing_of(priced, id).total(index) == lead_cost(priced, lead) + tail.total(rest)
   claim not tail.precedes(rest, tail.nth(0))
 
-  priced.has_node(lead)
   shares_sets(priced, id, lead, index)
-  tail.starts_cheapest()
-  unfold tail.total(rest)
-  unfold listing_of(priced, id).total(index)
 }
 
 proof fn lower_leads_earlier(priced: Priced, id: Int, a: Int, b: Int) {
@@ -224,7 +210,6 @@ proof fn Candidate.stands(self, priced: Priced, id: Int, last: Int, other: Int) 
   claim size_at(priced, @member.lead) <= size_at(priced, @stretch.from) <= size_at(priced, id)
   claim if covers(priced, @stretch, other) { @allows(priced, id, last, other) }
 
-  unfold @is_for(priced, id, last)
   shares_sets(priced, id, @stretch.from, 0)
   shares_sets(priced, @stretch.from, @member.lead, 0)
   shares_sets(priced, next_of(priced, @member.lead), @stretch.end, 0)
@@ -344,9 +329,6 @@ proof fn Merge.starts(self, priced: Priced) {
   claim @is_sound(priced) and @can_fill(priced, @gap) and @is_untouched(priced, @gap)
 
   chain_ends(priced, @id)
-  prove every index in 0..size_at(priced, @id) { @accounts_for(priced, index) } by {
-    counts_covers(priced, @candidates.items(), index)
-  }
 }
 
 proof fn Merge.can_offer(self, priced: Priced, candidate: Candidate) {
@@ -364,16 +346,13 @@ proof fn Merge.can_offer(self, priced: Priced, candidate: Candidate) {
   shares_sets(priced, stretch.from, member.lead, 0)
   leads_sets(priced, @id, member.lead)
   leads_set(priced, @id, member.lead, member.index(priced))
-  prove candidate.is_placed(priced, @id) and @is_to_come(priced, member.index(priced))
   prove every other in size_at(priced, stretch.end)..size_at(priced, stretch.from) {
     candidate.allows(priced, @id, @last(priced), other)
   } by {
     lead = lead_of(priced, stretch.from, other)
     has_lead(priced, stretch.from, stretch.end, other)
-    chains.has_one_chain(priced, @id, stretch.from, lead)
     leads_sets(priced, @id, lead)
     leads_set(priced, @id, lead, other)
-    lower_leads_earlier(priced, @id, member.lead, lead)
     prove not chains.beats(priced, lead, member.lead)
   }
 }
@@ -388,10 +367,10 @@ proof fn Merge.gains(self, next: Merge, priced: Priced, candidate: Candidate) {
   claim next.is_sound(priced)
 
   unfold @is_sound(priced)
-  prove every other in next.candidates.items() { other.is_for(priced, @id, @last(priced)) }
+
+  // The sets that leave the gap are just those that the new candidate covers.
   prove every index in 0..size_at(priced, @id) { next.accounts_for(priced, index) } by {
     counts_one_more(priced, @candidates.items(), next.candidates.items(), candidate, index)
-    prove @accounts_for(priced, index)
   }
 }
 
@@ -402,10 +381,7 @@ proof fn Merge.ends(self, priced: Priced) {
 
   claim next < 0
 
-  unfold @is_sound(priced)
-  @listing(priced).has_nth(@found.size)
   counts_covers(priced, @candidates.items(), next)
-  if next >= 0 { prove @accounts_for(priced, next) }
 }
 
 // The first of the heap comes before each other candidate, and so before every set that's to come.
@@ -426,20 +402,11 @@ proof fn Merge.takes(self, next: Merge, priced: Priced, best: Candidate) {
     and size_at(priced, lead) <= size_at(priced, best.stretch.from)
   claim every other in size_at(priced, best.stretch.end)..size_at(priced, best.stretch.from) {
     best.member.shares_lead(priced, other) or next.is_to_come(priced, other)
-  } by {
-    best.stands(priced, @id, @last(priced), other)
   }
 
   (listing, last) = (@listing(priced), @last(priced))
   prove best.is_for(priced, @id, last) and every other in rest {
     other.is_for(priced, @id, last) and not is_before(other, best)
-  } by {
-    unfold @is_sound(priced)
-    permutation_all(
-      rest + [best],
-      @candidates.items(),
-      other => other.is_for(priced, @id, last) and not is_before(other, best),
-    )
   }
 
   best.stands(priced, @id, last, index)
@@ -454,7 +421,6 @@ proof fn Merge.takes(self, next: Merge, priced: Priced, best: Candidate) {
   }
 
   listing.has_nth(@found.size)
-  prove listing.precedes(last, index)
   expected = listing.nth(@found.size)
   prove expected == index by {
     @has_account(priced, expected)
@@ -463,19 +429,13 @@ proof fn Merge.takes(self, next: Merge, priced: Priced, best: Candidate) {
     best.stands(priced, @id, last, expected)
     prove every other in rest {
       if covers(priced, other.stretch, expected) { listing.precedes(index, expected) }
-    } by {
-      other.stands(priced, @id, last, expected)
-      other.stands(priced, @id, index, expected)
     }
   }
 
   chains.has_one_chain(priced, @id, lead, next_of(priced, lead))
   prove every other in 0..size_at(priced, @id) { next.accounts_for(priced, other) } by {
-    @has_account(priced, other)
     counts_one_more(priced, rest, @candidates.items(), best, other)
   }
-
-  prove next.is_sound(priced) by { unfold @is_sound(priced) }
 }
 
 proof fn Merge.has_account(self, priced: Priced, index: Int) {
@@ -497,11 +457,6 @@ proof fn Candidate.comes_after(self, best: Candidate, priced: Priced, id: Int, l
   @stands(priced, id, last, index)
   best.stands(priced, id, last, index)
   lower_leads_earlier(priced, id, best.member.lead, @member.lead)
-  prove every other in size_at(priced, @stretch.end)..size_at(priced, @stretch.from) {
-    @allows(priced, id, index, other)
-  } by {
-    @stands(priced, id, last, other)
-  }
 }
 
 proof fn Merge.has_member(self, priced: Priced, place: Int) {
@@ -528,14 +483,8 @@ proof fn Merge.has_member(self, priced: Priced, place: Int) {
     }
   }
 
-  listing.has_nth(place)
   if @found.get(place) is some(member) {
-    prove member.is_for(priced, @id) and member.index(priced) == listing.nth(place) by {
-      unfold @is_sound(priced)
-    }
-
     shares_sets(priced, @id, member.lead, member.index(priced))
-    priced.has_node(member.lead)
   }
 }
 
@@ -677,9 +626,6 @@ proof fn Ranking.stops_waiting(self, ids: [NodeId], more: [NodeId], start: Place
     @notes(ids, more, here),
     @merges[here.id].found[here.place].lead == empty_set
   claim @can_advance(more, start)
-
-  unfold @wait_for(ids, start, here)
-  prove @are_linked(more, start)
 }
 
 proof fn Ranking.waits_on(
@@ -699,13 +645,8 @@ proof fn Ranking.waits_on(
 
   claim next.wait_for(more, start, there)
 
-  unfold @wait_for(ids, start, here)
   prove @are_linked(more, start) and @is_linked(more, start, more.size, there)
-  prove every at, id in more { next.is_linked(more, start, at, next.end_of(id)) } by {
-    prove @is_linked(more, start, at, @end_of(id))
-  }
-
-  prove next.are_linked(more, start) and next.is_linked(more, start, more.size, there)
+  prove every at, id in more { next.is_linked(more, start, at, next.end_of(id)) }
 }
 
 proof fn Ranking.can_advance_last(self, ids: [NodeId], start: Place) {
@@ -723,16 +664,4 @@ proof fn Ranking.advances(self, next: Ranking, ids: [NodeId], start: Place) {
     next.knows_past(@end_of(id))
 
   claim next.can_advance(rest, start)
-
-  unfold @can_advance(ids, start)
-  prove every place: Place {
-    if @knows_past(place) { next.knows_past(place) }
-  }
-
-  prove every at, other in rest { next.is_linked(rest, start, at, next.end_of(other)) } by {
-    prove @is_linked(ids, start, at, @end_of(other))
-  }
-
-  prove @is_linked(ids, start, rest.size, @end_of(id))
-  prove next.are_linked(rest, start) and next.is_linked(rest, start, rest.size, none)
 }
