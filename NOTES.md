@@ -14,6 +14,8 @@ None.
 8. A price range has exactly the members whose totals are in the range, and equals any family of that store with the same sets.
 9. Cheapest first never skips or repeats a member, or gives a dearer one before a cheaper one.
 10. Every row of an option table is what I'd get from the listed sets, and no item of a member is missing.
+11. With a limit on a price range, I get either the very family that I'd get without one, or word that it gave up. I never get part of an answer.
+12. A price range that answers has added no more nodes than its limit, and one that gives up has added none.
 
 ## Other rules
 - The ordering is a function from an item to a rank, which is any value that has `<` and can be a Map's key, so not a float.
@@ -21,9 +23,12 @@ None.
 - Items of equal rank are still different items, and go in the order that the store first met them.
 - In a list of items, order and repeats don't matter. A set that's returned has its items in the store's order.
 - Sets are listed and numbered with those that lack an earlier item first. Of several cheapest members, the first in that order is returned, and cheapest first gives equal totals in that order.
-- `cheapest`, `price_range`, `cheapest_first` and `option_table` call `cost_of` once for each item that's in some member, and for no other. The order of those calls may depend on how the family was built. If one fails, so does the call, and the store is unchanged.
-- `price_range` asks for the costs whatever its bounds are. `cheapest_first` asks for them all before it gives any member.
+- `cheapest`, `price_range`, `limited_price_range`, `cheapest_first` and `option_table` call `cost_of` once for each item that's in some member, and for no other. The order of those calls may depend on how the family was built. If one fails, so does the call, and the store is unchanged.
+- A price range asks for the costs whatever its bounds and its limit are. `cheapest_first` asks for them all before it gives any member.
 - A price range includes both bounds, and either may be left out. A lower bound above the upper gives the family with no sets.
+- A price range's limit is the most nodes that it may add to the store, and is any Int from zero up. A negative one panics. Nodes that the store already has don't count, even if no family needs them.
+- With only an upper bound, a price range gives up exactly when its answer has more new nodes than the limit. With a lower bound, the nodes for each bound and for their difference all count toward the one limit.
+- A price range gives up at the first node past its limit, except that it finishes taking the difference for a lower bound. It then frees just the nodes that it added, so every family from before the call still works.
 - An option table has a row for just the items that are in some member, in the store's order.
 - Cheapest first and the option table add no nodes to the store.
 - A family with no sets has no cheapest member and no sample, and those calls return none.
