@@ -86,8 +86,9 @@ pub type Nodes {
 }
 
 // A hash table of the nodes whose youngest child is in one block of ids. It has those that were
-// made when that child was far, and the others up to `filled_to`. A free slot has `no_sets`.
-type Block { slots: List<NodeId> = [], size: Size = 0, filled_to: NodeId = 0 }
+// made when that child was far, and the others up to `filled_to`. A free slot has `no_sets`, and
+// none has an id above `highest`.
+type Block { slots: List<NodeId> = [], size: Size = 0, filled_to: NodeId = 0, highest: NodeId = 0 }
 
 pub fn Nodes.new(widest_window: Size = usual_widest_window) -> Nodes {
   require widest_window.is_power_of_two()
@@ -238,8 +239,7 @@ fn Nodes.branch_far(edit self, node: Node) -> NodeId {
   proof if was_ready { searched.lack(node) }
   @push(node)
   spec pushed = @tables()
-  @blocks[number].slots[slot] = id
-  @blocks[number].size += 1
+  @blocks[number].put(slot, id)
   proof if was_ready {
     takes_slot(@list, searched.block(number).slots, @blocks[number].slots, slot, id)
     pushed.change_block(@tables(), number, id, id, id + 1)
@@ -378,8 +378,13 @@ inline fn Block.add(edit self, list: [Node], id: NodeId) {
     slot = wrap(slot + 1, @slots.size)
   }
 
+  @put(slot, id)
+}
+
+inline fn Block.put(edit self, slot: Int, id: NodeId) {
   @slots[slot] = id
   @size += 1
+  @highest = max(@highest, id)
 }
 
 inline fn Block.add_all(edit self, list: [Node], ids: [NodeId]) {
@@ -592,6 +597,40 @@ inline fn Nodes.index_again(edit self) {
       proof if was_ready { @passes_far(id) }
     }
   }
+}
+
+// Drops the nodes from `end` on. Unlike `keep_only`, this doesn't go through all of the others.
+pub fn Nodes.truncate(edit self, end: Size) {
+  spec was_ready = old (@is_sound())
+
+  require 2 <= end <= @list.size
+  claim if was_ready { @is_sound() and @list == (old @list)[..end] }
+
+  // Growing leaves room for up to twice the nodes anyway, so only more than that is given back.
+  has_doubled = @list.size > 2 * end
+  @list.truncate(end)
+  if has_doubled { @list.shrink_to_fit() }
+
+  last = NodeId(end - 1)
+  block_count = (last >> block_bits) + 1
+  @blocks.truncate(block_count)
+  @last_parents.truncate(block_count)
+  for edit block in @blocks { block.drop_after(@list, last) }
+  for edit parent in @last_parents { parent = min(parent, last) }
+
+  // The dropped nodes took the older ones' places in the ring.
+  @newest.fill(no_sets)
+  @link_from(2, are_all_near: false)
+}
+
+inline fn Block.drop_after(edit self, list: [Node], last: NodeId) {
+  @filled_to = min(@filled_to, last)
+  if @highest <= last { return }
+
+  // Just freeing their slots would cut short the searches that go past them.
+  kept = @slots.filter(id => no_sets < id <= last)
+  self = Block { filled_to: @filled_to }
+  @add_all(list, kept)
 }
 
 // Claims are written in these terms.

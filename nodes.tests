@@ -34,6 +34,29 @@ test "a node is found again however far back its children are" (seed: Int) {
   }
 }
 
+test "truncating forgets the dropped nodes, and no others" (seed: Int) {
+  var rng = random.new(seed)
+  var nodes = Nodes(widest_window: [1, 16, 128, 2048][rng.below(4)])
+  for _ in 0..3 {
+    expect_same_ids(edit nodes, edit rng, [0, 10, 300, 3000][rng.below(4)])
+    before = nodes.list
+    expect_same_ids(edit nodes, edit rng, [0, 10, 300, 3000][rng.below(4)])
+    grown = nodes.list
+    nodes.truncate(before.size)
+    expect nodes.list == before
+    claim nodes.has_right_sizes()
+
+    // The older nodes are all found, and the dropped ones are made again.
+    var again = copy nodes
+    for id in 2..grown.size {
+      Node { item, low, high } = grown[id]
+      expect again.branch(item, low, high) == id
+    }
+
+    expect again.list == grown
+  }
+}
+
 test "copies are found like any other nodes" (seed: Int) {
   var rng = random.new(seed)
   var nodes = Nodes(widest_window: [1, 16, 128, 2048][rng.below(4)])
