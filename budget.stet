@@ -33,14 +33,24 @@ type Answers {
   found: List<SortedMap<i128, Answer>>,
 }
 
-// Returns the family of the sets whose totals are between the bounds, both included.
+// The forest may gain this many nodes, from the id `first_new` on.
+pub data Limit { first_new: Size, new_nodes: Int }
+
+pub const no_limit = Limit { first_new: 0, new_nodes: Int.max_value() }
+
+pub fn Limit.allows(self, forest_size: Size) -> Bool { forest_size - @first_new <= @new_nodes }
+
+// Returns the family of the sets whose totals are between the bounds, both included. If the forest
+// passes the limit, this returns none, and leaves the nodes that it has made for the caller to
+// drop.
 pub fn between<Rank: Key + Ordered + Owned>(
   edit forest: Forest<Rank>,
   edit levels: Levels,
   priced: Priced,
   at_least: i128?,
   at_most: i128?,
-) -> NodeId {
+  limit: Limit,
+) -> NodeId? {
   spec tree = priced.diagram.tree()
   spec costs = priced.costs
   spec was_ready = old (forest.is_valid()
@@ -49,30 +59,29 @@ pub fn between<Rank: Key + Ordered + Owned>(
     and priced.diagram.is_from(forest)
     and prices_all(tree, costs))
 
-  claim if was_ready {
-    forest.extends(old forest) and levels.is_idle() and result < forest.size()
-  }
-
-  claim if was_ready {
-    is_price_range(tree, costs, at_least, at_most, forest.tree(result))
+  claim if was_ready { forest.extends(old forest) and levels.is_idle() }
+  claim if limit.allows(old forest.size()) { (result is not none) == limit.allows(forest.size()) }
+  claim if was_ready and result is some(root) {
+    root < forest.size() and is_price_range(tree, costs, at_least, at_most, forest.tree(root))
   }
 
   // Either bound alone might take a huge diagram.
   if at_least is some(least) and at_most is some(most) and least > most { return no_sets }
 
   cheap_enough = if at_most is some(most) {
-    up_to(edit forest, priced, most)
+    try up_to(edit forest, priced, most, limit)
   } else {
     priced.diagram.forest_ids[priced.diagram.root]
   }
 
   too_cheap = if at_least is some(least) and least > i128.min_value() {
-    up_to(edit forest, priced, least - 1)
+    try up_to(edit forest, priced, least - 1, limit)
   } else {
     no_sets
   }
 
   kept = shortcuts.combined(edit forest, edit levels, :difference, cheap_enough, too_cheap)
+  if not limit.allows(forest.size()) { return none }
   prove every set: Items {
     if was_ready {
       has(forest.tree(kept), set.ids)
@@ -97,18 +106,22 @@ pub fn between<Rank: Key + Ordered + Owned>(
   kept
 }
 
-// Returns the family of the sets that cost at most the budget. This keeps its own stack, since a
-// diagram can be as deep as there are items.
+// Returns the family of the sets that cost at most the budget, or none at the first node past the
+// limit. Every node that it makes is in that family's diagram, so none counts needlessly. This
+// keeps its own stack, since a diagram can be as deep as there are items.
 fn up_to<Rank: Key + Ordered + Owned>(
   edit forest: Forest<Rank>,
   priced: Priced,
   budget: i128,
-) -> NodeId {
+  limit: Limit,
+) -> NodeId? {
   spec was_ready = old (forest.is_valid() and priced.is_valid() and priced.diagram.is_from(forest))
 
-  claim if was_ready { forest.extends(old forest) and result < forest.size() }
-  claim if was_ready {
-    forest.tree(result) == affordable(priced.diagram.tree(), priced.costs, budget)
+  claim if was_ready { forest.extends(old forest) }
+  claim if limit.allows(old forest.size()) { (result is not none) == limit.allows(forest.size()) }
+  claim if was_ready and result is some(root) {
+    root < forest.size()
+      and forest.tree(root) == affordable(priced.diagram.tree(), priced.costs, budget)
   }
 
   var answers = Answers {
@@ -152,6 +165,7 @@ fn up_to<Rank: Key + Ordered + Owned>(
 
     spec (earlier, before) = (forest, answers)
     root = forest.branch(node.item, low.root, high.root)
+    if not limit.allows(forest.size()) { return none }
     answer = Answer { from: max(low.from, high.from + cost), to: min(low.to, high.to + cost), root }
     _ = answers.found[question.id].put(answer.to, answer)
     proof if was_ready {

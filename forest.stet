@@ -282,6 +282,16 @@ pub simd fn Forest.keep_only(edit self, roots: [NodeId]) -> List<NodeId> {
   kept
 }
 
+// Drops the nodes from `end` on, which nothing may refer to any longer. The rest keep their ids.
+pub fn Forest.truncate(edit self, end: Size) {
+  spec was_ready = old (@is_valid())
+
+  claim if was_ready { (old self).extends(self) and @is_valid() and @size() == end }
+
+  @nodes.truncate(end)
+  @wholes.truncate(@wholes.partition_point(whole => whole.root < end))
+}
+
 // The claims above are written in these terms.
 
 pub spec fn Forest.tree(self, id: Int) -> Tree { tree_of(@nodes.list, id) }

@@ -2,7 +2,7 @@
 
 pub module
 
-import ./budget { is_price_range }
+import ./budget { Limit, is_price_range, no_limit }
 import ./cheapest
 import ./combine { Operation, combines }
 import ./counting
@@ -369,7 +369,46 @@ pub fn Store.price_range<Item, Rank, E>(
   }
 
   priced = @priced(family, cost_of)
-  kept = budget.between(edit @forest, edit @levels, priced, at_least, at_most)
+  kept = budget.between(edit @forest, edit @levels, priced, at_least, at_most, no_limit)
+    else panic("no store has enough nodes to pass this limit")
+  @family(kept)
+}
+
+// Does the same, but gives up if that would add more than `max_new_nodes` to the store. It then
+// returns none, and leaves the store with just the nodes that it had. With a lower bound, the nodes
+// that are made along the way count too.
+pub fn Store.limited_price_range<Item, Rank, E>(
+  edit self,
+  family: Family<Item>,
+  cost_of: fn(Item) -> Int fails E,
+  at_least: i128? = none,
+  at_most: i128? = none,
+  max_new_nodes: Int,
+) -> Family<Item>? fails E {
+  spec was_valid = (old self).is_valid()
+
+  require max_new_nodes >= 0
+  claim if was_valid and succeeds and result is some(kept) { @owns(kept) and @owns(family) }
+  claim if was_valid and succeeds and result is some(kept) {
+    any costs: Map<ItemId, Int> {
+      is_price_range(@tree(family), costs, at_least, at_most, @tree(kept))
+        and every id, cost in costs {
+          if id < @items.size { cost_of(@items.key_at(id)) returns given and given == cost }
+        }
+    }
+  }
+
+  claim if was_valid { @size() <= (old self).size() + max_new_nodes }
+  claim if was_valid and (fails or result is none) { @size() == (old self).size() }
+
+  priced = @priced(family, cost_of)
+  limit = Limit { first_new: @forest.size(), new_nodes: max_new_nodes }
+  kept = budget.between(edit @forest, edit @levels, priced, at_least, at_most, limit) else {
+    // No family has been given any of these nodes' names, so later nodes can have them.
+    @forest.truncate(limit.first_new)
+    return none
+  }
+
   @family(kept)
 }
 

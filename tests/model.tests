@@ -13,6 +13,10 @@ type Bits = Int where 0 <= it < 1 << item_count
 
 type SetSize = Int where 0 <= it <= item_count + 1
 
+// Where each item costs its own number, these make a price range give up quite often.
+type SmallTotal = Int where 0 <= it <= 10
+type SmallLimit = Int where 0 <= it <= 3
+
 // Any order of the items can come up, and so can ties.
 type Ranks = [Item; item_count]
 
@@ -35,6 +39,7 @@ type Step =
   | subsets_of_size(Bits, SetSize)
   | containing(u8, Bits)
   | lacking(u8, Bits)
+  | up_to(u8, SmallTotal, SmallLimit)
   | reclaim(u8)
 
 data Both { family: Family<Int>, sets: Set<Int> }
@@ -84,6 +89,18 @@ fn lacking(edit store: Store<Int>, a: Both, items: Bits) -> Both {
   Both { family: store.lacking(a.family, items_of(items)), sets }
 }
 
+// If this gives up, it returns the family that it was given.
+fn up_to(edit store: Store<Int>, a: Both, most: SmallTotal, limit: SmallLimit) -> Both {
+  size = store.size()
+  family = store.limited_price_range(a.family, item => item, none, most, limit) else {
+    expect store.size() == size
+    return a
+  }
+
+  expect store.size() <= size + limit
+  Both { family, sets: a.sets.filter(bits => items_of(bits).sum() <= most) }
+}
+
 // Forgets one family, and returns another that was built after its nodes were freed.
 fn reclaim(edit store: Store<Int>, edit built: List<Both>, choice: u8) -> Both {
   dropped = built.remove(choice % built.size)
@@ -108,6 +125,7 @@ fn take_step(edit store: Store<Int>, edit built: List<Both>, step: Step) {
     :subsets_of_size(items, size) => subsets_of_size(edit store, items, size)
     :containing(a, items) => containing(edit store, pick(built, a), items)
     :lacking(a, items) => lacking(edit store, pick(built, a), items)
+    :up_to(a, most, limit) => up_to(edit store, pick(built, a), most, limit)
     :reclaim(choice) => reclaim(edit store, edit built, choice)
   }
 
@@ -156,7 +174,7 @@ fn expect_all_to_agree(edit store: Store<Int>, built: [Both]) {
 fn any_building_step(edit rng: random.Rng) -> Step {
   (a, b, items) = (u8(rng.below(256)), u8(rng.below(256)), Bits(rng.below(1 << item_count)))
   few = Bits(items & rng.below(1 << item_count))
-  match rng.below(10) {
+  match rng.below(12) {
     0 => :union(a, b)
     1 => :intersection(a, b)
     2 => :difference(a, b)
@@ -165,6 +183,7 @@ fn any_building_step(edit rng: random.Rng) -> Step {
     5 => :subsets_of_size(items, SetSize(rng.below(4)))
     6 => :containing(a, few)
     7 => :lacking(a, few)
+    8 | 9 => :up_to(a, SmallTotal(rng.below(11)), SmallLimit(rng.below(4)))
     else => :from_sets(List.filled_by(rng.below(16), _ => Bits(rng.below(1 << item_count))))
   }
 }
@@ -260,16 +279,19 @@ fn Bound.amount(self, costs: [Int]) -> i128? {
   }
 }
 
+fn sets_in_range(sets: Set<Int>, costs: [Int], at_least: i128?, at_most: i128?) -> Set<Int> {
+  sets.filter(bits => {
+    total = total_of(items_of(bits), costs)
+    (at_least else total) <= total <= (at_most else total)
+  })
+}
+
 fn expect_price_range(ranks: Ranks, sets: [Bits], costs: [Int], lower: Bound, upper: Bound) {
   var store = Store.new(rank_in(_, ranks))
   both = from_sets(edit store, sets)
   (at_least, at_most) = (lower.amount(costs), upper.amount(costs))
   family = store.price_range(both.family, item => costs[item], at_least, at_most)
-  in_range = both.sets.filter(bits => {
-    total = total_of(items_of(bits), costs)
-    (at_least else total) <= total <= (at_most else total)
-  })
-
+  in_range = sets_in_range(both.sets, costs, at_least, at_most)
   expect_all_to_agree(edit store, [both, Both { family, sets: in_range }])
 }
 
@@ -282,6 +304,61 @@ test "a price range has the listed sets whose totals are in it" (
 ) {
   expect_price_range(ranks, sets, costs, lower, upper)
   expect_price_range(ranks, sets, costs.map(cost => cost % 3), lower, upper)
+}
+
+// Returns how many nodes a store that has just these families would need for the sets as well.
+fn new_nodes_for(take store: Store<Int>, families: [Family<Int>], sets: Set<Int>) -> Int {
+  size = store.size()
+  added = store.from_sets(sets.map(items_of))
+  store.keep_only(families + [added])
+  store.size() - size
+}
+
+fn nodes_made_for(
+  take store: Store<Int>,
+  family: Family<Int>,
+  costs: [Int],
+  at_least: i128?,
+  at_most: i128?,
+) -> Int {
+  size = store.size()
+  _ = store.price_range(family, item => costs[item], at_least, at_most)
+  store.size() - size
+}
+
+test "a price range gives up at each limit that's too low, and answers at the first that isn't" (
+  ranks: Ranks,
+  sets: List<Bits>,
+  other_sets: List<Bits>,
+  any_costs: [Int; item_count],
+  lower: Bound,
+  upper: Bound,
+) {
+  costs = each(any_costs.list(), any_costs.map(cost => cost % 3))
+  (at_least, at_most) = (each(lower, :left_out).amount(costs), upper.amount(costs))
+  var store = Store.new(rank_in(_, ranks))
+  (both, other) = (from_sets(edit store, sets), from_sets(edit store, other_sets))
+  store.keep_only([both.family, other.family])
+
+  in_range = sets_in_range(both.sets, costs, at_least, at_most)
+  needed = if at_least is none {
+    new_nodes_for(store, [both.family, other.family], in_range)
+  } else {
+    nodes_made_for(store, both.family, costs, at_least, at_most)
+  }
+
+  size = store.size()
+  for limit in 0..needed {
+    expect store.limited_price_range(both.family, item => costs[item], at_least, at_most, limit)
+      is none
+    expect store.size() == size
+  }
+
+  answer = store.limited_price_range(both.family, item => costs[item], at_least, at_most, needed)
+  expect store.size() == size + needed
+  family = store.price_range(both.family, item => costs[item], at_least, at_most)
+  expect answer == family
+  expect_all_to_agree(edit store, [both, other, Both { family, sets: in_range }])
 }
 
 fn expect_cheapest_first(ranks: Ranks, sets: [Bits], costs: [Int]) {

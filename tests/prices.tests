@@ -151,12 +151,15 @@ test "each call agrees with the listed sets of up to 60 items" (seed: Int) {
     == store.from_sets(in_range.map(member => member.items))
 }
 
-type Call = price_range | cheapest_first | option_table
+type Call = price_range | limited_price_range | cheapest_first | option_table
 
 fn make<E>(call: Call, edit store: Store<Int>, family: Family<Int>, cost_of: fn(Int) -> Int fails E)
     fails E {
   match call {
     :price_range => _ = store.price_range(family, cost_of, each(4, 9), 6)
+    :limited_price_range => {
+      _ = store.limited_price_range(family, cost_of, each(4, 9), 6, max_new_nodes: each(0, 1000))
+    }
     :cheapest_first => _ = store.cheapest_first(family, cost_of).count()
     :option_table => _ = store.option_table(family, cost_of)
   }
