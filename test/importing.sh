@@ -34,6 +34,8 @@ fn main() {
   store.keep_only([family])
   Console.print("{store.count(family)} {store.catalog(family).count()}")
   Console.print("{store.sets(family).count()} {store.cheapest(family, price)?.cost else 0}")
+  limited = store.limited_price_range(family, price, at_most: 4, max_new_nodes: 1)
+  Console.print("{limited is none}")
   cheap = store.price_range(family, price, at_most: 4)
   Console.print("{store.cheapest_first(cheap, price).count()}")
   Console.print("{store.option_table(cheap, price).size}")

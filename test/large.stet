@@ -46,6 +46,12 @@ fn deep(size: Size) {
   confirm(rows.all(row => row.lowest_total == max(row.item, 1)), "the table's totals")
 
   // Only the last item costs anything, so no node's answer is obvious until the very bottom.
+  node_count = store.size()
+  refused = timed("giving up on a price range", () => {
+    store.limited_price_range(twos, item => item / (size - 1), at_least: 1, max_new_nodes: size)
+  })
+
+  confirm(refused is none and store.size() == node_count, "giving up")
   dear = timed("price range", () => store.price_range(twos, item => item / (size - 1), at_least: 1))
   confirm(dear == store.containing(twos, [size - 1]), "price range")
 }

@@ -1,11 +1,13 @@
 // Shops by price among 500 options, checks the answers, and prints how long each call took.
 
 import zdd { Family, Store, itself }
-import ./large { confirm, numbers, timed }
+import ./large { Wrong, confirm, numbers, timed }
 
 const option_count = 500
 
 fn price(option: Int) -> Int { 37 * option % 101 }
+
+fn price_in_cents(option: Int) -> Int { 7919 * option * option % 50021 }
 
 // A bundle has one of each five options, and every third option rules out the 17th after it.
 fn bundles(edit store: Store<Int>) -> Family<Int> {
@@ -42,10 +44,58 @@ fn time_table(store: Store<Int>, family: Family<Int>) {
   confirm(tabling < counting * 60, "a table's time")
 }
 
+// The store has just the nodes of `valid`, here and in the next two.
+fn give_up_by_one_node(take store: Store<Int>, valid: Family<Int>) {
+  refused = timed("giving up at the last node", () => {
+    store.limited_price_range(valid, price, at_most: 1600, max_new_nodes: 703_302)
+  })
+
+  confirm(refused is none and store.size() == 7937, "a limit that's one too low")
+  cheap = store.limited_price_range(valid, price, at_most: 1600, max_new_nodes: 703_303)
+    else fail Wrong { what: "a limit that's just enough" }
+  confirm("{store.count(cheap)}" == "1310845625447834856927824", "the bundles within a limit")
+  confirm(store.price_range(valid, price, at_most: 1600) == cheap, "the same without a limit")
+  confirm(store.size() == 7937 + 703_303, "the nodes within a limit")
+}
+
+// Without a limit, this budget takes over a minute and more than 4 GB.
+fn give_up_early(take store: Store<Int>, valid: Family<Int>) {
+  for at_least in [none, i128(1_999_000)] {
+    giving_up = best_time(() => {
+      store.limited_price_range(valid, price_in_cents, at_least, 2_000_000, 100_000) is none
+    })
+
+    Console.print("giving up after 100,000 nodes takes {giving_up}")
+    confirm(giving_up < 1s and store.size() == 7937, "giving up early")
+  }
+
+  cheap = store.limited_price_range(valid, price_in_cents, at_most: 738_000, max_new_nodes: 100_000)
+    else fail Wrong { what: "a smaller budget" }
+  confirm(store.count(cheap).to_int() == 47_324 and store.size() == 16_080, "trying again")
+}
+
+// Every lookup of a node that was kept has to find it, and none may find one that was dropped.
+fn give_up_after_combining(take store: Store<Int>, valid: Family<Int>) {
+  var unlimited = copy store
+  expected = unlimited.price_range(valid, price, 1350, 1400)
+  needed = unlimited.size() - 7937
+  confirm(store.limited_price_range(valid, price, 1350, 1400, needed - 1) is none, "two bounds")
+  confirm(store.size() == 7937 and store.node_count(valid) == 7937, "the nodes after two bounds")
+  confirm(store.limited_price_range(valid, price, 1350, 1400, needed) == expected, "a higher limit")
+  confirm(store.size() == unlimited.size() and bundles(edit store) == valid, "the older nodes")
+}
+
 fn main() {
   var store = Store<Int>.new(itself)
   valid = bundles(edit store)
   confirm(store.node_count(valid) == 7937, "the bundles")
+
+  var tidy = copy store
+  tidy.keep_only([valid])
+  give_up_by_one_node(tidy, valid)
+  give_up_early(tidy, valid)
+  give_up_after_combining(tidy, valid)
+
   confirm(store.cheapest_first(valid, price).first()?.cost == 1216, "the cheapest bundle")
   later =
     timed("10,000 bundles, cheapest first", () => store.cheapest_first(valid, price).get(9999))

@@ -65,6 +65,18 @@ test "with a lower bound, the nodes that are made along the way count too" {
   expect narrow.map(family => store.count(family).to_int()) == 7
 }
 
+test "a family that takes the place of a dropped one has just its own nodes" {
+  var store = Store<Int>.new(itself)
+  all = store.subsets(List.filled_by(60, item => item))
+
+  // The upper bound's 116 nodes are finished before the lower bound passes the limit.
+  expect store.limited_price_range(all, power_of_two, bound - 6, bound, max_new_nodes: 116) is none
+  for item in 100..300 {
+    lone = store.single([item])
+    expect store.node_count(lone) == 1
+  }
+}
+
 test "giving up leaves every earlier family, and doesn't bring back a freed one" {
   var store = Store<Int>.new(itself)
   (all, freed) = (store.subsets([1, 2, 3]), store.subsets([4, 5]))
