@@ -333,10 +333,10 @@ inline fn Nodes.near_parents(self, number: Size, after: NodeId, last: NodeId) ->
 
 // Returns the slot that has this node, or else the free one where it would go.
 inline fn Block.slot_for(edit self, list: [Node], node: Node) -> Size {
-  spec was_ready = old (is_table(list, @slots))
+  spec was_ready = old (@is_sound(list))
 
   claim if was_ready {
-    is_table(list, @slots) and has_all_of(@slots, old @slots) and result < @slots.size
+    @is_sound(list) and has_all_of(@slots, old @slots) and result < @slots.size
   }
 
   claim if was_ready {
@@ -363,10 +363,10 @@ inline fn Block.slot_for(edit self, list: [Node], node: Node) -> Size {
 
 // Adds a node that the table has room for, and doesn't have yet.
 inline fn Block.add(edit self, list: [Node], id: NodeId) {
-  spec was_ready = old (is_table(list, @slots))
+  spec was_ready = old (@is_sound(list))
 
   claim if was_ready {
-    is_table(list, @slots) and has_all_of(@slots, old @slots) and @slots.has(id)
+    @is_sound(list) and has_all_of(@slots, old @slots) and @slots.has(id)
   }
 
   var slot = list[id].home(@slots.size)
@@ -388,10 +388,10 @@ inline fn Block.put(edit self, slot: Int, id: NodeId) {
 }
 
 inline fn Block.add_all(edit self, list: [Node], ids: [NodeId]) {
-  spec was_ready = old (is_table(list, @slots))
+  spec was_ready = old (@is_sound(list))
 
   claim if was_ready {
-    is_table(list, @slots) and has_all_of(@slots, old @slots) and has_all_of(@slots, ids)
+    @is_sound(list) and has_all_of(@slots, old @slots) and has_all_of(@slots, ids)
   }
 
   @make_room(list, ids.size)
@@ -399,15 +399,15 @@ inline fn Block.add_all(edit self, list: [Node], ids: [NodeId]) {
 }
 
 inline fn Block.make_room(edit self, list: [Node], more: Size) {
-  spec was_ready = old (is_table(list, @slots))
+  spec was_ready = old (@is_sound(list))
 
-  claim if was_ready { is_table(list, @slots) and has_all_of(@slots, old @slots) }
+  claim if was_ready { @is_sound(list) and has_all_of(@slots, old @slots) }
 
   if 2 * (@size + more) > @slots.size { @grow(list, more) }
 }
 
 fn Block.grow(edit self, list: [Node], more: Size) {
-  claim is_table(list, @slots) and has_all_of(@slots, old @slots)
+  claim @is_sound(list) and has_all_of(@slots, old @slots)
 
   capacity = 1 << (3 * (@size + more) + 8).bit_width()
   crowded = replace(edit @slots, List.filled(capacity, no_sets))
@@ -606,6 +606,8 @@ pub fn Nodes.truncate(edit self, end: Size) {
   require 2 <= end <= @list.size
   claim if was_ready { @is_sound() and @list == (old @list)[..end] }
 
+  spec before = @tables()
+
   // Growing leaves room for up to twice the nodes anyway, so only more than that is given back.
   has_doubled = @list.size > 2 * end
   @list.truncate(end)
@@ -615,15 +617,32 @@ pub fn Nodes.truncate(edit self, end: Size) {
   block_count = (last >> block_bits) + 1
   @blocks.truncate(block_count)
   @last_parents.truncate(block_count)
-  for edit block in @blocks { block.drop_after(@list, last) }
+  for number, edit block in @blocks {
+    invariant if was_ready {
+      every done in 0..number { @blocks[done].is_cut_from(before.blocks[done], @list) }
+    }
+
+    proof if was_ready {
+      before.have_table(before.list.size, before.list.size, number)
+    }
+
+    block.drop_after(@list, last, proof_only(before.list))
+  }
+
   for edit parent in @last_parents { parent = min(parent, last) }
+  proof if was_ready { before.truncate(@tables()) }
 
   // The dropped nodes took the older ones' places in the ring.
   @newest.fill(no_sets)
   @link_from(2, are_all_near: false)
 }
 
-inline fn Block.drop_after(edit self, list: [Node], last: NodeId) {
+// `list` is what's left of `earlier`, and ends at `last`.
+inline fn Block.drop_after(edit self, list: [Node], last: NodeId, earlier: ProofOnly<List<Node>>) {
+  spec was_ready = old (@is_sound(earlier) and list.is_prefix_of(earlier) and list.size == last + 1)
+
+  claim if was_ready { @is_cut_from(old self, list) }
+
   @filled_to = min(@filled_to, last)
   if @highest <= last { return }
 

@@ -155,6 +155,16 @@ spec fn is_table(list: [Node], slots: [NodeId]) -> Bool {
   }
 }
 
+spec fn Block.is_sound(self, list: [Node]) -> Bool {
+  is_table(list, @slots) and are_at_most(@slots, @highest)
+}
+
+spec fn are_at_most(slots: [NodeId], highest: NodeId) -> Bool {
+  opaque
+
+  every id in slots { id <= highest }
+}
+
 spec fn has_all_of(slots: [NodeId], ids: [NodeId]) -> Bool {
   every id: NodeId {
     if id != no_sets and ids.has(id) { slots.has(id) }
@@ -214,7 +224,7 @@ spec fn Tables.hold(self, near_end: Int, far_end: Int) -> Bool {
   opaque
 
   2 <= near_end <= far_end <= @list.size
-    and (every block in @blocks { is_table(@list, block.slots) and block.filled_to < near_end })
+    and (every block in @blocks { block.is_sound(@list) and block.filled_to < near_end })
     and (every id in @last_parents { id < near_end })
     and every id: NodeId {
       if 2 <= id < (if @is_near(id) { near_end } else { far_end }) { @has(id) }
@@ -223,7 +233,7 @@ spec fn Tables.hold(self, near_end: Int, far_end: Int) -> Bool {
 
 proof fn Tables.have_table(self, near_end: Int, far_end: Int, number: Int) {
   require @hold(near_end, far_end)
-  claim is_table(@list, @block(number).slots)
+  claim @block(number).is_sound(@list)
   claim @block(number).filled_to < near_end and @last_parent(number) < near_end
 }
 
@@ -265,7 +275,7 @@ proof fn Tables.change_block(
   require @hold(near_end, far_end), far_end <= next_far <= @list.size, 0 <= number < @blocks.size
   require next.list == @list, next.window == @window, next.last_parents == @last_parents
   require next.blocks == @blocks.with_item_at(number, block)
-  require is_table(@list, block.slots), has_all_of(block.slots, @block(number).slots)
+  require block.is_sound(@list), has_all_of(block.slots, @block(number).slots)
   require block.filled_to < near_end
   require every id: NodeId {
     if max(@block(number).filled_to, empty_set) < id <= block.filled_to
@@ -322,6 +332,29 @@ proof fn Nodes.widens(self, next: Nodes) {
 proof fn quadruples(size: Size) {
   require is_ring_size(size)
   claim is_ring_size(size * 4)
+}
+
+// Truncating.
+
+// It has all that the earlier block had of the nodes that are left in `list`.
+spec fn Block.is_cut_from(self, earlier: Block, list: [Node]) -> Bool {
+  @is_sound(list) and @filled_to == min(earlier.filled_to, list.size - 1) and every id: NodeId {
+    if no_sets < id < list.size and earlier.slots.has(id) { @slots.has(id) }
+  }
+}
+
+proof fn Tables.truncate(self, next: Tables) {
+  spec last = next.list.size - 1
+  spec block_count = (last >> block_bits) + 1
+
+  require @hold(@list.size, @list.size), is_well_linked(@list), next.window == @window
+  require next.list.is_prefix_of(@list), last >= 1
+  require next.blocks.size == min(@blocks.size, block_count)
+  require every number, block in next.blocks { block.is_cut_from(@blocks[number], next.list) }
+  require next.last_parents.size == min(@last_parents.size, block_count)
+  require every number, parent in next.last_parents { parent == min(@last_parents[number], last) }
+
+  claim next.hold(last + 1, last + 1)
 }
 
 // Copying.
