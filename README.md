@@ -34,6 +34,7 @@ demo/configurator.stet counts a shop's bicycles and shops among them by price, a
 | Count | `count(family)`, a `Natural` of any size that prints in decimal |
 | Optimise | `cheapest(family, cost_of)`, where an item's cost is any Int |
 | Shop by price | `price_range(family, cost_of, at_least, at_most)`, `cheapest_first(family, cost_of)`, `option_table(family, cost_of)` |
+| Give up on a price range that's too large | `limited_price_range(family, cost_of, at_least, at_most, max_new_nodes)` |
 | Sample | `sample(family, random_bits)`. To draw many, or to find a set by its number, make a `catalog(family)` |
 | Watch and free memory | `node_count(family)`, `size()`, `keep_only(families)` |
 
@@ -67,17 +68,45 @@ fn main() {
 }
 ```
 
-Like `cheapest`, each call starts by asking once for the cost of each item that's in some member. If `cost_of` fails, so does the call, and the store is unchanged. Only `price_range` adds nodes to the store.
+Like `cheapest`, each call starts by asking once for the cost of each item that's in some member. If `cost_of` fails, so does the call, and the store is unchanged. Only a price range adds nodes to the store.
 
-- **A price range's diagram can grow exponentially,** and only memory limits it. In test/shop.stet, one bound turns 7,937 nodes into 703,452, in about a second. It doesn't list members or step through amounts. Its time and memory go by the different sets of members that the bound leaves below each of the family's nodes, which at worst is the product of the two diagrams' sizes.
+- **A price range's diagram can grow exponentially,** and only memory limits it unless you give a limit, as below. In test/shop.stet, one bound turns 7,937 nodes into 703,452, in about a second. It doesn't list members or step through amounts. Its time and memory go by the different sets of members that the bound leaves below each of the family's nodes, which at worst is the product of the two diagrams' sizes.
 - **Two bounds may cost as much as taking each alone and intersecting,** however narrow the range is. The nodes for each bound stay until `keep_only`.
 - **Cheapest first** goes through the diagram a few times to start. Each member that you take then costs time and memory by its number of items, however many others tie with it. That memory is kept until you drop the iterator. It doesn't need the store, so you can build and reclaim while you use it.
 - **An option table** takes about as long as 5 to 13 counts: 50 ms for those 703,452 nodes. It keeps counts for every node, as sampling does. Very long counts cost more, since multiplying them goes by the square of their length.
 
+## Giving up on a price range
+`limited_price_range` also takes the most nodes that it may add to the store, zero or more. Nodes that the store already has don't count. It returns the very family that `price_range` would, or none if it gave up. A range with no members is still a family, and a failure of `cost_of` is still a failure.
+
+```stet
+import local/zdd { Store, itself }
+
+fn price(item: Int) -> Int { item }
+
+fn main() {
+  var store = Store<Int>.new(itself)
+  all = store.subsets([1, 2, 3])  // The store has 3 nodes.
+
+  for limit in [2, 3] {
+    cheap = store.limited_price_range(all, price, at_most: 3, max_new_nodes: limit) else {
+      Console.print("too large, {store.size()} nodes")  // too large, 3 nodes
+      continue
+    }
+
+    Console.print("{store.count(cheap)} members, {store.size()} nodes")  // 5 members, 6 nodes
+  }
+}
+```
+
+- **There's nothing to clean up.** Giving up frees just the nodes that the call added, so every family that you had still works, and you can try other bounds or a higher limit.
+- **With only an upper bound,** it gives up exactly when the answer has more new nodes than the limit. It stops at the first node too many. In test/shop.stet, a budget that would run out of 4 GB gives up after 100,000 nodes, in about 0.12 s.
+- **With a lower bound,** the nodes for each bound and for their difference all count, so it may give up even though the answer is small. Once it starts on that difference, it finishes it before it checks the limit.
+- **The limit is on new nodes,** and not on time or working memory. The call always starts by going through the family's diagram and asking for its costs, and work that finds only existing nodes doesn't count.
+
 ## Using it well
 - **Choose the order.** `Store.new(rank_of)` takes a function from an item to its rank, which is an Int unless you say otherwise, as in `Store<Text, Text>`. It can't be a float. Put items that depend on each other close together. Twenty pairs of items that go together take 40 nodes if each is next to its twin, and two million if they're apart. A join can grow exponentially too, and only memory limits it.
 - **Use a family only with its own store.** A call panics on one that `keep_only` freed. `holds(family)` makes the same test without the panic. Don't rely on either to notice a family from another store, or one that was built in a copy of this store. If the two stores were built by similar calls, even with different items, it may be taken for one of this store's own, and the answers are then wrong with no warning.
-- **Nodes are freed only by `keep_only`.** A node takes 12 bytes, and 8 more once `keep_only` has kept it. Some take about 12 more for an index. Each operation caches its own steps, and drops that cache when it returns. If you reclaim again and again at about the same size, the store keeps the freed room for its next nodes, and otherwise gives it back.
+- **Nodes are freed only by `keep_only`,** except that a price range that gives up frees its own. A node takes 12 bytes, and 8 more once `keep_only` has kept it. Some take about 12 more for an index. Each operation caches its own steps, and drops that cache when it returns. If you reclaim again and again at about the same size, the store keeps the freed room for its next nodes, and otherwise gives it back.
 - **Time goes by nodes, and not by sets.** It's least when few items matter: `containing` and `lacking`, a join with a family of later items, and a rule that leaves the early items free each take about 10 ns for a node above the last such item. In test/large.stet, diagrams of millions of nodes, up to a million items deep, take up to a few hundred nanoseconds a node. Combining two families goes by pairs of their nodes, so at worst its time and memory go by the product of their sizes, even if the answer is small. A very long count costs more, and sampling keeps a count for nearly every node: about 160 MB for all subsets of 50,000 items, which grows with the square of that number.
 
 ## Speed
@@ -101,14 +130,16 @@ The proofs are about the code that callers really run, and about calls that retu
 - A price range has exactly the members whose totals are within its bounds.
 - `cheapest_first` gives each member with its total. Each is the very next one, by total and then in the order of `sets`, and it ends only when none is left. So none is skipped or repeated.
 - An option table has a row for each item of each member, in the store's order, with exactly the number of members that have it and their lowest total. That other items have no row is only tested.
-- Those three are also for a `cost_of` that has no effects and changes nothing. How often it's called, and what happens if it fails, are only tested.
+- A price range with a limit that answers has exactly the members in its range, so it's `==` the one without a limit.
+- Those four are also for a `cost_of` that has no effects and changes nothing. How often it's called, and what happens if it fails, are only tested.
+- A price range adds no more nodes than its limit, and one that gives up leaves the store the size that it was. That it gives up only when it must, and how soon it stops, are only tested.
 - A catalog gives each member just one number, and each number below the count a member. `sets` goes through them once each, in that order.
 - A sample is a member, and is none only if there are no sets. That every member is as likely as any other is only tested, by trying every pattern of bits for small families.
 - Building one family never changes another. `keep_only` leaves the families that it's given as they were, and any other is either unchanged or refused from then on. That it frees the nodes which aren't needed is only tested.
 
 ## What's only tested
 As well as what's named above:
-- That calls end, don't panic on valid input, and take the time and memory described here. Indexes and overflow are checked on every call. test/scaling.stet checks that a tiny family's work takes no longer in a large store, test/large.stet runs diagrams of millions of nodes, test/shop.stet compares an option table's time with a count's, and test/crowding.stet checks that a union's time doesn't depend on which family was built first.
+- That calls end, don't panic on valid input, and take the time and memory described here. Indexes and overflow are checked on every call. test/scaling.stet checks that a tiny family's work takes no longer in a large store, and that giving up there is far quicker than `keep_only`. test/large.stet runs diagrams of millions of nodes, test/shop.stet times giving up and compares an option table's time with a count's, and test/crowding.stet checks that a union's time doesn't depend on which family was built first.
 - That the store's order is the one that `rank_of` asks for. The answers are proved right in whatever order it has.
 - That a search finds no nodes but a family's own. So `node_count` is only tested, and so is the store's one `tested claim`, which is about its tables' sizes and its shortcuts for searches.
 - That a family from another store is sometimes noticed.
