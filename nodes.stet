@@ -622,10 +622,6 @@ pub fn Nodes.truncate(edit self, end: Size) {
       every done in 0..number { @blocks[done].is_cut_from(before.blocks[done], @list) }
     }
 
-    proof if was_ready {
-      before.have_table(before.list.size, before.list.size, number)
-    }
-
     block.drop_after(@list, last, proof_only(before.list))
   }
 
