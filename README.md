@@ -120,28 +120,35 @@ Build a program in bench/ with `stet build` to time it. These were on one core o
 bench/small.stet times tiny and unusual work. Each module's first comment says how it works, and nodes.stet is the place to start.
 
 ## What's proved
-The proofs are about the code that callers really run, and about calls that return. zdd.stet states them as claims, and proofs/ has the reasons. The claims hold `if is_valid()`. It's proved that a new store is valid, and that every method leaves it so. They're checked for the item and rank types of the programs here, which include Ints. A program that imports the package doesn't have to prove them again, and test/importing.sh tries one that has a rank type of its own.
+The proofs are about the code that callers really run. zdd.stet states them as claims, and proofs/ has the reasons. Those claims begin `if is_valid()`, and it's proved that a store always is.
 
+They cover the answers of calls that return, for families that are used with their own store. They say nothing about time or memory. They're checked for the item and rank types of the programs here, which include Ints. With other types you run the same code, but the proofs aren't checked again when you import it.
+
+**Building and comparing**
 - A union, an intersection, a difference or a join has exactly the sets that it should.
 - So does each family from `empty`, `single`, `from_sets`, `subsets`, `subsets_of_size`, `containing` or `lacking`, and `has` is true of just the members.
-- Two families that a store holds are `==` exactly when they have the same sets. The store's nodes always stay properly linked, in order and all different, which is what that rests on.
+- Two families that a store holds are `==` exactly when they have the same sets.
+- Building one family never changes another, and nor does giving up on a price range.
+- `keep_only` leaves the families that it's given as they were. Any other is either unchanged or freed, and `holds` is false of a freed one from then on. That a call panics on a freed family, and that unneeded nodes really are freed, are only tested.
+
+**Counting, listing and sampling**
 - A count is exactly the number of members, at any size. `Natural`'s addition, subtraction and comparison are exact too. Printing a count is only tested.
-- `cheapest` gives none only if there are no sets. Otherwise it gives a member and its total, and no member costs less. That's for a `cost_of` that has no effects and changes nothing. How often it's called, and which of several cheapest members is returned, are only tested.
-- A price range has exactly the members whose totals are within its bounds.
-- `cheapest_first` gives each member with its total. Each is the very next one, by total and then in the order of `sets`, and it ends only when none is left. So none is skipped or repeated.
-- An option table has a row for each item of each member, in the store's order, with exactly the number of members that have it and their lowest total. That other items have no row is only tested.
-- A price range with a limit that answers has exactly the members in its range, so it's `==` the one without a limit.
-- Those four are also for a `cost_of` that has no effects and changes nothing. How often it's called, and what happens if it fails, are only tested.
-- A price range adds no more nodes than its limit, and one that gives up leaves the store the size that it was. That it gives up only when it must, and how soon it stops, are only tested.
 - A catalog gives each member just one number, and each number below the count a member. `sets` goes through them once each, in that order.
 - A sample is a member, and is none only if there are no sets. That every member is as likely as any other is only tested, by trying every pattern of bits for small families.
-- Building one family never changes another. `keep_only` leaves the families that it's given as they were, and any other is either unchanged or refused from then on. That it frees the nodes which aren't needed is only tested.
+
+**Prices.** These are proved for a `cost_of` that has no effects and changes nothing. How often it's called, and what happens if it fails, are only tested.
+- `cheapest` gives a member and its total, and no member costs less. It gives none only if there are no sets. Which of several cheapest members it gives is only tested.
+- `cheapest_first` gives every member once, with its total, from the lowest total up. Equal totals come in the order of `sets`.
+- An option table has a row for each item that's in some member, in the store's order. The row has exactly the number of members with that item, and their lowest total. That other items have no row is only tested.
+- A price range has exactly the members whose totals are within its bounds. That's so with a limit too, unless it gives up, so you never get part of an answer.
+- The limit is checked on every call. A price range that answers has added no more nodes than its limit, and one that gives up has added none. That it gives up only when it must, and how soon, are only tested. Giving up can still take a minute and gigabytes, as when most items cost more than the budget (see REVIEWS.md).
 
 ## What's only tested
 As well as what's named above:
 - That calls end, don't panic on valid input, and take the time and memory described here. Indexes and overflow are checked on every call. test/scaling.stet checks that a tiny family's work takes no longer in a large store, and that giving up there is far quicker than `keep_only`. test/large.stet runs diagrams of millions of nodes, test/shop.stet times giving up and compares an option table's time with a count's, and test/crowding.stet checks that a union's time doesn't depend on which family was built first.
 - That the store's order is the one that `rank_of` asks for. The answers are proved right in whatever order it has.
-- That a search finds no nodes but a family's own. So `node_count` is only tested, and so is the store's one `tested claim`, which is about its tables' sizes and its shortcuts for searches.
+- That `node_count` is right, and that the store's tables are no larger than they should be.
 - That a family from another store is sometimes noticed.
+- That a program which imports the package can prove its own claims without proving these again. test/importing.sh tries one that has a rank type of its own.
 
 The tests also cover what's proved. tests/model.tests compares the package with a model that lists every set, in small stores and beside 160,000 other nodes. tests/comparing.tests compares it with plain diagrams of up to 140 items, with and without tied ranks, and test/loads.stet with the untuned package's answers on the two loads.
