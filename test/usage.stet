@@ -23,3 +23,15 @@ pub fn cheaply<E>(what: Str, work: fn() fails E) {
   confirm(peak_bytes < 200 * megabyte, "the memory for {what}")
   confirm(time - start < 5s, "the time for {what}")
 }
+
+// Returns the least time that the work takes in a few rounds.
+pub fn least_time(work: fn()) -> Duration {
+  var least = 1h
+  for _ in 0..3 {
+    start = usage().time
+    work()
+    least = min(least, usage().time - start)
+  }
+
+  least
+}
