@@ -16,6 +16,8 @@ None.
 10. Every row of an option table is what I'd get from the listed sets, and no item of a member is missing.
 11. With a limit on a price range, I get either the very family that I'd get without one, or word that it gave up. I never get part of an answer.
 12. A price range that answers has added no more nodes than its limit, and one that gives up has added none.
+13. With only an upper bound, a price range gives up exactly when its answer has more new nodes than the limit.
+14. Items that no member within my budget has add time and memory to a price range only about in proportion to their number.
 
 ## Other rules
 - The ordering is a function from an item to a rank, which is any value that has `<` and can be a Map's key, so not a float.
@@ -27,7 +29,7 @@ None.
 - A price range asks for the costs whatever its bounds and its limit are. `cheapest_first` asks for them all before it gives any member.
 - A price range includes both bounds, and either may be left out. A lower bound above the upper gives the family with no sets.
 - A price range's limit is the most nodes that it may add to the store, and is any Int from zero up. A negative one panics. Nodes that the store already has don't count, even if no family needs them.
-- With only an upper bound, a price range gives up exactly when its answer has more new nodes than the limit. With a lower bound, the nodes for each bound and for their difference all count toward the one limit.
+- With a lower bound, the nodes for each bound and for their difference all count toward the one limit.
 - A price range gives up at the first node past its limit, except that it finishes taking the difference for a lower bound. It then frees just the nodes that it added, so every family from before the call still works.
 - An option table has a row for just the items that are in some member, in the store's order.
 - Cheapest first and the option table add no nodes to the store.

@@ -71,6 +71,7 @@ fn main() {
 Like `cheapest`, each call starts by asking once for the cost of each item that's in some member. If `cost_of` fails, so does the call, and the store is unchanged. Only a price range adds nodes to the store.
 
 - **A price range's diagram can grow exponentially,** and only memory limits it unless you give a limit, as below. In test/shop.stet, one bound turns 7,937 nodes into 703,452, in about a second. It doesn't list members or step through amounts. Its time and memory go by the different sets of members that the bound leaves below each of the family's nodes, which at worst is the product of the two diagrams' sizes.
+- **Items that are too dear cost little more than asking their price.** Those are the items that no member within the upper bound has, counting any negative costs. A range leaves them out before it starts, with or without a limit or a lower bound. In test/budgets.stet, a budget that affords 391 of 100,000 products takes about 0.1 s and 60 MB.
 - **Two bounds may cost as much as taking each alone and intersecting,** however narrow the range is. The nodes for each bound stay until `keep_only`.
 - **Cheapest first** goes through the diagram a few times to start. Each member that you take then costs time and memory by its number of items, however many others tie with it. That memory is kept until you drop the iterator. It doesn't need the store, so you can build and reclaim while you use it.
 - **An option table** takes about as long as 5 to 13 counts: 50 ms for those 703,452 nodes. It keeps counts for every node, as sampling does. Very long counts cost more, since multiplying them goes by the square of their length.
@@ -101,7 +102,7 @@ fn main() {
 - **There's nothing to clean up.** Giving up frees just the nodes that the call added, so every family that you had still works, and you can try other bounds or a higher limit.
 - **With only an upper bound,** it gives up exactly when the answer has more new nodes than the limit. It stops at the first node too many. In test/shop.stet, a budget that would run out of 4 GB gives up after 100,000 nodes, in about 0.12 s.
 - **With a lower bound,** the nodes for each bound and for their difference all count, so it may give up even though the answer is small. Once it starts on that difference, it finishes it before it checks the limit.
-- **The limit is on new nodes,** and not on time or working memory. The call always starts by going through the family's diagram and asking for its costs, and work that finds only existing nodes doesn't count.
+- **A limit bounds only new nodes,** and not time or working memory. The call always starts by going through the family's diagram and asking for its costs, and work that finds only existing nodes doesn't count.
 
 ## Using it well
 - **Choose the order.** `Store.new(rank_of)` takes a function from an item to its rank, which is an Int unless you say otherwise, as in `Store<Text, Text>`. It can't be a float. Put items that depend on each other close together. Twenty pairs of items that go together take 40 nodes if each is next to its twin, and two million if they're apart. A join can grow exponentially too, and only memory limits it.
@@ -141,7 +142,7 @@ They cover the answers of calls that return, for families that are used with the
 - `cheapest_first` gives every member once, with its total, from the lowest total up. Equal totals come in the order of `sets`.
 - An option table has a row for each item that's in some member, in the store's order. The row has exactly the number of members with that item, and their lowest total. That other items have no row is only tested.
 - A price range has exactly the members whose totals are within its bounds. That's so with a limit too, unless it gives up, so you never get part of an answer.
-- The limit is checked on every call. A price range that answers has added no more nodes than its limit, and one that gives up has added none. That it gives up only when it must, and how soon, are only tested. Giving up can still take a minute and gigabytes, as when most items cost more than the budget (see REVIEWS.md).
+- The limit is checked on every call. A price range that answers has added no more nodes than its limit, and one that gives up has added none. That it gives up only when it must, and how soon, are only tested.
 
 ## What's only tested
 As well as what's named above:

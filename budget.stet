@@ -107,9 +107,54 @@ pub fn between<Rank: Key + Ordered + Owned>(
 }
 
 // Returns the family of the sets that cost at most the budget, or none at the first node past the
-// limit. Every node that it makes is in that family's diagram, so none counts needlessly. This
-// keeps its own stack, since a diagram can be as deep as there are items.
+// limit. Every node that it makes is in that family's diagram, so none counts needlessly.
 fn up_to<Rank: Key + Ordered + Owned>(
+  edit forest: Forest<Rank>,
+  priced: Priced,
+  budget: i128,
+  limit: Limit,
+) -> NodeId? {
+  spec was_ready = old (forest.is_valid() and priced.is_valid() and priced.diagram.is_from(forest))
+
+  claim if was_ready { forest.extends(old forest) }
+  claim if limit.allows(old forest.size()) { (result is not none) == limit.allows(forest.size()) }
+  claim if was_ready and result is some(root) {
+    root < forest.size()
+      and forest.tree(root) == affordable(priced.diagram.tree(), priced.costs, budget)
+  }
+
+  // The search would go past each of these items once for every span of budgets, and make no node.
+  dear = too_dear(priced, budget)
+  if dear.is_empty() { return backtrack(edit forest, priced, budget, limit) }
+
+  rest = Priced(priced.diagram.lacking(dear), item => priced.costs[item])
+  backtrack(edit forest, rest, budget, limit)
+}
+
+// Returns the items that no set within the budget has.
+fn too_dear(priced: Priced, budget: i128) -> Set<ItemId> {
+  // For each node, the least that the items on a path to it cost.
+  var spent = List.filled(priced.size(), unlimited), fits = List.filled(priced.costs.size, false)
+  spent[priced.diagram.root] = 0
+  for id in reverse 2..priced.size() {
+    node = priced.node(id)
+    with_item = spent[id] + priced.cost(id)
+    if with_item + priced.least[node.high] <= budget { fits[priced.positions[id]] = true }
+    spent[node.low] = min(spent[node.low], spent[id])
+    spent[node.high] = min(spent[node.high], with_item)
+  }
+
+  var dear = Set<ItemId>()
+  for position, does_fit in fits {
+    if not does_fit { dear.add(priced.costs.key_at(position)) }
+  }
+
+  dear
+}
+
+// Does the work of `up_to`. This keeps its own stack, since a diagram can be as deep as there are
+// items.
+fn backtrack<Rank: Key + Ordered + Owned>(
   edit forest: Forest<Rank>,
   priced: Priced,
   budget: i128,
@@ -199,7 +244,7 @@ fn Answers.known(self, priced: Priced, question: Question) -> Answer? {
     return Answer { from: -unlimited, to: priced.least[id] - 1, root: no_sets }
   }
 
-  if budget >= @most[id] {
+  if budget >= @most[id] and priced.diagram.forest_ids[id] != no_sets {
     return Answer { from: @most[id], to: unlimited, root: priced.diagram.forest_ids[id] }
   }
 

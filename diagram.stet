@@ -3,13 +3,16 @@
 
 import ./forest { Forest, renumbering_keeps_trees, tree_of }
 import ./meaning { Tree, is_unambiguous, repeats_first }
-import ./nodes { Node, NodeId, is_well_linked, renumbering_is_sound }
+import ./nodes {
+  ItemId, Node, NodeId, Nodes, empty_set, is_well_linked, no_sets, renumbering_is_sound,
+}
 
 // A node's id is its position in the list. The terminals come first, and children come before their
 // parents.
 pub type Diagram {
   pub readonly nodes: List<Node>,
   pub readonly root: NodeId,
+  // A node that `lacking` changed has `no_sets` here, since the forest may not have it.
   pub readonly forest_ids: List<NodeId>,
 }
 
@@ -54,4 +57,29 @@ pub simd fn Diagram.new<Rank: Key + Ordered + Owned>(
   }
 
   Diagram { nodes, root: NodeId(position), forest_ids: ids }
+}
+
+// Returns the diagram of the sets that have none of these items, and adds nothing to the forest.
+// Nodes that differed only by those items become one. Some may be left that the root doesn't lead
+// to.
+pub fn Diagram.lacking(self, items: Set<ItemId>) -> Diagram {
+  var kept = Nodes(), images: List<NodeId> = [no_sets, empty_set]
+  var forest_ids: List<NodeId> = [no_sets, empty_set]
+  for id in 2..@nodes.size {
+    Node { item, low, high } = @nodes[id]
+    if items.has(item) {
+      images.push(images[low])
+      continue
+    }
+
+    image = kept.branch(item, images[low], images[high])
+    images.push(image)
+    forest_ids.grow_to(kept.list.size, no_sets)
+    if forest_ids[images[low]] == @forest_ids[low]
+        and forest_ids[images[high]] == @forest_ids[high] {
+      forest_ids[image] = @forest_ids[id]
+    }
+  }
+
+  Diagram { nodes: kept.list, root: images[@root], forest_ids }
 }
