@@ -8,6 +8,7 @@
 import sorted { SortedMap }
 import ./cheapest { least_total, prices_all, total }
 import ./combine
+import ./diagram
 import ./forest { Forest }
 import ./levels { Levels }
 import ./meaning { Items, Tree, begins_with, branched, has, is_unambiguous }
@@ -56,7 +57,7 @@ pub fn between<Rank: Key + Ordered + Owned>(
   spec was_ready = old (forest.is_valid()
     and levels.is_idle()
     and priced.is_valid()
-    and priced.diagram.is_from(forest)
+    and priced.diagram.is_from(forest.nodes.list)
     and prices_all(tree, costs))
 
   claim if was_ready { forest.extends(old forest) and levels.is_idle() }
@@ -114,7 +115,8 @@ fn up_to<Rank: Key + Ordered + Owned>(
   budget: i128,
   limit: Limit,
 ) -> NodeId? {
-  spec was_ready = old (forest.is_valid() and priced.is_valid() and priced.diagram.is_from(forest))
+  spec was_ready =
+    old (forest.is_valid() and priced.is_valid() and priced.diagram.is_from(forest.nodes.list))
 
   claim if was_ready { forest.extends(old forest) }
   claim if limit.allows(old forest.size()) { (result is not none) == limit.allows(forest.size()) }
@@ -127,16 +129,31 @@ fn up_to<Rank: Key + Ordered + Owned>(
   dear = too_dear(priced, budget)
   if dear.is_empty() { return backtrack(edit forest, priced, budget, limit) }
 
-  rest = Priced(priced.diagram.lacking(dear), item => priced.costs[item])
+  lacking = priced.diagram.lacking(dear, proof_only(forest.nodes.list))
+  rest = Priced(lacking, item => priced.costs[item])
+  proof if was_ready {
+    has_same_prices(rest, priced.costs, rest.diagram.root, budget)
+  }
+
   backtrack(edit forest, rest, budget, limit)
 }
 
 // Returns the items that no set within the budget has.
 fn too_dear(priced: Priced, budget: i128) -> Set<ItemId> {
+  spec tree = priced.diagram.tree()
+  spec costs = priced.costs
+
+  claim if priced.is_valid() {
+    affordable(diagram.without(tree, result), costs, budget) == affordable(tree, costs, budget)
+  }
+
   // For each node, the least that the items on a path to it cost.
   var spent = List.filled(priced.size(), unlimited), fits = List.filled(priced.costs.size, false)
   spent[priced.diagram.root] = 0
   for id in reverse 2..priced.size() {
+    invariant if priced.is_valid() { Spending { priced, budget, spent, fits }.is_done_from(id) }
+
+    proof if priced.is_valid() { priced.has_node(id) }
     node = priced.node(id)
     with_item = spent[id] + priced.cost(id)
     if with_item + priced.least[node.high] <= budget { fits[priced.positions[id]] = true }
@@ -146,7 +163,15 @@ fn too_dear(priced: Priced, budget: i128) -> Set<ItemId> {
 
   var dear = Set<ItemId>()
   for position, does_fit in fits {
+    invariant every done in 0..fits.size {
+      if dear.has(priced.costs.key_at(done)) { not fits[done] }
+    }
+
     if not does_fit { dear.add(priced.costs.key_at(position)) }
+  }
+
+  proof if priced.is_valid() {
+    Spending { priced, budget, spent, fits }.loses_nothing(dear, priced.diagram.root, budget)
   }
 
   dear
@@ -160,7 +185,9 @@ fn backtrack<Rank: Key + Ordered + Owned>(
   budget: i128,
   limit: Limit,
 ) -> NodeId? {
-  spec was_ready = old (forest.is_valid() and priced.is_valid() and priced.diagram.is_from(forest))
+  spec was_ready = old (forest.is_valid()
+    and priced.is_valid()
+    and priced.diagram.is_partly_from(forest.nodes.list))
 
   claim if was_ready { forest.extends(old forest) }
   claim if limit.allows(old forest.size()) { (result is not none) == limit.allows(forest.size()) }

@@ -1,11 +1,13 @@
 // One family's nodes, copied out of the forest. That's for the queries that go through them several
 // times, and for the plain ones, which take the counts and totals too large for the quick ones.
 
-import ./forest { Forest, renumbering_keeps_trees, tree_of }
-import ./meaning { Tree, is_unambiguous, repeats_first }
+import ./forest { Forest, renumbering_keeps_trees, tree_of, trees_stay }
+import ./meaning { Tree, branched, is_unambiguous, may_begin, mentions, repeats_first }
 import ./nodes {
   ItemId, Node, NodeId, Nodes, empty_set, is_well_linked, no_sets, renumbering_is_sound,
 }
+
+part proofs/diagram
 
 // A node's id is its position in the list. The terminals come first, and children come before their
 // parents.
@@ -26,9 +28,17 @@ pub spec fn Diagram.is_valid(self) -> Bool {
 
 spec fn is_well_formed(tree: Tree) -> Bool { is_unambiguous(tree) and not repeats_first(tree) }
 
-pub spec fn Diagram.is_from<Rank: Key + Ordered + Owned>(self, forest: Forest<Rank>) -> Bool {
+// The list has each of its nodes, by the id in `forest_ids`.
+pub spec fn Diagram.is_from(self, list: [Node]) -> Bool {
   @forest_ids.size == @nodes.size and every id, original in @forest_ids {
-    original < forest.size() and forest.tree(original) == tree_of(@nodes, id)
+    original < list.size and tree_of(list, original) == tree_of(@nodes, id)
+  }
+}
+
+pub spec fn Diagram.is_partly_from(self, list: [Node]) -> Bool {
+  @forest_ids.size == @nodes.size and every id, original in @forest_ids {
+    (id >= 2 and original == no_sets)
+      or (original < list.size and tree_of(list, original) == tree_of(@nodes, id))
   }
 }
 
@@ -39,7 +49,7 @@ pub simd fn Diagram.new<Rank: Key + Ordered + Owned>(
   spec was_ready = forest.is_valid() and root < forest.size()
 
   claim if was_ready { result.is_valid() and result.tree() == forest.tree(root) }
-  claim if was_ready { result.is_from(forest) }
+  claim if was_ready { result.is_from(forest.nodes.list) }
 
   list = forest.nodes.list[..]
   reach = forest.reach(root)
@@ -62,17 +72,42 @@ pub simd fn Diagram.new<Rank: Key + Ordered + Owned>(
 // Returns the diagram of the sets that have none of these items, and adds nothing to the forest.
 // Nodes that differed only by those items become one. Some may be left that the root doesn't lead
 // to.
-pub fn Diagram.lacking(self, items: Set<ItemId>) -> Diagram {
+pub fn Diagram.lacking(self, items: Set<ItemId>, list: ProofOnly<List<Node>>) -> Diagram {
+  spec was_ready = @is_valid() and @is_from(list)
+
+  claim if was_ready { result.is_valid() and result.is_partly_from(list) }
+  claim if was_ready { result.tree() == without(@tree(), items) }
+
   var kept = Nodes(), images: List<NodeId> = [no_sets, empty_set]
   var forest_ids: List<NodeId> = [no_sets, empty_set]
   for id in 2..@nodes.size {
+    spec so_far = Diagram { nodes: kept.list, root: no_sets, forest_ids }
+
+    invariant if was_ready {
+      kept.is_sound() and so_far.is_valid() and so_far.is_partly_from(list)
+    }
+
+    invariant if was_ready {
+      images.size == id and every done, image in images {
+        image < kept.list.size
+          and tree_of(kept.list, image) == without(tree_of(@nodes, done), items)
+      }
+    }
+
     Node { item, low, high } = @nodes[id]
     if items.has(item) {
       images.push(images[low])
       continue
     }
 
+    spec earlier = kept.list
     image = kept.branch(item, images[low], images[high])
+    proof if was_ready {
+      trees_stay(earlier, kept.list)
+      stays_well_formed(tree_of(@nodes, id), items)
+      prove tree_of(kept.list, image) == without(tree_of(@nodes, id), items)
+    }
+
     images.push(image)
     forest_ids.grow_to(kept.list.size, no_sets)
     if forest_ids[images[low]] == @forest_ids[low]
@@ -82,4 +117,13 @@ pub fn Diagram.lacking(self, items: Set<ItemId>) -> Diagram {
   }
 
   Diagram { nodes: kept.list, root: images[@root], forest_ids }
+}
+
+pub spec fn without(tree: Tree, items: Set<ItemId>) -> Tree {
+  :fork(item, low, high) = tree else return tree
+  if items.has(item) {
+    without(low, items)
+  } else {
+    branched(item, without(low, items), without(high, items))
+  }
 }

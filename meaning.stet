@@ -77,7 +77,7 @@ pub spec fn is_unambiguous(tree: Tree) -> Bool {
   }
 }
 
-spec fn may_begin(tree: Tree, item: ItemId) -> Bool {
+pub spec fn may_begin(tree: Tree, item: ItemId) -> Bool {
   tree is :fork(first, low, _) and (first == item or may_begin(low, item))
 }
 

@@ -610,7 +610,7 @@ fn Store.priced<Item, Rank, E>(
   claim if succeeds { @owns(family) }
   claim if @is_valid() and succeeds {
     result.is_valid()
-      and result.diagram.is_from(@forest)
+      and result.diagram.is_from(@forest.nodes.list)
       and result.diagram.tree() == @tree(family)
       and cheapest.prices_all(@tree(family), result.costs)
   }

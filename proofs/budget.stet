@@ -58,6 +58,69 @@ proof fn affords_all(tree: Tree, costs: Map<ItemId, Int>, budget: Int) {
   }
 }
 
+// The sweep that finds the items that are too dear.
+spec data Spending { priced: Priced, budget: Int, spent: List<i128>, fits: List<Bool> }
+
+spec fn Spending.is_right_at(self, id: Int) -> Bool {
+  node = @priced.diagram.nodes.get(id) else return false
+  spent = @spent.get(id) else return false
+  with_item = spent + (@priced.costs.get(node.item) else 0)
+  (@spent.get(node.low) else 0) <= spent
+    and (@spent.get(node.high) else 0) <= with_item
+    and (@fits.get(@priced.positions.get(id) else 0) == true
+      or with_item + (@priced.least.get(node.high) else 0) > @budget)
+}
+
+spec fn Spending.is_done_from(self, from: Int) -> Bool {
+  @spent.size == @priced.size()
+    and @fits.size == @priced.costs.size
+    and (@spent.get(@priced.diagram.root) else 0) <= 0
+    and every id in max(from, 2)..@spent.size { @is_right_at(id) }
+}
+
+// No path to a node leaves enough for a set with one of the dear items.
+proof fn Spending.loses_nothing(self, dear: Set<ItemId>, id: Int, left: Int) {
+  spec (tree, costs) = (@priced.tree(id), @priced.costs)
+
+  require @priced.is_valid(), @is_done_from(2), 0 <= id < @spent.size
+  require left <= @budget - @spent[id]
+  require every position in 0..@fits.size {
+    if dear.has(costs.key_at(position)) { not @fits[position] }
+  }
+
+  claim affordable(diagram.without(tree, dear), costs, left) == affordable(tree, costs, left)
+
+  decreases id
+
+  if id >= 2 {
+    node = @priced.diagram.nodes[id]
+    @priced.has_node(id)
+    prove @is_right_at(id)
+    after_item = left - (costs.get(node.item) else 0)
+    @loses_nothing(dear, node.low, left)
+    @loses_nothing(dear, node.high, after_item)
+    if dear.has(node.item) {
+      @priced.has_node(node.high)
+      affords_none(@priced.tree(node.high), costs, after_item)
+    }
+  }
+}
+
+proof fn has_same_prices(priced: Priced, costs: Map<ItemId, Int>, id: Int, budget: Int) {
+  require priced.is_valid(), 0 <= id < priced.size()
+  require every item, cost in priced.costs { costs.get(item) == cost }
+  claim affordable(priced.tree(id), priced.costs, budget)
+    == affordable(priced.tree(id), costs, budget)
+  decreases id
+
+  if id >= 2 {
+    node = priced.diagram.nodes[id]
+    priced.has_node(id)
+    has_same_prices(priced, costs, node.low, budget)
+    has_same_prices(priced, costs, node.high, budget - (costs.get(node.item) else 0))
+  }
+}
+
 // Each budget of the answer's span leaves just `kept` of the tree.
 spec fn Answer.leaves(self, tree: Tree, costs: Map<ItemId, Int>, kept: Tree) -> Bool {
   opaque
@@ -98,7 +161,7 @@ spec fn Answers.are_sound<Rank: Key + Ordered + Owned>(
   forest: Forest<Rank>,
   priced: Priced,
 ) -> Bool {
-  priced.diagram.is_from(forest)
+  priced.diagram.is_partly_from(forest.nodes.list)
     and are_greatest(priced, @most, priced.size())
     and @found.size == priced.size()
     and every id, found in @found {
