@@ -25,7 +25,7 @@ pub fn cheaply<E>(what: Str, work: fn() fails E) {
 }
 
 // Returns the least time that the work takes in a few rounds.
-pub fn least_time(work: fn()) -> Duration {
+pub fn least_time<E>(work: fn() fails E) -> Duration {
   var least = 1h
   for _ in 0..3 {
     start = usage().time
