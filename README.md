@@ -108,7 +108,10 @@ fn main() {
 - **Choose the order.** `Store.new(rank_of)` takes a function from an item to its rank, which is an Int unless you say otherwise, as in `Store<Text, Text>`. It can't be a float. Put items that depend on each other close together. Twenty pairs of items that go together take 40 nodes if each is next to its twin, and two million if they're apart. A join can grow exponentially too, and only memory limits it.
 - **Use a family only with its own store.** A call panics on one that `keep_only` freed. `holds(family)` makes the same test without the panic. Don't rely on either to notice a family from another store, or one that was built in a copy of this store. If the two stores were built by similar calls, even with different items, it may be taken for one of this store's own, and the answers are then wrong with no warning.
 - **Nodes are freed only by `keep_only`,** except that a price range that gives up frees its own. A node takes 12 bytes, and 8 more once `keep_only` has kept it. Some take about 12 more for an index. Each operation caches its own steps, and drops that cache when it returns. If you reclaim again and again at about the same size, the store keeps the freed room for its next nodes, and otherwise gives it back.
-- **Time goes by nodes, and not by sets.** It's least when few items matter: `containing` and `lacking`, a join with a family of later items, and a rule that leaves the early items free each take about 10 ns for a node above the last such item. In test/large.stet, diagrams of millions of nodes, up to a million items deep, take up to a few hundred nanoseconds a node. Combining two families goes by pairs of their nodes, so at worst its time and memory go by the product of their sizes, even if the answer is small. A very long count costs more, and sampling keeps a count for nearly every node: about 160 MB for all subsets of 50,000 items, which grows with the square of that number.
+- **Time goes by nodes, and not by sets.** It's least when few items matter: `containing` and `lacking`, a join with a family of later items, and a rule that leaves the early items free each take about 10 ns for a node above the last such item. In test/large.stet, diagrams of millions of nodes, up to a million items deep, take up to a few hundred nanoseconds a node.
+- **Applying a rule to a list of sets goes by about the sum of their diagrams' sizes,** in time and memory. That's for an intersection in either order, and for taking the rule's sets away from the list. The rule should have just a few nodes for each item, as "not both of these", "only what's in stock" and "exactly two" do. In test/rules.stet, each takes about 50 ms on 30,000 orders, in 20 MB.
+- **Combining two large families may still cost the product of their sizes** in general, even if the answer is small, since it goes by pairs of their nodes.
+- A very long count costs more, and sampling keeps a count for nearly every node: about 160 MB for all subsets of 50,000 items, which grows with the square of that number.
 
 ## Speed
 Build a program in bench/ with `stet build` to time it. These were on one core of a 2.3 GHz Xeon.

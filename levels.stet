@@ -1,16 +1,21 @@
 // Union, intersection and difference, an item at a time.
 //
-// On the way down, each item's *level* gathers the pairs of nodes that start with it, drops the
+// On the way down, each item's *level* gathers the pairs of nodes that wait for it, drops the
 // repeats, and splits each into two more. On the way back up, each level makes its nodes. So the
 // only cache is a small table for one level, and the loops seldom take a branch that depends on the
 // data.
+//
+// A pair goes straight to the level of the first item that its answer may have, and skips its nodes
+// for earlier items there. Stopping at each of those would take a list of sparse sets through all
+// of a rule's levels, once for each set.
 
 import ./combine { Operation, Pair, Split, divides, is_answer }
 import ./forest { Forest }
 import ./hashing { scramble }
 import ./meaning { branched, starts_after }
 import ./nodes { ItemId, Node, NodeId, is_well_linked, no_item, no_sets, terminal }
-import ./order { goes_before }
+import ./order { Order, goes_before }
+import ./skipping { Skips }
 
 part proofs/levels
 
@@ -80,8 +85,9 @@ pub simd fn Levels.apply<Rank: Key + Ordered + Owned>(
   var ledger: ProofOnly<Ledger<Rank>> =
     proof_only(new_ledger(forest, operation, lefts.size, @queues))
   var opened = @ask_first(operation, lefts, rights, edit ledger), step_count: Size = 1
+  var skips = Skips()
   spec first_asked = ledger.asked
-  @enqueue(forest, opened, edit ledger)
+  @enqueue(forest, operation, opened, edit ledger)
   spec var waiting = @waiting.items()
   while @waiting.pop((a, b) => forest.is_before(a, b)) is some(item) {
     invariant if was_ready {
@@ -103,8 +109,9 @@ pub simd fn Levels.apply<Rank: Key + Ordered + Owned>(
 
     spec (before, queues) = (ledger, @queues)
     steps = @drop_repeats(item, step_count, edit ledger)
-    opened = @split(forest.nodes.list, operation, item, steps, edit ledger)
-    @enqueue(forest, opened, edit ledger)
+    opened =
+      @split(forest.order, forest.nodes.list, edit skips, operation, item, steps, edit ledger)
+    @enqueue(forest, operation, opened, edit ledger)
     proof if was_ready {
       before.adds_level(ledger, @done, Level { item, steps: u32(steps) })
     }
@@ -210,10 +217,11 @@ inline fn obvious_answer(operation: Operation, pair: Pair) -> NodeId {
   (left & right) ^ (left * keeps_left) ^ (right * keeps_right)
 }
 
-// Puts each open request in the queue of the first item that its pair has.
+// Puts each open request in the queue of its pair's level.
 fn Levels.enqueue<Rank: Key + Ordered + Owned>(
   edit self,
   forest: Forest<Rank>,
+  operation: Operation,
   opened: Size,
   edit ledger: ProofOnly<Ledger<Rank>>,
 ) {
@@ -249,7 +257,7 @@ fn Levels.enqueue<Rank: Key + Ordered + Owned>(
 
     spec (requests, queues, waiting) = (@requests, @queues, @waiting.items())
     (a, b) = (list[pair.left].item, list[pair.right].item)
-    item = either(forest.is_before(a, b), a, b)
+    item = level_of(forest.order, operation, a, b)
     queue = @queues[item]
     if queue.size == 0 { @waiting.push(item, (x, y) => forest.is_before(x, y)) }
     @requests[request] = Request { left: pair.left, right: pair.right, next: queue.first }
@@ -260,6 +268,20 @@ fn Levels.enqueue<Rank: Key + Ordered + Owned>(
   }
 
   ledger = proof_only(Ledger { ..ledger, opens: [], enqueued: 0 })
+}
+
+// Returns the first item that the answer may have, given the first item of each family. A terminal
+// has no level to wait for, so the other family goes by its own.
+inline fn level_of<Rank: Key + Ordered + Owned>(
+  order: Order<Rank>,
+  operation: Operation,
+  a: ItemId,
+  b: ItemId,
+) -> ItemId {
+  if operation is :union { return either(order.is_before(a, b), a, b) }
+
+  is_left = operation is :difference or order.is_before(b, a)
+  either(max(a, b) == no_item, min(a, b), either(is_left, a, b))
 }
 
 // Chooses without a branch.
@@ -347,7 +369,9 @@ inline fn home(pair: Pair, size: Size) -> Int {
 // Makes two requests for each of the level's pairs, and returns how many of them are open.
 fn Levels.split<Rank: Key + Ordered + Owned>(
   edit self,
+  order: Order<Rank>,
   list: [Node],
+  edit skips: Skips,
   operation: Operation,
   item: ItemId,
   steps: Size,
@@ -392,8 +416,12 @@ fn Levels.split<Rank: Key + Ordered + Owned>(
       every done in 0..at { ledger.has_halves(first + 2 * done, @pairs[done], item) }
     }
 
-    (a_low, a_high) = halves(list, pair.left, item)
-    (b_low, b_high) = halves(list, pair.right, item)
+    // A set with an item before the level's is in just one family, and can't be in the answer.
+    var left = pair.left, right = pair.right
+    if operation is :intersection { left = skips.skip_to(order, list, left, item) }
+    if operation is not :union { right = skips.skip_to(order, list, right, item) }
+    (a_low, a_high) = halves(list, left, item)
+    (b_low, b_high) = halves(list, right, item)
     low = Pair { left: a_low, right: b_low }
     high = Pair { left: a_high, right: b_high }
     ask(edit @requests, edit @open, edit opened, operation, low, first + 2 * at, edit ledger)

@@ -95,7 +95,7 @@ fn Stores.any_family(edit self, built: [Both]) -> Both {
   (a, b) = (built[built.size - 1 - Sim.below(min(3, built.size))], sim.one_of(built))
   items = any_items(@costs.size)
   others = numbers(0, @costs.size).filter(item => not items.has(item))
-  match Sim.below(9) {
+  match Sim.below(10) {
     0 => @containing(a, items + any_items(@costs.size))
     1 => @lacking(a, items + any_items(@costs.size))
     2 => @subsets_of_size(others, Sim.below(4))
@@ -110,6 +110,16 @@ fn Stores.any_family(edit self, built: [Both]) -> Both {
     4 => {
       small = @subsets_of_size(items, Sim.below(3))
       if Sim.below(2) == 0 { @apply(:join, a, small) } else { @apply(:join, small, a) }
+    }
+    5 => {
+      // A list of sets whose items are far apart, which skip most of another family's nodes.
+      var list = @single(items)
+      for _ in 0..6 {
+        set = @single(List.filled_by(Sim.below(4), _ => Sim.below(@costs.size)))
+        list = @apply(:union, list, set)
+      }
+
+      @apply(sim.one_of([:union, :intersection, :difference]), list, a)
     }
     else => @apply(sim.one_of([:union, :intersection, :difference]), a, b)
   }
