@@ -12,10 +12,10 @@
 import ./combine { Operation, Pair, Split, divides, is_answer }
 import ./forest { Forest }
 import ./hashing { scramble }
-import ./meaning { branched, starts_after }
+import ./meaning { Items, Tree, branched, starts_after }
 import ./nodes { ItemId, Node, NodeId, is_well_linked, no_item, no_sets, terminal }
 import ./order { Order, goes_before }
-import ./skipping { Skips }
+import ./skipping { Skips, skipped }
 
 part proofs/levels
 
@@ -98,11 +98,13 @@ pub simd fn Levels.apply<Rank: Key + Ordered + Owned>(
       @is_between_levels(ledger) and ledger.is_for(forest, operation, lefts.size)
     }
 
+    invariant if was_ready { skips.are_for(ledger.ranks, ledger.list) }
+
     invariant if was_ready {
       ledger.steps.size == step_count and first_asked.is_prefix_of(ledger.asked)
     }
 
-    // Each step has its two requests, and is in its first item's level.
+    // Each step has its two requests, and is in its pair's level.
     invariant if was_ready {
       ledger.has_splits(step_count) and ledger.has_levels(@done, step_count)
     }
@@ -228,6 +230,7 @@ fn Levels.enqueue<Rank: Key + Ordered + Owned>(
   spec was_ready = old (forest.order.is_valid()
     and ledger.agrees(@requests)
     and ledger.queues == @queues
+    and ledger.operation == operation
     and ledger.enqueued == 0
     and opened <= @open.size
     and ledger.opens == @open[..opened]
@@ -278,6 +281,8 @@ inline fn level_of<Rank: Key + Ordered + Owned>(
   a: ItemId,
   b: ItemId,
 ) -> ItemId {
+  claim if order.is_valid() { result == level_for(order.ranks, operation, a, b) }
+
   if operation is :union { return either(order.is_before(a, b), a, b) }
 
   is_left = operation is :difference or order.is_before(b, a)
@@ -382,8 +387,12 @@ fn Levels.split<Rank: Key + Ordered + Owned>(
     and ledger.opens.size == 0
     and ledger.operation == operation
     and ledger.list == list
-    and is_well_linked(list))
+    and is_well_linked(list)
+    and order.is_valid()
+    and identical(ledger.ranks, order.ranks)
+    and skips.are_for(order.ranks, list))
 
+  claim if was_ready { skips.are_for(order.ranks, list) }
   claim if was_ready {
     ledger.agrees(@requests) and ledger.has_only_asked(old ledger, @open, result)
   }
@@ -404,6 +413,7 @@ fn Levels.split<Rank: Key + Ordered + Owned>(
 
   var opened: Size = 0
   for at, pair in @pairs[..steps] {
+    invariant if was_ready { skips.are_for(order.ranks, list) }
     invariant if was_ready {
       ledger.agrees(@requests) and ledger.has_only_asked(old ledger, @open, opened)
     }

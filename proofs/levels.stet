@@ -104,7 +104,7 @@ spec fn Ledger.has_only_stepped(
   identical(self, Ledger { ..earlier, statuses: @statuses, steps: @steps, queues: @queues })
     and 0 <= count <= pairs.size
     and @steps == earlier.steps + pairs[..count]
-    and every pair in pairs[..count] { first_item(@ranks, @list, pair) == item }
+    and every pair in pairs[..count] { @level(pair) == item }
 }
 
 spec fn Ledger.has(self, pair: Pair) -> Bool { pair.left < @list.size and pair.right < @list.size }
@@ -122,14 +122,42 @@ spec fn plain_answer(operation: Operation, pair: Pair) -> NodeId {
   }
 }
 
-spec fn first_item<Rank: Exact + Ordered>(ranks: [Rank], list: [Node], pair: Pair) -> ItemId {
+spec fn level_for<Rank: Exact + Ordered>(
+  ranks: [Rank],
+  operation: Operation,
+  a: ItemId,
+  b: ItemId,
+) -> ItemId {
+  match operation {
+    :union => if goes_before(ranks, a, b) { a } else { b }
+    _ if a == no_item or b == no_item => min(a, b)
+    :intersection => if goes_before(ranks, b, a) { a } else { b }
+    :difference => a
+  }
+}
+
+spec fn level_in<Rank: Exact + Ordered>(
+  ranks: [Rank],
+  list: [Node],
+  operation: Operation,
+  pair: Pair,
+) -> ItemId {
   opaque
 
   (a, b) = (list.get(pair.left)?.item else no_item, list.get(pair.right)?.item else no_item)
-  if goes_before(ranks, a, b) { a } else { b }
+  level_for(ranks, operation, a, b)
 }
 
-spec fn Ledger.first(self, pair: Pair) -> ItemId { first_item(@ranks, @list, pair) }
+spec fn Ledger.level(self, pair: Pair) -> ItemId { level_in(@ranks, @list, @operation, pair) }
+
+// What's left of a pair when it's split at an item.
+spec fn Ledger.skipped(self, pair: Pair, item: ItemId) -> Pair {
+  Pair { left, right } = pair
+  Pair {
+    left: if @operation is :intersection { skipped(@ranks, @list, left, item) } else { left },
+    right: if @operation is :union { right } else { skipped(@ranks, @list, right, item) },
+  }
+}
 
 spec fn halves_at(list: [Node], id: NodeId, item: ItemId) -> (NodeId, NodeId) {
   if list.get(id) is some(node) and node.item == item {
@@ -155,7 +183,7 @@ spec fn split_at(list: [Node], pair: Pair, item: ItemId) -> Split {
 spec fn Ledger.low_request(self, step: Int) -> Int { @first_count + 2 * (step - 1) }
 
 spec fn Ledger.has_halves(self, request: Int, pair: Pair, item: ItemId) -> Bool {
-  parts = split_at(@list, pair, item)
+  parts = split_at(@list, @skipped(pair, item), item)
   0 <= request < @asked.size - 1
     and @asked[request] == parts.low
     and @asked[request + 1] == parts.high
@@ -173,11 +201,11 @@ spec fn Ledger.is_answered(self, request: Request, at: Int, pair: Pair) -> Bool 
 }
 
 spec fn Ledger.is_queued(self, at: Int, item: Int, depth: Int) -> Bool {
-  0 <= at < @asked.size and @statuses.get(at) == Status.queued(depth) and @first(@asked[at]) == item
+  0 <= at < @asked.size and @statuses.get(at) == Status.queued(depth) and @level(@asked[at]) == item
 }
 
 spec fn Ledger.agrees_at(self, request: Request, at: Int, pair: Pair, status: Status) -> Bool {
-  item = @first(pair)
+  item = @level(pair)
   @has(pair) and match status {
     :settled => @is_answered(request, at, pair)
     :open(position) => not is_obvious(pair)
@@ -214,7 +242,7 @@ spec fn Ledger.has_one_at_each_depth(self) -> Bool {
     every b in 0..@asked.size {
       if @statuses[a] is :queued(_)
           and @statuses[a] == @statuses[b]
-          and @first(@asked[a]) == @first(@asked[b]) {
+          and @level(@asked[a]) == @level(@asked[b]) {
         a == b
       }
     }
@@ -225,7 +253,7 @@ spec fn Ledger.has_steps(self) -> Bool {
   every step in 1..@steps.size { @has(@steps[step]) and not is_obvious(@steps[step]) }
 }
 
-// No request is lost. Each is open, in its first item's queue, or settled.
+// No request is lost. Each is open, in its level's queue, or settled.
 spec fn Ledger.agrees(self, requests: [Request]) -> Bool {
   opaque
 
@@ -264,7 +292,7 @@ proof fn Ledger.enqueues(self, requests: [Request], after: [Request], item: Item
 
   require @agrees(requests),
     0 <= @enqueued < @opens.size,
-    item == @first(open.pair),
+    item == @level(open.pair),
     item < @queues.size
   require queue.first == open.request,
     queue.size == @queues[item].size + 1,
@@ -283,7 +311,7 @@ proof fn Ledger.has_next(self, requests: [Request], item: ItemId) {
 
   require @agrees(requests), item < @queues.size, @queues[item].size > 0
 
-  claim at < @asked.size and @first(@asked[at]) == item
+  claim at < @asked.size and @level(@asked[at]) == item
   claim @asked[at] == Pair { left: requests[at].left, right: requests[at].right }
 }
 
@@ -337,7 +365,7 @@ spec fn Ledger.has_splits(self, end: Int) -> Bool {
   opaque
 
   end <= @steps.size and every step in 1..end {
-    @has_halves(@low_request(step), @steps[step], @first(@steps[step]))
+    @has_halves(@low_request(step), @steps[step], @level(@steps[step]))
   }
 }
 
@@ -351,12 +379,12 @@ spec fn Ledger.has_levels(self, levels: [Level], end: Int) -> Bool {
   level = levels.last() else return end == 1 and @steps.size >= 1
   end <= @steps.size
     and @has_levels(levels[..levels.size - 1], end - level.steps)
-    and every step in end - level.steps..end { @first(@steps[step]) == level.item }
+    and every step in end - level.steps..end { @level(@steps[step]) == level.item }
 }
 
 proof fn Ledger.keeps_levels(self, next: Ledger<Rank>, levels: [Level], end: Int) {
-  require identical(next.ranks, @ranks), next.list == @list, @steps.is_prefix_of(next.steps)
-  require @has_levels(levels, end)
+  require identical(next.ranks, @ranks), next.list == @list, next.operation == @operation
+  require @steps.is_prefix_of(next.steps), @has_levels(levels, end)
   claim next.has_levels(levels, end)
   decreases levels.size
 
@@ -370,11 +398,12 @@ proof fn Ledger.adds_level(self, next: Ledger<Rank>, levels: [Level], level: Lev
 
   require @has_splits(first), @has_levels(levels, first)
   require identical(next.ranks, @ranks), next.list == @list, next.first_count == @first_count
+  require next.operation == @operation
   require @asked.is_prefix_of(next.asked),
     @steps.is_prefix_of(next.steps),
     next.steps.size == first + level.steps
   require every at in 0..level.steps {
-    next.first(next.steps[first + at]) == level.item
+    next.level(next.steps[first + at]) == level.item
       and next.has_halves(@low_request(first) + 2 * at, next.steps[first + at], level.item)
   }
 
@@ -428,18 +457,61 @@ proof fn Ledger.finds_answer<Rank: Key + Ordered + Owned>(
   claim is_answer(forest, @operation, @asked[at], request.left | answers[request.right])
 }
 
-proof fn Ledger.divides_at_first<Rank: Key + Ordered + Owned>(
+proof fn Ledger.divides_at_level<Rank: Key + Ordered + Owned>(
   self,
   forest: Forest<Rank>,
   pair: Pair,
 ) {
-  spec parts = split_at(@list, pair, @first(pair))
+  spec item = @level(pair)
+  spec rest = @skipped(pair, item)
+  spec parts = split_at(@list, rest, item)
 
   require @is_under(forest), @has(pair), not is_obvious(pair)
 
-  claim parts.item == @first(pair)
-  claim divides(forest, parts.item, pair.left, parts.low.left, parts.high.left)
-  claim divides(forest, parts.item, pair.right, parts.low.right, parts.high.right)
+  claim parts.item == item
+  claim divides(forest, item, rest.left, parts.low.left, parts.high.left)
+  claim divides(forest, item, rest.right, parts.low.right, parts.high.right)
+
+  forest.has_node(pair.left)
+  forest.has_node(pair.right)
+  skipping.skips_far_enough(@ranks, @list, pair.left, item)
+  skipping.skips_far_enough(@ranks, @list, pair.right, item)
+  forest.has_node(rest.left)
+  forest.has_node(rest.right)
+}
+
+// One of the two has no set that begins before the level, and so nor does the answer.
+proof fn Ledger.skips_nothing_needed<Rank: Key + Ordered + Owned>(
+  self,
+  forest: Forest<Rank>,
+  pair: Pair,
+  answer: Tree,
+) {
+  spec item = @level(pair)
+  spec rest = @skipped(pair, item)
+  spec a = forest.tree(pair.left)
+  spec b = forest.tree(pair.right)
+
+  require @is_under(forest), @has(pair)
+  require combine.combines(@operation, forest.tree(rest.left), forest.tree(rest.right), answer)
+
+  claim combine.combines(@operation, a, b, answer)
+
+  if @operation is not :union {
+    prove skipped(@ranks, @list, pair.left, item) == pair.left
+      or (@operation is :intersection and skipped(@ranks, @list, pair.right, item) == pair.right)
+    prove every set: Items { combine.agrees(@operation, a, b, answer, set.ids) } by {
+      skipping.drops_early_sets(forest, @list, pair.left, item, set.ids)
+      skipping.drops_early_sets(forest, @list, pair.right, item, set.ids)
+      combine.combines_at(
+        @operation,
+        forest.tree(rest.left),
+        forest.tree(rest.right),
+        answer,
+        set.ids,
+      )
+    }
+  }
 }
 
 proof fn Ledger.answers_step<Rank: Key + Ordered + Owned>(
@@ -450,7 +522,7 @@ proof fn Ledger.answers_step<Rank: Key + Ordered + Owned>(
   step: Int,
 ) {
   spec at = @low_request(step)
-  spec (pair, item) = (@steps[step], @first(@steps[step]))
+  spec (pair, item) = (@steps[step], @level(@steps[step]))
   spec low = requests[at].left | answers[requests[at].right]
   spec high = requests[at + 1].left | answers[requests[at + 1].right]
 
@@ -474,6 +546,8 @@ proof fn Ledger.answers_step<Rank: Key + Ordered + Owned>(
 
   @finds_answer(forest, requests, answers, step + 1, at)
   @finds_answer(forest, requests, answers, step + 1, at + 1)
-  @divides_at_first(forest, pair)
-  combine.combine_branches(forest, @operation, pair, split_at(@list, pair, item), low, high)
+  @divides_at_level(forest, pair)
+  rest = @skipped(pair, item)
+  combine.combine_branches(forest, @operation, rest, split_at(@list, rest, item), low, high)
+  @skips_nothing_needed(forest, pair, branched(item, forest.tree(low), forest.tree(high)))
 }
