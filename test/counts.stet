@@ -1,6 +1,7 @@
 // Checks that a very long count takes memory by the number of nodes, and not by its square.
 
-import zdd { Natural, Store, itself }
+import random
+import zdd { Family, Natural, Store, itself }
 import ./large { confirm, numbers }
 import ./usage { cheaply }
 
@@ -22,7 +23,58 @@ fn count_one_of_the_first_half() {
   confirm(store.count(family) == power_of_two(200_000).minus(power_of_two(100_000)), "one of half")
 }
 
+// Keeping a count for each of half this many nodes would take over 200 MB.
+const item_count = 120_000
+
+// It has met the items in their own order, or shuffled.
+fn any_store(edit rng: random.Rng) -> Store<Int> {
+  var store = Store<Int>.new(itself), items = numbers(item_count)
+  if rng.below(2) == 0 { rng.shuffle(edit items) }
+  _ = store.single(items)
+  store
+}
+
+// Any part of the subsets has to add up with the rest to all of them.
+fn count_any_part(seed: Int) {
+  var rng = random.new(seed)
+  var store = any_store(edit rng)
+  all = store.subsets(numbers(item_count))
+  stretch = numbers(item_count)[rng.below(1000)..item_count - rng.below(2) * 50_000].list()
+  part = match seed % 3 {
+    0 => store.lacking(all, stretch)
+    1 => store.containing(all, stretch)
+    else => store.price_range(all, item => Int(item >= stretch[0]), at_most: 1 + rng.below(2))
+  }
+
+  rest = store.difference(all, part)
+  if rng.below(2) == 0 { store.keep_only([part, rest]) }
+  confirm(store.count(part).plus(store.count(rest)) == power_of_two(item_count), "part {seed}")
+}
+
+// A set has one tier from the first half of the items, and any of the last few items. Each tier
+// allows a different number of those. If that rises with the tier, then no order of the nodes keeps
+// only a few counts at once.
+fn count_tiers(is_rising: Bool) {
+  var store = Store<Int>.new(itself)
+  half = item_count / 2
+  var extras: List<Family<Int>> = [store.single([])]
+  for item in reverse half..item_count {
+    extras.push(store.join(store.subsets([item]), extras[extras.size - 1]))
+  }
+
+  var family = store.empty()
+  for tier in reverse 0..half {
+    allowed = extras[if is_rising { tier + 1 } else { half - tier }]
+    family = store.union(store.join(store.single([tier]), allowed), family)
+  }
+
+  confirm(store.count(family) == power_of_two(half + 1).minus(Natural(2)), "tiers")
+}
+
 fn main() {
+  for seed in 0..9 { cheaply("part {seed}", () => count_any_part(seed)) }
+  cheaply("falling tiers", () => count_tiers(is_rising: false))
+  cheaply("rising tiers", () => count_tiers(is_rising: true))
   cheaply("at least one item", count_at_least_one)
   cheaply("at least one of the first half", count_one_of_the_first_half)
 }
