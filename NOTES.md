@@ -19,6 +19,7 @@ None.
 13. With only an upper bound, a price range gives up exactly when its answer has more new nodes than the limit.
 14. Items that no member within my budget has add time and memory to a price range only about in proportion to their number.
 15. Applying a rule that has a few nodes for each item to a list of sets takes time and memory by about the sum of the two diagrams' sizes. That goes for an intersection in either order, and for taking the rule's sets away from the list.
+16. A count takes memory by the number of nodes, however long it is and whatever calls built the family.
 
 ## Other rules
 - The ordering is a function from an item to a rank, which is any value that has `<` and can be a Map's key, so not a float.
@@ -38,7 +39,7 @@ None.
 - Sampling throws away a draw that's too large, so bits that aren't random may keep it from ending.
 - `containing` and `lacking` meet their items as a builder does, so a new one is ranked and kept. `has` doesn't.
 - `keep_only` frees nodes, and not items. A family that it wasn't given goes on working if its nodes are part of one that was.
-- To visit a node once is to work out its answer once for all the paths to it. A count does that 63 bits at a time, in one sweep for each. A count of over 2,016 bits, or costs whose total may not fit in an Int, start again in a plain version.
+- To visit a node once is to work out its answer once for all the paths to it. A count does that 63 bits at a time, in one sweep for each. A count of over 2,016 bits starts again with more bits in each sweep, and costs whose total may not fit in an Int start again in a plain version.
 - A family that's given to the wrong store is noticed only by its top node, so two stores that were built by similar calls can take each other's families, and give wrong answers.
 - In general, the time and memory for combining two large families can go by the product of the two diagrams' sizes, even if the answer is small.
 - Sampling keeps a count for nearly every node, which is 2.4 GB for all subsets of 200,000 items. An option table keeps counts for every node too.

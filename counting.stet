@@ -6,6 +6,7 @@ import ./meaning { Tree, begins_with, has, is_unambiguous }
 import ./natural { Natural, value_of, weight }
 import ./nodes { ItemId, Node, NodeId, empty_set, is_well_linked }
 import ./reach { Reach }
+import ./long_count
 
 part proofs/counting
 
@@ -15,14 +16,14 @@ pub fn count<Rank: Key + Ordered + Owned>(forest: Forest<Rank>, root: NodeId) ->
   claim if was_ready { result.value() == size_of(forest.tree(root)) }
 
   count_by_digits(forest.nodes.list, forest.reach(root), root)
-    else count_of_any_size(Diagram(forest, root))
+    else long_count.count(Diagram(forest, root))
 }
 
 // A digit leaves its top bit free for a carry.
 const digit_bits = 63
 const digit_mask: u64 = (1 << digit_bits) - 1
 
-// A longer count is quicker to add up a node at a time.
+// A longer count is quicker to add up many limbs at a time.
 const most_digits = 32
 
 // Works out the lowest digit of every node's count, and then the next of those that have one, and
@@ -116,48 +117,6 @@ fn from_digits(digits: [u64], total: ProofOnly<Total>) -> Natural {
   }
 
   Natural.from_limbs(limbs)
-}
-
-fn count_of_any_size(diagram: Diagram) -> Natural {
-  spec was_ready = diagram.is_valid()
-
-  claim if was_ready { result.value() == size_of(diagram.tree()) }
-
-  // A count can have a bit for each item, so each is dropped once its last parent has used it.
-  var last_parents = List.filled(diagram.nodes.size, 0)
-  for id in 2..diagram.nodes.size {
-    invariant if was_ready {
-      every parent in 2..id {
-        last_parents[diagram.nodes[parent].low] >= parent
-          and last_parents[diagram.nodes[parent].high] >= parent
-      }
-    }
-
-    node = diagram.nodes[id]
-    last_parents[node.low] = id
-    last_parents[node.high] = id
-  }
-
-  last_parents[diagram.root] = diagram.nodes.size
-
-  var counts: List<Natural> = [Natural(0), Natural(1)]
-  for id in 2..diagram.nodes.size {
-    invariant if was_ready { counts.size == id }
-    invariant if was_ready {
-      every done in 0..id {
-        if last_parents[done] >= id {
-          counts[done].value() == size_of(tree_of(diagram.nodes, done))
-        }
-      }
-    }
-
-    node = diagram.nodes[id]
-    counts.push(counts[node.low].plus(counts[node.high]))
-    if last_parents[node.low] == id { counts[node.low] = Natural(0) }
-    if last_parents[node.high] == id { counts[node.high] = Natural(0) }
-  }
-
-  counts[diagram.root]
 }
 
 // The claims above are written in these terms.

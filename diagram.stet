@@ -1,5 +1,5 @@
 // One family's nodes, copied out of the forest. That's for the queries that go through them several
-// times, and for the plain ones, which take the counts and totals too large for the quick ones.
+// times, and for the counts and totals that are too large for the quick ones.
 
 import ./forest { Forest, renumbering_keeps_trees, tree_of, trees_stay }
 import ./meaning { Tree, branched, is_unambiguous, may_begin, mentions, repeats_first }

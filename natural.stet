@@ -91,30 +91,39 @@ pub fn Natural.is_less_than(self, other: Natural) -> Bool {
 pub fn Natural.plus(self, other: Natural) -> Natural {
   claim result.value() == @value() + other.value()
 
-  if @limbs.size < other.limbs.size { add(other, self) } else { add(self, other) }
+  var (limbs, carries) = add(@limbs, other.limbs, false)
+  if carries { limbs.push(1) }
+  Natural.from_limbs(limbs)
 }
 
-fn add(long: Natural, short: Natural) -> Natural {
-  require long.limbs.size >= short.limbs.size
-  claim result.value() == long.value() + short.value()
+// Adds two numbers that fit in `width` limbs, and 1 if there's a carry. Returns as much of the sum
+// as fits there, and whether it carries past them.
+internal fn Natural.plus_within(self, other: Natural, carry: Bool, width: Size) -> (Natural, Bool) {
+  require @limbs.size <= width, other.limbs.size <= width
 
-  var limbs = List<u64>(), carry: u64 = 0
-  limbs.reserve(long.limbs.size + 1)
-  for at, limb in long.limbs {
-    invariant limbs.size == at and carry <= 1
-    invariant value_of(limbs) + carry * weight(at)
-      == lowest(long.limbs, at) + lowest(short.limbs, at)
+  var (limbs, carries) = add(@limbs, other.limbs, carry)
+  if carries and limbs.size < width {
+    limbs.push(1)
+    carries = false
+  }
 
-    sum = i128(limb) + (short.limbs.get(at) else 0) + carry
-    proof next_limb(long.limbs, at)
-    proof next_limb(short.limbs, at)
-    proof pushed(limbs, u64.wrap(sum))
+  (Natural.from_limbs(limbs), carries)
+}
+
+// Returns as many limbs of the sum as the longer number has, and whether it carries past them.
+fn add(a: [u64], b: [u64], has_carry: Bool) -> (List<u64>, Bool) {
+  (long, short) = if a.size < b.size { (b, a) } else { (a, b) }
+  if short.is_empty() and not has_carry { return (copy long, false) }
+
+  var limbs = List<u64>(), carry = u64(has_carry)
+  limbs.reserve(long.size + 1)
+  for at, limb in long {
+    sum = i128(limb) + (short.get(at) else 0) + carry
     limbs.push(u64.wrap(sum))
     carry = u64(sum >> 64)
   }
 
-  if carry != 0 { limbs.push(carry) }
-  Natural { limbs }
+  (limbs, carry != 0)
 }
 
 // Returns none if the other number is the larger.

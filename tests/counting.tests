@@ -49,3 +49,21 @@ test "counts are exact on both sides of each power of two that needs another dig
     power = power.plus(power)
   }
 }
+
+test "a count that takes several narrow blocks of limbs agrees with a catalog's" {
+  // Each tier allows one more pair than the last, so every pair's count is kept at once.
+  var store = Store<Int>.new(itself), family = store.empty()
+  tier_count = 1500
+  var extras: List<Family<Int>> = [store.single([])]
+  for pair in reverse tier_count..2 * tier_count {
+    at_most_one = store.from_sets([[], [2 * pair], [2 * pair + 1]])
+    extras.push(store.join(at_most_one, extras[extras.size - 1]))
+  }
+
+  for tier in reverse 0..tier_count {
+    family = store.union(store.join(store.single([tier]), extras[tier + 1]), family)
+  }
+
+  expect store.count(family) == store.catalog(family).count()
+  expect store.count(family).to_limbs().size == 38
+}
