@@ -40,7 +40,7 @@ pub fn Natural.new(number: u64) -> Natural {
 
 // Returns the number that has these digits in base 2^64, lowest first.
 pub fn Natural.from_limbs(take limbs: List<u64>) -> Natural {
-  claim result.value() == value_of(old limbs)
+  claim result.value() == value_of(old limbs) and result.limbs.size <= old limbs.size
 
   while limbs.last() == 0 { _ = limbs.pop() }
 
@@ -100,6 +100,8 @@ pub fn Natural.plus(self, other: Natural) -> Natural {
 // as fits there, and whether it carries past them.
 internal fn Natural.plus_within(self, other: Natural, carry: Bool, width: Size) -> (Natural, Bool) {
   require @limbs.size <= width, other.limbs.size <= width
+  claim result.0.limbs.size <= width
+  claim result.0.value() + Int(result.1) * weight(width) == @value() + other.value() + Int(carry)
 
   var (limbs, carries) = add(@limbs, other.limbs, carry)
   if carries and limbs.size < width {
@@ -112,13 +114,24 @@ internal fn Natural.plus_within(self, other: Natural, carry: Bool, width: Size) 
 
 // Returns as many limbs of the sum as the longer number has, and whether it carries past them.
 fn add(a: [u64], b: [u64], has_carry: Bool) -> (List<u64>, Bool) {
+  claim result.0.size == max(a.size, b.size)
+  claim value_of(result.0) + Int(result.1) * weight(result.0.size)
+    == value_of(a) + value_of(b) + Int(has_carry)
+
   (long, short) = if a.size < b.size { (b, a) } else { (a, b) }
   if short.is_empty() and not has_carry { return (copy long, false) }
 
   var limbs = List<u64>(), carry = u64(has_carry)
   limbs.reserve(long.size + 1)
   for at, limb in long {
+    invariant limbs.size == at and carry <= 1
+    invariant value_of(limbs) + carry * weight(at)
+      == lowest(long, at) + lowest(short, at) + Int(has_carry)
+
     sum = i128(limb) + (short.get(at) else 0) + carry
+    proof next_limb(long, at)
+    proof next_limb(short, at)
+    proof pushed(limbs, u64.wrap(sum))
     limbs.push(u64.wrap(sum))
     carry = u64(sum >> 64)
   }
