@@ -153,7 +153,6 @@ fn too_dear(priced: Priced, budget: i128) -> Set<ItemId> {
   for id in reverse 2..priced.size() {
     invariant if priced.is_valid() { Spending { priced, budget, spent, fits }.is_done_from(id) }
 
-    proof if priced.is_valid() { priced.has_node(id) }
     node = priced.node(id)
     with_item = spent[id] + priced.cost(id)
     if with_item + priced.least[node.high] <= budget { fits[priced.positions[id]] = true }
@@ -163,10 +162,6 @@ fn too_dear(priced: Priced, budget: i128) -> Set<ItemId> {
 
   var dear = Set<ItemId>()
   for position, does_fit in fits {
-    invariant every done in 0..fits.size {
-      if dear.has(priced.costs.key_at(done)) { not fits[done] }
-    }
-
     if not does_fit { dear.add(priced.costs.key_at(position)) }
   }
 

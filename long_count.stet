@@ -103,10 +103,6 @@ fn Sums.last_uses(self) -> List<u32> {
 
   var last_uses = List.filled(@list.size, u32(0))
   for at, sum in @list {
-    invariant every done in 0..at {
-      last_uses[@list[done].left] >= done and last_uses[@list[done].right] >= done
-    }
-
     last_uses[sum.left] = u32(at)
     last_uses[sum.right] = u32(at)
   }
@@ -148,8 +144,6 @@ fn Sums.sweep(self, last_uses: [u32], width: Size) -> (Natural, Sums) {
       are_linked(rest) and every position in positions { position < rest.size }
     }
 
-    invariant every block in blocks { block.to_limbs().size <= width }
-
     // A sum that's still needed is its block, and then the rest of it.
     invariant if was_ready {
       every done in 0..at {
@@ -159,8 +153,6 @@ fn Sums.sweep(self, last_uses: [u32], width: Size) -> (Natural, Sums) {
         }
       }
     }
-
-    invariant every later in at..positions.size { positions[later] == 0 }
 
     spec earlier = rest
     Sum { left, right, carry } = @list[at]
@@ -197,8 +189,6 @@ fn append(edit limbs: List<u64>, block: [u64], width: Size) {
     invariant value_of(limbs) == value_of(old limbs) + scale * lowest(block, at)
     invariant weight(limbs.size) == scale * weight(at)
 
-    proof natural.next_limb(block, at)
-    proof natural.pushed(limbs, block.get(at) else 0)
     limbs.push(block.get(at) else 0)
   }
 }

@@ -94,11 +94,11 @@ proof fn Spending.loses_nothing(self, dear: Set<ItemId>, id: Int, left: Int) {
 
   if id >= 2 {
     node = @priced.diagram.nodes[id]
-    @priced.has_node(id)
-    prove @is_right_at(id)
     after_item = left - (costs.get(node.item) else 0)
     @loses_nothing(dear, node.low, left)
     @loses_nothing(dear, node.high, after_item)
+
+    // What's left after a dear item is less than any set of its high child costs.
     if dear.has(node.item) {
       @priced.has_node(node.high)
       affords_none(@priced.tree(node.high), costs, after_item)
@@ -115,7 +115,6 @@ proof fn has_same_prices(priced: Priced, costs: Map<ItemId, Int>, id: Int, budge
 
   if id >= 2 {
     node = priced.diagram.nodes[id]
-    priced.has_node(id)
     has_same_prices(priced, costs, node.low, budget)
     has_same_prices(priced, costs, node.high, budget - (costs.get(node.item) else 0))
   }

@@ -472,8 +472,6 @@ proof fn Ledger.divides_at_level<Rank: Key + Ordered + Owned>(
   claim divides(forest, item, rest.left, parts.low.left, parts.high.left)
   claim divides(forest, item, rest.right, parts.low.right, parts.high.right)
 
-  forest.has_node(pair.left)
-  forest.has_node(pair.right)
   skipping.skips_far_enough(@ranks, @list, pair.left, item)
   skipping.skips_far_enough(@ranks, @list, pair.right, item)
   forest.has_node(rest.left)
@@ -498,18 +496,12 @@ proof fn Ledger.skips_nothing_needed<Rank: Key + Ordered + Owned>(
   claim combine.combines(@operation, a, b, answer)
 
   if @operation is not :union {
+    // A family that the answer is part of has nothing to skip.
     prove skipped(@ranks, @list, pair.left, item) == pair.left
       or (@operation is :intersection and skipped(@ranks, @list, pair.right, item) == pair.right)
     prove every set: Items { combine.agrees(@operation, a, b, answer, set.ids) } by {
       skipping.drops_early_sets(forest, @list, pair.left, item, set.ids)
       skipping.drops_early_sets(forest, @list, pair.right, item, set.ids)
-      combine.combines_at(
-        @operation,
-        forest.tree(rest.left),
-        forest.tree(rest.right),
-        answer,
-        set.ids,
-      )
     }
   }
 }

@@ -48,9 +48,5 @@ pub proof fn drops_early_sets<Rank: Key + Ordered + Owned>(
 
   decreases id
 
-  forest.has_node(id)
-  if id >= 2 {
-    forest.has_node(list[id].low)
-    drops_early_sets(forest, list, list[id].low, item, set)
-  }
+  if id >= 2 { drops_early_sets(forest, list, list[id].low, item, set) }
 }
