@@ -42,4 +42,4 @@ None.
 - To visit a node once is to work out its answer once for all the paths to it. A count does that 63 bits at a time, in one sweep for each. A count of over 2,016 bits starts again with more bits in each sweep, and costs whose total may not fit in an Int start again in a plain version.
 - A family that's given to the wrong store is noticed only by its top node, so two stores that were built by similar calls can take each other's families, and give wrong answers.
 - In general, the time and memory for combining two large families can go by the product of the two diagrams' sizes, even if the answer is small.
-- Sampling keeps a count for nearly every node, which is 2.4 GB for all subsets of 200,000 items. An option table keeps counts for every node too.
+- Sampling keeps a count for nearly every node, which is 2.4 GB for all subsets of 200,000 items. An option table keeps counts for every node too, which is 2.9 GB for all subsets of 100,000 items.

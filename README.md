@@ -74,7 +74,7 @@ Like `cheapest`, each call starts by asking once for the cost of each item that'
 - **Items that are too dear cost little more than asking their price.** Those are the items that no member within the upper bound has, counting any negative costs. A range leaves them out before it starts, with or without a limit or a lower bound. In test/budgets.stet, a budget that affords 391 of 100,000 products takes about 0.1 s and 60 MB.
 - **Two bounds may cost as much as taking each alone and intersecting,** however narrow the range is. The nodes for each bound stay until `keep_only`.
 - **Cheapest first** goes through the diagram a few times to start. Each member that you take then costs time and memory by its number of items, however many others tie with it. That memory is kept until you drop the iterator. It doesn't need the store, so you can build and reclaim while you use it.
-- **An option table** takes about as long as 5 to 13 counts: 50 ms for those 703,452 nodes. It keeps counts for every node, as sampling does. Very long counts cost more, since multiplying them goes by the square of their length.
+- **An option table** takes about as long as 5 to 13 counts: 50 ms for those 703,452 nodes. It keeps counts for every node, as sampling does. Very long counts cost far more, since multiplying them goes by the square of their length. A table takes 2.9 GB for all subsets of 100,000 items, and about 400 counts' time for the sets of those items with no two neighbours.
 
 ## Giving up on a price range
 `limited_price_range` also takes the most nodes that it may add to the store, zero or more. Nodes that the store already has don't count. It returns the very family that `price_range` would, or none if it gave up. A range with no members is still a family, and a failure of `cost_of` is still a failure.
@@ -101,15 +101,15 @@ fn main() {
 
 - **There's nothing to clean up.** Giving up frees just the nodes that the call added, so every family that you had still works, and you can try other bounds or a higher limit.
 - **With only an upper bound,** it gives up exactly when the answer has more new nodes than the limit. It stops at the first node too many. In test/shop.stet, a budget that would run out of 4 GB gives up after 100,000 nodes, in about 0.12 s.
-- **With a lower bound,** the nodes for each bound and for their difference all count, so it may give up even though the answer is small. Once it starts on that difference, it finishes it before it checks the limit.
+- **With a lower bound,** the nodes for each bound and for their difference all count, so it may give up even though the answer is small. Once it starts on that difference, it finishes it before it checks the limit. With no upper bound, no item is too dear, so that can be large: "at least 1000" among the 100,000 products of test/budgets.stet takes 1 GB to give up.
 - **A limit bounds only new nodes,** and not time or working memory. The call always starts by going through the family's diagram and asking for its costs, and work that finds only existing nodes doesn't count.
 
 ## Using it well
 - **Choose the order.** `Store.new(rank_of)` takes a function from an item to its rank, which is an Int unless you say otherwise, as in `Store<Text, Text>`. It can't be a float. Put items that depend on each other close together. Twenty pairs of items that go together take 40 nodes if each is next to its twin, and two million if they're apart. A join can grow exponentially too, and only memory limits it.
 - **Use a family only with its own store.** A call panics on one that `keep_only` freed. `holds(family)` makes the same test without the panic. Don't rely on either to notice a family from another store, or one that was built in a copy of this store. If the two stores were built by similar calls, even with different items, it may be taken for one of this store's own, and the answers are then wrong with no warning.
 - **Nodes are freed only by `keep_only`,** except that a price range that gives up frees its own. A node takes 12 bytes, and 8 more once `keep_only` has kept it. Some take about 12 more for an index. Each operation caches its own steps, and drops that cache when it returns. If you reclaim again and again at about the same size, the store keeps the freed room for its next nodes, and otherwise gives it back.
-- **Time goes by nodes, and not by sets.** It's least when few items matter: `containing` and `lacking`, a join with a family of later items, and a rule that leaves the early items free each take about 10 ns for a node above the last such item. In test/large.stet, diagrams of millions of nodes, up to a million items deep, take up to a few hundred nanoseconds a node.
-- **Applying a rule to a list of sets goes by about the sum of their diagrams' sizes,** in time and memory. That's for an intersection in either order, and for taking the rule's sets away from the list. The rule should have just a few nodes for each item, as "not both of these", "only what's in stock" and "exactly two" do. In test/rules.stet, each takes about 50 ms on 30,000 orders, in 20 MB.
+- **Time goes by nodes, and not by sets.** It's least when few items matter: `containing` and `lacking`, a join with a family of later items, and a rule that leaves the early items free each take as little as 10 ns for a node above the last such item. In test/large.stet, diagrams of millions of nodes, up to a million items deep, take up to a few hundred nanoseconds a node.
+- **Applying a rule to a list of sets goes by about the sum of their diagrams' sizes,** in time and memory. That's for an intersection in either order, and for taking the rule's sets away from the list. The rule should have just a few nodes for each item, as "not both of these", "only what's in stock" and "exactly two" do. In test/rules.stet, each takes about 50 ms on 30,000 orders, in 20 MB. A million orders take about 6 s.
 - **Combining two large families may still cost the product of their sizes** in general, even if the answer is small, since it goes by pairs of their nodes.
 - **A very long count takes more time, but its memory still goes by nodes,** whatever calls built the family. In test/counts.stet, counting the non-empty subsets of 400,000 items takes under a second and about 90 MB. Sampling does keep a count for nearly every node: about 160 MB for all subsets of 50,000 items, which grows with the square of that number.
 
@@ -149,7 +149,7 @@ They cover the answers of calls that return, for families that are used with the
 
 ## What's only tested
 As well as what's named above:
-- That calls end, don't panic on valid input, and take the time and memory described here. Indexes and overflow are checked on every call. test/scaling.stet checks that a tiny family's work takes no longer in a large store, and that giving up there is far quicker than `keep_only`. test/large.stet runs diagrams of millions of nodes, test/shop.stet times giving up and compares an option table's time with a count's, and test/crowding.stet checks that a union's time doesn't depend on which family was built first.
+- That calls end, don't panic on valid input, and take the time and memory described here. Indexes and overflow are checked on every call. test/scaling.stet checks that a tiny family's work takes no longer in a large store, and that giving up there is far quicker than `keep_only`. test/large.stet runs diagrams of millions of nodes, test/shop.stet times giving up and compares an option table's time with a count's, and test/crowding.stet checks that a union's time doesn't depend on which family was built first. test/budgets.stet, test/rules.stet and test/counts.stet measure the time and memory for dear items, rules on lists and very long counts, in fixed cases and in drawn ones.
 - That the store's order is the one that `rank_of` asks for. The answers are proved right in whatever order it has.
 - That `node_count` is right, and that the store's tables are no larger than they should be.
 - That a family from another store is sometimes noticed.

@@ -1,4 +1,5 @@
 # Reviews
+The ticket "Four small answers that take gigabytes" had the bugs in these two reviews fixed, and settled their questions. README.md says what holds today.
 
 ## 2027-01-07, of c06a7e9
 I found one bug, which is about time and memory. I saw no wrong answer, and no panic on valid input.

@@ -110,6 +110,8 @@ pub fn Diagram.lacking(self, items: Set<ItemId>, list: ProofOnly<List<Node>>) ->
 
     images.push(image)
     forest_ids.grow_to(kept.list.size, no_sets)
+
+    // A node whose children are unchanged is still the forest's.
     if forest_ids[images[low]] == @forest_ids[low]
         and forest_ids[images[high]] == @forest_ids[high] {
       forest_ids[image] = @forest_ids[id]

@@ -2,9 +2,9 @@
 //
 // A node's count can have a bit for each item, and has to be kept until its last parent has used
 // it. There may be no order of the nodes that keeps only a few at once. So each sweep works out
-// just one
-// *block* of every count's limbs, and the more counts it keeps at once, the shorter that block is.
-// The carries out of those blocks are a smaller problem of the same kind, for the next sweep.
+// just one *block* of every count's limbs, and the more counts it keeps at once, the shorter that
+// block is. The carries out of those blocks are a smaller problem of the same kind, for the next
+// sweep.
 
 import ./counting { size_of }
 import ./diagram { Diagram }
