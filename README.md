@@ -111,7 +111,7 @@ fn main() {
 - **Time goes by nodes, and not by sets.** It's least when few items matter: `containing` and `lacking`, a join with a family of later items, and a rule that leaves the early items free each take as little as 10 ns for a node above the last such item. In test/large.stet, diagrams of millions of nodes, up to a million items deep, take up to a few hundred nanoseconds a node.
 - **Applying a rule to a list of sets goes by about the sum of their diagrams' sizes,** in time and memory. That's for an intersection in either order, and for taking the rule's sets away from the list. The rule should have just a few nodes for each item, as "not both of these", "only what's in stock" and "exactly two" do. In test/rules.stet, each takes about 50 ms on 30,000 orders, in 20 MB. A million orders take about 6 s.
 - **Combining two large families may still cost the product of their sizes** in general, even if the answer is small, since it goes by pairs of their nodes.
-- **A very long count takes more time, but its memory still goes by nodes,** whatever calls built the family. In test/counts.stet, counting the non-empty subsets of 400,000 items takes under a second and about 90 MB. Sampling does keep a count for nearly every node: about 160 MB for all subsets of 50,000 items, which grows with the square of that number.
+- **A very long count takes more time, but its memory still goes by nodes,** whatever calls built the family. In test/counts.stet, counting the non-empty subsets of 400,000 items takes under a second and about 90 MB. Sampling does keep a count for nearly every node: about 160 MB for all subsets of 50,000 items, and 2.4 GB for those of 200,000, since it grows with the square of that number.
 
 ## Speed
 Build a program in bench/ with `stet build` to time it. These were on one core of a 2.3 GHz Xeon.
