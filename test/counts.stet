@@ -23,6 +23,21 @@ fn count_one_of_the_first_half() {
   confirm(store.count(family) == power_of_two(200_000).minus(power_of_two(100_000)), "one of half")
 }
 
+// The count is the Fibonacci number F(50002).
+fn count_no_neighbours() {
+  var store = Store<Int>.new(itself)
+  var family = store.single([]), without_first = store.single([])
+  for item in reverse 0..50_000 {
+    with_item = store.join(store.single([item]), without_first)
+    (family, without_first) = (store.union(family, with_item), family)
+  }
+
+  confirm(store.node_count(family) == 50_000, "the nodes for no two neighbours")
+  digits = "{store.count(family)}"
+  confirm(digits.size == 10_450, "the length of their count")
+  confirm(digits.starts_with("282164762718") and digits.ends_with("253584743751"), "their count")
+}
+
 // Keeping a count for each of half this many nodes would take over 200 MB.
 const item_count = 120_000
 
@@ -77,4 +92,5 @@ fn main() {
   cheaply("rising tiers", () => count_tiers(is_rising: true))
   cheaply("at least one item", count_at_least_one)
   cheaply("at least one of the first half", count_one_of_the_first_half)
+  cheaply("no two neighbours", count_no_neighbours)
 }

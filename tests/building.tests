@@ -87,3 +87,24 @@ test "nodes that a filter makes equal are merged, even among hundreds that it ju
       == store.difference(family, store.containing(family, [3000]))
   }
 }
+
+test "a filter meets its items, even for a store that's then reclaimed, and `has` doesn't" {
+  var store = Store.new(same_rank)
+  bare = store.single([])
+  expect not store.has(bare, [7])
+  _ = store.containing(store.lacking(bare, [8]), [9])
+  store.keep_only([])
+  family = store.single([1, 7, 9, 8])
+  expect store.sets(family).list() == [[8, 9, 1, 7]]
+}
+
+test "a few orders are taken from, and added to, a rule that has far more sets" {
+  var store = Store<Int>.new(itself)
+  orders = store.from_sets([[0, 59], [10, 20], [10, 59], [30], [60]])
+  all = store.subsets(List.filled_by(60, item => item))
+  rule = store.difference(all, store.containing(all, [10, 20]))
+  (others, either) = (store.difference(rule, orders), store.union(rule, orders))
+  expect store.count(rule).to_int() == 864_691_128_455_135_232
+  expect store.count(others).to_int() == 864_691_128_455_135_229
+  expect store.count(either).to_int() == 864_691_128_455_135_234
+}

@@ -7,6 +7,15 @@ test "totals are exact beyond the range of an Int" {
   expect store.cheapest(triples, _ => Int.min_value())?.cost == i128(Int.min_value()) * 3
 }
 
+test "the right member is found when totals don't fit in an Int" {
+  var store = Store<Int>.new(itself)
+  pairs = store.subsets_of_size([1, 2, 3, 4], 2)
+  expect store.cheapest(pairs, _ => Int.max_value())
+    == Cheapest<Int> { items: [3, 4], cost: 18446744073709551614 }
+  expect store.cheapest(pairs, item => if item == 1 { Int.min_value() } else { Int.max_value() })
+    == Cheapest<Int> { items: [1, 4], cost: -1 }
+}
+
 test "the empty set costs nothing, and no sets have no cheapest" {
   var store = Store<Int>.new(itself)
   all = store.subsets([1, 2])

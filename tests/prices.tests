@@ -20,6 +20,18 @@ test "a price range takes costs that are zero or negative" {
   expect store.price_range(bare, around_zero, at_most: -1) == store.empty()
 }
 
+test "a dear item stays in a price range if a negative cost makes up for it" {
+  var store = Store<Int>.new(itself)
+  family = store.from_sets([[0], [0, 1], [2]])
+  costs = [500, -450, 60]
+  expect store.price_range(family, item => costs[item], at_most: 49) == store.empty()
+  expect store.price_range(family, item => costs[item], at_most: 50) == store.single([0, 1])
+  expect store.price_range(family, item => costs[item], at_most: 60)
+    == store.from_sets([[2], [0, 1]])
+  expect store.price_range(family, item => costs[item], at_most: 500) == family
+  expect store.price_range(family, item => costs[item], at_least: 51) == store.from_sets([[2], [0]])
+}
+
 test "a bound is exact beyond 64 bits" {
   var store = Store<Int>.new(itself)
   all = store.subsets([1, 2, 3])

@@ -12,6 +12,14 @@ test "reclaiming leaves just the kept families' nodes, and they compare as befor
   expect store.from_sets([[1, 2], [1, 3], [1, 4], [2, 3], [2, 4], [3, 4]]) == kept
 }
 
+test "a family that wasn't kept goes on working if its nodes are part of one that was" {
+  var store = Store<Int>.new(itself)
+  (kept, part, other) = (store.subsets([1, 2, 3]), store.subsets([2, 3]), store.single([1]))
+  store.keep_only([kept])
+  expect store.size() == 3 and store.holds(part) and not store.holds(other)
+  expect store.count(part).to_int() == 4
+}
+
 test "a reclaimed family isn't mistaken for one that took its place" {
   var store = Store<Int>.new(itself)
   nothing = store.empty()

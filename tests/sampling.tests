@@ -51,6 +51,17 @@ test "a catalog numbers the sets that lack an early item first" {
   expect catalog.member(Natural(4)) is none
 }
 
+test "a catalog goes on after its family is reclaimed" {
+  var store = Store<Int>.new(itself)
+  catalog = store.catalog(store.subsets_of_size([1, 2, 3, 4], 2))
+  store.keep_only([])
+  _ = store.subsets([5, 6, 7])
+  expect catalog.count().to_int() == 6 and catalog.member(Natural(6)) is none
+  expect catalog.member(Natural(0)) == [3, 4]
+  expect catalog.member(Natural(3)) == [1, 4]
+  expect catalog.member(Natural(5)) == [1, 2]
+}
+
 // Carries and borrows only travel far through limbs that are all zeros or all ones.
 type Limb = zeros | ones | top_bit | other(u64)
 
