@@ -4,6 +4,10 @@
 // by amount. Each comes with the whole span of budgets that would leave the same sets instead, and
 // so no node's answer is worked out twice. That's the interval-memoized backtracking of Minato,
 // Banbara, Horiyama, Kawahara, Takigawa and Yamaguchi.
+//
+// That search would still go past each item that's too dear for any set within the budget, once for
+// every span, and make no node. So those items are found first, and left out of the diagram that's
+// searched. That's a copy, so leaving them out adds nothing to the forest.
 
 import sorted { SortedMap }
 import ./cheapest { least_total, prices_all, total }
@@ -13,7 +17,7 @@ import ./forest { Forest }
 import ./levels { Levels }
 import ./meaning { Items, Tree, begins_with, branched, has, is_unambiguous }
 import ./nodes { ItemId, NodeId, no_sets }
-import ./priced { Priced }
+import ./priced { Priced, no_total }
 import ./shortcuts
 
 part proofs/budget
@@ -24,65 +28,109 @@ data Question { id: NodeId, budget: i128 }
 // Every budget from `from` to `to`, both included, leaves the sets of this node of the forest.
 data Answer { from: i128, to: i128, root: NodeId }
 
-// This ends a span that has no end. A set has under 2^32 items, so no total gets past 2^95.
-const unlimited: i128 = 1 << 100
+// A span with no end stops here. A set has under 2^32 items, so no total gets past 2^95.
+const past_any_total: i128 = 1 << 100
 
 type Answers {
+  // For each node, the id that the forest has for all of its sets, if that's known.
+  forest_ids: List<NodeId?>,
   // For each node but `no_sets`, the greatest total of its sets.
   most: List<i128>,
   // For each node, its answers by their `to`.
   found: List<SortedMap<i128, Answer>>,
+  // The last answer to be found is the next that's wanted, so it's kept at hand.
+  newest: (Question, Answer)? = none,
 }
 
-// The forest may gain this many nodes, from the id `first_new` on.
-pub data Limit { first_new: Size, new_nodes: Int }
-
-pub const no_limit = Limit { first_new: 0, new_nodes: Int.max_value() }
-
-pub fn Limit.allows(self, forest_size: Size) -> Bool { forest_size - @first_new <= @new_nodes }
-
-// Returns the family of the sets whose totals are between the bounds, both included. If the forest
-// passes the limit, this returns none, and leaves the nodes that it has made for the caller to
-// drop.
+// Returns the family of the sets whose totals are between the bounds, both included. `forest_ids`
+// has the forest's id for each of the diagram's nodes.
 pub fn between<Rank: Key + Ordered + Owned>(
   edit forest: Forest<Rank>,
   edit levels: Levels,
   priced: Priced,
+  forest_ids: [NodeId],
   at_least: i128?,
   at_most: i128?,
-  limit: Limit,
-) -> NodeId? {
-  spec tree = priced.diagram.tree()
-  spec costs = priced.costs
-  spec was_ready = old (forest.is_valid()
-    and levels.is_idle()
-    and priced.is_valid()
-    and priced.diagram.is_from(forest.nodes.list)
-    and prices_all(tree, costs))
+) -> NodeId {
+  spec was_ready = can_search(old forest, old levels, priced, forest_ids)
 
   claim if was_ready { forest.extends(old forest) and levels.is_idle() }
-  claim if limit.allows(old forest.size()) { (result is not none) == limit.allows(forest.size()) }
+  claim if was_ready { is_range_of(priced, at_least, at_most, forest, result) }
+
+  checked_between(edit forest, edit levels, priced, forest_ids, at_least, at_most, _ => {})
+}
+
+data TooManyNodes {}
+
+// Does the same, but gives up if that would add more than `max_new_nodes` to the forest. It then
+// returns none, and leaves the forest with just the nodes that it had.
+pub fn limited_between<Rank: Key + Ordered + Owned>(
+  edit forest: Forest<Rank>,
+  edit levels: Levels,
+  priced: Priced,
+  forest_ids: [NodeId],
+  at_least: i128?,
+  at_most: i128?,
+  max_new_nodes: Int,
+) -> NodeId? {
+  spec was_ready = can_search(old forest, old levels, priced, forest_ids)
+
+  require max_new_nodes >= 0
+  claim if was_ready { forest.extends(old forest) and levels.is_idle() }
   claim if was_ready and result is some(root) {
-    root < forest.size() and is_price_range(tree, costs, at_least, at_most, forest.tree(root))
+    is_range_of(priced, at_least, at_most, forest, root)
   }
+
+  claim if was_ready {
+    forest.size() <= old forest.size() + if result is none { 0 } else { max_new_nodes }
+  }
+
+  first_new = forest.size()
+  checked_between(edit forest, edit levels, priced, forest_ids, at_least, at_most, size => {
+    if size - first_new > max_new_nodes { fail TooManyNodes {} }
+  }) catch _ {
+    // No family has been given any of these nodes' names, so later nodes can have them.
+    forest.truncate(first_new)
+    return none
+  }
+}
+
+// Does the work of both. `check_size` is told the forest's size as that grows, and can stop the
+// work by failing, which leaves the nodes that were made for the caller to drop.
+fn checked_between<Rank: Key + Ordered + Owned, E>(
+  edit forest: Forest<Rank>,
+  edit levels: Levels,
+  priced: Priced,
+  forest_ids: [NodeId],
+  at_least: i128?,
+  at_most: i128?,
+  check_size: fn(Size) fails E,
+) -> NodeId fails E {
+  spec tree = priced.diagram.tree()
+  spec costs = priced.costs
+  spec was_ready = can_search(old forest, old levels, priced, forest_ids)
+
+  claim if was_ready { forest.extends(old forest) and levels.is_idle() }
+  claim if allows(check_size, old forest.size()) { succeeds == allows(check_size, forest.size()) }
+  claim if was_ready and succeeds { is_range_of(priced, at_least, at_most, forest, result) }
 
   // Either bound alone might take a huge diagram.
   if at_least is some(least) and at_most is some(most) and least > most { return no_sets }
 
   cheap_enough = if at_most is some(most) {
-    try up_to(edit forest, priced, most, limit)
+    up_to(edit forest, priced, forest_ids, most, check_size)
   } else {
-    priced.diagram.forest_ids[priced.diagram.root]
+    forest_ids[priced.diagram.root]
   }
 
   too_cheap = if at_least is some(least) and least > i128.min_value() {
-    try up_to(edit forest, priced, least - 1, limit)
+    up_to(edit forest, priced, forest_ids, least - 1, check_size)
   } else {
     no_sets
   }
 
   kept = shortcuts.combined(edit forest, edit levels, :difference, cheap_enough, too_cheap)
-  if not limit.allows(forest.size()) { return none }
+  check_size(forest.size())
   prove every set: Items {
     if was_ready {
       has(forest.tree(kept), set.ids)
@@ -107,35 +155,38 @@ pub fn between<Rank: Key + Ordered + Owned>(
   kept
 }
 
-// Returns the family of the sets that cost at most the budget, or none at the first node past the
-// limit. Every node that it makes is in that family's diagram, so none counts needlessly.
-fn up_to<Rank: Key + Ordered + Owned>(
+// Returns the family of the sets that cost at most the budget, and checks the size at each node.
+// Every node that it makes is in that family's diagram, so none counts toward a limit needlessly.
+fn up_to<Rank: Key + Ordered + Owned, E>(
   edit forest: Forest<Rank>,
   priced: Priced,
+  forest_ids: [NodeId],
   budget: i128,
-  limit: Limit,
-) -> NodeId? {
-  spec was_ready =
-    old (forest.is_valid() and priced.is_valid() and priced.diagram.is_from(forest.nodes.list))
+  check_size: fn(Size) fails E,
+) -> NodeId fails E {
+  spec was_ready = old (forest.is_valid()
+    and priced.is_valid()
+    and priced.diagram.is_from(forest.nodes.list, forest_ids))
 
   claim if was_ready { forest.extends(old forest) }
-  claim if limit.allows(old forest.size()) { (result is not none) == limit.allows(forest.size()) }
-  claim if was_ready and result is some(root) {
-    root < forest.size()
-      and forest.tree(root) == affordable(priced.diagram.tree(), priced.costs, budget)
+  claim if allows(check_size, old forest.size()) { succeeds == allows(check_size, forest.size()) }
+  claim if was_ready and succeeds {
+    result < forest.size()
+      and forest.tree(result) == affordable(priced.diagram.tree(), priced.costs, budget)
   }
 
-  // The search would go past each of these items once for every span of budgets, and make no node.
   dear = too_dear(priced, budget)
-  if dear.is_empty() { return backtrack(edit forest, priced, budget, limit) }
+  if dear.is_empty() {
+    return backtrack(edit forest, priced, forest_ids.map(id => some(id)), budget, check_size)
+  }
 
-  lacking = priced.diagram.lacking(dear, proof_only(forest.nodes.list))
+  (lacking, lacking_ids) = priced.diagram.lacking(dear, forest_ids, proof_only(forest.nodes.list))
   rest = Priced(lacking, item => priced.costs[item])
   proof if was_ready {
     has_same_prices(rest, priced.costs, rest.diagram.root, budget)
   }
 
-  backtrack(edit forest, rest, budget, limit)
+  backtrack(edit forest, rest, lacking_ids, budget, check_size)
 }
 
 // Returns the items that no set within the budget has.
@@ -148,7 +199,7 @@ fn too_dear(priced: Priced, budget: i128) -> Set<ItemId> {
   }
 
   // For each node, the least that the items on a path to it cost.
-  var spent = List.filled(priced.size(), unlimited), fits = List.filled(priced.costs.size, false)
+  var spent = List.filled(priced.size(), no_total), fits = List.filled(priced.costs.size, false)
   spent[priced.diagram.root] = 0
   for id in reverse 2..priced.size() {
     invariant if priced.is_valid() { Spending { priced, budget, spent, fits }.is_done_from(id) }
@@ -174,31 +225,33 @@ fn too_dear(priced: Priced, budget: i128) -> Set<ItemId> {
 
 // Does the work of `up_to`. This keeps its own stack, since a diagram can be as deep as there are
 // items.
-fn backtrack<Rank: Key + Ordered + Owned>(
+fn backtrack<Rank: Key + Ordered + Owned, E>(
   edit forest: Forest<Rank>,
   priced: Priced,
+  take forest_ids: List<NodeId?>,
   budget: i128,
-  limit: Limit,
-) -> NodeId? {
+  check_size: fn(Size) fails E,
+) -> NodeId fails E {
   spec was_ready = old (forest.is_valid()
     and priced.is_valid()
-    and priced.diagram.is_partly_from(forest.nodes.list))
+    and priced.diagram.is_partly_from(forest.nodes.list, forest_ids))
 
   claim if was_ready { forest.extends(old forest) }
-  claim if limit.allows(old forest.size()) { (result is not none) == limit.allows(forest.size()) }
-  claim if was_ready and result is some(root) {
-    root < forest.size()
-      and forest.tree(root) == affordable(priced.diagram.tree(), priced.costs, budget)
+  claim if allows(check_size, old forest.size()) { succeeds == allows(check_size, forest.size()) }
+  claim if was_ready and succeeds {
+    result < forest.size()
+      and forest.tree(result) == affordable(priced.diagram.tree(), priced.costs, budget)
   }
 
   var answers = Answers {
+    forest_ids,
     most: greatest_totals(priced),
     found: List.filled_by(priced.size(), _ => SortedMap<i128, Answer>.new()),
   }
 
   var waiting = List<Question>(), question = Question { id: priced.diagram.root, budget }
   proof if was_ready { answers.knows(forest, priced, question) }
-  if answers.known(priced, question) is some(answer) { return answer.root }
+  if answers.obvious(priced, question) is some(answer) { return answer.root }
   first_new = forest.size()
   loop {
     invariant if was_ready { forest.extends(old forest) }
@@ -232,9 +285,10 @@ fn backtrack<Rank: Key + Ordered + Owned>(
 
     spec (earlier, before) = (forest, answers)
     root = forest.branch(node.item, low.root, high.root)
-    if not limit.allows(forest.size()) { return none }
+    check_size(forest.size())
     answer = Answer { from: max(low.from, high.from + cost), to: min(low.to, high.to + cost), root }
     _ = answers.found[question.id].put(answer.to, answer)
+    answers.newest = (question, answer)
     proof if was_ready {
       joins_answers(
         priced.tree(question.id),
@@ -256,21 +310,28 @@ fn backtrack<Rank: Key + Ordered + Owned>(
 }
 
 // Returns the answer if it's obvious, or has been worked out already.
-fn Answers.known(self, priced: Priced, question: Question) -> Answer? {
+inline fn Answers.known(self, priced: Priced, question: Question) -> Answer? {
+  if @newest is some((asked, answer)) and asked == question { return answer }
+  @obvious(priced, question) else look_up(@found[question.id], question.budget)
+}
+
+inline fn Answers.obvious(self, priced: Priced, question: Question) -> Answer? {
   Question { id, budget } = question
   if id == no_sets {
-    return Answer { from: -unlimited, to: unlimited, root: no_sets }
+    return Answer { from: -past_any_total, to: past_any_total, root: no_sets }
   }
 
   if budget < priced.least[id] {
-    return Answer { from: -unlimited, to: priced.least[id] - 1, root: no_sets }
+    return Answer { from: -past_any_total, to: priced.least[id] - 1, root: no_sets }
   }
 
-  if budget >= @most[id] and priced.diagram.forest_ids[id] != no_sets {
-    return Answer { from: @most[id], to: unlimited, root: priced.diagram.forest_ids[id] }
+  // Every set is affordable. But if dear items were left out below this node, the forest may not
+  // have what's left, and the search has to make it.
+  if budget >= @most[id] and @forest_ids[id] is some(root) {
+    return Answer { from: @most[id], to: past_any_total, root }
   }
 
-  look_up(@found[id], budget)
+  none
 }
 
 inline fn look_up(found: SortedMap<i128, Answer>, budget: i128) -> Answer? {
@@ -301,6 +362,32 @@ fn greatest_totals(priced: Priced) -> List<i128> {
 }
 
 // The claims above are written in these terms.
+
+pub spec fn can_search<Rank: Key + Ordered + Owned>(
+  forest: Forest<Rank>,
+  levels: Levels,
+  priced: Priced,
+  forest_ids: [NodeId],
+) -> Bool {
+  forest.is_valid()
+    and levels.is_idle()
+    and priced.is_valid()
+    and priced.diagram.is_from(forest.nodes.list, forest_ids)
+    and prices_all(priced.diagram.tree(), priced.costs)
+}
+
+spec fn allows<E>(check_size: fn(Size) fails E, size: Size) -> Bool { check_size(size) returns _ }
+
+pub spec fn is_range_of<Rank: Key + Ordered + Owned>(
+  priced: Priced,
+  at_least: i128?,
+  at_most: i128?,
+  forest: Forest<Rank>,
+  root: NodeId,
+) -> Bool {
+  root < forest.size()
+    and is_price_range(priced.diagram.tree(), priced.costs, at_least, at_most, forest.tree(root))
+}
 
 // Every item of every member has a cost, and `kept` has just the members whose totals are in range.
 pub spec fn is_price_range(

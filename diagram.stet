@@ -9,14 +9,9 @@ import ./nodes {
 
 part proofs/diagram
 
-// A node's id is its position in the list. The terminals come first, and children come before their
-// parents.
-pub type Diagram {
-  pub readonly nodes: List<Node>,
-  pub readonly root: NodeId,
-  // A node that `lacking` changed has `no_sets` here, since the forest may not have it.
-  pub readonly forest_ids: List<NodeId>,
-}
+// A node's id is its position in the list. The terminals come first, children come before their
+// parents, and the root leads to every node but the terminals.
+pub type Diagram { pub readonly nodes: List<Node>, pub readonly root: NodeId }
 
 pub spec fn Diagram.tree(self) -> Tree { tree_of(@nodes, @root) }
 
@@ -28,28 +23,42 @@ pub spec fn Diagram.is_valid(self) -> Bool {
 
 spec fn is_well_formed(tree: Tree) -> Bool { is_unambiguous(tree) and not repeats_first(tree) }
 
-// The list has each of its nodes, by the id in `forest_ids`.
-pub spec fn Diagram.is_from(self, list: [Node]) -> Bool {
-  @forest_ids.size == @nodes.size and every id, original in @forest_ids {
+// The list has each of the diagram's nodes, by these ids.
+pub spec fn Diagram.is_from(self, list: [Node], ids: [NodeId]) -> Bool {
+  ids.size == @nodes.size and every id, original in ids {
     original < list.size and tree_of(list, original) == tree_of(@nodes, id)
   }
 }
 
-pub spec fn Diagram.is_partly_from(self, list: [Node]) -> Bool {
-  @forest_ids.size == @nodes.size and every id, original in @forest_ids {
-    (id >= 2 and original == no_sets)
-      or (original < list.size and tree_of(list, original) == tree_of(@nodes, id))
+// The list has each node for which there's an id, and the terminals have theirs.
+pub spec fn Diagram.is_partly_from(self, list: [Node], ids: [NodeId?]) -> Bool {
+  ids.size == @nodes.size and every id, known in ids {
+    if known is some(original) {
+      original < list.size and tree_of(list, original) == tree_of(@nodes, id)
+    } else {
+      id >= 2
+    }
   }
 }
 
-pub simd fn Diagram.new<Rank: Key + Ordered + Owned>(
+pub fn Diagram.new<Rank: Key + Ordered + Owned>(forest: Forest<Rank>, root: NodeId) -> Diagram {
+  claim if forest.is_valid() and root < forest.size() {
+    result.is_valid() and result.tree() == forest.tree(root)
+  }
+
+  (diagram, _) = copy_with_ids(forest, root)
+  diagram
+}
+
+// Returns a family's diagram, and the id that the forest has for each of its nodes.
+pub simd fn copy_with_ids<Rank: Key + Ordered + Owned>(
   forest: Forest<Rank>,
   root: NodeId,
-) -> Diagram {
+) -> (Diagram, List<NodeId>) {
   spec was_ready = forest.is_valid() and root < forest.size()
 
-  claim if was_ready { result.is_valid() and result.tree() == forest.tree(root) }
-  claim if was_ready { result.is_from(forest.nodes.list) }
+  claim if was_ready { result.0.is_valid() and result.0.tree() == forest.tree(root) }
+  claim if was_ready { result.0.is_from(forest.nodes.list, result.1) }
 
   list = forest.nodes.list[..]
   reach = forest.reach(root)
@@ -66,37 +75,55 @@ pub simd fn Diagram.new<Rank: Key + Ordered + Owned>(
     }
   }
 
-  Diagram { nodes, root: NodeId(position), forest_ids: ids }
+  (Diagram { nodes, root: NodeId(position) }, ids)
 }
 
+// What becomes of a node when some items are left out. It's `cut_off` if every path to it has one
+// of those, and `bypassed` if its own item is one.
+type Fate = cut_off | bypassed | kept
+
 // Returns the diagram of the sets that have none of these items, and adds nothing to the forest.
-// Nodes that differed only by those items become one. Some may be left that the root doesn't lead
-// to.
-pub fn Diagram.lacking(self, items: Set<ItemId>, list: ProofOnly<List<Node>>) -> Diagram {
-  spec was_ready = @is_valid() and @is_from(list)
+// Nodes that differed only by those items become one. This also returns the forest's id for each
+// node that's unchanged, and none for the others, which the forest may not have.
+pub fn Diagram.lacking(
+  self,
+  items: Set<ItemId>,
+  forest_ids: [NodeId],
+  list: ProofOnly<List<Node>>,
+) -> (Diagram, List<NodeId?>) {
+  spec was_ready = @is_valid() and @is_from(list, forest_ids)
 
-  claim if was_ready { result.is_valid() and result.is_partly_from(list) }
-  claim if was_ready { result.tree() == without(@tree(), items) }
+  claim if was_ready {
+    result.0.is_valid() and result.0.is_partly_from(list, result.1)
+  }
 
-  var kept = Nodes(), images: List<NodeId> = [no_sets, empty_set]
-  var forest_ids: List<NodeId> = [no_sets, empty_set]
+  claim if was_ready { result.0.tree() == without(@tree(), items) }
+
+  fates = @fates(items)
+  var kept = Nodes(), kept_ids: List<NodeId?> = [no_sets, empty_set]
+  var images = List.filled(@nodes.size, no_sets)
+  images[empty_set] = empty_set
   for id in 2..@nodes.size {
-    spec so_far = Diagram { nodes: kept.list, root: no_sets, forest_ids }
+    spec so_far = Diagram { nodes: kept.list, root: no_sets }
 
     invariant if was_ready {
-      kept.is_sound() and so_far.is_valid() and so_far.is_partly_from(list)
+      kept.is_sound() and so_far.is_valid() and so_far.is_partly_from(list, kept_ids)
     }
 
     invariant if was_ready {
-      images.size == id and every done, image in images {
-        image < kept.list.size
-          and tree_of(kept.list, image) == without(tree_of(@nodes, done), items)
+      every done in 0..id {
+        if done < 2 or fates[done] is not :cut_off {
+          images[done] < kept.list.size
+            and tree_of(kept.list, images[done]) == without(tree_of(@nodes, done), items)
+        }
       }
     }
 
+    if fates[id] is :cut_off { continue }
+
     Node { item, low, high } = @nodes[id]
-    if items.has(item) {
-      images.push(images[low])
+    if fates[id] is :bypassed {
+      images[id] = images[low]
       continue
     }
 
@@ -108,17 +135,34 @@ pub fn Diagram.lacking(self, items: Set<ItemId>, list: ProofOnly<List<Node>>) ->
       prove tree_of(kept.list, image) == without(tree_of(@nodes, id), items)
     }
 
-    images.push(image)
-    forest_ids.grow_to(kept.list.size, no_sets)
+    images[id] = image
+    if image == kept_ids.size { kept_ids.push(none) }
 
     // A node whose children are unchanged is still the forest's.
-    if forest_ids[images[low]] == @forest_ids[low]
-        and forest_ids[images[high]] == @forest_ids[high] {
-      forest_ids[image] = @forest_ids[id]
+    if kept_ids[images[low]] == forest_ids[low] and kept_ids[images[high]] == forest_ids[high] {
+      kept_ids[image] = forest_ids[id]
     }
   }
 
-  Diagram { nodes: kept.list, root: images[@root], forest_ids }
+  (Diagram { nodes: kept.list, root: images[@root] }, kept_ids)
+}
+
+fn Diagram.fates(self, items: Set<ItemId>) -> List<Fate> {
+  claim if @is_valid() { @has_fates_from(2, items, result) }
+
+  var fates = List.filled(@nodes.size, Fate.cut_off)
+  fates[@root] = :kept
+  for id in reverse 2..@nodes.size {
+    invariant if @is_valid() { @has_fates_from(id, items, fates) }
+
+    if fates[id] is :cut_off { continue }
+
+    node = @nodes[id]
+    fates[node.low] = :kept
+    if items.has(node.item) { fates[id] = :bypassed } else { fates[node.high] = :kept }
+  }
+
+  fates
 }
 
 pub spec fn without(tree: Tree, items: Set<ItemId>) -> Tree {

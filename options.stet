@@ -9,7 +9,7 @@ import ./counting { set_at, size_of }
 import ./meaning { Items, Tree, begins_with, has, is_unambiguous }
 import ./nodes { ItemId, empty_set, no_sets }
 import ./packed { Count, Sum, count_value, is_count }
-import ./priced { Priced }
+import ./priced { Priced, no_total }
 
 part proofs/options
 
@@ -18,9 +18,6 @@ pub data Row { count: Sum, least: i128, example: ProofOnly<List<ItemId>> }
 
 // The paths from the root to one node, and the least that the items on any of them cost.
 data Paths { count: Count, least: i128, example: ProofOnly<List<ItemId>> }
-
-// The least total of no sets or paths, which is more than any real one.
-const no_total = i128.max_value()
 
 // Returns a row for each position in the costs.
 pub fn rows(priced: Priced) -> List<Row> {

@@ -8,6 +8,9 @@ import ./nodes { ItemId, Node, is_well_linked, no_sets }
 
 part proofs/priced
 
+// The least total of no sets or paths, which is more than any real one.
+pub const no_total = i128.max_value()
+
 pub type Priced {
   pub readonly diagram: Diagram,
   // These are just the diagram's own items.

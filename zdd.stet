@@ -2,11 +2,11 @@
 
 pub module
 
-import ./budget { Limit, is_price_range, no_limit }
+import ./budget { is_price_range }
 import ./cheapest
 import ./combine { Operation, combines }
 import ./counting
-import ./diagram { Diagram }
+import ./diagram { copy_with_ids }
 import ./forest { Forest }
 import ./join
 import ./levels { Levels }
@@ -368,10 +368,8 @@ pub fn Store.price_range<Item, Rank, E>(
     }
   }
 
-  priced = @priced(family, cost_of)
-  kept = budget.between(edit @forest, edit @levels, priced, at_least, at_most, no_limit)
-    else panic("no store has enough nodes to pass this limit")
-  @family(kept)
+  (priced, forest_ids) = @priced(family, cost_of)
+  @family(budget.between(edit @forest, edit @levels, priced, forest_ids, at_least, at_most))
 }
 
 // Does the same, but gives up if that would add more than `max_new_nodes` to the store. It then
@@ -401,14 +399,16 @@ pub fn Store.limited_price_range<Item, Rank, E>(
   claim if was_valid { @size() <= (old self).size() + max_new_nodes }
   claim if was_valid and (fails or result is none) { @size() == (old self).size() }
 
-  priced = @priced(family, cost_of)
-  limit = Limit { first_new: @forest.size(), new_nodes: max_new_nodes }
-  kept = budget.between(edit @forest, edit @levels, priced, at_least, at_most, limit) else {
-    // No family has been given any of these nodes' names, so later nodes can have them.
-    @forest.truncate(limit.first_new)
-    return none
-  }
-
+  (priced, forest_ids) = @priced(family, cost_of)
+  kept = try budget.limited_between(
+    edit @forest,
+    edit @levels,
+    priced,
+    forest_ids,
+    at_least,
+    at_most,
+    max_new_nodes,
+  )
   @family(kept)
 }
 
@@ -433,7 +433,7 @@ pub fn Store.cheapest_first<Item, Rank, E>(
     }
   }
 
-  priced = @priced(family, cost_of)
+  (priced, _) = @priced(family, cost_of)
   CheapestFirst { items: @items_of(priced.costs.keys()), ranking: Ranking(priced) }
 }
 
@@ -452,7 +452,7 @@ pub fn Store.option_table<Item, Rank, E>(
     }
   }
 
-  priced = @priced(family, cost_of)
+  (priced, _) = @priced(family, cost_of)
   rows = options.rows(priced)
   ids = @forest.in_order(priced.costs.keys())
   var table = List<OptionRow<Item>>()
@@ -602,26 +602,28 @@ fn Store.combine(edit self, operation: Operation, a: NodeId, b: NodeId) -> NodeI
   shortcuts.combined(edit @forest, edit @levels, operation, a, b)
 }
 
+// Returns the family's diagram with its costs, and the forest's id for each of its nodes.
 fn Store.priced<Item, Rank, E>(
   self,
   family: Family<Item>,
   cost_of: fn(Item) -> Int fails E,
-) -> Priced fails E {
+) -> (Priced, List<NodeId>) fails E {
   claim if succeeds { @owns(family) }
   claim if @is_valid() and succeeds {
-    result.is_valid()
-      and result.diagram.is_from(@forest.nodes.list)
-      and result.diagram.tree() == @tree(family)
-      and cheapest.prices_all(@tree(family), result.costs)
+    result.0.is_valid()
+      and result.0.diagram.is_from(@forest.nodes.list, result.1)
+      and result.0.diagram.tree() == @tree(family)
+      and cheapest.prices_all(@tree(family), result.0.costs)
   }
 
   claim if succeeds {
-    every id, cost in result.costs {
+    every id, cost in result.0.costs {
       if id < @items.size { cost_of(@items.key_at(id)) returns given and given == cost }
     }
   }
 
-  Priced(Diagram(@forest, @root(family)), id => cost_of(@items.key_at(id)))
+  (diagram, forest_ids) = copy_with_ids(@forest, @root(family))
+  (Priced(diagram, id => cost_of(@items.key_at(id))), forest_ids)
 }
 
 fn Store.items_of(self, ids: [ItemId]) -> List<Item> {

@@ -160,9 +160,14 @@ spec fn Answers.are_sound<Rank: Key + Ordered + Owned>(
   forest: Forest<Rank>,
   priced: Priced,
 ) -> Bool {
-  priced.diagram.is_partly_from(forest.nodes.list)
+  priced.diagram.is_partly_from(forest.nodes.list, @forest_ids)
     and are_greatest(priced, @most, priced.size())
     and @found.size == priced.size()
+    and (if @newest is some((asked, answer)) {
+      answer.is_for(forest, priced, asked.id)
+        and forest.tree(answer.root)
+          == affordable(priced.tree(asked.id), priced.costs, asked.budget)
+    })
     and every id, found in @found {
       found.is_valid() and every entry in found.entries() {
         entry.key == entry.value.to and entry.value.is_for(forest, priced, id)

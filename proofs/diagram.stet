@@ -1,5 +1,20 @@
 part of diagram
 
+// The nodes from this id on have their fates, and no child that they need is cut off.
+spec fn Diagram.has_fates_from(self, from: Int, items: Set<ItemId>, fates: [Fate]) -> Bool {
+  fates.size == @nodes.size and fates.get(@root) != Fate.cut_off and every id, fate in fates {
+    node = @nodes[id]
+    match fate {
+      :cut_off => true
+      :bypassed => id >= from and items.has(node.item) and fates.get(node.low) != Fate.cut_off
+      :kept => id < max(from, 2)
+        or (not items.has(node.item)
+          and fates.get(node.low) != Fate.cut_off
+          and fates.get(node.high) != Fate.cut_off)
+    }
+  }
+}
+
 proof fn gains_no_item(tree: Tree, items: Set<ItemId>, item: ItemId) {
   claim if may_begin(without(tree, items), item) { may_begin(tree, item) }
   claim if mentions(without(tree, items), item) { mentions(tree, item) }
