@@ -2,8 +2,7 @@
 
 import random
 import zdd { Family, Natural, Store, itself }
-import ./large { Wrong, confirm, numbers }
-import ./usage { cheaply, least_time }
+import ./support { Wrong, cheaply, confirm, least_time, numbers }
 
 const product_count = 100_000
 

@@ -2,8 +2,7 @@
 
 import random
 import zdd { Family, Natural, Store, itself }
-import ./large { confirm, numbers }
-import ./usage { cheaply }
+import ./support { cheaply, confirm, numbers }
 
 fn power_of_two(exponent: Size) -> Natural {
   Natural.from_limbs(List.filled(exponent / 64, u64(0)) + [u64(1) << (exponent % 64)])

@@ -2,10 +2,10 @@
 // decides the nodes' ids, and so where they go in the store's hash tables.
 
 import zdd { Family, Store, itself }
-
-data TooSlow { twins_first: Duration, twins_last: Duration }
+import ./support { confirm, least_time, numbers }
 
 const option_count = 17
+const rounds = 3
 
 // The two times are within a few times of each other, and a crowded table takes hundreds of times
 // as long.
@@ -23,7 +23,7 @@ fn with_twins(edit store: Store<Int>) -> Family<Int> {
 
 // Any of the options, with one kit in place of the base and the twins.
 fn with_kit(edit store: Store<Int>) -> Family<Int> {
-  store.join(store.subsets(List.filled_by(option_count, option => option)), store.single([300]))
+  store.join(store.subsets(numbers(option_count)), store.single([300]))
 }
 
 // The union has a node at the base for each choice of options, and all of them have the kit for
@@ -32,23 +32,25 @@ fn union_time(are_twins_first: Bool) -> Duration {
   var store = Store<Int>.new(itself)
   first = if are_twins_first { with_twins(edit store) } else { with_kit(edit store) }
   second = if are_twins_first { with_kit(edit store) } else { with_twins(edit store) }
-  start = Clock.monotonic()
-  either = store.union(first, second)
-  time = Clock.monotonic() - start
-  if store.count(either).to_int() != 2 << option_count { panic("the union's count is wrong") }
+
+  // Each round has its own copy of the store, so that none finds another's nodes.
+  var copies = List.filled(rounds, store), unions = List<Family<Int>>()
+  time = least_time(() => {
+    either = copies[unions.size].union(first, second)
+    unions.push(either)
+  }, rounds)
+
+  for round, either in unions {
+    confirm(copies[round].count(either).to_int() == 2 << option_count, "the union's count")
+  }
+
   time
 }
 
 fn main() {
-  // The best of a few rounds leaves out the time that other programs took.
-  var twins_first = 1h, twins_last = 1h
-  for _ in 0..3 {
-    twins_first = min(twins_first, union_time(are_twins_first: true))
-    twins_last = min(twins_last, union_time(are_twins_first: false))
-  }
-
+  twins_first = union_time(are_twins_first: true)
+  twins_last = union_time(are_twins_first: false)
   Console.print("{twins_first} with the twins built first, and {twins_last} with them last")
-  if max(twins_first, twins_last) > min(twins_first, twins_last) * most_slowdown {
-    fail TooSlow { twins_first, twins_last }
-  }
+  (quicker, slower) = (min(twins_first, twins_last), max(twins_first, twins_last))
+  confirm(slower <= quicker * most_slowdown, "the slower union's time")
 }

@@ -4,21 +4,7 @@
 import big { Nat }
 import random
 import zdd { Family, Store, itself }
-
-pub data Wrong { what: Text }
-
-pub fn confirm(is_right: Bool, what: Str) {
-  if not is_right { fail Wrong { what } }
-}
-
-pub fn timed<T, E>(what: Str, work: fn() -> T fails E) -> T fails E {
-  start = Clock.monotonic()
-  answer = work()
-  Console.print("{what}: {(Clock.monotonic() - start).ms()} ms")
-  answer
-}
-
-pub fn numbers(size: Size) -> List<Int> { List.filled_by(size, number => number) }
+import ./support { confirm, numbers, timed }
 
 // These diagrams are far deeper than a call stack could go.
 fn deep(size: Size) {

@@ -2,8 +2,7 @@
 
 import random
 import zdd { Family, Store, itself }
-import ./large { confirm, numbers }
-import ./usage { cheaply, least_time }
+import ./support { cheaply, confirm, least_time, numbers }
 
 fn orders_of(edit store: Store<Int>, product_count: Size) -> Family<Int> {
   store.from_sets(List.filled_by(product_count, n => {

@@ -1,7 +1,7 @@
 // Shops by price among 500 options, checks the answers, and prints how long each call took.
 
 import zdd { Family, Store, itself }
-import ./large { Wrong, confirm, numbers, timed }
+import ./support { Wrong, confirm, least_time, numbers, timed }
 
 const option_count = 500
 
@@ -23,21 +23,13 @@ fn bundles(edit store: Store<Int>) -> Family<Int> {
   valid
 }
 
-// The best of several rounds leaves out the time that other programs took.
-fn best_time(is_done_right: fn() -> Bool) -> Duration {
-  var best = 1h
-  for _ in 0..10 {
-    start = Clock.monotonic()
-    confirm(is_done_right(), "a timed answer")
-    best = min(best, Clock.monotonic() - start)
-  }
-
-  best
-}
-
 fn time_table(store: Store<Int>, family: Family<Int>) {
-  counting = best_time(() => not store.count(family).is_zero())
-  tabling = best_time(() => store.option_table(family, price).size == option_count)
+  counting =
+    least_time(() => confirm(not store.count(family).is_zero(), "a timed count"), rounds: 10)
+  tabling = least_time(() => {
+    confirm(store.option_table(family, price).size == option_count, "a timed table")
+  }, rounds: 10)
+
   Console.print("{store.node_count(family)} nodes: a count takes {counting}, and a table {tabling}")
 
   // It takes about 8 counts, and one for each option would take 500.
@@ -61,9 +53,10 @@ fn give_up_by_one_node(take store: Store<Int>, valid: Family<Int>) {
 // Without a limit, this budget takes over a minute and more than 4 GB.
 fn give_up_early(take store: Store<Int>, valid: Family<Int>) {
   for at_least in [none, i128(1_999_000)] {
-    giving_up = best_time(() => {
-      store.limited_price_range(valid, price_in_cents, at_least, 2_000_000, 100_000) is none
-    })
+    giving_up = least_time(() => {
+      refused = store.limited_price_range(valid, price_in_cents, at_least, 2_000_000, 100_000)
+      confirm(refused is none, "a budget that's too large")
+    }, rounds: 10)
 
     Console.print("giving up after 100,000 nodes takes {giving_up}")
     confirm(giving_up < 1s and store.size() == 7937, "giving up early")
