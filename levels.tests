@@ -1,5 +1,5 @@
 import random
-import ./crowding { any_spacings, extra_probes, most_extra_probes, table_sizes }
+import ./tests/helpers { any_spacings, extra_probes, most_extra_probes, table_sizes }
 
 test "evenly spaced pairs don't crowd a table of any size" {
   set_time_limit(120s)

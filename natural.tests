@@ -1,22 +1,12 @@
 // The standard library's big integers are an independent reference.
 import big { Nat }
-
-// Carries and borrows only travel far through limbs that are all zeros or all ones.
-type Limb = zeros | ones | other(u64)
-
-fn limbs_of(limbs: [Limb]) -> List<u64> {
-  limbs.map(limb => match limb {
-    :zeros => u64(0)
-    :ones => u64.max_value()
-    :other(bits) => bits
-  })
-}
+import ./tests/helpers { Limb, OutOfBits, words_of }
 
 test "arithmetic agrees with the reference" (a: List<Limb>, b: List<Limb>) {
-  x = Natural.from_limbs(limbs_of(a))
-  y = Natural.from_limbs(limbs_of(b))
-  big_x = Nat.from_limbs(limbs_of(a))
-  big_y = Nat.from_limbs(limbs_of(b))
+  x = Natural.from_limbs(words_of(a))
+  y = Natural.from_limbs(words_of(b))
+  big_x = Nat.from_limbs(words_of(a))
+  big_y = Nat.from_limbs(words_of(b))
 
   expect x.plus(y).limbs == big_x.add(big_y).limbs
   expect x.minus(y).map(n => copy n.limbs) == big_x.checked_sub(big_y).map(n => copy n.limbs)
@@ -41,8 +31,6 @@ expect Natural(0).to_int() == 0
 expect Natural(u64(Int.max_value())).to_int() == Int.max_value()
 expect Natural(u64(Int.max_value()) + 1).to_int() is none
 expect Natural.from_limbs([5, 1]).to_int() is none
-
-data OutOfBits {}
 
 fn draw(bound: [u64], take words: List<u64>) -> List<u64> {
   words.reverse()

@@ -1,5 +1,5 @@
 import random
-import ./crowding { any_spacings, extra_probes, most_extra_probes, table_sizes }
+import ./tests/helpers { any_spacings, extra_probes, most_extra_probes, table_sizes }
 import ./search
 
 // Asks for nodes whose children are near, far or terminals, and often for one that's there already.

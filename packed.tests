@@ -1,16 +1,6 @@
 // The standard library's big integers are an independent reference.
 import big { Nat }
-
-// Carries only travel far through limbs that are all ones.
-type Limb = zeros | ones | other(u64)
-
-fn number_of(parts: [Limb]) -> Nat {
-  Nat.from_limbs(parts.map(part => match part {
-    :zeros => u64(0)
-    :ones => u64.max_value()
-    :other(bits) => bits
-  }))
-}
+import ./tests/helpers { Limb, words_of }
 
 fn pack(edit limbs: List<u64>, number: Nat) -> Count {
   lowest_limb = number.limbs.first() else 0
@@ -24,7 +14,7 @@ fn pack(edit limbs: List<u64>, number: Nat) -> Count {
 test "a sum of products agrees with the reference" (pairs: List<(List<Limb>, List<Limb>)>) {
   var limbs = List<u64>(), sum = Sum(), expected = Nat.from_u64(0)
   for (left, right) in pairs {
-    (x, y) = (number_of(left), number_of(right))
+    (x, y) = (Nat.from_limbs(words_of(left)), Nat.from_limbs(words_of(right)))
     (a, b) = (pack(edit limbs, x), pack(edit limbs, y))
     sum.add_product(limbs, a, b)
     expected = expected.add(x.mul(y))

@@ -1,4 +1,5 @@
 import zdd { Store, itself }
+import ./helpers { numbers }
 
 test "a single set is found however its items are listed" {
   var store = Store<Text, Text>.new(itself)
@@ -27,7 +28,7 @@ test "items of equal rank are still different items" {
 }
 
 test "subsets take only the nodes that they need" {
-  items = List.filled_by(100, item => item)
+  items = numbers(100)
   for size in [0, 1, 30, 100] {
     var store = Store<Int>.new(itself)
     _ = store.subsets_of_size(items, size)
@@ -43,7 +44,7 @@ test "a repeated item counts once toward a size" {
 
 test "the first sets of a huge family are listed without the rest" {
   var store = Store<Int>.new(itself), first = List<List<Int>>()
-  all = store.subsets(List.filled_by(500, item => item))
+  all = store.subsets(numbers(500))
   for set in store.sets(all) {
     first.push(set)
     if first.size == 4 { break }
@@ -101,7 +102,7 @@ test "a filter meets its items, even for a store that's then reclaimed, and `has
 test "a few orders are taken from, and added to, a rule that has far more sets" {
   var store = Store<Int>.new(itself)
   orders = store.from_sets([[0, 59], [10, 20], [10, 59], [30], [60]])
-  all = store.subsets(List.filled_by(60, item => item))
+  all = store.subsets(numbers(60))
   rule = store.difference(all, store.containing(all, [10, 20]))
   (others, either) = (store.difference(rule, orders), store.union(rule, orders))
   expect store.count(rule).to_int() == 864_691_128_455_135_232

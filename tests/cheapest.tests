@@ -1,4 +1,5 @@
 import zdd { Cheapest, Store, itself }
+import ./helpers { NoPrice, numbers }
 
 test "totals are exact beyond the range of an Int" {
   var store = Store<Int>.new(itself)
@@ -25,7 +26,7 @@ test "the empty set costs nothing, and no sets have no cheapest" {
 
 test "each item is priced once, even among 10^58 sets" {
   var store = Store<Int>.new(itself), priced = List<Int>()
-  items = List.filled_by(200, item => item)
+  items = numbers(200)
   halves = store.subsets_of_size(items, 100)
   _ = store.single([999])
   best = store.cheapest(halves, item => {
@@ -36,8 +37,6 @@ test "each item is priced once, even among 10^58 sets" {
   expect best == Cheapest { items: items.filter(item => item % 2 == 0), cost: -100 }
   expect priced.sorted() == items
 }
-
-data NoPrice { item: Int }
 
 test "a failure to price an item reaches the caller" {
   var store = Store<Int>.new(itself)

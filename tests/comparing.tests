@@ -3,6 +3,7 @@
 import random
 import sim
 import zdd { Family, Store, itself }
+import ./helpers { numbers }
 import ./plain { Operation, Plain }
 
 // The same family in each of the two stores.
@@ -18,7 +19,7 @@ fn Stores.new(take costs: List<Int>) -> Stores {
 // their own, so its order should still be that of the plain diagrams.
 fn Stores.with_ties(take costs: List<Int>, run_size: Size) -> Stores {
   var tuned = Store.new(run_of(_, run_size))
-  var runs = numbers(0, costs.size).chunks(run_size).map(run => run.reversed())
+  var runs = numbers(costs.size).chunks(run_size).map(run => run.reversed())
   while not runs.is_empty() {
     at = Sim.below(runs.size)
     if runs[at].pop() is some(item) { _ = tuned.single([item]) } else { _ = runs.remove(at) }
@@ -83,8 +84,6 @@ fn Stores.expect_agreement(self, both: Both) {
   }
 }
 
-fn numbers(from: Int, to: Int) -> List<Int> { List.filled_by(to - from, n => from + n) }
-
 // Returns a few items that are close together, in any order and perhaps with repeats.
 fn any_items(item_count: Size) -> List<Int> {
   first = Sim.below(item_count)
@@ -94,7 +93,7 @@ fn any_items(item_count: Size) -> List<Int> {
 fn Stores.any_family(edit self, built: [Both]) -> Both {
   (a, b) = (built[built.size - 1 - Sim.below(min(3, built.size))], sim.one_of(built))
   items = any_items(@costs.size)
-  others = numbers(0, @costs.size).filter(item => not items.has(item))
+  others = numbers(@costs.size).filter(item => not items.has(item))
   match Sim.below(10) {
     0 => @containing(a, items + any_items(@costs.size))
     1 => @lacking(a, items + any_items(@costs.size))
@@ -146,7 +145,7 @@ fn expect_generated_agreement(steps: u8, has_ties: Bool) {
 
   // The store meets some of the items early, and out of order.
   for _ in 0..Sim.below(4) { _ = stores.single(any_items(item_count)) }
-  var built: List<Both> = [stores.subsets(numbers(0, item_count - Sim.below(4)))]
+  var built: List<Both> = [stores.subsets(numbers(item_count - Sim.below(4)))]
   for _ in 0..steps % 20 {
     built.push(stores.any_family(built))
     if Sim.below(6) == 0 {
@@ -169,7 +168,7 @@ test "a configurator agrees with the plain one" {
   var stores = Stores(List.filled_by(groups * 5, _ => rng.below(100)))
   var valid = stores.single([])
   for group in 0..groups {
-    options = stores.subsets_of_size(numbers(group * 5, group * 5 + 5), 1)
+    options = stores.subsets_of_size(numbers(5).map(n => group * 5 + n), 1)
     valid = stores.apply(:join, valid, options)
   }
 
@@ -192,7 +191,7 @@ test "a configurator agrees with the plain one" {
 test "domino tilings agree with the plain ones" {
   // The dominoes that start at a cell are twice its number, and the upright one is one more.
   side = 6
-  all = numbers(0, 2 * side * side).filter(domino => {
+  all = numbers(2 * side * side).filter(domino => {
     if domino % 2 == 0 { domino / 2 % side + 1 < side } else { domino / 2 / side + 1 < side }
   })
 
@@ -217,7 +216,7 @@ test "placements of queens agree with the plain ones" {
   for row in 0..side {
     var next = stores.apply(:difference, placed, placed)
     for column in 0..side {
-      attackers = numbers(0, row * side).filter(square => {
+      attackers = numbers(row * side).filter(square => {
         square % side == column or (square % side - column).abs() == row - square / side
       })
 
@@ -238,7 +237,7 @@ test "changing the last items of a long diagram agrees with the plain one" (seed
   // Its top is copied in bulk, which mustn't begin until no two nodes can have become equal.
   var rng = random.new(seed), stores = Stores(List.filled(100, 1))
   gap = 1 + rng.below(60)
-  early = numbers(0, 96 - gap)
+  early = numbers(96 - gap)
   var family = stores.subsets_of_size(early + [96], 6 + rng.below(4))
   for _ in 0..2 {
     items = early.filter(_ => rng.below(8) > 0) + [97 + rng.below(3)]

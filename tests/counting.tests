@@ -1,6 +1,5 @@
 import zdd { Family, Natural, Store, itself }
-
-fn numbers(size: Size) -> List<Int> { List.filled_by(size, number => number) }
+import ./helpers { numbers }
 
 test "counts are exact beyond any machine integer" {
   var store = Store<Int>.new(itself)

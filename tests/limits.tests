@@ -3,6 +3,7 @@
 import sim
 import tasks
 import zdd { Store, itself }
+import ./helpers { NoPrice, numbers }
 
 fn price(item: Int) -> Int { item }
 
@@ -18,8 +19,6 @@ test "an upper bound gives up if its answer has one new node too many" {
   // The store has those nodes now, so they no longer count.
   expect store.limited_price_range(all, price, at_most: 3, max_new_nodes: 0) == cheap
 }
-
-data NoPrice { item: Int }
 
 test "a limit of zero allows any answer that needs no new nodes" {
   var store = Store<Int>.new(itself)
@@ -46,7 +45,7 @@ fn power_of_two(item: Int) -> Int { 1 << item }
 
 test "the nodes that an answer shares with its family don't count" {
   var store = Store<Int>.new(itself)
-  all = store.subsets(List.filled_by(60, item => item))
+  all = store.subsets(numbers(60))
   expect store.limited_price_range(all, power_of_two, at_most: bound, max_new_nodes: 115) is none
   expect store.size() == 60
 
@@ -57,7 +56,7 @@ test "the nodes that an answer shares with its family don't count" {
 
 test "with a lower bound, the nodes that are made along the way count too" {
   var store = Store<Int>.new(itself)
-  all = store.subsets(List.filled_by(60, item => item))
+  all = store.subsets(numbers(60))
   expect store.limited_price_range(all, power_of_two, bound - 6, bound, max_new_nodes: 10) is none
   expect store.size() == 60
 
@@ -67,7 +66,7 @@ test "with a lower bound, the nodes that are made along the way count too" {
 
 test "a family that takes the place of a dropped one has just its own nodes" {
   var store = Store<Int>.new(itself)
-  all = store.subsets(List.filled_by(60, item => item))
+  all = store.subsets(numbers(60))
 
   // The upper bound's 116 nodes are finished before the lower bound passes the limit.
   expect store.limited_price_range(all, power_of_two, bound - 6, bound, max_new_nodes: 116) is none

@@ -4,8 +4,7 @@ import random
 import sim
 import tasks
 import zdd { Cheapest, CheapestFirst, Family, Natural, OptionRow, Store, itself }
-
-fn numbers(size: Size) -> List<Int> { List.filled_by(size, number => number) }
+import ./helpers { NoPrice, numbers }
 
 // The items 1, 2 and 3 cost -2, 0 and 2.
 fn around_zero(item: Int) -> Int { 2 * item - 4 }
@@ -187,8 +186,6 @@ test "each call asks once for the cost of each item that's in a member" {
 
   expect asked.sorted() == [0, 1, 2, 4, 5]
 }
-
-data NoPrice { item: Int }
 
 test "a failure to price an item reaches the caller, and leaves the store usable" {
   var store = Store<Int>.new(itself)

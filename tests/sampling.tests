@@ -1,7 +1,6 @@
 import random
 import zdd { Natural, Store, itself }
-
-data OutOfBits {}
+import ./helpers { Limb, OutOfBits, numbers, words_of }
 
 test "every member comes from equally many patterns of bits" {
   var store = Store<Int>.new(itself)
@@ -26,7 +25,7 @@ test "every member comes from equally many patterns of bits" {
 
 test "samples of a huge family are members, and have each item as often as they should" {
   var store = Store<Int>.new(itself), rng = random.new(1), tally = [0; 200]
-  family = store.subsets_of_size(List.filled_by(200, item => item), 50)
+  family = store.subsets_of_size(numbers(200), 50)
   catalog = store.catalog(family)
   for _ in 0..2000 {
     set = try catalog.sample(() => rng.next())
@@ -62,19 +61,11 @@ test "a catalog goes on after its family is reclaimed" {
   expect catalog.member(Natural(5)) == [1, 2]
 }
 
-// Carries and borrows only travel far through limbs that are all zeros or all ones.
-type Limb = zeros | ones | top_bit | other(u64)
-
 test "the subset with a number has the items of its bits" (limbs: [Limb; 3], size: u8) {
   var store = Store<Int>.new(itself)
-  items = List.filled_by(size % 192, item => item)
+  items = numbers(size % 192)
   catalog = store.catalog(store.subsets(items))
-  words = limbs.map(limb => match limb {
-    :zeros => u64(0)
-    :ones => u64.max_value()
-    :top_bit => u64(1) << 63
-    :other(bits) => bits
-  })
+  words = words_of(limbs)
 
   // The last item is the lowest bit.
   var index = List.filled(3, u64(0)), expected = List<Int>()

@@ -1,7 +1,27 @@
-// Helps to test a hash table's layout. The order that an operation makes nodes in often leaves
-// their ids evenly spaced, and no spacing should crowd a table.
+// What the .tests files share, both here and beside the modules.
 
 import random
+
+pub fn numbers(size: Size) -> List<Int> { List.filled_by(size, number => number) }
+
+// These are failures for a test's `cost_of` and `random_bits`.
+pub data NoPrice { item: Int }
+pub data OutOfBits {}
+
+// Carries and borrows only travel far through limbs that are all zeros or all ones.
+pub type Limb = zeros | ones | top_bit | other(u64)
+
+pub fn words_of(limbs: [Limb]) -> List<u64> {
+  limbs.map(limb => match limb {
+    :zeros => u64(0)
+    :ones => u64.max_value()
+    :top_bit => u64(1) << 63
+    :other(bits) => bits
+  })
+}
+
+// The rest help to test a hash table's layout. The order that an operation makes nodes in often
+// leaves their ids evenly spaced, and no spacing should crowd a table.
 
 pub const table_sizes = [1 << 18, 1 << 14, 1 << 8]
 
