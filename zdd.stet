@@ -21,6 +21,7 @@ import ./ranking { Ranking }
 import ./reach { is_copy }
 import ./rebuild
 import ./shortcuts
+import ./traversal { Traversal }
 import ./uniting
 
 part proofs/store
@@ -306,10 +307,7 @@ pub fn Store.sets(self, family: Family<Item>) -> Sets<Item, Rank> {
     every index, set in result.to_come() { set.ids == counting.set_at(@tree(family), index) }
   }
 
-  root = @root(family)
-  fork = Fork { id: root, prefix: proof_only([]) }
-  proof if @is_valid() { lists_in_order([], @tree(family)) }
-  Sets { store: self, path: [], forks: if root == no_sets { [] } else { [fork] } }
+  Sets { store: self, traversal: Traversal(@forest, @root(family)) }
 }
 
 // Returns the exact number of sets in the family.
@@ -805,22 +803,15 @@ pub proof fn Store.has_sorted_members(self, family: Family<Item>, set: [ItemId])
   meaning.members_are_sorted(@forest.order.ranks, @tree(family), set)
 }
 
-// An iterator over one family's sets. `path` has the items of the last one that it returned.
+// An iterator over one family's sets.
 pub type Sets<Item: Key + Copy + Owned, Rank: Key + Ordered + Owned = Int> {
   store: read Store<Item, Rank>,
-  path: List<ItemId>,
-  forks: List<Fork>,
+  traversal: Traversal,
 }
 
-pub spec fn Sets.is_valid(self) -> Bool {
-  @store.is_valid() and are_on_path(@store.forest, @path, @forks)
-}
+pub spec fn Sets.is_valid(self) -> Bool { @store.is_valid() and @traversal.is_in(@store.forest) }
 
-pub spec fn Sets.to_come(self) -> [Items] { sets_at(@store.forest, @forks) }
-
-// The sets below `id` are still to come. They begin with `depth` items of the path, and then
-// `item`, which together are the prefix.
-type Fork { id: NodeId, depth: Size = 0, item: ItemId? = none, prefix: ProofOnly<List<ItemId>> }
+pub spec fn Sets.to_come(self) -> [Items] { @traversal.to_come(@store.forest) }
 
 pub Sets<Item, Rank> is Iterator {
   fn next(edit self) -> List<Item>? {
@@ -837,29 +828,7 @@ pub Sets<Item, Rank> is Iterator {
         and @to_come() == (old self).to_come()[1..]
     }
 
-    spec to_come = @to_come()
-    fork = try @forks.pop()
-    @path.truncate(fork.depth)
-    if fork.item is some(item) { @path.push(item) }
-    var id = fork.id
-    while not is_terminal(id) {
-      invariant if was_valid { @is_valid() and no_sets < id < @store.forest.size() }
-      invariant if was_valid {
-        listing(@path, @store.forest.tree(id)) + sets_at(@store.forest, @forks) == to_come
-      }
-
-      node = @store.forest.node(id)
-      if node.low == no_sets {
-        @path.push(node.item)
-        id = node.high
-      } else {
-        prefix: ProofOnly<List<ItemId>> = proof_only(@path + [node.item])
-        @forks.push(Fork { id: node.high, depth: @path.size, item: node.item, prefix })
-        id = node.low
-      }
-    }
-
-    @store.items_of(@path)
+    if @traversal.advance(@store.forest) { @store.items_of(@traversal.path) } else { none }
   }
 }
 

@@ -87,45 +87,3 @@ spec fn is_only(tree: Tree, ids: [ItemId]) -> Bool {
 
   every set: Items { has(tree, set.ids) == (set.ids == ids) }
 }
-
-// Going through a family's sets.
-
-// The tree's sets in order, each with the prefix in front.
-spec fn listing(prefix: [ItemId], tree: Tree) -> [Items] {
-  claim result.size == counting.size_of(tree)
-
-  match tree {
-    :no_sets => []
-    :empty_set => [Items { ids: prefix }]
-    :fork(item, low, high) => listing(prefix, low) + listing(prefix + [item], high)
-  }
-}
-
-proof fn lists_in_order(prefix: [ItemId], tree: Tree) {
-  claim every index, set in listing(prefix, tree) {
-    set.ids == prefix + counting.set_at(tree, index)
-  }
-
-  if tree is :fork(item, low, high) {
-    lists_in_order(prefix, low)
-    lists_in_order(prefix + [item], high)
-  }
-}
-
-spec fn sets_at<Rank: Key + Ordered + Owned>(forest: Forest<Rank>, forks: [Fork]) -> [Items] {
-  fork = forks.last() else return []
-  listing(fork.prefix, forest.tree(fork.id)) + sets_at(forest, forks[..forks.size - 1])
-}
-
-spec fn are_on_path<Rank: Key + Ordered + Owned>(
-  forest: Forest<Rank>,
-  path: [ItemId],
-  forks: [Fork],
-) -> Bool {
-  every at, fork in forks {
-    no_sets < fork.id < forest.size()
-      and fork.depth <= path.size
-      and fork.prefix == path[..fork.depth] + (if fork.item is some(item) { [item] } else { [] })
-      and every earlier in 0..at { forks[earlier].depth <= fork.depth }
-  }
-}
