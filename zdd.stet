@@ -4,7 +4,7 @@ pub module
 
 import ./budget { is_price_range }
 import ./cheapest
-import ./combine { Operation, combines }
+import ./combine { combines }
 import ./counting
 import ./diagram { copy_with_ids }
 import ./forest { Forest }
@@ -202,7 +202,8 @@ pub fn Store.union(edit self, a: Family<Item>, b: Family<Item>) -> Family<Item> 
     @owns(result) and combines(:union, (old self).tree(a), (old self).tree(b), @tree(result))
   }
 
-  @family(@combine(:union, @root(a), @root(b)))
+  (left, right) = (@root(a), @root(b))
+  @family(shortcuts.combined(edit @forest, edit @levels, :union, left, right))
 }
 
 // Returns the sets that are in both families.
@@ -211,7 +212,8 @@ pub fn Store.intersection(edit self, a: Family<Item>, b: Family<Item>) -> Family
     @owns(result) and combines(:intersection, (old self).tree(a), (old self).tree(b), @tree(result))
   }
 
-  @family(@combine(:intersection, @root(a), @root(b)))
+  (left, right) = (@root(a), @root(b))
+  @family(shortcuts.combined(edit @forest, edit @levels, :intersection, left, right))
 }
 
 // Returns the sets of `a` that aren't in `b`.
@@ -220,7 +222,8 @@ pub fn Store.difference(edit self, a: Family<Item>, b: Family<Item>) -> Family<I
     @owns(result) and combines(:difference, (old self).tree(a), (old self).tree(b), @tree(result))
   }
 
-  @family(@combine(:difference, @root(a), @root(b)))
+  (left, right) = (@root(a), @root(b))
+  @family(shortcuts.combined(edit @forest, edit @levels, :difference, left, right))
 }
 
 // Returns every union of a set of `a` with a set of `b`. Its diagram can be exponentially larger
@@ -230,8 +233,7 @@ pub fn Store.join(edit self, a: Family<Item>, b: Family<Item>) -> Family<Item> {
     @owns(result) and join.joins((old self).tree(a), (old self).tree(b), @tree(result))
   }
 
-  left = @root(a)
-  right = @root(b)
+  (left, right) = (@root(a), @root(b))
   @family(shortcuts.joined(edit @forest, left, right))
 }
 
@@ -327,20 +329,14 @@ pub fn Store.cheapest<Item, Rank, E>(
   claim if @is_valid() and succeeds { (result is none) == (@tree(family) is :no_sets) }
   claim if @is_valid() and succeeds and result is some(found) {
     any costs: Map<ItemId, Int> {
-      @is_cheapest(family, costs, found) and every id, cost in costs {
-        if id < @items.size { cost_of(@items.key_at(id)) returns given and given == cost }
-      }
+      @is_cheapest(family, costs, found) and @are_costs_from(costs, cost_of)
     }
   }
 
   (best, _costs) = try cheapest.cheapest(@forest, @root(family), id => cost_of(@items.key_at(id)))
   found = Cheapest { items: @items_of(best.items), cost: best.cost }
   prove if @is_valid() { @is_cheapest(family, _costs, found) }
-  prove if @is_valid() {
-    every id, cost in _costs {
-      if id < @items.size { cost_of(@items.key_at(id)) returns given and given == cost }
-    }
-  }
+  prove if @is_valid() { @are_costs_from(_costs, cost_of) }
 
   found
 }
@@ -360,9 +356,7 @@ pub fn Store.price_range<Item, Rank, E>(
   claim if was_valid and succeeds {
     any costs: Map<ItemId, Int> {
       is_price_range(@tree(family), costs, at_least, at_most, @tree(result))
-        and every id, cost in costs {
-          if id < @items.size { cost_of(@items.key_at(id)) returns given and given == cost }
-        }
+        and @are_costs_from(costs, cost_of)
     }
   }
 
@@ -388,9 +382,7 @@ pub fn Store.limited_price_range<Item, Rank, E>(
   claim if was_valid and succeeds and result is some(kept) {
     any costs: Map<ItemId, Int> {
       is_price_range(@tree(family), costs, at_least, at_most, @tree(kept))
-        and every id, cost in costs {
-          if id < @items.size { cost_of(@items.key_at(id)) returns given and given == cost }
-        }
+        and @are_costs_from(costs, cost_of)
     }
   }
 
@@ -425,11 +417,7 @@ pub fn Store.cheapest_first<Item, Rank, E>(
       and @lists(result.items, result.listing().costs.keys())
   }
 
-  claim if succeeds {
-    every id, cost in result.listing().costs {
-      if id < @items.size { cost_of(@items.key_at(id)) returns given and given == cost }
-    }
-  }
+  claim if succeeds { @are_costs_from(result.listing().costs, cost_of) }
 
   (priced, _) = @priced(family, cost_of)
   CheapestFirst { items: @items_of(priced.costs.keys()), ranking: Ranking(priced) }
@@ -444,9 +432,7 @@ pub fn Store.option_table<Item, Rank, E>(
 ) -> List<OptionRow<Item>> fails E {
   claim if @is_valid() and succeeds {
     any costs: Map<ItemId, Int> {
-      @is_option_table(family, costs, result) and every id, cost in costs {
-        if id < @items.size { cost_of(@items.key_at(id)) returns given and given == cost }
-      }
+      @is_option_table(family, costs, result) and @are_costs_from(costs, cost_of)
     }
   }
 
@@ -585,21 +571,6 @@ fn Store.root(self, family: Family<Item>) -> NodeId {
   @find(family) else panic("this family was reclaimed, or belongs to another store")
 }
 
-fn Store.combine(edit self, operation: Operation, a: NodeId, b: NodeId) -> NodeId {
-  spec was_valid = (old self).is_valid()
-
-  require a < @forest.size() and b < @forest.size()
-  claim if was_valid {
-    @is_valid() and @extends(old self) and result < @forest.size()
-  }
-
-  claim if was_valid {
-    combines(operation, (old @forest).tree(a), (old @forest).tree(b), @forest.tree(result))
-  }
-
-  shortcuts.combined(edit @forest, edit @levels, operation, a, b)
-}
-
 // Returns the family's diagram with its costs, and the forest's id for each of its nodes.
 fn Store.priced<Item, Rank, E>(
   self,
@@ -614,11 +585,7 @@ fn Store.priced<Item, Rank, E>(
       and cheapest.prices_all(@tree(family), result.0.costs)
   }
 
-  claim if succeeds {
-    every id, cost in result.0.costs {
-      if id < @items.size { cost_of(@items.key_at(id)) returns given and given == cost }
-    }
-  }
+  claim if succeeds { @are_costs_from(result.0.costs, cost_of) }
 
   (diagram, forest_ids) = copy_with_ids(@forest, @root(family))
   (Priced(diagram, id => cost_of(@items.key_at(id))), forest_ids)
@@ -714,6 +681,17 @@ pub spec fn Store.is_set_of(self, set: [ItemId], items: [Item]) -> Bool {
 
 pub spec fn Store.is_subset_of(self, set: [ItemId], items: [Item]) -> Bool {
   @forest.is_sorted(set) and every id in set { id < @items.size and items.has(@items.key_at(id)) }
+}
+
+// These are the costs that `cost_of` gives for the items with these ids.
+pub spec fn Store.are_costs_from<Item, Rank, E>(
+  self,
+  costs: Map<ItemId, Int>,
+  cost_of: fn(Item) -> Int fails E,
+) -> Bool {
+  every id, cost in costs {
+    if id < @items.size { cost_of(@items.key_at(id)) returns given and given == cost }
+  }
 }
 
 // Every item of every member has a cost. What was found is a member with its items' total, and no
