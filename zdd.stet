@@ -1,4 +1,7 @@
 // Holds families of sets that are far too large to list, as zero-suppressed decision diagrams.
+//
+// This file has the calls, each with the claims that are proved of it. store/terms.stet defines the
+// terms that those claims use.
 
 pub module
 
@@ -24,7 +27,7 @@ import ./shortcuts
 import ./traversal { Traversal }
 import ./uniting
 
-part proofs/store
+part store/handles, store/items, store/terms, proofs/store
 
 // What claims call a family's sets, one set, and sets with their costs. Only proofs can use them.
 pub type Tree = meaning.Tree
@@ -543,227 +546,6 @@ pub fn Store.holds(self, family: Family<Item>) -> Bool {
   @find(family) is not none
 }
 
-fn Store.family(self, root: NodeId) -> Family<Item> {
-  claim @is_handle(result, root) and @owns(result) and @tree(result) == @forest.tree(root)
-
-  node = @forest.node(root)
-  fingerprint = hash(node.item, u64.wrap(@names.name(node.low)), u64.wrap(@names.name(node.high)))
-  Family { name: @names.name(root), fingerprint }
-}
-
-// Hashes a family's top node, which another store is unlikely to have by the same name.
-fn hash(item: ItemId, low: u64, high: u64) -> u64 {
-  multiplier: u64 = 0x9e37_79b9_7f4a_7c15
-  (u64(item) *% multiplier +% low) *% multiplier +% high
-}
-
-fn Store.find(self, family: Family<Item>) -> NodeId? {
-  claim (result is not none) == @owns(family)
-  claim if result is some(root) { root == @names.id_of(family.name) }
-
-  root = try @names.find(family.name, @forest.size())
-  if @family(root) == family { root } else { none }
-}
-
-fn Store.root(self, family: Family<Item>) -> NodeId {
-  claim @owns(family) and result == @names.id_of(family.name)
-
-  @find(family) else panic("this family was reclaimed, or belongs to another store")
-}
-
-// Returns the family's diagram with its costs, and the forest's id for each of its nodes.
-fn Store.priced<Item, Rank, E>(
-  self,
-  family: Family<Item>,
-  cost_of: fn(Item) -> Int fails E,
-) -> (Priced, List<NodeId>) fails E {
-  claim if succeeds { @owns(family) }
-  claim if @is_valid() and succeeds {
-    result.0.is_valid()
-      and result.0.diagram.is_from(@forest.nodes.list, result.1)
-      and result.0.diagram.tree() == @tree(family)
-      and cheapest.prices_all(@tree(family), result.0.costs)
-  }
-
-  claim if succeeds { @are_costs_from(result.0.costs, cost_of) }
-
-  (diagram, forest_ids) = copy_with_ids(@forest, @root(family))
-  (Priced(diagram, id => cost_of(@items.key_at(id))), forest_ids)
-}
-
-fn Store.items_of(self, ids: [ItemId]) -> List<Item> {
-  claim @lists(result, ids)
-
-  ids.map(id => copy @items.key_at(id))
-}
-
-// Returns the items' ids in order, after giving one to each item that's new.
-fn Store.add_items(edit self, items: [Item]) -> List<ItemId> {
-  spec was_valid = (old self).is_valid()
-
-  claim if was_valid {
-    @is_valid() and @extends(old self) and @forest.is_sorted(result) and @is_set_of(result, items)
-  }
-
-  var ids = List<ItemId>()
-  for at, item in items {
-    invariant if was_valid {
-      @forest.order.is_valid() and @items.size == @forest.order.ranks.size
-    }
-
-    invariant if was_valid {
-      @lists(items[..at], ids) and (old @forest.order.ranks).is_prefix_of(@forest.order.ranks)
-    }
-
-    if @items.position(item) is some(position) {
-      ids.push(ItemId(position))
-    } else {
-      ids.push(@forest.order.add(@rank_of(item)))
-      @items.add(item)
-    }
-  }
-
-  @forest.order.settle()
-  spec listed = ids
-  sorted = @forest.in_order(ids)
-  proof if was_valid { @sorts_set_of(listed, sorted, items) }
-  sorted
-}
-
-// The claims above are written in these terms.
-
-// Among other things, the nodes are properly linked, in order and all different.
-pub spec fn Store.is_valid(self) -> Bool {
-  @forest.is_valid()
-    and @levels.is_idle()
-    and @items.size == @forest.order.ranks.size
-    and @names.survivors.size <= @forest.size()
-}
-
-// The family's sets, with each item's id in place of the item.
-pub spec fn Store.tree(self, family: Family<Item>) -> Tree {
-  @forest.tree(@names.id_of(family.name))
-}
-
-pub spec fn Store.owns(self, family: Family<Item>) -> Bool {
-  @is_handle(family, @names.id_of(family.name))
-}
-
-pub spec fn Store.has_freed(self, family: Family<Item>) -> Bool {
-  claim if result { not @owns(family) }
-
-  @names.is_retired(family.name)
-}
-
-// The items are those that have these ids, in the same order.
-pub spec fn Store.lists(self, items: [Item], ids: [ItemId]) -> Bool {
-  items.size == ids.size
-    and every at, id in ids { id < @items.size and identical(items[at], @items.key_at(id)) }
-}
-
-// A set has an item if it has that item's id.
-pub spec fn Store.has_item(self, set: [ItemId], item: Item) -> Bool {
-  @items.position(item) is some(position)
-    and position <= ItemId.max_value()
-    and set.has(ItemId(position))
-}
-
-// Each of these items has an id.
-pub spec fn Store.knows(self, items: [Item]) -> Bool {
-  every item in items { @items.has(item) }
-}
-
-// A tree has each set as a list of ids in the store's order. This says whether it's the one that
-// has just these items.
-pub spec fn Store.is_set_of(self, set: [ItemId], items: [Item]) -> Bool {
-  @is_subset_of(set, items) and every item in items { @has_item(set, item) }
-}
-
-pub spec fn Store.is_subset_of(self, set: [ItemId], items: [Item]) -> Bool {
-  @forest.is_sorted(set) and every id in set { id < @items.size and items.has(@items.key_at(id)) }
-}
-
-// These are the costs that `cost_of` gives for the items with these ids.
-pub spec fn Store.are_costs_from<Item, Rank, E>(
-  self,
-  costs: Map<ItemId, Int>,
-  cost_of: fn(Item) -> Int fails E,
-) -> Bool {
-  every id, cost in costs {
-    if id < @items.size { cost_of(@items.key_at(id)) returns given and given == cost }
-  }
-}
-
-// Every item of every member has a cost. What was found is a member with its items' total, and no
-// member costs less.
-pub spec fn Store.is_cheapest(
-  self,
-  family: Family<Item>,
-  costs: Map<ItemId, Int>,
-  found: Cheapest<Item>,
-) -> Bool {
-  cheapest.prices_all(@tree(family), costs) and any best: cheapest.Best {
-    @lists(found.items, best.items)
-      and found.cost == best.cost
-      and cheapest.is_cheapest(@tree(family), costs, best)
-  }
-}
-
-// Every item of every member has a cost, and each item with a cost has a row, in the store's order.
-pub spec fn Store.is_option_table(
-  self,
-  family: Family<Item>,
-  costs: Map<ItemId, Int>,
-  table: [OptionRow<Item>],
-) -> Bool {
-  cheapest.prices_all(@tree(family), costs) and any listed: Items {
-    @forest.is_sorted(listed.ids)
-      and (every id: ItemId { listed.ids.has(id) == costs.has(id) })
-      and table.size == listed.ids.size
-      and every at, row in table { @is_row(family, costs, listed.ids[at], row) }
-  }
-}
-
-pub spec fn Store.is_row(
-  self,
-  family: Family<Item>,
-  costs: Map<ItemId, Int>,
-  id: ItemId,
-  row: OptionRow<Item>,
-) -> Bool {
-  id < @items.size
-    and identical(row.item, @items.key_at(id))
-    and options.is_row(@tree(family), costs, id, row.count.value(), row.lowest_total)
-}
-
-spec fn Store.is_handle(self, family: Family<Item>, id: Int) -> Bool {
-  node = @forest.node_at(id)
-  low = u64.wrap(@names.name_of(node.low))
-  high = u64.wrap(@names.name_of(node.high))
-  0 <= id < @forest.size()
-    and family.name == @names.name_of(id)
-    and family.fingerprint == hash(node.item, low, high)
-}
-
-// The family is still usable, and has the same sets of the same items.
-pub spec fn Store.keeps(self, family: Family<Item>, earlier: Store<Item, Rank>) -> Bool {
-  @owns(family)
-    and @tree(family) == earlier.tree(family)
-    and earlier.items.keys().is_prefix_of(@items.keys())
-}
-
-pub spec fn Store.keeps_all_of(self, earlier: Store<Item, Rank>) -> Bool {
-  every family: Family<Item> {
-    if earlier.owns(family) { @keeps(family, earlier) }
-  }
-}
-
-pub spec fn Store.has_freed_all_of(self, earlier: Store<Item, Rank>) -> Bool {
-  every family: Family<Item> {
-    if earlier.has_freed(family) { @has_freed(family) }
-  }
-}
-
 // Two families are `==` exactly when they have the same sets.
 pub proof fn Store.is_canonical(self, a: Family<Item>, b: Family<Item>) {
   require @is_valid(), @owns(a), @owns(b)
@@ -787,10 +569,6 @@ pub type Sets<Item: Key + Copy + Owned, Rank: Key + Ordered + Owned = Int> {
   traversal: Traversal,
 }
 
-pub spec fn Sets.is_valid(self) -> Bool { @store.is_valid() and @traversal.is_in(@store.forest) }
-
-pub spec fn Sets.to_come(self) -> [Items] { @traversal.to_come(@store.forest) }
-
 pub Sets<Item, Rank> is Iterator {
   fn next(edit self) -> List<Item>? {
     spec was_valid = (old self).is_valid()
@@ -813,22 +591,6 @@ pub Sets<Item, Rank> is Iterator {
 // An iterator over one family's members, from the cheapest up. It doesn't need its store.
 pub type CheapestFirst<Item: Copy + Owned> { items: List<Item>, ranking: Ranking }
 
-pub spec fn CheapestFirst.is_valid(self) -> Bool { @ranking.is_valid() }
-
-pub spec fn CheapestFirst.listing(self) -> Listing { @ranking.listing() }
-
-// The number that a Catalog has for the last member that was given, or -1 before the first.
-pub spec fn CheapestFirst.last_given(self) -> Int { @ranking.last() }
-
-// The items are those that the iterator has for these ids, in the same order.
-pub spec fn CheapestFirst.lists(self, items: [Item], ids: [ItemId]) -> Bool {
-  items.size == ids.size and every at, id in ids {
-    any position in 0..@items.size {
-      @listing().costs.keys().get(position) == id and identical(items[at], @items[position])
-    }
-  }
-}
-
 pub CheapestFirst<Item> is Iterator {
   fn next(edit self) -> Cheapest<Item>? {
     spec was_valid = (old self).is_valid()
@@ -850,9 +612,6 @@ pub CheapestFirst<Item> is Iterator {
 
 // One family's sets, numbered from 0. It keeps a count for each node, and doesn't need its store.
 pub type Catalog<Item: Copy + Owned> { items: List<Item>, numbering: Numbering }
-
-// Every catalog is, since a store gives only valid ones and none is ever changed.
-pub spec fn Catalog.is_valid(self) -> Bool { @numbering.is_valid() }
 
 pub fn Catalog.count(self) -> Natural { @numbering.count }
 
@@ -884,13 +643,4 @@ pub fn Catalog.sample<Item, E>(self, random_bits: fn() -> u64 fails E) -> List<I
   }
 
   @member(index)
-}
-
-// The items are those that the catalog has for these ids, in the same order.
-pub spec fn Catalog.lists(self, items: [Item], ids: [ItemId]) -> Bool {
-  items.size == ids.size and every at, id in ids {
-    any position in 0..@items.size {
-      @numbering.items.get(position) == id and identical(items[at], @items[position])
-    }
-  }
 }
