@@ -1,9 +1,13 @@
 // Finds the set whose items cost the least in total.
+//
+// Totals nearly always fit in an Int, and then one quick sweep of the forest finds each node's
+// least. As soon as they may not, this starts again with a Priced diagram, whose totals are i128s.
 
 import ./diagram { Diagram }
 import ./forest { Forest, tree_of }
 import ./meaning { Items, Tree, begins_with, has, is_unambiguous }
 import ./nodes { ItemId, Node, NodeId, is_terminal, is_well_linked, no_item, no_sets }
+import ./priced { Priced }
 import ./reach { Reach }
 
 part proofs/cheapest
@@ -12,12 +16,12 @@ part proofs/cheapest
 pub data Best { items: List<ItemId>, cost: i128 }
 
 // The costs that have been asked for. No total is further from 0 than `bound`.
-data Prices { costs: Map<ItemId, Int> = Map(), bound: i128 = 0 }
+data AskedCosts { costs: Map<ItemId, Int> = Map(), bound: i128 = 0 }
 
 // Ints are quicker to add than i128s.
-fn Prices.fit_in_an_int(self) -> Bool { @bound < Int.max_value() }
+fn AskedCosts.fit_in_an_int(self) -> Bool { @bound < Int.max_value() }
 
-inline fn Prices.look_up<E>(edit self, item: ItemId, cost_of: fn(ItemId) -> Int fails E) -> Int
+inline fn AskedCosts.look_up<E>(edit self, item: ItemId, cost_of: fn(ItemId) -> Int fails E) -> Int
     fails E {
   claim if succeeds { @costs.get(item) == result and @bound >= old @bound }
   claim if succeeds and (old @costs).has(item) { identical(self, old self) }
@@ -52,49 +56,54 @@ pub fn cheapest<Rank: Key + Ordered + Owned, E>(
   }
 
   claim if was_ready {
-    if succeeds and result is some((_, costs)) {
-      every item, cost in costs { cost_of(item) returns given and given == cost }
-    }
+    if succeeds and result is some((_, costs)) { are_from(costs, cost_of) }
   }
 
   if root == no_sets { return none }
   list = forest.nodes.list[..]
   reach = forest.reach(root)
   proof if was_ready { forest.is_fit_for_queries(root) }
-  var prices = Prices {}
-  least = least_totals(list, reach, edit prices, cost_of)
-  proof if was_ready { all_are_priced(list, reach, prices, least, root) }
-
-  best = if prices.fit_in_an_int() {
-    follow_least(list, reach, least, root, proof_only(prices))
-  } else {
-    cheapest_of_any_cost(Diagram(forest, root), prices.costs)
+  var asked = AskedCosts {}
+  least = least_totals(list, reach, edit asked, cost_of) else {
+    priced = Priced(Diagram(forest, root), cost_of, asked.costs)
+    proof if was_ready { gives_least_of(priced) }
+    best = follow_least(
+      priced.diagram.nodes,
+      priced.diagram.root,
+      id => priced.least[id],
+      proof_only(priced.costs),
+    )
+    return (best, priced.costs)
   }
 
-  (best, prices.costs)
+  proof if was_ready {
+    all_are_priced(list, reach, asked.costs, least, root)
+    are_least_below(list, reach, asked.costs, least, root)
+  }
+
+  best = follow_least(list, root, id => least[reach.slot(id)], proof_only(asked.costs))
+  (best, asked.costs)
 }
 
-// Returns the least total for each slot, if the prices turn out to fit. That of `no_sets` is more
-// than any real one.
+// Returns the least total for each slot, or none at the first cost that may not fit. That of
+// `no_sets` is more than any real one.
 simd fn least_totals<E>(
   list: [Node],
   reach: Reach,
-  edit prices: Prices,
+  edit asked: AskedCosts,
   cost_of: fn(ItemId) -> Int fails E,
-) -> List<Int> fails E {
+) -> List<Int>? fails E {
   spec was_ready = old (is_well_linked(list)
     and reach.is_closed(list)
-    and prices.costs.size == 0
+    and asked.costs.size == 0
     and every id: NodeId { not reach.has_node(id) or list[id].item != no_item })
 
   claim if was_ready {
-    if succeeds { are_least(list, reach, prices, result, 1 << 32) }
+    if succeeds and result is some(least) { are_least(list, reach, asked.costs, least, 1 << 32) }
   }
 
   claim if was_ready {
-    if succeeds {
-      every item, cost in prices.costs { cost_of(item) returns given and given == cost }
-    }
+    if succeeds { are_from(asked.costs, cost_of) }
   }
 
   var least = List.filled(reach.slot_count, 0)
@@ -108,32 +117,24 @@ simd fn least_totals<E>(
     invariant if was_ready {
       identical(walk.reach, reach)
         and from == walk.from
-        and are_least(list, reach, prices, least, from)
+        and are_least(list, reach, asked.costs, least, from)
     }
 
-    invariant if was_ready {
-      item == no_item
-        or (prices.costs.get(item) is some(known) and (cost == known or not prices.fit_in_an_int()))
-    }
+    invariant if was_ready { item == no_item or asked.costs.get(item) == cost }
+    invariant if was_ready { are_from(asked.costs, cost_of) }
 
-    invariant if was_ready {
-      every other, known in prices.costs { cost_of(other) returns given and given == known }
-    }
-
-    spec (earlier_prices, earlier) = (prices, least)
+    spec (earlier_costs, earlier) = (asked.costs, least)
     node = list[id]
     if node.item != item {
       item = node.item
-      cost = prices.look_up(item, cost_of)
-
-      // Once they don't fit, the rest of this sweep only collects the costs.
-      if not prices.fit_in_an_int() { cost = 0 }
+      cost = asked.look_up(item, cost_of)
+      if not asked.fit_in_an_int() { return none }
     }
 
     with_item = least[reach.slot(node.high)] + cost
     least[slot] = min(least[reach.slot(node.low)], with_item)
     proof if was_ready {
-      adds_least(list, reach, earlier_prices, earlier, from, prices, least, id, with_item)
+      adds_least(list, reach, earlier_costs, earlier, from, asked.costs, least, id, with_item)
     }
 
     spec from = walk.from
@@ -142,39 +143,33 @@ simd fn least_totals<E>(
   least
 }
 
+// Walks down to the first set that has the root's least total. `least_of` gives each node's.
 inline fn follow_least(
   list: [Node],
-  reach: Reach,
-  least: [Int],
   root: NodeId,
-  prices: ProofOnly<Prices>,
+  least_of: fn(NodeId) -> i128,
+  costs: ProofOnly<Map<ItemId, Int>>,
 ) -> Best {
   spec tree = tree_of(list, root)
-  spec costs = prices.costs
   spec was_ready = is_well_linked(list)
-    and reach.is_closed(list)
-    and reach.has(root)
-    and root != no_sets
-    and are_least(list, reach, prices, least, 1 << 32)
-    and prices.fit_in_an_int()
+    and no_sets < root < list.size
+    and gives_least(least_of, list, root, costs)
     and is_unambiguous(tree)
 
   claim if was_ready { is_cheapest(tree, costs, result) }
 
   var items = List<ItemId>(), id = root
   while not is_terminal(id) {
-    invariant if was_ready { id != no_sets and reach.has(id) }
+    invariant if was_ready {
+      no_sets < id < list.size and gives_least(least_of, list, id, costs)
+    }
+
     invariant if was_ready {
       items + best_set(tree_of(list, id), costs) == best_set(tree, costs)
     }
 
     node = list[id]
-    proof if was_ready {
-      is_least_total(list, reach, prices, least, id)
-      is_least_total(list, reach, prices, least, node.low)
-    }
-
-    if node.low != no_sets and least[reach.slot(node.low)] == least[reach.slot(id)] {
+    if node.low != no_sets and least_of(node.low) == least_of(id) {
       id = node.low
     } else {
       items.push(node.item)
@@ -182,51 +177,8 @@ inline fn follow_least(
     }
   }
 
-  proof if was_ready {
-    is_least_total(list, reach, prices, least, root)
-    best_set_is_cheapest(tree, costs)
-  }
-
-  Best { items, cost: least[reach.slot(root)] }
-}
-
-// `costs` has to have every item of the diagram.
-fn cheapest_of_any_cost(diagram: Diagram, costs: Map<ItemId, Int>) -> Best {
-  spec was_ready = diagram.is_valid() and diagram.tree() is not :no_sets
-
-  claim if was_ready { is_cheapest(diagram.tree(), costs, result) }
-
-  // Each node's least total. The first is never read, since `no_sets` has nothing to cost.
-  var least: List<i128> = [0, 0]
-  for id in 2..diagram.nodes.size {
-    invariant if was_ready {
-      every done in 1..id {
-        least[done] == least_total(tree_of(diagram.nodes, done), costs)
-      }
-    }
-
-    node = diagram.nodes[id]
-    with_item = least[node.high] + costs[node.item]
-    least.push(if node.low == no_sets { with_item } else { min(least[node.low], with_item) })
-  }
-
-  var items = List<ItemId>(), id = diagram.root
-  while not is_terminal(id) {
-    invariant if was_ready {
-      items + best_set(tree_of(diagram.nodes, id), costs) == best_set(diagram.tree(), costs)
-    }
-
-    node = diagram.nodes[id]
-    if node.low != no_sets and least[node.low] == least[id] {
-      id = node.low
-    } else {
-      items.push(node.item)
-      id = node.high
-    }
-  }
-
-  proof if was_ready { best_set_is_cheapest(diagram.tree(), costs) }
-  Best { items, cost: least[diagram.root] }
+  proof if was_ready { best_set_is_cheapest(tree, costs) }
+  Best { items, cost: least_of(root) }
 }
 
 // It's a member, its cost is its items' total, and no member costs less.
@@ -244,6 +196,11 @@ pub spec fn prices_all(tree: Tree, costs: Map<ItemId, Int>) -> Bool {
       every item in set.ids { costs.has(item) }
     }
   }
+}
+
+// These are the costs that `cost_of` gives.
+pub spec fn are_from<E>(costs: Map<ItemId, Int>, cost_of: fn(ItemId) -> Int fails E) -> Bool {
+  every item, cost in costs { cost_of(item) returns given and given == cost }
 }
 
 pub spec fn total(set: [ItemId], costs: Map<ItemId, Int>) -> Int {

@@ -1,4 +1,5 @@
-// A family's diagram with its items' costs, which is where each way to shop by price starts.
+// A family's diagram with its items' costs and its nodes' least totals. Each way to shop by price
+// starts from this.
 
 import ./cheapest { least_total, prices_all }
 import ./diagram { Diagram }
@@ -21,8 +22,12 @@ pub type Priced {
   pub readonly least: List<i128>,
 }
 
-// `cost_of` is called once for each item of the diagram.
-pub fn Priced.new<E>(take diagram: Diagram, cost_of: fn(ItemId) -> Int fails E) -> Priced fails E {
+// `cost_of` is called once for each item of the diagram, apart from any that `costs` has already.
+pub fn Priced.new<E>(
+  take diagram: Diagram,
+  cost_of: fn(ItemId) -> Int fails E,
+  take costs: Map<ItemId, Int> = Map(),
+) -> Priced fails E {
   spec was_ready = old (diagram.is_valid())
 
   claim if succeeds { identical(result.diagram, old diagram) }
@@ -32,15 +37,12 @@ pub fn Priced.new<E>(take diagram: Diagram, cost_of: fn(ItemId) -> Int fails E) 
     }
   }
 
-  claim if succeeds {
-    every item, cost in result.costs { cost_of(item) returns given and given == cost }
-  }
+  claim if succeeds { are_old_or_from(old costs, result.costs, cost_of) }
 
   size = diagram.nodes.size
-  var costs = Map<ItemId, Int>()
   var positions = List.filled(size, u32(0)), least = List.filled(size, i128(0))
   for id in 2..size {
-    invariant every item, cost in costs { cost_of(item) returns given and given == cost }
+    invariant are_old_or_from(old costs, costs, cost_of)
     invariant if was_ready { Priced { diagram, costs, positions, least }.is_done_to(id) }
 
     node = diagram.nodes[id]
@@ -65,6 +67,17 @@ pub fn Priced.node(self, id: Int) -> Node { @diagram.nodes[id] }
 pub fn Priced.cost(self, id: Int) -> Int { @costs.value_at(@positions[id]) }
 
 // Claims are written in these terms.
+
+// Each cost was known already, or is the one that `cost_of` gives.
+pub spec fn are_old_or_from<E>(
+  known: Map<ItemId, Int>,
+  costs: Map<ItemId, Int>,
+  cost_of: fn(ItemId) -> Int fails E,
+) -> Bool {
+  every item, cost in costs {
+    known.get(item) == cost or (cost_of(item) returns given and given == cost)
+  }
+}
 
 pub spec fn Priced.tree(self, id: Int) -> Tree { tree_of(@diagram.nodes, id) }
 

@@ -62,3 +62,22 @@ test "totals are exact at the very ends of an Int's range" {
   expect best == Cheapest<Int> { items: [0, 1], cost: i128(costs[0]) + costs[1] }
   expect priced.sorted() == [0, 1]
 }
+
+test "each item is priced once, wherever totals stop fitting in an Int" {
+  var store = Store<Int>.new(itself), priced = List<Int>()
+  pairs = store.subsets_of_size(numbers(5), 2)
+  bargain = each(0..5)
+  best = store.cheapest(pairs, item => {
+    priced.push(item)
+    if item == bargain { Int.min_value() } else { 1 }
+  })
+
+  expect best?.items == [min(bargain, 3), 4] and best?.cost == i128(Int.min_value()) + 1
+  expect priced.sorted() == numbers(5)
+
+  unpriced = each(0..5)
+  expect store.cheapest(pairs, item => {
+    if item == unpriced { fail NoPrice { item } }
+    if item == bargain { Int.min_value() } else { 1 }
+  }) fails NoPrice { item: unpriced }
+}
