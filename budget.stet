@@ -11,12 +11,12 @@
 
 import sorted { SortedMap }
 import ./cheapest { least_total, prices_all, total }
-import ./combine
 import ./diagram
 import ./forest { Forest }
 import ./levels { Levels }
 import ./meaning { Items, Tree, begins_with, branched, has, is_unambiguous }
 import ./nodes { ItemId, NodeId, no_sets }
+import ./operations
 import ./priced { Priced, no_total }
 import ./shortcuts
 
@@ -137,7 +137,7 @@ fn checked_between<Rank: Key + Ordered + Owned, E>(
         == (has(tree, set.ids) and is_between(total(set.ids, costs), at_least, at_most))
     }
   } by {
-    combine.combines_at(
+    operations.combines_at(
       :difference,
       forest.tree(cheap_enough),
       forest.tree(too_cheap),

@@ -1,9 +1,10 @@
 // Unites every set of one family with every set of another.
 
-import ./combine { Combiner, Pair, Split, combines, divides, split }
 import ./forest { Forest }
+import ./join_unions { Unions }
 import ./meaning { Items, Tree, begins_with, branched, has, is_reduced, starts_after }
 import ./nodes { ItemId, NodeId, empty_set, no_sets }
+import ./operations { Pair, Split, combines, divides, split }
 
 part proofs/join
 
@@ -25,17 +26,17 @@ pub fn join_each<Rank: Key + Ordered + Owned>(
     }
   }
 
-  var answers = Map<Pair, NodeId>(), unions = Combiner(:union)
+  var answers = Map<Pair, NodeId>(), unions = Unions()
   for at in 0..lefts.size {
     lefts[at] = join(edit forest, edit answers, edit unions, lefts[at], right)
   }
 }
 
-// This keeps its own stack, as a Combiner does.
+// This keeps its own stack, as Unions does.
 fn join<Rank: Key + Ordered + Owned>(
   edit forest: Forest<Rank>,
   edit answers: Map<Pair, NodeId>,
-  edit unions: Combiner,
+  edit unions: Unions,
   left: NodeId,
   right: NodeId,
 ) -> NodeId {
@@ -87,9 +88,9 @@ fn join<Rank: Key + Ordered + Owned>(
       stays_after(forest, parts.item, needed[3], in_both)
     }
 
-    in_one = unions.apply(edit forest, in_left, in_right)
+    in_one = unions.unite(edit forest, in_left, in_right)
     proof if was_ready {
-      combine.stays_after(
+      operations.stays_after(
         forest,
         :union,
         parts.item,
@@ -98,9 +99,15 @@ fn join<Rank: Key + Ordered + Owned>(
       )
     }
 
-    high = unions.apply(edit forest, in_one, in_both)
+    high = unions.unite(edit forest, in_one, in_both)
     proof if was_ready {
-      combine.stays_after(forest, :union, parts.item, Pair { left: in_one, right: in_both }, high)
+      operations.stays_after(
+        forest,
+        :union,
+        parts.item,
+        Pair { left: in_one, right: in_both },
+        high,
+      )
     }
 
     proof if was_ready { join_branches(forest, pair, parts, joined, in_one, high) }

@@ -9,11 +9,11 @@
 // for earlier items there. Stopping at each of those would take a list of sparse sets through all
 // of a rule's levels, once for each set.
 
-import ./combine { Operation, Pair, Split, divides, is_answer }
 import ./forest { Forest }
 import ./hashing { scramble }
 import ./meaning { Items, Tree, branched, starts_after }
 import ./nodes { ItemId, Node, NodeId, is_well_linked, no_item, no_sets, terminal }
+import ./operations { Operation, Pair, Split, divides, is_answer }
 import ./order { Order, goes_before }
 import ./skipping { Skips, skipped }
 

@@ -1,6 +1,5 @@
 // Rebuilds the top of one diagram by a rule for each item, in two sweeps and with no cache.
 
-import ./combine { Operation, combines }
 import ./forest { Forest, tree_of, trees_stay }
 import ./join { joins }
 import ./meaning {
@@ -10,6 +9,7 @@ import ./nodes {
   ItemId, Node, NodeId, Nodes, empty_set, has_copies, is_like, is_shift, is_shifted, is_well_linked,
   no_item, no_sets,
 }
+import ./operations { Operation, combines }
 import ./order { Mark, Order, goes_before, number_before }
 import ./reach { Group, Reach, group_of }
 import ./search { Follows, Guide, Plan, Stretch }

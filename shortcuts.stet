@@ -1,12 +1,12 @@
 // Chooses how to combine two families. Where one of them has no say in the early items, the other's
 // nodes for those items are just rebuilt, which is quicker than working through pairs.
 
-import ./combine { Operation, Pair, combines, is_answer }
 import ./forest { Forest }
 import ./join { joins }
 import ./levels { Levels }
 import ./meaning { starts_after }
 import ./nodes { ItemId, NodeId, is_terminal }
+import ./operations { Operation, Pair, combines, is_answer }
 import ./rebuild { Goal, Top, starts_with_free, tail }
 
 // With fewer free items than this, there's too little to gain.

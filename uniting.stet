@@ -1,11 +1,11 @@
 // Unites many families. Merging them in pairs keeps the work near n log n, where adding one at a
 // time could take n^2.
 
-import ./combine { combines }
 import ./forest { Forest }
 import ./levels { Levels }
 import ./meaning { Items, Tree, has }
 import ./nodes { ItemId, NodeId, no_sets }
+import ./operations { combines }
 import ./shortcuts
 
 pub fn unite<Rank: Key + Ordered + Owned>(

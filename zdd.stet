@@ -7,7 +7,6 @@ pub module
 
 import ./budget { is_price_range }
 import ./cheapest
-import ./combine { combines }
 import ./counting
 import ./diagram { copy_with_ids }
 import ./forest { Forest }
@@ -18,6 +17,7 @@ import ./names { Names }
 import ./natural
 import ./nodes { ItemId, NodeId, is_terminal, no_sets }
 import ./numbering { Numbering }
+import ./operations { combines }
 import ./options
 import ./priced { Priced }
 import ./ranking { Ranking }

@@ -136,7 +136,7 @@ pub proof fn Goal.needs_only_a_tail(self, tree: Tree, image: Tree) {
 
   claim @is_met(tree, image)
 
-  prove every set: Items { combine.agrees(@operation, tree, @other, image, set.ids) } by {
+  prove every set: Items { operations.agrees(@operation, tree, @other, image, set.ids) } by {
     if has(tree, set.ids) {
       has_no_earlier_item(@ranks, tree, set.ids)
       passes_free_items(@other, @landmarks, count, set.ids)

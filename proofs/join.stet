@@ -20,9 +20,9 @@ spec fn are_sound<Rank: Key + Ordered + Owned>(
 spec fn is_ready<Rank: Key + Ordered + Owned>(
   forest: Forest<Rank>,
   answers: Map<Pair, NodeId>,
-  unions: Combiner,
+  unions: Unions,
 ) -> Bool {
-  are_sound(forest, answers) and unions.operation == :union and unions.is_ready(forest)
+  are_sound(forest, answers) and unions.is_ready(forest)
 }
 
 proof fn knows<Rank: Key + Ordered + Owned>(

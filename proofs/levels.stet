@@ -491,15 +491,15 @@ proof fn Ledger.skips_nothing_needed<Rank: Key + Ordered + Owned>(
   spec b = forest.tree(pair.right)
 
   require @is_under(forest), @has(pair)
-  require combine.combines(@operation, forest.tree(rest.left), forest.tree(rest.right), answer)
+  require operations.combines(@operation, forest.tree(rest.left), forest.tree(rest.right), answer)
 
-  claim combine.combines(@operation, a, b, answer)
+  claim operations.combines(@operation, a, b, answer)
 
   if @operation is not :union {
     // A family that the answer is part of has nothing to skip.
     prove skipped(@ranks, @list, pair.left, item) == pair.left
       or (@operation is :intersection and skipped(@ranks, @list, pair.right, item) == pair.right)
-    prove every set: Items { combine.agrees(@operation, a, b, answer, set.ids) } by {
+    prove every set: Items { operations.agrees(@operation, a, b, answer, set.ids) } by {
       skipping.drops_early_sets(forest, @list, pair.left, item, set.ids)
       skipping.drops_early_sets(forest, @list, pair.right, item, set.ids)
     }
@@ -527,7 +527,7 @@ proof fn Ledger.answers_step<Rank: Key + Ordered + Owned>(
   claim low < forest.size() and high < forest.size() and pair.is_in(forest)
   claim starts_after(@ranks, item, forest.tree(low))
     and starts_after(@ranks, item, forest.tree(high))
-  claim combine.combines(
+  claim operations.combines(
     @operation,
     forest.tree(pair.left),
     forest.tree(pair.right),
@@ -540,6 +540,6 @@ proof fn Ledger.answers_step<Rank: Key + Ordered + Owned>(
   @finds_answer(forest, requests, answers, step + 1, at + 1)
   @divides_at_level(forest, pair)
   rest = @skipped(pair, item)
-  combine.combine_branches(forest, @operation, rest, split_at(@list, rest, item), low, high)
+  operations.combine_branches(forest, @operation, rest, split_at(@list, rest, item), low, high)
   @skips_nothing_needed(forest, pair, branched(item, forest.tree(low), forest.tree(high)))
 }

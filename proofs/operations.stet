@@ -1,9 +1,4 @@
-part of combine
-
-proof fn Combiner.knows<Rank: Key + Ordered + Owned>(self, forest: Forest<Rank>, pair: Pair) {
-  require @is_sound(forest), pair.is_in(forest)
-  claim if @known(pair) is some(answer) { is_answer(forest, @operation, pair, answer) }
-}
+part of operations
 
 pub proof fn combine_branches<Rank: Key + Ordered + Owned>(
   forest: Forest<Rank>,
