@@ -11,13 +11,13 @@ import ./priced { Priced }
 part proofs/chains
 
 // The nodes of a chain from `from` on, short of `end`. Ids fall along a chain.
-pub data Stretch { from: NodeId, end: NodeId }
+pub data Segment { from: NodeId, end: NodeId }
 
-// The best lead of a stretch that starts at some node and has `length` nodes.
+// The best lead of a segment that starts at some node and has `length` nodes.
 data Leap { end: NodeId, length: u32, best: NodeId }
 
 // Each node has one leap. It covers the next two leaps as well if they're equally long, so that any
-// stretch takes a logarithmic number of leaps and single steps.
+// segment takes a logarithmic number of leaps and single steps.
 pub type Chains { leaps: List<Leap> }
 
 pub fn Chains.new(priced: Priced) -> Chains {
@@ -40,8 +40,8 @@ pub fn Chains.new(priced: Priced) -> Chains {
       later = better(priced, near.best, far.best)
       best = better(priced, id, later)
       proof if was_ready {
-        joins_stretches(priced, low, near.end, far.end, near.best, far.best)
-        joins_stretches(priced, id, low, far.end, id, later)
+        joins_segments(priced, low, near.end, far.end, near.best, far.best)
+        joins_segments(priced, id, low, far.end, id, later)
       }
 
       Leap { end: far.end, length: 2 * near.length + 1, best }
@@ -53,33 +53,33 @@ pub fn Chains.new(priced: Priced) -> Chains {
   Chains { leaps }
 }
 
-// Returns the node that leads the cheapest set of a stretch, which mustn't be empty.
-pub fn Chains.best(self, priced: Priced, stretch: Stretch) -> NodeId {
+// Returns the node that leads the cheapest set of a segment, which mustn't be empty.
+pub fn Chains.best(self, priced: Priced, segment: Segment) -> NodeId {
   spec was_ready = priced.is_valid()
     and @are_for(priced)
-    and stretch.end < stretch.from < priced.size()
-    and reaches(priced, stretch.from, stretch.end)
+    and segment.end < segment.from < priced.size()
+    and reaches(priced, segment.from, segment.end)
 
-  claim if was_ready { is_best(priced, stretch.from, stretch.end, result) }
+  claim if was_ready { is_best(priced, segment.from, segment.end, result) }
 
-  var best = stretch.from, id = after(priced, stretch.from)
-  while id > stretch.end {
+  var best = segment.from, id = after(priced, segment.from)
+  while id > segment.end {
     invariant if was_ready {
-      is_best(priced, stretch.from, id, best) and reaches(priced, id, stretch.end)
+      is_best(priced, segment.from, id, best) and reaches(priced, id, segment.end)
     }
 
     leap = @leaps[id]
-    if leap.end >= stretch.end {
+    if leap.end >= segment.end {
       proof if was_ready {
-        joins_stretches(priced, stretch.from, id, leap.end, best, leap.best)
-        has_one_chain(priced, id, leap.end, stretch.end)
+        joins_segments(priced, segment.from, id, leap.end, best, leap.best)
+        has_one_chain(priced, id, leap.end, segment.end)
       }
 
       best = better(priced, best, leap.best)
       id = leap.end
     } else {
       proof if was_ready {
-        joins_stretches(priced, stretch.from, id, next_of(priced, id), best, id)
+        joins_segments(priced, segment.from, id, next_of(priced, id), best, id)
       }
 
       best = better(priced, best, id)
@@ -143,7 +143,7 @@ pub spec fn beats(priced: Priced, a: Int, b: Int) -> Bool {
     or (led_total(priced, a) == led_total(priced, b) and a < b)
 }
 
-// It's in the stretch, and no other node there beats it.
+// It's in the segment, and no other node there beats it.
 pub spec fn is_best(priced: Priced, from: Int, end: Int, best: Int) -> Bool {
   best > end
     and reaches(priced, from, best)

@@ -8,13 +8,13 @@ import ./cheapest { total }
 import ./counting { set_at, size_of }
 import ./meaning { Items, Tree, begins_with, has, is_unambiguous }
 import ./nodes { ItemId, empty_set, no_sets }
-import ./packed { Count, Sum, count_value, is_count }
+import ./packed { Accumulator, Count, count_value, is_count }
 import ./priced { Priced, no_total }
 
 part proofs/options
 
 // The sets that have one item. The example is a cheapest one.
-pub data Row { count: Sum, least: i128, example: ProofOnly<List<ItemId>> }
+pub data Row { count: Accumulator, least: i128, example: ProofOnly<List<ItemId>> }
 
 // The paths from the root to one node, and the least that the items on any of them cost.
 data Paths { count: Count, least: i128, example: ProofOnly<List<ItemId>> }
@@ -39,7 +39,7 @@ pub fn rows(priced: Priced) -> List<Row> {
   var limbs = List<u64>()
   below = counts_below(priced, edit limbs)
   example: ProofOnly<List<ItemId>> = proof_only([])
-  var table = List.filled(priced.costs.size, Row { count: Sum(), least: no_total, example })
+  var table = List.filled(priced.costs.size, Row { count: Accumulator(), least: no_total, example })
   var above = List.filled(priced.size(), Paths { count: 0, least: no_total, example })
   above[priced.diagram.root] = Paths { count: 1, least: 0, example }
   proof if was_ready { Sweep { priced, limbs, above, table }.starts() }

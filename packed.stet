@@ -92,23 +92,23 @@ pub fn add(edit limbs: List<u64>, a: Count, b: Count) -> Count {
 }
 
 // A sum of products of counts. Unlike a Natural, it may have zeros for its highest limbs.
-pub type Sum { limbs: List<u64> }
+pub type Accumulator { limbs: List<u64> }
 
-pub spec fn Sum.value(self) -> Int { value_of(@limbs) }
+pub spec fn Accumulator.value(self) -> Int { value_of(@limbs) }
 
-pub fn Sum.new() -> Sum {
+pub fn Accumulator.new() -> Accumulator {
   claim result.value() == 0
 
-  Sum { limbs: [] }
+  Accumulator { limbs: [] }
 }
 
-pub fn Sum.total(self) -> Natural {
+pub fn Accumulator.total(self) -> Natural {
   claim result.value() == @value()
 
   Natural.from_limbs(@limbs)
 }
 
-pub inline fn Sum.add_product(edit self, limbs: [u64], a: Count, b: Count) {
+pub inline fn Accumulator.add_product(edit self, limbs: [u64], a: Count, b: Count) {
   spec was_ready = is_count(limbs, a) and is_count(limbs, b)
 
   claim if was_ready {
@@ -128,7 +128,13 @@ pub inline fn Sum.add_product(edit self, limbs: [u64], a: Count, b: Count) {
 }
 
 // Here and below, what's added is first moved up by `place` limbs.
-inline fn Sum.add_multiple(edit self, limbs: [u64], count: Count, factor: u64, place: Size) {
+inline fn Accumulator.add_multiple(
+  edit self,
+  limbs: [u64],
+  count: Count,
+  factor: u64,
+  place: Size,
+) {
   spec was_ready = is_count(limbs, count)
 
   claim if was_ready {
@@ -155,7 +161,7 @@ inline fn Sum.add_multiple(edit self, limbs: [u64], count: Count, factor: u64, p
 }
 
 // Adds `x * y + carry` to one limb, and returns what's left for the next.
-inline fn Sum.add_limb(edit self, x: u64, y: u64, carry: u64, place: Size) -> u64 {
+inline fn Accumulator.add_limb(edit self, x: u64, y: u64, carry: u64, place: Size) -> u64 {
   claim @value() + result * weight(place + 1)
     == (old self).value() + (x * y + carry) * weight(place)
 
@@ -171,7 +177,7 @@ inline fn Sum.add_limb(edit self, x: u64, y: u64, carry: u64, place: Size) -> u6
   x.mul_high(y) + u64(sum >> 64)
 }
 
-inline fn Sum.add_carry(edit self, take carry: u64, take place: Size) {
+inline fn Accumulator.add_carry(edit self, take carry: u64, take place: Size) {
   claim @value() == old (@value() + carry * weight(place))
 
   while carry != 0 {

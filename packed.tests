@@ -12,7 +12,7 @@ fn pack(edit limbs: List<u64>, number: Nat) -> Count {
 }
 
 test "a sum of products agrees with the reference" (pairs: List<(List<Limb>, List<Limb>)>) {
-  var limbs = List<u64>(), sum = Sum(), expected = Nat.from_u64(0)
+  var limbs = List<u64>(), sum = Accumulator(), expected = Nat.from_u64(0)
   for (left, right) in pairs {
     (x, y) = (Nat.from_limbs(words_of(left)), Nat.from_limbs(words_of(right)))
     (a, b) = (pack(edit limbs, x), pack(edit limbs, y))

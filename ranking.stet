@@ -4,7 +4,7 @@
 // chains.stet), and those come in the order of that node's high child. Each merge is only taken as
 // far as it's needed, so giving a set advances at most one for each of its items, and one more.
 
-import ./chains { Chains, Stretch, after, is_best, least_led, led_total, next_of, reaches }
+import ./chains { Chains, Segment, after, is_best, least_led, led_total, next_of, reaches }
 import ./cheapest { least_total }
 import ./counting { set_at, size_of }
 import ./meaning { Tree, is_unambiguous }
@@ -17,22 +17,22 @@ part proofs/ranking
 // A set has its lead's item, and then the high child's set that's at the place `rest` in order.
 data Member { total: i128, lead: NodeId, rest: Size }
 
-// The first set that's still to come from a stretch. Once a lead has given a set, it has a stretch
+// The first set that's still to come from a segment. Once a lead has given a set, it has a segment
 // to itself.
-data Candidate { member: Member, stretch: Stretch }
+data Candidate { member: Member, segment: Segment }
 
 // Two candidates never have the same lead, and a lower one's sets are listed first.
 fn is_before(a: Candidate, b: Candidate) -> Bool {
   (a.member.total, a.member.lead) < (b.member.total, b.member.lead)
 }
 
-// One node's first few sets. The gap is a stretch that has no candidate, as the last set's lead
+// One node's first few sets. The gap is a segment that has no candidate, as the last set's lead
 // doesn't until the merge is advanced.
 type Merge {
   found: List<Member> = [],
   candidates: Heap<Candidate> = Heap(),
   id: ProofOnly<NodeId>,
-  gap: ProofOnly<Stretch>,
+  gap: ProofOnly<Segment>,
 }
 
 fn Merge.new(priced: Priced, chains: Chains, id: NodeId) -> Merge {
@@ -42,7 +42,7 @@ fn Merge.new(priced: Priced, chains: Chains, id: NodeId) -> Merge {
     result.id == id and result.is_at_rest(priced) and result.knows(priced, 0)
   }
 
-  chain = Stretch { from: id, end: no_sets }
+  chain = Segment { from: id, end: no_sets }
   var merge = Merge { id: proof_only(id), gap: proof_only(chain) }
   proof if was_ready { merge.starts(priced) }
   merge.offer(priced, chains, chain)
@@ -50,32 +50,32 @@ fn Merge.new(priced: Priced, chains: Chains, id: NodeId) -> Merge {
   merge
 }
 
-fn Merge.offer(edit self, priced: Priced, chains: Chains, stretch: Stretch) {
+fn Merge.offer(edit self, priced: Priced, chains: Chains, segment: Segment) {
   spec was_ready = old (chains.are_for(priced)
     and @is_sound(priced)
-    and @can_fill(priced, stretch)
-    and @is_untouched(priced, stretch))
+    and @can_fill(priced, segment)
+    and @is_untouched(priced, segment))
 
   claim @id == old @id and @found == old @found
-  claim if was_ready { @is_sound(priced) and @gap == filled(old @gap, stretch) }
+  claim if was_ready { @is_sound(priced) and @gap == filled(old @gap, segment) }
 
-  if stretch.from == stretch.end { return }
-  lead = chains.best(priced, stretch)
+  if segment.from == segment.end { return }
+  lead = chains.best(priced, segment)
   member = Member { total: least_led(priced, lead), lead, rest: 0 }
-  proof if was_ready { @can_offer(priced, Candidate { member, stretch }) }
-  @add(Candidate { member, stretch }, proof_only(priced))
+  proof if was_ready { @can_offer(priced, Candidate { member, segment }) }
+  @add(Candidate { member, segment }, proof_only(priced))
 }
 
 fn Merge.add(edit self, candidate: Candidate, priced: ProofOnly<Priced>) {
   spec was_ready = old (@is_sound(priced)
-    and @can_fill(priced, candidate.stretch)
+    and @can_fill(priced, candidate.segment)
     and candidate.is_for(priced, @id, @last(priced)))
 
-  claim @id == old @id and @found == old @found and @gap == filled(old @gap, candidate.stretch)
+  claim @id == old @id and @found == old @found and @gap == filled(old @gap, candidate.segment)
   claim if was_ready { @is_sound(priced) }
 
   @candidates.push(candidate, is_before)
-  @gap = proof_only(filled(@gap, candidate.stretch))
+  @gap = proof_only(filled(@gap, candidate.segment))
   proof if was_ready { (old self).gains(self, priced, candidate) }
 }
 
@@ -85,19 +85,19 @@ fn Merge.take_best(edit self, priced: Priced, chains: Chains) {
   claim @id == old @id and (old @found).is_prefix_of(@found)
   claim if was_ready { @is_at_rest(priced) and @knows(priced, old @found.size) }
 
-  Candidate { member, stretch } = @candidates.pop(is_before) else {
+  Candidate { member, segment } = @candidates.pop(is_before) else {
     proof if was_ready { @ends(priced) }
     return
   }
 
   @found.push(member)
-  @gap = proof_only(stretch)
+  @gap = proof_only(segment)
   proof if was_ready {
-    (old self).takes(self, priced, Candidate { member, stretch })
+    (old self).takes(self, priced, Candidate { member, segment })
   }
 
-  @offer(priced, chains, Stretch { from: stretch.from, end: member.lead })
-  @offer(priced, chains, Stretch { from: after(priced, member.lead), end: stretch.end })
+  @offer(priced, chains, Segment { from: segment.from, end: member.lead })
+  @offer(priced, chains, Segment { from: after(priced, member.lead), end: segment.end })
 }
 
 pub type Ranking {
@@ -255,7 +255,7 @@ fn Ranking.follower(self, member: Member) -> Candidate? {
   }
 
   total = (try @merges[node.high].found.get(rest)).total + @priced.cost(lead)
-  Candidate { member: Member { total, lead, rest }, stretch: Stretch { from: lead, end: node.low } }
+  Candidate { member: Member { total, lead, rest }, segment: Segment { from: lead, end: node.low } }
 }
 
 // The claims above are written in these terms.

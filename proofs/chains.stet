@@ -14,7 +14,7 @@ proof fn leads_alone(priced: Priced, id: Int) {
   claim is_best(priced, id, next_of(priced, id), id)
 }
 
-proof fn joins_stretches(priced: Priced, from: Int, middle: Int, end: Int, a: Int, b: Int) {
+proof fn joins_segments(priced: Priced, from: Int, middle: Int, end: Int, a: Int, b: Int) {
   spec best = if beats(priced, a, b) { a } else { b }
 
   require is_best(priced, from, middle, a), is_best(priced, middle, end, b)

@@ -59,8 +59,8 @@ spec fn size_at(priced: Priced, id: Int) -> Int { size_of(priced.tree(id)) }
 
 spec fn first_led(priced: Priced, lead: Int) -> Int { size_at(priced, next_of(priced, lead)) }
 
-spec fn covers(priced: Priced, stretch: Stretch, index: Int) -> Bool {
-  size_at(priced, stretch.end) <= index < size_at(priced, stretch.from)
+spec fn covers(priced: Priced, segment: Segment, index: Int) -> Bool {
+  size_at(priced, segment.end) <= index < size_at(priced, segment.from)
 }
 
 // The node that has the rest of each set, and what the lead adds to its total.
@@ -177,22 +177,22 @@ spec fn Member.is_for(self, priced: Priced, id: Int) -> Bool {
     and @total == listing_of(priced, id).total(@index(priced))
 }
 
-// It's the first set of its stretch to come after `last`.
+// It's the first set of its segment to come after `last`.
 spec fn Candidate.is_for(self, priced: Priced, id: Int, last: Int) -> Bool {
   opaque
 
   @is_placed(priced, id)
     and listing_of(priced, id).precedes(last, @member.index(priced))
-    and every other in size_at(priced, @stretch.end)..size_at(priced, @stretch.from) {
+    and every other in size_at(priced, @segment.end)..size_at(priced, @segment.from) {
       @allows(priced, id, last, other)
     }
 }
 
 spec fn Candidate.is_placed(self, priced: Priced, id: Int) -> Bool {
   @member.is_for(priced, id)
-    and reaches(priced, id, @stretch.from)
-    and reaches(priced, @stretch.from, @member.lead)
-    and reaches(priced, next_of(priced, @member.lead), @stretch.end)
+    and reaches(priced, id, @segment.from)
+    and reaches(priced, @segment.from, @member.lead)
+    and reaches(priced, next_of(priced, @member.lead), @segment.end)
 }
 
 // A set comes before the candidate only if it has the same lead, and has been found.
@@ -206,13 +206,13 @@ spec fn Candidate.allows(self, priced: Priced, id: Int, last: Int, other: Int) -
 proof fn Candidate.stands(self, priced: Priced, id: Int, last: Int, other: Int) {
   require priced.is_valid(), id < priced.size(), @is_for(priced, id, last)
   claim @is_placed(priced, id) and listing_of(priced, id).precedes(last, @member.index(priced))
-  claim size_at(priced, @stretch.end) <= first_led(priced, @member.lead)
-  claim size_at(priced, @member.lead) <= size_at(priced, @stretch.from) <= size_at(priced, id)
-  claim if covers(priced, @stretch, other) { @allows(priced, id, last, other) }
+  claim size_at(priced, @segment.end) <= first_led(priced, @member.lead)
+  claim size_at(priced, @member.lead) <= size_at(priced, @segment.from) <= size_at(priced, id)
+  claim if covers(priced, @segment, other) { @allows(priced, id, last, other) }
 
-  shares_sets(priced, id, @stretch.from, 0)
-  shares_sets(priced, @stretch.from, @member.lead, 0)
-  shares_sets(priced, next_of(priced, @member.lead), @stretch.end, 0)
+  shares_sets(priced, id, @segment.from, 0)
+  shares_sets(priced, @segment.from, @member.lead, 0)
+  shares_sets(priced, next_of(priced, @member.lead), @segment.end, 0)
 }
 
 spec fn Merge.listing(self, priced: Priced) -> Listing { listing_of(priced, @id) }
@@ -228,7 +228,7 @@ spec fn cover_count(priced: Priced, candidates: [Candidate], index: Int) -> Int 
 
   claim result >= 0
 
-  candidates.count(candidate => covers(priced, candidate.stretch, index))
+  candidates.count(candidate => covers(priced, candidate.segment, index))
 }
 
 proof fn counts_one_more(
@@ -240,15 +240,15 @@ proof fn counts_one_more(
 ) {
   require is_permutation(more, fewer + [extra]) or is_permutation(fewer + [extra], more)
   claim cover_count(priced, more, index)
-    == cover_count(priced, fewer, index) + Int(covers(priced, extra.stretch, index))
+    == cover_count(priced, fewer, index) + Int(covers(priced, extra.segment, index))
 }
 
 proof fn counts_covers(priced: Priced, candidates: [Candidate], index: Int) {
   claim (cover_count(priced, candidates, index) > 0)
-    == any candidate in candidates { covers(priced, candidate.stretch, index) }
+    == any candidate in candidates { covers(priced, candidate.segment, index) }
 }
 
-// Outside the gap, a set that's still to come is in just one candidate's stretch.
+// Outside the gap, a set that's still to come is in just one candidate's segment.
 spec fn Merge.accounts_for(self, priced: Priced, index: Int) -> Bool {
   count = cover_count(priced, @candidates.items(), index)
   if covers(priced, @gap, index) {
@@ -292,33 +292,33 @@ spec fn Merge.knows(self, priced: Priced, place: Int) -> Bool {
   place < @found.size or (place == @found.size and @listing(priced).nth(place) < 0)
 }
 
-// The stretch is at one end of the gap.
-spec fn Merge.can_fill(self, priced: Priced, stretch: Stretch) -> Bool {
-  reaches(priced, @id, stretch.from)
-    and reaches(priced, stretch.from, stretch.end)
-    and (stretch.from == @gap.from or stretch.end == @gap.end)
+// The segment is at one end of the gap.
+spec fn Merge.can_fill(self, priced: Priced, segment: Segment) -> Bool {
+  reaches(priced, @id, segment.from)
+    and reaches(priced, segment.from, segment.end)
+    and (segment.from == @gap.from or segment.end == @gap.end)
     and size_at(priced, @gap.end)
-      <= size_at(priced, stretch.end)
-      <= size_at(priced, stretch.from)
+      <= size_at(priced, segment.end)
+      <= size_at(priced, segment.from)
       <= size_at(priced, @gap.from)
 }
 
-spec fn filled(gap: Stretch, stretch: Stretch) -> Stretch {
-  if stretch.from == gap.from {
-    Stretch { ..gap, from: stretch.end }
+spec fn filled(gap: Segment, segment: Segment) -> Segment {
+  if segment.from == gap.from {
+    Segment { ..gap, from: segment.end }
   } else {
-    Stretch { ..gap, end: stretch.from }
+    Segment { ..gap, end: segment.from }
   }
 }
 
-spec fn Merge.is_untouched(self, priced: Priced, stretch: Stretch) -> Bool {
-  every index in size_at(priced, stretch.end)..size_at(priced, stretch.from) {
+spec fn Merge.is_untouched(self, priced: Priced, segment: Segment) -> Bool {
+  every index in size_at(priced, segment.end)..size_at(priced, segment.from) {
     @is_to_come(priced, index)
   }
 }
 
-spec fn Merge.is_used_up(self, priced: Priced, stretch: Stretch) -> Bool {
-  every index in size_at(priced, stretch.end)..size_at(priced, stretch.from) {
+spec fn Merge.is_used_up(self, priced: Priced, segment: Segment) -> Bool {
+  every index in size_at(priced, segment.end)..size_at(priced, segment.from) {
     not @is_to_come(priced, index)
   }
 }
@@ -333,24 +333,24 @@ proof fn Merge.starts(self, priced: Priced) {
 
 proof fn Merge.can_offer(self, priced: Priced, candidate: Candidate) {
   spec member = candidate.member
-  spec stretch = candidate.stretch
+  spec segment = candidate.segment
 
-  require @is_sound(priced), @can_fill(priced, stretch), @is_untouched(priced, stretch)
-  require is_best(priced, stretch.from, stretch.end, member.lead)
+  require @is_sound(priced), @can_fill(priced, segment), @is_untouched(priced, segment)
+  require is_best(priced, segment.from, segment.end, member.lead)
   require member.rest == 0, member.total == led_total(priced, member.lead)
 
   claim candidate.is_for(priced, @id, @last(priced))
 
-  chains.has_one_chain(priced, @id, stretch.from, member.lead)
-  lower_leads_earlier(priced, stretch.from, stretch.end, member.lead)
-  shares_sets(priced, stretch.from, member.lead, 0)
+  chains.has_one_chain(priced, @id, segment.from, member.lead)
+  lower_leads_earlier(priced, segment.from, segment.end, member.lead)
+  shares_sets(priced, segment.from, member.lead, 0)
   leads_sets(priced, @id, member.lead)
   leads_set(priced, @id, member.lead, member.index(priced))
-  prove every other in size_at(priced, stretch.end)..size_at(priced, stretch.from) {
+  prove every other in size_at(priced, segment.end)..size_at(priced, segment.from) {
     candidate.allows(priced, @id, @last(priced), other)
   } by {
-    lead = lead_of(priced, stretch.from, other)
-    has_lead(priced, stretch.from, stretch.end, other)
+    lead = lead_of(priced, segment.from, other)
+    has_lead(priced, segment.from, segment.end, other)
     leads_sets(priced, @id, lead)
     leads_set(priced, @id, lead, other)
     prove not chains.beats(priced, lead, member.lead)
@@ -359,9 +359,9 @@ proof fn Merge.can_offer(self, priced: Priced, candidate: Candidate) {
 
 proof fn Merge.gains(self, next: Merge, priced: Priced, candidate: Candidate) {
   require @is_sound(priced),
-    @can_fill(priced, candidate.stretch),
+    @can_fill(priced, candidate.segment),
     candidate.is_for(priced, @id, @last(priced))
-  require next.id == @id, next.found == @found, next.gap == filled(@gap, candidate.stretch)
+  require next.id == @id, next.found == @found, next.gap == filled(@gap, candidate.segment)
   require is_permutation(next.candidates.items(), @candidates.items() + [candidate])
   require is_heap(next.candidates.items(), is_before)
   claim next.is_sound(priced)
@@ -391,16 +391,16 @@ proof fn Merge.takes(self, next: Merge, priced: Priced, best: Candidate) {
   spec rest = next.candidates.items()
 
   require @is_sound(priced), @is_used_up(priced, @gap)
-  require next.id == @id, next.found == @found + [best.member], next.gap == best.stretch
+  require next.id == @id, next.found == @found + [best.member], next.gap == best.segment
   require is_permutation(rest + [best], @candidates.items()), is_heap(rest, is_before)
   require is_minimum(best, @candidates.items(), is_before)
 
   claim next.is_sound(priced)
     and best.is_placed(priced, @id)
     and reaches(priced, @id, next_of(priced, lead))
-  claim size_at(priced, best.stretch.end) <= first_led(priced, lead)
-    and size_at(priced, lead) <= size_at(priced, best.stretch.from)
-  claim every other in size_at(priced, best.stretch.end)..size_at(priced, best.stretch.from) {
+  claim size_at(priced, best.segment.end) <= first_led(priced, lead)
+    and size_at(priced, lead) <= size_at(priced, best.segment.from)
+  claim every other in size_at(priced, best.segment.end)..size_at(priced, best.segment.from) {
     best.member.shares_lead(priced, other) or next.is_to_come(priced, other)
   }
 
@@ -410,7 +410,7 @@ proof fn Merge.takes(self, next: Merge, priced: Priced, best: Candidate) {
   }
 
   best.stands(priced, @id, last, index)
-  prove every other in rest { not covers(priced, other.stretch, index) } by {
+  prove every other in rest { not covers(priced, other.segment, index) } by {
     @has_account(priced, index)
     counts_one_more(priced, rest, @candidates.items(), best, index)
     counts_covers(priced, rest, index)
@@ -428,7 +428,7 @@ proof fn Merge.takes(self, next: Merge, priced: Priced, best: Candidate) {
     counts_covers(priced, rest, expected)
     best.stands(priced, @id, last, expected)
     prove every other in rest {
-      if covers(priced, other.stretch, expected) { listing.precedes(index, expected) }
+      if covers(priced, other.segment, expected) { listing.precedes(index, expected) }
     }
   }
 
@@ -450,7 +450,7 @@ proof fn Candidate.comes_after(self, best: Candidate, priced: Priced, id: Int, l
     id < priced.size(),
     @is_for(priced, id, last),
     best.is_for(priced, id, last)
-  require not is_before(self, best), not covers(priced, @stretch, index)
+  require not is_before(self, best), not covers(priced, @segment, index)
 
   claim @is_for(priced, id, index)
 
@@ -500,14 +500,14 @@ proof fn Merge.has_follower(self, priced: Priced, candidate: Candidate?) {
       and follower.member.lead == last.lead
       and follower.member.rest == last.rest + 1
       and follower.member.total == tail.total(next) + lead_cost(priced, last.lead)
-      and follower.stretch.from == last.lead
-      and follower.stretch.end == next_of(priced, last.lead)
+      and follower.segment.from == last.lead
+      and follower.segment.end == next_of(priced, last.lead)
   } else {
     next < 0 or last.lead == empty_set
   }
 
   claim if candidate is some(follower) {
-    follower.stretch == @gap
+    follower.segment == @gap
       and @can_fill(priced, @gap)
       and follower.is_for(priced, @id, @last(priced))
   } else {
