@@ -3,9 +3,7 @@
 
 import ./forest { Forest, renumbering_keeps_trees, tree_of, trees_stay }
 import ./meaning { Tree, branched, is_unambiguous, may_begin, mentions, repeats_first }
-import ./nodes {
-  ItemId, Node, NodeId, Nodes, empty_set, is_well_linked, no_sets, renumbering_is_sound,
-}
+import ./nodes { ItemId, Node, NodeId, Nodes, empty_set, is_well_linked, no_sets }
 
 part proofs/diagram
 

@@ -12,7 +12,7 @@
 import ./forest { Forest }
 import ./hashing { scramble }
 import ./meaning { Items, Tree, branched, starts_after }
-import ./nodes { ItemId, Node, NodeId, is_well_linked, no_item, no_sets, terminal }
+import ./nodes { ItemId, Node, NodeId, is_well_linked, no_item, no_sets }
 import ./operations { Operation, Pair, Split, divides, is_answer }
 import ./order { Order, goes_before }
 import ./skipping { Skips, skipped }

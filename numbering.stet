@@ -7,11 +7,11 @@
 import ./counting { set_at, size_of }
 import ./forest { tree_of }
 import ./meaning { Tree, is_unambiguous }
-import ./natural { Natural, lowest, value_of, weight }
+import ./natural { Natural, value_of }
 import ./nodes { ItemId, Node, NodeId, empty_set, is_well_linked, no_item, no_sets }
 import ./packed {
-  Count, add, count_stays, count_value, has_value, is_count, is_trimmed, large, limb, limb_count,
-  limbs_of, to_natural,
+  Count, add, count_stays, count_value, has_value, is_count, is_trimmed, large, to_natural,
+  try_subtract,
 }
 import ./reach { Reach }
 
@@ -199,64 +199,6 @@ fn Runs.lead_with(
 
   run = @longer[way.run]
   Way { run, fork: way.fork, tree: proof_only(:fork(id, :no_sets, way.tree)) }
-}
-
-// Takes the count from the index, unless it's the larger. Neither has a highest limb of 0.
-fn try_subtract(edit index: List<u64>, limbs: [u64], count: Count) -> Bool {
-  spec was_ready = old (is_count(limbs, count) and is_trimmed(index))
-
-  claim if was_ready {
-    is_trimmed(index) and result == (value_of(old index) >= count_value(limbs, count))
-  }
-
-  claim if was_ready {
-    value_of(index) == value_of(old index) - if result { count_value(limbs, count) } else { 0 }
-  }
-
-  spec other = limbs_of(limbs, count)
-  proof if was_ready { natural.shorter_is_less(index, other) }
-  if index.size < limb_count(limbs, count) { return false }
-
-  var top = index.size - 1
-  while top > 0 and index[top] == limb(limbs, count, top) {
-    invariant if was_ready {
-      value_of(index) - lowest(index, top + 1) == value_of(other) - lowest(other, top + 1)
-    }
-
-    top -= 1
-  }
-
-  proof if was_ready and top >= 0 { limb_decides(index, other, top) }
-  if index[top] < limb(limbs, count, top) { return false }
-
-  var borrow = 0
-  for at in 0..index.size {
-    invariant if was_ready { index.size == old index.size and 0 <= borrow <= 1 }
-    invariant if was_ready {
-      every later in at..index.size { index[later] == (old index)[later] }
-    }
-
-    invariant if was_ready {
-      value_of(index[..at]) - borrow * weight(at) == lowest(old index, at) - lowest(other, at)
-    }
-
-    difference = i128(index[at]) - limb(limbs, count, at) - borrow
-    spec done = index[..at]
-    proof if was_ready {
-      natural.next_limb(old index, at)
-      natural.next_limb(other, at)
-      natural.pushed(done, u64.wrap(difference))
-    }
-
-    index[at] = u64.wrap(difference)
-    prove if was_ready { index[..at + 1] == done + [u64.wrap(difference)] }
-    borrow = Int(difference < 0)
-  }
-
-  proof if was_ready { natural.bounds(index) }
-  while index.last() == 0 { _ = index.pop() }
-
-  true
 }
 
 // Returns the set's items as positions in `items`, or none unless the index is less than the count.

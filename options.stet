@@ -100,7 +100,7 @@ inline fn Paths.add(edit self, edit limbs: List<u64>, more: Paths) {
 
   claim @is_like(if more.least <= old @least { more } else { old self })
 
-  @count = plus(edit limbs, @count, more.count)
+  @count = packed.add(edit limbs, @count, more.count)
   @example = proof_only(if more.least <= @least { more.example } else { @example })
   @least = min(@least, more.least)
 }
@@ -121,24 +121,11 @@ fn counts_below(priced: Priced, edit limbs: List<u64>) -> List<Count> {
 
     spec (earlier_limbs, earlier) = (limbs, counts)
     node = priced.node(id)
-    counts[id] = plus(edit limbs, counts[node.low], counts[node.high])
+    counts[id] = packed.add(edit limbs, counts[node.low], counts[node.high])
     proof if was_ready { counts_stay(priced, earlier_limbs, limbs, earlier, id) }
   }
 
   counts
-}
-
-// Most sums need no call. The first count is often 0, and then the second's limbs aren't copied.
-inline fn plus(edit limbs: List<u64>, a: Count, b: Count) -> Count {
-  spec was_ready = old (is_count(limbs, a) and is_count(limbs, b))
-
-  claim if was_ready { (old limbs).is_prefix_of(limbs) and is_count(limbs, result) }
-  claim if was_ready {
-    count_value(limbs, result) == old (count_value(limbs, a) + count_value(limbs, b))
-  }
-
-  if max(a, b) < packed.large / 2 { return a + b }
-  if a == 0 { b } else { packed.add(edit limbs, a, b) }
 }
 
 // The claims above are written in these terms.

@@ -38,17 +38,29 @@ pub inline fn limb(limbs: [u64], count: Count, at: Size) -> u64 {
   if count < large { count } else { limbs[Size(count - large) + 1 + at] }
 }
 
-pub fn add(edit limbs: List<u64>, a: Count, b: Count) -> Count {
+// Most sums need no call. The first count is often 0, and then the second's limbs aren't copied.
+pub inline fn add(edit limbs: List<u64>, a: Count, b: Count) -> Count {
+  spec was_ready = old (is_count(limbs, a) and is_count(limbs, b))
+
+  claim if was_ready { (old limbs).is_prefix_of(limbs) and is_count(limbs, result) }
+  claim if was_ready {
+    count_value(limbs, result) == old (count_value(limbs, a) + count_value(limbs, b))
+  }
+
+  if max(a, b) < large and a + b < large { return a + b }
+  if a == 0 { b } else { add_large(edit limbs, a, b) }
+}
+
+// The sum has to be too large for a Count that has no limbs.
+fn add_large(edit limbs: List<u64>, a: Count, b: Count) -> Count {
   spec a_limbs = limbs_of(old limbs, a)
   spec b_limbs = limbs_of(old limbs, b)
-  spec was_ready = old (is_count(limbs, a) and is_count(limbs, b))
+  spec was_ready = old (is_count(limbs, a) and is_count(limbs, b) and a + b >= large)
 
   claim if was_ready { (old limbs).is_prefix_of(limbs) and is_count(limbs, result) }
   claim if was_ready {
     count_value(limbs, result) == value_of(a_limbs) + value_of(b_limbs)
   }
-
-  if max(a, b) < large and a + b < large { return a + b }
 
   start = limbs.size
   size = max(limb_count(limbs, a), limb_count(limbs, b))
@@ -89,6 +101,65 @@ pub fn add(edit limbs: List<u64>, a: Count, b: Count) -> Count {
 
   proof if was_ready { is_large_sum(old limbs, limbs, a_limbs, b_limbs, total) }
   large + u64(start)
+}
+
+// Takes the count from a number that has limbs of its own, or returns false if the count is the
+// larger. Neither has a highest limb of 0.
+pub fn try_subtract(edit number: List<u64>, limbs: [u64], count: Count) -> Bool {
+  spec was_ready = old (is_count(limbs, count) and is_trimmed(number))
+
+  claim if was_ready {
+    is_trimmed(number) and result == (value_of(old number) >= count_value(limbs, count))
+  }
+
+  claim if was_ready {
+    value_of(number) == value_of(old number) - if result { count_value(limbs, count) } else { 0 }
+  }
+
+  spec other = limbs_of(limbs, count)
+  proof if was_ready { natural.shorter_is_less(number, other) }
+  if number.size < limb_count(limbs, count) { return false }
+
+  var top = number.size - 1
+  while top > 0 and number[top] == limb(limbs, count, top) {
+    invariant if was_ready {
+      value_of(number) - lowest(number, top + 1) == value_of(other) - lowest(other, top + 1)
+    }
+
+    top -= 1
+  }
+
+  proof if was_ready and top >= 0 { limb_decides(number, other, top) }
+  if number[top] < limb(limbs, count, top) { return false }
+
+  var borrow = 0
+  for at in 0..number.size {
+    invariant if was_ready { number.size == old number.size and 0 <= borrow <= 1 }
+    invariant if was_ready {
+      every later in at..number.size { number[later] == (old number)[later] }
+    }
+
+    invariant if was_ready {
+      value_of(number[..at]) - borrow * weight(at) == lowest(old number, at) - lowest(other, at)
+    }
+
+    difference = i128(number[at]) - limb(limbs, count, at) - borrow
+    spec done = number[..at]
+    proof if was_ready {
+      natural.next_limb(old number, at)
+      natural.next_limb(other, at)
+      natural.pushed(done, u64.wrap(difference))
+    }
+
+    number[at] = u64.wrap(difference)
+    prove if was_ready { number[..at + 1] == done + [u64.wrap(difference)] }
+    borrow = Int(difference < 0)
+  }
+
+  proof if was_ready { natural.bounds(number) }
+  while number.last() == 0 { _ = number.pop() }
+
+  true
 }
 
 // A sum of products of counts. Unlike a Natural, it may have zeros for its highest limbs.

@@ -5,7 +5,7 @@ import ./cheapest { least_total, prices_all }
 import ./diagram { Diagram }
 import ./forest { tree_of }
 import ./meaning { Items, Tree, begins_with, has }
-import ./nodes { ItemId, Node, is_well_linked, no_sets }
+import ./nodes { ItemId, Node, no_sets }
 
 part proofs/priced
 

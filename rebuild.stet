@@ -6,8 +6,8 @@ import ./meaning {
   Items, Tree, begins_with, branched, has, is_reduced, is_sorted, precedes, starts_after,
 }
 import ./nodes {
-  ItemId, Node, NodeId, Nodes, empty_set, has_copies, is_like, is_shift, is_shifted, is_well_linked,
-  no_item, no_sets,
+  ItemId, Node, NodeId, Nodes, empty_set, has_copies, is_like, is_shifted, is_well_linked, no_item,
+  no_sets,
 }
 import ./operations { Operation, combines }
 import ./order { Mark, Order, goes_before, number_before }

@@ -6,7 +6,7 @@ import ./join { joins }
 import ./levels { Levels }
 import ./meaning { starts_after }
 import ./nodes { ItemId, NodeId, is_terminal }
-import ./operations { Operation, Pair, combines, is_answer }
+import ./operations { Operation, Pair, is_answer }
 import ./rebuild { Goal, Top, starts_with_free, tail }
 
 // With fewer free items than this, there's too little to gain.

@@ -5,7 +5,7 @@
 // stay useful as long as the items are asked for in order.
 
 import ./forest { Forest }
-import ./meaning { Items, has }
+import ./meaning { has }
 import ./nodes { ItemId, Node, NodeId, is_well_linked }
 import ./order { Order, goes_before }
 

@@ -15,7 +15,7 @@ import ./levels { Levels }
 import ./meaning { has, have_same_sets }
 import ./names { Names }
 import ./natural
-import ./nodes { ItemId, NodeId, is_terminal, no_sets }
+import ./nodes { ItemId, NodeId, no_sets }
 import ./numbering { Numbering }
 import ./operations { combines }
 import ./options

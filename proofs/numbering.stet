@@ -1,20 +1,5 @@
 part of numbering
 
-proof fn limb_decides(a: [u64], b: [u64], at: Int) {
-  spec (x, y) = (a.get(at) else 0, b.get(at) else 0)
-
-  require at >= 0
-
-  claim if x != y or at == 0 { (lowest(a, at + 1) < lowest(b, at + 1)) == (x < y) }
-
-  natural.next_limb(a, at)
-  natural.next_limb(b, at)
-  natural.bounds(a[..min(at, a.size)])
-  natural.bounds(b[..min(at, b.size)])
-  natural.weight_grows(min(at, a.size), at)
-  natural.weight_grows(min(at, b.size), at)
-}
-
 proof fn is_small_or_large(limbs: [u64]) {
   require is_trimmed(limbs)
   claim if limbs.size > 1 {

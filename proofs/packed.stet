@@ -62,6 +62,21 @@ proof fn is_large_sum(earlier: [u64], limbs: [u64], a: [u64], b: [u64], total: [
   natural.bounds(total[..total.size - 1])
 }
 
+proof fn limb_decides(a: [u64], b: [u64], at: Int) {
+  spec (x, y) = (a.get(at) else 0, b.get(at) else 0)
+
+  require at >= 0
+
+  claim if x != y or at == 0 { (lowest(a, at + 1) < lowest(b, at + 1)) == (x < y) }
+
+  natural.next_limb(a, at)
+  natural.next_limb(b, at)
+  natural.bounds(a[..min(at, a.size)])
+  natural.bounds(b[..min(at, b.size)])
+  natural.weight_grows(min(at, a.size), at)
+  natural.weight_grows(min(at, b.size), at)
+}
+
 proof fn weights_multiply(a: Int, b: Int) {
   require a >= 0, b >= 0
   claim weight(a + b) == weight(a) * weight(b)
