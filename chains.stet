@@ -39,6 +39,8 @@ pub fn Chains.new(priced: Priced) -> Chains {
     leaps[id] = if near.end != no_sets and near.length == far.length {
       later = better(priced, near.best, far.best)
       best = better(priced, id, later)
+
+      // The two leaps make one segment, and this node makes another with that.
       proof if was_ready {
         joins_segments(priced, low, near.end, far.end, near.best, far.best)
         joins_segments(priced, id, low, far.end, id, later)

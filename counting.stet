@@ -39,7 +39,6 @@ simd fn count_by_digits(list: [Node], reach: Reach, root: NodeId) -> Natural? {
   // Each sum is a node's digit, with the carry into its next one in the top bit.
   var sums = List.filled(reach.slot_count, u64(0)), digits = List<u64>(), first: Size = 0
   sums[empty_set] = 1
-  proof if was_ready { starts_counting(list, reach, sums) }
   loop {
     // The digits so far are the total's, and each sum has the carry into the next.
     invariant if was_ready {
@@ -49,7 +48,6 @@ simd fn count_by_digits(list: [Node], reach: Reach, root: NodeId) -> Natural? {
 
     spec round = Round { list, reach, place: digits.size }
     add_digits(list, reach, edit sums, first, proof_only(round))
-    proof if was_ready { round.gives_digit(sums, first, root) }
     digits.push(sums[reach.slot(root)] & digit_mask)
     spec added = sums
     skipped = sums[first..].find_where(sum => sum > digit_mask) else {

@@ -151,8 +151,6 @@ fn Diagram.fates(self, items: Set<ItemId>) -> List<Fate> {
   var fates = List.filled(@nodes.size, Fate.cut_off)
   fates[@root] = :kept
   for id in reverse 2..@nodes.size {
-    invariant if @is_valid() { @has_fates_from(id, items, fates) }
-
     if fates[id] is :cut_off { continue }
 
     node = @nodes[id]

@@ -52,11 +52,7 @@ pub fn Unions.unite<Rank: Key + Ordered + Owned>(
       continue
     }
 
-    proof if was_ready {
-      @knows(forest, parts.low)
-      @knows(forest, parts.high)
-      combine_branches(forest, :union, pair, parts, low, high)
-    }
+    proof if was_ready { combine_branches(forest, :union, pair, parts, low, high) }
 
     answer = forest.branch(parts.item, low, high)
     @answers[pair] = answer

@@ -339,7 +339,6 @@ fn Levels.drop_repeats<Rank: Key + Ordered + Owned>(
         == @queues.with_item_at(item, Queue { first: request, size: u32(queue.size - done) })
     }
 
-    proof if was_ready { ledger.has_next(@requests, item) }
     spec (requests, pairs) = (@requests, @pairs[..count])
     Request { left, right, next } = @requests[request]
     pair = Pair { left, right }

@@ -437,10 +437,6 @@ pub simd fn Nodes.copy_shifted(edit self, from: NodeId, end: Size, floor: NodeId
   var at: Size = from, farthest: u32 = 0, copies = [terminal(no_sets); 64]
   while at + 64 <= end and lowest_child(@list[at..at + 64]) >= floor {
     invariant if was_ready {
-      from <= at <= max(from, end) and (at - from) % 64 == 0 and @list.size <= 1 << 32
-    }
-
-    invariant if was_ready {
       @chains().hold(@floor(first_copy), first_copy) and are_within(@list, first_copy, farthest)
     }
 
@@ -470,6 +466,7 @@ pub simd fn Nodes.copy_shifted(edit self, from: NodeId, end: Size, floor: NodeId
     at += 64
   }
 
+  // No copy was looked up, so this is why no node is now stored twice.
   proof if was_ready { copies_are_new(old @list, @list, floor, from, at) }
   if at > from { @note_copies(first_copy, min(farthest, @previous.size)) }
   at

@@ -113,7 +113,6 @@ fn counts_below(priced: Priced, edit limbs: List<u64>) -> List<Count> {
 
   var counts = List.filled(priced.size(), Count(0))
   counts[empty_set] = 1
-  proof packed.has_value(limbs, 0)
   proof packed.has_value(limbs, 1)
   for id in 2..priced.size() {
     // Limbs are only appended, so the earlier nodes' counts stay right.

@@ -76,6 +76,7 @@ fn add_large(edit limbs: List<u64>, a: Count, b: Count) -> Count {
       value_of(total) + carry * weight(at) == lowest(a_limbs, at) + lowest(b_limbs, at)
     }
 
+    // Pushing the sum's limbs leaves those of both counts where they were.
     proof if was_ready {
       count_stays(old limbs, limbs, a)
       count_stays(old limbs, limbs, b)

@@ -269,7 +269,6 @@ inline fn by_sweep<G: Guide>(
   }
 
   spec unplaced = groups
-  proof if was_ready { plan.ends_sweep(words, groups, edge, highest) }
   found = Found { reach: Reach.of_words(groups, highest), edge }
   proof if was_ready { plan.is_obeyed(unplaced, found) }
   found

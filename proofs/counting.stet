@@ -39,17 +39,16 @@ proof fn makes_limb(total: Total, digit: u64, next: u64, at: Int) {
   joins_digits(digit, next, at)
   higher = rest / base
   scale = 1 << (digit_bits - at)
-  prove shifted(rest, at) == (digit >> at) + higher * scale by {
-    unfold shifted(rest, at)
-    cases at
-  }
+  prove shifted(rest, at) == (digit >> at) + higher * scale by { cases at }
 
-  prove next <<% (digit_bits - at) == next % (2 << at) * scale by { cases at }
-  prove next % (2 << at) == higher % (2 << at) by { cases at }
-  prove higher * scale == higher % (2 << at) * scale + (1 << 64) * shifted(higher, at + 1) by {
-    unfold shifted(higher, at + 1)
-    cases at
-  }
+  // The limb has room for just the lowest bits of the next digit.
+  prove next <<% (digit_bits - at) == next % (2 << at) * scale
+
+  // Those are also the lowest bits of all that's above this digit.
+  prove next % (2 << at) == higher % (2 << at)
+
+  // The rest of that belongs to the later limbs.
+  prove higher * scale == higher % (2 << at) * scale + (1 << 64) * shifted(higher, at + 1)
 }
 
 // The sweep that works out the digit at one place.
@@ -108,18 +107,6 @@ proof fn Round.drops_digit(self, id: NodeId) {
   claim @next().rest(id) == @rest(id) / (1 << digit_bits)
 }
 
-// The first round starts from the terminals' counts, with no carries.
-proof fn starts_counting(list: [Node], reach: Reach, sums: [u64]) {
-  spec round = Round { list, reach, place: 0 }
-
-  require is_well_linked(list), reach.is_closed(list), sums.size == reach.slot_count
-  require every at, sum in sums {
-    sum == if at == empty_set { 1 } else { 0 }
-  }
-
-  claim round.is_done_to(sums, 0, 0)
-}
-
 proof fn Round.adds(self, sums: [u64], after: [u64], first: Int, id: NodeId) {
   spec node = @children(id)
   spec slot = @reach.slot_of(id)
@@ -141,12 +128,6 @@ proof fn Round.adds(self, sums: [u64], after: [u64], first: Int, id: NodeId) {
     @drops_digit(node.low)
     @drops_digit(node.high)
   }
-}
-
-proof fn Round.gives_digit(self, sums: [u64], first: Int, id: NodeId) {
-  require @is_done_to(sums, first, 1 << 32), @reach.has(id)
-  claim sums[@reach.slot_of(id)] & digit_mask
-    == above(size_of(tree_of(@list, id)), @place) % (1 << digit_bits)
 }
 
 // A node has no more digits if no node up to it has a carry.

@@ -306,15 +306,6 @@ proof fn Ledger.enqueues(self, requests: [Request], after: [Request], item: Item
   claim open.request < @statuses.size and next.agrees(after)
 }
 
-proof fn Ledger.has_next(self, requests: [Request], item: ItemId) {
-  spec at = @queues[item].first
-
-  require @agrees(requests), item < @queues.size, @queues[item].size > 0
-
-  claim at < @asked.size and @level(@asked[at]) == item
-  claim @asked[at] == Pair { left: requests[at].left, right: requests[at].right }
-}
-
 spec fn Ledger.after_dequeue(self, item: ItemId, step: Int, next: u32) -> Ledger<Rank> {
   queue = @queues.get(item) else return self
   if queue.size == 0 or queue.first >= min(@statuses.size, @asked.size) { return self }
@@ -473,9 +464,6 @@ proof fn Ledger.divides_at_level<Rank: Key + Ordered + Owned>(
   claim divides(forest, item, rest.right, parts.low.right, parts.high.right)
 
   skipping.skips_far_enough(@ranks, @list, pair.left, item)
-  skipping.skips_far_enough(@ranks, @list, pair.right, item)
-  forest.has_node(rest.left)
-  forest.has_node(rest.right)
 }
 
 // One of the two has no set that begins before the level, and so nor does the answer.

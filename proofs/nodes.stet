@@ -119,8 +119,6 @@ proof fn Nodes.starts_search(self, node: Node) {
   require @is_sound(), node.can_be_at(@list.size), @list.size - node.youngest() <= @previous.size
   require home_of(node, @newest.size) < @newest.size
   claim @is_searched_to(node, @newest[home_of(node, @newest.size)])
-
-  unfold @chains().hold(@floor(@list.size), @list.size)
 }
 
 proof fn Nodes.searches_on(self, node: Node, link: NodeId) {

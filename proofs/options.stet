@@ -360,13 +360,10 @@ proof fn Sweep.ends(self) {
       @none_costs_less(@priced.diagram.root, set.ids, position)
     }
 
-    // The row's example is the member that really has the least total.
     example = Items { ids: row.example }
-    prove if row.count.value() > 0 {
-      row.has_example(@priced, item) and has(tree, example.ids)
-    } by {
-      unfold @has_examples()
-    }
+
+    // The row's example is the member that really has the least total.
+    prove if row.count.value() > 0 { row.has_example(@priced, item) and has(tree, example.ids) }
   }
 }
 
@@ -377,7 +374,6 @@ proof fn Sweep.none_costs_less(self, id: Int, set: [ItemId], position: Int) {
   decreases id
 
   node = @priced.diagram.nodes[id]
-  prove @has_lowered(id)
   if not begins_with(set, node.item) {
     @none_costs_less(node.low, set, position)
   } else if position != @priced.positions[id] {

@@ -369,9 +369,7 @@ proof fn Merge.gains(self, next: Merge, priced: Priced, candidate: Candidate) {
   unfold @is_sound(priced)
 
   // The sets that leave the gap are just those that the new candidate covers.
-  prove every index in 0..size_at(priced, @id) { next.accounts_for(priced, index) } by {
-    counts_one_more(priced, @candidates.items(), next.candidates.items(), candidate, index)
-  }
+  prove every index in 0..size_at(priced, @id) { next.accounts_for(priced, index) }
 }
 
 proof fn Merge.ends(self, priced: Priced) {
@@ -412,7 +410,6 @@ proof fn Merge.takes(self, next: Merge, priced: Priced, best: Candidate) {
   best.stands(priced, @id, last, index)
   prove every other in rest { not covers(priced, other.segment, index) } by {
     @has_account(priced, index)
-    counts_one_more(priced, rest, @candidates.items(), best, index)
     counts_covers(priced, rest, index)
   }
 
@@ -426,7 +423,6 @@ proof fn Merge.takes(self, next: Merge, priced: Priced, best: Candidate) {
     @has_account(priced, expected)
     counts_one_more(priced, rest, @candidates.items(), best, expected)
     counts_covers(priced, rest, expected)
-    best.stands(priced, @id, last, expected)
     prove every other in rest {
       if covers(priced, other.segment, expected) { listing.precedes(index, expected) }
     }
@@ -646,7 +642,6 @@ proof fn Ranking.waits_on(
   claim next.wait_for(more, start, there)
 
   prove @are_linked(more, start) and @is_linked(more, start, more.size, there)
-  prove every at, id in more { next.is_linked(more, start, at, next.end_of(id)) }
 }
 
 proof fn Ranking.can_advance_last(self, ids: [NodeId], start: Place) {

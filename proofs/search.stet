@@ -286,24 +286,3 @@ proof fn Plan.skips_word(self, words: [u64], groups: [Group], edge: [NodeId], at
   require @is_swept(words, groups, edge, at * 64 + 64)
   claim @is_swept(words, groups, edge, at * 64)
 }
-
-// Once the sweep has passed the last word, it has found all that was marked, and their children.
-proof fn Plan.ends_sweep(self, words: [u64], groups: [Group], edge: [NodeId], highest: NodeId) {
-  require @is_swept(words, groups, edge, 0), words.size == highest / 64 + 1
-  require is_marked(words, highest),
-    every id: NodeId {
-      if is_marked(words, id) { id <= highest }
-    }
-
-  claim @is_recorded(groups, edge) and @is_closed(groups)
-  claim every id: NodeId {
-    if is_marked(words, id) { is_found(groups, id) }
-  }
-
-  claim are_apart(groups, 64) and every group in groups { group.is_word() }
-  claim groups.size > 0 and groups[groups.size - 1].start == 0
-  claim groups.size > 0 and groups[0].start == highest / 64 * 64
-  claim groups.size > 0 and every id: NodeId {
-    if groups[0].has(id) { id <= highest }
-  }
-}
