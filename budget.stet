@@ -315,6 +315,7 @@ inline fn Answers.known(self, priced: Priced, question: Question) -> Answer? {
   @obvious(priced, question) else look_up(@found[question.id], question.budget)
 }
 
+// Returns the answer if the budget affords none of the sets, or all of them.
 inline fn Answers.obvious(self, priced: Priced, question: Question) -> Answer? {
   Question { id, budget } = question
   if id == no_sets {

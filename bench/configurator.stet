@@ -1,4 +1,4 @@
-// Times a large product configurator, which is the first load in TICKET.md.
+// Times a large product configurator. README.md has its figures.
 
 import random
 import zdd { Family, Store, itself }

@@ -1,4 +1,4 @@
-// Times a puzzle generator, which is the second load in TICKET.md.
+// Times a puzzle generator. README.md has its figures.
 
 import random
 import zdd { Family, Store, itself }
