@@ -37,7 +37,7 @@ type Answers {
   // For each node but `no_sets`, the greatest total of its sets.
   most: List<i128>,
   // For each node, its answers by their `to`.
-  found: List<SortedMap<i128, Answer>>,
+  found: List<SortedMap<i128, Answer>> = [],
   // The last answer to be found is the next that's wanted, so it's kept at hand.
   newest: (Question, Answer)? = none,
 }
@@ -129,7 +129,12 @@ fn checked_between<Rank: Key + Ordered + Owned, E>(
     no_sets
   }
 
-  kept = shortcuts.combined(edit forest, edit levels, :difference, cheap_enough, too_cheap)
+  kept = if too_cheap == no_sets {
+    cheap_enough
+  } else {
+    shortcuts.combined(edit forest, edit levels, :difference, cheap_enough, too_cheap)
+  }
+
   check_size(forest.size())
   prove every set: Items {
     if was_ready {
@@ -243,15 +248,12 @@ fn backtrack<Rank: Key + Ordered + Owned, E>(
       and forest.tree(result) == affordable(priced.diagram.tree(), priced.costs, budget)
   }
 
-  var answers = Answers {
-    forest_ids,
-    most: greatest_totals(priced),
-    found: List.filled_by(priced.size(), _ => SortedMap<i128, Answer>.new()),
-  }
-
+  var answers = Answers { forest_ids, most: greatest_totals(priced) }
   var waiting = List<Question>(), question = Question { id: priced.diagram.root, budget }
   proof if was_ready { answers.knows(forest, priced, question) }
   if answers.obvious(priced, question) is some(answer) { return answer.root }
+
+  answers.found = List.filled_by(priced.size(), _ => SortedMap<i128, Answer>.new())
   first_new = forest.size()
   loop {
     invariant if was_ready { forest.extends(old forest) }

@@ -162,7 +162,6 @@ spec fn Answers.are_sound<Rank: Key + Ordered + Owned>(
 ) -> Bool {
   priced.diagram.is_partly_from(forest.nodes.list, @forest_ids)
     and are_greatest(priced, @most, priced.size())
-    and @found.size == priced.size()
     and (if @newest is some((asked, answer)) {
       answer.is_for(forest, priced, asked.id)
         and forest.tree(answer.root)
